@@ -1,0 +1,57 @@
+// What an experiment records: where the pointer was, and where the answers are on the screen.
+
+// Positions are in pixels, or in any finer unit that the regions and the error limit share.
+pub data Point { x: i32, y: i32 }
+
+// The time is in microseconds, from any origin.
+pub data Sample { time: Int, x: i32, y: i32, is_click: Bool = false }
+
+// It has its left and top edges and lacks the other two, so neighbors don't share a pixel.
+pub data Rectangle { left: i32, top: i32, width: u32, height: u32 }
+
+// It has its rim.
+pub data Circle { center: Point, radius: u32 }
+
+pub type Region = rectangle(Rectangle) | circle(Circle)
+
+// The pointer entered a region at a sample. Both are positions in the caller's lists.
+pub data Entry { sample: Size, region: Size }
+
+pub fn Sample.point(self) -> Point { Point { x: @x, y: @y } }
+
+pub fn Point.is_within(self, distance: u32, other: Point) -> Bool {
+  across = i128(@x) - i128(other.x)
+  down = i128(@y) - i128(other.y)
+  across * across + down * down <= i128(distance) * i128(distance)
+}
+
+pub fn Region.has(self, point: Point) -> Bool {
+  match self {
+    :rectangle(box) =>
+      0 <= Int(point.x) - box.left < box.width and 0 <= Int(point.y) - box.top < box.height
+    :circle(circle) => point.is_within(circle.radius, circle.center)
+  }
+}
+
+pub fn are_in_same_regions(a: Point, b: Point, regions: [Region]) -> Bool {
+  regions.all(region => region.has(a) == region.has(b))
+}
+
+// Lists each time that the pointer enters a region. Starting inside one counts as entering it, and
+// regions that are entered at the same sample are listed in their own order.
+pub fn entries(samples: [Sample], regions: [Region]) -> List<Entry> {
+  var found = List<Entry>()
+  for sample in 0..samples.size {
+    for region in 0..regions.size {
+      if enters(samples, sample, regions[region]) { found.push(Entry { sample, region }) }
+    }
+  }
+
+  found
+}
+
+pub fn enters(samples: [Sample], at: Size, region: Region) -> Bool {
+  require at < samples.size
+
+  region.has(samples[at].point()) and (at == 0 or not region.has(samples[at - 1].point()))
+}
