@@ -1,0 +1,177 @@
+// A binary range coder, which spends a fraction of a bit on a choice that was likely.
+//
+// The coder holds an interval in a 40-bit window. Each choice narrows it, and a byte leaves the
+// window whenever the interval is narrower than 2^32. A stream of n bits takes ceil(n / 8) bytes.
+
+const window = 1 << 40
+const least_range = 1 << 32
+
+// The writer leaves out the last four bytes, which it has arranged to be zeros.
+const omitted_bytes = 4
+
+// The coder works with chances out of 4096, and Odds keeps four more bits to learn with.
+const chance_bits = 12
+const least_chance = 128
+const certain = 1 << 16
+
+// After this many choices, Odds stops slowing down, so that it can follow a change.
+const max_evidence = 40
+
+// Each bit counts as this many in a Meter.
+pub const bit_cost = 1 << 16
+
+// The bytes weren't written by this package's encoder.
+pub data Malformed {}
+
+pub type Chance = Int where least_chance <= it <= certain - least_chance
+type Evidence = Int where 2 <= it <= max_evidence
+
+// The chance, out of 65536, that a kind of choice is true. It learns from each one.
+pub type Odds { chance: Chance, evidence: Evidence }
+
+// `evidence` is how many choices the guess is worth.
+pub fn Odds.new(percent: Int, evidence: Evidence = 4) -> Odds {
+  require 1 <= percent <= 99
+
+  Odds { chance: percent * certain / 100, evidence }
+}
+
+const learning_rates: List<u16> = List.filled_by(max_evidence + 1, n => u16(65535 / (n + 1)))
+
+inline fn Odds.learn(edit self, choice: Bool) {
+  target = if choice { certain } else { 0 }
+  moved = @chance + (((target - @chance) * learning_rates[@evidence]) >> 16)
+  @chance = moved.clamp(least_chance, certain - least_chance)
+  @evidence = min(@evidence + 1, max_evidence)
+}
+
+inline fn Odds.coded_chance(self) -> Int { @chance >> (16 - chance_bits) }
+
+pub type RawWidth = Int where 0 <= it <= 16
+
+// Where choices go: to a Writer, or to a Meter that only adds up what they'd cost.
+pub trait Sink {
+  put(edit self, edit odds: Odds, choice: Bool)
+
+  // Puts the low bits of a value, each at even odds.
+  put_raw(edit self, value: u64, width: RawWidth)
+}
+
+pub type Writer { bytes: List<u8> = [], low: Int = 0, range: Int = window }
+
+pub fn Writer.new() -> Writer { Writer {} }
+
+pub Writer is Sink {
+  fn put(edit self, edit odds: Odds, choice: Bool) {
+    split = (@range >> chance_bits) * odds.coded_chance()
+    if choice { @narrow(0, split) } else { @narrow(split, @range - split) }
+    odds.learn(choice)
+  }
+
+  fn put_raw(edit self, value: u64, width: RawWidth) {
+    part = @range >> width
+    @narrow(part * Int(value & ((u64(1) << width) - 1)), part)
+  }
+}
+
+fn Writer.narrow(edit self, skipped: Int, range: Int) {
+  @low += skipped
+  @range = range
+  if @low >= window { @carry() }
+  while @range < least_range {
+    @bytes.push(u8(@low >> 32))
+    @low = (@low & (least_range - 1)) << 8
+    @range <<= 8
+  }
+}
+
+fn Writer.carry(edit self) {
+  @low -= window
+  for i in reverse 0..@bytes.size {
+    @bytes[i] = @bytes[i] +% 1
+    if @bytes[i] != 0 { break }
+  }
+}
+
+pub fn Writer.finish(take self) -> List<u8> {
+  var writer = take self
+
+  // The interval is wide enough to hold a multiple of 2^32, which takes only one more byte.
+  writer.low = writer.low.round_up(least_range)
+  if writer.low >= window { writer.carry() }
+  writer.bytes.push(u8(writer.low >> 32))
+  writer.bytes
+}
+
+pub type Meter { pub readonly cost: Int = 0 }
+
+pub fn Meter.new() -> Meter { Meter {} }
+
+const chance_costs: List<u32> = List.filled_by(1 << chance_bits, chance => cost_of(max(chance, 1)))
+
+fn cost_of(chance: Int) -> u32 {
+  bits = F64(chance_bits) - F64(chance).log2()
+  u32((bits * F64(bit_cost)).round().to_int() else panic("a chance is positive"))
+}
+
+pub Meter is Sink {
+  inline fn put(edit self, edit odds: Odds, choice: Bool) {
+    chance = odds.coded_chance()
+    @cost += chance_costs[if choice { chance } else { (1 << chance_bits) - chance }]
+    odds.learn(choice)
+  }
+
+  inline fn put_raw(edit self, _value: u64, width: RawWidth) { @cost += width * bit_cost }
+}
+
+// `code` is how far into the interval the stream's value lies.
+pub type Reader { bytes: [u8], position: Size, code: Int, range: Int }
+  where 0 <= code < range <= window and range >= least_range
+
+pub fn Reader.new(bytes: [u8]) -> Reader fails Malformed {
+  var code = 0
+  for position in 0..5 { code = code * 256 + byte_at(bytes, position) }
+  Reader { bytes, position: 5, code, range: window }
+}
+
+fn byte_at(bytes: [u8], position: Size) -> u8 fails Malformed {
+  if position < bytes.size { return bytes[position] }
+  if position - bytes.size >= omitted_bytes { fail Malformed {} }
+  0
+}
+
+pub inline fn Reader.get(edit self, edit odds: Odds) -> Bool fails Malformed {
+  split = (@range >> chance_bits) * odds.coded_chance()
+  choice = @code < split
+  if choice { @narrow(@code, split) } else { @narrow(@code - split, @range - split) }
+  odds.learn(choice)
+  choice
+}
+
+pub fn Reader.get_raw(edit self, width: RawWidth) -> u64 fails Malformed {
+  claim if succeeds { Int(result) < 1 << width }
+
+  part = @range >> width
+  value = @code / part
+  if value >= 1 << width { fail Malformed {} }
+  @narrow(@code % part, part)
+  u64(value)
+}
+
+inline fn Reader.narrow(edit self, first_code: Int, first_range: Int) fails Malformed {
+  require 0 <= first_code < first_range <= window
+
+  var code = first_code, range = first_range, position = @position
+  while range < least_range {
+    invariant 0 <= code < range <= window
+    decreases window - range
+
+    code = code * 256 + byte_at(@bytes, position)
+    range *= 256
+    position += 1
+  }
+
+  self = Reader { bytes: @bytes, position, code, range }
+}
+
+pub fn Reader.is_finished(self) -> Bool { @position - omitted_bytes == @bytes.size }
