@@ -19,10 +19,14 @@ pub data Entry { sample: Size, region: Size }
 
 pub fn Sample.point(self) -> Point { Point { x: @x, y: @y } }
 
-pub fn Point.is_within(self, distance: u32, other: Point) -> Bool {
+fn Point.squared_distance(self, other: Point) -> i128 {
   across = i128(@x) - i128(other.x)
   down = i128(@y) - i128(other.y)
-  across * across + down * down <= i128(distance) * i128(distance)
+  across * across + down * down
+}
+
+pub fn Point.is_within(self, distance: u32, other: Point) -> Bool {
+  @squared_distance(other) <= i128(distance) * i128(distance)
 }
 
 pub fn Region.has(self, point: Point) -> Bool {
@@ -30,6 +34,24 @@ pub fn Region.has(self, point: Point) -> Bool {
     :rectangle(box) =>
       0 <= Int(point.x) - box.left < box.width and 0 <= Int(point.y) - box.top < box.height
     :circle(circle) => point.is_within(circle.radius, circle.center)
+  }
+}
+
+// If this is false, then all that's within `distance` of the point is on the same side of the edge.
+pub fn Region.has_edge_near(self, point: Point, distance: u16) -> Bool {
+  match self {
+    :rectangle(box) => {
+      across = Int(point.x) - box.left
+      down = Int(point.y) - box.top
+      depth = min(min(across, Int(box.width) - 1 - across), min(down, Int(box.height) - 1 - down))
+      -Int(distance) <= depth < distance
+    }
+    :circle(circle) => {
+      squared = point.squared_distance(circle.center)
+      inner = i128(circle.radius) - distance
+      outer = i128(circle.radius) + distance
+      squared <= outer * outer and (inner < 0 or squared > inner * inner)
+    }
   }
 }
 

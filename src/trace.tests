@@ -29,3 +29,18 @@ test "entries are listed in order, with starts, returns and overlaps" {
 test "a region that's crossed between two samples isn't entered" {
   expect entries(along_top([-5, 30]), [left_answer]).is_empty()
 }
+
+test "wherever an error could cross an edge, the edge is near" {
+  region = each(left_answer, round_answer)
+  distance = u16(each(0, 2, 6))
+  for x in -8..26 {
+    for y in -13..13 {
+      point = Point { x: i32(x), y: i32(y) }
+      if region.has_edge_near(point, distance) { continue }
+      for i in 0..13 * 13 {
+        moved = Point { x: i32(x + i / 13 - 6), y: i32(y + i % 13 - 6) }
+        if moved.is_within(distance, point) { expect region.has(moved) == region.has(point) }
+      }
+    }
+  }
+}

@@ -1,0 +1,171 @@
+// A reach is a straight movement that speeds up and slows down as smoothly as one can (minimum
+// jerk). Reaches that overlap in time add up, which bends the path.
+//
+// Its distance is rounded to the grid. Its timing is rounded more finely the farther it goes,
+// because a fast pointer shows a small error in time as a large one in position.
+
+import ./corrections { Shift, Step }
+import ./numbers { Magnitudes, get_bits, get_once, put_bits, put_once }
+import ./range_coder { Malformed, Odds, Reader, Sink }
+
+// This bounds the work that each sample takes to decode.
+pub const max_reaches = 64
+
+// Times are in microseconds from the segment's first move. Durations go from 16 ms to 8 s.
+const first_octave = 14
+const last_octave = 22
+const earliest_middle = -(1 << 17)
+const latest_middle = 1 << 23
+
+// The gap between two reaches is usually about 2^18 microseconds.
+const usual_gap_width = 18
+const max_distance_width = 32
+
+type Octave = Int where first_octave <= it <= last_octave
+type DistanceWidth = Int where 1 <= it <= max_distance_width
+type Distance = Int where -(1 << max_distance_width) <= it <= 1 << max_distance_width
+type Middle = Int where earliest_middle <= it <= latest_middle
+
+pub type Reach {
+  pub readonly middle: Middle,
+  pub readonly duration: Int where 1 << first_octave <= it < 2 << last_octave,
+  pub readonly steps_x: Distance,
+  pub readonly steps_y: Distance,
+}
+
+// The share of its distance that a reach has covered at a phase from 0 to 1.
+pub inline fn progress(phase: F64) -> F64 {
+  u = if phase < 0.0 { 0.0 } else if phase > 1.0 { 1.0 } else { phase }
+  u * u * u * (10.0 + u * (6.0 * u - 15.0))
+}
+
+pub fn Reach.start(self) -> F64 { F64(@middle) - F64(@duration) / 2.0 }
+
+// Returns the nearest reach that can be stored, or none if it would go nowhere or is out of range.
+// The distances are in steps of the grid.
+pub fn Reach.rounded(middle: F64, duration: F64, across: F64, down: F64) -> Reach? {
+  farthest = (1 << max_distance_width) - 1
+  steps_x = try across.round().to_int(-farthest, farthest)
+  steps_y = try down.round().to_int(-farthest, farthest)
+  if steps_x == 0 and steps_y == 0 { return none }
+
+  width = distance_width(steps_x, steps_y)
+  rough = try duration.round().to_int(1 << first_octave, 1 << last_octave)
+  stored_duration = nearest_multiple(rough, duration_grain(octave_of(rough), width))
+  grain = middle_grain(octave_of(stored_duration), width)
+  rough_middle = try middle.round().to_int(earliest_middle, latest_middle)
+  stored_middle = try Middle.of(nearest_multiple(rough_middle, grain))
+  Reach { middle: stored_middle, duration: stored_duration, steps_x, steps_y }
+}
+
+fn nearest_multiple(value: Int, grain: Int) -> Int {
+  ((value + (1 << grain) / 2) >> grain) << grain
+}
+
+fn distance_width(steps_x: Distance, steps_y: Distance) -> DistanceWidth {
+  max(steps_x.abs(), steps_y.abs()).bit_width()
+}
+
+fn octave_of(duration: Int) -> Octave { duration.bit_width() - 1 }
+
+// A time is a multiple of 2^grain.
+fn middle_grain(octave: Octave, width: DistanceWidth) -> Int { octave - (width - 1).clamp(2, 12) }
+
+// An error in the duration moves the pointer about a quarter as far as one in the middle does.
+fn duration_grain(octave: Octave, width: DistanceWidth) -> Int { middle_grain(octave, width) + 1 }
+
+// Returns how far the reaches move between each time and the next. It uses only arithmetic that
+// IEEE 754 defines exactly, so that every machine restores the same positions.
+pub simd fn shifts(reaches: [Reach], times: [F64], step: Step) -> List<Shift> {
+  require times.size > 0
+  claim result.size == times.size - 1
+
+  var xs = List.filled(times.size, 0.0), ys = List.filled(times.size, 0.0)
+  for reach in reaches {
+    start = reach.start()
+    rate = 1.0 / F64(reach.duration)
+    across = F64(reach.steps_x * step)
+    down = F64(reach.steps_y * step)
+    for i in 0..times.size {
+      share = progress((times[i] - start) * rate)
+      xs[i] += across * share
+      ys[i] += down * share
+    }
+  }
+
+  List.filled_by(times.size - 1, i => Shift {
+    x: between(xs[i], xs[i + 1]),
+    y: between(ys[i], ys[i + 1]),
+  })
+}
+
+// Positions are rounded before they're subtracted, so that errors don't add up. A shift is only a
+// prediction, so the format caps it.
+inline fn between(from: F64, to: F64) -> i32 {
+  i32(
+    (to.round_half_even() - from.round_half_even()).to_int_clamped(i32.min_value(), i32.max_value())
+  )
+}
+
+// The reaches have to be in order of their middles.
+pub fn put(edit sink: any Sink, reaches: [Reach]) {
+  require reaches.size <= max_reaches
+
+  var model = Model {}, last_middle = earliest_middle
+  for reach in reaches {
+    sink.put(edit model.has_another, true)
+    width = distance_width(reach.steps_x, reach.steps_y)
+    put_once(edit sink, u64(width - 1), 3)
+    put_bits(edit sink, u64(reach.steps_x + (1 << width)), width + 1)
+    put_bits(edit sink, u64(reach.steps_y + (1 << width)), width + 1)
+
+    octave = octave_of(reach.duration)
+    model.octaves.put(edit sink, u64(octaves_by_use.find(octave) else panic("all are listed")), 1)
+    fine = duration_grain(octave, width)
+    put_bits(edit sink, u64(reach.duration >> fine), octave - fine)
+
+    grain = middle_grain(octave, width)
+    gap = (reach.middle >> grain) - (last_middle >> grain)
+    model.gaps.put(edit sink, u64(gap), max(usual_gap_width - grain, 0))
+    last_middle = reach.middle
+  }
+
+  sink.put(edit model.has_another, false)
+}
+
+pub fn get(edit reader: Reader) -> List<Reach> fails Malformed {
+  var model = Model {}, last_middle: Middle = earliest_middle, reaches = List<Reach>()
+  while reader.get(edit model.has_another) {
+    if reaches.size >= max_reaches { fail Malformed {} }
+    width = DistanceWidth.of(i128(get_once(edit reader, 3)) + 1) else fail Malformed {}
+    steps_x = get_distance(edit reader, width)
+    steps_y = get_distance(edit reader, width)
+
+    rank = model.octaves.get(edit reader, 1)
+    if rank >= octaves_by_use.size { fail Malformed {} }
+    octave = octaves_by_use[Int(rank)]
+    fine = duration_grain(octave, width)
+    duration = (1 << octave) + (Int(get_bits(edit reader, octave - fine)) << fine)
+
+    grain = middle_grain(octave, width)
+    gap = u32.of(model.gaps.get(edit reader, max(usual_gap_width - grain, 0)))
+      else fail Malformed {}
+    last_middle = Middle.of(((last_middle >> grain) + gap) << grain) else fail Malformed {}
+    reaches.push(Reach { middle: last_middle, duration, steps_x, steps_y })
+  }
+
+  reaches
+}
+
+fn get_distance(edit reader: Reader, width: DistanceWidth) -> Distance fails Malformed {
+  Distance.of(i128(get_bits(edit reader, width + 1)) - (1 << width)) else fail Malformed {}
+}
+
+// Most reaches take between an eighth of a second and a second.
+const octaves_by_use: [Octave; 9] = [18, 17, 19, 16, 20, 15, 21, 14, 22]
+
+type Model {
+  has_another: Odds = Odds(70, 8),
+  octaves: Magnitudes = Magnitudes(25),
+  gaps: Magnitudes = Magnitudes(45),
+}

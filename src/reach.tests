@@ -1,0 +1,50 @@
+import ./range_coder { Writer }
+
+fn reach_of(middle: F64, duration: F64, across: F64, down: F64) -> Reach {
+  Reach.rounded(middle, duration, across, down) else panic("it's in range")
+}
+
+test "a reach is still before it starts and after it ends, and halfway at its middle" {
+  expect [-1.0, 0.25, 0.5, 2.0].map(phase => progress(phase)) == [0.0, 0.103515625, 0.5, 1.0]
+}
+
+test "a longer reach has its timing rounded more finely" {
+  short = reach_of(300_000.0, 400_000.0, 3.2, -1.0)
+  long = reach_of(300_000.0, 400_000.0, 200.0, -1.0)
+  expect (short.middle, short.duration, short.steps_x, short.steps_y) == (327_680, 393_216, 3, -1)
+  expect (long.middle, long.duration) == (299_008, 401_408)
+}
+
+test "a reach that goes nowhere, or can't be stored, is none" {
+  expect Reach.rounded(0.0, 400_000.0, 0.4, -0.4) is none
+  expect Reach.rounded(0.0, 1000.0, 9.0, 9.0) is none
+  expect Reach.rounded(9e6, 400_000.0, 9.0, 9.0) is none
+  expect Reach.rounded(0.0, 400_000.0, F64.nan(), 9.0) is none
+}
+
+type RoughMiddle = Int where -200_000 <= it <= 8_500_000
+type RoughDuration = Int where 16_000 <= it <= 4_200_000
+type Drafts = List<(RoughMiddle, RoughDuration, i32, i32)> where it.size <= max_reaches
+
+test "rounded reaches read back" (drafts: Drafts) {
+  reaches = drafts
+    .filter_map(
+      draft => Reach.rounded(F64(draft.0), F64(draft.1), 2.0 * F64(draft.2), F64(draft.3))
+    )
+    .sorted_by(reach => reach.middle)
+  var writer = Writer()
+  put(edit writer, reaches)
+  bytes = writer.finish()
+
+  var reader = Reader(bytes)
+  expect get(edit reader) == reaches and reader.is_finished()
+}
+
+test "overlapping reaches add up, and their shifts cover the whole distance" {
+  reaches = [
+    reach_of(262_144.0, 524_288.0, 100.0, 0.0),
+    reach_of(524_288.0, 524_288.0, -20.0, 40.0),
+  ]
+  moved = shifts(reaches, [-9.0, 262_144.0, 524_288.0, 9e6], 3)
+  expect moved.map(shift => (shift.x, shift.y)) == [(150, 0), (120, 60), (-30, 60)]
+}

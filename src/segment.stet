@@ -1,0 +1,122 @@
+// A segment is a few seconds of moves, with the reaches that describe them. A move is a sample that
+// isn't a rest. Most trials are one segment.
+//
+// A segment ends on an exact position and learns its own odds, so a change to its reaches alters
+// the size of no other segment. That's what lets the encoder price a reach exactly.
+
+import ./corrections { Grid, Momentum, Target, Tolerance }
+import ./range_coder { Malformed, Meter, Reader, Sink }
+import ./reach { Reach }
+import ./timeline { Beat }
+import ./trace { Point, Sample }
+
+// A long trace is cut at the slowest moment between these two times, in microseconds.
+const shortest_cut = 3_000_000.0
+const longest_span = 6_000_000.0
+
+// A position that the pointer held, from one sample until the next that isn't a rest.
+pub data Stop { sample: Size, time: Int, has_click: Bool }
+
+pub fn stops_in(beats: [Beat]) -> List<Stop> {
+  var stops = List<Stop>()
+  for sample, beat in beats {
+    if beat.is_rest and stops.size > 0 {
+      stops[stops.size - 1].has_click = stops[stops.size - 1].has_click or beat.is_click
+    } else {
+      stops.push(Stop { sample, time: beat.time, has_click: beat.is_click })
+    }
+  }
+
+  stops
+}
+
+// In the functions below, `stops` begins with the segment's origin, which has been coded already.
+
+fn elapsed(from: Stop, to: Stop) -> F64 { F64(i128(to.time) - i128(from.time)) }
+
+fn times_of(stops: [Stop]) -> List<F64> {
+  require stops.size >= 2
+  claim result.size == stops.size
+
+  stops.map(stop => elapsed(stops[1], stop))
+}
+
+fn must_be_exact(stops: [Stop], at: Size) -> Bool {
+  require at < stops.size
+
+  stops[at].has_click or at == stops.size - 1
+}
+
+// Returns how many of the moves that are left go in the next segment.
+pub fn next_size(stops: [Stop], samples: [Sample]) -> Size {
+  require stops.size >= 2
+
+  if elapsed(stops[1], stops[stops.size - 1]) <= longest_span { return stops.size - 1 }
+
+  var cut = 1, least_speed = F64.infinity()
+  for at in 1..stops.size - 1 {
+    (here, next) = (stops[at], stops[at + 1])
+    if elapsed(stops[1], here) > longest_span { break }
+    if elapsed(stops[1], next) <= shortest_cut or next.time == here.time { continue }
+
+    (from, to) = (samples[here.sample], samples[next.sample])
+    speed = F64((Int(to.x) - from.x).abs() + (Int(to.y) - from.y).abs()) / elapsed(here, next)
+    if speed < least_speed { (cut, least_speed) = (at, speed) }
+  }
+
+  cut
+}
+
+// `times` has the origin's and then each target's, in microseconds from the first target's.
+pub data Segment { origin: Point, times: List<F64>, targets: List<Target>, tolerance: Tolerance }
+  where times.size == targets.size + 1
+
+pub fn Segment.new(stops: [Stop], samples: [Sample], tolerance: Tolerance) -> Segment {
+  require stops.size >= 2
+
+  targets = List.filled_by(stops.size - 1, i => {
+    point = samples[stops[i + 1].sample].point()
+    is_near_edge =
+      tolerance.regions.any(region => region.has_edge_near(point, tolerance.error_limit))
+    Target { point, must_be_exact: must_be_exact(stops, i + 1), is_near_edge }
+  })
+
+  Segment { origin: samples[stops[0].sample].point(), times: times_of(stops), targets, tolerance }
+}
+
+pub fn Segment.grid(self) -> Grid { Grid.for_limit(@tolerance.error_limit) }
+
+// All that the encoder chooses about a segment. The reaches are in order of their middles.
+pub data Plan { reaches: List<Reach>, momentum: Momentum }
+
+pub fn Segment.put(self, edit sink: any Sink, plan: Plan) {
+  sink.put_raw(u64(Int(plan.momentum)), 2)
+  reach.put(edit sink, plan.reaches)
+  shifts = reach.shifts(plan.reaches, @times, @grid().step())
+  corrections.put(edit sink, @origin, @targets, shifts, plan.momentum, @tolerance)
+}
+
+// Returns what `put` would write, in a Meter's units.
+pub fn Segment.cost(self, plan: Plan) -> Int {
+  var meter = Meter()
+  @put(edit meter, plan)
+  meter.cost
+}
+
+// Returns the segment's reaches, and a position for each stop after the origin.
+pub fn get(
+  edit reader: Reader,
+  origin: Point,
+  stops: [Stop],
+  grid: Grid,
+) -> (List<Reach>, List<Point>) fails Malformed {
+  require stops.size >= 2
+  claim if succeeds { result.1.size == stops.size - 1 }
+
+  momentum = Momentum.all[Int(reader.get_raw(2))]
+  reaches = reach.get(edit reader)
+  shifts = reach.shifts(reaches, times_of(stops), grid.step())
+  points =
+    corrections.get(edit reader, origin, shifts, momentum, grid, i => must_be_exact(stops, i + 1))
+  (reaches, points)
+}
