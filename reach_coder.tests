@@ -1,0 +1,105 @@
+// The rules in the spec's words. This shares nothing with the encoder's own check.
+fn expect_rules(original: [Sample], error_limit: u16, regions: [Region]) -> Trial {
+  trial = decode(encode(original, error_limit, regions))
+  restored = trial.samples
+  expect trial.error_limit == error_limit
+  expect restored.map(sample => sample.time) == original.map(sample => sample.time)
+  expect restored.filter(sample => sample.is_click) == original.filter(sample => sample.is_click)
+  expect entries(restored, regions) == entries(original, regions)
+  for i, was in original {
+    now = restored[i]
+    expect (F64(now.x) - F64(was.x)).hypot(F64(now.y) - F64(was.y)) <= F64(error_limit)
+    if i > 0 and (was.x, was.y) == (original[i - 1].x, original[i - 1].y) {
+      expect (now.x, now.y) == (restored[i - 1].x, restored[i - 1].y)
+    }
+  }
+
+  trial
+}
+
+fn at(ms: Int, x: Int, y: Int, is_click: Bool = false) -> Sample {
+  Sample { time: ms * 1000, x: i32(x), y: i32(y), is_click }
+}
+
+test "any samples in order keep the rules" (
+  samples: List<Sample>,
+  limit: u16,
+  regions: List<Region>,
+) {
+  _ = expect_rules(samples.sorted_by(sample => sample.time), limit, regions)
+}
+
+type Nudge = Int where -4 <= it <= 4
+type SmallLimit = u16 where it <= 9
+
+// Small steps among small regions, so that most samples are near an edge.
+test "a walk along the edges of regions keeps the rules" (
+  steps: List<(u8, Nudge, Nudge)>,
+  limit: SmallLimit,
+) {
+  regions: List<Region> = [
+    :rectangle(Rectangle { left: 0, top: -9, width: 1, height: 18 }),
+    :rectangle(Rectangle { left: 1, top: 0, width: 6, height: 6 }),
+    :circle(Circle { center: Point { x: -2, y: 2 }, radius: 4 }),
+  ]
+
+  var samples = List<Sample>(), ms = 0, x = 0, y = 0
+  for (wait, across, down) in steps {
+    (ms, x, y) = (ms + wait, x + across, y + down)
+    samples.push(at(ms, x, y, wait % 8 == 7))
+  }
+
+  _ = expect_rules(samples, limit, regions)
+}
+
+test "an empty trial, a lone click and a pointer that never moves" {
+  expect expect_rules([], 2, []).samples.is_empty()
+  _ = expect_rules([at(5, -3, 4, true)], 2, [])
+  _ = expect_rules(List.filled_by(50, i => at(i, 7, 7, i == 20)), 2, [])
+}
+
+test "the ends of every range" {
+  (low, high) = (i32.min_value(), i32.max_value())
+  samples = List.filled_by(40, i => Sample {
+    time: if i < 20 { Int.min_value() + i * 16_000 } else { Int.max_value() - (39 - i) * 16_000 },
+    x: if i % 3 == 0 { low } else { high },
+    y: if i % 8 < 4 { high - i32(i) } else { low + i32(i) },
+  })
+
+  _ = expect_rules(samples, u16(each(0, 3, 65535)), [])
+}
+
+test "samples may share a time, and may not go back in time" {
+  _ = expect_rules(List.filled_by(50, i => at(0, i * i, i)), 2, [])
+  expect encode([at(0, 0, 0), at(9, 1, 1), at(8, 2, 2)], 2, []) fails OutOfOrder { sample: 2 }
+}
+
+const short_trial = [
+  at(0, 5, 5),
+  at(17, 9, 4),
+  at(33, 40, -8),
+  at(50, 44, -9),
+  at(90, 44, -9, true),
+]
+
+test "a trial that's cut short, extended or changed in any bit is refused" {
+  bytes = encode(short_trial, 2, [])
+  for size in 0..bytes.size { expect decode(bytes[..size]) fails :damaged }
+  expect decode(bytes + [0]) fails :damaged
+  for bit in 0..bytes.size * 8 {
+    var changed = copy bytes
+    changed[bit / 8] ^= u8(1) << (bit % 8)
+    expect decode(changed) fails :damaged
+  }
+}
+
+test "a trial with more samples than the caller allows is refused" {
+  bytes = encode(short_trial, 2, [])
+  expect decode(bytes, max_samples: 5).samples.size == 5
+  expect decode(bytes, max_samples: 4) fails :too_many_samples(5)
+}
+
+test "a movement's progress is on the samples' clock" {
+  movement = Movement { start: 1000.0, duration: 400.0, across: 30, down: 0 }
+  expect [0, 1200, 1400].map(time => progress(movement, time)) == [0.0, 0.5, 1.0]
+}
