@@ -1,3 +1,5 @@
+import ./demo/participant { Behavior, Recorder, answers }
+
 // The rules in the spec's words. This shares nothing with the encoder's own check.
 fn expect_rules(original: [Sample], error_limit: u16, regions: [Region]) -> Trial {
   trial = decode(encode(original, error_limit, regions))
@@ -102,4 +104,21 @@ test "a trial with more samples than the caller allows is refused" {
 test "a movement's progress is on the samples' clock" {
   movement = Movement { start: 1000.0, duration: 400.0, across: 30, down: 0 }
   expect [0, 1200, 1400].map(time => progress(movement, time)) == [0.0, 0.5, 1.0]
+}
+
+test "a participant's trial keeps the rules" (
+  seed: u16,
+  behavior: Behavior,
+  limit: SmallLimit,
+  is_shaky: Bool,
+  reports_rests: Bool,
+) {
+  recorder = Recorder { tremor: if is_shaky { 3.0 } else { 0.3 }, reports_rests }
+  _ = expect_rules(participant.trial(seed, behavior, recorder), limit, answers)
+}
+
+test "a change of mind comes back as the right answer and then the left" {
+  samples = participant.trial(1, :changes_mind)
+  restored = expect_rules(samples, u16(each(2, 40, 500)), answers).samples
+  expect entries(restored, answers).map(entry => entry.region) == [1, 0]
 }
