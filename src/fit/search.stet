@@ -1,0 +1,78 @@
+// Finds where the fit is poorest, by trying reaches of several durations all along the motion that
+// isn't explained yet (matching pursuit).
+
+import ./motion { Draft, Motion, Span, dot, phase_at, share_at }
+
+const durations: [F32; 6] = [130.0, 220.0, 370.0, 620.0, 1040.0, 1750.0]
+const probes_per_duration = 4.0
+
+// A reach can't pay for itself if most of it falls between two knots.
+const max_energy = 0.5
+
+// Nor is it worth trying if it explains less than this, in squared steps.
+const least_gain = 1.0
+
+// A reach of one step. Its movements over the span are in `shapes`, from `offset` on, and `energy`
+// is the sum of their squares.
+data Probe { middle: F32, duration: F32, span: Span, offset: Size, energy: F32 }
+
+pub type Search { probes: List<Probe>, shapes: List<F32> }
+
+pub simd fn Search.new(motion: Motion) -> Search {
+  var probes = List<Probe>(), shapes = List<F32>()
+  last_time = motion.times[motion.times.size - 1]
+  for duration in durations {
+    rate = 1.0 / duration
+    var middle = F32(0)
+    while middle <= last_time {
+      start = middle - 0.5 * duration
+      span = motion.span(start, start + duration)
+      times = motion.times[span.first..span.end + 1]
+      offset = shapes.size
+      for i in 0..times.size - 1 {
+        shapes.push(
+          share_at(phase_at(times[i + 1], start, rate)) - share_at(phase_at(times[i], start, rate))
+        )
+      }
+
+      energy = dot(shapes[offset..], shapes[offset..])
+      if 0.0 < energy <= max_energy {
+        probes.push(Probe { middle, duration, span, offset, energy })
+      }
+
+      middle += duration / probes_per_duration
+    }
+  }
+
+  Search { probes, shapes }
+}
+
+// Returns the reach that explains most of what's left, if any is worth trying.
+pub simd fn Search.best(self, left: Motion) -> Draft? {
+  var best: Draft? = none, best_gain: F32 = least_gain
+  for probe in @probes {
+    Span { first, end } = probe.span
+    shape = @shapes[probe.offset..probe.offset + end - first]
+    across = dot(shape, left.across[first..end])
+    down = dot(shape, left.down[first..end])
+    if across * across + down * down <= best_gain * probe.energy { continue }
+
+    best_gain = (across * across + down * down) / probe.energy
+    best = Draft {
+      middle: probe.middle,
+      duration: probe.duration,
+      across: across / probe.energy,
+      down: down / probe.energy,
+    }
+  }
+
+  best
+}
+
+// Stops looking around a reach that `best` returned, because it didn't pay. Any probe that overlaps
+// more than its tail would only find it again.
+pub fn Search.give_up_near(edit self, draft: Draft) {
+  @probes.retain(
+    probe => (probe.middle - draft.middle).abs() > 0.4 * (probe.duration + draft.duration)
+  )
+}
