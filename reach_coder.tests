@@ -1,3 +1,4 @@
+import random
 import ./demo/participant { Behavior, Recorder, answers }
 
 // The rules in the spec's words. This shares nothing with the encoder's own check.
@@ -121,4 +122,56 @@ test "a change of mind comes back as the right answer and then the left" {
   samples = participant.trial(1, :changes_mind)
   restored = expect_rules(samples, u16(each(2, 40, 500)), answers).samples
   expect entries(restored, answers).map(entry => entry.region) == [1, 0]
+}
+
+// Samples these movements exactly, at 125 Hz.
+fn trace_of(movements: [Movement], ms: Int) -> List<Sample> {
+  List.filled_by(ms / 8, i => {
+    var x = 0.0, y = 0.0
+    for movement in movements {
+      x += F64(movement.across) * progress(movement, i * 8000)
+      y += F64(movement.down) * progress(movement, i * 8000)
+    }
+
+    at(i * 8, x.round().to_int() else panic("finite"), y.round().to_int() else panic("finite"))
+  })
+}
+
+fn expect_recovered(made: [Movement], ms: Int) {
+  found = expect_rules(trace_of(made, ms), 2, []).movements
+  expect found.size == made.size
+  for i, truth in made {
+    expect found[i].start.is_near(truth.start, 15_000.0)
+    expect found[i].duration.is_near(truth.duration, 25_000.0)
+    expect (found[i].across - truth.across).abs() <= 12 and (found[i].down - truth.down).abs() <= 12
+  }
+}
+
+test "the movements of a change of mind are recovered, though they overlap" {
+  expect_recovered(
+    [
+      Movement { start: 200_000.0, duration: 600_000.0, across: -400, down: -450 },
+      Movement { start: 550_000.0, duration: 700_000.0, across: 850, down: -100 },
+    ],
+    1500,
+  )
+}
+
+test "the movements of a long session are recovered, across its segments" {
+  made = List.filled_by(12, i => Movement {
+    start: 100_000.0 + 1_300_000.0 * F64(i),
+    duration: 500_000.0 + 20_000.0 * F64(i),
+    across: if i % 2 == 0 { 700 } else { -650 },
+    down: 300 - 50 * i,
+  })
+
+  expect_recovered(made, 16_000)
+}
+
+test "a steady glide and pure noise get no movements" {
+  expect expect_rules(List.filled_by(100, i => at(i * 16, i * 7, 0)), 2, []).movements.is_empty()
+
+  var rng = random.new(1)
+  noise = List.filled_by(100, i => at(i * 16, rng.below(500), rng.below(500)))
+  expect expect_rules(noise, 2, []).movements.is_empty()
 }

@@ -1,9 +1,47 @@
-// Chooses the plan that stores a segment in the fewest bits.
+// Chooses how to store a segment. The fitter proposes reaches, and this keeps those that pay.
 
 import ./corrections { Momentum }
+import ./fit/grow { grow }
+import ./range_coder { bit_cost }
+import ./reach { Reach }
 import ./segment { Plan, Segment }
 
-pub fn plan(segment: Segment) -> Plan {
-  plans = Momentum.all.map(momentum => Plan { reaches: [], momentum })
-  plans.min_by(candidate => segment.cost(candidate)) else panic("there's a momentum")
+// A reach has to save a whole bit, which is far more than the meter can be off by.
+const least_saving = bit_cost
+
+data Offer { plan: Plan, cost: Int }
+
+pub fn plan(segment: Segment) -> Plan { keep_paying(segment, grow(segment)) }
+
+// Drops reaches until the segment would be larger without any one of them, or without them all.
+fn keep_paying(segment: Segment, proposed: [Reach]) -> Plan {
+  var best = cheapest(segment, proposed)
+
+  // Dropping one reach changes what the others save, so they're all priced again.
+  while best.plan.reaches.size > 0 { best = without_a_useless_reach(segment, best) else break }
+
+  bare = cheapest(segment, [])
+  if best.cost + least_saving <= bare.cost { best.plan } else { bare.plan }
+}
+
+// The worst goes first, since a harmful reach can make a good one look useless.
+fn without_a_useless_reach(segment: Segment, offer: Offer) -> Offer? {
+  reaches = offer.plan.reaches
+  var best: Offer? = none, cost_to_beat = offer.cost + least_saving
+  for i in 0..reaches.size {
+    smaller = cheapest(segment, reaches[..i] + reaches[i + 1..])
+    if smaller.cost < cost_to_beat { (cost_to_beat, best) = (smaller.cost, smaller) }
+  }
+
+  best
+}
+
+// Chooses the momentum, so that a reach gets no credit for what momentum would do for free.
+fn cheapest(segment: Segment, reaches: [Reach]) -> Offer {
+  offers = Momentum.all.map(momentum => {
+    candidate = Plan { reaches, momentum }
+    Offer { plan: candidate, cost: segment.cost(candidate) }
+  })
+
+  offers.min_by(offer => offer.cost) else panic("there's a momentum")
 }

@@ -72,6 +72,7 @@ pub data Segment { origin: Point, times: List<F64>, targets: List<Target>, toler
   where times.size == targets.size + 1
 
 pub fn Segment.new(stops: [Stop], samples: [Sample], tolerance: Tolerance) -> Segment {
+  from tolerance
   require stops.size >= 2
 
   targets = List.filled_by(stops.size - 1, i => {

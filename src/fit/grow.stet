@@ -1,0 +1,64 @@
+// Fits a segment by adding a reach wherever the fit is poor, for as long as that saves bits.
+
+import ../reach { Reach, max_reaches }
+import ../segment { Plan, Segment }
+import ./motion { Draft, Motion }
+import ./refine { max_group, refine }
+import ./search { Search }
+
+// `left` is the motion that the drafts don't explain.
+data Fit { drafts: List<Draft>, left: Motion }
+
+// Returns reaches in order of their middles. A later one may have made an earlier one useless.
+pub fn grow(segment: Segment) -> List<Reach> {
+  var fit = Fit { drafts: [], left: Motion.of(segment) }
+  var search = Search(fit.left), cost = price(segment, fit)
+  while fit.drafts.size < max_reaches {
+    guess = search.best(fit.left) else break
+    var larger = copy fit
+    larger.add(guess)
+
+    larger_cost = price(segment, larger)
+    if larger_cost < cost {
+      (fit, cost) = (larger, larger_cost)
+    } else {
+      search.give_up_near(guess)
+    }
+  }
+
+  fit.reaches()
+}
+
+// With momentum, a half-fitted segment can cost more than a bare one, and the fit would never get
+// started. So it's judged without.
+fn price(segment: Segment, fit: Fit) -> Int {
+  segment.cost(Plan { reaches: fit.reaches(), momentum: :hold })
+}
+
+fn Fit.reaches(self) -> List<Reach> {
+  var reaches = @drafts.filter_map(draft => draft.rounded())
+  reaches.sort_by(reach => reach.middle)
+  reaches
+}
+
+// Adds a reach, and adjusts it together with those that overlap it most.
+fn Fit.add(edit self, guess: Draft) {
+  @drafts.sort_by(draft => -separation(draft, guess))
+
+  var group: List<Draft> = [guess]
+  while group.size < max_group
+      and @drafts.last() is some(nearest)
+      and separation(nearest, guess) < 1.0 {
+    group.push(nearest)
+    _ = @drafts.pop()
+  }
+
+  @left.subtract(guess)
+  refine(edit group, edit @left)
+  @drafts.extend(group)
+}
+
+// This is 0 for reaches that peak together, and 1 for reaches that just touch.
+fn separation(a: Draft, b: Draft) -> F32 {
+  2.0 * (a.middle - b.middle).abs() / (a.duration + b.duration)
+}
