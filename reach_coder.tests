@@ -175,3 +175,10 @@ test "a steady glide and pure noise get no movements" {
   noise = List.filled_by(100, i => at(i * 16, rng.below(500), rng.below(500)))
   expect expect_rules(noise, 2, []).movements.is_empty()
 }
+
+// The second stroke here saves nothing until a third reach has mended its shape.
+test "a large lopsided stroke isn't left out of the fit" {
+  movements = expect_rules(participant.trial(2, :changes_mind), 5, answers).movements
+  expect movements.any(movement => movement.across < -300)
+    and movements.any(movement => movement.across > 500)
+}

@@ -19,7 +19,7 @@ pub fn grow(segment: Segment) -> List<Reach> {
     larger.add(guess)
 
     larger_cost = price(segment, larger)
-    if larger_cost < cost {
+    if larger_cost < cost or is_headway(fit.left, larger.left, guess) {
       (fit, cost) = (larger, larger_cost)
     } else {
       search.give_up_near(guess)
@@ -27,6 +27,18 @@ pub fn grow(segment: Segment) -> List<Reach> {
   }
 
   fit.reaches()
+}
+
+const headway_share = 0.3
+const headway_gain = 10.0
+
+// A large movement that takes two reaches saves few bits until it has both. So a reach is let in on
+// trust if it removes most of a large error, and the planner drops it later if it still doesn't
+// pay.
+fn is_headway(before: Motion, after: Motion, guess: Draft) -> Bool {
+  span = before.span(guess.start(), guess.end())
+  (was, now) = (before.energy(span), after.energy(span))
+  now < headway_share * was and was - now > headway_gain
 }
 
 // With momentum, a half-fitted segment can cost more than a bare one, and the fit would never get

@@ -70,6 +70,12 @@ pub fn Motion.span(self, from: F32, to: F32) -> Span {
   Span { first, end: first + size.round_up(lanes) }
 }
 
+// Returns the sum of the squared movements in a span.
+pub simd fn Motion.energy(self, span: Span) -> F32 {
+  (across, down) = (@across[span.first..span.end], @down[span.first..span.end])
+  dot(across, across) + dot(down, down)
+}
+
 // Takes a reach's movement out of this one, or with a weight of -1 puts it back.
 pub simd fn Motion.subtract(edit self, draft: Draft, weight: F32 = 1.0) {
   Span { first, end } = @span(draft.start(), draft.end())

@@ -10,7 +10,7 @@ const probes_per_duration = 4.0
 const max_energy = 0.5
 
 // Nor is it worth trying if it explains less than this, in squared steps.
-const least_gain = 1.0
+const least_gain = 0.5
 
 // A reach of one step. Its movements over the span are in `shapes`, from `offset` on, and `energy`
 // is the sum of their squares.
