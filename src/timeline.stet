@@ -1,7 +1,8 @@
 // Codes, without loss, when each sample was taken, and whether it was a click or a rest.
 //
 // Intervals are counted in the clock's unit, which is their greatest common divisor. Each is coded
-// as its difference from the usual one, at odds that depend on the two before it, since a 60 Hz
+// as a number of usual intervals, or frames, and its difference from that. A browser skips the
+// frames in which nothing moved. The difference's odds depend on the two before it, since a 60 Hz
 // screen on a millisecond clock gives a pattern such as 17, 17, 16.
 
 import leb128
@@ -49,7 +50,7 @@ pub fn put(edit writer: Writer, samples: [Sample]) {
   put_once(edit writer, u64(pace.jitter_width), 0)
   for i in 0..samples.size {
     if i > 0 { pace.put(edit writer, intervals[i - 1]) }
-    marks.put(edit writer, beat_at(samples, i), is_last: i == samples.size - 1)
+    marks.put(edit writer, beat_at(samples, i), is_end: i == 0 or i == samples.size - 1)
   }
 }
 
@@ -67,7 +68,7 @@ pub fn get(edit reader: Reader, count: Size) -> List<Beat> fails Malformed {
       time = Int.of(i128(time) + i128(elapsed)) else fail Malformed {}
     }
 
-    beats.push(marks.get(edit reader, time, is_last: i == count - 1))
+    beats.push(marks.get(edit reader, time, is_end: i == 0 or i == count - 1))
   }
 
   beats
@@ -84,9 +85,12 @@ type Pace {
   jitter_width: JitterWidth,
   last: Deviation = :usual,
   before_last: Deviation = :usual,
+  has_skipped: Bool = false,
+  is_skip_after: [Odds; 2] = [Odds(5, 8), Odds(30)],
+  skips: Magnitudes = Magnitudes(55),
   is_unusual: [Odds; 9] = [Odds(50, 2); 9],
   is_longer: [Odds; 9] = [Odds(50, 2); 9],
-  excess: [Magnitudes; 2] = [Magnitudes(40); 2],
+  excess: [Magnitudes; 2] = [Magnitudes(25), Magnitudes(45)],
 }
 
 fn Pace.of(intervals: [u64]) -> Pace {
@@ -111,57 +115,85 @@ fn Pace.record(edit self, deviation: Deviation) {
 }
 
 fn Pace.put(edit self, edit writer: Writer, units: u64) {
-  context = @context()
-  writer.put(edit @is_unusual[context], units != @usual)
-  if units == @usual { return @record(:usual) }
+  is_skip = @usual > 0 and units > @usual and units - @usual > @usual / 2
+  writer.put(edit @is_skip_after[Int(@has_skipped)], is_skip)
+  @has_skipped = is_skip
 
-  is_longer = units > @usual
-  writer.put(edit @is_longer[context], is_longer)
-  difference = if is_longer { units - @usual } else { @usual - units }
-  @excess[Int(is_longer)].put(edit writer, difference - 1, @jitter_width)
-  @record(if is_longer { :longer } else { :shorter })
+  var frames = i128(1)
+  if is_skip {
+    frames = (i128(units) + i128(@usual / 2)) / i128(@usual)
+    @skips.put(edit writer, u64(frames - 2))
+  }
+
+  @put_difference(edit writer, i128(units) - frames * i128(@usual))
 }
 
 fn Pace.get(edit self, edit reader: Reader) -> u64 fails Malformed {
+  @has_skipped = reader.get(edit @is_skip_after[Int(@has_skipped)])
+
+  var whole = i128(@usual)
+  if @has_skipped {
+    extra = @skips.get(edit reader).checked_mul(@usual) else fail Malformed {}
+    whole = 2 * i128(@usual) + i128(extra)
+  }
+
+  u64.of(whole + @get_difference(edit reader)) else fail Malformed {}
+}
+
+fn Pace.put_difference(edit self, edit writer: Writer, difference: i128) {
+  context = @context()
+  writer.put(edit @is_unusual[context], difference != 0)
+  if difference == 0 { return @record(:usual) }
+
+  is_longer = difference > 0
+  writer.put(edit @is_longer[context], is_longer)
+  size = if is_longer { difference } else { -difference }
+  @excess[Int(@has_skipped)].put(edit writer, u64(size - 1), @jitter_width)
+  @record(if is_longer { :longer } else { :shorter })
+}
+
+fn Pace.get_difference(edit self, edit reader: Reader) -> i128 fails Malformed {
+  claim if succeeds { -(1 << 64) <= result <= 1 << 64 }
+
   context = @context()
   if not reader.get(edit @is_unusual[context]) {
     @record(:usual)
-    return @usual
+    return 0
   }
 
   is_longer = reader.get(edit @is_longer[context])
-  difference = i128(@excess[Int(is_longer)].get(edit reader, @jitter_width)) + 1
+  size = i128(@excess[Int(@has_skipped)].get(edit reader, @jitter_width)) + 1
   @record(if is_longer { :longer } else { :shorter })
-  u64.of(i128(@usual) + if is_longer { difference } else { -difference }) else fail Malformed {}
+  if is_longer { size } else { -size }
 }
 
-// A trial usually ends with a click, and a click is usually where the pointer already was.
+// A trial often starts and ends with a click, and a click is usually where the pointer already was.
 type Marks {
   was_rest: Bool = false,
   is_click: Odds = Odds(1, 40),
-  is_last_click: Odds = Odds(75),
+  is_click_at_end: Odds = Odds(60),
   is_click_at_rest: Odds = Odds(75),
   is_rest_after: [Odds; 2] = [Odds(3, 8), Odds(75)],
 }
 
 fn Marks.new() -> Marks { Marks {} }
 
-fn Marks.click_odds(self, is_last: Bool) -> edit Odds {
-  if is_last { @is_last_click } else { @is_click }
+fn Marks.click_odds(self, is_end: Bool) -> edit Odds {
+  if is_end { @is_click_at_end } else { @is_click }
 }
 
 fn Marks.rest_odds(self, is_click: Bool) -> edit Odds {
   if is_click { @is_click_at_rest } else { @is_rest_after[Int(@was_rest)] }
 }
 
-fn Marks.put(edit self, edit writer: Writer, beat: Beat, is_last: Bool) {
-  writer.put(edit @click_odds(is_last), beat.is_click)
+fn Marks.put(edit self, edit writer: Writer, beat: Beat, is_end: Bool) {
+  writer.put(edit @click_odds(is_end), beat.is_click)
   writer.put(edit @rest_odds(beat.is_click), beat.is_rest)
   @was_rest = beat.is_rest
 }
 
-fn Marks.get(edit self, edit reader: Reader, time: Int, is_last: Bool) -> Beat fails Malformed {
-  is_click = reader.get(edit @click_odds(is_last))
+fn Marks.get(edit self, edit reader: Reader, time: Int, is_end: Bool) -> Beat fails Malformed {
+  is_click = reader.get(edit @click_odds(is_end))
   is_rest = reader.get(edit @rest_odds(is_click))
   @was_rest = is_rest
   Beat { time, is_click, is_rest }

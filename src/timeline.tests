@@ -40,3 +40,8 @@ test "ten seconds of a steady clock take a few bytes, even if it's rounded to mi
   expect round_trip(moving_at(List.filled_by(600, i => i * 16_667))) <= 12
   expect round_trip(moving_at(List.filled_by(600, i => i * 1000 / 60 * 1000))) <= 14
 }
+
+test "skipped frames cost a few bits each" {
+  frames = List.filled_by(600, i => i).filter(frame => frame % 20 != 7)
+  expect round_trip(moving_at(frames.map(frame => frame * 16_667 + frame / 599))) <= 40
+}
