@@ -10,24 +10,36 @@ import ./numbers { Magnitudes, get_bits, put_bits }
 import ./range_coder { Malformed, Odds, Reader, Sink }
 import ./trace { Point, Region, are_in_same_regions }
 
-// A grid's step is 2 * slack + 1, so every position is within `slack` of it on each axis.
-pub data Grid { slack: u16 }
+// A step is 2 * slack + 1, so every position is within `slack` of a whole number of them.
+pub data Spacing { slack: u16 }
 
 pub type Step = Int where 1 <= it < 1 << 17
 
-pub fn Grid.for_limit(error_limit: u16) -> Grid {
-  Grid { slack: u16((Int(error_limit) * error_limit / 2).isqrt()) }
-}
-
-pub fn Grid.step(self) -> Step { 2 * Int(@slack) + 1 }
+pub fn Spacing.step(self) -> Step { 2 * Int(@slack) + 1 }
 
 // Returns the whole number of steps that's nearest to a distance.
-fn Grid.steps_in(self, distance: Int) -> Int {
+inline fn Spacing.steps_in(self, distance: Int) -> Int {
   steps = (distance.abs() + @slack) / @step()
   if distance < 0 { -steps } else { steps }
 }
 
-fn Grid.remainder_width(self) -> Int { (@step() - 1).bit_width() }
+inline fn Spacing.remainder_width(self) -> Int { (@step() - 1).bit_width() }
+
+pub data Grid { across: Spacing, down: Spacing }
+
+// A cell is as wide as the largest square that fits inside the limit, and then as tall as it can
+// be. Answers usually differ from left to right, so that's the axis that stays finer.
+pub fn Grid.for_limit(error_limit: u16) -> Grid {
+  squared = Int(error_limit) * error_limit
+  across = (squared / 2).isqrt()
+  down = (squared - across * across).isqrt()
+  Grid { across: Spacing { slack: u16(across) }, down: Spacing { slack: u16(down) } }
+}
+
+// The unit of a reach's distance, along both axes.
+pub fn Grid.step(self) -> Step { @across.step() }
+
+fn Grid.is_lossless(self) -> Bool { @down.slack == 0 }
 
 // How far the reaches moved between two samples.
 pub data Shift { x: i32, y: i32 }
@@ -68,27 +80,28 @@ pub fn put(
   require shifts.size == targets.size
 
   grid = Grid.for_limit(tolerance.error_limit)
-  step = grid.step()
-  var model = Model(), across = Axis { position: origin.x }, down = Axis { position: origin.y }
+  var across = Axis { spacing: grid.across, position: origin.x }
+  var down = Axis { spacing: grid.down, position: origin.y }
+  var model = Model()
   for i, target in targets {
     shift = shifts[i]
     var x = across.predict(shift.x, momentum), y = down.predict(shift.y, momentum)
     var steps_x = 0, steps_y = 0, is_exact = target.must_be_exact
     if is_exact or not tolerance.allows(target, x, y) {
-      steps_x = grid.steps_in(target.point.x - x)
-      steps_y = grid.steps_in(target.point.y - y)
-      x += steps_x * step
-      y += steps_y * step
+      steps_x = grid.across.steps_in(target.point.x - x)
+      steps_y = grid.down.steps_in(target.point.y - y)
+      x += steps_x * grid.across.step()
+      y += steps_y * grid.down.step()
       is_exact = is_exact or not tolerance.allows(target, x, y)
     }
 
-    model.put_steps(edit sink, across.context(shift.x, step, false), steps_x)
-    model.put_steps(edit sink, down.context(shift.y, step, steps_x != 0), steps_y)
-    if grid.slack > 0 {
+    model.put_steps(edit sink, across.context(shift.x, false), steps_x)
+    model.put_steps(edit sink, down.context(shift.y, steps_x != 0), steps_y)
+    if not grid.is_lossless() {
       if not target.must_be_exact { sink.put(edit model.is_exact, is_exact) }
       if is_exact {
-        put_bits(edit sink, u64(target.point.x - x + grid.slack), grid.remainder_width())
-        put_bits(edit sink, u64(target.point.y - y + grid.slack), grid.remainder_width())
+        put_remainder(edit sink, grid.across, target.point.x - x)
+        put_remainder(edit sink, grid.down, target.point.y - y)
         x = target.point.x
         y = target.point.y
       }
@@ -110,17 +123,17 @@ pub inline fn get(
 ) -> List<Point> fails Malformed {
   claim if succeeds { result.size == shifts.size }
 
-  step = grid.step()
-  var model = Model(), across = Axis { position: origin.x }, down = Axis { position: origin.y }
-  var points = List<Point>()
+  var across = Axis { spacing: grid.across, position: origin.x }
+  var down = Axis { spacing: grid.down, position: origin.y }
+  var model = Model(), points = List<Point>()
   for i, shift in shifts {
-    steps_x = model.get_steps(edit reader, across.context(shift.x, step, false))
-    steps_y = model.get_steps(edit reader, down.context(shift.y, step, steps_x != 0))
-    var x = across.predict(shift.x, momentum) + steps_x * step
-    var y = down.predict(shift.y, momentum) + steps_y * step
-    if grid.slack > 0 and (must_be_exact(i) or reader.get(edit model.is_exact)) {
-      x += get_remainder(edit reader, grid)
-      y += get_remainder(edit reader, grid)
+    steps_x = model.get_steps(edit reader, across.context(shift.x, false))
+    steps_y = model.get_steps(edit reader, down.context(shift.y, steps_x != 0))
+    var x = across.predict(shift.x, momentum) + steps_x * grid.across.step()
+    var y = down.predict(shift.y, momentum) + steps_y * grid.down.step()
+    if not grid.is_lossless() and (must_be_exact(i) or reader.get(edit model.is_exact)) {
+      x += get_remainder(edit reader, grid.across)
+      y += get_remainder(edit reader, grid.down)
     }
 
     point = Point { x: i32.of(x) else fail Malformed {}, y: i32.of(y) else fail Malformed {} }
@@ -132,10 +145,14 @@ pub inline fn get(
   points
 }
 
-fn get_remainder(edit reader: Reader, grid: Grid) -> i32 fails Malformed {
-  code = get_bits(edit reader, grid.remainder_width())
-  if code >= u64(grid.step()) { fail Malformed {} }
-  i32(Int(code) - grid.slack)
+fn put_remainder(edit sink: any Sink, spacing: Spacing, remainder: Int) {
+  put_bits(edit sink, u64(remainder + spacing.slack), spacing.remainder_width())
+}
+
+fn get_remainder(edit reader: Reader, spacing: Spacing) -> i32 fails Malformed {
+  code = get_bits(edit reader, spacing.remainder_width())
+  if code >= u64(spacing.step()) { fail Malformed {} }
+  i32(Int(code) - spacing.slack)
 }
 
 // A position, two shifts and an earlier movement are all that a correction can have to undo.
@@ -145,6 +162,7 @@ type Steps = Int where -max_steps <= it <= max_steps
 
 // What's remembered of the samples so far, along x or y.
 type Axis {
+  spacing: Spacing,
   position: i32,
 
   // The part of the last movement that the reaches didn't explain.
@@ -170,8 +188,8 @@ inline fn Axis.advance(edit self, position: i32, shift: i32, steps: Steps) {
 data Context { level: Int where 0 <= it <= 41, is_after_other: Bool, was_negative: Bool }
 
 // Uneven sampling shows most at speed, so a larger correction is expected there.
-inline fn Axis.context(self, shift: i32, step: Step, is_after_other: Bool) -> Context {
-  expected = @activity + Int(shift).abs() / step
+inline fn Axis.context(self, shift: i32, is_after_other: Bool) -> Context {
+  expected = @activity + Int(shift).abs() / @spacing.step()
   Context { level: expected.bit_width(), is_after_other, was_negative: @last_sign < 0 }
 }
 

@@ -25,7 +25,9 @@ fn loose(x: i32, y: i32) -> Target {
 }
 
 test "the grid is the coarsest that meets the limit" {
-  expect [0, 1, 2, 3, 4, 5].map(limit => Grid.for_limit(u16(limit)).step()) == [1, 1, 3, 5, 5, 7]
+  grids = [0, 1, 2, 3, 4, 5].map(limit => Grid.for_limit(u16(limit)))
+  expect grids.map(grid => grid.across.step()) == [1, 1, 3, 5, 5, 7]
+  expect grids.map(grid => grid.down.step()) == [1, 3, 3, 5, 7, 9]
 }
 
 test "every position is restored within its limits, however bad the prediction" (
