@@ -44,13 +44,14 @@ fn Grid.is_lossless(self) -> Bool { @down.slack == 0 }
 // How far the reaches moved between two samples.
 pub data Shift { x: i32, y: i32 }
 
-// How much of the last movement that the reaches didn't explain is expected again, in halves. It
-// bounces back after a tremor, and carries on in a movement that has no reach.
-pub table Momentum | halves: Int {
-  bounce           | -1
-  hold             | 0
-  coast            | 1
-  carry            | 2
+// How the movement that the reaches don't explain is expected to go on. At each sample, this drift
+// keeps a share of itself and gains a share of the correction, both in sixteenths. It bounces back
+// after a tremor, and carries on in a movement that has no reach.
+pub table Momentum | keeps: Int | gains: Int {
+  bounce           | 0          | -5
+  hold             | 0          | 0
+  coast            | 16         | 6
+  carry            | 16         | 16
 }
 
 // A position to restore. The decoder knows whether it has to be exact, so that isn't coded.
@@ -85,7 +86,7 @@ pub fn put(
   var model = Model()
   for i, target in targets {
     shift = shifts[i]
-    var x = across.predict(shift.x, momentum), y = down.predict(shift.y, momentum)
+    var x = across.predict(shift.x), y = down.predict(shift.y)
     var steps_x = 0, steps_y = 0, is_exact = target.must_be_exact
     if is_exact or not tolerance.allows(target, x, y) {
       steps_x = grid.across.steps_in(target.point.x - x)
@@ -95,8 +96,8 @@ pub fn put(
       is_exact = is_exact or not tolerance.allows(target, x, y)
     }
 
-    model.put_steps(edit sink, across.context(shift.x, false), steps_x)
-    model.put_steps(edit sink, down.context(shift.y, steps_x != 0), steps_y)
+    model.put_steps(edit sink, across.context(shift.x), steps_x)
+    model.put_steps(edit sink, down.context(shift.y), steps_y)
     if not grid.is_lossless() {
       if not target.must_be_exact { sink.put(edit model.is_exact, is_exact) }
       if is_exact {
@@ -107,8 +108,8 @@ pub fn put(
       }
     }
 
-    across.advance(i32(x), shift.x, steps_x)
-    down.advance(i32(y), shift.y, steps_y)
+    across.advance(i32(x), shift.x, steps_x, momentum)
+    down.advance(i32(y), shift.y, steps_y, momentum)
   }
 }
 
@@ -127,18 +128,18 @@ pub inline fn get(
   var down = Axis { spacing: grid.down, position: origin.y }
   var model = Model(), points = List<Point>()
   for i, shift in shifts {
-    steps_x = model.get_steps(edit reader, across.context(shift.x, false))
-    steps_y = model.get_steps(edit reader, down.context(shift.y, steps_x != 0))
-    var x = across.predict(shift.x, momentum) + steps_x * grid.across.step()
-    var y = down.predict(shift.y, momentum) + steps_y * grid.down.step()
+    steps_x = model.get_steps(edit reader, across.context(shift.x))
+    steps_y = model.get_steps(edit reader, down.context(shift.y))
+    var x = across.predict(shift.x) + steps_x * grid.across.step()
+    var y = down.predict(shift.y) + steps_y * grid.down.step()
     if not grid.is_lossless() and (must_be_exact(i) or reader.get(edit model.is_exact)) {
       x += get_remainder(edit reader, grid.across)
       y += get_remainder(edit reader, grid.down)
     }
 
     point = Point { x: i32.of(x) else fail Malformed {}, y: i32.of(y) else fail Malformed {} }
-    across.advance(point.x, shift.x, steps_x)
-    down.advance(point.y, shift.y, steps_y)
+    across.advance(point.x, shift.x, steps_x, momentum)
+    down.advance(point.y, shift.y, steps_y, momentum)
     points.push(point)
   }
 
@@ -155,7 +156,14 @@ fn get_remainder(edit reader: Reader, spacing: Spacing) -> i32 fails Malformed {
   i32(Int(code) - spacing.slack)
 }
 
-// A position, two shifts and an earlier movement are all that a correction can have to undo.
+// Drift and the part of a position below a pixel are kept in 256ths of one.
+const fraction_bits = 8
+const half_pixel = 1 << (fraction_bits - 1)
+
+// Drift is only a prediction, so the format caps it, at the width of all positions.
+const max_drift = 1 << (32 + fraction_bits)
+
+// A position, a shift and the drift are all that a correction can have to undo.
 const max_steps = 1 << 35
 
 type Steps = Int where -max_steps <= it <= max_steps
@@ -164,33 +172,35 @@ type Steps = Int where -max_steps <= it <= max_steps
 type Axis {
   spacing: Spacing,
   position: i32,
-
-  // The part of the last movement that the reaches didn't explain.
-  drift: Int where -(1 << 33) <= it <= 1 << 33 = 0,
+  fraction: Int where 0 <= it < 1 << fraction_bits = half_pixel,
+  drift: Int where -max_drift <= it <= max_drift = 0,
 
   // A moving average of the size of corrections, in sixteenths of a step.
   activity: Int where 0 <= it <= 16 * max_steps = 0,
   last_sign: Int where -1 <= it <= 1 = 0,
 }
 
-inline fn Axis.predict(self, shift: i32, momentum: Momentum) -> Int {
-  Int(@position) + shift + @drift * momentum.halves / 2
+inline fn Axis.predict(self, shift: i32) -> Int {
+  Int(@position) + shift + ((@fraction + @drift) >> fraction_bits)
 }
 
-inline fn Axis.advance(edit self, position: i32, shift: i32, steps: Steps) {
-  @drift = Int(position) - @position - shift
+inline fn Axis.advance(edit self, position: i32, shift: i32, steps: Steps, momentum: Momentum) {
+  correction = (position - @predict(shift)) * (1 << fraction_bits)
   @position = position
-  @activity = (@activity + 16 * steps.abs()) >> 1
+  @fraction = (@fraction + @drift) & ((1 << fraction_bits) - 1)
+  @drift =
+    ((momentum.keeps * @drift + momentum.gains * correction) >> 4).clamp(-max_drift, max_drift)
+  @activity = (3 * @activity + 16 * steps.abs()) >> 2
   if steps != 0 { @last_sign = steps.sign() }
 }
 
 // `level` is the bit width of the correction that's expected, in sixteenths of a step.
-data Context { level: Int where 0 <= it <= 41, is_after_other: Bool, was_negative: Bool }
+data Context { level: Int where 0 <= it <= 41, was_negative: Bool }
 
 // Uneven sampling shows most at speed, so a larger correction is expected there.
-inline fn Axis.context(self, shift: i32, is_after_other: Bool) -> Context {
-  expected = @activity + Int(shift).abs() / @spacing.step()
-  Context { level: expected.bit_width(), is_after_other, was_negative: @last_sign < 0 }
+inline fn Axis.context(self, shift: i32) -> Context {
+  expected = @activity + ((@drift >> fraction_bits) + shift).abs() / (2 * @spacing.step())
+  Context { level: expected.bit_width(), was_negative: @last_sign < 0 }
 }
 
 const levels = 8
@@ -199,40 +209,38 @@ const levels = 8
 const usually_needed = [12, 18, 25, 35, 50, 70, 85, 93]
 
 type Model {
-  is_needed: [[Odds; 2]; levels],
+  is_needed: [Odds; levels],
   is_reversal: [Odds; 2],
   sizes: [Magnitudes; 3],
   is_exact: Odds,
 }
 
 const first_model = Model {
-  is_needed: arrays.map(usually_needed, percent => [Odds(percent, 8), Odds(percent, 8)]),
+  is_needed: arrays.map(usually_needed, percent => Odds(percent, 8)),
   is_reversal: [Odds(50); 2],
-  sizes: [Magnitudes(20), Magnitudes(45), Magnitudes(55)],
+  sizes: [Magnitudes(15), Magnitudes(45), Magnitudes(60)],
   is_exact: Odds(1, 30),
 }
 
 fn Model.new() -> Model { first_model }
 
-inline fn Context.size_class(self) -> Int { Int(@level >= 4) + Int(@level >= 6) }
+inline fn Context.size_class(self) -> Int { Int(@level >= 5) + Int(@level >= 6) }
 
 inline fn Context.raw_width(self) -> Int { max(@level - 6, 0) }
 
 inline fn Model.put_steps(edit self, edit sink: any Sink, context: Context, steps: Steps) {
-  sink.put(edit @is_needed[min(context.level, levels - 1)][Int(context.is_after_other)], steps != 0)
+  sink.put(edit @is_needed[min(context.level, levels - 1)], steps != 0)
   if steps == 0 { return }
 
-  sink.put(edit @is_reversal[Int(context.level >= 4)], (steps < 0) != context.was_negative)
+  sink.put(edit @is_reversal[Int(context.level >= 5)], (steps < 0) != context.was_negative)
   @sizes[context.size_class()].put(edit sink, u64(steps.abs() - 1), context.raw_width())
 }
 
 inline fn Model.get_steps(edit self, edit reader: Reader, context: Context) -> Steps
     fails Malformed {
-  if not reader.get(edit @is_needed[min(context.level, levels - 1)][Int(context.is_after_other)]) {
-    return 0
-  }
+  if not reader.get(edit @is_needed[min(context.level, levels - 1)]) { return 0 }
 
-  is_negative = reader.get(edit @is_reversal[Int(context.level >= 4)]) != context.was_negative
+  is_negative = reader.get(edit @is_reversal[Int(context.level >= 5)]) != context.was_negative
   excess = @sizes[context.size_class()].get(edit reader, context.raw_width())
   if excess >= max_steps { fail Malformed {} }
   if is_negative { -1 - Int(excess) } else { 1 + Int(excess) }
