@@ -61,16 +61,17 @@ pub data Tolerance { error_limit: u16, regions: [Region] }
 
 inline fn Tolerance.allows(self, target: Target, x: Int, y: Int) -> Bool {
   limit = Int(@error_limit)
-  across = x - target.point.x
-  down = y - target.point.y
-  if across.abs() > limit or down.abs() > limit { return false }
+
+  // Anything past the limit is too far, so capping it there keeps the squares small with no branch.
+  across = min((x - target.point.x).abs(), limit + 1)
+  down = min((y - target.point.y).abs(), limit + 1)
   if across * across + down * down > limit * limit { return false }
 
   point = Point { x: i32.of(x) else return false, y: i32.of(y) else return false }
   not target.is_near_edge or are_in_same_regions(point, target.point, @regions)
 }
 
-pub fn put(
+pub simd fn put(
   edit sink: any Sink,
   origin: Point,
   targets: [Target],
@@ -177,7 +178,7 @@ type Axis {
 
   // A moving average of the size of corrections, in sixteenths of a step.
   activity: Int where 0 <= it <= 16 * max_steps = 0,
-  last_sign: Int where -1 <= it <= 1 = 0,
+  was_negative: Bool = false,
 }
 
 inline fn Axis.predict(self, shift: i32) -> Int {
@@ -191,7 +192,7 @@ inline fn Axis.advance(edit self, position: i32, shift: i32, steps: Steps, momen
   @drift =
     ((momentum.keeps * @drift + momentum.gains * correction) >> 4).clamp(-max_drift, max_drift)
   @activity = (3 * @activity + 16 * steps.abs()) >> 2
-  if steps != 0 { @last_sign = steps.sign() }
+  @was_negative = (steps < 0) | ((steps == 0) & @was_negative)
 }
 
 // `level` is the bit width of the correction that's expected, in sixteenths of a step.
@@ -199,8 +200,9 @@ data Context { level: Int where 0 <= it <= 41, was_negative: Bool }
 
 // Uneven sampling shows most at speed, so a larger correction is expected there.
 inline fn Axis.context(self, shift: i32) -> Context {
-  expected = @activity + ((@drift >> fraction_bits) + shift).abs() / (2 * @spacing.step())
-  Context { level: expected.bit_width(), was_negative: @last_sign < 0 }
+  speed = ((@drift >> fraction_bits) + shift).abs()
+  expected = @activity + (speed >> @spacing.step().bit_width())
+  Context { level: expected.bit_width(), was_negative: @was_negative }
 }
 
 const levels = 8

@@ -18,7 +18,7 @@ pub fn Magnitudes.new(percent_wider: Int = 50) -> Magnitudes {
 }
 
 // The lowest `raw_width` bits are taken to be noise, which suits a number that's about that wide.
-pub fn Magnitudes.put(edit self, edit sink: any Sink, value: u64, raw_width: Width = 0) {
+pub inline fn Magnitudes.put(edit self, edit sink: any Sink, value: u64, raw_width: Width = 0) {
   require raw_width < 64
 
   high = value >> raw_width
@@ -45,7 +45,8 @@ pub fn Magnitudes.get(edit self, edit reader: Reader, raw_width: Width = 0) -> u
 }
 
 pub inline fn put_bits(edit sink: any Sink, value: u64, width: Width) {
-  for done in 0..width by 16 { sink.put_raw(value >> done, min(width - done, 16)) }
+  sink.put_raw(value, min(width, 16))
+  for done in 16..width by 16 { sink.put_raw(value >> done, min(width - done, 16)) }
 }
 
 pub fn get_bits(edit reader: Reader, width: Width) -> u64 fails Malformed {

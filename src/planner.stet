@@ -18,19 +18,30 @@ fn keep_paying(segment: Segment, proposed: [Reach]) -> Plan {
   var best = cheapest(segment, proposed)
 
   // Dropping one reach changes what the others save, so they're all priced again.
-  while best.plan.reaches.size > 0 { best = without_a_useless_reach(segment, best) else break }
+  while best.plan.reaches.size > 0 {
+    // Most useless reaches show up without a change of momentum, which is a quarter of the work.
+    momentum = best.plan.momentum
+    others = Momentum.all.filter(other => other != momentum)
+    fewer = without_a_useless_reach(segment, best, [momentum])
+      else without_a_useless_reach(segment, best, others)
+      else break
+    best = cheapest(segment, fewer)
+  }
 
   bare = cheapest(segment, [])
   if best.cost + least_saving <= bare.cost { best.plan } else { bare.plan }
 }
 
 // The worst goes first, since a harmful reach can make a good one look useless.
-fn without_a_useless_reach(segment: Segment, offer: Offer) -> Offer? {
-  reaches = offer.plan.reaches
-  var best: Offer? = none, cost_to_beat = offer.cost + least_saving
-  for i in 0..reaches.size {
-    smaller = cheapest(segment, reaches[..i] + reaches[i + 1..])
-    if smaller.cost < cost_to_beat { (cost_to_beat, best) = (smaller.cost, smaller) }
+fn without_a_useless_reach(segment: Segment, offer: Offer, momenta: [Momentum]) -> List<Reach>? {
+  all = offer.plan.reaches
+  var best: List<Reach>? = none, cost_to_beat = offer.cost + least_saving
+  for i in 0..all.size {
+    reaches = all[..i] + all[i + 1..]
+    for momentum in momenta {
+      cost = segment.cost(Plan { reaches, momentum })
+      if cost < cost_to_beat { (best, cost_to_beat) = (reaches, cost) }
+    }
   }
 
   best

@@ -23,8 +23,8 @@ pub const bit_cost = 1 << 16
 // The bytes weren't written by this package's encoder.
 pub data Malformed {}
 
-pub type Chance = Int where least_chance <= it <= certain - least_chance
-type Evidence = Int where 2 <= it <= max_evidence
+type Chance = u16 where least_chance <= it <= certain - least_chance
+type Evidence = u16 where 2 <= it <= max_evidence
 
 // The chance, out of 65536, that a kind of choice is true. It learns from each one.
 pub type Odds { chance: Chance, evidence: Evidence }
@@ -33,19 +33,19 @@ pub type Odds { chance: Chance, evidence: Evidence }
 pub fn Odds.new(percent: Int, evidence: Evidence = 4) -> Odds {
   require 1 <= percent <= 99
 
-  Odds { chance: percent * certain / 100, evidence }
+  Odds { chance: u16(percent * certain / 100), evidence }
 }
 
 const learning_rates: List<u16> = List.filled_by(max_evidence + 1, n => u16(65535 / (n + 1)))
 
 inline fn Odds.learn(edit self, choice: Bool) {
   target = if choice { certain } else { 0 }
-  moved = @chance + (((target - @chance) * learning_rates[@evidence]) >> 16)
-  @chance = moved.clamp(least_chance, certain - least_chance)
+  moved = Int(@chance) + (((target - @chance) * learning_rates[@evidence]) >> 16)
+  @chance = u16(moved.clamp(least_chance, certain - least_chance))
   @evidence = min(@evidence + 1, max_evidence)
 }
 
-inline fn Odds.coded_chance(self) -> Int { @chance >> (16 - chance_bits) }
+inline fn Odds.coded_chance(self) -> Int { Int(@chance) >> (16 - chance_bits) }
 
 pub type RawWidth = Int where 0 <= it <= 16
 
