@@ -32,6 +32,9 @@ pub OutOfOrder is Shown {
 export fn encode(samples: [Sample], error_limit: u16, regions: [Region]) -> List<u8>
     fails OutOfOrder {
   claim fails == any i in 1..samples.size { samples[i].time < samples[i - 1].time }
+  claim if succeeds {
+    fidelity.keeps_promises(samples, decode(result, samples.size).samples, error_limit, regions)
+  }
 
   for sample in 1..samples.size {
     if samples[sample].time < samples[sample - 1].time { fail OutOfOrder { sample } }
@@ -57,6 +60,10 @@ fn restores(bytes: [u8], samples: [Sample], error_limit: u16, regions: [Region])
 // you don't trust.
 export fn decode(bytes: [u8], max_samples: Size = system.default_decode_limit) -> Trial
     fails DecodeError {
+  claim never panics
+  claim terminates
+  claim if succeeds { result.samples.size <= max_samples }
+
   format.read(bytes, max_samples)
 }
 

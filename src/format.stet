@@ -83,6 +83,8 @@ fn seal(body: [u8]) -> List<u8> {
 }
 
 pub fn read(bytes: [u8], max_samples: Size) -> Trial fails DecodeError {
+  claim if succeeds { result.samples.size <= max_samples }
+
   if bytes.size <= checksum_size { fail :damaged }
   end = bytes.size - checksum_size
   if bytes.load_le32(end) != crc.crc32(0, bytes[..end]) { fail :damaged }
@@ -104,6 +106,8 @@ fn read_body(body: [u8], max_samples: Size) -> Trial {
 }
 
 fn read_samples(edit reader: Reader, count: Size, edit trial: Trial) fails Malformed {
+  claim if succeeds { trial.samples.size == old trial.samples.size + count }
+
   beats = timeline.get(edit reader, count)
   stops = segment.stops_in(beats)
   grid = Grid.for_limit(trial.error_limit)

@@ -15,40 +15,89 @@ pub fn plan(segment: Segment) -> Plan { keep_paying(segment, grow(segment)) }
 
 // Drops reaches until the segment would be larger without any one of them, or without them all.
 fn keep_paying(segment: Segment, proposed: [Reach]) -> Plan {
+  claim every i in 0..result.reaches.size {
+    every momentum: Momentum {
+      cost_without(segment, result, i, momentum) >= segment.cost(result) + least_saving
+    }
+  }
+
+  // Reaches never make a segment larger than it would be with none.
+  claim every momentum: Momentum {
+    segment.cost(result) <= segment.cost(Plan { reaches: [], momentum })
+  }
+
   var best = cheapest(segment, proposed)
 
   // Dropping one reach changes what the others save, so they're all priced again.
-  while best.plan.reaches.size > 0 {
+  loop {
+    invariant best.cost == segment.cost(best.plan)
+    decreases best.plan.reaches.size
+
     // Most useless reaches show up without a change of momentum, which is a quarter of the work.
     momentum = best.plan.momentum
     others = Momentum.all.filter(other => other != momentum)
-    fewer = without_a_useless_reach(segment, best, [momentum])
-      else without_a_useless_reach(segment, best, others)
-      else break
-    best = cheapest(segment, fewer)
+    useless =
+      find_useless(segment, best, [momentum]) else find_useless(segment, best, others) else break
+    best = cheapest(segment, without(best.plan.reaches, useless))
   }
 
   bare = cheapest(segment, [])
   if best.cost + least_saving <= bare.cost { best.plan } else { bare.plan }
 }
 
-// The worst goes first, since a harmful reach can make a good one look useless.
-fn without_a_useless_reach(segment: Segment, offer: Offer, momenta: [Momentum]) -> List<Reach>? {
-  all = offer.plan.reaches
-  var best: List<Reach>? = none, cost_to_beat = offer.cost + least_saving
-  for i in 0..all.size {
-    reaches = all[..i] + all[i + 1..]
-    for momentum in momenta {
-      cost = segment.cost(Plan { reaches, momentum })
-      if cost < cost_to_beat { (best, cost_to_beat) = (reaches, cost) }
+fn without(reaches: [Reach], at: Size) -> List<Reach> {
+  require at < reaches.size
+
+  reaches[..at] + reaches[at + 1..]
+}
+
+fn cost_without(segment: Segment, whole: Plan, at: Size, momentum: Momentum) -> Int {
+  require at < whole.reaches.size
+
+  segment.cost(Plan { reaches: without(whole.reaches, at), momentum })
+}
+
+// Returns the reach that's best dropped, if any doesn't pay. The worst goes first, since a harmful
+// reach can make a good one look useless.
+fn find_useless(segment: Segment, offer: Offer, momenta: [Momentum]) -> Size? {
+  spec bar = offer.cost + least_saving
+
+  claim if result is some(at) { at < offer.plan.reaches.size }
+  claim if result is none {
+    every i in 0..offer.plan.reaches.size {
+      every momentum in momenta { cost_without(segment, offer.plan, i, momentum) >= bar }
     }
   }
 
-  best
+  var worst: Size? = none, cost_to_beat = offer.cost + least_saving
+  for at in 0..offer.plan.reaches.size {
+    invariant if worst is none { cost_to_beat == bar }
+    invariant every i in 0..at {
+      every momentum in momenta {
+        cost_without(segment, offer.plan, i, momentum) >= cost_to_beat
+      }
+    }
+
+    spec before = cost_to_beat
+    for tried, momentum in momenta {
+      invariant cost_to_beat <= before and if worst is none { cost_to_beat == bar }
+      invariant every k in 0..tried {
+        cost_without(segment, offer.plan, at, momenta[k]) >= cost_to_beat
+      }
+
+      cost = cost_without(segment, offer.plan, at, momentum)
+      if cost < cost_to_beat { (worst, cost_to_beat) = (at, cost) }
+    }
+  }
+
+  worst
 }
 
 // Chooses the momentum, so that a reach gets no credit for what momentum would do for free.
 fn cheapest(segment: Segment, reaches: [Reach]) -> Offer {
+  claim result.plan.reaches == reaches and result.cost == segment.cost(result.plan)
+  claim every momentum: Momentum { result.cost <= segment.cost(Plan { reaches, momentum }) }
+
   offers = Momentum.all.map(momentum => {
     candidate = Plan { reaches, momentum }
     Offer { plan: candidate, cost: segment.cost(candidate) }

@@ -55,6 +55,8 @@ pub fn put(edit writer: Writer, samples: [Sample]) {
 }
 
 pub fn get(edit reader: Reader, count: Size) -> List<Beat> fails Malformed {
+  claim if succeeds { result.size == count }
+
   var time = leb128.from_zigzag(get_once(edit reader, 0))
   unit = if reader.get_raw(1) == 1 { u64(millisecond) } else { get_once(edit reader, 0) }
   usual = get_once(edit reader, usual_interval_width)
