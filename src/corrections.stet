@@ -5,7 +5,6 @@
 // grid, the coarsest that meets the error limit. Where even that won't do, at a click or at a
 // region's edge, the remainder follows and makes the position exact.
 
-import arrays
 import ./numbers { Magnitudes, get_bits, put_bits }
 import ./range_coder { Malformed, Odds, Reader, Sink }
 import ./trace { Point, Region, are_in_same_regions }
@@ -207,18 +206,26 @@ inline fn Axis.context(self, shift: i32) -> Context {
 
 const levels = 8
 
-// The percentage of corrections that aren't zero at each level, until the trial shows otherwise.
-const usually_needed = [12, 18, 25, 35, 50, 70, 85, 93]
-
 type Model {
+  // Whether a correction isn't zero, at each level.
   is_needed: [Odds; levels],
   is_reversal: [Odds; 2],
   sizes: [Magnitudes; 3],
   is_exact: Odds,
 }
 
+// The odds that a segment starts with.
 const first_model = Model {
-  is_needed: arrays.map(usually_needed, percent => Odds(percent, 8)),
+  is_needed: [
+    Odds(12, 8),
+    Odds(18, 8),
+    Odds(25, 8),
+    Odds(35, 8),
+    Odds(50, 8),
+    Odds(70, 8),
+    Odds(85, 8),
+    Odds(93, 8),
+  ],
   is_reversal: [Odds(50); 2],
   sizes: [Magnitudes(15), Magnitudes(45), Magnitudes(60)],
   is_exact: Odds(1, 30),
