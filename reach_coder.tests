@@ -1,3 +1,4 @@
+import codec
 import random
 import ./demo/participant { Behavior, Recorder, answers }
 
@@ -181,4 +182,19 @@ test "a large lopsided stroke isn't left out of the fit" {
   movements = expect_rules(participant.trial(2, :changes_mind), 5, answers).movements
   expect movements.any(movement => movement.across < -300)
     and movements.any(movement => movement.across > 500)
+}
+
+// A round trip still passes if the writer and the reader change together, and then trials that were
+// stored earlier can't be read. If this fails, the format needs a new version.
+test "a trial that was stored by version 1 reads as it always did" {
+  stored = "01adde3cf748cb46015a25b47b7f400e20ecf6e053ff45c099ead6cabb8a3ea105c8"
+  trial = decode(codec.from_hex(stored) else panic("it's hex"))
+  expect trial.movements == [
+    Movement { start: 3712.0, duration: 589_824.0, across: -294, down: -492 },
+    Movement { start: 233_088.0, duration: 466_944.0, across: 492, down: -9 },
+  ]
+
+  expect trial.samples.size == 45 and trial.samples[33] == at(550, 745, 182)
+  expect trial.samples[44] == at(813, 840, 180, true)
+  expect trial.samples.sum(sample => 7 * Int(sample.x) + sample.y) == 221_116
 }

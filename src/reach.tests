@@ -48,3 +48,26 @@ test "overlapping reaches add up, and their shifts cover the whole distance" {
   moved = shifts(reaches, [-9.0, 262_144.0, 524_288.0, 9e6], 3)
   expect moved.map(shift => (shift.x, shift.y)) == [(150, 0), (120, 60), (-30, 60)]
 }
+
+// The textbook formula, one sample at a time.
+fn plain_x(reaches: [Reach], time: F64, step: Step) -> F64 {
+  var x = 0.0
+  for reach in reaches {
+    u = (0.5 + (time - F64(reach.middle)) / F64(reach.duration)).clamp(0.0, 1.0)
+    x += F64(reach.steps_x * step) * (10.0 * u.powi(3) - 15.0 * u.powi(4) + 6.0 * u.powi(5))
+  }
+
+  x
+}
+
+test "shifts follow a plain version to the nearest pixel, however many are added up" (
+  drafts: List<(RoughMiddle, RoughDuration, i16)>,
+) {
+  reaches = drafts.filter_map(draft => Reach.rounded(F64(draft.0), F64(draft.1), F64(draft.2), 1.0))
+  times = List.filled_by(100, i => F64(i) * 111_111.0 - 3e6)
+  var x = 0.0
+  for i, shift in shifts(reaches, times, 3) {
+    x += F64(shift.x)
+    expect x.is_near(plain_x(reaches, times[i + 1], 3), 0.501)
+  }
+}
