@@ -14,3 +14,12 @@
 6. Damaged bytes never crash the program that reads them, and are refused.
 
 ## Other rules
+- Samples may share a time, and keep their order. A time that goes backward is refused, with the sample's position.
+- A click is a mark on a sample, with no button. To keep a press and its release, mark both.
+- The first and last samples come back exact, as does every sample of a rest that has a click in it.
+- Each restored sample is in the same regions as its original, so exits and dwell times are kept too.
+- Regions may overlap. Starting inside one counts as entering it, and regions that are entered at the same sample are listed in the caller's order.
+- A rectangle has its left and top edges, and not the other two. A circle has its rim.
+- The regions aren't stored with the trial.
+- A trace of more than 6 seconds is fitted in pieces, which are cut where the pointer is slowest. No movement is fitted across a cut, and a piece has at most 64.
+- A movement may start before the first sample or end after the last, if the recording caught only part of it.

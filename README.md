@@ -1,2 +1,72 @@
 # Pointer Reach Coder
-Stores a pointer trace as a few overlapping smooth reaches and small corrections. SPEC.md has the brief, and NOTES.md the rules.
+Stores the pointer trace of an experiment's trial as a few overlapping smooth reaches, and small corrections to them. A typical trial takes about 60 bytes. It comes back at its original timestamps, with the fitted movements for you to inspect.
+
+- Clicks keep their exact positions and times.
+- Every other sample is within the error limit that you choose, as a straight-line distance.
+- The pointer enters the answer regions in the original order, and at the same samples.
+- Where the pointer rested, it still rests, so a hesitation stays one.
+- A fitted movement is kept only if the trial would take more bits without it.
+
+## Using it
+Add the package with `stet add DIR lab/reach_coder`, where DIR is this folder.
+
+```stet
+import lab/reach_coder { Rectangle, Region, Sample }
+
+fn main() {
+  answers: List<Region> = [:rectangle(Rectangle { left: 60, top: 40, width: 240, height: 120 })]
+  samples = [
+    Sample { time: 0, x: 640, y: 680 },  // Times are in microseconds.
+    Sample { time: 250_000, x: 410, y: 390 },
+    Sample { time: 500_000, x: 180, y: 100, is_click: true },
+  ]
+
+  bytes = reach_coder.encode(samples, error_limit: 2, regions: answers)
+  trial = reach_coder.decode(bytes, max_samples: 100_000)
+  for sample in trial.samples { Console.print("{sample.time}: {sample.x}, {sample.y}") }
+  for movement in trial.movements { Console.print("{movement}") }
+}
+```
+
+| Call | What it does |
+|-|-|
+| `encode(samples, error_limit, regions)` | Returns the bytes of one trial. It fails only if a time is earlier than the one before it. A limit of 0 loses nothing. |
+| `decode(bytes, max_samples)` | Returns the samples, the movements and the error limit. It fails if the bytes are damaged, are of a later version, or hold more samples than the optional `max_samples`. |
+| `entries(samples, regions)` | Lists each time that the pointer enters a region, which is a rectangle or a circle. |
+| `progress(movement, time)` | Says what share of its distance a movement has covered, for plotting it. |
+
+Positions are whole numbers. For fractions of a pixel, scale the samples, the regions and the limit alike.
+
+demo/main.stet stores a change of mind and prints its movements: `stet build demo/main.stet -o tmp/demo && tmp/demo`. For Python, `stet build --lib python -o dist/python` writes a wheel of `stet_reach_coder`, which has the same four calls.
+
+## Reading the results
+A movement is a straight minimum-jerk reach, and those that overlap add up. They're chosen to save bits, so **don't take their number as a measurement**. A lopsided or curved stroke may take two or three, and a stroke that the corrections store more cheaply gets none. That's usual at 60 Hz with a limit under 2 pixels, or with strong tremor. Take your measures from the restored samples.
+
+Errors within the limit can add or hide a small zigzag. If you count reversals of direction, count only those of more than twice the limit.
+
+## Size and speed
+These are means over 1,000 made-up trials of about two seconds, on one core (bench/main.stet). The sizes include 5 bytes of version and checksum. The last column is what the same coder takes with its fitter turned off. No recordings of real people were at hand, so measure your own.
+
+| Recorder | Limit, px | Samples | Movements | Encode | Decode | Bytes | With no movements |
+|-|-:|-:|-:|-:|-:|-:|-:|
+| 60 Hz | 0 | 71 | 0.0 | 210 µs | 8 µs | 73.5 | 73.5 |
+| 60 Hz | 2 | 71 | 2.2 | 150 µs | 7 µs | 58.5 | 59.7 |
+| 60 Hz | 5 | 71 | 2.8 | 110 µs | 6 µs | 48.0 | 51.6 |
+| 100 Hz, with rests | 2 | 188 | 4.2 | 210 µs | 11 µs | 64.2 | 69.4 |
+| 1000 Hz | 2 | 752 | 4.9 | 950 µs | 47 µs | 175.4 | 272.9 |
+
+Time grows in proportion to length. An hour at 1000 Hz, with 1.1 million samples, takes 265 KB and about 3.5 seconds. src/format.stet describes the format.
+
+## How sure it is
+**Proved**
+- No bytes can make `decode` crash or loop forever, short of running out of memory, and it never returns more than `max_samples`.
+- If `encode` returns or fails, it fails exactly when the times are out of order.
+- In each piece of a trace (up to 6 seconds), every movement that's chosen saves at least one bit more than it costs, and together they never make the piece larger. Those are bits as the coder's meter counts them. That the meter agrees with the bytes that are written is only tested.
+
+**Checked on every call.** `encode` decodes its own output, and panics rather than return a trial that breaks a promise about times, clicks, the error limit, entries or rests. That check is proved to imply those promises. Which points a region holds is only tested.
+
+**Only tested**
+- That `encode` doesn't panic, on generated, extreme and hour-long traces.
+- That the fitter recovers the movements that a trace was made from.
+- That damaged bytes are refused. A CRC-32 catches accidents, and not forgery.
+- `entries` and `progress`, and that trials which were stored earlier still read the same.

@@ -10,6 +10,7 @@ fn expect_rules(original: [Sample], error_limit: u16, regions: [Region]) -> Tria
   expect restored.map(sample => sample.time) == original.map(sample => sample.time)
   expect restored.filter(sample => sample.is_click) == original.filter(sample => sample.is_click)
   expect entries(restored, regions) == entries(original, regions)
+  expect restored.first() == original.first() and restored.last() == original.last()
   for i, was in original {
     now = restored[i]
     expect (F64(now.x) - F64(was.x)).hypot(F64(now.y) - F64(was.y)) <= F64(error_limit)
