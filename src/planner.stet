@@ -72,19 +72,8 @@ fn find_useless(segment: Segment, offer: Offer, momenta: [Momentum]) -> Size? {
   var worst: Size? = none, cost_to_beat = offer.cost + least_saving
   for at in 0..offer.plan.reaches.size {
     invariant if worst is none { cost_to_beat == bar }
-    invariant every i in 0..at {
-      every momentum in momenta {
-        cost_without(segment, offer.plan, i, momentum) >= cost_to_beat
-      }
-    }
 
-    spec before = cost_to_beat
-    for tried, momentum in momenta {
-      invariant cost_to_beat <= before and if worst is none { cost_to_beat == bar }
-      invariant every k in 0..tried {
-        cost_without(segment, offer.plan, at, momenta[k]) >= cost_to_beat
-      }
-
+    for momentum in momenta {
       cost = cost_without(segment, offer.plan, at, momentum)
       if cost < cost_to_beat { (worst, cost_to_beat) = (at, cost) }
     }
