@@ -56,3 +56,6 @@ test "reading past the end fails" {
   var reader = Reader([7])
   expect reader.get_raw(16) fails Malformed {}
 }
+
+// Too few streams depend on this for any stored trial to pin it.
+test "the bytes that the writer leaves out read as zeros" { expect Reader([7]).code == 7 << 32 }

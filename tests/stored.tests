@@ -1,0 +1,44 @@
+// A round trip still passes if the writer and the reader change together, and then trials that were
+// stored earlier are refused or misread. So version_1.txt has trials that version 1 really wrote,
+// chosen to use every rule of the format. Each line has a name, the numbers of samples and of
+// movements, a digest of all that was restored, and the bytes in base64.
+//
+// Never rewrite a line of it. If this fails, the format has changed, and needs a new version.
+
+import codec
+import crc
+import reach_coder { Trial }
+
+const version_1: [u8] = embed "version_1.txt"
+
+fn digest(trial: Trial) -> Text {
+  var bytes = List<u8>()
+  bytes.put_le16(trial.error_limit)
+  for sample in trial.samples {
+    for number in [sample.time, sample.x, sample.y, Int(sample.is_click)] {
+      bytes.put_le64(u64.wrap(number))
+    }
+  }
+
+  for movement in trial.movements {
+    for time in [movement.start, movement.duration] { bytes.put_le64(time.bits()) }
+    for distance in [movement.across, movement.down] { bytes.put_le64(u64.wrap(distance)) }
+  }
+
+  crc.crc32(0, bytes).hex(8)
+}
+
+fn describe(stored: [u8]) -> Text {
+  trial = reach_coder.decode(stored) catch e { return "{e}" }
+  "{trial.samples.size} | {trial.movements.size} | {digest(trial)}"
+}
+
+test "trials that were stored by version 1 read exactly as they did" {
+  lines = (version_1.utf8() else panic("it's text")).lines()
+  expect lines.size == 58
+  for line in lines {
+    [name, samples, movements, restored, base64] = line.split_text(" | ") else panic("five columns")
+    stored = codec.from_base64(base64) else panic("it's base64")
+    expect "{name}: {describe(stored)}" == "{name}: {samples} | {movements} | {restored}"
+  }
+}
