@@ -7,6 +7,7 @@ import ./src/corrections { Tolerance }
 import ./src/fidelity
 import ./src/format
 import ./src/planner
+import ./src/promises
 import ./src/reach
 import ./src/trace
 
@@ -33,7 +34,7 @@ export fn encode(samples: [Sample], error_limit: u16, regions: [Region]) -> List
     fails OutOfOrder {
   claim fails == any i in 1..samples.size { samples[i].time < samples[i - 1].time }
   claim if succeeds {
-    fidelity.keeps_promises(samples, decode(result, samples.size).samples, error_limit, regions)
+    promises.keeps_promises(samples, decode(result, samples.size).samples, error_limit, regions)
   }
 
   for sample in 1..samples.size {
@@ -69,6 +70,10 @@ export fn decode(bytes: [u8], max_samples: Size = system.default_decode_limit) -
 
 // Lists each time that the pointer enters a region. Starting inside one counts as entering it.
 export fn entries(samples: [Sample], regions: [Region]) -> List<Entry> {
+  claim never panics
+  claim terminates
+  claim promises.lists_entries(result, samples, regions)
+
   trace.entries(samples, regions)
 }
 

@@ -14,6 +14,7 @@ fn expect_rules(original: [Sample], error_limit: u16, regions: [Region]) -> Tria
   for i, was in original {
     now = restored[i]
     expect (F64(now.x) - F64(was.x)).hypot(F64(now.y) - F64(was.y)) <= F64(error_limit)
+    expect regions.all(region => region.has(now.point()) == region.has(was.point()))
     if i > 0 and (was.x, was.y) == (original[i - 1].x, original[i - 1].y) {
       expect (now.x, now.y) == (restored[i - 1].x, restored[i - 1].y)
     }

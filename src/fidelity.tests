@@ -2,13 +2,16 @@ import ./trace { Rectangle }
 
 const answers: List<Region> = [:rectangle(Rectangle { left: 100, top: 0, width: 50, height: 50 })]
 
-// The pointer starts, rests, enters the answer and clicks.
+// The pointer starts, moves, rests, enters the answer, clicks and leaves.
 const recorded: List<Sample> = [
+  Sample { time: -10, x: 0, y: 0 },
   Sample { time: 0, x: 10, y: 10 },
   Sample { time: 10, x: 50, y: 10 },
   Sample { time: 20, x: 50, y: 10 },
   Sample { time: 30, x: 100, y: 10 },
   Sample { time: 40, x: 120, y: 10, is_click: true },
+  Sample { time: 50, x: 150, y: 10 },
+  Sample { time: 60, x: 170, y: 10 },
 ]
 
 fn accepts_with(at: Size, sample: Sample) -> Bool {
@@ -18,25 +21,35 @@ fn accepts_with(at: Size, sample: Sample) -> Bool {
 }
 
 test "an error is accepted up to the limit, as a straight-line distance" {
-  expect accepts_with(0, Sample { time: 0, x: 13, y: 14 })
-  expect not accepts_with(0, Sample { time: 0, x: 14, y: 14 })
+  expect accepts_with(1, Sample { time: 0, x: 13, y: 14 })
+  expect not accepts_with(1, Sample { time: 0, x: 14, y: 14 })
 }
 
 test "a changed time, a lost sample, and a moved, lost or invented click are rejected" {
-  expect not accepts_with(0, Sample { ..recorded[0], time: 1 })
+  expect not accepts_with(1, Sample { ..recorded[1], time: 1 })
   expect not is_faithful(recorded, recorded[..4], 5, answers)
-  expect not accepts_with(4, Sample { ..recorded[4], x: 121 })
-  expect not accepts_with(4, Sample { ..recorded[4], is_click: false })
-  expect not accepts_with(3, Sample { ..recorded[3], is_click: true })
+  expect not accepts_with(5, Sample { ..recorded[5], x: 121 })
+  expect not accepts_with(5, Sample { ..recorded[5], is_click: false })
+  expect not accepts_with(4, Sample { ..recorded[4], is_click: true })
 }
 
 test "a sample may move inside its region, and not out of it" {
-  expect accepts_with(3, Sample { ..recorded[3], x: 101 })
-  expect not accepts_with(3, Sample { ..recorded[3], x: 99 })
+  expect accepts_with(4, Sample { ..recorded[4], x: 101 })
+  expect not accepts_with(4, Sample { ..recorded[4], x: 99 })
+}
+
+test "an exit may not come late" {
+  expect accepts_with(6, Sample { ..recorded[6], x: 151 })
+  expect not accepts_with(6, Sample { ..recorded[6], x: 149 })
+}
+
+test "the first and last samples may not move" {
+  expect not accepts_with(0, Sample { ..recorded[0], x: 1 })
+  expect not accepts_with(7, Sample { ..recorded[7], y: 11 })
 }
 
 test "a rest that has become a movement is rejected" {
-  expect not accepts_with(2, Sample { ..recorded[2], x: 51 })
+  expect not accepts_with(3, Sample { ..recorded[3], x: 51 })
 }
 
 test "an exact copy is always accepted" (samples: List<Sample>, regions: List<Region>) {

@@ -1,5 +1,7 @@
 // What an experiment records: where the pointer was, and where the answers are on the screen.
 
+import ./promises { holds, is_before, is_entry, is_in_order, is_no_longer, lists_entries }
+
 // Positions are in pixels, or in any finer unit that the regions and the error limit share.
 pub data Point { x: i32, y: i32 }
 
@@ -26,10 +28,14 @@ fn Point.squared_distance(self, other: Point) -> i128 {
 }
 
 pub fn Point.is_within(self, distance: u32, other: Point) -> Bool {
+  claim result == is_no_longer(@x - other.x, @y - other.y, distance)
+
   @squared_distance(other) <= i128(distance) * i128(distance)
 }
 
 pub fn Region.has(self, point: Point) -> Bool {
+  claim result == holds(self, point.x, point.y)
+
   match self {
     :rectangle(box) =>
       0 <= Int(point.x) - box.left < box.width and 0 <= Int(point.y) - box.top < box.height
@@ -56,15 +62,33 @@ pub fn Region.has_edge_near(self, point: Point, distance: u16) -> Bool {
 }
 
 pub fn are_in_same_regions(a: Point, b: Point, regions: [Region]) -> Bool {
+  claim result == every region in regions { holds(region, a.x, a.y) == holds(region, b.x, b.y) }
+
   regions.all(region => region.has(a) == region.has(b))
 }
 
 // Lists each time that the pointer enters a region. Starting inside one counts as entering it, and
 // regions that are entered at the same sample are listed in their own order.
 pub fn entries(samples: [Sample], regions: [Region]) -> List<Entry> {
+  claim lists_entries(result, samples, regions)
+
   var found = List<Entry>()
   for sample in 0..samples.size {
+    invariant every entry: Entry {
+      found.has(entry) == (is_entry(entry, samples, regions) and entry.sample < sample)
+    }
+
+    invariant every i in 0..found.size { found[i].sample < sample }
+    invariant is_in_order(found)
+
     for region in 0..regions.size {
+      invariant every entry: Entry {
+        found.has(entry) == (is_entry(entry, samples, regions) and is_before(entry, sample, region))
+      }
+
+      invariant every i in 0..found.size { is_before(found[i], sample, region) }
+      invariant is_in_order(found)
+
       if enters(samples, sample, regions[region]) { found.push(Entry { sample, region }) }
     }
   }
@@ -72,7 +96,7 @@ pub fn entries(samples: [Sample], regions: [Region]) -> List<Entry> {
   found
 }
 
-pub fn enters(samples: [Sample], at: Size, region: Region) -> Bool {
+fn enters(samples: [Sample], at: Size, region: Region) -> Bool {
   require at < samples.size
 
   region.has(samples[at].point()) and (at == 0 or not region.has(samples[at - 1].point()))

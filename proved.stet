@@ -1,0 +1,56 @@
+// Rules that take several of the package's calls to state.
+
+import ./reach_coder { Entry, Region, Sample, decode, encode, entries }
+import ./src/promises {
+  is_before, is_entry, is_in_order, keeps_promises, keeps_promises_at, lists_entries, rests,
+}
+
+// Rule 3, as a researcher would check it.
+pub fn entries_are_kept(samples: [Sample], error_limit: u16, regions: [Region]) -> Bool {
+  claim if succeeds { result }
+
+  restored = decode(encode(samples, error_limit, regions), samples.size).samples
+  (now, was) = (entries(restored, regions), entries(samples, regions))
+  prove every entry: Entry {
+    is_entry(entry, restored, regions) == is_entry(entry, samples, regions)
+  }
+
+  proof one_order(now, was)
+  now == was
+}
+
+proof fn one_order(a: [Entry], b: [Entry]) {
+  require is_in_order(a), is_in_order(b), every entry: Entry { a.has(entry) == b.has(entry) }
+  claim a == b
+  decreases a.size
+
+  if a.size > 0 { prove b.has(a[a.size - 1]) }
+  if b.size > 0 { prove a.has(b[b.size - 1]) }
+  if a.size > 0 and b.size > 0 {
+    prove a[a.size - 1] == b[b.size - 1]
+    one_order(a[..a.size - 1], b[..b.size - 1])
+  }
+}
+
+// A rest that has a click in it is exact from its first sample to its last.
+pub proof fn a_clicked_rest_is_exact(
+  original: [Sample],
+  restored: [Sample],
+  error_limit: u16,
+  regions: [Region],
+  first: Int,
+  click: Int,
+  last: Int,
+) {
+  require keeps_promises(original, restored, error_limit, regions)
+  require 0 <= first <= click <= last < original.size, original[click].is_click
+  require every i in first + 1..last + 1 { rests(original, i) }
+  claim every i in first..last + 1 { restored[i] == original[i] }
+
+  prove every i in first..last + 1 {
+    original[i].x == original[first].x
+      and original[i].y == original[first].y
+      and restored[i].x == restored[first].x
+      and restored[i].y == restored[first].y
+  }
+}

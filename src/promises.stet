@@ -1,0 +1,76 @@
+// What the package promises, in the words of NOTES.md. Only claims use this, and it calls none of
+// the package's code, so a slip in the code can't change it too.
+
+import ./trace { Entry, Region, Sample }
+
+// Rules 1 to 4, and the other rules about what comes back.
+pub spec fn keeps_promises(
+  original: [Sample],
+  restored: [Sample],
+  error_limit: u16,
+  regions: [Region],
+) -> Bool {
+  restored.size == original.size and every i in 0..original.size {
+    keeps_promises_at(i, original, restored, error_limit, regions)
+  }
+}
+
+pub spec fn keeps_promises_at(
+  i: Int,
+  original: [Sample],
+  restored: [Sample],
+  error_limit: u16,
+  regions: [Region],
+) -> Bool {
+  require 0 <= i < original.size, restored.size == original.size
+
+  (was, now) = (original[i], restored[i])
+  now.time == was.time
+    and now.is_click == was.is_click
+    and (if was.is_click or i == 0 or i == original.size - 1 { now == was })
+    and is_no_longer(now.x - was.x, now.y - was.y, error_limit)
+    and (every region in regions { holds(region, now.x, now.y) == holds(region, was.x, was.y) })
+    and (if rests(original, i) { rests(restored, i) })
+}
+
+pub spec fn is_no_longer(across: Int, down: Int, length: Int) -> Bool {
+  across * across + down * down <= length * length
+}
+
+pub spec fn holds(region: Region, x: Int, y: Int) -> Bool {
+  match region {
+    :rectangle(box) => box.left <= x < box.left + box.width and box.top <= y < box.top + box.height
+    :circle(circle) => is_no_longer(x - circle.center.x, y - circle.center.y, circle.radius)
+  }
+}
+
+pub spec fn rests(samples: [Sample], at: Int) -> Bool {
+  0 < at < samples.size
+    and samples[at].x == samples[at - 1].x
+    and samples[at].y == samples[at - 1].y
+}
+
+// Whether `listed` has each entry into a region once, and nothing else, in order.
+pub spec fn lists_entries(listed: [Entry], samples: [Sample], regions: [Region]) -> Bool {
+  (every entry: Entry { listed.has(entry) == is_entry(entry, samples, regions) })
+    and is_in_order(listed)
+}
+
+pub spec fn is_in_order(listed: [Entry]) -> Bool {
+  every j in 0..listed.size {
+    every i in 0..j { is_before(listed[i], listed[j].sample, listed[j].region) }
+  }
+}
+
+pub spec fn is_entry(entry: Entry, samples: [Sample], regions: [Region]) -> Bool {
+  at = entry.sample
+  if at >= samples.size or entry.region >= regions.size { return false }
+
+  region = regions[entry.region]
+  holds(region, samples[at].x, samples[at].y)
+    and (at == 0 or not holds(region, samples[at - 1].x, samples[at - 1].y))
+}
+
+pub spec fn is_before(entry: Entry, sample: Int, region: Int) -> Bool {
+  entry.sample < sample or (entry.sample == sample and entry.region < region)
+}
