@@ -9,6 +9,7 @@ import ./src/format
 import ./src/planner
 import ./src/promises
 import ./src/reach
+import ./src/segment
 import ./src/trace
 
 pub type Sample = trace.Sample
@@ -41,8 +42,9 @@ export fn encode(samples: [Sample], error_limit: u16, regions: [Region]) -> List
     if samples[sample].time < samples[sample - 1].time { fail OutOfOrder { sample } }
   }
 
-  bytes =
-    format.write(samples, Tolerance { error_limit, regions }, segment => planner.plan(segment))
+  segments = segment.split(samples, Tolerance { error_limit, regions })
+  plans = segments.map(planner.plan)
+  bytes = format.write(samples, error_limit, segments, plans)
 
   // The caller may well delete the original, so what's stored is read back and checked first.
   if not restores(bytes, samples, error_limit, regions) {

@@ -14,7 +14,7 @@
 
 import crc
 import leb128
-import ./corrections { Grid, Step, Tolerance }
+import ./corrections { Grid, Step }
 import ./numbers { get_once, put_once }
 import ./range_coder { Malformed, Reader, Sink, Writer }
 import ./reach { Reach }
@@ -48,31 +48,42 @@ pub DecodeError is Shown {
   }
 }
 
-// The times have to be in order. The result meets the tolerance whatever `plan_for` returns.
-pub fn write(samples: [Sample], tolerance: Tolerance, plan_for: fn(Segment) -> Plan) -> List<u8> {
+// The times have to be in order, and the segments have to be the samples'. The result meets their
+// tolerance whatever the plans are.
+pub fn write(samples: [Sample], error_limit: u16, segments: [Segment], plans: [Plan]) -> List<u8> {
+  require plans.size == segments.size
+
   var writer = Writer()
+  put_body(edit writer, samples, error_limit, segments, plans)
+  seal(writer.finish())
+}
+
+fn put_body(
+  edit writer: Writer,
+  samples: [Sample],
+  error_limit: u16,
+  segments: [Segment],
+  plans: [Plan],
+) {
+  require plans.size == segments.size
+
   put_once(edit writer, u64(samples.size), usual_count_width)
-  put_once(edit writer, tolerance.error_limit, usual_limit_width)
+  put_once(edit writer, error_limit, usual_limit_width)
   if samples.size > 0 {
     timeline.put(edit writer, samples)
     put_once(edit writer, leb128.zigzag(samples[0].x), usual_position_width)
     put_once(edit writer, leb128.zigzag(samples[0].y), usual_position_width)
   }
 
-  stops = segment.stops_in(List.filled_by(samples.size, i => timeline.beat_at(samples, i)))
-  var origin = 0
-  while origin + 1 < stops.size {
-    size = segment.next_size(stops[origin..], samples)
-    is_last = origin + size + 1 == stops.size
+  for i, next in segments {
+    is_last = i == segments.size - 1
     writer.put_raw(u64(is_last), 1)
-    if not is_last { put_once(edit writer, u64(size - 1), usual_count_width) }
+    if not is_last {
+      put_once(edit writer, u64(next.targets.size - 1), usual_count_width)
+    }
 
-    next = Segment(stops[origin..origin + size + 1], samples, tolerance)
-    next.put(edit writer, plan_for(next))
-    origin += size
+    next.put(edit writer, plans[i])
   }
-
-  seal(writer.finish())
 }
 
 fn seal(body: [u8]) -> List<u8> {

@@ -1,3 +1,8 @@
+import ../demo/participant { Behavior, Recorder, answers }
+import ../reach_coder
+import ./corrections { Momentum, Tolerance }
+import ./planner
+
 test "a later version is named, and not misread" {
   var bytes: List<u8> = [2, 0, 0]
   bytes.put_le32(crc.crc32(0, bytes))
@@ -16,10 +21,88 @@ test "a forged trial is refused, or is in order and within the limit" (changes: 
   samples = List.filled_by(30, i => Sample { time: i * 400_000, x: i32(i * i), y: i32(i / 2) })
   reaches = [Reach.rounded(900_000.0, 2_000_000.0, 9.0, 1.0) else panic("it's in range")].list()
   plan = Plan { reaches, momentum: :coast }
-  bytes = write(samples, Tolerance { error_limit: 2, regions: [] }, _ => plan)
+  segments = segment.split(samples, Tolerance { error_limit: 2, regions: [] })
+  bytes = write(samples, 2, segments, segments.map(_ => plan))
 
   var body = copy bytes[1..bytes.size - checksum_size]
   for (at, byte) in changes { body[Int(at) % body.size] = byte }
   trial = read(seal(body), 40) catch _ { return }
   expect trial.samples.size <= 40 and trial.samples.map(sample => sample.time).is_sorted()
+}
+
+// The length of a trial's stream in whole bits, by the real coder. It's how many bytes the stream
+// takes in all, with each of 0 to 7 more bits after it.
+fn bits_of(samples: [Sample], error_limit: u16, segments: [Segment], plans: [Plan]) -> Int {
+  var writer = Writer(), bits = 0
+  put_body(edit writer, samples, error_limit, segments, plans)
+  for _ in 0..8 {
+    bits += writer.finish().size
+    writer.put_raw(0, 1)
+  }
+
+  bits - 7
+}
+
+// Returns how many movements and how many segments the trial has.
+fn expect_movements_pay(samples: [Sample], error_limit: u16) -> (Int, Int) {
+  stored = reach_coder.encode(samples, error_limit, answers)
+  listed = reach_coder.decode(stored).movements
+  segments = segment.split(samples, Tolerance { error_limit, regions: answers })
+  plans = segments.map(planner.plan)
+  bits = bits_of(samples, error_limit, segments, plans)
+  expect write(samples, error_limit, segments, plans) == stored
+  expect stored.size == 1 + bits.ceil_div(8) + checksum_size
+  expect listed.size == plans.sum(plan => plan.reaches.size)
+
+  var dropped = 0
+  for at, plan in plans {
+    for i in 0..plan.reaches.size {
+      var others = copy plans
+      _ = others[at].reaches.remove(i)
+      expect read(write(samples, error_limit, segments, others), samples.size).movements
+        == listed[..dropped] + listed[dropped + 1..]
+      dropped += 1
+
+      for momentum in Momentum.all {
+        others[at].momentum = momentum
+        expect bits_of(samples, error_limit, segments, others) > bits
+      }
+    }
+
+    for momentum in Momentum.all {
+      var bare = copy plans
+      bare[at] = Plan { reaches: [], momentum }
+      expect bits_of(samples, error_limit, segments, bare) >= bits + min(plan.reaches.size, 1)
+    }
+  }
+
+  (listed.size, segments.size)
+}
+
+// Three trials as one trace, with a pause after each.
+fn session(seed: Int, recorder: Recorder) -> List<Sample> {
+  Behavior.all.flat_map(behavior => {
+    start = Int(behavior) * 4_000_000
+    participant.trial(seed, behavior, recorder)
+      .map(sample => Sample { ..sample, time: start + sample.time })
+  })
+}
+
+type SmallLimit = u16 where it <= 8
+
+test "a stored trial takes more bits without any movement that it lists" (
+  seed: u16,
+  behavior: Behavior,
+  limit: SmallLimit,
+  reports_rests: Bool,
+) {
+  set_time_limit(120s)
+  _ = expect_movements_pay(participant.trial(seed, behavior, Recorder { reports_rests }), limit)
+}
+
+test "so does a trace of several segments, from a slow or a fast mouse" {
+  set_time_limit(120s)
+  recorder = each(Recorder {}, Recorder { interval: 1000.0, clock_unit: 100, lag: 100.0 })
+  (movements, segments) = expect_movements_pay(session(3, recorder), u16(each(2, 5)))
+  expect movements >= 5 and segments >= 2
 }

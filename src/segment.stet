@@ -47,8 +47,23 @@ fn must_be_exact(stops: [Stop], at: Size) -> Bool {
   stops[at].has_click or at == stops.size - 1
 }
 
+// Cuts a trace into segments. The times have to be in order.
+pub fn split(samples: [Sample], tolerance: Tolerance) -> List<Segment> {
+  from tolerance
+
+  stops = stops_in(List.filled_by(samples.size, i => timeline.beat_at(samples, i)))
+  var segments = List<Segment>(), origin = 0
+  while origin + 1 < stops.size {
+    size = next_size(stops[origin..], samples)
+    segments.push(Segment(stops[origin..origin + size + 1], samples, tolerance))
+    origin += size
+  }
+
+  segments
+}
+
 // Returns how many of the moves that are left go in the next segment.
-pub fn next_size(stops: [Stop], samples: [Sample]) -> Size {
+fn next_size(stops: [Stop], samples: [Sample]) -> Size {
   require stops.size >= 2
 
   if elapsed(stops[1], stops[stops.size - 1]) <= longest_span { return stops.size - 1 }
@@ -69,7 +84,7 @@ pub fn next_size(stops: [Stop], samples: [Sample]) -> Size {
 
 // `times` has the origin's and then each target's, in microseconds from the first target's.
 pub data Segment { origin: Point, times: List<F64>, targets: List<Target>, tolerance: Tolerance }
-  where times.size == targets.size + 1
+  where targets.size > 0 and times.size == targets.size + 1
 
 pub fn Segment.new(stops: [Stop], samples: [Sample], tolerance: Tolerance) -> Segment {
   from tolerance
