@@ -2,14 +2,14 @@
 
 import ./corrections { Momentum }
 import ./fit/grow { grow }
-import ./range_coder { bit_cost }
+import ./range_coder { Cost, bit_cost }
 import ./reach { Reach }
 import ./segment { Plan, Segment }
 
 // A reach has to save a whole bit, which is far more than the meter can be off by.
 const least_saving = bit_cost
 
-data Offer { plan: Plan, cost: Int }
+data Offer { plan: Plan, cost: Cost }
 
 pub fn plan(segment: Segment) -> Plan { keep_paying(segment, grow(segment)) }
 

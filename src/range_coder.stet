@@ -3,6 +3,8 @@
 // The coder holds an interval in a 40-bit window. Each choice narrows it, and a byte leaves the
 // window whenever the interval is narrower than 2^32. A stream of n bits takes ceil(n / 8) bytes.
 
+must only panic explicitly
+
 const window = 1 << 40
 const least_range = 1 << 32
 
@@ -57,7 +59,11 @@ pub trait Sink {
   put_raw(edit self, value: u64, width: RawWidth)
 }
 
-pub type Writer { bytes: List<u8> = [], low: Int = 0, range: Int = window }
+pub type Writer {
+  bytes: List<u8> = [],
+  low: Int where 0 <= it < window = 0,
+  range: Int where least_range <= it <= window = window,
+}
 
 pub fn Writer.new() -> Writer { Writer {} }
 
@@ -74,55 +80,75 @@ pub Writer is Sink {
   }
 }
 
-fn Writer.narrow(edit self, skipped: Int, range: Int) {
-  @low += skipped
-  @range = range
-  if @low >= window { @carry() }
-  while @range < least_range {
-    @bytes.push(u8(@low >> 32))
-    @low = (@low & (least_range - 1)) << 8
-    @range <<= 8
+fn Writer.narrow(edit self, skipped: Int, first_range: Int) {
+  require 0 <= skipped <= window, 0 < first_range <= window
+
+  var low = @low + skipped, range = first_range
+  if low >= window {
+    carry(edit @bytes)
+    low -= window
   }
+
+  while range < least_range {
+    invariant 0 <= low < window and 0 < range <= window
+    decreases window - range
+
+    @bytes.push(u8(low >> 32))
+    low = (low & (least_range - 1)) << 8
+    range <<= 8
+  }
+
+  (@low, @range) = (low, range)
 }
 
-fn Writer.carry(edit self) {
-  @low -= window
-  for i in reverse 0..@bytes.size {
-    @bytes[i] = @bytes[i] +% 1
-    if @bytes[i] != 0 { break }
+fn carry(edit bytes: [u8]) {
+  for i in reverse 0..bytes.size {
+    bytes[i] = bytes[i] +% 1
+    if bytes[i] != 0 { break }
   }
 }
 
 pub fn Writer.finish(take self) -> List<u8> {
-  var writer = take self
+  var bytes = take @bytes
 
   // The interval is wide enough to hold a multiple of 2^32, which takes only one more byte.
-  writer.low = writer.low.round_up(least_range)
-  if writer.low >= window { writer.carry() }
-  writer.bytes.push(u8(writer.low >> 32))
-  writer.bytes
+  last = @low.ceil_div(least_range)
+  if last == 256 { carry(edit bytes) }
+  bytes.push(u8(last % 256))
+  bytes
 }
 
-pub type Meter { pub readonly cost: Int = 0 }
+// A Meter stops here, at 8 TB. That can only understate what a reach saves.
+const max_cost = 1 << 62
+
+pub type Cost = Int where 0 <= it <= max_cost
+
+pub type Meter { pub readonly cost: Cost = 0 }
 
 pub fn Meter.new() -> Meter { Meter {} }
 
 const chance_costs: List<u32> = List.filled_by(1 << chance_bits, chance => cost_of(max(chance, 1)))
 
+// This only runs in the build.
 fn cost_of(chance: Int) -> u32 {
   bits = F64(chance_bits) - F64(chance).log2()
-  u32((bits * F64(bit_cost)).round().to_int() else panic("a chance is positive"))
+  u32(
+    (bits * F64(bit_cost)).round().to_int(0, chance_bits * bit_cost)
+      else panic("a chance is positive")
+  )
 }
 
 pub Meter is Sink {
   inline fn put(edit self, edit odds: Odds, choice: Bool) {
     chance = odds.coded_chance()
-    @cost += chance_costs[if choice { chance } else { (1 << chance_bits) - chance }]
+    @add(chance_costs[if choice { chance } else { (1 << chance_bits) - chance }])
     odds.learn(choice)
   }
 
-  inline fn put_raw(edit self, _value: u64, width: RawWidth) { @cost += width * bit_cost }
+  inline fn put_raw(edit self, _value: u64, width: RawWidth) { @add(u32(width * bit_cost)) }
 }
+
+inline fn Meter.add(edit self, cost: u32) { @cost = min(@cost + cost, max_cost) }
 
 // `code` is how far into the interval the stream's value lies.
 pub type Reader { bytes: [u8], position: Size, code: Int, range: Int }

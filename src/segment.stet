@@ -5,7 +5,7 @@
 // the size of no other segment. That's what lets the encoder price a reach exactly.
 
 import ./corrections { Grid, Momentum, Target, Tolerance }
-import ./range_coder { Malformed, Meter, Reader, Sink }
+import ./range_coder { Cost, Malformed, Meter, Reader, Sink }
 import ./reach { Reach }
 import ./timeline { Beat }
 import ./trace { Point, Sample }
@@ -113,7 +113,7 @@ pub fn Segment.put(self, edit sink: any Sink, plan: Plan) {
 }
 
 // Returns what `put` would write, in a Meter's units.
-pub fn Segment.cost(self, plan: Plan) -> Int {
+pub fn Segment.cost(self, plan: Plan) -> Cost {
   var meter = Meter()
   @put(edit meter, plan)
   meter.cost
