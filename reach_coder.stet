@@ -2,6 +2,8 @@
 
 pub module
 
+must only panic explicitly
+
 import system
 import ./src/corrections { Tolerance }
 import ./src/fidelity
@@ -33,6 +35,8 @@ pub OutOfOrder is Shown {
 // other regions than it was in. With a limit of 0, nothing is lost.
 export fn encode(samples: [Sample], error_limit: u16, regions: [Region]) -> List<u8>
     fails OutOfOrder {
+  claim never panics except [refuse_unfaithful]
+  claim terminates
   claim fails == any i in 1..samples.size { samples[i].time < samples[i - 1].time }
   claim if succeeds {
     promises.keeps_promises(samples, decode(result, samples.size).samples, error_limit, regions)
@@ -47,12 +51,12 @@ export fn encode(samples: [Sample], error_limit: u16, regions: [Region]) -> List
   bytes = format.write(samples, error_limit, segments, plans)
 
   // The caller may well delete the original, so what's stored is read back and checked first.
-  if not restores(bytes, samples, error_limit, regions) {
-    panic("the trial wasn't stored faithfully")
-  }
+  if not restores(bytes, samples, error_limit, regions) { refuse_unfaithful() }
 
   bytes
 }
+
+fn refuse_unfaithful() -> never { panic("the trial wasn't stored faithfully") }
 
 fn restores(bytes: [u8], samples: [Sample], error_limit: u16, regions: [Region]) -> Bool {
   trial = decode(bytes, samples.size) catch _ { return false }

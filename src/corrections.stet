@@ -146,7 +146,7 @@ pub inline fn get(
   points
 }
 
-fn put_remainder(edit sink: any Sink, spacing: Spacing, remainder: Int) {
+inline fn put_remainder(edit sink: any Sink, spacing: Spacing, remainder: Int) {
   put_bits(edit sink, u64(remainder + spacing.slack), spacing.remainder_width())
 }
 

@@ -17,7 +17,7 @@ import leb128
 import ./corrections { Grid, Step }
 import ./numbers { get_once, put_once }
 import ./range_coder { Malformed, Reader, Sink, Writer }
-import ./reach { Reach }
+import ./reach { Reach, can_be_stored }
 import ./segment { Plan, Segment }
 import ./timeline
 import ./trace { Point, Sample }
@@ -52,6 +52,7 @@ pub DecodeError is Shown {
 // tolerance whatever the plans are.
 pub fn write(samples: [Sample], error_limit: u16, segments: [Segment], plans: [Plan]) -> List<u8> {
   require plans.size == segments.size
+  proved require timeline.is_in_order(samples), every plan in plans { can_be_stored(plan.reaches) }
 
   var writer = Writer()
   put_body(edit writer, samples, error_limit, segments, plans)
@@ -66,6 +67,7 @@ fn put_body(
   plans: [Plan],
 ) {
   require plans.size == segments.size
+  proved require timeline.is_in_order(samples), every plan in plans { can_be_stored(plan.reaches) }
 
   put_once(edit writer, u64(samples.size), usual_count_width)
   put_once(edit writer, error_limit, usual_limit_width)

@@ -3,7 +3,7 @@
 import ./corrections { Momentum }
 import ./fit/grow { grow }
 import ./range_coder { Cost, bit_cost }
-import ./reach { Reach }
+import ./reach { Reach, can_be_stored }
 import ./segment { Plan, Segment }
 
 // A reach has to save a whole bit, which is far more than the meter can be off by.
@@ -11,10 +11,16 @@ const least_saving = bit_cost
 
 data Offer { plan: Plan, cost: Cost }
 
-pub fn plan(segment: Segment) -> Plan { keep_paying(segment, grow(segment)) }
+pub fn plan(segment: Segment) -> Plan {
+  claim can_be_stored(result.reaches)
+
+  keep_paying(segment, grow(segment))
+}
 
 // Drops reaches until the segment would be larger without any one of them, or without them all.
 fn keep_paying(segment: Segment, proposed: [Reach]) -> Plan {
+  proved require can_be_stored(proposed)
+  claim can_be_stored(result.reaches)
   claim every i in 0..result.reaches.size {
     every momentum: Momentum {
       cost_without(segment, result, i, momentum) >= segment.cost(result) + least_saving
@@ -30,6 +36,7 @@ fn keep_paying(segment: Segment, proposed: [Reach]) -> Plan {
 
   // Dropping one reach changes what the others save, so they're all priced again.
   loop {
+    invariant can_be_stored(best.plan.reaches)
     invariant best.cost == segment.cost(best.plan)
     decreases best.plan.reaches.size
 
@@ -47,12 +54,14 @@ fn keep_paying(segment: Segment, proposed: [Reach]) -> Plan {
 
 fn without(reaches: [Reach], at: Size) -> List<Reach> {
   require at < reaches.size
+  claim if can_be_stored(reaches) { can_be_stored(result) }
 
   reaches[..at] + reaches[at + 1..]
 }
 
 fn cost_without(segment: Segment, whole: Plan, at: Size, momentum: Momentum) -> Int {
   require at < whole.reaches.size
+  proved require can_be_stored(whole.reaches)
 
   segment.cost(Plan { reaches: without(whole.reaches, at), momentum })
 }
@@ -60,6 +69,7 @@ fn cost_without(segment: Segment, whole: Plan, at: Size, momentum: Momentum) -> 
 // Returns the reach that's best dropped, if any doesn't pay. The worst goes first, since a harmful
 // reach can make a good one look useless.
 fn find_useless(segment: Segment, offer: Offer, momenta: [Momentum]) -> Size? {
+  proved require can_be_stored(offer.plan.reaches)
   spec bar = offer.cost + least_saving
 
   claim if result is some(at) { at < offer.plan.reaches.size }
@@ -84,6 +94,7 @@ fn find_useless(segment: Segment, offer: Offer, momenta: [Momentum]) -> Size? {
 
 // Chooses the momentum, so that a reach gets no credit for what momentum would do for free.
 fn cheapest(segment: Segment, reaches: [Reach]) -> Offer {
+  proved require can_be_stored(reaches)
   claim result.plan.reaches == reaches and result.cost == segment.cost(result.plan)
   claim every momentum: Momentum { result.cost <= segment.cost(Plan { reaches, momentum }) }
 

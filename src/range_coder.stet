@@ -3,8 +3,6 @@
 // The coder holds an interval in a 40-bit window. Each choice narrows it, and a byte leaves the
 // window whenever the interval is narrower than 2^32. A stream of n bits takes ceil(n / 8) bytes.
 
-must only panic explicitly
-
 const window = 1 << 40
 const least_range = 1 << 32
 

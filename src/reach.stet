@@ -22,15 +22,25 @@ const usual_gap_width = 18
 const max_distance_width = 32
 
 type Octave = Int where first_octave <= it <= last_octave
+type Grain = Int where 2 <= it <= last_octave
 type DistanceWidth = Int where 1 <= it <= max_distance_width
 type Distance = Int where -(1 << max_distance_width) <= it <= 1 << max_distance_width
 type Middle = Int where earliest_middle <= it <= latest_middle
+type Length = Int where 1 << first_octave <= it < 2 << last_octave
 
+// `width` is how many bits the distances are stored in, apart from their signs.
 pub type Reach {
   pub readonly middle: Middle,
-  pub readonly duration: Int where 1 << first_octave <= it < 2 << last_octave,
+  pub readonly duration: Length,
   pub readonly steps_x: Distance,
   pub readonly steps_y: Distance,
+  width: DistanceWidth,
+} where steps_x >= -(1 << width) and steps_y >= -(1 << width)
+
+// What a segment can store.
+pub spec fn can_be_stored(reaches: [Reach]) -> Bool {
+  reaches.size <= max_reaches
+    and every i in 1..reaches.size { reaches[i - 1].middle <= reaches[i].middle }
 }
 
 // The share of its distance that a reach has covered at a phase from 0 to 1.
@@ -49,30 +59,26 @@ pub fn Reach.rounded(middle: F64, duration: F64, across: F64, down: F64) -> Reac
   steps_y = try down.round().to_int(-farthest, farthest)
   if steps_x == 0 and steps_y == 0 { return none }
 
-  width = distance_width(steps_x, steps_y)
+  width = max(steps_x.abs(), steps_y.abs()).bit_width()
   rough = try duration.round().to_int(1 << first_octave, 1 << last_octave)
   stored_duration = nearest_multiple(rough, duration_grain(octave_of(rough), width))
   grain = middle_grain(octave_of(stored_duration), width)
   rough_middle = try middle.round().to_int(earliest_middle, latest_middle)
   stored_middle = try Middle.of(nearest_multiple(rough_middle, grain))
-  Reach { middle: stored_middle, duration: stored_duration, steps_x, steps_y }
+  Reach { middle: stored_middle, duration: stored_duration, steps_x, steps_y, width }
 }
 
-fn nearest_multiple(value: Int, grain: Int) -> Int {
+inline fn nearest_multiple(value: Int, grain: Grain) -> Int {
   ((value + (1 << grain) / 2) >> grain) << grain
 }
 
-fn distance_width(steps_x: Distance, steps_y: Distance) -> DistanceWidth {
-  max(steps_x.abs(), steps_y.abs()).bit_width()
-}
-
-fn octave_of(duration: Int) -> Octave { duration.bit_width() - 1 }
+fn octave_of(duration: Length) -> Octave { duration.bit_width() - 1 }
 
 // A time is a multiple of 2^grain.
-fn middle_grain(octave: Octave, width: DistanceWidth) -> Int { octave - (width - 1).clamp(2, 12) }
+fn middle_grain(octave: Octave, width: DistanceWidth) -> Grain { octave - (width - 1).clamp(2, 12) }
 
 // An error in the duration moves the pointer about a quarter as far as one in the middle does.
-fn duration_grain(octave: Octave, width: DistanceWidth) -> Int { middle_grain(octave, width) + 1 }
+fn duration_grain(octave: Octave, width: DistanceWidth) -> Grain { middle_grain(octave, width) + 1 }
 
 // Returns how far the reaches move between each time and the next. It uses only arithmetic that
 // IEEE 754 defines exactly, so that every machine restores the same positions.
@@ -107,20 +113,21 @@ inline fn between(from: F64, to: F64) -> i32 {
   )
 }
 
-// The reaches have to be in order of their middles.
 pub fn put(edit sink: any Sink, reaches: [Reach]) {
-  require reaches.size <= max_reaches
+  proved require can_be_stored(reaches)
 
   var model = Model {}, last_middle = earliest_middle
-  for reach in reaches {
+  for i, reach in reaches {
+    invariant last_middle == if i == 0 { earliest_middle } else { reaches[i - 1].middle }
+
     sink.put(edit model.has_another, true)
-    width = distance_width(reach.steps_x, reach.steps_y)
+    width = reach.width
     put_once(edit sink, u64(width - 1), 3)
     put_bits(edit sink, u64(reach.steps_x + (1 << width)), width + 1)
     put_bits(edit sink, u64(reach.steps_y + (1 << width)), width + 1)
 
     octave = octave_of(reach.duration)
-    model.octaves.put(edit sink, u64(octaves_by_use.find(octave) else panic("all are listed")), 1)
+    model.octaves.put(edit sink, octave_ranks[octave - first_octave], 1)
     fine = duration_grain(octave, width)
     put_bits(edit sink, u64(reach.duration >> fine), octave - fine)
 
@@ -151,18 +158,21 @@ pub fn get(edit reader: Reader) -> List<Reach> fails Malformed {
     gap = u32.of(model.gaps.get(edit reader, max(usual_gap_width - grain, 0)))
       else fail Malformed {}
     last_middle = Middle.of(((last_middle >> grain) + gap) << grain) else fail Malformed {}
-    reaches.push(Reach { middle: last_middle, duration, steps_x, steps_y })
+    reaches.push(Reach { middle: last_middle, duration, steps_x, steps_y, width })
   }
 
   reaches
 }
 
 fn get_distance(edit reader: Reader, width: DistanceWidth) -> Distance fails Malformed {
+  claim if succeeds { result >= -(1 << width) }
+
   Distance.of(i128(get_bits(edit reader, width + 1)) - (1 << width)) else fail Malformed {}
 }
 
 // Most reaches take between an eighth of a second and a second.
 const octaves_by_use: [Octave; 9] = [18, 17, 19, 16, 20, 15, 21, 14, 22]
+const octave_ranks: [u8; 9] = [7, 5, 3, 1, 0, 2, 4, 6, 8]
 
 type Model {
   has_another: Odds = Odds(70, 8),

@@ -6,18 +6,20 @@
 
 import ./corrections { Grid, Momentum, Target, Tolerance }
 import ./range_coder { Cost, Malformed, Meter, Reader, Sink }
-import ./reach { Reach }
+import ./reach { Reach, can_be_stored }
 import ./timeline { Beat }
 import ./trace { Point, Sample }
 
 // A long trace is cut at the slowest moment between these two times, in microseconds.
 const shortest_cut = 3_000_000.0
-const longest_span = 6_000_000.0
+pub const longest_span = 6_000_000.0
 
 // A position that the pointer held, from one sample until the next that isn't a rest.
 pub data Stop { sample: Size, time: Int, has_click: Bool }
 
 pub fn stops_in(beats: [Beat]) -> List<Stop> {
+  claim result.all(stop => stop.sample < beats.size)
+
   var stops = List<Stop>()
   for sample, beat in beats {
     if beat.is_rest and stops.size > 0 {
@@ -65,6 +67,8 @@ pub fn split(samples: [Sample], tolerance: Tolerance) -> List<Segment> {
 // Returns how many of the moves that are left go in the next segment.
 fn next_size(stops: [Stop], samples: [Sample]) -> Size {
   require stops.size >= 2
+  proved require stops.all(stop => stop.sample < samples.size)
+  claim 1 <= result < stops.size
 
   if elapsed(stops[1], stops[stops.size - 1]) <= longest_span { return stops.size - 1 }
 
@@ -89,6 +93,7 @@ pub data Segment { origin: Point, times: List<F64>, targets: List<Target>, toler
 pub fn Segment.new(stops: [Stop], samples: [Sample], tolerance: Tolerance) -> Segment {
   from tolerance
   require stops.size >= 2
+  proved require stops.all(stop => stop.sample < samples.size)
 
   targets = List.filled_by(stops.size - 1, i => {
     point = samples[stops[i + 1].sample].point()
@@ -106,6 +111,8 @@ pub fn Segment.grid(self) -> Grid { Grid.for_limit(@tolerance.error_limit) }
 pub data Plan { reaches: List<Reach>, momentum: Momentum }
 
 pub fn Segment.put(self, edit sink: any Sink, plan: Plan) {
+  proved require can_be_stored(plan.reaches)
+
   sink.put_raw(u64(Int(plan.momentum)), 2)
   reach.put(edit sink, plan.reaches)
   shifts = reach.shifts(plan.reaches, @times, @grid().step())
@@ -114,6 +121,8 @@ pub fn Segment.put(self, edit sink: any Sink, plan: Plan) {
 
 // Returns what `put` would write, in a Meter's units.
 pub fn Segment.cost(self, plan: Plan) -> Cost {
+  proved require can_be_stored(plan.reaches)
+
   var meter = Meter()
   @put(edit meter, plan)
   meter.cost

@@ -27,9 +27,13 @@ pub fn beat_at(samples: [Sample], at: Size) -> Beat {
   Beat { time: sample.time, is_click: sample.is_click, is_rest }
 }
 
-// The times have to be in order.
+pub spec fn is_in_order(samples: [Sample]) -> Bool {
+  every i in 1..samples.size { samples[i - 1].time <= samples[i].time }
+}
+
 pub fn put(edit writer: Writer, samples: [Sample]) {
   require samples.size > 0
+  proved require is_in_order(samples)
 
   var intervals =
     List.filled_by(samples.size - 1, i => interval(samples[i].time, samples[i + 1].time))
@@ -77,7 +81,11 @@ pub fn get(edit reader: Reader, count: Size) -> List<Beat> fails Malformed {
 }
 
 // Any two times are less than 2^64 apart.
-pub fn interval(from: Int, to: Int) -> u64 { u64(i128(to) - i128(from)) }
+fn interval(from: Int, to: Int) -> u64 {
+  require from <= to
+
+  u64(i128(to) - i128(from))
+}
 
 type JitterWidth = Int where 0 <= it < 64
 type Deviation = usual | longer | shorter
@@ -143,6 +151,8 @@ fn Pace.get(edit self, edit reader: Reader) -> u64 fails Malformed {
 }
 
 fn Pace.put_difference(edit self, edit writer: Writer, difference: i128) {
+  require -(1 << 64) <= difference <= 1 << 64
+
   context = @context()
   writer.put(edit @is_unusual[context], difference != 0)
   if difference == 0 { return @record(:usual) }

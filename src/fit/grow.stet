@@ -1,6 +1,6 @@
 // Fits a segment by adding a reach wherever the fit is poor, for as long as that saves bits.
 
-import ../reach { Reach, max_reaches }
+import ../reach { Reach, can_be_stored, max_reaches }
 import ../segment { Plan, Segment }
 import ./motion { Draft, Motion }
 import ./refine { max_group, refine }
@@ -11,9 +11,17 @@ data Fit { drafts: List<Draft>, left: Motion }
 
 // Returns reaches in order of their middles. A later one may have made an earlier one useless.
 pub fn grow(segment: Segment) -> List<Reach> {
+  claim can_be_stored(result)
+
   var fit = Fit { drafts: [], left: Motion.of(segment) }
   var search = Search(fit.left), cost = price(segment, fit)
-  while fit.drafts.size < max_reaches {
+
+  // Each pass adds a draft or gives up at least one probe, so this many are always enough.
+  for _ in 0..max_reaches + search.probe_count() {
+    invariant fit.drafts.size <= max_reaches
+    invariant search.fits(fit.left)
+
+    if fit.drafts.size == max_reaches { break }
     guess = search.best(fit.left) else break
     var larger = copy fit
     larger.add(guess)
@@ -36,6 +44,8 @@ const headway_gain = 10.0
 // trust if it removes most of a large error, and the planner drops it later if it still doesn't
 // pay.
 fn is_headway(before: Motion, after: Motion, guess: Draft) -> Bool {
+  require after.across.size == before.across.size
+
   span = before.span(guess.start(), guess.end())
   (was, now) = (before.energy(span), after.energy(span))
   now < headway_share * was and was - now > headway_gain
@@ -44,10 +54,14 @@ fn is_headway(before: Motion, after: Motion, guess: Draft) -> Bool {
 // With momentum, a half-fitted segment can cost more than a bare one, and the fit would never get
 // started. So it's judged without.
 fn price(segment: Segment, fit: Fit) -> Int {
+  proved require fit.drafts.size <= max_reaches
+
   segment.cost(Plan { reaches: fit.reaches(), momentum: :hold })
 }
 
 fn Fit.reaches(self) -> List<Reach> {
+  claim if @drafts.size <= max_reaches { can_be_stored(result) }
+
   var reaches = @drafts.filter_map(draft => draft.rounded())
   reaches.sort_by(reach => reach.middle)
   reaches
@@ -55,6 +69,8 @@ fn Fit.reaches(self) -> List<Reach> {
 
 // Adds a reach, and adjusts it together with those that overlap it most.
 fn Fit.add(edit self, guess: Draft) {
+  claim @drafts.size == old @drafts.size + 1, @left.across.size == old @left.across.size
+
   @drafts.sort_by(draft => -separation(draft, guess))
 
   var group: List<Draft> = [guess]

@@ -72,6 +72,8 @@ pub fn Motion.span(self, from: F32, to: F32) -> Span {
 
 // Returns the sum of the squared movements in a span.
 pub simd fn Motion.energy(self, span: Span) -> F32 {
+  require span.end <= @across.size
+
   (across, down) = (@across[span.first..span.end], @down[span.first..span.end])
   dot(across, across) + dot(down, down)
 }

@@ -36,6 +36,7 @@ data System {
 // `left` is the motion that all the reaches leave unexplained, and is kept up to date.
 pub fn refine(edit group: List<Draft>, edit left: Motion) {
   require 1 <= group.size <= max_group
+  claim group.size == old group.size, left.across.size == old left.across.size
 
   for draft in group { left.subtract(draft, -1.0) }
 
@@ -84,8 +85,15 @@ type Window {
   error_down: List<F32>,
   columns: List<F32>,
 }
+  where times.size == across.size + 1
+    and down.size == across.size
+    and error_across.size == across.size
+    and error_down.size == across.size
 
 fn Window.new(group: [Draft], motion: Motion) -> Window {
+  require group.size <= max_group
+  claim result.columns.size == 3 * group.size * result.across.size
+
   var from = F32.infinity(), to = -F32.infinity()
   for draft in group {
     (from, to) = (min(from, draft.start()), max(to, draft.end()))
@@ -111,6 +119,8 @@ inline fn speed_at(u: F32) -> F32 { 30.0 * (u * (1.0 - u)) * (u * (1.0 - u)) }
 
 // Returns the squared error.
 simd fn Window.evaluate(edit self, group: [Draft]) -> F32 {
+  require @columns.size == 3 * group.size * @across.size
+
   size = @across.size
   @error_across.copy_from(@across)
   @error_down.copy_from(@down)
@@ -152,7 +162,7 @@ inline fn trace_draft(
 // Each unknown moves the pointer along one direction by one column. So an entry of the matrix is
 // the product of two columns times that of two directions, and x and y share the work.
 simd fn Window.linearize(self, group: [Draft]) -> System {
-  require group.size <= max_group
+  require group.size <= max_group, @columns.size == 3 * group.size * @across.size
 
   var products = [[F32(0); max_columns]; max_columns]
   var pull_across = [F32(0); max_columns], pull_down = [F32(0); max_columns]

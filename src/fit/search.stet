@@ -1,10 +1,15 @@
 // Finds where the fit is poorest, by trying reaches of several durations all along the motion that
 // isn't explained yet (matching pursuit).
 
+import ../segment { longest_span }
 import ./motion { Draft, Motion, Span, dot, phase_at, share_at }
 
 const durations: [F32; 6] = [130.0, 220.0, 370.0, 620.0, 1040.0, 1750.0]
 const probes_per_duration = 4.0
+
+// This many of the shortest probes reach the end of the longest segment.
+const max_places =
+  1 + (longest_span / 1000.0 / F64(durations[0]) * probes_per_duration).to_int_clamped(0, 1 << 20)
 
 // A reach can't pay for itself if most of it falls between two knots.
 const max_energy = 0.5
@@ -18,13 +23,27 @@ data Probe { middle: F32, duration: F32, span: Span, offset: Size, energy: F32 }
 
 pub type Search { probes: List<Probe>, shapes: List<F32> }
 
+// Whether the probes lie inside this motion.
+pub spec fn Search.fits(self, motion: Motion) -> Bool {
+  every probe in @probes {
+    probe.span.end <= motion.across.size
+      and probe.offset + probe.span.end - probe.span.first <= @shapes.size
+  }
+}
+
+pub fn Search.probe_count(self) -> Size { @probes.size }
+
 pub simd fn Search.new(motion: Motion) -> Search {
+  claim result.fits(motion)
+
   var probes = List<Probe>(), shapes = List<F32>()
   last_time = motion.times[motion.times.size - 1]
   for duration in durations {
     rate = 1.0 / duration
-    var middle = F32(0)
-    while middle <= last_time {
+    for place in 0..max_places {
+      middle = F32(place) * (duration / probes_per_duration)
+      if middle > last_time { break }
+
       start = middle - 0.5 * duration
       span = motion.span(start, start + duration)
       times = motion.times[span.first..span.end + 1]
@@ -39,8 +58,6 @@ pub simd fn Search.new(motion: Motion) -> Search {
       if 0.0 < energy <= max_energy {
         probes.push(Probe { middle, duration, span, offset, energy })
       }
-
-      middle += duration / probes_per_duration
     }
   }
 
@@ -49,6 +66,8 @@ pub simd fn Search.new(motion: Motion) -> Search {
 
 // Returns the reach that explains most of what's left, if any is worth trying.
 pub simd fn Search.best(self, left: Motion) -> Draft? {
+  proved require @fits(left)
+
   var best: Draft? = none, best_gain: F32 = least_gain
   for probe in @probes {
     Span { first, end } = probe.span

@@ -17,3 +17,8 @@ test "the larger movement is found first, and the other once that's given up" {
 test "nothing is found in a pointer that's still" {
   expect Search(motion_of([])).best(motion_of([])) is none
 }
+
+test "the shortest probes reach the end of the longest segment" {
+  expect F64(max_places) * F64(durations[0] / probes_per_duration) > longest_span / 1000.0
+  expect durations.is_sorted()
+}
