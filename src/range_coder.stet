@@ -3,6 +3,8 @@
 // The coder holds an interval in a 40-bit window. Each choice narrows it, and a byte leaves the
 // window whenever the interval is narrower than 2^32. A stream of n bits takes ceil(n / 8) bytes.
 
+part layout/range_coder
+
 const window = 1 << 40
 const least_range = 1 << 32
 
@@ -38,11 +40,13 @@ pub fn Odds.new(percent: Int, evidence: Evidence = 4) -> Odds {
 
 const learning_rates: List<u16> = List.filled_by(max_evidence + 1, n => u16(65535 / (n + 1)))
 
-inline fn Odds.learn(edit self, choice: Bool) {
+pub inline fn Odds.after(self, choice: Bool) -> Odds {
   target = if choice { certain } else { 0 }
   moved = Int(@chance) + (((target - @chance) * learning_rates[@evidence]) >> 16)
-  @chance = u16(moved.clamp(least_chance, certain - least_chance))
-  @evidence = min(@evidence + 1, max_evidence)
+  Odds {
+    chance: u16(moved.clamp(least_chance, certain - least_chance)),
+    evidence: min(@evidence + 1, max_evidence),
+  }
 }
 
 inline fn Odds.coded_chance(self) -> Int { Int(@chance) >> (16 - chance_bits) }
@@ -51,36 +55,53 @@ pub type RawWidth = Int where 0 <= it <= 16
 
 // Where choices go: to a Writer, or to a Meter that only adds up what they'd cost.
 pub trait Sink {
+  // All that it has been given.
+  spec symbols(self) -> [Symbol]
+
   put(edit self, edit odds: Odds, choice: Bool)
+    claim @symbols() == old @symbols() + [Symbol.choice(old odds, choice)]
+    claim odds == (old odds).after(choice)
 
   // Puts the low bits of a value, each at even odds.
   put_raw(edit self, value: u64, width: RawWidth)
+    claim @symbols() == old @symbols() + [Symbol.raw(width, value)]
 }
 
 pub type Writer {
   bytes: List<u8> = [],
   low: Int where 0 <= it < window = 0,
   range: Int where least_range <= it <= window = window,
+  given: ProofOnly<List<Symbol>> = proof_only([]),
 }
+  claim interval_of(@bytes, @low, @range) == whole().after(@given)
+
+  // A carry never runs off the front.
+  claim big_endian(@bytes) * window + @low + @range <= pow256(@bytes.size) * window
 
 pub fn Writer.new() -> Writer { Writer {} }
 
 pub Writer is Sink {
+  spec fn symbols(self) -> [Symbol] { @given }
+
   fn put(edit self, edit odds: Odds, choice: Bool) {
     split = (@range >> chance_bits) * odds.coded_chance()
-    if choice { @narrow(0, split) } else { @narrow(split, @range - split) }
-    odds.learn(choice)
+    symbol: ProofOnly<Symbol> = proof_only(Symbol.choice(odds, choice))
+    if choice { @narrow(0, split, symbol) } else { @narrow(split, @range - split, symbol) }
+    odds = odds.after(choice)
   }
 
   fn put_raw(edit self, value: u64, width: RawWidth) {
     part = @range >> width
-    @narrow(part * Int(value & ((u64(1) << width) - 1)), part)
+    @narrow(part * Int(value & ((u64(1) << width) - 1)), part, proof_only(Symbol.raw(width, value)))
   }
 }
 
-fn Writer.narrow(edit self, skipped: Int, first_range: Int) {
+fn Writer.narrow(edit self, skipped: Int, first_range: Int, symbol: ProofOnly<Symbol>) {
   require 0 <= skipped <= window, 0 < first_range <= window
+  proved require skipped == skipped_by(symbol, @range), first_range == kept_by(symbol, @range)
+  claim @given == old @given + [symbol]
 
+  spec goal = interval_of(@bytes, @low, @range).part(skipped, first_range).widened()
   var low = @low + skipped, range = first_range
   if low >= window {
     carry(edit @bytes)
@@ -89,6 +110,8 @@ fn Writer.narrow(edit self, skipped: Int, first_range: Int) {
 
   while range < least_range {
     invariant 0 <= low < window and 0 < range <= window
+    invariant interval_of(@bytes, low, range).widened() == goal
+    invariant big_endian(@bytes) * window + low + range <= pow256(@bytes.size) * window
     decreases window - range
 
     @bytes.push(u8(low >> 32))
@@ -97,22 +120,42 @@ fn Writer.narrow(edit self, skipped: Int, first_range: Int) {
   }
 
   (@low, @range) = (low, range)
+  @given = proof_only(@given + [symbol])
 }
 
 fn carry(edit bytes: [u8]) {
+  proved require big_endian(bytes) + 1 < pow256(bytes.size)
+  claim big_endian(bytes) == big_endian(old bytes) + 1
+
   for i in reverse 0..bytes.size {
+    invariant every k in 0..bytes.size {
+      if k < i { bytes[k] == (old bytes)[k] } else { bytes[k] == 0 and (old bytes)[k] == 255 }
+    }
+
     bytes[i] = bytes[i] +% 1
-    if bytes[i] != 0 { break }
+    if bytes[i] != 0 {
+      proof carried(old bytes, bytes, i)
+      return
+    }
   }
+
+  proof all_ones(old bytes)
 }
 
 pub fn Writer.finish(take self) -> List<u8> {
+  claim spells(result, @symbols())
+
   var bytes = take @bytes
 
   // The interval is wide enough to hold a multiple of 2^32, which takes only one more byte.
   last = @low.ceil_div(least_range)
   if last == 256 { carry(edit bytes) }
   bytes.push(u8(last % 256))
+  proof spells_big_endian(bytes, bytes.size)
+  prove number_in(bytes, bytes.size + 4) == big_endian(bytes) * least_range by {
+    unfold number_in(bytes, bytes.size + 4) 5
+  }
+
   bytes
 }
 
@@ -121,7 +164,7 @@ const max_cost = 1 << 62
 
 pub type Cost = Int where 0 <= it <= max_cost
 
-pub type Meter { pub readonly cost: Cost = 0 }
+pub type Meter { pub readonly cost: Cost = 0, given: ProofOnly<List<Symbol>> = proof_only([]) }
 
 pub fn Meter.new() -> Meter { Meter {} }
 
@@ -137,13 +180,19 @@ fn cost_of(chance: Int) -> u32 {
 }
 
 pub Meter is Sink {
+  spec fn symbols(self) -> [Symbol] { @given }
+
   inline fn put(edit self, edit odds: Odds, choice: Bool) {
     chance = odds.coded_chance()
     @add(chance_costs[if choice { chance } else { (1 << chance_bits) - chance }])
-    odds.learn(choice)
+    @given = proof_only(@given + [Symbol.choice(odds, choice)])
+    odds = odds.after(choice)
   }
 
-  inline fn put_raw(edit self, _value: u64, width: RawWidth) { @add(u32(width * bit_cost)) }
+  inline fn put_raw(edit self, value: u64, width: RawWidth) {
+    @add(u32(width * bit_cost))
+    @given = proof_only(@given + [Symbol.raw(width, value)])
+  }
 }
 
 inline fn Meter.add(edit self, cost: u32) { @cost = min(@cost + cost, max_cost) }
@@ -153,8 +202,15 @@ pub type Reader { bytes: [u8], position: Size, code: Int, range: Int }
   where 0 <= code < range <= window and range >= least_range
 
 pub fn Reader.new(bytes: [u8]) -> Reader fails Malformed {
+  claim if bytes.size > 0 { succeeds and result.cursor() == start_of(bytes) }
+
   var code = 0
-  for position in 0..5 { code = code * 256 + byte_at(bytes, position) }
+  for position in 0..5 {
+    invariant code == number_in(bytes, position)
+
+    code = code * 256 + byte_at(bytes, position)
+  }
+
   Reader { bytes, position: 5, code, range: window }
 }
 
@@ -165,15 +221,47 @@ fn byte_at(bytes: [u8], position: Size) -> u8 fails Malformed {
 }
 
 pub inline fn Reader.get(edit self, edit odds: Odds) -> Bool fails Malformed {
+  spec start = (old self).cursor()
+
+  claim every sent: Bool {
+    if start.reads([Symbol.choice(old odds, sent)]) {
+      succeeds
+        and result == sent
+        and odds == (old odds).after(sent)
+        and @cursor() == start.after([Symbol.choice(old odds, sent)])
+    }
+  }
+
+  prove every sent: Bool {
+    if start.reads([Symbol.choice(odds, sent)]) { @is_in(Symbol.choice(odds, sent)) }
+  } by {
+    reads_one(self, Symbol.choice(odds, sent))
+  }
+
   split = (@range >> chance_bits) * odds.coded_chance()
   choice = @code < split
   if choice { @narrow(@code, split) } else { @narrow(@code - split, @range - split) }
-  odds.learn(choice)
+  odds = odds.after(choice)
   choice
 }
 
 pub fn Reader.get_raw(edit self, width: RawWidth) -> u64 fails Malformed {
+  spec start = (old self).cursor()
+
   claim if succeeds { Int(result) < 1 << width }
+  claim every sent: u64 {
+    if start.reads([Symbol.raw(width, sent)]) {
+      succeeds
+        and Int(result) == Int(sent) % (1 << width)
+        and @cursor() == start.after([Symbol.raw(width, sent)])
+    }
+  }
+
+  prove every sent: u64 {
+    if start.reads([Symbol.raw(width, sent)]) { @is_in(Symbol.raw(width, sent)) }
+  } by {
+    reads_one(self, Symbol.raw(width, sent))
+  }
 
   part = @range >> width
   value = @code / part
@@ -184,10 +272,16 @@ pub fn Reader.get_raw(edit self, width: RawWidth) -> u64 fails Malformed {
 
 inline fn Reader.narrow(edit self, first_code: Int, first_range: Int) fails Malformed {
   require 0 <= first_code < first_range <= window
+  spec goal = interval_at(old @bytes, old @position, first_code, first_range).widened()
+
+  claim if goal.size <= (old @bytes).size + omitted_bytes {
+    succeeds and @cursor() == Cursor { bytes: old @bytes, interval: goal }
+  }
 
   var code = first_code, range = first_range, position = @position
   while range < least_range {
     invariant 0 <= code < range <= window
+    invariant interval_at(@bytes, position, code, range).widened() == goal
     decreases window - range
 
     code = code * 256 + byte_at(@bytes, position)
@@ -198,4 +292,8 @@ inline fn Reader.narrow(edit self, first_code: Int, first_range: Int) fails Malf
   self = Reader { bytes: @bytes, position, code, range }
 }
 
-pub fn Reader.is_finished(self) -> Bool { @position - omitted_bytes == @bytes.size }
+pub fn Reader.is_finished(self) -> Bool {
+  claim result == @cursor().is_at_end()
+
+  @position - omitted_bytes == @bytes.size
+}

@@ -113,7 +113,7 @@ inline fn between(from: F64, to: F64) -> i32 {
   )
 }
 
-pub fn put(edit sink: any Sink, reaches: [Reach]) {
+internal fn put(edit sink: any Sink, reaches: [Reach]) {
   proved require can_be_stored(reaches)
 
   var model = Model {}, last_middle = earliest_middle

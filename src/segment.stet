@@ -110,7 +110,7 @@ pub fn Segment.grid(self) -> Grid { Grid.for_limit(@tolerance.error_limit) }
 // All that the encoder chooses about a segment. The reaches are in order of their middles.
 pub data Plan { reaches: List<Reach>, momentum: Momentum }
 
-pub fn Segment.put(self, edit sink: any Sink, plan: Plan) {
+internal fn Segment.put(self, edit sink: any Sink, plan: Plan) {
   proved require can_be_stored(plan.reaches)
 
   sink.put_raw(u64(Int(plan.momentum)), 2)
