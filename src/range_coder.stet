@@ -59,12 +59,12 @@ pub trait Sink {
   spec symbols(self) -> [Symbol]
 
   put(edit self, edit odds: Odds, choice: Bool)
-    claim @symbols() == old @symbols() + [Symbol.choice(old odds, choice)]
+    claim @symbols() == old @symbols() + choice_symbol(old odds, choice)
     claim odds == (old odds).after(choice)
 
   // Puts the low bits of a value, each at even odds.
   put_raw(edit self, value: u64, width: RawWidth)
-    claim @symbols() == old @symbols() + [Symbol.raw(width, value)]
+    claim @symbols() == old @symbols() + raw_symbol(width, value)
 }
 
 pub type Writer {
@@ -185,13 +185,13 @@ pub Meter is Sink {
   inline fn put(edit self, edit odds: Odds, choice: Bool) {
     chance = odds.coded_chance()
     @add(chance_costs[if choice { chance } else { (1 << chance_bits) - chance }])
-    @given = proof_only(@given + [Symbol.choice(odds, choice)])
+    @given = proof_only(@given + choice_symbol(odds, choice))
     odds = odds.after(choice)
   }
 
   inline fn put_raw(edit self, value: u64, width: RawWidth) {
     @add(u32(width * bit_cost))
-    @given = proof_only(@given + [Symbol.raw(width, value)])
+    @given = proof_only(@given + raw_symbol(width, value))
   }
 }
 
@@ -224,16 +224,16 @@ pub inline fn Reader.get(edit self, edit odds: Odds) -> Bool fails Malformed {
   spec start = (old self).cursor()
 
   claim every sent: Bool {
-    if start.reads([Symbol.choice(old odds, sent)]) {
+    if start.reads(choice_symbol(old odds, sent)) {
       succeeds
         and result == sent
         and odds == (old odds).after(sent)
-        and @cursor() == start.after([Symbol.choice(old odds, sent)])
+        and @cursor() == start.after(choice_symbol(old odds, sent))
     }
   }
 
   prove every sent: Bool {
-    if start.reads([Symbol.choice(odds, sent)]) { @is_in(Symbol.choice(odds, sent)) }
+    if start.reads(choice_symbol(odds, sent)) { @is_in(Symbol.choice(odds, sent)) }
   } by {
     reads_one(self, Symbol.choice(odds, sent))
   }
@@ -250,15 +250,15 @@ pub fn Reader.get_raw(edit self, width: RawWidth) -> u64 fails Malformed {
 
   claim if succeeds { Int(result) < 1 << width }
   claim every sent: u64 {
-    if start.reads([Symbol.raw(width, sent)]) {
+    if start.reads(raw_symbol(width, sent)) {
       succeeds
         and Int(result) == Int(sent) % (1 << width)
-        and @cursor() == start.after([Symbol.raw(width, sent)])
+        and @cursor() == start.after(raw_symbol(width, sent))
     }
   }
 
   prove every sent: u64 {
-    if start.reads([Symbol.raw(width, sent)]) { @is_in(Symbol.raw(width, sent)) }
+    if start.reads(raw_symbol(width, sent)) { @is_in(Symbol.raw(width, sent)) }
   } by {
     reads_one(self, Symbol.raw(width, sent))
   }

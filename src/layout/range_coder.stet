@@ -6,6 +6,17 @@ part of range_coder
 // One call of a Sink.
 pub type Symbol = choice(Odds, Bool) | raw(RawWidth, u64)
 
+// These two are lists of one, and opaque, so that a proof can find a symbol by what it stands for.
+pub spec fn choice_symbol(odds: Odds, choice: Bool) -> [Symbol] {
+  opaque
+  [Symbol.choice(odds, choice)]
+}
+
+pub spec fn raw_symbol(width: RawWidth, value: u64) -> [Symbol] {
+  opaque
+  [Symbol.raw(width, value)]
+}
+
 // `low` is a number of `size` bytes, of which the window is the last five.
 pub spec data Interval { size: Int, low: Int, range: Int }
 
@@ -178,4 +189,9 @@ proof fn reads_one(reader: Reader, symbol: Symbol) {
     interval.part(skipped_by(symbol, reader.range), kept_by(symbol, reader.range)),
     reader.bytes,
   )
+}
+
+pub proof fn no_bits_take_no_room(cursor: Cursor, value: u64) {
+  about cursor.after(raw_symbol(0, value))
+  claim cursor.after(raw_symbol(0, value)) == cursor
 }
