@@ -72,7 +72,7 @@ fn put_body(
   put_once(edit writer, u64(samples.size), usual_count_width)
   put_once(edit writer, error_limit, usual_limit_width)
   if samples.size > 0 {
-    timeline.put(edit writer, samples)
+    timeline.put(edit writer, samples, timeline.Cadence.of(samples))
     put_once(edit writer, leb128.zigzag(samples[0].x), usual_position_width)
     put_once(edit writer, leb128.zigzag(samples[0].y), usual_position_width)
   }

@@ -1,7 +1,7 @@
 // Returns the size in bytes.
 fn round_trip(samples: [Sample]) -> Int {
   var writer = Writer()
-  put(edit writer, samples)
+  put(edit writer, samples, Cadence.of(samples))
   bytes = writer.finish()
 
   var reader = Reader(bytes)
