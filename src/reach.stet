@@ -5,8 +5,12 @@
 // because a fast pointer shows a small error in time as a large one in position.
 
 import ./corrections { Shift, Step }
-import ./numbers { Magnitudes, get_bits, get_once, put_bits, put_once }
-import ./range_coder { Malformed, Odds, Reader, Sink }
+import ./numbers {
+  Magnitudes, Width, bit_symbols, get_bits, get_once, once_symbols, put_bits, put_once,
+}
+import ./range_coder { Malformed, Odds, Reader, Sink, Symbol, choice_symbol }
+
+part layout/reach
 
 // This bounds the work that each sample takes to decode.
 pub const max_reaches = 64
@@ -36,6 +40,10 @@ pub type Reach {
   pub readonly steps_y: Distance,
   width: DistanceWidth,
 } where steps_x >= -(1 << width) and steps_y >= -(1 << width)
+  // Storing it loses nothing.
+  claim fits_in(@steps_x, @width) and fits_in(@steps_y, @width)
+  claim is_rounded(@duration, duration_grain(octave_of(@duration), @width))
+  claim is_rounded(@middle, middle_grain(octave_of(@duration), @width))
 
 // What a segment can store.
 pub spec fn can_be_stored(reaches: [Reach]) -> Bool {
@@ -77,6 +85,10 @@ fn octave_of(duration: Length) -> Octave { duration.bit_width() - 1 }
 // A time is a multiple of 2^grain.
 fn middle_grain(octave: Octave, width: DistanceWidth) -> Grain { octave - (width - 1).clamp(2, 12) }
 
+fn Reach.grain(self) -> Grain { middle_grain(octave_of(@duration), @width) }
+
+fn gap_width(grain: Grain) -> Width { max(usual_gap_width - grain, 0) }
+
 // An error in the duration moves the pointer about a quarter as far as one in the middle does.
 fn duration_grain(octave: Octave, width: DistanceWidth) -> Grain { middle_grain(octave, width) + 1 }
 
@@ -115,67 +127,168 @@ inline fn between(from: F64, to: F64) -> i32 {
 
 internal fn put(edit sink: any Sink, reaches: [Reach]) {
   proved require can_be_stored(reaches)
+  claim sink.symbols() == old sink.symbols() + symbols(reaches)
 
-  var model = Model {}, last_middle = earliest_middle
+  var model = Model {}
   for i, reach in reaches {
-    invariant last_middle == if i == 0 { earliest_middle } else { reaches[i - 1].middle }
+    invariant model.last_middle == if i == 0 { earliest_middle } else { reaches[i - 1].middle }
+    invariant sink.symbols() + reaches_from(i, reaches, model)
+      == old sink.symbols() + symbols(reaches)
 
     sink.put(edit model.has_another, true)
-    width = reach.width
-    put_once(edit sink, u64(width - 1), 3)
-    put_bits(edit sink, u64(reach.steps_x + (1 << width)), width + 1)
-    put_bits(edit sink, u64(reach.steps_y + (1 << width)), width + 1)
-
-    octave = octave_of(reach.duration)
-    model.octaves.put(edit sink, octave_ranks[octave - first_octave], 1)
-    fine = duration_grain(octave, width)
-    put_bits(edit sink, u64(reach.duration >> fine), octave - fine)
-
-    grain = middle_grain(octave, width)
-    gap = (reach.middle >> grain) - (last_middle >> grain)
-    model.gaps.put(edit sink, u64(gap), max(usual_gap_width - grain, 0))
-    last_middle = reach.middle
+    model.put(edit sink, reach)
   }
 
   sink.put(edit model.has_another, false)
 }
 
 pub fn get(edit reader: Reader) -> List<Reach> fails Malformed {
-  var model = Model {}, last_middle: Middle = earliest_middle, reaches = List<Reach>()
-  while reader.get(edit model.has_another) {
-    if reaches.size >= max_reaches { fail Malformed {} }
-    width = DistanceWidth.of(i128(get_once(edit reader, 3)) + 1) else fail Malformed {}
-    steps_x = get_distance(edit reader, width)
-    steps_y = get_distance(edit reader, width)
+  spec start = (old reader).cursor()
 
-    rank = model.octaves.get(edit reader, 1)
-    if rank >= octaves_by_use.size { fail Malformed {} }
-    octave = octaves_by_use[Int(rank)]
-    fine = duration_grain(octave, width)
-    duration = (1 << octave) + (Int(get_bits(edit reader, octave - fine)) << fine)
-
-    grain = middle_grain(octave, width)
-    gap = u32.of(model.gaps.get(edit reader, max(usual_gap_width - grain, 0)))
-      else fail Malformed {}
-    last_middle = Middle.of(((last_middle >> grain) + gap) << grain) else fail Malformed {}
-    reaches.push(Reach { middle: last_middle, duration, steps_x, steps_y, width })
+  claim every sent: List<Reach> {
+    if can_be_stored(sent) and start.reads(symbols(sent)) {
+      succeeds and result == sent and reader.cursor() == start.after(symbols(sent))
+    }
   }
 
-  reaches
+  var model = Model {}, reaches = List<Reach>()
+  loop {
+    spec done = reaches.size
+
+    invariant done <= max_reaches
+    invariant model.last_middle
+      == if done == 0 { earliest_middle } else { reaches[done - 1].middle }
+    invariant every sent: List<Reach> {
+      if can_be_stored(sent) and start.reads(symbols(sent)) {
+        done <= sent.size
+          and (every k in 0..done { reaches[k] == sent[k] })
+          and reader.cursor().reads(reaches_from(done, sent, model))
+          and reader.cursor().after(reaches_from(done, sent, model)) == start.after(symbols(sent))
+      }
+    }
+
+    spec before = model
+    has_another = reader.get(edit model.has_another)
+    prove every sent: List<Reach> {
+      if can_be_stored(sent) and start.reads(symbols(sent)) {
+        has_another == (done < sent.size)
+          and model == Model { ..before, has_another: before.has_another.after(has_another) }
+          and if has_another {
+            model.last_middle <= sent[done].middle
+              and reader.cursor().reads(model.symbols(sent[done]))
+              and reader.cursor()
+                .after(model.symbols(sent[done]))
+                .reads(reaches_from(done + 1, sent, model.after(sent[done])))
+              and reader.cursor()
+                  .after(model.symbols(sent[done]))
+                  .after(reaches_from(done + 1, sent, model.after(sent[done])))
+                == start.after(symbols(sent))
+          } else {
+            reader.cursor() == start.after(symbols(sent)) and reaches == sent
+          }
+      }
+    }
+
+    if not has_another { return reaches }
+    if reaches.size >= max_reaches { fail Malformed {} }
+    reaches.push(model.get(edit reader))
+  }
+}
+
+type Model {
+  has_another: Odds = Odds(70, 8),
+  octaves: Magnitudes = Magnitudes(25),
+  gaps: Magnitudes = Magnitudes(45),
+  last_middle: Middle = earliest_middle,
+}
+
+fn Model.put(edit self, edit sink: any Sink, reach: Reach) {
+  proved require @last_middle <= reach.middle
+  claim sink.symbols() == old sink.symbols() + (old self).symbols(reach)
+  claim self == (old self).after(reach) and @last_middle == reach.middle
+
+  width = reach.width
+  put_once(edit sink, u64(width - 1), 3)
+  put_bits(edit sink, u64(reach.steps_x + (1 << width)), width + 1)
+  put_bits(edit sink, u64(reach.steps_y + (1 << width)), width + 1)
+
+  octave = octave_of(reach.duration)
+  @octaves.put(edit sink, rank_of(octave), 1)
+  fine = duration_grain(octave, width)
+  put_bits(edit sink, u64(reach.duration >> fine), octave - fine)
+
+  grain = reach.grain()
+  @gaps.put(edit sink, u64((reach.middle >> grain) - (@last_middle >> grain)), gap_width(grain))
+  @last_middle = reach.middle
+}
+
+fn Model.get(edit self, edit reader: Reader) -> Reach fails Malformed {
+  spec start = (old reader).cursor()
+
+  claim if succeeds { @last_middle == result.middle }
+  claim every sent: Reach {
+    if old @last_middle <= sent.middle and start.reads((old self).symbols(sent)) {
+      succeeds
+        and result == sent
+        and self == (old self).after(sent)
+        and reader.cursor() == start.after((old self).symbols(sent))
+    }
+  }
+
+  width = DistanceWidth.of(i128(get_once(edit reader, 3)) + 1) else fail Malformed {}
+  steps_x = get_distance(edit reader, width)
+  steps_y = get_distance(edit reader, width)
+
+  rank = @octaves.get(edit reader, 1)
+  if rank >= octaves_by_use.size { fail Malformed {} }
+  octave = octaves_by_use[Int(rank)]
+  duration = get_duration(edit reader, octave, width)
+
+  grain = middle_grain(octave, width)
+  gap = u32.of(@gaps.get(edit reader, gap_width(grain))) else fail Malformed {}
+  @last_middle = Middle.of(((@last_middle >> grain) + gap) << grain) else fail Malformed {}
+  Reach { middle: @last_middle, duration, steps_x, steps_y, width }
 }
 
 fn get_distance(edit reader: Reader, width: DistanceWidth) -> Distance fails Malformed {
-  claim if succeeds { result >= -(1 << width) }
+  spec start = (old reader).cursor()
+
+  claim if succeeds { -(1 << width) <= result < 1 << width }
+  claim every sent: Distance {
+    if fits_in(sent, width) and start.reads(steps_symbols(sent, width)) {
+      succeeds and result == sent and reader.cursor() == start.after(steps_symbols(sent, width))
+    }
+  }
 
   Distance.of(i128(get_bits(edit reader, width + 1)) - (1 << width)) else fail Malformed {}
+}
+
+fn get_duration(edit reader: Reader, octave: Octave, width: DistanceWidth) -> Length
+    fails Malformed {
+  spec start = (old reader).cursor()
+
+  claim if succeeds {
+    octave_of(result) == octave and is_rounded(result, duration_grain(octave, width))
+  }
+
+  claim every sent: Length {
+    if octave_of(sent) == octave
+        and is_rounded(sent, duration_grain(octave, width))
+        and start.reads(duration_symbols(sent, width)) {
+      succeeds and result == sent and reader.cursor() == start.after(duration_symbols(sent, width))
+    }
+  }
+
+  fine = duration_grain(octave, width)
+  (1 << octave) + (Int(get_bits(edit reader, octave - fine)) << fine)
 }
 
 // Most reaches take between an eighth of a second and a second.
 const octaves_by_use: [Octave; 9] = [18, 17, 19, 16, 20, 15, 21, 14, 22]
 const octave_ranks: [u8; 9] = [7, 5, 3, 1, 0, 2, 4, 6, 8]
 
-type Model {
-  has_another: Odds = Odds(70, 8),
-  octaves: Magnitudes = Magnitudes(25),
-  gaps: Magnitudes = Magnitudes(45),
+fn rank_of(octave: Octave) -> u64 {
+  claim result < octaves_by_use.size and octaves_by_use[Int(result)] == octave
+
+  octave_ranks[octave - first_octave]
 }
