@@ -5,9 +5,12 @@
 // grid, the coarsest that meets the error limit. Where even that won't do, at a click or at a
 // region's edge, the remainder follows and makes the position exact.
 
-import ./numbers { Magnitudes, get_bits, put_bits }
-import ./range_coder { Malformed, Odds, Reader, Sink }
+import ./numbers { Magnitudes, bit_symbols, get_bits, put_bits }
+import ./promises { holds, is_no_longer }
+import ./range_coder { Malformed, Odds, Reader, Sink, Symbol, choice_symbol }
 import ./trace { Point, Region, are_in_same_regions }
+
+part layout/corrections
 
 // A step is 2 * slack + 1, so every position is within `slack` of a whole number of them.
 pub data Spacing { slack: u16 }
@@ -18,6 +21,9 @@ pub fn Spacing.step(self) -> Step { 2 * Int(@slack) + 1 }
 
 // Returns the whole number of steps that's nearest to a distance.
 inline fn Spacing.steps_in(self, distance: Int) -> Int {
+  require -max_steps < distance < max_steps
+  claim @covers(distance - result * @step()) and result.abs() <= distance.abs()
+
   steps = (distance.abs() + @slack) / @step()
   if distance < 0 { -steps } else { steps }
 }
@@ -29,6 +35,8 @@ pub data Grid { across: Spacing, down: Spacing }
 // A cell is as wide as the largest square that fits inside the limit, and then as tall as it can
 // be. Answers usually differ from left to right, so that's the axis that stays finer.
 pub fn Grid.for_limit(error_limit: u16) -> Grid {
+  claim result.across.slack <= result.down.slack
+
   squared = Int(error_limit) * error_limit
   across = (squared / 2).isqrt()
   down = (squared - across * across).isqrt()
@@ -58,19 +66,26 @@ pub data Target { point: Point, must_be_exact: Bool, is_near_edge: Bool }
 
 pub data Tolerance { error_limit: u16, regions: [Region] }
 
-inline fn Tolerance.allows(self, target: Target, x: Int, y: Int) -> Bool {
+// Returns the position as a point, if it's close enough to the target and in the same regions.
+inline fn Tolerance.allowed(self, target: Target, x: Int, y: Int) -> Point? {
+  require x.abs() < 1 << 62, y.abs() < 1 << 62
+  claim if result is some(point) {
+    point.x == x and point.y == y and (target.must_be_exact or @is_met(target, point))
+  }
+
   limit = Int(@error_limit)
 
   // Anything past the limit is too far, so capping it there keeps the squares small with no branch.
   across = min((x - target.point.x).abs(), limit + 1)
   down = min((y - target.point.y).abs(), limit + 1)
-  if across * across + down * down > limit * limit { return false }
+  if across * across + down * down > limit * limit { return none }
 
-  point = Point { x: i32.of(x) else return false, y: i32.of(y) else return false }
-  not target.is_near_edge or are_in_same_regions(point, target.point, @regions)
+  point = Point { x: try i32.of(x), y: try i32.of(y) }
+  if target.is_near_edge and not are_in_same_regions(point, target.point, @regions) { return none }
+  point
 }
 
-pub simd fn put(
+internal simd fn put(
   edit sink: any Sink,
   origin: Point,
   targets: [Target],
@@ -79,37 +94,18 @@ pub simd fn put(
   tolerance: Tolerance,
 ) {
   require shifts.size == targets.size
+  spec all = symbols(origin, targets, shifts, momentum, tolerance)
 
-  grid = Grid.for_limit(tolerance.error_limit)
-  var across = Axis { spacing: grid.across, position: origin.x }
-  var down = Axis { spacing: grid.down, position: origin.y }
-  var model = Model()
+  claim sink.symbols() == old sink.symbols() + all
+
+  var tracker = Tracker(origin, Grid.for_limit(tolerance.error_limit), momentum)
   for i, target in targets {
-    shift = shifts[i]
-    var x = across.predict(shift.x), y = down.predict(shift.y)
-    var steps_x = 0, steps_y = 0, is_exact = target.must_be_exact
-    if is_exact or not tolerance.allows(target, x, y) {
-      steps_x = grid.across.steps_in(target.point.x - x)
-      steps_y = grid.down.steps_in(target.point.y - y)
-      x += steps_x * grid.across.step()
-      y += steps_y * grid.down.step()
-      is_exact = is_exact or not tolerance.allows(target, x, y)
-    }
+    invariant tracker.grid() == Grid.for_limit(tolerance.error_limit)
+    invariant sink.symbols() + moves_from(i, tracker, targets, shifts, tolerance)
+      == old sink.symbols() + all
 
-    model.put_steps(edit sink, across.context(shift.x), steps_x)
-    model.put_steps(edit sink, down.context(shift.y), steps_y)
-    if not grid.is_lossless() {
-      if not target.must_be_exact { sink.put(edit model.is_exact, is_exact) }
-      if is_exact {
-        put_remainder(edit sink, grid.across, target.point.x - x)
-        put_remainder(edit sink, grid.down, target.point.y - y)
-        x = target.point.x
-        y = target.point.y
-      }
-    }
-
-    across.advance(i32(x), shift.x, steps_x, momentum)
-    down.advance(i32(y), shift.y, steps_y, momentum)
+    correction = tracker.correct(shifts[i], target, tolerance)
+    tracker.put(edit sink, shifts[i], target.must_be_exact, correction)
   }
 }
 
@@ -122,35 +118,159 @@ pub inline fn get(
   grid: Grid,
   must_be_exact: fn(Int) -> Bool,
 ) -> List<Point> fails Malformed {
-  claim if succeeds { result.size == shifts.size }
+  spec start = (old reader).cursor()
 
-  var across = Axis { spacing: grid.across, position: origin.x }
-  var down = Axis { spacing: grid.down, position: origin.y }
-  var model = Model(), points = List<Point>()
+  claim if succeeds { result.size == shifts.size }
+  claim every targets: List<Target> {
+    every tolerance: Tolerance {
+      if targets.size == shifts.size
+          and grid == Grid.for_limit(tolerance.error_limit)
+          and (every k in 0..targets.size { must_be_exact(k) == targets[k].must_be_exact })
+          and start.reads(symbols(origin, targets, shifts, momentum, tolerance)) {
+        succeeds
+          and (every k in 0..targets.size { tolerance.is_met(targets[k], result[k]) })
+          and reader.cursor() == start.after(symbols(origin, targets, shifts, momentum, tolerance))
+      }
+    }
+  }
+
+  var tracker = Tracker(origin, grid, momentum), points = List<Point>()
   for i, shift in shifts {
-    steps_x = model.get_steps(edit reader, across.context(shift.x))
-    steps_y = model.get_steps(edit reader, down.context(shift.y))
-    var x = across.predict(shift.x) + steps_x * grid.across.step()
-    var y = down.predict(shift.y) + steps_y * grid.down.step()
-    if not grid.is_lossless() and (must_be_exact(i) or reader.get(edit model.is_exact)) {
-      x += get_remainder(edit reader, grid.across)
-      y += get_remainder(edit reader, grid.down)
+    invariant points.size == i and tracker.grid() == grid
+    invariant every targets: List<Target> {
+      every tolerance: Tolerance {
+        if targets.size == shifts.size
+            and grid == Grid.for_limit(tolerance.error_limit)
+            and (every k in 0..targets.size { must_be_exact(k) == targets[k].must_be_exact })
+            and start.reads(symbols(origin, targets, shifts, momentum, tolerance)) {
+          (every k in 0..i { tolerance.is_met(targets[k], points[k]) })
+            and reader.cursor().reads(moves_from(i, tracker, targets, shifts, tolerance))
+            and reader.cursor().after(moves_from(i, tracker, targets, shifts, tolerance))
+              == start.after(symbols(origin, targets, shifts, momentum, tolerance))
+        }
+      }
     }
 
-    point = Point { x: i32.of(x) else fail Malformed {}, y: i32.of(y) else fail Malformed {} }
-    across.advance(point.x, shift.x, steps_x, momentum)
-    down.advance(point.y, shift.y, steps_y, momentum)
-    points.push(point)
+    points.push(tracker.get(edit reader, shift, must_be_exact(i)))
   }
 
   points
 }
 
-inline fn put_remainder(edit sink: any Sink, spacing: Spacing, remainder: Int) {
+// How a prediction is moved, and the point that's restored.
+data Correction { steps_x: Steps, steps_y: Steps, has_remainder: Bool, point: Point }
+
+// What the writer and the reader both know, part of the way through a segment.
+type Tracker { across: Axis, down: Axis, momentum: Momentum, model: Model, is_exact: Odds }
+
+inline fn Tracker.new(origin: Point, grid: Grid, momentum: Momentum) -> Tracker {
+  Tracker {
+    across: Axis { spacing: grid.across, position: origin.x },
+    down: Axis { spacing: grid.down, position: origin.y },
+    momentum,
+    model: first_model,
+    is_exact: Odds(1, 30),
+  }
+}
+
+inline fn Tracker.grid(self) -> Grid { Grid { across: @across.spacing, down: @down.spacing } }
+
+inline fn Tracker.correct(self, shift: Shift, target: Target, tolerance: Tolerance) -> Correction {
+  claim tolerance.is_met(target, result.point)
+  claim if @across.spacing.slack <= @down.spacing.slack {
+    @can_code(shift, target.must_be_exact, result)
+  }
+
+  (x, y) = (@across.predict(shift.x), @down.predict(shift.y))
+  if not target.must_be_exact and tolerance.allowed(target, x, y) is some(point) {
+    return Correction { steps_x: 0, steps_y: 0, has_remainder: false, point }
+  }
+
+  steps_x = @across.spacing.steps_in(target.point.x - x)
+  steps_y = @down.spacing.steps_in(target.point.y - y)
+  if not target.must_be_exact
+      and tolerance.allowed(
+        target,
+        @across.stepped(shift.x, steps_x),
+        @down.stepped(shift.y, steps_y),
+      ) is some(point) {
+    return Correction { steps_x, steps_y, has_remainder: false, point }
+  }
+
+  Correction { steps_x, steps_y, has_remainder: not @grid().is_lossless(), point: target.point }
+}
+
+inline fn Tracker.put(
+  edit self,
+  edit sink: any Sink,
+  shift: Shift,
+  must_be_exact: Bool,
+  correction: Correction,
+) {
+  proved require @can_code(shift, must_be_exact, correction)
+  claim sink.symbols() == old sink.symbols() + (old self).symbols(shift, must_be_exact, correction)
+  claim self == (old self).after(shift, must_be_exact, correction)
+
+  Correction { steps_x, steps_y, has_remainder, point } = correction
+  @model.put_steps(edit sink, @across.context(shift.x), steps_x)
+  @model.put_steps(edit sink, @down.context(shift.y), steps_y)
+  if not @grid().is_lossless() and not must_be_exact { sink.put(edit @is_exact, has_remainder) }
+  if has_remainder {
+    put_remainder(edit sink, @across.spacing, point.x - @across.stepped(shift.x, steps_x))
+    put_remainder(edit sink, @down.spacing, point.y - @down.stepped(shift.y, steps_y))
+  }
+
+  @across = @across.after(point.x, shift.x, steps_x, @momentum)
+  @down = @down.after(point.y, shift.y, steps_y, @momentum)
+}
+
+inline fn Tracker.get(edit self, edit reader: Reader, shift: Shift, must_be_exact: Bool) -> Point
+    fails Malformed {
+  spec start = (old reader).cursor()
+
+  claim @grid() == (old self).grid()
+  claim every sent: Correction {
+    if (old self).can_code(shift, must_be_exact, sent)
+        and start.reads((old self).symbols(shift, must_be_exact, sent)) {
+      succeeds
+        and result == sent.point
+        and self == (old self).after(shift, must_be_exact, sent)
+        and reader.cursor() == start.after((old self).symbols(shift, must_be_exact, sent))
+    }
+  }
+
+  steps_x = @model.get_steps(edit reader, @across.context(shift.x))
+  steps_y = @model.get_steps(edit reader, @down.context(shift.y))
+  var x = @across.stepped(shift.x, steps_x), y = @down.stepped(shift.y, steps_y)
+  if not @grid().is_lossless() and (must_be_exact or reader.get(edit @is_exact)) {
+    x += get_remainder(edit reader, @across.spacing)
+    y += get_remainder(edit reader, @down.spacing)
+  }
+
+  point = Point { x: i32.of(x) else fail Malformed {}, y: i32.of(y) else fail Malformed {} }
+  @across = @across.after(point.x, shift.x, steps_x, @momentum)
+  @down = @down.after(point.y, shift.y, steps_y, @momentum)
+  point
+}
+
+fn put_remainder(edit sink: any Sink, spacing: Spacing, remainder: Int) {
+  proved require spacing.covers(remainder)
+  claim sink.symbols() == old sink.symbols() + remainder_symbols(spacing, remainder)
+
   put_bits(edit sink, u64(remainder + spacing.slack), spacing.remainder_width())
 }
 
 fn get_remainder(edit reader: Reader, spacing: Spacing) -> i32 fails Malformed {
+  spec start = (old reader).cursor()
+
+  claim every sent: Int {
+    if spacing.covers(sent) and start.reads(remainder_symbols(spacing, sent)) {
+      succeeds
+        and result == sent
+        and reader.cursor() == start.after(remainder_symbols(spacing, sent))
+    }
+  }
+
   code = get_bits(edit reader, spacing.remainder_width())
   if code >= u64(spacing.step()) { fail Malformed {} }
   i32(Int(code) - spacing.slack)
@@ -184,14 +304,23 @@ inline fn Axis.predict(self, shift: i32) -> Int {
   Int(@position) + shift + ((@fraction + @drift) >> fraction_bits)
 }
 
-inline fn Axis.advance(edit self, position: i32, shift: i32, steps: Steps, momentum: Momentum) {
+inline fn Axis.stepped(self, shift: i32, steps: Steps) -> Int {
+  @predict(shift) + steps * @spacing.step()
+}
+
+inline fn Axis.after(self, position: i32, shift: i32, steps: Steps, momentum: Momentum) -> Axis {
   correction = (position - @predict(shift)) * (1 << fraction_bits)
-  @position = position
-  @fraction = (@fraction + @drift) & ((1 << fraction_bits) - 1)
-  @drift =
-    ((momentum.keeps * @drift + momentum.gains * correction) >> 4).clamp(-max_drift, max_drift)
-  @activity = (3 * @activity + 16 * steps.abs()) >> 2
-  @was_negative = (steps < 0) | ((steps == 0) & @was_negative)
+  Axis {
+    spacing: @spacing,
+    position,
+    fraction: (@fraction + @drift) & ((1 << fraction_bits) - 1),
+    drift: ((momentum.keeps * @drift + momentum.gains * correction) >> 4).clamp(
+      -max_drift,
+      max_drift,
+    ),
+    activity: (3 * @activity + 16 * steps.abs()) >> 2,
+    was_negative: (steps < 0) | ((steps == 0) & @was_negative),
+  }
 }
 
 // `level` is the bit width of the correction that's expected, in sixteenths of a step.
@@ -211,7 +340,6 @@ type Model {
   is_needed: [Odds; levels],
   is_reversal: [Odds; 2],
   sizes: [Magnitudes; 3],
-  is_exact: Odds,
 }
 
 // The odds that a segment starts with.
@@ -228,28 +356,43 @@ const first_model = Model {
   ],
   is_reversal: [Odds(50); 2],
   sizes: [Magnitudes(15), Magnitudes(45), Magnitudes(60)],
-  is_exact: Odds(1, 30),
 }
 
-fn Model.new() -> Model { first_model }
+inline fn Context.need_class(self) -> Int { min(@level, levels - 1) }
+
+inline fn Context.reversal_class(self) -> Int { Int(@level >= 5) }
 
 inline fn Context.size_class(self) -> Int { Int(@level >= 5) + Int(@level >= 6) }
 
 inline fn Context.raw_width(self) -> Int { max(@level - 6, 0) }
 
 inline fn Model.put_steps(edit self, edit sink: any Sink, context: Context, steps: Steps) {
-  sink.put(edit @is_needed[min(context.level, levels - 1)], steps != 0)
+  claim sink.symbols() == old sink.symbols() + (old self).symbols(context, steps)
+  claim self == (old self).after(context, steps)
+
+  sink.put(edit @is_needed[context.need_class()], steps != 0)
   if steps == 0 { return }
 
-  sink.put(edit @is_reversal[Int(context.level >= 5)], (steps < 0) != context.was_negative)
+  sink.put(edit @is_reversal[context.reversal_class()], (steps < 0) != context.was_negative)
   @sizes[context.size_class()].put(edit sink, u64(steps.abs() - 1), context.raw_width())
 }
 
 inline fn Model.get_steps(edit self, edit reader: Reader, context: Context) -> Steps
     fails Malformed {
-  if not reader.get(edit @is_needed[min(context.level, levels - 1)]) { return 0 }
+  spec start = (old reader).cursor()
 
-  is_negative = reader.get(edit @is_reversal[Int(context.level >= 5)]) != context.was_negative
+  claim every sent: Steps {
+    if start.reads((old self).symbols(context, sent)) {
+      succeeds
+        and result == sent
+        and self == (old self).after(context, sent)
+        and reader.cursor() == start.after((old self).symbols(context, sent))
+    }
+  }
+
+  if not reader.get(edit @is_needed[context.need_class()]) { return 0 }
+
+  is_negative = reader.get(edit @is_reversal[context.reversal_class()]) != context.was_negative
   excess = @sizes[context.size_class()].get(edit reader, context.raw_width())
   if excess >= max_steps { fail Malformed {} }
   if is_negative { -1 - Int(excess) } else { 1 + Int(excess) }
