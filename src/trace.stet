@@ -1,5 +1,6 @@
 // What an experiment records: where the pointer was, and where the answers are on the screen.
 
+import ./lengths { lengths_add, sides_are_shorter }
 import ./promises { holds, is_before, is_entry, is_in_order, is_no_longer, lists_entries }
 
 // Positions are in pixels, or in any finer unit that the regions and the error limit share.
@@ -45,18 +46,60 @@ pub fn Region.has(self, point: Point) -> Bool {
 
 // If this is false, then all that's within `distance` of the point is on the same side of the edge.
 pub fn Region.has_edge_near(self, point: Point, distance: u16) -> Bool {
+  claim if not result { is_clear_of(self, point, distance) }
+
   match self {
     :rectangle(box) => {
       across = Int(point.x) - box.left
       down = Int(point.y) - box.top
       depth = min(min(across, Int(box.width) - 1 - across), min(down, Int(box.height) - 1 - down))
+      prove every other: Point {
+        if is_no_longer(other.x - point.x, other.y - point.y, distance) {
+          (other.x - point.x).abs() <= distance and (other.y - point.y).abs() <= distance
+        }
+      } by {
+        sides_are_shorter(other.x - point.x, other.y - point.y, distance)
+      }
+
       -Int(distance) <= depth < distance
     }
     :circle(circle) => {
       squared = point.squared_distance(circle.center)
       inner = i128(circle.radius) - distance
       outer = i128(circle.radius) + distance
+      prove every other: Point {
+        if is_no_longer(other.x - point.x, other.y - point.y, distance) {
+          (if holds(self, other.x, other.y) { squared <= outer * outer })
+            and if inner >= 0 and squared <= inner * inner { holds(self, other.x, other.y) }
+        }
+      } by {
+        lengths_add(
+          other.x - circle.center.x,
+          other.y - circle.center.y,
+          circle.radius,
+          point.x - other.x,
+          point.y - other.y,
+          distance,
+        )
+        lengths_add(
+          point.x - circle.center.x,
+          point.y - circle.center.y,
+          inner,
+          other.x - point.x,
+          other.y - point.y,
+          distance,
+        )
+      }
+
       squared <= outer * outer and (inner < 0 or squared > inner * inner)
+    }
+  }
+}
+
+pub spec fn is_clear_of(region: Region, point: Point, distance: u16) -> Bool {
+  every other: Point {
+    if is_no_longer(other.x - point.x, other.y - point.y, distance) {
+      holds(region, other.x, other.y) == holds(region, point.x, point.y)
     }
   }
 }

@@ -1,0 +1,39 @@
+// Lemmas about straight-line distances, in whole numbers.
+
+import ./promises { is_no_longer }
+
+// The triangle inequality.
+pub proof fn lengths_add(x1: Int, y1: Int, a: Int, x2: Int, y2: Int, b: Int) {
+  claim if a >= 0 and b >= 0 and is_no_longer(x1, y1, a) and is_no_longer(x2, y2, b) {
+    is_no_longer(x1 + x2, y1 + y2, a + b)
+  }
+
+  if a >= 0 and b >= 0 and is_no_longer(x1, y1, a) and is_no_longer(x2, y2, b) {
+    spec dot = x1 * x2 + y1 * y2
+    spec cross = x1 * y2 - y1 * x2
+    prove dot * dot + cross * cross == (x1 * x1 + y1 * y1) * (x2 * x2 + y2 * y2)
+    products_grow(x1 * x1 + y1 * y1, a * a, x2 * x2 + y2 * y2, b * b)
+    squares_grow(0, max(cross, -cross))
+    prove dot * dot <= (a * b) * (a * b)
+    products_grow(0, a, 0, b)
+    squares_grow(a * b + 1, dot)
+    prove dot <= a * b
+  }
+}
+
+proof fn products_grow(a: Int, larger_a: Int, b: Int, larger_b: Int) {
+  claim if 0 <= a <= larger_a and 0 <= b <= larger_b { a * b <= larger_a * larger_b }
+}
+
+proof fn squares_grow(a: Int, larger: Int) {
+  claim if 0 <= a <= larger { a * a <= larger * larger }
+}
+
+pub proof fn sides_are_shorter(across: Int, down: Int, length: Int) {
+  claim if length >= 0 and is_no_longer(across, down, length) {
+    -length <= across <= length and -length <= down <= length
+  }
+
+  squares_grow(length + 1, max(across, -across))
+  squares_grow(length + 1, max(down, -down))
+}
