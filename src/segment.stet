@@ -5,10 +5,12 @@
 // the size of no other segment. That's what lets the encoder price a reach exactly.
 
 import ./corrections { Grid, Momentum, Target, Tolerance }
-import ./range_coder { Cost, Malformed, Meter, Reader, Sink }
+import ./range_coder { Cost, Malformed, Meter, Reader, Sink, Symbol, raw_symbol }
 import ./reach { Reach, can_be_stored }
 import ./timeline { Beat }
-import ./trace { Point, Sample }
+import ./trace { Point, Sample, is_clear_of }
+
+part layout/segment
 
 // A long trace is cut at the slowest moment between these two times, in microseconds.
 const shortest_cut = 3_000_000.0
@@ -18,10 +20,12 @@ pub const longest_span = 6_000_000.0
 pub data Stop { sample: Size, time: Int, has_click: Bool }
 
 pub fn stops_in(beats: [Beat]) -> List<Stop> {
-  claim result.all(stop => stop.sample < beats.size)
+  claim result == stops_for(beats)
 
   var stops = List<Stop>()
   for sample, beat in beats {
+    invariant stops == stops_for(beats[..sample])
+
     if beat.is_rest and stops.size > 0 {
       stops[stops.size - 1].has_click = stops[stops.size - 1].has_click or beat.is_click
     } else {
@@ -39,6 +43,7 @@ fn elapsed(from: Stop, to: Stop) -> F64 { F64(i128(to.time) - i128(from.time)) }
 fn times_of(stops: [Stop]) -> List<F64> {
   require stops.size >= 2
   claim result.size == stops.size
+  claim every k in 0..stops.size { identical(result[k], elapsed(stops[1], stops[k])) }
 
   stops.map(stop => elapsed(stops[1], stop))
 }
@@ -52,12 +57,28 @@ fn must_be_exact(stops: [Stop], at: Size) -> Bool {
 // Cuts a trace into segments. The times have to be in order.
 pub fn split(samples: [Sample], tolerance: Tolerance) -> List<Segment> {
   from tolerance
+  claim is_split(result, stops_for(timeline.beats_of(samples)), samples, tolerance)
 
-  stops = stops_in(List.filled_by(samples.size, i => timeline.beat_at(samples, i)))
+  beats = List.filled_by(samples.size, i => timeline.beat_at(samples, i))
+  prove beats == timeline.beats_of(samples)
+  stops = stops_in(beats)
   var segments = List<Segment>(), origin = 0
   while origin + 1 < stops.size {
+    invariant origin == moves_in(segments, segments.size) and origin <= max(stops.size - 1, 0)
+    invariant every at in 0..segments.size {
+      segments[at].is_cut_at(moves_in(segments, at), stops, samples, tolerance)
+    }
+
     size = next_size(stops[origin..], samples)
-    segments.push(Segment(stops[origin..origin + size + 1], samples, tolerance))
+    next = Segment(stops[origin..origin + size + 1], samples, tolerance)
+    prove every count in 0..segments.size + 1 {
+      moves_in(segments + [next], count) == moves_in(segments, count)
+    } by {
+      push_keeps_moves(segments, next, count)
+    }
+
+    prove next.is_cut_at(origin, stops, samples, tolerance)
+    segments.push(next)
     origin += size
   }
 
@@ -86,14 +107,21 @@ fn next_size(stops: [Stop], samples: [Sample]) -> Size {
   cut
 }
 
-// `times` has the origin's and then each target's, in microseconds from the first target's.
-pub data Segment { origin: Point, times: List<F64>, targets: List<Target>, tolerance: Tolerance }
-  where targets.size > 0 and times.size == targets.size + 1
+// `times` has the origin's and then each target's, in microseconds from `start`, which is the first
+// target's.
+pub data Segment {
+  origin: Point,
+  start: Int,
+  times: List<F64>,
+  targets: List<Target>,
+  tolerance: Tolerance,
+} where targets.size > 0 and times.size == targets.size + 1
 
 pub fn Segment.new(stops: [Stop], samples: [Sample], tolerance: Tolerance) -> Segment {
   from tolerance
   require stops.size >= 2
   proved require stops.all(stop => stop.sample < samples.size)
+  claim result.is_of(stops, samples, tolerance)
 
   targets = List.filled_by(stops.size - 1, i => {
     point = samples[stops[i + 1].sample].point()
@@ -102,7 +130,13 @@ pub fn Segment.new(stops: [Stop], samples: [Sample], tolerance: Tolerance) -> Se
     Target { point, must_be_exact: must_be_exact(stops, i + 1), is_near_edge }
   })
 
-  Segment { origin: samples[stops[0].sample].point(), times: times_of(stops), targets, tolerance }
+  Segment {
+    origin: samples[stops[0].sample].point(),
+    start: stops[1].time,
+    times: times_of(stops),
+    targets,
+    tolerance,
+  }
 }
 
 pub fn Segment.grid(self) -> Grid { Grid.for_limit(@tolerance.error_limit) }
@@ -112,6 +146,7 @@ pub data Plan { reaches: List<Reach>, momentum: Momentum }
 
 internal fn Segment.put(self, edit sink: any Sink, plan: Plan) {
   proved require can_be_stored(plan.reaches)
+  claim sink.symbols() == old sink.symbols() + @symbols(plan)
 
   sink.put_raw(u64(Int(plan.momentum)), 2)
   reach.put(edit sink, plan.reaches)
@@ -136,11 +171,51 @@ pub fn get(
   grid: Grid,
 ) -> (List<Reach>, List<Point>) fails Malformed {
   require stops.size >= 2
+  spec start = (old reader).cursor()
+
   claim if succeeds { result.1.size == stops.size - 1 }
+  claim every sent: Segment {
+    every plan: Plan {
+      if sent.origin == origin
+          and sent.grid() == grid
+          and sent.is_timed_by(stops)
+          and can_be_stored(plan.reaches)
+          and start.reads(sent.symbols(plan)) {
+        succeeds
+          and result.0 == plan.reaches
+          and (every k in 0..sent.targets.size {
+            sent.tolerance.is_met(sent.targets[k], result.1[k])
+          })
+          and reader.cursor() == start.after(sent.symbols(plan))
+      }
+    }
+  }
 
   momentum = Momentum.all[Int(reader.get_raw(2))]
   reaches = reach.get(edit reader)
-  shifts = reach.shifts(reaches, times_of(stops), grid.step())
+  times = times_of(stops)
+  shifts = reach.shifts(reaches, times, grid.step())
+  prove every sent: Segment {
+    if sent.is_timed_by(stops) { identical(sent.times, times) }
+  }
+
+  prove every sent: Segment {
+    every plan: Plan {
+      if sent.origin == origin
+          and sent.grid() == grid
+          and sent.is_timed_by(stops)
+          and can_be_stored(plan.reaches)
+          and start.reads(sent.symbols(plan)) {
+        plan == Plan { reaches, momentum }
+          and reader.cursor()
+            .reads(corrections.symbols(origin, sent.targets, shifts, momentum, sent.tolerance))
+          and reader.cursor()
+              .after(corrections.symbols(origin, sent.targets, shifts, momentum, sent.tolerance))
+            == start.after(sent.symbols(plan))
+      }
+    }
+  }
+
   points =
     corrections.get(edit reader, origin, shifts, momentum, grid, i => must_be_exact(stops, i + 1))
   (reaches, points)

@@ -19,6 +19,12 @@ pub spec fn are_beats_of(beats: [Beat], samples: [Sample]) -> Bool {
   beats.size == samples.size and every i in 0..beats.size { beats[i] == beat_of(samples, i) }
 }
 
+pub spec fn beats_of(samples: [Sample]) -> [Beat] {
+  claim are_beats_of(result, samples)
+
+  range_list(0, samples.size).map(i => beat_of(samples, i))
+}
+
 pub spec fn beat_of(samples: [Sample], at: Int) -> Beat {
   require 0 <= at < samples.size
 
