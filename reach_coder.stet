@@ -11,7 +11,6 @@ import ./src/format
 import ./src/planner
 import ./src/promises
 import ./src/reach
-import ./src/segment
 import ./src/trace
 
 pub type Sample = trace.Sample
@@ -35,28 +34,32 @@ pub OutOfOrder is Shown {
 // other regions than it was in. With a limit of 0, nothing is lost.
 export fn encode(samples: [Sample], error_limit: u16, regions: [Region]) -> List<u8>
     fails OutOfOrder {
-  claim never panics except [refuse_unfaithful]
+  claim never panics
   claim terminates
   claim fails == any i in 1..samples.size { samples[i].time < samples[i - 1].time }
   claim if succeeds {
-    promises.keeps_promises(samples, decode(result, samples.size).samples, error_limit, regions)
+    every max_samples: Size {
+      if max_samples >= samples.size {
+        promises.keeps_promises(samples, decode(result, max_samples).samples, error_limit, regions)
+          and decode(result, max_samples).error_limit == error_limit
+      }
+    }
   }
 
   for sample in 1..samples.size {
     if samples[sample].time < samples[sample - 1].time { fail OutOfOrder { sample } }
   }
 
-  segments = segment.split(samples, Tolerance { error_limit, regions })
-  plans = segments.map(planner.plan)
-  bytes = format.write(samples, error_limit, segments, plans)
+  bytes = format.write(planner.plan_trial(samples, Tolerance { error_limit, regions }))
 
-  // The caller may well delete the original, so what's stored is read back and checked first.
-  if not restores(bytes, samples, error_limit, regions) { refuse_unfaithful() }
+  // The caller may well delete the original, so what's stored is read back and checked first. That
+  // is proved to pass, so only a fault in the machine or the compiler could fail it.
+  if not restores(bytes, samples, error_limit, regions) {
+    panic("the trial wasn't stored faithfully")
+  }
 
   bytes
 }
-
-fn refuse_unfaithful() -> never { panic("the trial wasn't stored faithfully") }
 
 fn restores(bytes: [u8], samples: [Sample], error_limit: u16, regions: [Region]) -> Bool {
   trial = decode(bytes, samples.size) catch _ { return false }
@@ -69,7 +72,9 @@ export fn decode(bytes: [u8], max_samples: Size = system.default_decode_limit) -
     fails DecodeError {
   claim never panics
   claim terminates
-  claim if succeeds { result.samples.size <= max_samples }
+  claim if succeeds {
+    result.samples.size <= max_samples and format.is_sealed(bytes)
+  }
 
   format.read(bytes, max_samples)
 }

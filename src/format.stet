@@ -10,17 +10,21 @@
 //   4 bytes   the CRC-32 of all the rest, low byte first
 //
 // The odds and rounding rules in those modules are part of the format. A change to any of them
-// needs a new version.
+// needs a new version. layout/ lists each module's symbols exactly, for the proof that they read
+// back.
 
 import crc
 import leb128
-import ./corrections { Grid, Step }
-import ./numbers { get_once, put_once }
-import ./range_coder { Malformed, Reader, Sink, Writer }
+import ./corrections { Grid, Step, Tolerance }
+import ./numbers { get_once, once_symbols, put_once }
+import ./promises { holds, is_no_longer, keeps_promises, keeps_promises_at, rests }
+import ./range_coder { Malformed, Reader, Sink, Symbol, Writer, raw_symbol, spells }
 import ./reach { Reach, can_be_stored }
-import ./segment { Plan, Segment }
-import ./timeline
+import ./segment { Plan, Segment, Stop, end_of, is_at, is_split, is_stop_of, moves_in, stops_for }
+import ./timeline { Beat, Cadence, beat_of, beats_of }
 import ./trace { Point, Sample }
+
+part layout/format
 
 const version = 1
 const checksum_size = 4
@@ -48,47 +52,54 @@ pub DecodeError is Shown {
   }
 }
 
-// The times have to be in order, and the segments have to be the samples'. The result meets their
-// tolerance whatever the plans are.
-pub fn write(samples: [Sample], error_limit: u16, segments: [Segment], plans: [Plan]) -> List<u8> {
-  require plans.size == segments.size
-  proved require timeline.is_in_order(samples), every plan in plans { can_be_stored(plan.reaches) }
+// A trial that's ready to be written, with a plan for each segment.
+pub data Contents {
+  samples: [Sample],
+  tolerance: Tolerance,
+  cadence: Cadence,
+  segments: List<Segment>,
+  plans: List<Plan>,
+} where plans.size == segments.size
+
+// The result meets the tolerance whatever the plans are.
+pub fn write(contents: Contents) -> List<u8> {
+  proved require contents.is_consistent()
+  claim stores(result, contents)
 
   var writer = Writer()
-  put_body(edit writer, samples, error_limit, segments, plans)
+  put_body(edit writer, contents)
   seal(writer.finish())
 }
 
-fn put_body(
-  edit writer: Writer,
-  samples: [Sample],
-  error_limit: u16,
-  segments: [Segment],
-  plans: [Plan],
-) {
-  require plans.size == segments.size
-  proved require timeline.is_in_order(samples), every plan in plans { can_be_stored(plan.reaches) }
+fn put_body(edit writer: Writer, contents: Contents) {
+  proved require contents.is_consistent()
+  claim writer.symbols() == old writer.symbols() + contents.symbols()
 
+  samples = contents.samples
   put_once(edit writer, u64(samples.size), usual_count_width)
-  put_once(edit writer, error_limit, usual_limit_width)
-  if samples.size > 0 {
-    timeline.put(edit writer, samples, timeline.Cadence.of(samples))
-    put_once(edit writer, leb128.zigzag(samples[0].x), usual_position_width)
-    put_once(edit writer, leb128.zigzag(samples[0].y), usual_position_width)
-  }
+  put_once(edit writer, contents.tolerance.error_limit, usual_limit_width)
+  if samples.size == 0 { return }
 
-  for i, next in segments {
-    is_last = i == segments.size - 1
+  timeline.put(edit writer, samples, contents.cadence)
+  put_once(edit writer, leb128.zigzag(samples[0].x), usual_position_width)
+  put_once(edit writer, leb128.zigzag(samples[0].y), usual_position_width)
+  for i, next in contents.segments {
+    invariant writer.symbols() + contents.segments_from(i)
+      == old writer.symbols() + contents.symbols()
+
+    is_last = i == contents.segments.size - 1
     writer.put_raw(u64(is_last), 1)
     if not is_last {
       put_once(edit writer, u64(next.targets.size - 1), usual_count_width)
     }
 
-    next.put(edit writer, plans[i])
+    next.put(edit writer, contents.plans[i])
   }
 }
 
 fn seal(body: [u8]) -> List<u8> {
+  claim is_sealed(result) and result[1..result.size - checksum_size] == body
+
   var bytes: List<u8> = [version]
   bytes.extend(body)
   bytes.put_le32(crc.crc32(0, bytes))
@@ -96,7 +107,12 @@ fn seal(body: [u8]) -> List<u8> {
 }
 
 pub fn read(bytes: [u8], max_samples: Size) -> Trial fails DecodeError {
-  claim if succeeds { result.samples.size <= max_samples }
+  claim if succeeds { result.samples.size <= max_samples and is_sealed(bytes) }
+  claim every sent: Contents {
+    if stores(bytes, sent) and sent.samples.size <= max_samples {
+      succeeds and sent.is_restored_by(result)
+    }
+  }
 
   if bytes.size <= checksum_size { fail :damaged }
   end = bytes.size - checksum_size
@@ -107,53 +123,246 @@ pub fn read(bytes: [u8], max_samples: Size) -> Trial fails DecodeError {
 }
 
 fn read_body(body: [u8], max_samples: Size) -> Trial {
+  claim if succeeds { result.samples.size <= max_samples }
+  claim every sent: Contents {
+    if body.size > 0
+        and sent.is_consistent()
+        and spells(body, sent.symbols())
+        and sent.samples.size <= max_samples {
+      succeeds and sent.is_restored_by(result)
+    }
+  }
+
   var reader = Reader(body)
   count = get_once(edit reader, usual_count_width)
   if count > u64(max_samples) { fail DecodeError.too_many_samples(count) }
   error_limit = u16.of(get_once(edit reader, usual_limit_width)) else fail Malformed {}
 
-  var trial = Trial { samples: [], movements: [], error_limit }
-  if count > 0 { read_samples(edit reader, Size(count), edit trial) }
+  trial = read_samples(edit reader, Size(count), error_limit)
   if not reader.is_finished() { fail Malformed {} }
   trial
 }
 
-fn read_samples(edit reader: Reader, count: Size, edit trial: Trial) fails Malformed {
-  claim if succeeds { trial.samples.size == old trial.samples.size + count }
+fn read_samples(edit reader: Reader, count: Size, error_limit: u16) -> Trial fails Malformed {
+  spec start = (old reader).cursor()
+
+  claim if succeeds { result.samples.size == count }
+  claim every sent: Contents {
+    if sent.is_consistent()
+        and sent.samples.size == count
+        and sent.tolerance.error_limit == error_limit
+        and start.reads(sent.sample_symbols()) {
+      succeeds
+        and sent.is_restored_by(result)
+        and reader.cursor() == start.after(sent.sample_symbols())
+    }
+  }
+
+  if count == 0 { return Trial { samples: [], movements: [], error_limit } }
 
   beats = timeline.get(edit reader, count)
   stops = segment.stops_in(beats)
-  grid = Grid.for_limit(trial.error_limit)
+  first = Point { x: get_position(edit reader), y: get_position(edit reader) }
+  prove every sent: Contents {
+    if sent.is_consistent() and sent.samples.size == count and start.reads(sent.sample_symbols()) {
+      beats == beats_of(sent.samples)
+        and stops == sent.stops()
+        and is_at(first, stops[0], sent.samples)
+        and reader.cursor().reads(sent.segments_from(0))
+        and reader.cursor().after(sent.segments_from(0)) == start.after(sent.sample_symbols())
+    }
+  }
 
-  var points: List<Point> = [Point { x: get_position(edit reader), y: get_position(edit reader) }]
+  (points, movements) = read_segments(edit reader, first, stops, Grid.for_limit(error_limit))
+  Trial { samples: fill_in(beats, stops, points), movements, error_limit }
+}
+
+// Returns a point for each stop, and the movements.
+fn read_segments(
+  edit reader: Reader,
+  first: Point,
+  stops: [Stop],
+  grid: Grid,
+) -> (List<Point>, List<Movement>) fails Malformed {
+  require stops.size > 0
+  spec start = (old reader).cursor()
+
+  claim if succeeds { result.0.size == stops.size }
+  claim every sent: Contents {
+    if sent.begins_with(first, stops, grid) and start.reads(sent.segments_from(0)) {
+      succeeds
+        and (every k in 0..stops.size { sent.allows(k, result.0[k]) })
+        and identical(result.1, sent.movements(sent.segments.size))
+        and reader.cursor() == start.after(sent.segments_from(0))
+    }
+  }
+
+  var points: List<Point> = [first], movements = List<Movement>()
+  spec var done = 0
   while points.size < stops.size {
-    origin = points.size - 1
-    size = get_segment_size(edit reader, stops.size - points.size)
-    (reaches, moves) =
-      segment.get(edit reader, points[origin], stops[origin..origin + size + 1], grid)
-    for reach in reaches {
-      trial.movements.push(movement(reach, stops[origin + 1].time, grid.step()))
+    invariant 1 <= points.size <= stops.size and done >= 0
+    invariant every sent: Contents {
+      if sent.begins_with(first, stops, grid) and start.reads(sent.segments_from(0)) {
+        sent.is_read_up_to(done, points, movements)
+          and reader.cursor().reads(sent.segments_from(done))
+          and reader.cursor().after(sent.segments_from(done)) == start.after(sent.segments_from(0))
+      }
     }
 
-    points.extend(moves)
+    read_segment(edit reader, stops, grid, edit points, edit movements, proof_only(done))
+    spec done += 1
   }
 
-  trial.samples.reserve(beats.size)
-  var stop = 0
-  for i, beat in beats {
-    if stop + 1 < stops.size and stops[stop + 1].sample == i { stop += 1 }
-    Point { x, y } = points[stop]
-    trial.samples.push(Sample { time: beat.time, x, y, is_click: beat.is_click })
+  prove every sent: Contents {
+    if sent.begins_with(first, stops, grid) and start.reads(sent.segments_from(0)) {
+      done == sent.segments.size
+    }
+  } by {
+    next_segment(sent, done)
   }
+
+  (points, movements)
+}
+
+// Reads the segment that starts at the last of the points. `done` have been read before it.
+fn read_segment(
+  edit reader: Reader,
+  stops: [Stop],
+  grid: Grid,
+  edit points: List<Point>,
+  edit movements: List<Movement>,
+  done: ProofOnly<Int>,
+) fails Malformed {
+  require 1 <= points.size < stops.size
+  proved require done >= 0
+  spec start = (old reader).cursor()
+
+  claim if succeeds { old points.size < points.size <= stops.size }
+  claim every sent: Contents {
+    if sent.is_over(stops, grid)
+        and sent.is_read_up_to(done, old points, old movements)
+        and start.reads(sent.segments_from(done)) {
+      succeeds
+        and sent.is_read_up_to(done + 1, points, movements)
+        and reader.cursor().reads(sent.segments_from(done + 1))
+        and reader.cursor().after(sent.segments_from(done + 1))
+          == start.after(sent.segments_from(done))
+    }
+  }
+
+  origin = points.size - 1
+  prove every sent: Contents {
+    if sent.is_over(stops, grid) and sent.is_read_up_to(done, points, movements) {
+      done < sent.segments.size
+        and origin + sent.segments[done].targets.size < stops.size
+        and (origin + sent.segments[done].targets.size + 1 == stops.size)
+          == (done == sent.segments.size - 1)
+        and sent.segments[done].is_timed_by(
+          stops[origin..origin + sent.segments[done].targets.size + 1]
+        )
+        and sent.segments[done].origin == points[origin]
+        and sent.segments[done].tolerance == sent.tolerance
+        and can_be_stored(sent.plans[done].reaches)
+    }
+  } by {
+    next_segment(sent, done)
+  }
+
+  size = get_segment_size(edit reader, stops.size - points.size)
+  (reaches, moves) =
+    segment.get(edit reader, points[origin], stops[origin..origin + size + 1], grid)
+  prove every sent: Contents {
+    if sent.is_over(stops, grid)
+        and sent.is_read_up_to(done, points, movements)
+        and start.reads(sent.segments_from(done)) {
+      size == sent.segments[done].targets.size
+        and reaches == sent.plans[done].reaches
+        and (every k in 0..moves.size {
+          sent.tolerance.is_met(sent.segments[done].targets[k], moves[k])
+        })
+        and reader.cursor().reads(sent.segments_from(done + 1))
+        and reader.cursor().after(sent.segments_from(done + 1))
+          == start.after(sent.segments_from(done))
+    }
+  }
+
+  added = reaches.map(reach => movement(reach, stops[origin + 1].time, grid.step()))
+  prove every sent: Contents {
+    if sent.is_over(stops, grid)
+        and sent.is_read_up_to(done, points, movements)
+        and start.reads(sent.segments_from(done)) {
+      sent.is_read_up_to(done + 1, points + moves, movements + added)
+    }
+  } by {
+    targets_stand_for_stops(sent, done, moves)
+  }
+
+  movements.append(added)
+  points.extend(moves)
+}
+
+// Gives each beat the point of its stop.
+fn fill_in(beats: [Beat], stops: [Stop], points: [Point]) -> List<Sample> {
+  require points.size == stops.size
+  proved require stops == stops_for(beats)
+  claim result.size == beats.size
+  claim every sent: Contents {
+    if beats == beats_of(sent.samples) and every k in 0..points.size { sent.allows(k, points[k]) } {
+      keeps_promises(sent.samples, result, sent.tolerance.error_limit, sent.tolerance.regions)
+    }
+  }
+
+  var samples = List<Sample>(), stop = 0
+  samples.reserve(beats.size)
+  spec var held: [Int] = []
+  for i, beat in beats {
+    invariant samples.size == i and is_filled_in(samples, beats, stops, points, held)
+    invariant stop == if i == 0 { 0 } else { held[i - 1] }
+
+    if stop + 1 < stops.size and stops[stop + 1].sample == i { stop += 1 }
+    prove is_in_stop(i, stops, stop, beats.size)
+    Point { x, y } = points[stop]
+    samples.push(Sample { time: beat.time, x, y, is_click: beat.is_click })
+    spec held = held + [stop]
+  }
+
+  prove every sent: Contents {
+    if beats == beats_of(sent.samples) and every k in 0..points.size { sent.allows(k, points[k]) } {
+      keeps_promises(sent.samples, samples, sent.tolerance.error_limit, sent.tolerance.regions)
+    }
+  } by {
+    stops_stand_for_samples(sent, samples, points, held)
+  }
+
+  samples
 }
 
 fn get_position(edit reader: Reader) -> i32 fails Malformed {
+  spec start = (old reader).cursor()
+
+  claim every sent: i32 {
+    if start.reads(position_symbols(sent)) {
+      succeeds and result == sent and reader.cursor() == start.after(position_symbols(sent))
+    }
+  }
+
   i32.of(leb128.from_zigzag(get_once(edit reader, usual_position_width))) else fail Malformed {}
 }
 
 fn get_segment_size(edit reader: Reader, moves_left: Size) -> Size fails Malformed {
   require moves_left >= 1
+  spec start = (old reader).cursor()
+
   claim if succeeds { 1 <= result <= moves_left }
+  claim every sent: Size {
+    every is_last: Bool {
+      if 1 <= sent <= moves_left
+          and is_last == (sent == moves_left)
+          and start.reads(size_symbols(sent, is_last)) {
+        succeeds and result == sent and reader.cursor() == start.after(size_symbols(sent, is_last))
+      }
+    }
+  }
 
   if reader.get_raw(1) == 1 { return moves_left }
   extra = get_once(edit reader, usual_count_width)

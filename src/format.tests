@@ -1,6 +1,6 @@
 import ../demo/participant { Behavior, Recorder, answers }
 import ../reach_coder
-import ./corrections { Momentum, Tolerance }
+import ./corrections { Momentum }
 import ./planner
 
 test "a later version is named, and not misread" {
@@ -21,8 +21,9 @@ test "a forged trial is refused, or is in order and within the limit" (changes: 
   samples = List.filled_by(30, i => Sample { time: i * 400_000, x: i32(i * i), y: i32(i / 2) })
   reaches = [Reach.rounded(900_000.0, 2_000_000.0, 9.0, 1.0) else panic("it's in range")].list()
   plan = Plan { reaches, momentum: :coast }
-  segments = segment.split(samples, Tolerance { error_limit: 2, regions: [] })
-  bytes = write(samples, 2, segments, segments.map(_ => plan))
+  var contents = planner.plan_trial(samples, Tolerance { error_limit: 2, regions: [] })
+  for edit each_plan in contents.plans { each_plan = plan }
+  bytes = write(contents)
 
   var body = copy bytes[1..bytes.size - checksum_size]
   for (at, byte) in changes { body[Int(at) % body.size] = byte }
@@ -32,9 +33,9 @@ test "a forged trial is refused, or is in order and within the limit" (changes: 
 
 // The length of a trial's stream in whole bits, by the real coder. It's how many bytes the stream
 // takes in all, with each of 0 to 7 more bits after it.
-fn bits_of(samples: [Sample], error_limit: u16, segments: [Segment], plans: [Plan]) -> Int {
+fn bits_of(contents: Contents) -> Int {
   var writer = Writer(), bits = 0
-  put_body(edit writer, samples, error_limit, segments, plans)
+  put_body(edit writer, contents)
   for _ in 0..8 {
     bits += writer.finish().size
     writer.put_raw(0, 1)
@@ -47,36 +48,35 @@ fn bits_of(samples: [Sample], error_limit: u16, segments: [Segment], plans: [Pla
 fn expect_movements_pay(samples: [Sample], error_limit: u16) -> (Int, Int) {
   stored = reach_coder.encode(samples, error_limit, answers)
   listed = reach_coder.decode(stored).movements
-  segments = segment.split(samples, Tolerance { error_limit, regions: answers })
-  plans = segments.map(planner.plan)
-  bits = bits_of(samples, error_limit, segments, plans)
-  expect write(samples, error_limit, segments, plans) == stored
+  contents = planner.plan_trial(samples, Tolerance { error_limit, regions: answers })
+  bits = bits_of(contents)
+  expect write(contents) == stored
   expect stored.size == 1 + bits.ceil_div(8) + checksum_size
-  expect listed.size == plans.sum(plan => plan.reaches.size)
+  expect listed.size == contents.plans.sum(plan => plan.reaches.size)
 
   var dropped = 0
-  for at, plan in plans {
+  for at, plan in contents.plans {
     for i in 0..plan.reaches.size {
-      var others = copy plans
-      _ = others[at].reaches.remove(i)
-      expect read(write(samples, error_limit, segments, others), samples.size).movements
+      var others = copy contents
+      _ = others.plans[at].reaches.remove(i)
+      expect read(write(others), samples.size).movements
         == listed[..dropped] + listed[dropped + 1..]
       dropped += 1
 
       for momentum in Momentum.all {
-        others[at].momentum = momentum
-        expect bits_of(samples, error_limit, segments, others) > bits
+        others.plans[at].momentum = momentum
+        expect bits_of(others) > bits
       }
     }
 
     for momentum in Momentum.all {
-      var bare = copy plans
-      bare[at] = Plan { reaches: [], momentum }
-      expect bits_of(samples, error_limit, segments, bare) >= bits + min(plan.reaches.size, 1)
+      var bare = copy contents
+      bare.plans[at] = Plan { reaches: [], momentum }
+      expect bits_of(bare) >= bits + min(plan.reaches.size, 1)
     }
   }
 
-  (listed.size, segments.size)
+  (listed.size, contents.segments.size)
 }
 
 // Three trials as one trace, with a pause after each.

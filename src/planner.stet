@@ -1,17 +1,30 @@
 // Chooses how to store a segment. The fitter proposes reaches, and this keeps those that pay.
 
-import ./corrections { Momentum }
+import ./corrections { Momentum, Tolerance }
 import ./fit/grow { grow }
+import ./format { Contents }
 import ./range_coder { Cost, bit_cost }
 import ./reach { Reach, can_be_stored }
 import ./segment { Plan, Segment }
+import ./timeline { Cadence }
+import ./trace { Sample }
 
 // A reach has to save a whole bit, which is far more than the meter can be off by.
 const least_saving = bit_cost
 
 data Offer { plan: Plan, cost: Cost }
 
-pub fn plan(segment: Segment) -> Plan {
+pub fn plan_trial(samples: [Sample], tolerance: Tolerance) -> Contents {
+  from samples, tolerance
+  proved require timeline.is_in_order(samples)
+  claim result.samples == samples and result.tolerance == tolerance and result.is_consistent()
+
+  segments = segment.split(samples, tolerance)
+  plans = segments.map(plan)
+  Contents { samples, tolerance, cadence: Cadence.of(samples), segments, plans }
+}
+
+fn plan(segment: Segment) -> Plan {
   claim can_be_stored(result.reaches)
 
   keep_paying(segment, grow(segment))

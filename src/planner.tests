@@ -1,8 +1,5 @@
 import ../demo/participant { Behavior, Recorder, answers }
-import ./corrections { Tolerance }
 import ./range_coder { Writer }
-import ./trace { Sample }
-import ./timeline
 
 fn segment_of(samples: [Sample], error_limit: u16) -> Segment {
   stops = segment.stops_in(List.filled_by(samples.size, i => timeline.beat_at(samples, i)))

@@ -143,7 +143,7 @@ fn carry(edit bytes: [u8]) {
 }
 
 pub fn Writer.finish(take self) -> List<u8> {
-  claim spells(result, @symbols())
+  claim result.size > 0 and spells(result, @symbols())
 
   var bytes = take @bytes
 

@@ -39,13 +39,12 @@ pub spec fn is_in_order(samples: [Sample]) -> Bool {
 pub data Cadence { unit: u64, usual: u64, jitter_width: JitterWidth }
 
 pub fn Cadence.of(samples: [Sample]) -> Cadence {
-  require samples.size > 0
   proved require is_in_order(samples)
   claim result.suits(samples)
 
   unit = unit_of(samples)
   var survey = List<u64>()
-  for i in 1..samples.size by (samples.size - 1) / surveyed_intervals + 1 {
+  for i in 1..samples.size by max(samples.size - 1, 0) / surveyed_intervals + 1 {
     survey.push(interval(samples[i - 1].time, samples[i].time) / unit)
   }
 

@@ -1,0 +1,241 @@
+// The symbols that stand for a whole trial, and what it means to restore it.
+
+part of format
+
+// Whether the bytes are a stored form of these contents.
+pub spec fn stores(bytes: [u8], contents: Contents) -> Bool {
+  end = bytes.size - checksum_size
+  is_sealed(bytes)
+    and end > 1
+    and contents.is_consistent()
+    and spells(bytes[1..end], contents.symbols())
+}
+
+// Whether the bytes begin with this version, and end with their checksum.
+pub spec fn is_sealed(bytes: [u8]) -> Bool {
+  end = bytes.size - checksum_size
+  end > 0 and bytes[0] == version and bytes.load_le32(end) == crc.crc32(0, bytes[..end])
+}
+
+pub spec fn Contents.is_restored_by(self, trial: Trial) -> Bool {
+  keeps_promises(@samples, trial.samples, @tolerance.error_limit, @tolerance.regions)
+    and trial.error_limit == @tolerance.error_limit
+    and identical(trial.movements, @movements(@segments.size))
+}
+
+// Whether the cadence and the segments are the samples', and the plans can be stored.
+pub spec fn Contents.is_consistent(self) -> Bool {
+  @cadence.suits(@samples)
+    and is_split(@segments, @stops(), @samples, @tolerance)
+    and every plan in @plans { can_be_stored(plan.reaches) }
+}
+
+// The movements of the first few segments' plans.
+pub spec fn Contents.movements(self, count: Int) -> [Movement] {
+  require 0 <= count <= @segments.size
+
+  if count == 0 { return [] }
+  last = @segments[count - 1]
+  @movements(count - 1) + movements_of(@plans[count - 1].reaches, last.start, last.grid().step())
+}
+
+spec fn movements_of(reaches: [Reach], start: Int, step: Step) -> [Movement] {
+  reaches.map(reach => movement(reach, start, step))
+}
+
+spec fn Contents.stops(self) -> [Stop] { stops_for(beats_of(@samples)) }
+
+pub spec fn Contents.symbols(self) -> [Symbol] {
+  opaque
+  once_symbols(u64(@samples.size), usual_count_width)
+    + (once_symbols(@tolerance.error_limit, usual_limit_width) + @sample_symbols())
+}
+
+spec fn Contents.sample_symbols(self) -> [Symbol] {
+  opaque
+  if @samples.size == 0 { return [] }
+  timeline.symbols(@samples, @cadence)
+    + (position_symbols(@samples[0].x) + (position_symbols(@samples[0].y) + @segments_from(0)))
+}
+
+spec fn position_symbols(position: i32) -> [Symbol] {
+  opaque
+  once_symbols(leb128.zigzag(position), usual_position_width)
+}
+
+spec fn Contents.segments_from(self, at: Int) -> [Symbol] {
+  require at >= 0
+  decreases max(@segments.size - at, 0)
+
+  if at >= @segments.size { return [] }
+  size_symbols(@segments[at].targets.size, at == @segments.size - 1)
+    + (@segments[at].symbols(@plans[at]) + @segments_from(at + 1))
+}
+
+spec fn size_symbols(size: Size, is_last: Bool) -> [Symbol] {
+  opaque
+  if is_last { return raw_symbol(1, 1) }
+  raw_symbol(1, 0) + once_symbols(u64(max(size - 1, 0)), usual_count_width)
+}
+
+// Whether a point will do for one of the stops.
+spec fn Contents.allows(self, at: Int, point: Point) -> Bool {
+  opaque
+  stops = @stops()
+  if at < 0 or at >= stops.size { return false }
+  was = @samples[stops[at].sample]
+  is_no_longer(point.x - was.x, point.y - was.y, @tolerance.error_limit)
+    and (if at == 0 or at == stops.size - 1 or stops[at].has_click {
+      point.x == was.x and point.y == was.y
+    })
+    and every region in @tolerance.regions {
+      holds(region, point.x, point.y) == holds(region, was.x, was.y)
+    }
+}
+
+// Whether the reader has found these contents' stops and grid.
+spec fn Contents.is_over(self, stops: [Stop], grid: Grid) -> Bool {
+  @is_consistent() and stops == @stops() and grid == Grid.for_limit(@tolerance.error_limit)
+}
+
+spec fn Contents.begins_with(self, first: Point, stops: [Stop], grid: Grid) -> Bool {
+  @is_over(stops, grid) and stops.size > 0 and is_at(first, stops[0], @samples)
+}
+
+// Whether these are good points and the right movements for the first few segments.
+spec fn Contents.is_read_up_to(self, count: Int, points: [Point], movements: [Movement]) -> Bool {
+  0 <= count <= @segments.size
+    and points.size == moves_in(@segments, count) + 1
+    and points.size <= @stops().size
+    and is_at(points[points.size - 1], @stops()[points.size - 1], @samples)
+    and (every k in 0..points.size { @allows(k, points[k]) })
+    and identical(movements, @movements(count))
+}
+
+// What the reader needs to know about the segment that it has come to.
+proof fn next_segment(contents: Contents, at: Int) {
+  require contents.is_consistent(), 0 <= at <= contents.segments.size
+
+  spec origin = moves_in(contents.segments, at)
+  spec stops = contents.stops()
+
+  claim (at < contents.segments.size) == (origin + 1 < stops.size)
+  claim if at < contents.segments.size {
+    next = contents.segments[at]
+    end = origin + next.targets.size + 1
+    end <= stops.size
+      and (end == stops.size) == (at == contents.segments.size - 1)
+      and next.is_of(stops[origin..end], contents.samples, contents.tolerance)
+  }
+
+  if at < contents.segments.size {
+    prove contents.segments[at].is_cut_at(origin, stops, contents.samples, contents.tolerance)
+  }
+
+  if at + 1 < contents.segments.size {
+    prove contents.segments[at + 1].is_cut_at(
+      moves_in(contents.segments, at + 1),
+      stops,
+      contents.samples,
+      contents.tolerance,
+    )
+  }
+}
+
+proof fn targets_stand_for_stops(contents: Contents, at: Int, moves: [Point]) {
+  require contents.is_consistent(), 0 <= at < contents.segments.size
+  require moves.size == contents.segments[at].targets.size
+  require every k in 0..moves.size {
+    contents.tolerance.is_met(contents.segments[at].targets[k], moves[k])
+  }
+
+  spec origin = moves_in(contents.segments, at)
+
+  claim every k in 0..moves.size { contents.allows(origin + 1 + k, moves[k]) }
+  claim is_at(moves[moves.size - 1], contents.stops()[origin + moves.size], contents.samples)
+
+  next_segment(contents, at)
+  prove every k in 0..moves.size { contents.allows(origin + 1 + k, moves[k]) } by {
+    prove is_at(
+      contents.segments[at].targets[k].point,
+      contents.stops()[origin + 1 + k],
+      contents.samples,
+    )
+    prove contents.tolerance.is_met(contents.segments[at].targets[k], moves[k])
+  }
+}
+
+// Whether a sample is one of a stop's.
+spec fn is_in_stop(sample: Int, stops: [Stop], at: Int, count: Int) -> Bool {
+  0 <= at < stops.size and stops[at].sample <= sample < end_of(stops, at, count)
+}
+
+proof fn a_stop_is_still(samples: [Sample], stop: Stop, end: Int, at: Int) {
+  require is_stop_of(stop, end, beats_of(samples)), stop.sample <= at < end
+  claim samples[at].x == samples[stop.sample].x and samples[at].y == samples[stop.sample].y
+  decreases at
+
+  if at > stop.sample {
+    prove beats_of(samples)[at].is_rest
+    a_stop_is_still(samples, stop, end, at - 1)
+  }
+}
+
+// If each sample is restored at its stop's point, and those points will do, the promises are kept.
+proof fn stops_stand_for_samples(
+  contents: Contents,
+  restored: [Sample],
+  points: [Point],
+  held: [Int],
+) {
+  require points.size == contents.stops().size,
+    every k in 0..points.size { contents.allows(k, points[k]) }
+  require is_filled_in(restored, beats_of(contents.samples), contents.stops(), points, held)
+  require restored.size == contents.samples.size
+  claim keeps_promises(
+    contents.samples, restored, contents.tolerance.error_limit, contents.tolerance.regions,
+  )
+
+  spec (samples, stops) = (contents.samples, contents.stops())
+  prove every i in 0..samples.size {
+    keeps_promises_at(
+      i, samples, restored, contents.tolerance.error_limit, contents.tolerance.regions,
+    )
+  } by {
+    prove is_in_stop(i, stops, held[i], samples.size)
+    prove is_stop_of(stops[held[i]], end_of(stops, held[i], samples.size), beats_of(samples))
+    a_stop_is_still(samples, stops[held[i]], end_of(stops, held[i], samples.size), i)
+    prove contents.allows(held[i], points[held[i]])
+    prove beats_of(samples)[i] == beat_of(samples, i)
+    prove if samples[i].is_click { stops[held[i]].has_click }
+    prove if i == samples.size - 1 { held[i] == stops.size - 1 }
+    prove if rests(samples, i) { held[i] == held[i - 1] }
+  }
+}
+
+// Whether each sample so far has its beat, and the point of its stop, which `held` gives.
+spec fn is_filled_in(
+  samples: [Sample],
+  beats: [Beat],
+  stops: [Stop],
+  points: [Point],
+  held: [Int],
+) -> Bool {
+  held.size == samples.size
+    and samples.size <= beats.size
+    and points.size == stops.size
+    and every i in 0..samples.size {
+      is_in_stop(i, stops, held[i], beats.size)
+        and (if i == 0 {
+          held[i] == 0
+        } else {
+          held[i] == held[i - 1] or stops[held[i]].sample == i
+        })
+        and samples[i] == Sample {
+          time: beats[i].time,
+          x: points[held[i]].x,
+          y: points[held[i]].y,
+          is_click: beats[i].is_click,
+        }
+    }
+}
