@@ -8,6 +8,7 @@ import system
 import ./src/corrections { Tolerance }
 import ./src/fidelity
 import ./src/format
+import ./src/payment
 import ./src/planner
 import ./src/promises
 import ./src/reach
@@ -44,6 +45,13 @@ export fn encode(samples: [Sample], error_limit: u16, regions: [Region]) -> List
           and decode(result, max_samples).error_limit == error_limit
       }
     }
+  }
+
+  claim if succeeds {
+    payment.all_pay(decode(result, samples.size).movements, result, samples, Tolerance {
+      error_limit,
+      regions,
+    })
   }
 
   for sample in 1..samples.size {

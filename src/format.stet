@@ -18,7 +18,7 @@ import leb128
 import ./corrections { Grid, Step, Tolerance }
 import ./numbers { get_once, once_symbols, put_once }
 import ./promises { holds, is_no_longer, keeps_promises, keeps_promises_at, rests }
-import ./range_coder { Malformed, Reader, Sink, Symbol, Writer, raw_symbol, spells }
+import ./range_coder { Malformed, Reader, Sink, Symbol, Writer, cost_in, raw_symbol, spells }
 import ./reach { Reach, can_be_stored }
 import ./segment { Plan, Segment, Stop, end_of, is_at, is_split, is_stop_of, moves_in, stops_for }
 import ./timeline { Beat, Cadence, beat_of, beats_of }

@@ -3,7 +3,8 @@
 import ./corrections { Momentum, Tolerance }
 import ./fit/grow { grow }
 import ./format { Contents }
-import ./range_coder { Cost, bit_cost }
+import ./payment { is_paid_for, pays }
+import ./range_coder { Cost, bit_cost, cost_in }
 import ./reach { Reach, can_be_stored }
 import ./segment { Plan, Segment }
 import ./timeline { Cadence }
@@ -18,6 +19,7 @@ pub fn plan_trial(samples: [Sample], tolerance: Tolerance) -> Contents {
   from samples, tolerance
   proved require timeline.is_in_order(samples)
   claim result.samples == samples and result.tolerance == tolerance and result.is_consistent()
+  claim is_paid_for(result) by { payment.segments_pay_for_the_trial(result) }
 
   segments = segment.split(samples, tolerance)
   plans = segments.map(plan)
@@ -25,9 +27,29 @@ pub fn plan_trial(samples: [Sample], tolerance: Tolerance) -> Contents {
 }
 
 fn plan(segment: Segment) -> Plan {
-  claim can_be_stored(result.reaches)
+  claim can_be_stored(result.reaches) and pays(result, segment)
 
-  keep_paying(segment, grow(segment))
+  chosen = keep_paying(segment, grow(segment))
+  prove every other: Plan {
+    every i in 0..chosen.reaches.size {
+      if other.reaches == chosen.reaches.without(i) {
+        cost_in(segment.symbols(other)) >= cost_in(segment.symbols(chosen)) + bit_cost
+      }
+    }
+  } by {
+    prove cost_without(segment, chosen, i, other.momentum) >= segment.cost(chosen) + least_saving
+    prove Plan { reaches: without(chosen.reaches, i), momentum: other.momentum } == other
+  }
+
+  prove every other: Plan {
+    if other.reaches.size == 0 and chosen.reaches.size > 0 {
+      cost_in(segment.symbols(other)) >= cost_in(segment.symbols(chosen)) + bit_cost
+    }
+  } by {
+    prove Plan { reaches: [], momentum: other.momentum } == other
+  }
+
+  chosen
 }
 
 // Drops reaches until the segment would be larger without any one of them, or without them all.
@@ -42,7 +64,8 @@ fn keep_paying(segment: Segment, proposed: [Reach]) -> Plan {
 
   // Reaches never make a segment larger than it would be with none.
   claim every momentum: Momentum {
-    segment.cost(result) <= segment.cost(Plan { reaches: [], momentum })
+    segment.cost(result) + (if result.reaches.size > 0 { least_saving } else { 0 })
+      <= segment.cost(Plan { reaches: [], momentum })
   }
 
   var best = cheapest(segment, proposed)

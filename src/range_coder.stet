@@ -160,11 +160,12 @@ pub fn Writer.finish(take self) -> List<u8> {
 }
 
 // A Meter stops here, at 8 TB. That can only understate what a reach saves.
-const max_cost = 1 << 62
+pub const max_cost = 1 << 62
 
 pub type Cost = Int where 0 <= it <= max_cost
 
 pub type Meter { pub readonly cost: Cost = 0, given: ProofOnly<List<Symbol>> = proof_only([]) }
+  claim @cost == min(cost_in(@given), max_cost)
 
 pub fn Meter.new() -> Meter { Meter {} }
 
@@ -184,18 +185,17 @@ pub Meter is Sink {
 
   inline fn put(edit self, edit odds: Odds, choice: Bool) {
     chance = odds.coded_chance()
-    @add(chance_costs[if choice { chance } else { (1 << chance_bits) - chance }])
+    cost = chance_costs[if choice { chance } else { (1 << chance_bits) - chance }]
+    @cost = min(@cost + cost, max_cost)
     @given = proof_only(@given + choice_symbol(odds, choice))
     odds = odds.after(choice)
   }
 
   inline fn put_raw(edit self, value: u64, width: RawWidth) {
-    @add(u32(width * bit_cost))
+    @cost = min(@cost + width * bit_cost, max_cost)
     @given = proof_only(@given + raw_symbol(width, value))
   }
 }
-
-inline fn Meter.add(edit self, cost: u32) { @cost = min(@cost + cost, max_cost) }
 
 // `code` is how far into the interval the stream's value lies.
 pub type Reader { bytes: [u8], position: Size, code: Int, range: Int }

@@ -5,7 +5,7 @@
 // the size of no other segment. That's what lets the encoder price a reach exactly.
 
 import ./corrections { Grid, Momentum, Target, Tolerance }
-import ./range_coder { Cost, Malformed, Meter, Reader, Sink, Symbol, raw_symbol }
+import ./range_coder { Cost, Malformed, Meter, Reader, Sink, Symbol, cost_in, max_cost, raw_symbol }
 import ./reach { Reach, can_be_stored }
 import ./timeline { Beat }
 import ./trace { Point, Sample, is_clear_of }
@@ -157,6 +157,7 @@ internal fn Segment.put(self, edit sink: any Sink, plan: Plan) {
 // Returns what `put` would write, in a Meter's units.
 pub fn Segment.cost(self, plan: Plan) -> Cost {
   proved require can_be_stored(plan.reaches)
+  claim result == min(cost_in(@symbols(plan)), max_cost)
 
   var meter = Meter()
   @put(edit meter, plan)

@@ -239,3 +239,45 @@ spec fn is_filled_in(
         }
     }
 }
+
+pub spec fn Contents.with_plan(self, at: Int, plan: Plan) -> Contents {
+  require 0 <= at < @plans.size
+
+  Contents { ..self, plans: @plans.with_item_at(at, plan) }
+}
+
+pub proof fn a_plan_changes_only_its_segment(contents: Contents, at: Int, plan: Plan) {
+  require contents.is_consistent(), 0 <= at < contents.plans.size
+  claim cost_in(contents.with_plan(at, plan).symbols())
+    == cost_in(contents.symbols()) + contents.added_cost(at, plan)
+
+  prove contents.samples.size > 0
+
+  changes_from(0, contents, at, plan)
+  spec changed = contents.with_plan(at, plan)
+  prove changed.samples == contents.samples and changed.cadence == contents.cadence
+  prove cost_in(changed.sample_symbols())
+      == cost_in(contents.sample_symbols()) + contents.added_cost(at, plan) by {
+    unfold changed.sample_symbols()
+    unfold contents.sample_symbols()
+  }
+
+  unfold changed.symbols()
+  unfold contents.symbols()
+}
+
+pub spec fn Contents.added_cost(self, at: Int, plan: Plan) -> Int {
+  require 0 <= at < @plans.size
+
+  cost_in(@segments[at].symbols(plan)) - cost_in(@segments[at].symbols(@plans[at]))
+}
+
+proof fn changes_from(first: Int, contents: Contents, at: Int, plan: Plan) {
+  require first >= 0, 0 <= at < contents.plans.size
+  decreases max(contents.plans.size - first, 0)
+  claim cost_in(contents.with_plan(at, plan).segments_from(first))
+    == cost_in(contents.segments_from(first))
+      + if first <= at { contents.added_cost(at, plan) } else { 0 }
+
+  if first < contents.plans.size { changes_from(first + 1, contents, at, plan) }
+}

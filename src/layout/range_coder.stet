@@ -17,6 +17,17 @@ pub spec fn raw_symbol(width: RawWidth, value: u64) -> [Symbol] {
   [Symbol.raw(width, value)]
 }
 
+// What a Meter adds up for these symbols, if it doesn't reach its limit.
+pub spec fn cost_in(symbols: [Symbol]) -> Int {
+  symbols.sum(symbol => match symbol {
+    :choice(odds, choice) => {
+      chance = odds.coded_chance()
+      Int(chance_costs[if choice { chance } else { (1 << chance_bits) - chance }])
+    }
+    :raw(width, _) => width * bit_cost
+  })
+}
+
 // `low` is a number of `size` bytes, of which the window is the last five.
 pub spec data Interval { size: Int, low: Int, range: Int }
 
