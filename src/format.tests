@@ -16,6 +16,14 @@ test "a huge count with nothing behind it is refused" {
   expect read(seal(writer.finish()), 1 << 50) fails :damaged
 }
 
+test "a stream that's too long or too short is refused, even with a right checksum" {
+  bytes = reach_coder.encode(participant.trial(1, :decides), 2, answers)
+  body = bytes[1..bytes.size - checksum_size]
+  expect read(seal(body), 1000) succeeds
+  expect read(seal(body + [0]), 1000) fails :damaged
+  expect read(seal(body[..body.size - 1]), 1000) fails :damaged
+}
+
 // Someone who forges a trial can give it a right checksum, so the reader can't rely on that.
 test "a forged trial is refused, or is in order and within the limit" (changes: List<(u8, u8)>) {
   samples = List.filled_by(30, i => Sample { time: i * 400_000, x: i32(i * i), y: i32(i / 2) })

@@ -71,3 +71,17 @@ test "shifts follow a plain version to the nearest pixel, however many are added
     expect x.is_near(plain_x(reaches, times[i + 1], 3), 0.501)
   }
 }
+
+// Each reach adds to the work for every sample, so a forger mustn't choose how many there are.
+test "a segment with more than 64 reaches is refused" {
+  var writer = Writer(), model = Model {}
+  for _ in 0..65 {
+    writer.put(edit model.has_another, true)
+    model.put(edit writer, reach_of(0.0, 400_000.0, 9.0, 9.0))
+  }
+
+  writer.put(edit model.has_another, false)
+  bytes = writer.finish()
+  var reader = Reader(bytes)
+  expect get(edit reader) fails Malformed {}
+}

@@ -1,3 +1,4 @@
+import random
 import ./range_coder { Writer, bit_cost }
 
 fn stops_of(samples: [Sample]) -> List<Stop> {
@@ -44,4 +45,17 @@ test "the right reach makes a segment smaller, and it reads back" {
   (reaches, points) = get(edit reader, segment.origin, stops, segment.grid())
   expect reaches == [right] and points.last() == Point { x: 600, y: 0 }
   for i, point in points { expect point.is_within(2, segment.targets[i].point) }
+}
+
+// The fitter only looks this far, and a reach's time can't be stored much past it.
+test "no segment lasts more than six seconds, on any clock" (seed: u16) {
+  var rng = random.new(seed), samples = List<Sample>(), ms = 0
+  for _ in 0..200 {
+    ms += rng.below(1 << rng.below(14))
+    samples.push(at(ms, rng.below(4)))
+  }
+
+  for next in split(samples, Tolerance { error_limit: 2, regions: [] }) {
+    expect next.times[next.targets.size] <= 6e6
+  }
 }
