@@ -1,13 +1,18 @@
 // Rules that take several of the package's calls to state.
 
 import ./reach_coder { Entry, Region, Sample, decode, encode, entries }
+import ./src/lengths
 import ./src/promises {
   is_before, is_entry, is_in_order, keeps_promises, keeps_promises_at, lists_entries, rests,
 }
 
+spec fn is_sorted(samples: [Sample]) -> Bool {
+  every i in 1..samples.size { samples[i - 1].time <= samples[i].time }
+}
+
 // Rule 3, as a researcher would check it.
 pub fn entries_are_kept(samples: [Sample], error_limit: u16, regions: [Region]) -> Bool {
-  claim if succeeds { result }
+  claim if is_sorted(samples) { succeeds and result }
 
   restored = decode(encode(samples, error_limit, regions), samples.size).samples
   (now, was) = (entries(restored, regions), entries(samples, regions))
@@ -17,6 +22,19 @@ pub fn entries_are_kept(samples: [Sample], error_limit: u16, regions: [Region]) 
 
   proof one_order(now, was)
   now == was
+}
+
+// With a limit of 0, nothing is lost.
+pub fn is_lossless(samples: [Sample], regions: [Region]) -> Bool {
+  claim if is_sorted(samples) { succeeds and result }
+
+  restored = decode(encode(samples, 0, regions), samples.size).samples
+  prove every i in 0..samples.size { restored[i] == samples[i] } by {
+    prove keeps_promises_at(i, samples, restored, 0, regions)
+    lengths.sides_are_shorter(restored[i].x - samples[i].x, restored[i].y - samples[i].y, 0)
+  }
+
+  restored == samples
 }
 
 proof fn one_order(a: [Entry], b: [Entry]) {

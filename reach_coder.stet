@@ -38,6 +38,10 @@ export fn encode(samples: [Sample], error_limit: u16, regions: [Region]) -> List
   claim never panics
   claim terminates
   claim fails == any i in 1..samples.size { samples[i].time < samples[i - 1].time }
+  claim if fails OutOfOrder { sample: at } {
+    0 < at < samples.size and samples[at].time < samples[at - 1].time
+  }
+
   claim if succeeds {
     every max_samples: Size {
       if max_samples >= samples.size {
