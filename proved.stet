@@ -16,9 +16,6 @@ pub fn entries_are_kept(samples: [Sample], error_limit: u16, regions: [Region]) 
 
   restored = decode(encode(samples, error_limit, regions), samples.size).samples
   (now, was) = (entries(restored, regions), entries(samples, regions))
-  prove every entry: Entry {
-    is_entry(entry, restored, regions) == is_entry(entry, samples, regions)
-  }
 
   proof one_order(now, was)
   now == was
@@ -29,10 +26,6 @@ pub fn is_lossless(samples: [Sample], regions: [Region]) -> Bool {
   claim if is_sorted(samples) { succeeds and result }
 
   restored = decode(encode(samples, 0, regions), samples.size).samples
-  prove every i in 0..samples.size { restored[i] == samples[i] } by {
-    prove keeps_promises_at(i, samples, restored, 0, regions)
-    lengths.sides_are_shorter(restored[i].x - samples[i].x, restored[i].y - samples[i].y, 0)
-  }
 
   restored == samples
 }
@@ -42,12 +35,7 @@ proof fn one_order(a: [Entry], b: [Entry]) {
   claim a == b
   decreases a.size
 
-  if a.size > 0 { prove b.has(a[a.size - 1]) }
-  if b.size > 0 { prove a.has(b[b.size - 1]) }
-  if a.size > 0 and b.size > 0 {
-    prove a[a.size - 1] == b[b.size - 1]
-    one_order(a[..a.size - 1], b[..b.size - 1])
-  }
+  if a.size > 0 and b.size > 0 { one_order(a[..a.size - 1], b[..b.size - 1]) }
 }
 
 // A rest that has a click in it is exact from its first sample to its last.

@@ -14,10 +14,6 @@ pub fn is_faithful(
 
   if restored.size != original.size { return false }
   for i, was in original {
-    invariant every k in 0..i {
-      keeps_promises_at(k, original, restored, error_limit, regions)
-    }
-
     now = restored[i]
     if now.time != was.time or now.is_click != was.is_click { return false }
     if (was.is_click or i == 0 or i == original.size - 1) and now != was { return false }

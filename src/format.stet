@@ -217,8 +217,6 @@ fn read_segments(
     if sent.begins_with(first, stops, grid) and start.reads(sent.segments_from(0)) {
       done == sent.segments.size
     }
-  } by {
-    next_segment(sent, done)
   }
 
   (points, movements)
@@ -320,7 +318,6 @@ fn fill_in(beats: [Beat], stops: [Stop], points: [Point]) -> List<Sample> {
     invariant stop == if i == 0 { 0 } else { held[i - 1] }
 
     if stop + 1 < stops.size and stops[stop + 1].sample == i { stop += 1 }
-    prove is_in_stop(i, stops, stop, beats.size)
     Point { x, y } = points[stop]
     samples.push(Sample { time: beat.time, x, y, is_click: beat.is_click })
     spec held = held + [stop]

@@ -10,14 +10,13 @@ pub proof fn lengths_add(x1: Int, y1: Int, a: Int, x2: Int, y2: Int, b: Int) {
 
   if a >= 0 and b >= 0 and is_no_longer(x1, y1, a) and is_no_longer(x2, y2, b) {
     spec dot = x1 * x2 + y1 * y2
-    spec cross = x1 * y2 - y1 * x2
-    prove dot * dot + cross * cross == (x1 * x1 + y1 * y1) * (x2 * x2 + y2 * y2)
+
+    // Lagrange's identity, which shows that the dot product is at most the product of the lengths.
+    prove dot * dot + (x1 * y2 - y1 * x2) * (x1 * y2 - y1 * x2)
+      == (x1 * x1 + y1 * y1) * (x2 * x2 + y2 * y2)
     products_grow(x1 * x1 + y1 * y1, a * a, x2 * x2 + y2 * y2, b * b)
-    squares_grow(0, max(cross, -cross))
     prove dot * dot <= (a * b) * (a * b)
-    products_grow(0, a, 0, b)
     squares_grow(a * b + 1, dot)
-    prove dot <= a * b
   }
 }
 
@@ -33,7 +32,4 @@ pub proof fn sides_are_shorter(across: Int, down: Int, length: Int) {
   claim if length >= 0 and is_no_longer(across, down, length) {
     -length <= across <= length and -length <= down <= length
   }
-
-  squares_grow(length + 1, max(across, -across))
-  squares_grow(length + 1, max(down, -down))
 }

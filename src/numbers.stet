@@ -81,7 +81,6 @@ pub inline fn put_bits(edit sink: any Sink, value: u64, width: Width) {
   sink.put_raw(value, min(width, 16))
   var done = 16
   while done < width {
-    invariant done >= 16
     invariant sink.symbols() + bits_from(done, value, width)
       == old sink.symbols() + bit_symbols(value, width)
 

@@ -37,7 +37,6 @@ fn plan(segment: Segment) -> Plan {
       }
     }
   } by {
-    prove cost_without(segment, chosen, i, other.momentum) >= segment.cost(chosen) + least_saving
     prove Plan { reaches: without(chosen.reaches, i), momentum: other.momentum } == other
   }
 
@@ -45,8 +44,6 @@ fn plan(segment: Segment) -> Plan {
     if other.reaches.size == 0 and chosen.reaches.size > 0 {
       cost_in(segment.symbols(other)) >= cost_in(segment.symbols(chosen)) + bit_cost
     }
-  } by {
-    prove Plan { reaches: [], momentum: other.momentum } == other
   }
 
   chosen

@@ -128,6 +128,7 @@ fn carry(edit bytes: [u8]) {
   claim big_endian(bytes) == big_endian(old bytes) + 1
 
   for i in reverse 0..bytes.size {
+    // The bytes that are done were all 255, and are now 0.
     invariant every k in 0..bytes.size {
       if k < i { bytes[k] == (old bytes)[k] } else { bytes[k] == 0 and (old bytes)[k] == 255 }
     }
@@ -152,9 +153,6 @@ pub fn Writer.finish(take self) -> List<u8> {
   if last == 256 { carry(edit bytes) }
   bytes.push(u8(last % 256))
   proof spells_big_endian(bytes, bytes.size)
-  prove number_in(bytes, bytes.size + 4) == big_endian(bytes) * least_range by {
-    unfold number_in(bytes, bytes.size + 4) 5
-  }
 
   bytes
 }
@@ -205,11 +203,7 @@ pub fn Reader.new(bytes: [u8]) -> Reader fails Malformed {
   claim if bytes.size > 0 { succeeds and result.cursor() == start_of(bytes) }
 
   var code = 0
-  for position in 0..5 {
-    invariant code == number_in(bytes, position)
-
-    code = code * 256 + byte_at(bytes, position)
-  }
+  for position in 0..5 { code = code * 256 + byte_at(bytes, position) }
 
   Reader { bytes, position: 5, code, range: window }
 }
@@ -280,8 +274,6 @@ inline fn Reader.narrow(edit self, first_code: Int, first_range: Int) fails Malf
 
   var code = first_code, range = first_range, position = @position
   while range < least_range {
-    invariant 0 <= code < range <= window
-    invariant interval_at(@bytes, position, code, range).widened() == goal
     decreases window - range
 
     code = code * 256 + byte_at(@bytes, position)

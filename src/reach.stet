@@ -155,7 +155,6 @@ pub fn get(edit reader: Reader) -> List<Reach> fails Malformed {
   loop {
     spec done = reaches.size
 
-    invariant done <= max_reaches
     invariant model.last_middle
       == if done == 0 { earliest_middle } else { reaches[done - 1].middle }
     invariant every sent: List<Reach> {

@@ -24,8 +24,6 @@ pub fn stops_in(beats: [Beat]) -> List<Stop> {
 
   var stops = List<Stop>()
   for sample, beat in beats {
-    invariant stops == stops_for(beats[..sample])
-
     if beat.is_rest and stops.size > 0 {
       stops[stops.size - 1].has_click = stops[stops.size - 1].has_click or beat.is_click
     } else {
@@ -65,19 +63,10 @@ pub fn split(samples: [Sample], tolerance: Tolerance) -> List<Segment> {
   var segments = List<Segment>(), origin = 0
   while origin + 1 < stops.size {
     invariant origin == moves_in(segments, segments.size) and origin <= max(stops.size - 1, 0)
-    invariant every at in 0..segments.size {
-      segments[at].is_cut_at(moves_in(segments, at), stops, samples, tolerance)
-    }
 
     size = next_size(stops[origin..], samples)
     next = Segment(stops[origin..origin + size + 1], samples, tolerance)
-    prove every count in 0..segments.size + 1 {
-      moves_in(segments + [next], count) == moves_in(segments, count)
-    } by {
-      push_keeps_moves(segments, next, count)
-    }
 
-    prove next.is_cut_at(origin, stops, samples, tolerance)
     segments.push(next)
     origin += size
   }

@@ -66,15 +66,7 @@ fn unit_of(samples: [Sample]) -> u64 {
     }
 
     gap = interval(samples[i - 1].time, samples[i].time)
-    if unit == 0 or gap % unit != 0 {
-      spec before = unit
-      unit = gcd(unit, gap)
-      prove every k in 1..i {
-        if before > 0 { gap_before(samples, k) % unit == 0 }
-      } by {
-        divides_multiples(unit, before, gap_before(samples, k))
-      }
-    }
+    if unit == 0 or gap % unit != 0 { unit = gcd(unit, gap) }
   }
 
   max(unit, 1)
@@ -86,23 +78,15 @@ fn gcd(a: u64, b: u64) -> u64 {
 
   var x = a, y = b
   while y != 0 {
-    invariant if x == 0 and y == 0 { a == 0 and b == 0 }
     invariant every d: u64 {
       if d > 0 and x % d == 0 and y % d == 0 { a % d == 0 and b % d == 0 }
     }
 
     decreases y
 
-    prove every d: u64 {
-      if d > 0 and y % d == 0 and x % y % d == 0 { x % d == 0 }
-    } by {
-      divides_dividend(d, x, y)
-    }
-
     (x, y) = (y, x % y)
   }
 
-  prove if x > 0 { x % x == 0 and y % x == 0 }
   x
 }
 

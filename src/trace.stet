@@ -117,20 +117,12 @@ pub fn entries(samples: [Sample], regions: [Region]) -> List<Entry> {
 
   var found = List<Entry>()
   for sample in 0..samples.size {
-    invariant every entry: Entry {
-      found.has(entry) == (is_entry(entry, samples, regions) and entry.sample < sample)
-    }
-
-    invariant every i in 0..found.size { found[i].sample < sample }
     invariant is_in_order(found)
 
     for region in 0..regions.size {
       invariant every entry: Entry {
         found.has(entry) == (is_entry(entry, samples, regions) and is_before(entry, sample, region))
       }
-
-      invariant every i in 0..found.size { is_before(found[i], sample, region) }
-      invariant is_in_order(found)
 
       if enters(samples, sample, regions[region]) { found.push(Entry { sample, region }) }
     }

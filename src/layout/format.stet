@@ -128,10 +128,6 @@ proof fn next_segment(contents: Contents, at: Int) {
       and next.is_of(stops[origin..end], contents.samples, contents.tolerance)
   }
 
-  if at < contents.segments.size {
-    prove contents.segments[at].is_cut_at(origin, stops, contents.samples, contents.tolerance)
-  }
-
   if at + 1 < contents.segments.size {
     prove contents.segments[at + 1].is_cut_at(
       moves_in(contents.segments, at + 1),
@@ -155,14 +151,6 @@ proof fn targets_stand_for_stops(contents: Contents, at: Int, moves: [Point]) {
   claim is_at(moves[moves.size - 1], contents.stops()[origin + moves.size], contents.samples)
 
   next_segment(contents, at)
-  prove every k in 0..moves.size { contents.allows(origin + 1 + k, moves[k]) } by {
-    prove is_at(
-      contents.segments[at].targets[k].point,
-      contents.stops()[origin + 1 + k],
-      contents.samples,
-    )
-    prove contents.tolerance.is_met(contents.segments[at].targets[k], moves[k])
-  }
 }
 
 // Whether a sample is one of a stop's.
@@ -175,10 +163,7 @@ proof fn a_stop_is_still(samples: [Sample], stop: Stop, end: Int, at: Int) {
   claim samples[at].x == samples[stop.sample].x and samples[at].y == samples[stop.sample].y
   decreases at
 
-  if at > stop.sample {
-    prove beats_of(samples)[at].is_rest
-    a_stop_is_still(samples, stop, end, at - 1)
-  }
+  if at > stop.sample { a_stop_is_still(samples, stop, end, at - 1) }
 }
 
 // If each sample is restored at its stop's point, and those points will do, the promises are kept.
@@ -202,14 +187,8 @@ proof fn stops_stand_for_samples(
       i, samples, restored, contents.tolerance.error_limit, contents.tolerance.regions,
     )
   } by {
-    prove is_in_stop(i, stops, held[i], samples.size)
-    prove is_stop_of(stops[held[i]], end_of(stops, held[i], samples.size), beats_of(samples))
     a_stop_is_still(samples, stops[held[i]], end_of(stops, held[i], samples.size), i)
     prove contents.allows(held[i], points[held[i]])
-    prove beats_of(samples)[i] == beat_of(samples, i)
-    prove if samples[i].is_click { stops[held[i]].has_click }
-    prove if i == samples.size - 1 { held[i] == stops.size - 1 }
-    prove if rests(samples, i) { held[i] == held[i - 1] }
   }
 }
 

@@ -79,7 +79,6 @@ proof fn chunks_add_up(value: u64, done: Width, size: Width) {
     }
   }
 
-  prove Int(value >> done) % (1 << size) == Int(low_bits(value >> done, size))
   prove (low_bits(value, done) | (low_bits(value >> done, size) <<% done))
     == low_bits(value, done + size) by bits
 }

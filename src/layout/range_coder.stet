@@ -128,14 +128,7 @@ pub proof fn reads_in_turn(cursor: Cursor, first: [Symbol], second: [Symbol]) {
   claim cursor.reads(first + second) == (cursor.reads(first) and cursor.after(first).reads(second))
   claim cursor.after(first + second) == cursor.after(first).after(second)
 
-  narrows_in_turn(cursor.interval, first, second)
   narrowing_nests(cursor.interval.after(first), second, cursor.bytes)
-}
-
-proof fn narrows_in_turn(interval: Interval, first: [Symbol], second: [Symbol]) {
-  claim interval.after(first + second) == interval.after(first).after(second)
-
-  if second.size > 0 { narrows_in_turn(interval, first, second[..second.size - 1]) }
 }
 
 proof fn narrowing_nests(interval: Interval, symbols: [Symbol], bytes: [u8]) {
@@ -143,20 +136,6 @@ proof fn narrowing_nests(interval: Interval, symbols: [Symbol], bytes: [u8]) {
 
   if symbols.last() is some(last) {
     narrowing_nests(interval, symbols[..symbols.size - 1], bytes)
-    before = interval.after(symbols[..symbols.size - 1])
-    widening_nests(before.part(skipped_by(last, before.range), kept_by(last, before.range)), bytes)
-  }
-}
-
-proof fn widening_nests(interval: Interval, bytes: [u8]) {
-  decreases max(least_range - interval.range, 0)
-  claim if interval.widened().has(bytes) { interval.has(bytes) }
-
-  if 0 < interval.range < least_range {
-    widening_nests(
-      Interval { size: interval.size + 1, low: interval.low * 256, range: interval.range * 256 },
-      bytes,
-    )
   }
 }
 
@@ -194,12 +173,6 @@ spec fn Reader.is_in(self, symbol: Symbol) -> Bool {
 
 proof fn reads_one(reader: Reader, symbol: Symbol) {
   claim if reader.cursor().reads([symbol]) { reader.is_in(symbol) }
-
-  interval = reader.cursor().interval
-  widening_nests(
-    interval.part(skipped_by(symbol, reader.range), kept_by(symbol, reader.range)),
-    reader.bytes,
-  )
 }
 
 pub proof fn no_bits_take_no_room(cursor: Cursor, value: u64) {

@@ -105,10 +105,3 @@ pub spec fn Segment.symbols(self, plan: Plan) -> [Symbol] {
       + corrections.symbols(@origin, @targets, shifts, plan.momentum, @tolerance)
   )
 }
-
-proof fn push_keeps_moves(segments: [Segment], last: Segment, count: Int) {
-  require 0 <= count <= segments.size
-  claim moves_in(segments + [last], count) == moves_in(segments, count)
-
-  if count > 0 { push_keeps_moves(segments, last, count - 1) }
-}

@@ -148,17 +148,3 @@ spec fn Marks.after(self, beat: Beat, is_end: Bool) -> Marks {
   next.was_rest = beat.is_rest
   next
 }
-
-proof fn divides_multiples(divisor: Int, middle: Int, multiple: Int) {
-  require divisor > 0, middle > 0, multiple >= 0, middle % divisor == 0, multiple % middle == 0
-  claim multiple % divisor == 0
-
-  prove multiple == divisor * ((middle / divisor) * (multiple / middle))
-}
-
-proof fn divides_dividend(divisor: Int, x: Int, y: Int) {
-  require divisor > 0, x >= 0, y > 0, y % divisor == 0, x % y % divisor == 0
-  claim x % divisor == 0
-
-  prove x == divisor * ((y / divisor) * (x / y) + x % y / divisor)
-}
