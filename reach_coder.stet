@@ -2,14 +2,16 @@
 
 pub module
 
+// An importer's release has to prove these guards again. So none of them rests on a long claim,
+// which would have it repeat the proof of the round trip.
 must only panic explicitly
 
 import system
 import ./src/corrections { Tolerance }
+import ./src/encoder
 import ./src/fidelity
 import ./src/format
 import ./src/payment
-import ./src/planner
 import ./src/promises
 import ./src/reach
 import ./src/trace
@@ -59,10 +61,12 @@ export fn encode(samples: [Sample], error_limit: u16, regions: [Region]) -> List
   }
 
   for sample in 1..samples.size {
+    invariant every i in 1..sample { samples[i - 1].time <= samples[i].time }
+
     if samples[sample].time < samples[sample - 1].time { fail OutOfOrder { sample } }
   }
 
-  bytes = format.write(planner.plan_trial(samples, Tolerance { error_limit, regions }))
+  bytes = encoder.store(samples, Tolerance { error_limit, regions })
 
   // The caller may well delete the original, so what's stored is read back and checked first. That
   // is proved to pass, so only a fault in the machine or the compiler could fail it.

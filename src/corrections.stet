@@ -68,7 +68,6 @@ pub data Tolerance { error_limit: u16, regions: [Region] }
 
 // Returns the position as a point, if it's close enough to the target and in the same regions.
 inline fn Tolerance.allowed(self, target: Target, x: Int, y: Int) -> Point? {
-  require x.abs() < 1 << 62, y.abs() < 1 << 62
   claim if result is some(point) {
     point.x == x and point.y == y and (target.must_be_exact or @is_met(target, point))
   }
@@ -257,7 +256,8 @@ fn put_remainder(edit sink: any Sink, spacing: Spacing, remainder: Int) {
   proved require spacing.covers(remainder)
   claim sink.symbols() == old sink.symbols() + remainder_symbols(spacing, remainder)
 
-  put_bits(edit sink, u64(remainder + spacing.slack), spacing.remainder_width())
+  // Nothing wraps here, or the claim would be false.
+  put_bits(edit sink, u64.wrap(remainder +% Int(spacing.slack)), spacing.remainder_width())
 }
 
 fn get_remainder(edit reader: Reader, spacing: Spacing) -> i32 fails Malformed {

@@ -62,7 +62,7 @@ pub data Contents {
 } where plans.size == segments.size
 
 // The result meets the tolerance whatever the plans are.
-pub fn write(contents: Contents) -> List<u8> {
+internal fn write(contents: Contents) -> List<u8> {
   proved require contents.is_consistent()
   claim stores(result, contents)
 
@@ -301,7 +301,7 @@ fn read_segment(
 
 // Gives each beat the point of its stop.
 fn fill_in(beats: [Beat], stops: [Stop], points: [Point]) -> List<Sample> {
-  require points.size == stops.size
+  require 0 < points.size == stops.size
   proved require stops == stops_for(beats)
   claim result.size == beats.size
   claim every sent: Contents {

@@ -10,11 +10,14 @@ pub proof fn lengths_add(x1: Int, y1: Int, a: Int, x2: Int, y2: Int, b: Int) {
 
   if a >= 0 and b >= 0 and is_no_longer(x1, y1, a) and is_no_longer(x2, y2, b) {
     spec dot = x1 * x2 + y1 * y2
+    spec cross = x1 * y2 - y1 * x2
 
     // Lagrange's identity, which shows that the dot product is at most the product of the lengths.
-    prove dot * dot + (x1 * y2 - y1 * x2) * (x1 * y2 - y1 * x2)
-      == (x1 * x1 + y1 * y1) * (x2 * x2 + y2 * y2)
+    prove dot * dot + cross * cross == (x1 * x1 + y1 * y1) * (x2 * x2 + y2 * y2)
     products_grow(x1 * x1 + y1 * y1, a * a, x2 * x2 + y2 * y2, b * b)
+
+    // A square is never negative. The prover's search for that is slow.
+    prove cross * cross >= 0 by { squares_grow(0, max(cross, -cross)) }
     prove dot * dot <= (a * b) * (a * b)
     squares_grow(a * b + 1, dot)
   }

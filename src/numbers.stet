@@ -35,7 +35,8 @@ pub inline fn Magnitudes.put(edit self, edit sink: any Sink, value: u64, raw_wid
     sink.put(edit @is_wider[min(passed, learned_widths - 1)], passed < width)
   }
 
-  put_bits(edit sink, value, max(width - 1, 0) + raw_width)
+  proof widths_add_up(value, raw_width)
+  put_bits(edit sink, value, max(value.bit_width() - 1, raw_width))
 }
 
 pub fn Magnitudes.get(edit self, edit reader: Reader, raw_width: Width = 0) -> u64 fails Malformed {

@@ -15,7 +15,7 @@ const least_saving = bit_cost
 
 data Offer { plan: Plan, cost: Cost }
 
-pub fn plan_trial(samples: [Sample], tolerance: Tolerance) -> Contents {
+internal fn plan_trial(samples: [Sample], tolerance: Tolerance) -> Contents {
   from samples, tolerance
   proved require timeline.is_in_order(samples)
   claim result.samples == samples and result.tolerance == tolerance and result.is_consistent()

@@ -39,7 +39,7 @@ pub type Reach {
   pub readonly steps_x: Distance,
   pub readonly steps_y: Distance,
   width: DistanceWidth,
-} where steps_x >= -(1 << width) and steps_y >= -(1 << width)
+}
   // Storing it loses nothing.
   claim fits_in(@steps_x, @width) and fits_in(@steps_y, @width)
   claim is_rounded(@duration, duration_grain(octave_of(@duration), @width))
@@ -208,8 +208,8 @@ fn Model.put(edit self, edit sink: any Sink, reach: Reach) {
 
   width = reach.width
   put_once(edit sink, u64(width - 1), 3)
-  put_bits(edit sink, u64(reach.steps_x + (1 << width)), width + 1)
-  put_bits(edit sink, u64(reach.steps_y + (1 << width)), width + 1)
+  put_distance(edit sink, reach.steps_x, width)
+  put_distance(edit sink, reach.steps_y, width)
 
   octave = octave_of(reach.duration)
   @octaves.put(edit sink, rank_of(octave), 1)
@@ -217,7 +217,11 @@ fn Model.put(edit self, edit sink: any Sink, reach: Reach) {
   put_bits(edit sink, u64(reach.duration >> fine), octave - fine)
 
   grain = reach.grain()
-  @gaps.put(edit sink, u64((reach.middle >> grain) - (@last_middle >> grain)), gap_width(grain))
+  gap = u64.wrap((reach.middle >> grain) - (@last_middle >> grain))
+
+  // The reaches are in order, so that didn't wrap.
+  prove gap == (old self).gap_to(reach)
+  @gaps.put(edit sink, gap, gap_width(grain))
   @last_middle = reach.middle
 }
 
@@ -247,6 +251,14 @@ fn Model.get(edit self, edit reader: Reader) -> Reach fails Malformed {
   gap = u32.of(@gaps.get(edit reader, gap_width(grain))) else fail Malformed {}
   @last_middle = Middle.of(((@last_middle >> grain) + gap) << grain) else fail Malformed {}
   Reach { middle: @last_middle, duration, steps_x, steps_y, width }
+}
+
+fn put_distance(edit sink: any Sink, steps: Distance, width: DistanceWidth) {
+  proved require fits_in(steps, width)
+  claim sink.symbols() == old sink.symbols() + steps_symbols(steps, width)
+
+  // Nothing wraps here, or the claim would be false.
+  put_bits(edit sink, u64.wrap(steps + (1 << width)), width + 1)
 }
 
 fn get_distance(edit reader: Reader, width: DistanceWidth) -> Distance fails Malformed {

@@ -21,6 +21,8 @@ pub data Stop { sample: Size, time: Int, has_click: Bool }
 
 pub fn stops_in(beats: [Beat]) -> List<Stop> {
   claim result == stops_for(beats)
+  claim result.all(stop => stop.sample < beats.size)
+  claim beats.size == 0 or result.size > 0
 
   var stops = List<Stop>()
   for sample, beat in beats {
@@ -77,7 +79,7 @@ pub fn split(samples: [Sample], tolerance: Tolerance) -> List<Segment> {
 // Returns how many of the moves that are left go in the next segment.
 fn next_size(stops: [Stop], samples: [Sample]) -> Size {
   require stops.size >= 2
-  proved require stops.all(stop => stop.sample < samples.size)
+  require stops.all(stop => stop.sample < samples.size)
   claim 1 <= result < stops.size
 
   if elapsed(stops[1], stops[stops.size - 1]) <= longest_span { return stops.size - 1 }
@@ -109,7 +111,7 @@ pub data Segment {
 pub fn Segment.new(stops: [Stop], samples: [Sample], tolerance: Tolerance) -> Segment {
   from tolerance
   require stops.size >= 2
-  proved require stops.all(stop => stop.sample < samples.size)
+  require stops.all(stop => stop.sample < samples.size)
   claim result.is_of(stops, samples, tolerance)
 
   targets = List.filled_by(stops.size - 1, i => {
@@ -144,7 +146,7 @@ internal fn Segment.put(self, edit sink: any Sink, plan: Plan) {
 }
 
 // Returns what `put` would write, in a Meter's units.
-pub fn Segment.cost(self, plan: Plan) -> Cost {
+internal fn Segment.cost(self, plan: Plan) -> Cost {
   proved require can_be_stored(plan.reaches)
   claim result == min(cost_in(@symbols(plan)), max_cost)
 

@@ -36,9 +36,9 @@ pub spec fn is_in_order(samples: [Sample]) -> Bool {
 }
 
 // What the encoder notices about a trace's clock. `usual` is a number of units.
-pub data Cadence { unit: u64, usual: u64, jitter_width: JitterWidth }
+pub data Cadence { unit: Unit, usual: u64, jitter_width: JitterWidth }
 
-pub fn Cadence.of(samples: [Sample]) -> Cadence {
+internal fn Cadence.of(samples: [Sample]) -> Cadence {
   proved require is_in_order(samples)
   claim result.suits(samples)
 
@@ -51,11 +51,12 @@ pub fn Cadence.of(samples: [Sample]) -> Cadence {
   if survey.is_empty() { return Cadence { unit, usual: 0, jitter_width: 0 } }
 
   survey.sort()
-  jitter = (survey[survey.size * 3 / 4] - survey[survey.size / 4]) / 2
+  (short, long) = (survey[survey.size / 4], survey[survey.size * 3 / 4])
+  jitter = (max(short, long) - min(short, long)) / 2
   Cadence { unit, usual: survey[survey.size / 2], jitter_width: jitter.bit_width() }
 }
 
-fn unit_of(samples: [Sample]) -> u64 {
+fn unit_of(samples: [Sample]) -> Unit {
   proved require is_in_order(samples)
   claim result > 0 and every i in 1..samples.size { gap_before(samples, i) % result == 0 }
 
@@ -113,10 +114,10 @@ fn Cadence.get(edit reader: Reader) -> Cadence fails Malformed {
   unit = if reader.get_raw(1) == 1 { u64(millisecond) } else { get_once(edit reader, 0) }
   usual = get_once(edit reader, usual_interval_width)
   jitter_width = JitterWidth.of(get_once(edit reader, 0)) else fail Malformed {}
-  Cadence { unit, usual, jitter_width }
+  Cadence { unit: Unit.of(unit) else fail Malformed {}, usual, jitter_width }
 }
 
-pub fn put(edit writer: Writer, samples: [Sample], cadence: Cadence) {
+internal fn put(edit writer: Writer, samples: [Sample], cadence: Cadence) {
   require samples.size > 0
   proved require cadence.suits(samples)
   claim writer.symbols() == old writer.symbols() + symbols(samples, cadence)
@@ -203,11 +204,13 @@ fn get_beats(edit reader: Reader, count: Size, first_time: Int, cadence: Cadence
 
 // Any two times are less than 2^64 apart.
 fn interval(from: Int, to: Int) -> u64 {
-  require from <= to
+  proved require from <= to
+  claim result == to - from
 
-  u64(i128(to) - i128(from))
+  u64.wrap(to -% from)
 }
 
+type Unit = u64 where it > 0
 type JitterWidth = Int where 0 <= it < 64
 type Difference = i128 where -(1 << 64) <= it <= 1 << 64
 type Deviation = usual | longer | shorter

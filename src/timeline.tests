@@ -45,3 +45,12 @@ test "skipped frames cost a few bits each" {
   frames = List.filled_by(600, i => i).filter(frame => frame % 20 != 7)
   expect round_trip(moving_at(frames.map(frame => frame * 16_667 + frame / 599))) <= 40
 }
+
+test "a clock whose unit is 0 is refused" {
+  var writer = Writer()
+  writer.put_raw(0, 1)
+  for usual_width in [0, usual_interval_width, 0] { put_once(edit writer, 0, usual_width) }
+  bytes = writer.finish()
+  var reader = Reader(bytes)
+  expect Cadence.get(edit reader) fails Malformed {}
+}

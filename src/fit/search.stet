@@ -21,20 +21,17 @@ const least_gain = 0.5
 // is the sum of their squares.
 data Probe { middle: F32, duration: F32, span: Span, offset: Size, energy: F32 }
 
-pub type Search { probes: List<Probe>, shapes: List<F32> }
-
-// Whether the probes lie inside this motion.
-pub spec fn Search.fits(self, motion: Motion) -> Bool {
-  every probe in @probes {
-    probe.span.end <= motion.across.size
-      and probe.offset + probe.span.end - probe.span.first <= @shapes.size
-  }
-}
+// `size` is that of the motion.
+pub type Search { pub readonly size: Size, probes: List<Probe>, shapes: List<F32> }
+  where probes.all(
+    probe => probe.span.end <= size
+      and probe.offset + probe.span.end - probe.span.first <= shapes.size
+  )
 
 pub fn Search.probe_count(self) -> Size { @probes.size }
 
 pub simd fn Search.new(motion: Motion) -> Search {
-  claim result.fits(motion)
+  claim result.size == motion.across.size
 
   var probes = List<Probe>(), shapes = List<F32>()
   last_time = motion.times[motion.times.size - 1]
@@ -61,12 +58,12 @@ pub simd fn Search.new(motion: Motion) -> Search {
     }
   }
 
-  Search { probes, shapes }
+  Search { size: motion.across.size, probes, shapes }
 }
 
 // Returns the reach that explains most of what's left, if any is worth trying.
 pub simd fn Search.best(self, left: Motion) -> Draft? {
-  proved require @fits(left)
+  require left.across.size == @size
 
   var best: Draft? = none, best_gain: F32 = least_gain
   for probe in @probes {

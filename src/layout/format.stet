@@ -234,15 +234,29 @@ pub proof fn a_plan_changes_only_its_segment(contents: Contents, at: Int, plan: 
 
   changes_from(0, contents, at, plan)
   spec changed = contents.with_plan(at, plan)
+  cost_is_the_segments(contents)
+  cost_is_the_segments(changed)
   prove changed.samples == contents.samples and changed.cadence == contents.cadence
-  prove cost_in(changed.sample_symbols())
-      == cost_in(contents.sample_symbols()) + contents.added_cost(at, plan) by {
-    unfold changed.sample_symbols()
-    unfold contents.sample_symbols()
-  }
+}
 
-  unfold changed.symbols()
+proof fn cost_is_the_segments(contents: Contents) {
+  require contents.samples.size > 0
+  claim cost_in(contents.symbols())
+    == header_cost(contents.samples, contents.tolerance.error_limit, contents.cadence)
+      + cost_in(contents.segments_from(0))
+
   unfold contents.symbols()
+  unfold contents.sample_symbols()
+}
+
+spec fn header_cost(samples: [Sample], error_limit: u16, cadence: Cadence) -> Int {
+  require 0 < samples.size <= 1 << 48
+
+  cost_in(once_symbols(u64(samples.size), usual_count_width))
+    + cost_in(once_symbols(error_limit, usual_limit_width))
+    + cost_in(timeline.symbols(samples, cadence))
+    + cost_in(position_symbols(samples[0].x))
+    + cost_in(position_symbols(samples[0].y))
 }
 
 pub spec fn Contents.added_cost(self, at: Int, plan: Plan) -> Int {

@@ -96,3 +96,8 @@ proof fn top_bit_is_implied(value: u64, raw_width: Width) {
   require raw_width < 64
   claim is_split(value, raw_width)
 }
+
+proof fn widths_add_up(value: u64, raw_width: Width) {
+  require raw_width < 64
+  claim width_above(value, raw_width) == max(value.bit_width() - raw_width, 0) by bits
+}

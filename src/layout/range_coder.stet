@@ -19,6 +19,7 @@ pub spec fn raw_symbol(width: RawWidth, value: u64) -> [Symbol] {
 
 // What a Meter adds up for these symbols, if it doesn't reach its limit.
 pub spec fn cost_in(symbols: [Symbol]) -> Int {
+  opaque
   symbols.sum(symbol => match symbol {
     :choice(odds, choice) => {
       chance = odds.coded_chance()
@@ -116,6 +117,11 @@ spec fn interval_at(bytes: [u8], position: Int, code: Int, range: Int) -> Interv
 
 spec fn interval_of(written: [u8], low: Int, range: Int) -> Interval {
   Interval { size: written.size + 5, low: big_endian(written) * window + low, range }
+}
+
+pub proof fn costs_add_up(first: [Symbol], second: [Symbol]) {
+  about cost_in(first + second)
+  claim cost_in(first + second) == cost_in(first) + cost_in(second)
 }
 
 pub proof fn reads_nothing(cursor: Cursor) {

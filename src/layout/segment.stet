@@ -3,6 +3,7 @@
 part of segment
 
 pub spec fn stops_for(beats: [Beat]) -> [Stop] {
+  require beats.size <= 1 << 48
   claim are_stops_of(result, beats)
 
   last = beats.last() else return []

@@ -10,9 +10,7 @@ pub spec fn symbols(samples: [Sample], cadence: Cadence) -> [Symbol] {
 }
 
 pub spec fn Cadence.suits(self, samples: [Sample]) -> Bool {
-  @unit > 0
-    and is_in_order(samples)
-    and every i in 1..samples.size { gap_before(samples, i) % @unit == 0 }
+  is_in_order(samples) and every i in 1..samples.size { gap_before(samples, i) % @unit == 0 }
 }
 
 pub spec fn are_beats_of(beats: [Beat], samples: [Sample]) -> Bool {

@@ -1,0 +1,22 @@
+// Plans a trial and writes it.
+//
+// An importer's release proves each `proved require` of a `pub` function again, along with all that
+// it rests on. So the functions that have one are `internal`, and this is the way in.
+
+import ./corrections { Tolerance }
+import ./format { Contents }
+import ./payment { is_paid_for }
+import ./planner
+import ./trace { Sample }
+
+pub fn store(samples: [Sample], tolerance: Tolerance) -> List<u8> {
+  require every i in 1..samples.size { samples[i - 1].time <= samples[i].time }
+  claim any contents: Contents {
+    format.stores(result, contents)
+      and contents.samples == samples
+      and contents.tolerance == tolerance
+      and is_paid_for(contents)
+  }
+
+  format.write(planner.plan_trial(samples, tolerance))
+}

@@ -1,0 +1,17 @@
+#!/bin/sh
+# Adds the package to a new project, and releases the README's example there. An importer's release
+# can depend on this package's proofs in ways that no check made from inside it shows.
+set -eu
+
+package=$PWD
+project=$(mktemp -d)
+trap 'rm -rf "$project"' EXIT
+cd "$project"
+
+stet new . tool empty
+stet add "$package" lab/reach_coder > added.txt 2>&1 || { cat added.txt; exit 1; }
+if grep -E 'unproved guard|may not terminate' added.txt; then exit 1; fi
+
+sed -n '/^```stet$/,/^```$/p' "$package/README.md" | grep -v '^```' > src/main.stet
+stet release
+out/main | grep -x '500000: 180, 100'
