@@ -12,6 +12,8 @@
 4. Where the pointer rested, it still rests.
 5. A fitted movement is kept only if it saves more bits than it costs.
 6. Damaged bytes never crash the program that reads them, and are refused.
+7. A trial that was stored earlier reads exactly as it did. A change to the format needs a new version.
+8. A trace whose times are in order is always stored.
 
 ## Other rules
 - Samples may share a time, and keep their order. A time that goes backward is refused, with the sample's position.

@@ -58,15 +58,20 @@ These are means over 1,000 made-up trials of about two seconds, on one core (ben
 Time grows in proportion to length. An hour at 1000 Hz, with 1.1 million samples, takes 265 KB and about 3.5 seconds. src/format.stet describes the format.
 
 ## How sure it is
-**Proved**
-- No bytes can make `decode` crash or loop forever, short of running out of memory, and it never returns more than `max_samples`.
-- If `encode` returns or fails, it fails exactly when the times are out of order.
-- In each piece of a trace (up to 6 seconds), every movement that's chosen saves at least one bit more than it costs, and together they never make the piece larger. Those are bits as the coder's meter counts them. That the meter agrees with the bytes that are written is only tested.
+The promises are stated in src/promises.stet and src/payment.stet, and claimed in reach_coder.stet and proved.stet. The proofs assume that memory doesn't run out, and that Stet's compiler and its std are right.
 
-**Checked on every call.** `encode` decodes its own output, and panics rather than return a trial that breaks a promise about times, clicks, the error limit, entries or rests. That check is proved to imply those promises. Which points a region holds is only tested.
+**Proved, for every input**
+- `encode` never panics or hangs. It fails exactly when the times are out of order, and then names a sample that goes back in time.
+- `decode` accepts whatever `encode` returned, if `max_samples` allows it, and gives the same error limit. Every time and click is exact, every sample is within the limit and in the same regions, and every rest is still. The first and last samples are exact, and so is a rest that has a click in it. A limit of 0 loses nothing.
+- `entries` lists each entry into a region once, in order, and nothing else. It gives the same list for the restored samples as for the originals. The claims have their own definitions of a rectangle, a circle and a distance.
+- The movements that `decode` lists are those that were stored. The whole trial would take at least one bit more without any one of them, or without all of one piece's (a long trace is cut into pieces of up to 6 seconds). Those are bits as the coder's meter counts them, for the choices that the bytes hold.
+- No bytes can make `decode` panic or hang. It never returns more than `max_samples`, and it refuses bytes whose version or CRC-32 is wrong.
 
 **Only tested**
-- That `encode` doesn't panic, on generated, extreme and hour-long traces.
-- That the fitter recovers the movements that a trace was made from.
-- That damaged bytes are refused. A CRC-32 catches accidents, and not forgery.
-- `entries` and `progress`, and that trials which were stored earlier still read the same.
+- That trials which were stored earlier still read the same. The proofs show that today's writer and reader agree, and would still hold if both changed. tests/version_1.txt has 58 stored trials that have to read exactly as they did.
+- That the meter's bits are the real coder's. Tests write whole trials again without each movement, and count the bits. A trial is rounded up to whole bytes, so a saving of a few bits may not show in its size.
+- That the fitter finds movements at all, that it recovers those that a trace was made from, and that a `Movement`'s times and distances describe its reach. An encoder that kept none would meet every claim.
+- That a trial which is cut short, extended or changed in one bit is refused. A CRC-32 catches accidents, and not forgery.
+- `progress`, where a trace is cut into pieces, and the sizes of hour-long traces. The times above were only measured.
+
+**Also checked on every call.** `encode` decodes its own output, and panics rather than return a trial that breaks a promise about its samples. That's proved never to happen, so it only guards against a fault in the machine or the compiler. It's one of the two calls of `panic` that `stet add` reports, and the other only runs in the build.
