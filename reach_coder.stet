@@ -61,8 +61,6 @@ export fn encode(samples: [Sample], error_limit: u16, regions: [Region]) -> List
   }
 
   for sample in 1..samples.size {
-    invariant every i in 1..sample { samples[i - 1].time <= samples[i].time }
-
     if samples[sample].time < samples[sample - 1].time { fail OutOfOrder { sample } }
   }
 

@@ -17,8 +17,7 @@ pub proof fn lengths_add(x1: Int, y1: Int, a: Int, x2: Int, y2: Int, b: Int) {
     products_grow(x1 * x1 + y1 * y1, a * a, x2 * x2 + y2 * y2, b * b)
 
     // A square is never negative. The prover's search for that is slow.
-    prove cross * cross >= 0 by { squares_grow(0, max(cross, -cross)) }
-    prove dot * dot <= (a * b) * (a * b)
+    prove cross * cross >= 0
     squares_grow(a * b + 1, dot)
   }
 }

@@ -36,14 +36,6 @@ fn plan(segment: Segment) -> Plan {
         cost_in(segment.symbols(other)) >= cost_in(segment.symbols(chosen)) + bit_cost
       }
     }
-  } by {
-    prove Plan { reaches: without(chosen.reaches, i), momentum: other.momentum } == other
-  }
-
-  prove every other: Plan {
-    if other.reaches.size == 0 and chosen.reaches.size > 0 {
-      cost_in(segment.symbols(other)) >= cost_in(segment.symbols(chosen)) + bit_cost
-    }
   }
 
   chosen

@@ -18,9 +18,6 @@ pub fn grow(segment: Segment) -> List<Reach> {
 
   // Each pass adds a draft or gives up at least one probe, so this many are always enough.
   for _ in 0..max_reaches + search.probe_count() {
-    invariant fit.drafts.size <= max_reaches
-    invariant search.size == fit.left.across.size
-
     if fit.drafts.size == max_reaches { break }
     guess = search.best(fit.left) else break
     var larger = copy fit

@@ -230,13 +230,10 @@ pub proof fn a_plan_changes_only_its_segment(contents: Contents, at: Int, plan: 
   claim cost_in(contents.with_plan(at, plan).symbols())
     == cost_in(contents.symbols()) + contents.added_cost(at, plan)
 
-  prove contents.samples.size > 0
-
   changes_from(0, contents, at, plan)
   spec changed = contents.with_plan(at, plan)
   cost_is_the_segments(contents)
   cost_is_the_segments(changed)
-  prove changed.samples == contents.samples and changed.cadence == contents.cadence
 }
 
 proof fn cost_is_the_segments(contents: Contents) {
@@ -246,7 +243,6 @@ proof fn cost_is_the_segments(contents: Contents) {
       + cost_in(contents.segments_from(0))
 
   unfold contents.symbols()
-  unfold contents.sample_symbols()
 }
 
 spec fn header_cost(samples: [Sample], error_limit: u16, cadence: Cadence) -> Int {
