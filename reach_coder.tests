@@ -160,6 +160,17 @@ test "the movements of a change of mind are recovered, though they overlap" {
   )
 }
 
+// The first guess at these is one long reach, which doesn't pay.
+test "two movements that overlap and go much the same way are both recovered" {
+  expect_recovered(
+    [
+      Movement { start: 100_000.0, duration: 870_000.0, across: 270, down: 75 },
+      Movement { start: 790_000.0, duration: 800_000.0, across: 260, down: -200 },
+    ],
+    1800,
+  )
+}
+
 test "the movements of a long session are recovered, across its segments" {
   made = List.filled_by(12, i => Movement {
     start: 100_000.0 + 1_300_000.0 * F64(i),
