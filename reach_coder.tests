@@ -1,4 +1,5 @@
 import codec
+import math { tau }
 import random
 import ./demo/participant { Behavior, Recorder, answers }
 
@@ -127,6 +128,8 @@ test "a change of mind comes back as the right answer and then the left" {
   expect entries(restored, answers).map(entry => entry.region) == [1, 0]
 }
 
+fn whole(value: F64) -> Int { value.round().to_int() else panic("it's finite") }
+
 // Samples these movements exactly, at 125 Hz.
 fn trace_of(movements: [Movement], ms: Int) -> List<Sample> {
   List.filled_by(ms / 8, i => {
@@ -136,7 +139,7 @@ fn trace_of(movements: [Movement], ms: Int) -> List<Sample> {
       y += F64(movement.down) * progress(movement, i * 8000)
     }
 
-    at(i * 8, x.round().to_int() else panic("finite"), y.round().to_int() else panic("finite"))
+    at(i * 8, whole(x), whole(y))
   })
 }
 
@@ -180,6 +183,38 @@ test "the movements of a long session are recovered, across its segments" {
   })
 
   expect_recovered(made, 16_000)
+}
+
+// Strokes of 200 to 800 pixels, in any direction. Each starts while the last is under way, or soon
+// after it.
+fn draw_strokes(seed: Int, count: Int) -> List<Movement> {
+  var rng = random.new(seed), strokes = List<Movement>(), start = 100_000.0
+  for _ in 0..count {
+    (length, angle) = (200.0 + 600.0 * rng.float(), tau * rng.float())
+    duration = 500_000.0 + 400_000.0 * rng.float()
+    (across, down) = (whole(length * angle.cos()), whole(length * angle.sin()))
+    strokes.push(Movement { start, duration, across, down })
+    start += duration * (0.4 + 0.8 * rng.float())
+  }
+
+  strokes
+}
+
+// The farthest that the movements, added up, are from a trace that `trace_of` made.
+fn largest_miss(movements: [Movement], samples: [Sample]) -> F64 {
+  var largest = 0.0
+  for i, fitted in trace_of(movements, 8 * samples.size) {
+    largest = max(largest, F64(fitted.x - samples[i].x).hypot(F64(fitted.y - samples[i].y)))
+  }
+
+  largest
+}
+
+// The fitter is a search that can miss, so the seeds are fixed.
+test "no clean stroke is left out of the fit, whichever way it goes" {
+  set_time_limit(120s)
+  samples = trace_of(draw_strokes(each(0..200), each(2, 3)), 3200)
+  expect largest_miss(decode(encode(samples, 2, [])).movements, samples) < 100.0
 }
 
 test "a steady glide and pure noise get no movements" {
