@@ -163,15 +163,19 @@ test "the movements of a change of mind are recovered, though they overlap" {
   )
 }
 
-// The first guess at these is one long reach, which doesn't pay.
+// One long reach explains more of these than either stroke does, and doesn't pay.
 test "two movements that overlap and go much the same way are both recovered" {
-  expect_recovered(
-    [
-      Movement { start: 100_000.0, duration: 870_000.0, across: 270, down: 75 },
-      Movement { start: 790_000.0, duration: 800_000.0, across: 260, down: -200 },
-    ],
-    1800,
-  )
+  made = [
+    Movement { start: 100_000.0, duration: 870_000.0, across: 270, down: 75 },
+    Movement { start: 790_000.0, duration: 800_000.0, across: 260, down: -200 },
+  ]
+
+  samples = trace_of(made, 1800)
+  found = expect_rules(samples, 2, []).movements
+  expect found.size == 2 and largest_miss(found, samples) < 12.0
+  for i, truth in made {
+    expect (found[i].across - truth.across).abs() <= 12 and (found[i].down - truth.down).abs() <= 12
+  }
 }
 
 test "the movements of a long session are recovered, across its segments" {

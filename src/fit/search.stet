@@ -17,6 +17,10 @@ const max_energy = 0.5
 // Nor is it worth trying if it explains less than this, in squared steps.
 const least_gain = 0.5
 
+// A probe that's longer than this has to explain more to be chosen. A blur of two strokes can
+// explain more than either of them does, and then hides both.
+const usual_duration: F32 = 370.0
+
 // A reach of one step. Its movements over the span are in `shapes`, from `offset` on, and `energy`
 // is the sum of their squares.
 data Probe { middle: F32, duration: F32, span: Span, offset: Size, energy: F32 }
@@ -61,19 +65,21 @@ pub simd fn Search.new(motion: Motion) -> Search {
   Search { size: motion.across.size, probes, shapes }
 }
 
-// Returns the reach that explains most of what's left, if any is worth trying.
+// Returns the reach that best explains what's left, if any is worth trying.
 pub simd fn Search.best(self, left: Motion) -> Draft? {
   require left.across.size == @size
 
-  var best: Draft? = none, best_gain: F32 = least_gain
+  var best: Draft? = none, best_score = F32(0)
   for probe in @probes {
     Span { first, end } = probe.span
     shape = @shapes[probe.offset..probe.offset + end - first]
     across = dot(shape, left.across[first..end])
     down = dot(shape, left.down[first..end])
-    if across * across + down * down <= best_gain * probe.energy { continue }
+    gain = (across * across + down * down) / probe.energy
+    score = gain / max(probe.duration, usual_duration).sqrt()
+    if gain <= least_gain or score <= best_score { continue }
 
-    best_gain = (across * across + down * down) / probe.energy
+    best_score = score
     best = Draft {
       middle: probe.middle,
       duration: probe.duration,
