@@ -189,6 +189,20 @@ test "the movements of a long session are recovered, across its segments" {
   expect_recovered(made, 16_000)
 }
 
+// This trace is cut while its last movement is under way.
+test "a movement that's under way at a cut isn't counted twice" {
+  samples = trace_of(
+    [
+      Movement { start: 100_000.0, duration: 600_000.0, across: 500, down: 0 },
+      Movement { start: 2_000_000.0, duration: 3_000_000.0, across: 900, down: 0 },
+      Movement { start: 3_500_000.0, duration: 3_500_000.0, across: 0, down: 900 },
+    ],
+    7500,
+  )
+
+  expect largest_miss(expect_rules(samples, 2, []).movements, samples) < 12.0
+}
+
 // Strokes of 200 to 800 pixels, in any direction. Each starts while the last is under way, or soon
 // after it.
 fn draw_strokes(seed: Int, count: Int) -> List<Movement> {
