@@ -1,3 +1,4 @@
+import random
 import ../demo/participant { Behavior, Recorder, answers }
 import ../reach_coder
 import ./corrections { Momentum }
@@ -37,6 +38,46 @@ test "a forged trial is refused, or is in order and within the limit" (changes: 
   for (at, byte) in changes { body[Int(at) % body.size] = byte }
   trial = read(seal(body), 40) catch _ { return }
   expect trial.samples.size <= 40 and trial.samples.map(sample => sample.time).is_sorted()
+}
+
+type Middle = Int where -100_000 <= it <= 8_000_000
+type Length = Int where 50_000 <= it <= 4_000_000
+type Drafts = List<(Middle, Length, i8, i8)> where it.size <= 8
+
+// How far the movements carry the pointer between two times, as a caller would add them up.
+fn carried(movements: [Movement], from: Int, to: Int) -> (F64, F64) {
+  var across = 0.0, down = 0.0
+  for listed in movements {
+    share = reach_coder.progress(listed, to) - reach_coder.progress(listed, from)
+    across += F64(listed.across) * share
+    down += F64(listed.down) * share
+  }
+
+  (across, down)
+}
+
+// Any reaches will do here, so this doesn't depend on what the fitter finds.
+test "the listed movements add up to what the trial was restored with" (drafts: Drafts, seed: u16) {
+  var rng = random.new(seed)
+  samples = List.filled_by(100, i => Sample { time: i * 150_000, x: i32(rng.below(9)), y: i32(i) })
+  var contents = planner.plan_trial(samples, Tolerance { error_limit: 2, regions: [] })
+  for edit plan in contents.plans {
+    plan.reaches = drafts
+      .filter_map(draft => Reach.rounded(F64(draft.0), F64(draft.1), F64(draft.2), F64(draft.3)))
+      .sorted_by(reach => reach.middle)
+  }
+
+  listed = read(write(contents), samples.size).movements
+  var at = 0
+  for i, piece in contents.segments {
+    for shift in reach.shifts(contents.plans[i].reaches, piece.times, piece.grid().step()) {
+      (across, down) = carried(listed, samples[at].time, samples[at + 1].time)
+      expect across.is_near(F64(shift.x), 1.001) and down.is_near(F64(shift.y), 1.001)
+      at += 1
+    }
+  }
+
+  expect contents.segments.size >= 3 and at == samples.size - 1
 }
 
 // The length of a trial's stream in whole bits, by the real coder. It's how many bytes the stream
