@@ -23,5 +23,5 @@
 - Regions may overlap. Starting inside one counts as entering it, and regions that are entered at the same sample are listed in the caller's order.
 - A rectangle has its left and top edges, and not the other two. A circle has its rim.
 - The regions aren't stored with the trial.
-- A trace of more than 6 seconds is fitted in pieces, which are cut where the pointer is slowest. No movement is fitted across a cut, and a piece has at most 64.
+- A trace of more than 6 seconds is fitted in pieces, which are cut where the pointer is slowest. A piece has at most 64 movements.
 - A movement may start before the first sample or end after the last, if the recording caught only part of it.

@@ -42,6 +42,8 @@ demo/main.stet stores a change of mind and prints its movements: `stet build dem
 ## Reading the results
 A movement is a straight minimum-jerk reach, and those that overlap add up. They're chosen to save bits, so **don't take their number as a measurement**. A lopsided or curved stroke may take two or three, and a stroke that the corrections store more cheaply gets none. That's usual at 60 Hz with a limit under 2 pixels, or with strong tremor. Take your measures from the restored samples.
 
+A trace of more than 6 seconds is fitted in pieces, and a stroke that's under way at a cut may be listed once on each side. A movement's `cut_before` and `cut_after` give the times where its piece meets the others. Its own times and distance may run past them, but `progress` counts only the part between, so add movements up through that.
+
 Errors within the limit can add or hide a small zigzag. If you count reversals of direction, count only those of more than twice the limit.
 
 ## Size and speed

@@ -35,7 +35,18 @@ const usual_position_width = 11
 
 // A fitted movement. It carries the pointer by (across, down) between `start` and
 // `start + duration`, which are in microseconds on the samples' clock.
-pub data Movement { start: F64, duration: F64, across: Int, down: Int }
+//
+// A long trace is fitted in pieces, and a movement only carries the pointer inside its own. The
+// cuts are the times at which that piece meets the one before it and the one after it, if there is
+// one.
+pub data Movement {
+  start: F64,
+  duration: F64,
+  across: Int,
+  down: Int,
+  cut_before: Int? = none,
+  cut_after: Int? = none,
+}
 
 // A restored trial. The movements are in order of their peaks, within each few seconds.
 pub data Trial { samples: List<Sample>, movements: List<Movement>, error_limit: u16 }
@@ -284,7 +295,7 @@ fn read_segment(
     }
   }
 
-  added = reaches.map(reach => movement(reach, stops[origin + 1].time, grid.step()))
+  added = movements_of(reaches, Piece.of(stops, origin, size), grid.step())
   prove every sent: Contents {
     if sent.is_over(stops, grid)
         and sent.is_read_up_to(done, points, movements)
@@ -367,11 +378,26 @@ fn get_segment_size(edit reader: Reader, moves_left: Size) -> Size fails Malform
   Int(extra) + 1
 }
 
-fn movement(reach: Reach, segment_time: Int, step: Step) -> Movement {
-  Movement {
-    start: F64(segment_time) + reach.start(),
+// Where a segment is on the samples' clock. `start` is the time of its first move.
+data Piece { start: Int, cut_before: Int?, cut_after: Int? }
+
+fn Piece.of(stops: [Stop], origin: Size, moves: Size) -> Piece {
+  require moves > 0, origin + moves < stops.size
+
+  Piece {
+    start: stops[origin + 1].time,
+    cut_before: if origin > 0 { stops[origin].time } else { none },
+    cut_after: if origin + moves < stops.size - 1 { stops[origin + moves].time } else { none },
+  }
+}
+
+fn movements_of(reaches: [Reach], piece: Piece, step: Step) -> List<Movement> {
+  reaches.map(reach => Movement {
+    start: F64(piece.start) + reach.start(),
     duration: F64(reach.duration),
     across: reach.steps_x * step,
     down: reach.steps_y * step,
-  }
+    cut_before: piece.cut_before,
+    cut_after: piece.cut_after,
+  })
 }

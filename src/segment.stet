@@ -98,15 +98,9 @@ fn next_size(stops: [Stop], samples: [Sample]) -> Size {
   cut
 }
 
-// `times` has the origin's and then each target's, in microseconds from `start`, which is the first
-// target's.
-pub data Segment {
-  origin: Point,
-  start: Int,
-  times: List<F64>,
-  targets: List<Target>,
-  tolerance: Tolerance,
-} where targets.size > 0 and times.size == targets.size + 1
+// `times` has the origin's and then each target's, in microseconds from the first target's.
+pub data Segment { origin: Point, times: List<F64>, targets: List<Target>, tolerance: Tolerance }
+  where targets.size > 0 and times.size == targets.size + 1
 
 pub fn Segment.new(stops: [Stop], samples: [Sample], tolerance: Tolerance) -> Segment {
   from tolerance
@@ -121,13 +115,7 @@ pub fn Segment.new(stops: [Stop], samples: [Sample], tolerance: Tolerance) -> Se
     Target { point, must_be_exact: must_be_exact(stops, i + 1), is_near_edge }
   })
 
-  Segment {
-    origin: samples[stops[0].sample].point(),
-    start: stops[1].time,
-    times: times_of(stops),
-    targets,
-    tolerance,
-  }
+  Segment { origin: samples[stops[0].sample].point(), times: times_of(stops), targets, tolerance }
 }
 
 pub fn Segment.grid(self) -> Grid { Grid.for_limit(@tolerance.error_limit) }

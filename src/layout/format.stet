@@ -32,15 +32,12 @@ pub spec fn Contents.is_consistent(self) -> Bool {
 
 // The movements of the first few segments' plans.
 pub spec fn Contents.movements(self, count: Int) -> [Movement] {
-  require 0 <= count <= @segments.size
+  require 0 <= count <= @segments.size, @is_consistent()
 
   if count == 0 { return [] }
   last = @segments[count - 1]
-  @movements(count - 1) + movements_of(@plans[count - 1].reaches, last.start, last.grid().step())
-}
-
-spec fn movements_of(reaches: [Reach], start: Int, step: Step) -> [Movement] {
-  reaches.map(reach => movement(reach, start, step))
+  piece = Piece.of(@stops(), moves_in(@segments, count - 1), last.targets.size)
+  @movements(count - 1) + movements_of(@plans[count - 1].reaches, piece, last.grid().step())
 }
 
 spec fn Contents.stops(self) -> [Stop] { stops_for(beats_of(@samples)) }

@@ -85,7 +85,6 @@ pub spec fn Segment.is_of(self, stops: [Stop], samples: [Sample], tolerance: Tol
 // Whether it agrees with all that the reader works out from the stops.
 pub spec fn Segment.is_timed_by(self, stops: [Stop]) -> Bool {
   stops.size == @targets.size + 1
-    and @start == stops[1].time
     and (every k in 0..stops.size { identical(@times[k], elapsed(stops[1], stops[k])) })
     and every k in 0..@targets.size {
       @targets[k].must_be_exact == (stops[k + 1].has_click or k == @targets.size - 1)
