@@ -111,6 +111,13 @@ test "a movement's progress is on the samples' clock" {
   expect [0, 1200, 1400].map(time => progress(movement, time)) == [0.0, 0.5, 1.0]
 }
 
+test "a movement's progress is from 0 to 1, just before its end and if it takes no time" {
+  movement = Movement { start: 0.0, duration: 1e6, across: 30, down: 0 }
+  expect progress(movement, each(999_990..1_000_000)) <= 1.0
+  expect [-1, 0, 1].map(time => progress(Movement { ..movement, duration: 0.0 }, time))
+    == [0.0, 1.0, 1.0]
+}
+
 test "a participant's trial keeps the rules" (
   seed: u16,
   behavior: Behavior,
