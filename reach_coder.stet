@@ -105,6 +105,8 @@ export fn entries(samples: [Sample], regions: [Region]) -> List<Entry> {
 // The share of its distance that a movement has covered at a time, from 0 to 1. What lies beyond a
 // cut isn't counted, since the piece there has its own movements.
 export fn progress(movement: Movement, time: Int) -> F64 {
+  claim if movement.start.is_finite() and movement.duration.is_finite() { 0.0 <= result <= 1.0 }
+
   covered = share_at(movement, min(time, movement.cut_after else time))
   cut = movement.cut_before else return covered
   if time <= cut { 0.0 } else { covered - share_at(movement, cut) }
