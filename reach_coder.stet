@@ -109,9 +109,14 @@ export fn progress(movement: Movement, time: Int) -> F64 {
 
   covered = share_at(movement, min(time, movement.cut_after else time))
   cut = movement.cut_before else return covered
-  if time <= cut { 0.0 } else { covered - share_at(movement, cut) }
+  if time <= cut { 0.0 } else { max(covered - share_at(movement, cut), 0.0) }
 }
 
 fn share_at(movement: Movement, time: Int) -> F64 {
-  reach.progress((F64(time) - movement.start) / movement.duration)
+  elapsed = F64(time) - movement.start
+  if elapsed >= movement.duration { return 1.0 }
+  if elapsed <= 0.0 { return 0.0 }
+
+  // Rounding can take the curve just past 1. It's part of the format, so it's capped here.
+  reach.progress(elapsed / movement.duration).clamp(0.0, 1.0)
 }
