@@ -135,6 +135,19 @@ test "a change of mind comes back as the right answer and then the left" {
   expect entries(restored, answers).map(entry => entry.region) == [1, 0]
 }
 
+// Whether each sample is where the one before it was.
+fn rests_in(samples: [Sample]) -> List<Bool> {
+  List.filled_by(samples.size, i => i > 0 and samples[i].point() == samples[i - 1].point())
+}
+
+// The pointer creeps for 200 ms, hesitates for 100 ms and then sets off.
+test "a slow start isn't taken for a hesitation, and a real one keeps its length" {
+  xs = [0, 1, 2, 3, 4, 4, 4, 30, 90]
+  samples = List.filled_by(xs.size, i => at(i * 50, xs[i], 0))
+  trial = expect_rules(samples, 2, [])
+  expect rests_in(trial.samples) == rests_in(samples)
+}
+
 fn whole(value: F64) -> Int { value.round().to_int() else panic("it's finite") }
 
 // Samples these movements exactly, at 125 Hz.
