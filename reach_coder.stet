@@ -48,6 +48,7 @@ export fn encode(samples: [Sample], error_limit: u16, regions: [Region]) -> List
     every max_samples: Size {
       if max_samples >= samples.size {
         promises.keeps_promises(samples, decode(result, max_samples).samples, error_limit, regions)
+          and promises.marks_rests(decode(result, max_samples).is_rest, samples)
           and decode(result, max_samples).error_limit == error_limit
       }
     }

@@ -16,6 +16,7 @@ fn expect_rules(original: [Sample], error_limit: u16, regions: [Region]) -> Tria
     now = restored[i]
     expect (F64(now.x) - F64(was.x)).hypot(F64(now.y) - F64(was.y)) <= F64(error_limit)
     expect regions.all(region => region.has(now.point()) == region.has(was.point()))
+    expect trial.is_rest[i] == (i > 0 and was.point() == original[i - 1].point())
     if i > 0 and (was.x, was.y) == (original[i - 1].x, original[i - 1].y) {
       expect (now.x, now.y) == (restored[i - 1].x, restored[i - 1].y)
     }
@@ -135,17 +136,12 @@ test "a change of mind comes back as the right answer and then the left" {
   expect entries(restored, answers).map(entry => entry.region) == [1, 0]
 }
 
-// Whether each sample is where the one before it was.
-fn rests_in(samples: [Sample]) -> List<Bool> {
-  List.filled_by(samples.size, i => i > 0 and samples[i].point() == samples[i - 1].point())
-}
-
 // The pointer creeps for 200 ms, hesitates for 100 ms and then sets off.
 test "a slow start isn't taken for a hesitation, and a real one keeps its length" {
   xs = [0, 1, 2, 3, 4, 4, 4, 30, 90]
   samples = List.filled_by(xs.size, i => at(i * 50, xs[i], 0))
-  trial = expect_rules(samples, 2, [])
-  expect rests_in(trial.samples) == rests_in(samples)
+  expect decode(encode(samples, 2, [])).is_rest
+    == [false, false, false, false, false, true, true, false, false]
 }
 
 fn whole(value: F64) -> Int { value.round().to_int() else panic("it's finite") }

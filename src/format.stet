@@ -17,7 +17,7 @@ import crc
 import leb128
 import ./corrections { Grid, Step, Tolerance }
 import ./numbers { get_once, once_symbols, put_once }
-import ./promises { holds, is_no_longer, keeps_promises, keeps_promises_at, rests }
+import ./promises { holds, is_no_longer, keeps_promises, keeps_promises_at, marks_rests, rests }
 import ./range_coder { Malformed, Reader, Sink, Symbol, Writer, cost_in, raw_symbol, spells }
 import ./reach { Reach, can_be_stored }
 import ./segment { Plan, Segment, Stop, end_of, is_at, is_split, is_stop_of, moves_in, stops_for }
@@ -49,7 +49,15 @@ pub data Movement {
 }
 
 // A restored trial. The movements are in order of their peaks, within each few seconds.
-pub data Trial { samples: List<Sample>, movements: List<Movement>, error_limit: u16 }
+//
+// `is_rest` says, for each sample, whether it was recorded at the same position as the one before
+// it.
+pub data Trial {
+  samples: List<Sample>,
+  movements: List<Movement>,
+  error_limit: u16,
+  is_rest: List<Bool>,
+}
 
 pub type DecodeError = damaged | unknown_version(u8) | too_many_samples(u64)
 
@@ -169,7 +177,9 @@ fn read_samples(edit reader: Reader, count: Size, error_limit: u16) -> Trial fai
     }
   }
 
-  if count == 0 { return Trial { samples: [], movements: [], error_limit } }
+  if count == 0 {
+    return Trial { samples: [], movements: [], error_limit, is_rest: [] }
+  }
 
   beats = timeline.get(edit reader, count)
   stops = segment.stops_in(beats)
@@ -185,7 +195,9 @@ fn read_samples(edit reader: Reader, count: Size, error_limit: u16) -> Trial fai
   }
 
   (points, movements) = read_segments(edit reader, first, stops, Grid.for_limit(error_limit))
-  Trial { samples: fill_in(beats, stops, points), movements, error_limit }
+  samples = fill_in(beats, stops, points)
+  is_rest = List.filled_by(count, i => timeline.beat_at(samples, i).is_rest)
+  Trial { samples, movements, error_limit, is_rest }
 }
 
 // Returns a point for each stop, and the movements.

@@ -50,6 +50,12 @@ pub spec fn rests(samples: [Sample], at: Int) -> Bool {
     and samples[at].y == samples[at - 1].y
 }
 
+// Whether every rest is marked, and nothing else, so that no hesitation is lost, added or
+// lengthened.
+pub spec fn marks_rests(is_rest: [Bool], original: [Sample]) -> Bool {
+  is_rest.size == original.size and every i in 0..original.size { is_rest[i] == rests(original, i) }
+}
+
 // Whether `listed` has each entry into a region once, and nothing else, in order.
 pub spec fn lists_entries(listed: [Entry], samples: [Sample], regions: [Region]) -> Bool {
   (every entry: Entry { listed.has(entry) == is_entry(entry, samples, regions) })

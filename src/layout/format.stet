@@ -19,6 +19,7 @@ pub spec fn is_sealed(bytes: [u8]) -> Bool {
 
 pub spec fn Contents.is_restored_by(self, trial: Trial) -> Bool {
   keeps_promises(@samples, trial.samples, @tolerance.error_limit, @tolerance.regions)
+    and marks_rests(trial.is_rest, @samples)
     and trial.error_limit == @tolerance.error_limit
     and identical(trial.movements, @movements(@segments.size))
 }
