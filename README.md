@@ -4,7 +4,7 @@ Stores the pointer trace of an experiment's trial as a few overlapping smooth re
 - Clicks keep their exact positions and times.
 - Every other sample is within the error limit that you choose, as a straight-line distance.
 - The pointer enters the answer regions in the original order, and at the same samples.
-- Where the pointer rested, it still rests, so a hesitation stays one.
+- Where the pointer rested, it still rests, and `is_rest` says exactly which samples those are.
 - A fitted movement is kept only if the trial would take more bits without it.
 
 ## Using it
@@ -31,7 +31,7 @@ fn main() {
 | Call | What it does |
 |-|-|
 | `encode(samples, error_limit, regions)` | Returns the bytes of one trial. It fails only if a time is earlier than the one before it. A limit of 0 loses nothing. |
-| `decode(bytes, max_samples)` | Returns the samples, the movements and the error limit. It fails if the bytes are damaged, are of a later version, or hold more samples than the optional `max_samples`. |
+| `decode(bytes, max_samples)` | Returns the samples, which of them are rests, the movements and the error limit. It fails if the bytes are damaged, are of a later version, or hold more samples than the optional `max_samples`. |
 | `entries(samples, regions)` | Lists each time that the pointer enters a region, which is a rectangle or a circle. |
 | `progress(movement, time)` | Says what share of its distance a movement has covered, for plotting it. |
 
@@ -40,7 +40,9 @@ Positions are whole numbers. For fractions of a pixel, scale the samples, the re
 demo/main.stet stores a change of mind and prints its movements: `stet build demo/main.stet -o tmp/demo && tmp/demo`. For Python, `stet build --lib python -o dist/python` writes a wheel of `stet_reach_coder`, which has the same four calls.
 
 ## Reading the results
-A movement is a straight minimum-jerk reach, and those that overlap add up. They're chosen to save bits, so **don't take their number as a measurement**. A lopsided or curved stroke may take two or three, and a stroke that the corrections store more cheaply gets none. That's usual at 60 Hz with a limit under 2 pixels, or with strong tremor. Take your measures from the restored samples.
+A movement is a straight minimum-jerk reach, and those that overlap add up. They're chosen to save bits, so **don't take their number as a measurement**. A lopsided or curved stroke may take two or three, and a stroke that the corrections store more cheaply gets none. That's usual at 60 Hz with a limit under 2 pixels, or with strong tremor. Measure the path from the restored samples.
+
+**Measure hesitations from `trial.is_rest`, and not by comparing restored positions.** It says, for each sample, whether it was recorded at the same position as the one before it. A pause lasts from one sample that isn't a rest to the next, so its length and the time of the first move are exact. The restored positions show more and longer pauses than there were, because a slow pointer can move by up to twice the limit before they do.
 
 A trace of more than 6 seconds is fitted in pieces, and a stroke that's under way at a cut may be listed once on each side. A movement's `cut_before` and `cut_after` give the times where its piece meets the others. Its own times and distance may run past them, but `progress` counts only the part between, so add movements up through that.
 

@@ -51,7 +51,7 @@ pub data Movement {
 // A restored trial. The movements are in order of their peaks, within each few seconds.
 //
 // `is_rest` says, for each sample, whether it was recorded at the same position as the one before
-// it.
+// it. Measure hesitations by that, since a slow movement can be restored as still.
 pub data Trial {
   samples: List<Sample>,
   movements: List<Movement>,
@@ -195,9 +195,8 @@ fn read_samples(edit reader: Reader, count: Size, error_limit: u16) -> Trial fai
   }
 
   (points, movements) = read_segments(edit reader, first, stops, Grid.for_limit(error_limit))
-  samples = fill_in(beats, stops, points)
-  is_rest = List.filled_by(count, i => timeline.beat_at(samples, i).is_rest)
-  Trial { samples, movements, error_limit, is_rest }
+  is_rest = beats.map(beat => beat.is_rest)
+  Trial { samples: fill_in(beats, stops, points), movements, error_limit, is_rest }
 }
 
 // Returns a point for each stop, and the movements.
