@@ -1,3 +1,4 @@
+import crc
 import ./range_coder { Writer }
 
 fn reach_of(middle: F64, duration: F64, across: F64, down: F64) -> Reach {
@@ -84,4 +85,22 @@ test "a segment with more than 64 reaches is refused" {
   bytes = writer.finish()
   var reader = Reader(bytes)
   expect get(edit reader) fails Malformed {}
+}
+
+// The last bit of a sum decides how half a pixel is rounded, so even reordering this arithmetic
+// would misread a few stored trials. These reaches are so long that the last bits show. Never
+// change the digest: if this fails, the format has changed.
+test "shifts are worked out to the last bit as they were in version 1" {
+  reaches = [
+    reach_of(1_700_000.0, 3_900_000.0, 4e9, -3e9),
+    reach_of(2_100_000.0, 3_300_000.0, -2.9e9, 4.1e9),
+  ]
+
+  var bytes = List<u8>()
+  for i in 0..500 {
+    shift = shifts(reaches, [F64(i * 7919), F64(i * 7919 + 1)], 131_071)[0]
+    for distance in [shift.x, shift.y] { bytes.put_le32(u32.wrap(distance)) }
+  }
+
+  expect crc.crc32(0, bytes).hex(8) == "f67fd210"
 }
