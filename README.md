@@ -31,7 +31,7 @@ fn main() {
 | Call | What it does |
 |-|-|
 | `encode(samples, error_limit, regions)` | Returns the bytes of one trial. It fails only if a time is earlier than the one before it. A limit of 0 loses nothing. |
-| `decode(bytes, max_samples)` | Returns the samples, which of them are rests, the movements and the error limit. It fails if the bytes are damaged, are of a later version, or hold more samples than the optional `max_samples`. |
+| `decode(bytes, max_samples)` | Returns the samples, which of them are rests, the movements and the error limit. It fails if the bytes are damaged, are of a later version, or hold more samples than the optional `max_samples`. Pass that for bytes that you don't trust, since one byte can stand for 700 samples. |
 | `entries(samples, regions)` | Lists each time that the pointer enters a region, which is a rectangle or a circle. |
 | `progress(movement, time)` | Says what share of its distance a movement has covered, for plotting it. |
 
@@ -40,7 +40,7 @@ Positions are whole numbers. For fractions of a pixel, scale the samples, the re
 demo/main.stet stores a change of mind and prints its movements: `stet build demo/main.stet -o tmp/demo && tmp/demo`. For Python, `stet build --lib python -o dist/python` writes a wheel of `stet_reach_coder`, which has the same four calls.
 
 ## Reading the results
-A movement is a straight minimum-jerk reach, and those that overlap add up. They're chosen to save bits, so **don't take their number as a measurement**. A lopsided or curved stroke may take two or three, and a stroke that the corrections store more cheaply gets none. That's usual at 60 Hz with a limit under 2 pixels, or with strong tremor. Measure the path from the restored samples.
+A movement is a straight minimum-jerk reach, and those that overlap add up. They're chosen to save bits, so **don't take their number as a measurement**. A lopsided or curved stroke may take two or three, and a stroke that the corrections store more cheaply gets none. That's usual at 60 Hz with a limit under 2 pixels, or with strong tremor. The fitter can also miss quick strokes that overlap. Measure the path from the restored samples.
 
 **Measure hesitations from `trial.is_rest`, and not by comparing restored positions.** It says, for each sample, whether it was recorded at the same position as the one before it. A pause lasts from one sample that isn't a rest to the next, so its length and the time of the first move are exact. The restored positions show more and longer pauses than there were, because a slow pointer can move by up to twice the limit before they do.
 
@@ -54,10 +54,10 @@ These are means over 1,000 made-up trials of about two seconds, on one core (ben
 | Recorder | Limit, px | Samples | Movements | Encode | Decode | Bytes | With no movements |
 |-|-:|-:|-:|-:|-:|-:|-:|
 | 60 Hz | 0 | 71 | 0.0 | 210 µs | 8 µs | 73.5 | 73.5 |
-| 60 Hz | 2 | 71 | 2.2 | 150 µs | 7 µs | 58.5 | 59.7 |
+| 60 Hz | 2 | 71 | 2.2 | 150 µs | 7 µs | 58.4 | 59.7 |
 | 60 Hz | 5 | 71 | 2.8 | 110 µs | 6 µs | 48.0 | 51.6 |
-| 100 Hz, with rests | 2 | 188 | 4.2 | 210 µs | 11 µs | 64.2 | 69.4 |
-| 1000 Hz | 2 | 752 | 4.9 | 950 µs | 47 µs | 175.4 | 272.9 |
+| 100 Hz, with rests | 2 | 188 | 4.3 | 210 µs | 11 µs | 64.1 | 69.4 |
+| 1000 Hz | 2 | 752 | 4.9 | 970 µs | 47 µs | 175.4 | 272.9 |
 
 Time grows in proportion to length. An hour at 1000 Hz, with 1.1 million samples, takes 265 KB and about 3.5 seconds. src/format.stet describes the format.
 
@@ -66,16 +66,17 @@ The promises are stated in src/promises.stet and src/payment.stet, and claimed i
 
 **Proved, for every input**
 - `encode` never panics or hangs. It fails exactly when the times are out of order, and then names a sample that goes back in time.
-- `decode` accepts whatever `encode` returned, if `max_samples` allows it, and gives the same error limit. Every time and click is exact, every sample is within the limit and in the same regions, and every rest is still. The first and last samples are exact, and so is a rest that has a click in it. A limit of 0 loses nothing.
+- `decode` accepts whatever `encode` returned, if `max_samples` allows it, and gives the same error limit. Every time and click is exact, every sample is within the limit and in the same regions, and every rest is still. `is_rest` marks each recorded rest and nothing else. The first and last samples are exact, and so is a rest that has a click in it. A limit of 0 loses nothing.
 - `entries` lists each entry into a region once, in order, and nothing else. It gives the same list for the restored samples as for the originals. The claims have their own definitions of a rectangle, a circle and a distance.
-- The movements that `decode` lists are those that were stored. The whole trial would take at least one bit more without any one of them, or without all of one piece's (a long trace is cut into pieces of up to 6 seconds). Those are bits as the coder's meter counts them, for the choices that the bytes hold.
+- The movements that `decode` lists are those that were stored. The whole trial would take at least one bit more without any one of them, or without all of one piece's (a long trace is cut into pieces of up to 6 seconds). Those are bits as the coder's meter counts them, for the choices that the bytes hold. Nothing is claimed of other groups, so a trial can be smaller without two of its movements.
+- `progress` is from 0 to 1, if the movement's start and duration are finite.
 - No bytes can make `decode` panic or hang. It never returns more than `max_samples`, and it refuses bytes whose version or CRC-32 is wrong.
 
 **Only tested**
-- That trials which were stored earlier still read the same. The proofs show that today's writer and reader agree, and would still hold if both changed. tests/version_1.txt has 58 stored trials that have to read exactly as they did.
+- That trials which were stored earlier still read the same. The proofs show that today's writer and reader agree, and would still hold if both changed. tests/version_1.txt has 58 stored trials that have to read exactly as they did, and src/reach.tests pins the reaches' arithmetic to its last bit.
 - That the meter's bits are the real coder's. Tests write whole trials again without each movement, and count the bits. A trial is rounded up to whole bytes, so a saving of a few bits may not show in its size.
-- That the fitter finds movements at all, that it recovers those that a trace was made from, and that a `Movement`'s times and distances describe its reach. An encoder that kept none would meet every claim.
+- That the fitter finds movements at all, that it recovers those that a trace was made from, and that the listed movements, added up through `progress`, are what the samples were restored with. An encoder that kept none would meet every claim.
 - That a trial which is cut short, extended or changed in one bit is refused. A CRC-32 catches accidents, and not forgery.
-- `progress`, where a trace is cut into pieces, and the sizes of hour-long traces. The times above were only measured.
+- The curve that `progress` follows, where a trace is cut into pieces, and the sizes of hour-long traces. The times above were only measured.
 
 **Also checked on every call.** `encode` decodes its own output, and panics rather than return a trial that breaks a promise about its samples. That's proved never to happen, so it only guards against a fault in the machine or the compiler. It's one of the two calls of `panic` that `stet add` reports, and the other only runs in the build.
