@@ -1,20 +1,19 @@
 # Notes
 
 ## Open questions
-- **Does the pointer enter a region that it crosses between two samples?** We say no: it's in a region when a sample is, as with a browser's own hover events. A straight line between two restored samples can clip a corner that the original line missed. At 60 Hz with a limit of 2, that changed the lines' order of entries in none of 600 made-up trials with two answers, and in 12 with a grid of 18. Keeping that order too would cost more exact samples near the regions.
-- **Is the error limit a distance, or a limit on each axis?** We take it as the straight-line distance, which is the stricter reading.
-- **Must the restored positions show the hesitations by themselves?** We say no: `is_rest` gives them exactly (rule 4). In the positions, a drift of up to twice the error limit can look like a rest, which misleads a tool that only reads positions. Making each move come back as one took about 3% more bytes at 60 Hz and 44% more at 1000 Hz, with a limit of 2, and at 60 Hz fewer than half of the movements still paid.
-- **Must every group of movements save bits, as well as each one?** We say no: each has to, given the others, and so do all of a piece's together. In about 1% of made-up trials, two movements each pay while the other is there, and the trial would be smaller without both, by at most 8 bytes. Trying every pair would slow the encoder, and still leave larger groups.
+None.
 
 ## Rules that must always hold
 1. Every sample comes back at its original time, and every click comes back as a click, at its exact position.
-2. No sample comes back farther from where it was than the error limit.
-3. The pointer enters the answer regions in exactly the original order.
-4. Where the pointer rested, it still rests, and the trial says exactly which samples were rests.
-5. A fitted movement is kept only if it saves more bits than it costs.
+2. No sample comes back farther from where it was than the error limit, as a straight-line distance.
+3. The pointer enters the answer regions in exactly the original order. A region is entered only at a sample, and not by crossing it between two.
+4. Where the pointer rested, it still rests, and the trial says exactly which samples were rests. The restored positions needn't show hesitations by themselves.
+5. A fitted movement is kept only if it saves more bits than it costs, given the others, and so do all of a piece's together. Other groups of movements needn't pay.
 6. Damaged bytes never crash the program that reads them, and are refused.
 7. A trial that was stored earlier reads exactly as it did. A change to the format needs a new version.
 8. A trace whose times are in order is always stored.
+9. A trial that's stored with a turn size comes back with exactly the original's turns, at that size and any larger, each at its exact position. Rules 1 to 8 hold with a turn size too.
+10. A trial's pauses are those of the recording, whatever the error limit.
 
 ## Other rules
 - Samples may share a time, and keep their order. A time that goes backward is refused, with the sample's position.
@@ -27,3 +26,7 @@
 - A trace of more than 6 seconds is fitted in pieces, which are cut where the pointer is slowest. A piece has at most 64 movements.
 - A movement of no duration, which only a caller can build, is complete at its start.
 - A movement may start before the first sample or end after the last, if the recording caught only part of it.
+- With no turn size, or 0, a trace is stored in version 1 of the format, in the very bytes that it always was. With one it's stored in version 2, which earlier releases refuse by name.
+- With a limit of 2 and a turn size of 10, the made-up trials of README.md's table take at most 15% more bytes on average than with no size, for each recorder.
+- Reading a trial has no default limit on its samples.
+- Listing the pauses of a trial that a caller has built or edited needs one `is_rest` for each sample, and panics otherwise.
