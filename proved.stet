@@ -1,9 +1,10 @@
 // Rules that take several of the package's calls to state.
 
-import ./reach_coder { Entry, Region, Sample, decode, encode, entries }
+import ./reach_coder { Entry, Pause, Region, Sample, decode, encode, entries, pauses }
 import ./src/lengths
 import ./src/promises {
-  is_before, is_entry, is_in_order, keeps_promises, keeps_promises_at, lists_entries, rests,
+  is_before, is_entry, is_in_order, keeps_promises, keeps_promises_at, lists_entries, lists_pauses,
+  rests,
 }
 
 spec fn is_sorted(samples: [Sample]) -> Bool {
@@ -19,6 +20,22 @@ pub fn entries_are_kept(samples: [Sample], error_limit: u16, regions: [Region]) 
 
   proof one_order(now, was)
   now == was
+}
+
+// Rule 10. The claim looks only at the recording.
+pub fn restored_pauses(
+  samples: [Sample],
+  error_limit: u16,
+  regions: [Region],
+  shortest: Int,
+) -> List<Pause> {
+  spec is_rest = range_list(0, samples.size).map(i => rests(samples, i))
+
+  claim if is_sorted(samples) {
+    succeeds and lists_pauses(result, samples, is_rest, shortest)
+  }
+
+  pauses(decode(encode(samples, error_limit, regions), samples.size), shortest)
 }
 
 // With a limit of 0, nothing is lost.

@@ -14,6 +14,7 @@ import ./src/format
 import ./src/payment
 import ./src/promises
 import ./src/reach
+import ./src/stays
 import ./src/trace
 
 pub type Sample = trace.Sample
@@ -22,6 +23,7 @@ pub type Rectangle = trace.Rectangle
 pub type Circle = trace.Circle
 pub type Region = trace.Region
 pub type Entry = trace.Entry
+pub type Pause = trace.Pause
 pub type Movement = format.Movement
 pub type Trial = format.Trial
 pub type DecodeError = format.DecodeError
@@ -101,6 +103,17 @@ export fn entries(samples: [Sample], regions: [Region]) -> List<Entry> {
   claim promises.lists_entries(result, samples, regions)
 
   trace.entries(samples, regions)
+}
+
+// Lists each time that the recorded pointer stayed still for at least `shortest` microseconds, and
+// for more than no time.
+export fn pauses(trial: Trial, shortest: Int) -> List<Pause> {
+  require trial.is_rest.size == trial.samples.size
+  claim never panics
+  claim terminates
+  claim promises.lists_pauses(result, trial.samples, trial.is_rest, shortest)
+
+  stays.pauses(trial.samples, trial.is_rest, shortest)
 }
 
 // The share of its distance that a movement has covered at a time, from 0 to 1. What lies beyond a

@@ -1,7 +1,7 @@
 // What the package promises, in the words of NOTES.md. Only claims use this, and it calls none of
 // the package's code, so a slip in the code can't change it too.
 
-import ./trace { Entry, Region, Sample }
+import ./trace { Entry, Pause, Region, Sample }
 
 // Rules 1 to 4, and the other rules about what comes back.
 pub spec fn keeps_promises(
@@ -79,4 +79,33 @@ pub spec fn is_entry(entry: Entry, samples: [Sample], regions: [Region]) -> Bool
 
 pub spec fn is_before(entry: Entry, sample: Int, region: Int) -> Bool {
   entry.sample < sample or (entry.sample == sample and entry.region < region)
+}
+
+// Whether `listed` has each pause once, and nothing else, in order.
+pub spec fn lists_pauses(
+  listed: [Pause],
+  samples: [Sample],
+  is_rest: [Bool],
+  shortest: Int,
+) -> Bool {
+  (every pause: Pause {
+    listed.has(pause) == is_pause(pause, samples, is_rest, shortest)
+  })
+    and every j in 0..listed.size {
+      every i in 0..j { listed[i].end <= listed[j].start }
+    }
+}
+
+// A stay begins at a sample that isn't a rest, and ends at the next such sample or else at the last
+// one. It's a pause if it's long enough.
+pub spec fn is_pause(pause: Pause, samples: [Sample], is_rest: [Bool], shortest: Int) -> Bool {
+  Pause { start, end } = pause
+  if not (start < end < samples.size and is_rest.size == samples.size) { return false }
+
+  length = samples[end].time - samples[start].time
+  not is_rest[start]
+    and (every i in start + 1..end { is_rest[i] })
+    and (not is_rest[end] or end == samples.size - 1)
+    and length >= shortest
+    and length > 0
 }

@@ -20,6 +20,9 @@ pub type Region = rectangle(Rectangle) | circle(Circle)
 // The pointer entered a region at a sample. Both are positions in the caller's lists.
 pub data Entry { sample: Size, region: Size }
 
+// The pointer stayed where it was from the time of one sample until that of another.
+pub data Pause { start: Size, end: Size }
+
 pub fn Sample.point(self) -> Point { Point { x: @x, y: @y } }
 
 fn Point.squared_distance(self, other: Point) -> i128 {

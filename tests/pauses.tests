@@ -1,0 +1,63 @@
+import codec
+import reach_coder { Pause, Sample, Trial, decode, encode, pauses }
+
+fn stored(moments: [(Int, i32)], error_limit: u16) -> Trial {
+  decode(encode(moments.map(((time, x)) => Sample { time, x, y: 0 }), error_limit, []))
+}
+
+fn spans(trial: Trial, shortest: Int) -> List<(Int, Int)> {
+  pauses(trial, shortest).map(pause => (Int(pause.start), Int(pause.end)))
+}
+
+test "a pause is a stay that's long enough, though the pointer only moves a pixel" {
+  (ms, xs) = ([0, 100, 200, 300, 310, 700, 750], [i32(5), 5, 5, 6, 7, 8, 8])
+  trial = stored(List.filled_by(7, i => (ms[i] * 1000, xs[i])), 5)
+  expect spans(trial, 100_000) == [(0, 3), (4, 5)]
+  expect spans(trial, 50_000) == [(0, 3), (4, 5), (5, 6)]
+  expect spans(trial, 390_000) == [(4, 5)]
+  expect spans(trial, 391_000) == []
+}
+
+test "a stay of no time isn't a pause, whatever the shortest length" {
+  shortest = each(0, -1)
+  expect spans(stored([], 2), shortest) == [] and spans(stored([(5, 1)], 2), shortest) == []
+  expect spans(stored([(5, 1), (5, 1), (5, 2), (6, 3)], 2), shortest) == [(2, 3)]
+}
+
+test "a pause may be as long as the clock allows" {
+  trial = stored([(Int.min_value(), 0), (Int.max_value(), 0)], 2)
+  expect spans(trial, Int.max_value()) == [(0, 1)]
+}
+
+test "a trial that was stored before pauses were listed has them" {
+  bytes = "01adde3cf748cb46015a25b47b7f400e20ecf6e053ff45c099ead6cabb8a3ea105c8"
+  trial = decode(codec.from_hex(bytes) else panic("it's hex"))
+  expect spans(trial, 50_000) == [(41, 44)]
+}
+
+// The ticket's words, applied to the recording.
+fn recorded_pauses(moments: [(Int, i32)], shortest: Int) -> List<(Int, Int)> {
+  moves =
+    List.filled_by(moments.size, i => i).filter(i => i == 0 or moments[i].1 != moments[i - 1].1)
+  moves
+    .map(start => (start, moves.first_where(next => next > start) else (moments.size - 1)))
+    .filter(((start, end)) => moments[end].0 - moments[start].0 >= max(shortest, 1))
+}
+
+type Wait = Int where 0 <= it <= 3
+type Nudge = i32 where -1 <= it <= 1
+type Shortest = Int where -1 <= it <= 8
+
+test "a trial's pauses are the recording's, whatever the limit" (
+  steps: List<(Wait, Nudge)>,
+  error_limit: u16,
+  shortest: Shortest,
+) {
+  var moments = List<(Int, i32)>(), time = 0, x = i32(0)
+  for (wait, across) in steps {
+    (time, x) = (time + wait, x + across)
+    moments.push((time, x))
+  }
+
+  expect spans(stored(moments, error_limit), shortest) == recorded_pauses(moments, shortest)
+}
