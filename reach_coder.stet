@@ -16,6 +16,7 @@ import ./src/promises
 import ./src/reach
 import ./src/stays
 import ./src/trace
+import ./src/turning
 
 pub type Sample = trace.Sample
 pub type Point = trace.Point
@@ -23,6 +24,8 @@ pub type Rectangle = trace.Rectangle
 pub type Circle = trace.Circle
 pub type Region = trace.Region
 pub type Entry = trace.Entry
+pub type Heading = trace.Heading
+pub type Turn = trace.Turn
 pub type Pause = trace.Pause
 pub type Movement = format.Movement
 pub type Trial = format.Trial
@@ -103,6 +106,16 @@ export fn entries(samples: [Sample], regions: [Region]) -> List<Entry> {
   claim promises.lists_entries(result, samples, regions)
 
   trace.entries(samples, regions)
+}
+
+// Lists each sample at which the pointer turned back by at least `size`, along x or along y.
+// They're in order, with x before y at the same sample. A size of 0 lists none.
+export fn turns(samples: [Sample], size: u16) -> List<Turn> {
+  claim never panics
+  claim terminates
+  claim result == promises.turns_of(samples, size)
+
+  turning.turns(samples, size)
 }
 
 // Lists each time that the recorded pointer stayed still for at least `shortest` microseconds, and

@@ -1,7 +1,7 @@
 // What the package promises, in the words of NOTES.md. Only claims use this, and it calls none of
 // the package's code, so a slip in the code can't change it too.
 
-import ./trace { Entry, Pause, Region, Sample }
+import ./trace { Entry, Heading, Pause, Region, Sample, Turn }
 
 // Rules 1 to 4, and the other rules about what comes back.
 pub spec fn keeps_promises(
@@ -108,4 +108,68 @@ pub spec fn is_pause(pause: Pause, samples: [Sample], is_rest: [Bool], shortest:
     and (not is_rest[end] or end == samples.size - 1)
     and length >= shortest
     and length > 0
+}
+
+// The turns of both axes by sample, with x before y at the same one.
+pub spec fn turns_of(samples: [Sample], size: Int) -> [Turn] {
+  require samples.size <= 1 << 48
+
+  if size <= 0 { return [] }
+  along_x = course_of(samples, samples.size, :right, size).turns
+  along_y = course_of(samples, samples.size, :down, size).turns
+  (along_x + along_y).sorted_by(turn => turn.sample)
+}
+
+// What's known of one axis after some of the samples.
+pub spec data Course { turns: [Turn], way: Way }
+
+// Until there's a heading, it has the least and the greatest position so far. Then it has the
+// heading, the far point, and how far that is in the heading.
+pub spec type Way = unset(Int, Int) | set(Heading, Size, Int)
+
+// Follows the first `count` samples along the axis of `forward`.
+pub spec fn course_of(samples: [Sample], count: Int, forward: Heading, size: Int) -> Course {
+  require 0 <= count <= samples.size, count <= 1 << 48
+
+  if count <= 1 {
+    first = if count == 0 { 0 } else { extent(forward, samples[0]) }
+    return Course { turns: [], way: :unset(first, first) }
+  }
+
+  course_of(samples, count - 1, forward, size).after(count - 1, samples[count - 1], forward, size)
+}
+
+pub spec fn Course.after(self, at: Size, sample: Sample, forward: Heading, size: Int) -> Course {
+  match @way {
+    :unset(low, high) => {
+      here = extent(forward, sample)
+      if here >= low + size { return Course { ..self, way: :set(forward, at, here) } }
+      if here <= high - size {
+        return Course { ..self, way: :set(opposite_of(forward), at, -here) }
+      }
+
+      Course { ..self, way: :unset(min(low, here), max(high, here)) }
+    }
+    :set(heading, far, farthest) => {
+      (here, back) = (extent(heading, sample), opposite_of(heading))
+      if here > farthest { return Course { ..self, way: :set(heading, at, here) } }
+      if here > farthest - size { return self }
+      Course { turns: @turns + [Turn { sample: far, heading: back }], way: :set(back, at, -here) }
+    }
+  }
+}
+
+// How far a sample is in a heading.
+pub spec fn extent(heading: Heading, sample: Sample) -> Int {
+  position = if heading is :left | :right { sample.x } else { sample.y }
+  if heading is :right | :down { position } else { -position }
+}
+
+pub spec fn opposite_of(heading: Heading) -> Heading {
+  match heading {
+    :left => :right
+    :right => :left
+    :up => :down
+    :down => :up
+  }
 }

@@ -20,10 +20,35 @@ pub type Region = rectangle(Rectangle) | circle(Circle)
 // The pointer entered a region at a sample. Both are positions in the caller's lists.
 pub data Entry { sample: Size, region: Size }
 
+// Right is toward a growing x, and down toward a growing y.
+pub type Heading = left | right | up | down
+
+// The pointer turned back at a sample, and then had this heading.
+pub data Turn { sample: Size, heading: Heading }
+
 // The pointer stayed where it was from the time of one sample until that of another.
 pub data Pause { start: Size, end: Size }
 
 pub fn Sample.point(self) -> Point { Point { x: @x, y: @y } }
+
+pub fn Heading.opposite(self) -> Heading {
+  match self {
+    :left => :right
+    :right => :left
+    :up => :down
+    :down => :up
+  }
+}
+
+// How far a sample is in this heading.
+pub fn Heading.extent(self, sample: Sample) -> Int {
+  match self {
+    :left => -Int(sample.x)
+    :right => sample.x
+    :up => -Int(sample.y)
+    :down => sample.y
+  }
+}
 
 fn Point.squared_distance(self, other: Point) -> i128 {
   across = i128(@x) - i128(other.x)

@@ -1,0 +1,30 @@
+import reach_coder { Sample, turns }
+
+// Samples that are 10 ms apart.
+pub fn through(positions: [(Int, Int)]) -> List<Sample> {
+  List.filled_by(positions.size, i => Sample {
+    time: i * 10_000,
+    x: i32(positions[i].0),
+    y: i32(positions[i].1),
+  })
+}
+
+pub fn along_x(xs: [Int]) -> List<Sample> { through(xs.map(x => (x, 0))) }
+
+pub type Nudge = Int where -4 <= it <= 4
+
+// Small steps, so that there are many ties, rests and near misses.
+pub fn walk(steps: [(Nudge, Nudge)]) -> List<Sample> {
+  var positions = List<(Int, Int)>(), x = 0, y = 0
+  for (across, down) in steps {
+    (x, y) = (x + across, y + down)
+    positions.push((x, y))
+  }
+
+  through(positions)
+}
+
+// The turns as the ticket writes them, such as "1 left, 4 right".
+pub fn listed(samples: [Sample], size: u16) -> Text {
+  turns(samples, size).map(turn => "{turn.sample} {turn.heading.name}").join(", ")
+}
