@@ -40,8 +40,15 @@ pub OutOfOrder is Shown {
 
 // Stores one trial. No sample will come back farther than `error_limit` from where it was, or in
 // other regions than it was in. With a limit of 0, nothing is lost.
-export fn encode(samples: [Sample], error_limit: u16, regions: [Region]) -> List<u8>
-    fails OutOfOrder {
+//
+// With a `turn_size`, the samples come back with exactly their turns at that size and every larger
+// one, each at its exact position.
+export fn encode(
+  samples: [Sample],
+  error_limit: u16,
+  regions: [Region],
+  turn_size: u16 = 0,
+) -> List<u8> fails OutOfOrder {
   claim never panics
   claim terminates
   claim fails == any i in 1..samples.size { samples[i].time < samples[i - 1].time }
@@ -63,6 +70,7 @@ export fn encode(samples: [Sample], error_limit: u16, regions: [Region]) -> List
     payment.all_pay(decode(result, samples.size).movements, result, samples, Tolerance {
       error_limit,
       regions,
+      turn_size,
     })
   }
 
@@ -70,7 +78,7 @@ export fn encode(samples: [Sample], error_limit: u16, regions: [Region]) -> List
     if samples[sample].time < samples[sample - 1].time { fail OutOfOrder { sample } }
   }
 
-  bytes = encoder.store(samples, Tolerance { error_limit, regions })
+  bytes = encoder.store(samples, Tolerance { error_limit, regions, turn_size })
 
   // The caller may well delete the original, so what's stored is read back and checked first. That
   // is proved to pass, so only a fault in the machine or the compiler could fail it.

@@ -2,12 +2,18 @@ import codec
 import math { tau }
 import random
 import ./demo/participant { Behavior, Recorder, answers }
+import ./tests/helpers { expect_turns_kept }
 
 // The rules in the spec's words. This shares nothing with the encoder's own check.
-fn expect_rules(original: [Sample], error_limit: u16, regions: [Region]) -> Trial {
-  trial = decode(encode(original, error_limit, regions))
+fn expect_rules(
+  original: [Sample],
+  error_limit: u16,
+  regions: [Region],
+  turn_size: u16 = 0,
+) -> Trial {
+  trial = decode(encode(original, error_limit, regions, turn_size))
   restored = trial.samples
-  expect trial.error_limit == error_limit
+  expect trial.error_limit == error_limit and trial.turn_size == turn_size
   expect restored.map(sample => sample.time) == original.map(sample => sample.time)
   expect restored.filter(sample => sample.is_click) == original.filter(sample => sample.is_click)
   expect entries(restored, regions) == entries(original, regions)
@@ -22,6 +28,7 @@ fn expect_rules(original: [Sample], error_limit: u16, regions: [Region]) -> Tria
     }
   }
 
+  if turn_size > 0 { expect_turns_kept(original, restored, turn_size) }
   trial
 }
 
@@ -33,8 +40,9 @@ test "any samples in order keep the rules" (
   samples: List<Sample>,
   limit: u16,
   regions: List<Region>,
+  turn_size: u16,
 ) {
-  _ = expect_rules(samples.sorted_by(sample => sample.time), limit, regions)
+  _ = expect_rules(samples.sorted_by(sample => sample.time), limit, regions, each(0, turn_size))
 }
 
 type Nudge = Int where -4 <= it <= 4
@@ -44,6 +52,7 @@ type SmallLimit = u16 where it <= 9
 test "a walk along the edges of regions keeps the rules" (
   steps: List<(u8, Nudge, Nudge)>,
   limit: SmallLimit,
+  turn_size: SmallLimit,
 ) {
   regions: List<Region> = [
     :rectangle(Rectangle { left: 0, top: -9, width: 1, height: 18 }),
@@ -57,7 +66,7 @@ test "a walk along the edges of regions keeps the rules" (
     samples.push(at(ms, x, y, wait % 8 == 7))
   }
 
-  _ = expect_rules(samples, limit, regions)
+  _ = expect_rules(samples, limit, regions, each(0, turn_size))
 }
 
 test "an empty trial, a lone click and a pointer that never moves" {
@@ -74,7 +83,7 @@ test "the ends of every range" {
     y: if i % 8 < 4 { high - i32(i) } else { low + i32(i) },
   })
 
-  _ = expect_rules(samples, u16(each(0, 3, 65535)), [])
+  _ = expect_rules(samples, u16(each(0, 3, 65535)), [], u16(each(0, 1, 65535)))
 }
 
 test "samples may share a time, and may not go back in time" {
@@ -91,7 +100,7 @@ const short_trial = [
 ]
 
 test "a trial that's cut short, extended or changed in any bit is refused" {
-  bytes = encode(short_trial, 2, [])
+  bytes = encode(short_trial, 2, [], u16(each(0, 3)))
   for size in 0..bytes.size { expect decode(bytes[..size]) fails :damaged }
   expect decode(bytes + [0]) fails :damaged
   for bit in 0..bytes.size * 8 {
@@ -125,9 +134,10 @@ test "a participant's trial keeps the rules" (
   limit: SmallLimit,
   is_shaky: Bool,
   reports_rests: Bool,
+  turn_size: SmallLimit,
 ) {
   recorder = Recorder { tremor: if is_shaky { 3.0 } else { 0.3 }, reports_rests }
-  _ = expect_rules(participant.trial(seed, behavior, recorder), limit, answers)
+  _ = expect_rules(participant.trial(seed, behavior, recorder), limit, answers, each(0, turn_size))
 }
 
 test "a change of mind comes back as the right answer and then the left" {

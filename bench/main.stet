@@ -5,17 +5,18 @@ import ../demo/participant { Behavior, Recorder, answers }
 
 const trial_count = 1000
 
-fn measure(name: Str, recorder: Recorder, error_limit: u16) {
+fn measure(name: Str, recorder: Recorder, error_limit: u16, turn_size: u16 = 0) {
   trials = List.filled_by(trial_count, i => participant.trial(i, Behavior.all[i % 3], recorder))
 
   start = Clock.monotonic()
-  stored = trials.map(samples => reach_coder.encode(samples, error_limit, answers))
+  stored = trials.map(samples => reach_coder.encode(samples, error_limit, answers, turn_size))
   encoded = Clock.monotonic()
   restored = stored.map(bytes => reach_coder.decode(bytes))
   decoded = Clock.monotonic()
 
   columns = [
     "{error_limit}",
+    "{turn_size}",
     mean(trials.sum(samples => samples.size)),
     mean(stored.sum(bytes => bytes.size)),
     mean(restored.sum(trial => trial.movements.size)),
@@ -33,10 +34,25 @@ fn print_row(name: Str, columns: [Text]) {
 }
 
 fn main() {
-  print_row("each trial", ["limit", "samples", "bytes", "movements", "encode us", "decode us"])
+  print_row("each trial", [
+    "limit", "turn size", "samples", "bytes", "movements", "encode us", "decode us",
+  ])
   for limit in [0, 1, 2, 5] { measure("60 Hz", Recorder {}, u16(limit)) }
   measure("60 Hz, uneven", Recorder { lag: 8000.0 }, 2)
   measure("60 Hz, strong tremor", Recorder { tremor: 3.0 }, 2)
-  measure("100 Hz, with rests", Recorder { interval: 10_000.0, reports_rests: true }, 2)
-  measure("1000 Hz", Recorder { interval: 1000.0, clock_unit: 100, lag: 100.0 }, 2)
+
+  with_rests = Recorder { interval: 10_000.0, reports_rests: true }
+  fast = Recorder { interval: 1000.0, clock_unit: 100, lag: 100.0 }
+  measure("100 Hz, with rests", with_rests, 2)
+  measure("1000 Hz", fast, 2)
+
+  for (name, recorder) in [
+    ("60 Hz", Recorder {}),
+    ("100 Hz, with rests", with_rests),
+    ("1000 Hz", fast),
+  ] {
+    for turn_size in [10, 5, 3, 1] { measure(name, recorder, 2, u16(turn_size)) }
+    for turn_size in [0, 10, 1] { measure(name, recorder, 5, u16(turn_size)) }
+    measure(name, recorder, 0)
+  }
 }

@@ -2,9 +2,10 @@
 //
 // Each position is predicted from the restored one before it, plus how far the reaches moved in
 // between. A prediction that's good enough is left alone. Any other is moved by whole steps of a
-// grid, the coarsest that meets the error limit. Where even that won't do, at a click or at a
-// region's edge, the remainder follows and makes the position exact.
+// grid, the coarsest that meets the error limit. Where even that won't do, at a click, at a
+// region's edge or near a turn, the remainder follows and makes the position exact.
 
+import ./leeway { Leeway }
 import ./numbers { Magnitudes, bit_symbols, get_bits, put_bits }
 import ./promises { holds, is_no_longer }
 import ./range_coder { Malformed, Odds, Reader, Sink, Symbol, choice_symbol }
@@ -62,11 +63,17 @@ pub table Momentum | keeps: Int | gains: Int {
 }
 
 // A position to restore. The decoder knows whether it has to be exact, so that isn't coded.
-pub data Target { point: Point, must_be_exact: Bool, is_near_edge: Bool }
+pub data Target {
+  point: Point,
+  must_be_exact: Bool,
+  is_near_edge: Bool,
+  leeway: Leeway = Leeway {},
+}
 
-pub data Tolerance { error_limit: u16, regions: [Region] }
+pub data Tolerance { error_limit: u16, regions: [Region], turn_size: u16 = 0 }
 
-// Returns the position as a point, if it's close enough to the target and in the same regions.
+// Returns the position as a point, if it's within the limit and the leeway, and in the same
+// regions.
 inline fn Tolerance.allowed(self, target: Target, x: Int, y: Int) -> Point? {
   claim if result is some(point) {
     point.x == x and point.y == y and (target.must_be_exact or @is_met(target, point))
@@ -78,6 +85,7 @@ inline fn Tolerance.allowed(self, target: Target, x: Int, y: Int) -> Point? {
   across = min((x - target.point.x).abs(), limit + 1)
   down = min((y - target.point.y).abs(), limit + 1)
   if across * across + down * down > limit * limit { return none }
+  if not target.leeway.allows(x - target.point.x, y - target.point.y) { return none }
 
   point = Point { x: try i32.of(x), y: try i32.of(y) }
   if target.is_near_edge and not are_in_same_regions(point, target.point, @regions) { return none }

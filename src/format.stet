@@ -1,9 +1,10 @@
 // The layout of a stored trial:
 //
-//   1 byte    the format's version
+//   1 byte    the format's version, which is 2 if the trial has a turn size, and otherwise 1
 //   ...       one range-coded stream (range_coder.stet), which holds
-//               the number of samples and the error limit, and unless there are no samples,
-//               the times, clicks and rests (timeline.stet),
+//               the number of samples and the error limit,
+//               in version 2, the turn size less 1,
+//               and unless there are no samples, the times, clicks and rests (timeline.stet),
 //               the first position,
 //               and each segment (segment.stet): whether it's the last, and if not how many
 //               moves it has, then its momentum, its reaches and its corrections
@@ -26,11 +27,13 @@ import ./trace { Point, Sample }
 
 part layout/format
 
-const version = 1
+const plain_version = 1
+const turns_version = 2
 const checksum_size = 4
 
 const usual_count_width = 7
 const usual_limit_width = 2
+const usual_turn_width = 4
 const usual_position_width = 11
 
 // A fitted movement. It carries the pointer by (across, down) between `start` and
@@ -52,11 +55,14 @@ pub data Movement {
 //
 // `is_rest` says, for each sample, whether it was recorded at the same position as the one before
 // it. Measure hesitations by that, since a slow movement can be restored as still.
+//
+// The samples have the original's turns at `turn_size` and every larger size, unless it's 0.
 pub data Trial {
   samples: List<Sample>,
   movements: List<Movement>,
   error_limit: u16,
   is_rest: List<Bool>,
+  turn_size: u16 = 0,
 }
 
 pub type DecodeError = damaged | unknown_version(u8) | too_many_samples(u64)
@@ -65,7 +71,8 @@ pub DecodeError is Shown {
   fn text(self) -> Text {
     match self {
       :damaged => "the trial is damaged or incomplete"
-      :unknown_version(found) => "the trial has format version {found}, and this reads {version}"
+      :unknown_version(found) =>
+        "the trial has format version {found}, and this reads up to {turns_version}"
       :too_many_samples(count) => "the trial has {count} samples, which is more than max_samples"
     }
   }
@@ -87,7 +94,11 @@ internal fn write(contents: Contents) -> List<u8> {
 
   var writer = Writer()
   put_body(edit writer, contents)
-  seal(writer.finish())
+  seal(writer.finish(), version_for(contents.tolerance.turn_size))
+}
+
+fn version_for(turn_size: u16) -> u8 {
+  if turn_size == 0 { plain_version } else { turns_version }
 }
 
 fn put_body(edit writer: Writer, contents: Contents) {
@@ -97,6 +108,7 @@ fn put_body(edit writer: Writer, contents: Contents) {
   samples = contents.samples
   put_once(edit writer, u64(samples.size), usual_count_width)
   put_once(edit writer, contents.tolerance.error_limit, usual_limit_width)
+  put_turn_size(edit writer, contents.tolerance.turn_size)
   if samples.size == 0 { return }
 
   timeline.put(edit writer, samples, contents.cadence)
@@ -116,7 +128,11 @@ fn put_body(edit writer: Writer, contents: Contents) {
   }
 }
 
-fn seal(body: [u8]) -> List<u8> {
+fn put_turn_size(edit writer: Writer, turn_size: u16) {
+  if turn_size > 0 { put_once(edit writer, turn_size - 1, usual_turn_width) }
+}
+
+fn seal(body: [u8], version: u8) -> List<u8> {
   claim is_sealed(result) and result[1..result.size - checksum_size] == body
 
   var bytes: List<u8> = [version]
@@ -136,12 +152,13 @@ pub fn read(bytes: [u8], max_samples: Size) -> Trial fails DecodeError {
   if bytes.size <= checksum_size { fail :damaged }
   end = bytes.size - checksum_size
   if bytes.load_le32(end) != crc.crc32(0, bytes[..end]) { fail :damaged }
-  if bytes[0] != version { fail :unknown_version(bytes[0]) }
+  version = bytes[0]
+  if version != plain_version and version != turns_version { fail :unknown_version(version) }
 
-  read_body(bytes[1..end], max_samples) catch Malformed(_) { fail DecodeError.damaged }
+  read_body(bytes[1..end], version, max_samples) catch Malformed(_) { fail DecodeError.damaged }
 }
 
-fn read_body(body: [u8], max_samples: Size) -> Trial {
+fn read_body(body: [u8], version: u8, max_samples: Size) -> Trial {
   claim if succeeds { result.samples.size <= max_samples }
   claim every sent: Contents {
     if body.size > 0
@@ -156,13 +173,20 @@ fn read_body(body: [u8], max_samples: Size) -> Trial {
   count = get_once(edit reader, usual_count_width)
   if count > u64(max_samples) { fail DecodeError.too_many_samples(count) }
   error_limit = u16.of(get_once(edit reader, usual_limit_width)) else fail Malformed {}
+  turn_size = get_turn_size(edit reader, version)
 
-  trial = read_samples(edit reader, Size(count), error_limit)
+  trial = read_samples(edit reader, Size(count), error_limit, turn_size)
   if not reader.is_finished() { fail Malformed {} }
   trial
 }
 
-fn read_samples(edit reader: Reader, count: Size, error_limit: u16) -> Trial fails Malformed {
+fn get_turn_size(edit reader: Reader, version: u8) -> u16 fails Malformed {
+  if version == plain_version { return 0 }
+  u16.of(i128(get_once(edit reader, usual_turn_width)) + 1) else fail Malformed {}
+}
+
+fn read_samples(edit reader: Reader, count: Size, error_limit: u16, turn_size: u16) -> Trial
+    fails Malformed {
   spec start = (old reader).cursor()
 
   claim if succeeds { result.samples.size == count }
@@ -178,7 +202,7 @@ fn read_samples(edit reader: Reader, count: Size, error_limit: u16) -> Trial fai
   }
 
   if count == 0 {
-    return Trial { samples: [], movements: [], error_limit, is_rest: [] }
+    return Trial { samples: [], movements: [], error_limit, is_rest: [], turn_size }
   }
 
   beats = timeline.get(edit reader, count)
@@ -196,7 +220,7 @@ fn read_samples(edit reader: Reader, count: Size, error_limit: u16) -> Trial fai
 
   (points, movements) = read_segments(edit reader, first, stops, Grid.for_limit(error_limit))
   is_rest = beats.map(beat => beat.is_rest)
-  Trial { samples: fill_in(beats, stops, points), movements, error_limit, is_rest }
+  Trial { samples: fill_in(beats, stops, points), movements, error_limit, is_rest, turn_size }
 }
 
 // Returns a point for each stop, and the movements.

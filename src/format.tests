@@ -5,24 +5,32 @@ import ./corrections { Momentum }
 import ./planner
 
 test "a later version is named, and not misread" {
-  var bytes: List<u8> = [2, 0, 0]
+  var bytes: List<u8> = [3, 0, 0]
   bytes.put_le32(crc.crc32(0, bytes))
-  expect read(bytes, 100) fails :unknown_version(2)
+  expect read(bytes, 100) fails :unknown_version(3)
 }
 
 test "a huge count with nothing behind it is refused" {
   var writer = Writer()
   put_once(edit writer, 1 << 50, usual_count_width)
   put_once(edit writer, 2, usual_limit_width)
-  expect read(seal(writer.finish()), 1 << 50) fails :damaged
+  expect read(seal(writer.finish(), plain_version), 1 << 50) fails :damaged
+}
+
+test "a turn size that's too large is refused" {
+  var writer = Writer()
+  put_once(edit writer, 0, usual_count_width)
+  put_once(edit writer, 2, usual_limit_width)
+  put_once(edit writer, each(u64(65_535), u64.max_value()), usual_turn_width)
+  expect read(seal(writer.finish(), turns_version), 0) fails :damaged
 }
 
 test "a stream that's too long or too short is refused, even with a right checksum" {
-  bytes = reach_coder.encode(participant.trial(1, :decides), 2, answers)
+  bytes = reach_coder.encode(participant.trial(1, :decides), 2, answers, u16(each(0, 10)))
   body = bytes[1..bytes.size - checksum_size]
-  expect read(seal(body), 1000) succeeds
-  expect read(seal(body + [0]), 1000) fails :damaged
-  expect read(seal(body[..body.size - 1]), 1000) fails :damaged
+  expect read(seal(body, bytes[0]), 1000) succeeds
+  expect read(seal(body + [0], bytes[0]), 1000) fails :damaged
+  expect read(seal(body[..body.size - 1], bytes[0]), 1000) fails :damaged
 }
 
 // Someone who forges a trial can give it a right checksum, so the reader can't rely on that.
@@ -30,13 +38,14 @@ test "a forged trial is refused, or is in order and within the limit" (changes: 
   samples = List.filled_by(30, i => Sample { time: i * 400_000, x: i32(i * i), y: i32(i / 2) })
   reaches = [Reach.rounded(900_000.0, 2_000_000.0, 9.0, 1.0) else panic("it's in range")].list()
   plan = Plan { reaches, momentum: :coast }
-  var contents = planner.plan_trial(samples, Tolerance { error_limit: 2, regions: [] })
+  tolerance = Tolerance { error_limit: 2, regions: [], turn_size: u16(each(0, 10)) }
+  var contents = planner.plan_trial(samples, tolerance)
   for edit each_plan in contents.plans { each_plan = plan }
   bytes = write(contents)
 
   var body = copy bytes[1..bytes.size - checksum_size]
   for (at, byte) in changes { body[Int(at) % body.size] = byte }
-  trial = read(seal(body), 40) catch _ { return }
+  trial = read(seal(body, bytes[0]), 40) catch _ { return }
   expect trial.samples.size <= 40 and trial.samples.map(sample => sample.time).is_sorted()
 }
 
@@ -94,10 +103,10 @@ fn bits_of(contents: Contents) -> Int {
 }
 
 // Returns how many movements and how many segments the trial has.
-fn expect_movements_pay(samples: [Sample], error_limit: u16) -> (Int, Int) {
-  stored = reach_coder.encode(samples, error_limit, answers)
+fn expect_movements_pay(samples: [Sample], error_limit: u16, turn_size: u16 = 0) -> (Int, Int) {
+  stored = reach_coder.encode(samples, error_limit, answers, turn_size)
   listed = reach_coder.decode(stored).movements
-  contents = planner.plan_trial(samples, Tolerance { error_limit, regions: answers })
+  contents = planner.plan_trial(samples, Tolerance { error_limit, regions: answers, turn_size })
   bits = bits_of(contents)
   expect write(contents) == stored
   expect stored.size == 1 + bits.ceil_div(8) + checksum_size
@@ -149,9 +158,15 @@ test "a stored trial takes more bits without any movement that it lists" (
   _ = expect_movements_pay(participant.trial(seed, behavior, Recorder { reports_rests }), limit)
 }
 
+test "so does one that keeps its turns" (seed: u16, behavior: Behavior, limit: SmallLimit) {
+  set_time_limit(120s)
+  _ = expect_movements_pay(participant.trial(seed, behavior), limit, seed % 12 + 1)
+}
+
 test "so does a trace of several segments, from a slow or a fast mouse" {
   set_time_limit(120s)
   recorder = each(Recorder {}, Recorder { interval: 1000.0, clock_unit: 100, lag: 100.0 })
-  (movements, segments) = expect_movements_pay(session(3, recorder), u16(each(2, 5)))
+  (limit, turn_size) = (u16(each(2, 5)), u16(each(0, 3)))
+  (movements, segments) = expect_movements_pay(session(3, recorder), limit, turn_size)
   expect movements >= 5 and segments >= 2
 }

@@ -5,6 +5,7 @@
 // the size of no other segment. That's what lets the encoder price a reach exactly.
 
 import ./corrections { Grid, Momentum, Target, Tolerance }
+import ./leeway { Leeway, leeways_for }
 import ./range_coder { Cost, Malformed, Meter, Reader, Sink, Symbol, cost_in, max_cost, raw_symbol }
 import ./reach { Reach, can_be_stored }
 import ./timeline { Beat }
@@ -62,12 +63,13 @@ pub fn split(samples: [Sample], tolerance: Tolerance) -> List<Segment> {
   beats = List.filled_by(samples.size, i => timeline.beat_at(samples, i))
   prove beats == timeline.beats_of(samples)
   stops = stops_in(beats)
+  leeways = leeways_for(samples, tolerance.turn_size)
   var segments = List<Segment>(), origin = 0
   while origin + 1 < stops.size {
     invariant origin == moves_in(segments, segments.size) and origin <= max(stops.size - 1, 0)
 
     size = next_size(stops[origin..], samples)
-    next = Segment(stops[origin..origin + size + 1], samples, tolerance)
+    next = Segment(stops[origin..origin + size + 1], samples, leeways, tolerance)
 
     segments.push(next)
     origin += size
@@ -102,17 +104,23 @@ fn next_size(stops: [Stop], samples: [Sample]) -> Size {
 pub data Segment { origin: Point, times: List<F64>, targets: List<Target>, tolerance: Tolerance }
   where targets.size > 0 and times.size == targets.size + 1
 
-pub fn Segment.new(stops: [Stop], samples: [Sample], tolerance: Tolerance) -> Segment {
+pub fn Segment.new(
+  stops: [Stop],
+  samples: [Sample],
+  leeways: [Leeway],
+  tolerance: Tolerance,
+) -> Segment {
   from tolerance
-  require stops.size >= 2
+  require stops.size >= 2, leeways.size == samples.size
   require stops.all(stop => stop.sample < samples.size)
   claim result.is_of(stops, samples, tolerance)
 
   targets = List.filled_by(stops.size - 1, i => {
-    point = samples[stops[i + 1].sample].point()
+    at = stops[i + 1].sample
+    point = samples[at].point()
     is_near_edge =
       tolerance.regions.any(region => region.has_edge_near(point, tolerance.error_limit))
-    Target { point, must_be_exact: must_be_exact(stops, i + 1), is_near_edge }
+    Target { point, must_be_exact: must_be_exact(stops, i + 1), is_near_edge, leeway: leeways[at] }
   })
 
   Segment { origin: samples[stops[0].sample].point(), times: times_of(stops), targets, tolerance }

@@ -31,7 +31,8 @@ test "the right reach makes a segment smaller, and it reads back" {
   })
 
   stops = stops_of(samples)
-  segment = Segment(stops, samples, Tolerance { error_limit: 2, regions: [] })
+  segment =
+    Segment(stops, samples, leeways_for(samples, 0), Tolerance { error_limit: 2, regions: [] })
   middle = 262_144.0 + 16_000.0 - F64(stops[1].time)
   right = Reach.rounded(middle, 524_288.0, 200.0, 0.0) else panic("it's in range")
   plan = Plan { reaches: [right], momentum: :hold }

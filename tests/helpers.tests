@@ -28,3 +28,25 @@ pub fn walk(steps: [(Nudge, Nudge)]) -> List<Sample> {
 pub fn listed(samples: [Sample], size: u16) -> Text {
   turns(samples, size).map(turn => "{turn.sample} {turn.heading.name}").join(", ")
 }
+
+// Tries the turn size, and the sizes on both sides of each at which a turn drops out.
+pub fn expect_turns_kept(original: [Sample], restored: [Sample], turn_size: u16) {
+  var size = turn_size
+  loop {
+    found = turns(original, size)
+    expect turns(restored, size) == found
+    expect found.all(turn => restored[turn.sample] == original[turn.sample])
+
+    var same = size, step = 1 << 15
+    while step > 0 {
+      if u16.of(Int(same) + step) is some(larger) and turns(original, larger) == found {
+        same = larger
+      }
+
+      step /= 2
+    }
+
+    expect turns(restored, same) == found
+    size = same.checked_add(1) else break
+  }
+}

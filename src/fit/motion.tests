@@ -1,4 +1,5 @@
 import ../corrections { Tolerance }
+import ../leeway { leeways_for }
 import ../segment { Stop }
 import ../trace { Sample }
 import ./helpers { motion_of }
@@ -6,7 +7,11 @@ import ./helpers { motion_of }
 test "a fast mouse is thinned to knots, which cover its whole distance" {
   samples = List.filled_by(30, i => Sample { time: i * 1000, x: i32(3 * i), y: 0 })
   stops = List.filled_by(30, i => Stop { sample: i, time: i * 1000, has_click: false })
-  motion = Motion.of(Segment(stops, samples, Tolerance { error_limit: 2, regions: [] }))
+  motion = Motion.of(Segment(stops, samples, leeways_for(samples, 0), Tolerance {
+    error_limit: 2,
+    regions: [],
+  }))
+
   expect motion.times[..5] == [-1.0, 11.0, 23.0, 28.0, 28.0]
   expect motion.across[..4] == [12.0, 12.0, 5.0, 0.0]
 }

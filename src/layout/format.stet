@@ -11,10 +11,10 @@ pub spec fn stores(bytes: [u8], contents: Contents) -> Bool {
     and spells(bytes[1..end], contents.symbols())
 }
 
-// Whether the bytes begin with this version, and end with their checksum.
+// Whether the bytes begin with a known version, and end with their checksum.
 pub spec fn is_sealed(bytes: [u8]) -> Bool {
   end = bytes.size - checksum_size
-  end > 0 and bytes[0] == version and bytes.load_le32(end) == crc.crc32(0, bytes[..end])
+  end > 0 and bytes[0] is 1 | 2 and bytes.load_le32(end) == crc.crc32(0, bytes[..end])
 }
 
 pub spec fn Contents.is_restored_by(self, trial: Trial) -> Bool {
