@@ -7,7 +7,7 @@
 // The samples may use their leeways in any combination, so a segment can still be priced by itself.
 
 import ./trace { Heading, Sample }
-import ./turning { TurnSize }
+import ./turning { Leg, TurnSize }
 
 // No error limit is larger, so this much leeway rules out nothing.
 const ample = u16.max_value()
@@ -42,34 +42,14 @@ pub fn leeways_for(samples: [Sample], turn_size: u16) -> List<Leeway> {
   leeways
 }
 
-// The samples from one turn to the next, with both ends. The first leg starts at the first sample,
-// and the last ends at the last.
-data Leg { start: Size, end: Size, heading: Heading }
-
 fn keep_axis(edit leeways: [Leeway], samples: [Sample], forward: Heading, size: TurnSize) {
   require 0 < samples.size == leeways.size
 
-  route = turning.follow(samples, forward, size)
-  last = samples.size - 1
+  legs = turning.legs(samples, forward, size)
 
   // With no turn to keep, it's enough to add none.
-  if route.turns.is_empty() {
-    return add_no_turn(
-      edit leeways,
-      samples,
-      Leg { start: 0, end: last, heading: route.heading },
-      size,
-    )
-  }
-
-  var start = 0
-  for turn in route.turns {
-    leg = Leg { start, end: turn.sample, heading: turn.heading.opposite() }
-    keep_leg(edit leeways, samples, leg, size)
-    start = turn.sample
-  }
-
-  keep_leg(edit leeways, samples, Leg { start, end: last, heading: route.heading }, size)
+  if legs.size == 1 { return add_no_turn(edit leeways, samples, legs[0], size) }
+  for leg in legs { keep_leg(edit leeways, samples, leg, size) }
 }
 
 fn keep_leg(edit leeways: [Leeway], samples: [Sample], leg: Leg, size: TurnSize) {

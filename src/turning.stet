@@ -1,6 +1,7 @@
 // Finds where the pointer turned back. Each axis is followed by itself, and is named by its forward
 // heading, which is :right or :down.
 
+import ./swings { are_legs, comes_next, is_under_way, never_goes_back }
 import ./promises { Course, course_of, extent, opposite_of, turns_of }
 import ./trace { Heading, Sample, Turn }
 
@@ -12,37 +13,59 @@ pub fn turns(samples: [Sample], size: u16) -> List<Turn> {
   if size == 0 { return [] }
 
   // The sort is stable, so x stays before y.
-  both = follow(samples, :right, size).turns + follow(samples, :down, size).turns
+  both = turns_along(samples, :right, size) + turns_along(samples, :down, size)
   both.sorted_by(turn => turn.sample)
 }
 
-// The turns along one axis, and the heading at the end. That's forward if none was ever set.
-pub data Route { turns: List<Turn>, heading: Heading }
+fn turns_along(samples: [Sample], forward: Heading, size: TurnSize) -> List<Turn> {
+  claim result == course_of(samples, samples.size, forward, size).turns
 
-pub fn follow(samples: [Sample], forward: Heading, size: TurnSize) -> Route {
-  spec course = course_of(samples, samples.size, forward, size)
+  if samples.size == 0 { return [] }
+  legs(samples, forward, size)[1..].map(leg => Turn { sample: leg.start, heading: leg.heading })
+}
 
-  claim result.turns == course.turns
-  claim result.heading == if course.way is :set(heading, _, _) { heading } else { forward }
+// The samples from one turn to the next, with both ends. The first leg starts at the first sample,
+// and the last ends at the last.
+pub data Leg { start: Size, end: Size, heading: Heading }
 
-  (first, start) = set_off(samples, forward, size) else return Route { turns: [], heading: forward }
-  var found = List<Turn>(), heading = first, far = start
-  for at in start + 1..samples.size {
-    invariant far < at
-      and course_of(samples, at, forward, size)
-        == Course { turns: found, way: :set(heading, far, extent(heading, samples[far])) }
+// Cuts a trace at its turns along one axis. If no heading is ever set, the one leg goes forward.
+pub fn legs(samples: [Sample], forward: Heading, size: TurnSize) -> List<Leg> {
+  require samples.size > 0
+  claim result.size > 0
+  claim begins_at_turns(result, course_of(samples, samples.size, forward, size).turns)
+  claim are_legs(result, samples, forward, size) and result[result.size - 1].end == samples.size - 1
 
-    gain = heading.extent(samples[at]) - heading.extent(samples[far])
+  last = samples.size - 1
+  (first, set_at) =
+    set_off(samples, forward, size) else return [Leg { start: 0, end: last, heading: forward }]
+
+  // The leg that's under way ends at its far point so far.
+  var found = List<Leg>(), leg = Leg { start: 0, end: set_at, heading: first }
+  for at in set_at + 1..samples.size {
+    invariant leg.start <= leg.end < at
+    invariant course_of(samples, at, forward, size).way
+      == :set(leg.heading, leg.end, extent(leg.heading, samples[leg.end]))
+    invariant begins_at_turns(found + [leg], course_of(samples, at, forward, size).turns)
+    invariant are_legs(found, samples, forward, size) and comes_next(leg, found, forward)
+    invariant is_under_way(leg, at, samples, size)
+
+    gain = leg.heading.extent(samples[at]) - leg.heading.extent(samples[leg.end])
     if gain > 0 {
-      far = at
+      leg.end = at
     } else if -gain >= size {
-      heading = heading.opposite()
-      found.push(Turn { sample: far, heading })
-      far = at
+      found.push(leg)
+      leg = Leg { start: leg.end, end: at, heading: leg.heading.opposite() }
     }
   }
 
-  Route { turns: found, heading }
+  found.push(Leg { ..leg, end: last })
+  found
+}
+
+spec fn begins_at_turns(legs: [Leg], turns: [Turn]) -> Bool {
+  legs.size == turns.size + 1 and every i in 0..turns.size {
+    turns[i].sample == legs[i + 1].start and turns[i].heading == legs[i + 1].heading
+  }
 }
 
 // Returns the first heading, and the sample that sets it.
@@ -56,9 +79,18 @@ fn set_off(samples: [Sample], forward: Heading, size: TurnSize) -> (Heading, Siz
     course.turns.size == 0 and course.way is :unset(_, _)
   }
 
+  claim if result is some((heading, at)) {
+    is_under_way(Leg { start: 0, end: at, heading }, at + 1, samples, size)
+  } else {
+    never_goes_back(samples, 0, samples.size, forward, size)
+  }
+
+  claim if result is some((heading, _)) { heading == forward or heading == opposite_of(forward) }
+
   var low = forward.extent(try samples.first()), high = low
   for at in 1..samples.size {
     invariant course_of(samples, at, forward, size) == Course { turns: [], way: :unset(low, high) }
+    invariant high - low < size and every k in 0..at { low <= extent(forward, samples[k]) <= high }
 
     here = forward.extent(samples[at])
     if here - low >= size { return (forward, at) }
