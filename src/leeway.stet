@@ -6,14 +6,20 @@
 //
 // The samples may use their leeways in any combination, so a segment can still be priced by itself.
 
+import ./promises { extent, is_exact, keeps_turns, keeps_turns_along, opposite_of, rests }
+import ./swings { are_legs, extends_alike, far_point, is_leg, is_leg_kept, never_goes_back }
 import ./trace { Heading, Sample }
 import ./turning { Leg, TurnSize }
+
+part leeway_terms
 
 // No error limit is larger, so this much leeway rules out nothing.
 const ample = u16.max_value()
 
 // How far a sample may be moved in each heading.
 pub data Leeway { left: u16 = ample, right: u16 = ample, up: u16 = ample, down: u16 = ample }
+
+const no_leeway = Leeway { left: 0, right: 0, up: 0, down: 0 }
 
 pub inline fn Leeway.allows(self, across: Int, down: Int) -> Bool {
   (-Int(@left) <= across) & (across <= @right) & (-Int(@up) <= down) & (down <= @down)
@@ -32,6 +38,9 @@ fn Leeway.toward(self, heading: Heading) -> edit u16 {
 // leeway covers both.
 pub fn leeways_for(samples: [Sample], turn_size: u16) -> List<Leeway> {
   claim result.size == samples.size
+  claim every restored: List<Sample> {
+    if moves_fit(samples, restored, result) { keeps_turns(samples, restored, turn_size) }
+  }
 
   var leeways = List.filled(samples.size, Leeway {})
   if turn_size == 0 or samples.size == 0 { return leeways }
@@ -39,56 +48,103 @@ pub fn leeways_for(samples: [Sample], turn_size: u16) -> List<Leeway> {
   keep_axis(edit leeways, samples, :right, turn_size)
   keep_axis(edit leeways, samples, :down, turn_size)
   share_with_rests(edit leeways, samples)
+  prove every restored: List<Sample> {
+    if moves_fit(samples, restored, leeways) { all_fit(samples, restored, leeways) }
+  } by {
+    rests_fit_too(samples, restored, leeways, samples.size)
+  }
+
   leeways
 }
 
 fn keep_axis(edit leeways: [Leeway], samples: [Sample], forward: Heading, size: TurnSize) {
   require 0 < samples.size == leeways.size
+  claim is_narrower(leeways, old leeways)
+  claim every restored: List<Sample> {
+    if all_fit(samples, restored, leeways) { keeps_turns_along(samples, restored, forward, size) }
+  }
 
   legs = turning.legs(samples, forward, size)
+  if legs.size == 1 {
+    // With no turn to keep, it's enough to add none.
+    add_no_turn(edit leeways, samples, legs[0], size)
+  } else {
+    for i, leg in legs {
+      invariant is_narrower(leeways, old leeways)
+      invariant every restored: List<Sample> {
+        if all_fit(samples, restored, leeways) {
+          every k in 0..i { is_leg_kept(samples, restored, legs[k], size) }
+        }
+      }
 
-  // With no turn to keep, it's enough to add none.
-  if legs.size == 1 { return add_no_turn(edit leeways, samples, legs[0], size) }
-  for leg in legs { keep_leg(edit leeways, samples, leg, size) }
+      keep_leg(edit leeways, samples, leg, size)
+    }
+  }
+
+  prove every restored: List<Sample> {
+    if all_fit(samples, restored, leeways) { keeps_turns_along(samples, restored, forward, size) }
+  } by {
+    swings.kept_legs_keep_an_axis(samples, restored, legs, forward, size)
+  }
 }
 
 fn keep_leg(edit leeways: [Leeway], samples: [Sample], leg: Leg, size: TurnSize) {
   require leg.start <= leg.end < samples.size == leeways.size
+  proved require is_leg(leg, samples, size)
+  claim is_narrower(leeways, old leeways)
+  claim every restored: List<Sample> {
+    if all_fit(samples, restored, leeways) { is_leg_kept(samples, restored, leg, size) }
+  }
 
   Leg { start, end, heading } = leg
-  leeways[start] = Leeway { left: 0, right: 0, up: 0, down: 0 }
+  (leeways[start], leeways[end]) = (no_leeway, no_leeway)
   add_no_turn(edit leeways, samples, leg, size)
   keep_extent(edit leeways, samples, leg, heading, end)
   keep_extent(edit leeways, samples, leg, heading.opposite(), start)
-
-  // Of equals the earliest is the turn, so none before it may get as far.
-  if end < samples.size - 1 {
-    for at in start..end {
-      narrow(
-        edit leeways,
-        at,
-        heading,
-        heading.extent(samples[end]) - heading.extent(samples[at]) - 1,
-      )
-    }
-  }
+  if end < samples.size - 1 { keep_turn_earliest(edit leeways, samples, leg) }
 }
 
 // Keeps each sample of a leg from ending up `size` behind an earlier one. Any two share what they
 // have to spare: the earlier may go ahead by one half, and the later may fall behind by the other.
 fn add_no_turn(edit leeways: [Leeway], samples: [Sample], leg: Leg, size: TurnSize) {
   require leg.start <= leg.end < samples.size == leeways.size
+  proved require never_goes_back(samples, leg.start, leg.end + 1, leg.heading, size)
+  claim is_narrower(leeways, old leeways)
+  claim every restored: List<Sample> {
+    if all_fit(samples, restored, leeways) {
+      never_goes_back(restored, leg.start, leg.end + 1, leg.heading, size)
+    }
+  }
 
   Leg { start, end, heading } = leg
   var most = heading.extent(samples[start])
   for at in start + 1..end + 1 {
+    invariant is_narrower(leeways, old leeways)
+    invariant every j in start..at { extent(heading, samples[j]) <= most }
+    invariant every k in at..end + 1 { most - extent(heading, samples[k]) < size }
+    invariant every k in start..at {
+      every j in start..k {
+        2 * leeways[k].toward(opposite_of(heading)) <= gain(samples, j, k, heading) + size
+      }
+    }
+
     here = heading.extent(samples[at])
     narrow(edit leeways, at, heading.opposite(), (here - most + size) / 2)
     most = max(most, here)
   }
 
+  spec halfway = leeways
   var least = heading.extent(samples[end])
   for at in reverse start..end {
+    invariant is_narrower(leeways, halfway)
+    invariant every k in at..end + 1 { extent(heading, samples[k]) >= least }
+    invariant every j in start..at { extent(heading, samples[j]) - least < size }
+    invariant every k in at..end + 1 {
+      every j in at..k {
+        2 * leeways[j].toward(heading) < gain(samples, j, k, heading) + size
+      }
+    }
+
     here = heading.extent(samples[at])
     narrow(edit leeways, at, heading, (least - here + size - 1) / 2)
     least = min(least, here)
@@ -99,22 +155,52 @@ fn add_no_turn(edit leeways: [Leeway], samples: [Sample], leg: Leg, size: TurnSi
 // the sample `exact` goes as far as any, it's the one that's held there, since that costs nothing.
 fn keep_extent(edit leeways: [Leeway], samples: [Sample], leg: Leg, heading: Heading, exact: Size) {
   require leg.start <= exact <= leg.end < samples.size == leeways.size
+  claim is_narrower(leeways, old leeways)
+  claim every restored: List<Sample> {
+    if all_fit(samples, restored, leeways) { extends_alike(samples, restored, leg, heading) }
+  }
 
   var far = exact
   for at in leg.start..leg.end + 1 {
+    invariant leg.start <= far <= leg.end
+    invariant every k in leg.start..at { gain(samples, k, far, heading) >= 0 }
+
     if heading.extent(samples[at]) > heading.extent(samples[far]) { far = at }
   }
 
   narrow(edit leeways, far, heading.opposite(), 0)
   for at in leg.start..leg.end + 1 {
+    invariant is_narrower(leeways, old leeways) and leeways[far].toward(opposite_of(heading)) == 0
+    invariant every k in leg.start..at {
+      leeways[k].toward(heading) <= gain(samples, k, far, heading)
+    }
+
     narrow(edit leeways, at, heading, heading.extent(samples[far]) - heading.extent(samples[at]))
+  }
+}
+
+// Of equals the earliest is the turn, so no sample before it may get as far.
+fn keep_turn_earliest(edit leeways: [Leeway], samples: [Sample], leg: Leg) {
+  require leg.start <= leg.end < samples.size == leeways.size
+  proved require every k in leg.start..leg.end { gain(samples, k, leg.end, leg.heading) > 0 }
+  claim is_narrower(leeways, old leeways)
+  claim every k in leg.start..leg.end {
+    leeways[k].toward(leg.heading) < gain(samples, k, leg.end, leg.heading)
+  }
+
+  turn = leg.heading.extent(samples[leg.end])
+  for at in leg.start..leg.end {
+    narrow(edit leeways, at, leg.heading, turn - leg.heading.extent(samples[at]) - 1)
   }
 }
 
 fn share_with_rests(edit leeways: [Leeway], samples: [Sample]) {
   require samples.size == leeways.size
+  claim is_narrower(leeways, old leeways) and covers_rests(leeways, samples, 1)
 
   for at in reverse 1..samples.size {
+    invariant is_narrower(leeways, old leeways) and covers_rests(leeways, samples, at)
+
     if samples[at].point() != samples[at - 1].point() { continue }
 
     (first, rest) = (leeways[at - 1], leeways[at])
@@ -129,6 +215,7 @@ fn share_with_rests(edit leeways: [Leeway], samples: [Sample]) {
 
 fn narrow(edit leeways: [Leeway], at: Size, heading: Heading, room: Int) {
   require at < leeways.size, room >= 0
+  claim is_narrower(leeways, old leeways) and leeways[at].toward(heading) <= room
 
   edit side = leeways[at].toward(heading)
   if room < side { side = u16(room) }

@@ -110,6 +110,34 @@ pub spec fn is_pause(pause: Pause, samples: [Sample], is_rest: [Bool], shortest:
     and length > 0
 }
 
+// Rule 9. A turn size of 0 promises nothing.
+pub spec fn keeps_turns(original: [Sample], restored: [Sample], turn_size: Int) -> Bool {
+  turn_size == 0
+    or (keeps_turns_along(original, restored, :right, turn_size)
+      and keeps_turns_along(original, restored, :down, turn_size))
+}
+
+pub spec fn keeps_turns_along(
+  original: [Sample],
+  restored: [Sample],
+  forward: Heading,
+  turn_size: Int,
+) -> Bool {
+  restored.size == original.size <= 1 << 48 and every size: Int {
+    if size >= turn_size {
+      turns = course_of(original, original.size, forward, size).turns
+      course_of(restored, restored.size, forward, size).turns == turns
+        and every turn in turns { is_exact(original, restored, turn.sample) }
+    }
+  }
+}
+
+pub spec fn is_exact(original: [Sample], restored: [Sample], at: Int) -> Bool {
+  0 <= at < original.size == restored.size
+    and restored[at].x == original[at].x
+    and restored[at].y == original[at].y
+}
+
 // The turns of both axes by sample, with x before y at the same one.
 pub spec fn turns_of(samples: [Sample], size: Int) -> [Turn] {
   require samples.size <= 1 << 48

@@ -1,7 +1,7 @@
 // Why two traces whose legs are alike have the same turns, at the legs' size and any larger. Only
 // proofs use this.
 
-import ./promises { Course, course_of, extent, opposite_of }
+import ./promises { Course, course_of, extent, is_exact, keeps_turns_along, opposite_of }
 import ./trace { Heading, Sample }
 import ./turning { Leg }
 
@@ -65,4 +65,194 @@ pub spec fn is_under_way(leg: Leg, count: Int, samples: [Sample], size: Int) -> 
         and every k in start..count {
           extent(heading, samples[k]) >= extent(heading, samples[start])
         }))
+}
+
+// The earliest sample from `start` to `end` that goes as far in a heading as any.
+pub spec fn far_point(samples: [Sample], start: Size, end: Size, heading: Heading) -> Size {
+  require start <= end < samples.size
+  claim start <= result <= end
+  claim every k in start..end + 1 {
+    extent(heading, samples[k]) <= extent(heading, samples[result])
+  }
+
+  claim every k in start..result {
+    extent(heading, samples[k]) < extent(heading, samples[result])
+  }
+
+  decreases end
+
+  if end == start { return start }
+  before = far_point(samples, start, end - 1, heading)
+  if extent(heading, samples[end]) > extent(heading, samples[before]) { end } else { before }
+}
+
+// Whether a leg goes just as far in a heading in both traces.
+pub spec fn extends_alike(
+  samples: [Sample],
+  restored: [Sample],
+  leg: Leg,
+  heading: Heading,
+) -> Bool {
+  leg.start <= leg.end < samples.size == restored.size
+    and extent(heading, restored[far_point(restored, leg.start, leg.end, heading)])
+      == extent(heading, samples[far_point(samples, leg.start, leg.end, heading)])
+}
+
+// All that a restored trace has to keep of a leg.
+pub spec fn is_leg_kept(samples: [Sample], restored: [Sample], leg: Leg, size: Int) -> Bool {
+  is_leg(leg, restored, size)
+    and is_exact(samples, restored, leg.start)
+    and is_exact(samples, restored, leg.end)
+    and extends_alike(samples, restored, leg, leg.heading)
+    and extends_alike(samples, restored, leg, opposite_of(leg.heading))
+}
+
+// Whether a course has taken in a sample's position, so that meeting it again would change nothing.
+spec fn has_seen(course: Course, sample: Sample, forward: Heading, size: Int) -> Bool {
+  match course.way {
+    :unset(low, high) => low <= extent(forward, sample) <= high and high - low < size
+    :set(heading, _, farthest) =>
+      is_along(heading, forward) and farthest - size < extent(heading, sample) <= farthest
+  }
+}
+
+proof fn the_last_sample_is_seen(samples: [Sample], at: Size, forward: Heading, size: Int) {
+  require at < samples.size <= 1 << 48, size > 0
+  claim has_seen(course_of(samples, at + 1, forward, size), samples[at], forward, size)
+  decreases at
+
+  if at > 0 { the_last_sample_is_seen(samples, at - 1, forward, size) }
+}
+
+// The course after two jumps: to a leg's rearmost sample up to `at`, and then to its farthest.
+spec fn jumped(samples: [Sample], leg: Leg, at: Size, forward: Heading, size: Int) -> Course {
+  require leg.start <= at < samples.size <= 1 << 48
+
+  rear = far_point(samples, leg.start, at, opposite_of(leg.heading))
+  far = far_point(samples, leg.start, at, leg.heading)
+  course_of(samples, leg.start + 1, forward, size)
+    .after(rear, samples[rear], forward, size)
+    .after(far, samples[far], forward, size)
+}
+
+proof fn a_leg_acts_as_a_jump(samples: [Sample], leg: Leg, at: Size, forward: Heading, size: Int) {
+  require is_leg(leg, samples, size), is_along(leg.heading, forward), size > 0
+  require leg.start <= at <= leg.end, samples.size <= 1 << 48
+  claim course_of(samples, at + 1, forward, size) == jumped(samples, leg, at, forward, size)
+  decreases at
+
+  the_last_sample_is_seen(samples, leg.start, forward, size)
+  if at > leg.start { a_leg_acts_as_a_jump(samples, leg, at - 1, forward, size) }
+}
+
+// Whether both traces have the same turns along an axis so far, each at its exact position.
+spec fn turn_alike(
+  samples: [Sample],
+  restored: [Sample],
+  count: Int,
+  forward: Heading,
+  size: Int,
+) -> Bool {
+  require 0 <= count <= samples.size <= 1 << 48, restored.size == samples.size
+
+  turns = course_of(samples, count, forward, size).turns
+  course_of(restored, count, forward, size).turns == turns
+    and every turn in turns { is_exact(samples, restored, turn.sample) }
+}
+
+// Whether they also have the same heading and the same far point, which is exact.
+spec fn are_in_step(
+  samples: [Sample],
+  restored: [Sample],
+  count: Int,
+  forward: Heading,
+  size: Int,
+) -> Bool {
+  require 0 <= count <= samples.size <= 1 << 48, restored.size == samples.size
+
+  way = course_of(samples, count, forward, size).way
+  turn_alike(samples, restored, count, forward, size)
+    and course_of(restored, count, forward, size).way == way
+    and if way is :set(_, far, _) { is_exact(samples, restored, far) }
+}
+
+proof fn a_kept_leg_keeps_its_turns(
+  samples: [Sample],
+  restored: [Sample],
+  leg: Leg,
+  forward: Heading,
+  size: Int,
+) {
+  require restored.size == samples.size <= 1 << 48, size > 0, is_along(leg.heading, forward)
+  require is_leg(leg, samples, size), is_leg_kept(samples, restored, leg, size)
+  require are_in_step(samples, restored, leg.start + 1, forward, size)
+  claim turn_alike(samples, restored, leg.end + 1, forward, size)
+  claim if leg.end < samples.size - 1 { are_in_step(samples, restored, leg.end + 1, forward, size) }
+
+  a_leg_acts_as_a_jump(samples, leg, leg.end, forward, size)
+  a_leg_acts_as_a_jump(restored, leg, leg.end, forward, size)
+  the_last_sample_is_seen(samples, leg.start, forward, size)
+}
+
+proof fn kept_legs_keep_their_turns(
+  samples: [Sample],
+  restored: [Sample],
+  legs: [Leg],
+  at: Int,
+  forward: Heading,
+  size: Int,
+  larger: Int,
+) {
+  require restored.size == samples.size <= 1 << 48, 0 < size <= larger, 0 <= at < legs.size
+  require are_legs(legs, samples, forward, size)
+  require every leg in legs { is_leg_kept(samples, restored, leg, size) }
+  claim turn_alike(samples, restored, legs[at].end + 1, forward, larger)
+  claim if legs[at].end < samples.size - 1 {
+    are_in_step(samples, restored, legs[at].end + 1, forward, larger)
+  }
+
+  decreases at
+
+  if at > 0 {
+    kept_legs_keep_their_turns(samples, restored, legs, at - 1, forward, size, larger)
+  }
+
+  a_kept_leg_keeps_its_turns(samples, restored, legs[at], forward, larger)
+}
+
+proof fn one_way_has_no_turns(samples: [Sample], leg: Leg, forward: Heading, size: Int) {
+  require leg.start == 0, leg.end == samples.size - 1, samples.size <= 1 << 48
+  require is_leg(leg, samples, size), is_along(leg.heading, forward), size > 0
+  claim course_of(samples, samples.size, forward, size).turns.size == 0
+
+  a_leg_acts_as_a_jump(samples, leg, leg.end, forward, size)
+}
+
+pub proof fn kept_legs_keep_an_axis(
+  samples: [Sample],
+  restored: [Sample],
+  legs: [Leg],
+  forward: Heading,
+  size: Int,
+) {
+  require restored.size == samples.size <= 1 << 48, size > 0, legs.size > 0
+  require are_legs(legs, samples, forward, size), legs[legs.size - 1].end == samples.size - 1
+  require if legs.size == 1 {
+    is_leg(legs[0], restored, size)
+  } else {
+    every leg in legs { is_leg_kept(samples, restored, leg, size) }
+  }
+
+  claim keeps_turns_along(samples, restored, forward, size)
+
+  prove every larger: Int {
+    if larger >= size { turn_alike(samples, restored, samples.size, forward, larger) }
+  } by {
+    if legs.size == 1 {
+      one_way_has_no_turns(samples, legs[0], forward, larger)
+      one_way_has_no_turns(restored, legs[0], forward, larger)
+    } else {
+      kept_legs_keep_their_turns(samples, restored, legs, legs.size - 1, forward, size, larger)
+    }
+  }
 }
