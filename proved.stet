@@ -1,10 +1,10 @@
 // Rules that take several of the package's calls to state.
 
-import ./reach_coder { Entry, Pause, Region, Sample, decode, encode, entries, pauses }
+import ./reach_coder { Entry, Pause, Region, Sample, decode, encode, entries, pauses, turns }
 import ./src/lengths
 import ./src/promises {
-  is_before, is_entry, is_in_order, keeps_promises, keeps_promises_at, lists_entries, lists_pauses,
-  rests,
+  is_before, is_entry, is_exact, is_in_order, keeps_promises, keeps_promises_at, lists_entries,
+  lists_pauses, rests,
 }
 
 spec fn is_sorted(samples: [Sample]) -> Bool {
@@ -12,14 +12,39 @@ spec fn is_sorted(samples: [Sample]) -> Bool {
 }
 
 // Rule 3, as a researcher would check it.
-pub fn entries_are_kept(samples: [Sample], error_limit: u16, regions: [Region]) -> Bool {
+pub fn entries_are_kept(
+  samples: [Sample],
+  error_limit: u16,
+  regions: [Region],
+  turn_size: u16,
+) -> Bool {
   claim if is_sorted(samples) { succeeds and result }
 
-  restored = decode(encode(samples, error_limit, regions), samples.size).samples
+  restored = decode(encode(samples, error_limit, regions, turn_size), samples.size).samples
   (now, was) = (entries(restored, regions), entries(samples, regions))
 
   proof one_order(now, was)
   now == was
+}
+
+// Rule 9, as a researcher would check it.
+pub fn turns_are_kept(
+  samples: [Sample],
+  error_limit: u16,
+  regions: [Region],
+  turn_size: u16,
+  size: u16,
+) -> Bool {
+  claim if is_sorted(samples) and 0 < turn_size <= size { succeeds and result }
+
+  restored = decode(encode(samples, error_limit, regions, turn_size), samples.size).samples
+  found = turns(restored, size)
+
+  prove if 0 < turn_size <= size {
+    every turn in found { is_exact(samples, restored, turn.sample) }
+  }
+
+  found == turns(samples, size) and found.all(turn => restored[turn.sample] == samples[turn.sample])
 }
 
 // Rule 10. The claim looks only at the recording.
@@ -27,6 +52,7 @@ pub fn restored_pauses(
   samples: [Sample],
   error_limit: u16,
   regions: [Region],
+  turn_size: u16,
   shortest: Int,
 ) -> List<Pause> {
   spec is_rest = range_list(0, samples.size).map(i => rests(samples, i))
@@ -35,14 +61,14 @@ pub fn restored_pauses(
     succeeds and lists_pauses(result, samples, is_rest, shortest)
   }
 
-  pauses(decode(encode(samples, error_limit, regions), samples.size), shortest)
+  pauses(decode(encode(samples, error_limit, regions, turn_size), samples.size), shortest)
 }
 
 // With a limit of 0, nothing is lost.
-pub fn is_lossless(samples: [Sample], regions: [Region]) -> Bool {
+pub fn is_lossless(samples: [Sample], regions: [Region], turn_size: u16) -> Bool {
   claim if is_sorted(samples) { succeeds and result }
 
-  restored = decode(encode(samples, 0, regions), samples.size).samples
+  restored = decode(encode(samples, 0, regions, turn_size), samples.size).samples
 
   restored == samples
 }

@@ -60,8 +60,10 @@ export fn encode(
     every max_samples: Size {
       if max_samples >= samples.size {
         promises.keeps_promises(samples, decode(result, max_samples).samples, error_limit, regions)
+          and promises.keeps_turns(samples, decode(result, max_samples).samples, turn_size)
           and promises.marks_rests(decode(result, max_samples).is_rest, samples)
           and decode(result, max_samples).error_limit == error_limit
+          and decode(result, max_samples).turn_size == turn_size
       }
     }
   }
@@ -82,16 +84,23 @@ export fn encode(
 
   // The caller may well delete the original, so what's stored is read back and checked first. That
   // is proved to pass, so only a fault in the machine or the compiler could fail it.
-  if not restores(bytes, samples, error_limit, regions) {
+  if not restores(bytes, samples, error_limit, regions, turn_size) {
     panic("the trial wasn't stored faithfully")
   }
 
   bytes
 }
 
-fn restores(bytes: [u8], samples: [Sample], error_limit: u16, regions: [Region]) -> Bool {
+fn restores(
+  bytes: [u8],
+  samples: [Sample],
+  error_limit: u16,
+  regions: [Region],
+  turn_size: u16,
+) -> Bool {
   trial = decode(bytes, samples.size) catch _ { return false }
   fidelity.is_faithful(samples, trial.samples, error_limit, regions)
+    and fidelity.has_same_turns(samples, trial.samples, turn_size)
 }
 
 // Restores a trial. A byte can stand for a thousand samples, so pass `max_samples` for bytes that

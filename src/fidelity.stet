@@ -1,8 +1,9 @@
 // What a restored trial has to share with its original. This knows nothing of the format, so it
 // can judge the encoder's work.
 
-import ./promises { keeps_promises, keeps_promises_at }
+import ./promises { keeps_promises, keeps_promises_at, keeps_turns }
 import ./trace { Region, Sample, are_in_same_regions }
+import ./turning { turns }
 
 pub fn is_faithful(
   original: [Sample],
@@ -25,4 +26,13 @@ pub fn is_faithful(
   }
 
   true
+}
+
+// This looks at one size only, since trying every larger one would take too long.
+pub fn has_same_turns(original: [Sample], restored: [Sample], turn_size: u16) -> Bool {
+  claim if keeps_turns(original, restored, turn_size) { result }
+
+  found = turns(original, turn_size)
+  turns(restored, turn_size) == found
+    and found.all(turn => restored.get(turn.sample)?.point() == original.get(turn.sample)?.point())
 }

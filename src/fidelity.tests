@@ -55,3 +55,13 @@ test "a rest that has become a movement is rejected" {
 test "an exact copy is always accepted" (samples: List<Sample>, regions: List<Region>) {
   expect is_faithful(samples, samples, 0, regions)
 }
+
+test "a turn that's lost, added, late or off its position is rejected" {
+  zigzag = [i32(0), 9, 8, 0, 0].map(x => Sample { time: 0, x, y: 0 })
+  expect has_same_turns(zigzag, zigzag, 5)
+
+  (at, x, y) = each((0, 5, 0), (4, 5, 0), (2, 10, 0), (1, 10, 0), (1, 9, 1))
+  var restored = copy zigzag
+  restored[at] = Sample { time: 0, x: i32(x), y: i32(y) }
+  expect not has_same_turns(zigzag, restored, 5) and has_same_turns(zigzag, restored, 0)
+}

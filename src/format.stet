@@ -17,8 +17,11 @@
 import crc
 import leb128
 import ./corrections { Grid, Step, Tolerance }
+import ./leeway { Leeway, leeways_for, moves_fit }
 import ./numbers { get_once, once_symbols, put_once }
-import ./promises { holds, is_no_longer, keeps_promises, keeps_promises_at, marks_rests, rests }
+import ./promises {
+  holds, is_no_longer, keeps_promises, keeps_promises_at, keeps_turns, marks_rests, rests,
+}
 import ./range_coder { Malformed, Reader, Sink, Symbol, Writer, cost_in, raw_symbol, spells }
 import ./reach { Reach, can_be_stored }
 import ./segment { Plan, Segment, Stop, end_of, is_at, is_split, is_stop_of, moves_in, stops_for }
@@ -129,11 +132,16 @@ fn put_body(edit writer: Writer, contents: Contents) {
 }
 
 fn put_turn_size(edit writer: Writer, turn_size: u16) {
+  claim writer.symbols() == old writer.symbols() + turn_size_symbols(turn_size)
+
   if turn_size > 0 { put_once(edit writer, turn_size - 1, usual_turn_width) }
 }
 
 fn seal(body: [u8], version: u8) -> List<u8> {
-  claim is_sealed(result) and result[1..result.size - checksum_size] == body
+  require version == plain_version or version == turns_version
+  claim is_sealed(result)
+    and result[0] == version
+    and result[1..result.size - checksum_size] == body
 
   var bytes: List<u8> = [version]
   bytes.extend(body)
@@ -163,6 +171,7 @@ fn read_body(body: [u8], version: u8, max_samples: Size) -> Trial {
   claim every sent: Contents {
     if body.size > 0
         and sent.is_consistent()
+        and version == version_for(sent.tolerance.turn_size)
         and spells(body, sent.symbols())
         and sent.samples.size <= max_samples {
       succeeds and sent.is_restored_by(result)
@@ -181,6 +190,14 @@ fn read_body(body: [u8], version: u8, max_samples: Size) -> Trial {
 }
 
 fn get_turn_size(edit reader: Reader, version: u8) -> u16 fails Malformed {
+  spec start = (old reader).cursor()
+
+  claim every sent: u16 {
+    if version == version_for(sent) and start.reads(turn_size_symbols(sent)) {
+      succeeds and result == sent and reader.cursor() == start.after(turn_size_symbols(sent))
+    }
+  }
+
   if version == plain_version { return 0 }
   u16.of(i128(get_once(edit reader, usual_turn_width)) + 1) else fail Malformed {}
 }
@@ -194,6 +211,7 @@ fn read_samples(edit reader: Reader, count: Size, error_limit: u16, turn_size: u
     if sent.is_consistent()
         and sent.samples.size == count
         and sent.tolerance.error_limit == error_limit
+        and sent.tolerance.turn_size == turn_size
         and start.reads(sent.sample_symbols()) {
       succeeds
         and sent.is_restored_by(result)
@@ -353,6 +371,7 @@ fn fill_in(beats: [Beat], stops: [Stop], points: [Point]) -> List<Sample> {
   claim every sent: Contents {
     if beats == beats_of(sent.samples) and every k in 0..points.size { sent.allows(k, points[k]) } {
       keeps_promises(sent.samples, result, sent.tolerance.error_limit, sent.tolerance.regions)
+        and keeps_turns(sent.samples, result, sent.tolerance.turn_size)
     }
   }
 
@@ -372,6 +391,7 @@ fn fill_in(beats: [Beat], stops: [Stop], points: [Point]) -> List<Sample> {
   prove every sent: Contents {
     if beats == beats_of(sent.samples) and every k in 0..points.size { sent.allows(k, points[k]) } {
       keeps_promises(sent.samples, samples, sent.tolerance.error_limit, sent.tolerance.regions)
+        and keeps_turns(sent.samples, samples, sent.tolerance.turn_size)
     }
   } by {
     stops_stand_for_samples(sent, samples, points, held)

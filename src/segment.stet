@@ -58,7 +58,9 @@ fn must_be_exact(stops: [Stop], at: Size) -> Bool {
 // Cuts a trace into segments. The times have to be in order.
 pub fn split(samples: [Sample], tolerance: Tolerance) -> List<Segment> {
   from tolerance
-  claim is_split(result, stops_for(timeline.beats_of(samples)), samples, tolerance)
+  spec all_leeways = leeways_for(samples, tolerance.turn_size)
+
+  claim is_split(result, stops_for(timeline.beats_of(samples)), samples, all_leeways, tolerance)
 
   beats = List.filled_by(samples.size, i => timeline.beat_at(samples, i))
   prove beats == timeline.beats_of(samples)
@@ -113,7 +115,7 @@ pub fn Segment.new(
   from tolerance
   require stops.size >= 2, leeways.size == samples.size
   require stops.all(stop => stop.sample < samples.size)
-  claim result.is_of(stops, samples, tolerance)
+  claim result.is_of(stops, samples, leeways, tolerance)
 
   targets = List.filled_by(stops.size - 1, i => {
     at = stops[i + 1].sample

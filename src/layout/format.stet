@@ -6,6 +6,7 @@ part of format
 pub spec fn stores(bytes: [u8], contents: Contents) -> Bool {
   end = bytes.size - checksum_size
   is_sealed(bytes)
+    and bytes[0] == version_for(contents.tolerance.turn_size)
     and end > 1
     and contents.is_consistent()
     and spells(bytes[1..end], contents.symbols())
@@ -14,20 +15,24 @@ pub spec fn stores(bytes: [u8], contents: Contents) -> Bool {
 // Whether the bytes begin with a known version, and end with their checksum.
 pub spec fn is_sealed(bytes: [u8]) -> Bool {
   end = bytes.size - checksum_size
-  end > 0 and bytes[0] is 1 | 2 and bytes.load_le32(end) == crc.crc32(0, bytes[..end])
+  end > 0
+    and (bytes[0] == plain_version or bytes[0] == turns_version)
+    and bytes.load_le32(end) == crc.crc32(0, bytes[..end])
 }
 
 pub spec fn Contents.is_restored_by(self, trial: Trial) -> Bool {
   keeps_promises(@samples, trial.samples, @tolerance.error_limit, @tolerance.regions)
+    and keeps_turns(@samples, trial.samples, @tolerance.turn_size)
     and marks_rests(trial.is_rest, @samples)
     and trial.error_limit == @tolerance.error_limit
+    and trial.turn_size == @tolerance.turn_size
     and identical(trial.movements, @movements(@segments.size))
 }
 
 // Whether the cadence and the segments are the samples', and the plans can be stored.
 pub spec fn Contents.is_consistent(self) -> Bool {
   @cadence.suits(@samples)
-    and is_split(@segments, @stops(), @samples, @tolerance)
+    and is_split(@segments, @stops(), @samples, @leeways(), @tolerance)
     and every plan in @plans { can_be_stored(plan.reaches) }
 }
 
@@ -43,10 +48,18 @@ pub spec fn Contents.movements(self, count: Int) -> [Movement] {
 
 spec fn Contents.stops(self) -> [Stop] { stops_for(beats_of(@samples)) }
 
+spec fn Contents.leeways(self) -> [Leeway] { leeways_for(@samples, @tolerance.turn_size) }
+
 pub spec fn Contents.symbols(self) -> [Symbol] {
   opaque
-  once_symbols(u64(@samples.size), usual_count_width)
-    + (once_symbols(@tolerance.error_limit, usual_limit_width) + @sample_symbols())
+  once_symbols(u64(@samples.size), usual_count_width) + (
+    once_symbols(@tolerance.error_limit, usual_limit_width)
+      + (turn_size_symbols(@tolerance.turn_size) + @sample_symbols())
+  )
+}
+
+spec fn turn_size_symbols(turn_size: u16) -> [Symbol] {
+  if turn_size == 0 { [] } else { once_symbols(u64(turn_size - 1), usual_turn_width) }
 }
 
 spec fn Contents.sample_symbols(self) -> [Symbol] {
@@ -83,6 +96,7 @@ spec fn Contents.allows(self, at: Int, point: Point) -> Bool {
   if at < 0 or at >= stops.size { return false }
   was = @samples[stops[at].sample]
   is_no_longer(point.x - was.x, point.y - was.y, @tolerance.error_limit)
+    and @leeways()[stops[at].sample].allows(point.x - was.x, point.y - was.y)
     and (if at == 0 or at == stops.size - 1 or stops[at].has_click {
       point.x == was.x and point.y == was.y
     })
@@ -123,7 +137,7 @@ proof fn next_segment(contents: Contents, at: Int) {
     end = origin + next.targets.size + 1
     end <= stops.size
       and (end == stops.size) == (at == contents.segments.size - 1)
-      and next.is_of(stops[origin..end], contents.samples, contents.tolerance)
+      and next.is_of(stops[origin..end], contents.samples, contents.leeways(), contents.tolerance)
   }
 
   if at + 1 < contents.segments.size {
@@ -131,6 +145,7 @@ proof fn next_segment(contents: Contents, at: Int) {
       moves_in(contents.segments, at + 1),
       stops,
       contents.samples,
+      contents.leeways(),
       contents.tolerance,
     )
   }
@@ -178,6 +193,7 @@ proof fn stops_stand_for_samples(
   claim keeps_promises(
     contents.samples, restored, contents.tolerance.error_limit, contents.tolerance.regions,
   )
+  claim keeps_turns(contents.samples, restored, contents.tolerance.turn_size)
 
   spec (samples, stops) = (contents.samples, contents.stops())
   prove every i in 0..samples.size {
@@ -188,6 +204,14 @@ proof fn stops_stand_for_samples(
     a_stop_is_still(samples, stops[held[i]], end_of(stops, held[i], samples.size), i)
     prove contents.allows(held[i], points[held[i]])
   }
+
+  prove every i in 0..samples.size {
+    if not rests(samples, i) { contents.leeways()[i].fits(samples[i], restored[i]) }
+  } by {
+    prove contents.allows(held[i], points[held[i]])
+  }
+
+  prove moves_fit(samples, restored, contents.leeways())
 }
 
 // Whether each sample so far has its beat, and the point of its stop, which `held` gives.
@@ -237,17 +261,18 @@ pub proof fn a_plan_changes_only_its_segment(contents: Contents, at: Int, plan: 
 proof fn cost_is_the_segments(contents: Contents) {
   require contents.samples.size > 0
   claim cost_in(contents.symbols())
-    == header_cost(contents.samples, contents.tolerance.error_limit, contents.cadence)
+    == header_cost(contents.samples, contents.tolerance, contents.cadence)
       + cost_in(contents.segments_from(0))
 
   unfold contents.symbols()
 }
 
-spec fn header_cost(samples: [Sample], error_limit: u16, cadence: Cadence) -> Int {
+spec fn header_cost(samples: [Sample], tolerance: Tolerance, cadence: Cadence) -> Int {
   require 0 < samples.size <= 1 << 48
 
   cost_in(once_symbols(u64(samples.size), usual_count_width))
-    + cost_in(once_symbols(error_limit, usual_limit_width))
+    + cost_in(once_symbols(tolerance.error_limit, usual_limit_width))
+    + cost_in(turn_size_symbols(tolerance.turn_size))
     + cost_in(timeline.symbols(samples, cadence))
     + cost_in(position_symbols(samples[0].x))
     + cost_in(position_symbols(samples[0].y))

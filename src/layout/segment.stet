@@ -38,10 +38,11 @@ pub spec fn is_split(
   segments: [Segment],
   stops: [Stop],
   samples: [Sample],
+  leeways: [Leeway],
   tolerance: Tolerance,
 ) -> Bool {
   moves_in(segments, segments.size) == max(stops.size - 1, 0) and every at in 0..segments.size {
-    segments[at].is_cut_at(moves_in(segments, at), stops, samples, tolerance)
+    segments[at].is_cut_at(moves_in(segments, at), stops, samples, leeways, tolerance)
   }
 }
 
@@ -62,20 +63,29 @@ pub spec fn Segment.is_cut_at(
   origin: Int,
   stops: [Stop],
   samples: [Sample],
+  leeways: [Leeway],
   tolerance: Tolerance,
 ) -> Bool {
   opaque
   0 <= origin
     and origin + @targets.size < stops.size
-    and @is_of(stops[origin..origin + @targets.size + 1], samples, tolerance)
+    and @is_of(stops[origin..origin + @targets.size + 1], samples, leeways, tolerance)
 }
 
-pub spec fn Segment.is_of(self, stops: [Stop], samples: [Sample], tolerance: Tolerance) -> Bool {
+pub spec fn Segment.is_of(
+  self,
+  stops: [Stop],
+  samples: [Sample],
+  leeways: [Leeway],
+  tolerance: Tolerance,
+) -> Bool {
   @is_timed_by(stops)
+    and leeways.size == samples.size
     and @tolerance == tolerance
     and is_at(@origin, stops[0], samples)
     and every k in 0..@targets.size {
       is_at(@targets[k].point, stops[k + 1], samples)
+        and @targets[k].leeway == leeways[stops[k + 1].sample]
         and (@targets[k].is_near_edge or every region in tolerance.regions {
           is_clear_of(region, @targets[k].point, tolerance.error_limit)
         })
