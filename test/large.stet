@@ -5,9 +5,16 @@ import reach_coder { Region, Sample }
 import ../demo/participant { Behavior, Recorder, answers }
 
 // Returns the number of bytes that were stored.
-fn round_trip(name: Str, samples: [Sample], error_limit: u16, regions: [Region]) -> Int {
-  bytes = reach_coder.encode(samples, error_limit, regions)
-  restored = reach_coder.decode(bytes).samples
+fn round_trip(
+  name: Str,
+  samples: [Sample],
+  error_limit: u16,
+  regions: [Region],
+  turn_size: u16,
+) -> Int {
+  bytes = reach_coder.encode(samples, error_limit, regions, turn_size)
+  trial = reach_coder.decode(bytes)
+  restored = trial.samples
   if restored.size != samples.size { panic("{name}: samples were lost") }
   for i, was in samples {
     now = restored[i]
@@ -22,12 +29,32 @@ fn round_trip(name: Str, samples: [Sample], error_limit: u16, regions: [Region])
     panic("{name}: the regions were entered differently")
   }
 
+  if turn_size > 0 { check_turns(name, samples, restored, turn_size) }
+
+  // Every stay is a pause at this length, unless it takes no time.
+  paused =
+    reach_coder.pauses(trial, 0).sum(pause => samples[pause.end].time - samples[pause.start].time)
+  if samples.last() is some(last) and paused != last.time - samples[0].time {
+    panic("{name}: the stays don't add up to the trace")
+  }
+
   bytes.size
 }
 
-fn report(name: Str, samples: [Sample], max_bytes: Int) {
+fn check_turns(name: Str, samples: [Sample], restored: [Sample], turn_size: u16) {
+  for times in [1, 2, 7, 100] {
+    size = u16.of(Int(turn_size) * times) else return
+    found = reach_coder.turns(samples, size)
+    if reach_coder.turns(restored, size) != found
+        or found.any(turn => restored[turn.sample] != samples[turn.sample]) {
+      panic("{name}: the turns changed at size {size}")
+    }
+  }
+}
+
+fn report(name: Str, samples: [Sample], max_bytes: Int, turn_size: u16 = 0) {
   start = Clock.monotonic()
-  size = round_trip(name, samples, 2, answers)
+  size = round_trip(name, samples, 2, answers, turn_size)
   Console.print("{name}: {samples.size} samples in {size} bytes, {Clock.monotonic() - start}")
   if size > max_bytes { panic("{name}: that's more than {max_bytes} bytes") }
 }
@@ -68,7 +95,13 @@ fn on_screen(value: F64) -> i32 { i32(value.to_int_clamped(i32.min_value(), i32.
 
 fn main() {
   report("an hour at 60 Hz", session(Recorder {}, 60), 100_000)
-  report("an hour at 1000 Hz", session(Recorder { interval: 1000.0, lag: 100.0 }, 60), 350_000)
+  fast = session(Recorder { interval: 1000.0, lag: 100.0 }, 60)
+  report("an hour at 1000 Hz", fast, 350_000)
+  report("the same, with its turns", fast, 350_000, turn_size: 10)
+
+  // It's one leg along each axis, so any work that's quadratic in a leg would show.
+  drift = List.filled_by(1_000_000, i => Sample { time: i * 1000, x: i32(i / 10), y: i32(i / 70) })
+  report("a long drift, with its turns", drift, 200_000, turn_size: 1)
 
   var rng = random.new(1)
   noise = List.filled_by(200_000, i => Sample {
@@ -78,15 +111,14 @@ fn main() {
   })
 
   report("noise", noise, 3 * noise.size)
+  report("noise, with its turns", noise, 3 * noise.size, turn_size: 1)
   report("noise at one instant", noise.map(sample => Sample { ..sample, time: 0 }), 3 * noise.size)
   report("a pointer at rest", noise.map(sample => Sample { ..sample, x: 1, y: 1 }), 500)
 
   for i in 0..3000 {
-    _ = round_trip(
-      "odd trace {i}",
-      odd_trace(edit rng),
-      u16(rng.below(1 << rng.below(17))),
-      answers,
-    )
+    (samples, error_limit) = (odd_trace(edit rng), u16(rng.below(1 << rng.below(17))))
+    for turn_size in [0, u16(1 << (i % 16))] {
+      _ = round_trip("odd trace {i}", samples, error_limit, answers, turn_size)
+    }
   }
 }
