@@ -62,7 +62,8 @@ pub table Momentum | keeps: Int | gains: Int {
   carry            | 16         | 16
 }
 
-// A position to restore. The decoder knows whether it has to be exact, so that isn't coded.
+// A position to restore. The decoder knows whether it has to be exact, so that isn't coded. It's
+// near an edge if the error limit alone could take it across a region's, or out of its leeway.
 pub data Target {
   point: Point,
   must_be_exact: Bool,
@@ -85,10 +86,11 @@ inline fn Tolerance.allowed(self, target: Target, x: Int, y: Int) -> Point? {
   across = min((x - target.point.x).abs(), limit + 1)
   down = min((y - target.point.y).abs(), limit + 1)
   if across * across + down * down > limit * limit { return none }
-  if not target.leeway.allows(x - target.point.x, y - target.point.y) { return none }
 
   point = Point { x: try i32.of(x), y: try i32.of(y) }
-  if target.is_near_edge and not are_in_same_regions(point, target.point, @regions) { return none }
+  if not target.is_near_edge { return point }
+  if not target.leeway.allows(x - target.point.x, y - target.point.y) { return none }
+  if not are_in_same_regions(point, target.point, @regions) { return none }
   point
 }
 

@@ -6,7 +6,10 @@
 //
 // The samples may use their leeways in any combination, so a segment can still be priced by itself.
 
-import ./promises { extent, is_exact, keeps_turns, keeps_turns_along, opposite_of, rests }
+import ./lengths { sides_are_shorter }
+import ./promises {
+  extent, is_exact, is_no_longer, keeps_turns, keeps_turns_along, opposite_of, rests,
+}
 import ./swings { are_legs, extends_alike, far_point, is_leg, is_leg_kept, never_goes_back }
 import ./trace { Heading, Sample }
 import ./turning { Leg, TurnSize }
@@ -23,6 +26,23 @@ const no_leeway = Leeway { left: 0, right: 0, up: 0, down: 0 }
 
 pub inline fn Leeway.allows(self, across: Int, down: Int) -> Bool {
   (-Int(@left) <= across) & (across <= @right) & (-Int(@up) <= down) & (down <= @down)
+}
+
+// If this is false, then it allows any error of up to `distance`.
+pub fn Leeway.has_edge_near(self, distance: u16) -> Bool {
+  claim if not result { @is_clear_for(distance) }
+
+  prove every across: Int {
+    every down: Int {
+      if is_no_longer(across, down, distance) {
+        across.abs() <= distance and down.abs() <= distance
+      }
+    }
+  } by {
+    sides_are_shorter(across, down, distance)
+  }
+
+  min(min(@left, @right), min(@up, @down)) < distance
 }
 
 fn Leeway.toward(self, heading: Heading) -> edit u16 {

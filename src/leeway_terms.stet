@@ -22,6 +22,14 @@ pub spec fn Leeway.fits(self, was: Sample, now: Sample) -> Bool {
   @allows(now.x - was.x, now.y - was.y)
 }
 
+pub spec fn Leeway.is_clear_for(self, distance: u16) -> Bool {
+  every across: Int {
+    every down: Int {
+      if is_no_longer(across, down, distance) { @allows(across, down) }
+    }
+  }
+}
+
 spec fn Leeway.is_within(self, other: Leeway) -> Bool {
   @left <= other.left and @right <= other.right and @up <= other.up and @down <= other.down
 }

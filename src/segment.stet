@@ -120,8 +120,8 @@ pub fn Segment.new(
   targets = List.filled_by(stops.size - 1, i => {
     at = stops[i + 1].sample
     point = samples[at].point()
-    is_near_edge =
-      tolerance.regions.any(region => region.has_edge_near(point, tolerance.error_limit))
+    is_near_edge = leeways[at].has_edge_near(tolerance.error_limit)
+      or tolerance.regions.any(region => region.has_edge_near(point, tolerance.error_limit))
     Target { point, must_be_exact: must_be_exact(stops, i + 1), is_near_edge, leeway: leeways[at] }
   })
 

@@ -22,12 +22,12 @@ pub spec fn symbols(
 // Whether a point will do for a target.
 pub spec fn Tolerance.is_met(self, target: Target, point: Point) -> Bool {
   is_no_longer(point.x - target.point.x, point.y - target.point.y, @error_limit)
-    and target.leeway.allows(point.x - target.point.x, point.y - target.point.y)
     and (if target.must_be_exact { point == target.point })
     and (if target.is_near_edge {
-      every region in @regions {
-        holds(region, point.x, point.y) == holds(region, target.point.x, target.point.y)
-      }
+      target.leeway.allows(point.x - target.point.x, point.y - target.point.y)
+        and every region in @regions {
+          holds(region, point.x, point.y) == holds(region, target.point.x, target.point.y)
+        }
     })
 }
 

@@ -86,9 +86,11 @@ pub spec fn Segment.is_of(
     and every k in 0..@targets.size {
       is_at(@targets[k].point, stops[k + 1], samples)
         and @targets[k].leeway == leeways[stops[k + 1].sample]
-        and (@targets[k].is_near_edge or every region in tolerance.regions {
-          is_clear_of(region, @targets[k].point, tolerance.error_limit)
-        })
+        and (@targets[k].is_near_edge
+          or (@targets[k].leeway.is_clear_for(tolerance.error_limit)
+            and every region in tolerance.regions {
+              is_clear_of(region, @targets[k].point, tolerance.error_limit)
+            }))
     }
 }
 
