@@ -234,9 +234,12 @@ fn share_with_rests(edit leeways: [Leeway], samples: [Sample]) {
 }
 
 fn narrow(edit leeways: [Leeway], at: Size, heading: Heading, room: Int) {
-  require at < leeways.size, room >= 0
-  claim is_narrower(leeways, old leeways) and leeways[at].toward(heading) <= room
+  require at < leeways.size
+  proved require room >= 0
+  claim is_narrower(leeways, old leeways)
+  claim leeways[at].toward(heading) == min((old leeways)[at].toward(heading), room)
 
+  // Nothing wraps here, or the claim would be false. A guard would rest on the long claims.
   edit side = leeways[at].toward(heading)
-  if room < side { side = u16(room) }
+  if room < side { side = u16.wrap(room) }
 }

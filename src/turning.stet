@@ -32,6 +32,7 @@ pub data Leg { start: Size, end: Size, heading: Heading }
 pub fn legs(samples: [Sample], forward: Heading, size: TurnSize) -> List<Leg> {
   require samples.size > 0
   claim result.size > 0
+  claim result.all(leg => leg.start <= leg.end < samples.size)
   claim begins_at_turns(result, course_of(samples, samples.size, forward, size).turns)
   claim are_legs(result, samples, forward, size) and result[result.size - 1].end == samples.size - 1
 
