@@ -7,7 +7,7 @@ const answer_names = ["left", "right"]
 
 fn main() {
   samples = participant.trial(5, :changes_mind)
-  bytes = reach_coder.encode(samples, error_limit: 2, regions: answers)
+  bytes = reach_coder.encode(samples, error_limit: 2, regions: answers, turn_size: 10)
   trial = reach_coder.decode(bytes)
   Console.print("{samples.size} samples are stored in {bytes.size} bytes.")
 
@@ -21,6 +21,18 @@ fn main() {
   Console.print("\nThe answers that were entered:")
   for entry in reach_coder.entries(trial.samples, answers) {
     Console.print("  {ms(F64(trial.samples[entry.sample].time))}: {answer_names[entry.region]}")
+  }
+
+  Console.print("\nThe turns of {trial.turn_size} px or more:")
+  for turn in reach_coder.turns(trial.samples, trial.turn_size) {
+    at = trial.samples[turn.sample]
+    Console.print("  {ms(F64(at.time))}: turns {turn.heading.name} at ({at.x}, {at.y})")
+  }
+
+  Console.print("\nThe pauses of 100 ms or more:")
+  for pause in reach_coder.pauses(trial, shortest: 100_000) {
+    (start, end) = (trial.samples[pause.start], trial.samples[pause.end])
+    Console.print("  {ms(F64(start.time))} to {ms(F64(end.time))}")
   }
 
   Console.print("\nThe clicks:")
