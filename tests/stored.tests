@@ -2,18 +2,21 @@
 // stored earlier are refused or misread. So version_1.txt has trials that version 1 really wrote,
 // chosen to use every rule of the format. Each line has a name, the numbers of samples and of
 // movements, a digest of all that was restored, and the bytes in base64.
+// version_2.txt is the same, for trials with a turn size.
 //
-// Never rewrite a line of it. If this fails, the format has changed, and needs a new version.
+// Never rewrite a line of either. If this fails, the format has changed, and needs a new version.
 
 import codec
 import crc
 import reach_coder { Trial }
 
 const version_1: [u8] = embed "version_1.txt"
+const version_2: [u8] = embed "version_2.txt"
 
 fn digest(trial: Trial) -> Text {
   var bytes = List<u8>()
   bytes.put_le16(trial.error_limit)
+  if trial.turn_size > 0 { bytes.put_le16(trial.turn_size) }
   for sample in trial.samples {
     for number in [sample.time, sample.x, sample.y, Int(sample.is_click)] {
       bytes.put_le64(u64.wrap(number))
@@ -33,12 +36,18 @@ fn describe(stored: [u8]) -> Text {
   "{trial.samples.size} | {trial.movements.size} | {digest(trial)}"
 }
 
-test "trials that were stored by version 1 read exactly as they did" {
-  lines = (version_1.utf8() else panic("it's text")).lines()
-  expect lines.size == 58
+fn expect_unchanged(file: [u8], count: Int) {
+  lines = (file.utf8() else panic("it's text")).lines()
+  expect lines.size == count
   for line in lines {
     [name, samples, movements, restored, base64] = line.split_text(" | ") else panic("five columns")
     stored = codec.from_base64(base64) else panic("it's base64")
     expect "{name}: {describe(stored)}" == "{name}: {samples} | {movements} | {restored}"
   }
 }
+
+test "trials that were stored by version 1 read exactly as they did" {
+  expect_unchanged(version_1, 58)
+}
+
+test "so do those of version 2" { expect_unchanged(version_2, 9) }
