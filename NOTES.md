@@ -29,4 +29,4 @@ None.
 - With no turn size, or 0, a trace is stored in version 1 of the format, in the very bytes that it always was. With one it's stored in version 2, which earlier releases refuse by name.
 - With a limit of 2 and a turn size of 10, the made-up trials of README.md's table take at most 15% more bytes on average than with no size, for each recorder.
 - Reading a trial has no default limit on its samples.
-- Listing the pauses of a trial that a caller has built or edited needs one `is_rest` for each sample, and panics otherwise.
+- Listing the pauses of a trial that a caller has built or edited needs one `is_rest` for each sample. Otherwise it panics, or in Python raises `InvalidArgument`.

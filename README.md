@@ -5,6 +5,7 @@ Stores the pointer trace of an experiment's trial as a few overlapping smooth re
 - Every other sample is within the error limit that you choose, as a straight-line distance.
 - The pointer enters the answer regions in the original order, and at the same samples.
 - Where the pointer rested, it still rests, and `is_rest` says exactly which samples those are.
+- With a turn size, the reversals of direction are exactly the original's, at that size and every larger one.
 - A fitted movement is kept only if the trial would take more bits without it.
 
 ## Using it
@@ -21,32 +22,38 @@ fn main() {
     Sample { time: 500_000, x: 180, y: 100, is_click: true },
   ]
 
-  bytes = reach_coder.encode(samples, error_limit: 2, regions: answers)
+  bytes = reach_coder.encode(samples, error_limit: 2, regions: answers, turn_size: 10)
   trial = reach_coder.decode(bytes, max_samples: 100_000)
   for sample in trial.samples { Console.print("{sample.time}: {sample.x}, {sample.y}") }
   for movement in trial.movements { Console.print("{movement}") }
+  for turn in reach_coder.turns(trial.samples, size: 25) { Console.print("{turn}") }
+  for pause in reach_coder.pauses(trial, shortest: 100_000) { Console.print("{pause}") }
 }
 ```
 
 | Call | What it does |
 |-|-|
-| `encode(samples, error_limit, regions)` | Returns the bytes of one trial. It fails only if a time is earlier than the one before it. A limit of 0 loses nothing. |
-| `decode(bytes, max_samples)` | Returns the samples, which of them are rests, the movements and the error limit. It fails if the bytes are damaged, are of a later version, or hold more samples than the optional `max_samples`. Pass that for bytes that you don't trust, since one byte can stand for 700 samples. |
+| `encode(samples, error_limit, regions, turn_size)` | Returns the bytes of one trial. It fails only if a time is earlier than the one before it. A limit of 0 loses nothing. The optional `turn_size`, up to 65,535, keeps the turns of that size or more. |
+| `decode(bytes, max_samples)` | Returns the samples, which of them are rests, the movements, the error limit and the turn size, which is 0 if there was none. It fails if the bytes are damaged, are of a later version, or hold more samples than the optional `max_samples`. Pass that for bytes that you don't trust, since one byte can stand for 700 samples. |
 | `entries(samples, regions)` | Lists each time that the pointer enters a region, which is a rectangle or a circle. |
+| `turns(samples, size)` | Lists each reversal of at least `size` along x or y, as its sample's place in the list and the new heading. A size of 0 lists none. |
+| `pauses(trial, shortest)` | Lists the samples at which each pause of at least `shortest` microseconds starts and ends. |
 | `progress(movement, time)` | Says what share of its distance a movement has covered, for plotting it. |
 
 Positions are whole numbers. For fractions of a pixel, scale the samples, the regions and the limit alike.
 
-demo/main.stet stores a change of mind and prints its movements: `stet build demo/main.stet -o tmp/demo && tmp/demo`. For Python, `stet build --lib python -o dist/python` writes a wheel of `stet_reach_coder`, which has the same four calls.
+demo/main.stet stores a change of mind and prints its movements, turns and pauses: `stet build demo/main.stet -o tmp/demo && tmp/demo`. For Python, `stet build --lib python -o dist/python` writes a wheel of `stet_reach_coder`, which has the same six calls.
 
 ## Reading the results
 A movement is a straight minimum-jerk reach, and those that overlap add up. They're chosen to save bits, so **don't take their number as a measurement**. A lopsided or curved stroke may take two or three, and a stroke that the corrections store more cheaply gets none. That's usual at 60 Hz with a limit under 2 pixels, or with strong tremor. The fitter can also miss quick strokes that overlap. Measure the path from the restored samples.
 
-**Measure hesitations from `trial.is_rest`, and not by comparing restored positions.** It says, for each sample, whether it was recorded at the same position as the one before it. A pause lasts from one sample that isn't a rest to the next, so its length and the time of the first move are exact. The restored positions show more and longer pauses than there were, because a slow pointer can move by up to twice the limit before they do.
+**Measure hesitations with `pauses`, and not by comparing restored positions.** It reads `trial.is_rest`, which says whether each sample was recorded at the same position as the one before it. A stay begins at each sample that isn't a rest, and ends at the next such sample, or else at the last sample. A pause is a stay that lasts at least `shortest`, and longer than no time. Its length is `samples[pause.end].time - samples[pause.start].time`, which is exact at any limit, and for trials stored earlier too. Choose a `shortest` well above the recorder's interval, or each step from one sample to the next is a pause. The restored positions show more and longer pauses than there were, because a slow pointer can move by up to twice the limit before they do.
+
+**Count changes of mind with `turns`, in trials that were stored with a turn size.** Store with the smallest size that you might want, and then call `turns(trial.samples, size)` with that or any larger one. You get exactly the recording's turns, each at its exact position, whatever the error limit. Below `trial.turn_size`, or if that's 0, errors within the limit can add, hide or move a turn, even a large one.
+
+Each axis is followed by itself. Along x, the first heading is `right` or `left`, once a sample is the size or more to that side of an earlier one, and that isn't a turn. The far point is the sample that has since gone farthest in the heading, or the earliest of equals. When a sample is the size or more back from it, the far point is a turn, and that later sample sets the opposite heading. Along y the headings are `down`, for a growing y, and `up`. Turns are listed by sample, with x before y.
 
 A trace of more than 6 seconds is fitted in pieces, and a stroke that's under way at a cut may be listed once on each side. A movement's `cut_before` and `cut_after` give the times where its piece meets the others. Its own times and distance may run past them, but `progress` counts only the part between, so add movements up through that.
-
-Errors within the limit can add or hide a small zigzag. If you count reversals of direction, count only those of more than twice the limit.
 
 ## Size and speed
 These are means over 1,000 made-up trials of about two seconds, on one core (bench/main.stet). The sizes include 5 bytes of version and checksum. The last column is what the same coder takes with its fitter turned off. No recordings of real people were at hand, so measure your own.
@@ -59,24 +66,38 @@ These are means over 1,000 made-up trials of about two seconds, on one core (ben
 | 100 Hz, with rests | 2 | 188 | 4.3 | 210 µs | 11 µs | 64.1 | 69.4 |
 | 1000 Hz | 2 | 752 | 4.9 | 970 µs | 47 µs | 175.4 | 272.9 |
 
-Time grows in proportion to length. An hour at 1000 Hz, with 1.1 million samples, takes 265 KB and about 3.5 seconds. src/format.stet describes the format.
+The table above has no turn size. These are the bytes with one:
+
+| Recorder | Limit, px | No size | Size 10 | Size 5 | Size 3 | Size 1 | Limit 0, no size |
+|-|-:|-:|-:|-:|-:|-:|-:|
+| 60 Hz | 2 | 58.4 | 61.6 | 62.0 | 62.5 | 68.8 | 73.5 |
+| 100 Hz, with rests | 2 | 64.1 | 67.5 | 68.0 | 68.7 | 80.8 | 88.8 |
+| 1000 Hz | 2 | 175.4 | 180.1 | 180.9 | 185.4 | 298.9 | 325.4 |
+
+With a limit of 2, a size of 10 costs 3 to 6% more, and a size of 1 costs 18 to 70% more. A small size makes tremor count as turns, and leaves a slow pointer little room for error, so many samples have to be exact. A larger limit doesn't win that back: at 1000 Hz, a size of 1 with a limit of 5 takes 370 bytes. So for a size of 1, try a limit of 0, which keeps every turn and may be smaller. A trial with a turn size is in version 2 of the format, which earlier releases of this package can't read.
+
+Time grows in proportion to length, with a turn size or without. An hour at 1000 Hz, with 1.1 million samples, takes 265 KB and about 3.5 seconds. src/format.stet describes the format.
 
 ## How sure it is
 The promises are stated in src/promises.stet and src/payment.stet, and claimed in reach_coder.stet and proved.stet. The proofs assume that memory doesn't run out, and that Stet's compiler and its std are right.
 
-**Proved, for every input**
+**Proved, for every input, with any turn size or none**
 - `encode` never panics or hangs. It fails exactly when the times are out of order, and then names a sample that goes back in time.
-- `decode` accepts whatever `encode` returned, if `max_samples` allows it, and gives the same error limit. Every time and click is exact, every sample is within the limit and in the same regions, and every rest is still. `is_rest` marks each recorded rest and nothing else. The first and last samples are exact, and so is a rest that has a click in it. A limit of 0 loses nothing.
+- `decode` accepts whatever `encode` returned, if `max_samples` allows it, and gives the same error limit and turn size. Every time and click is exact, every sample is within the limit and in the same regions, and every rest is still. `is_rest` marks each recorded rest and nothing else. The first and last samples are exact, and so is a rest that has a click in it. A limit of 0 loses nothing.
 - `entries` lists each entry into a region once, in order, and nothing else. It gives the same list for the restored samples as for the originals. The claims have their own definitions of a rectangle, a circle and a distance.
+- `turns` lists just what the rule above gives. If a trial was stored with a turn size, it gives the same list for the restored samples as for the originals, at that size and every larger one, and each turn's sample is exact.
+- `pauses` lists each of the recording's pauses once, in order, and nothing else, whatever the error limit.
 - The movements that `decode` lists are those that were stored. The whole trial would take at least one bit more without any one of them, or without all of one piece's (a long trace is cut into pieces of up to 6 seconds). Those are bits as the coder's meter counts them, for the choices that the bytes hold. Nothing is claimed of other groups, so a trial can be smaller without two of its movements.
 - `progress` is from 0 to 1, if the movement's start and duration are finite.
 - No bytes can make `decode` panic or hang. It never returns more than `max_samples`, and it refuses bytes whose version or CRC-32 is wrong.
 
 **Only tested**
-- That trials which were stored earlier still read the same. The proofs show that today's writer and reader agree, and would still hold if both changed. tests/version_1.txt has 58 stored trials that have to read exactly as they did, and src/reach.tests pins the reaches' arithmetic to its last bit.
+- That trials which were stored earlier still read the same. The proofs show that today's writer and reader agree, and would still hold if both changed. tests/version_1.txt and version_2.txt have 67 stored trials that have to read exactly as they did, and src/reach.tests pins the reaches' arithmetic to its last bit.
+- That a trace with no turn size has the very bytes that it had before there were turn sizes, and that a size of 10 costs at most 15% more with a limit of 2.
+- That the rule for turns finds every reversal and no other. Tests compare it with a slow model, and with a definition that follows no heading.
 - That the meter's bits are the real coder's. Tests write whole trials again without each movement, and count the bits. A trial is rounded up to whole bytes, so a saving of a few bits may not show in its size.
 - That the fitter finds movements at all, that it recovers those that a trace was made from, and that the listed movements, added up through `progress`, are what the samples were restored with. An encoder that kept none would meet every claim.
 - That a trial which is cut short, extended or changed in one bit is refused. A CRC-32 catches accidents, and not forgery.
 - The curve that `progress` follows, where a trace is cut into pieces, and the sizes of hour-long traces. The times above were only measured.
 
-**Also checked on every call.** `encode` decodes its own output, and panics rather than return a trial that breaks a promise about its samples. That's proved never to happen, so it only guards against a fault in the machine or the compiler. It's one of the two calls of `panic` that `stet add` reports, and the other only runs in the build.
+**Also checked on every call.** `encode` decodes its own output, and panics rather than return a trial that breaks a promise about its samples. That's proved never to happen, so it only guards against a fault in the machine or the compiler, and it compares the turns at the stored size only. It's one of the two calls of `panic` that `stet add` reports, and the other only runs in the build.
