@@ -264,7 +264,6 @@ fn read_segments(
   var points: List<Point> = [first], movements = List<Movement>()
   spec var done = 0
   while points.size < stops.size {
-    invariant 1 <= points.size <= stops.size and done >= 0
     invariant every sent: Contents {
       if sent.begins_with(first, stops, grid) and start.reads(sent.segments_from(0)) {
         sent.is_read_up_to(done, points, movements)

@@ -6,7 +6,6 @@
 //
 // The samples may use their leeways in any combination, so a segment can still be priced by itself.
 
-import ./lengths { sides_are_shorter }
 import ./promises {
   extent, is_exact, is_no_longer, keeps_turns, keeps_turns_along, opposite_of, rests,
 }
@@ -38,8 +37,6 @@ pub fn Leeway.has_edge_near(self, distance: u16) -> Bool {
         across.abs() <= distance and down.abs() <= distance
       }
     }
-  } by {
-    sides_are_shorter(across, down, distance)
   }
 
   min(min(@left, @right), min(@up, @down)) < distance
@@ -90,7 +87,6 @@ fn keep_axis(edit leeways: [Leeway], samples: [Sample], forward: Heading, size: 
     add_no_turn(edit leeways, samples, legs[0], size)
   } else {
     for i, leg in legs {
-      invariant is_narrower(leeways, old leeways)
       invariant every restored: List<Sample> {
         if all_fit(samples, restored, leeways) {
           every k in 0..i { is_leg_kept(samples, restored, legs[k], size) }
@@ -139,7 +135,6 @@ fn add_no_turn(edit leeways: [Leeway], samples: [Sample], leg: Leg, size: TurnSi
   Leg { start, end, heading } = leg
   var most = heading.extent(samples[start])
   for at in start + 1..end + 1 {
-    invariant is_narrower(leeways, old leeways)
     invariant every j in start..at { extent(heading, samples[j]) <= most }
     invariant every k in at..end + 1 { most - extent(heading, samples[k]) < size }
     invariant every k in start..at {
@@ -183,18 +178,12 @@ fn keep_extent(edit leeways: [Leeway], samples: [Sample], leg: Leg, heading: Hea
   var far = exact
   for at in leg.start..leg.end + 1 {
     invariant leg.start <= far <= leg.end
-    invariant every k in leg.start..at { gain(samples, k, far, heading) >= 0 }
 
     if heading.extent(samples[at]) > heading.extent(samples[far]) { far = at }
   }
 
   narrow(edit leeways, far, heading.opposite(), 0)
   for at in leg.start..leg.end + 1 {
-    invariant is_narrower(leeways, old leeways) and leeways[far].toward(opposite_of(heading)) == 0
-    invariant every k in leg.start..at {
-      leeways[k].toward(heading) <= gain(samples, k, far, heading)
-    }
-
     narrow(edit leeways, at, heading, heading.extent(samples[far]) - heading.extent(samples[at]))
   }
 }
@@ -219,8 +208,6 @@ fn share_with_rests(edit leeways: [Leeway], samples: [Sample]) {
   claim is_narrower(leeways, old leeways) and covers_rests(leeways, samples, 1)
 
   for at in reverse 1..samples.size {
-    invariant is_narrower(leeways, old leeways) and covers_rests(leeways, samples, at)
-
     if samples[at].point() != samples[at - 1].point() { continue }
 
     (first, rest) = (leeways[at - 1], leeways[at])

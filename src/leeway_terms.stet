@@ -18,7 +18,7 @@ spec fn all_fit(samples: [Sample], restored: [Sample], leeways: [Leeway]) -> Boo
     and every at in 0..samples.size { leeways[at].fits(samples[at], restored[at]) }
 }
 
-pub spec fn Leeway.fits(self, was: Sample, now: Sample) -> Bool {
+spec fn Leeway.fits(self, was: Sample, now: Sample) -> Bool {
   @allows(now.x - was.x, now.y - was.y)
 }
 

@@ -1,5 +1,5 @@
 // Why two traces whose legs are alike have the same turns, at the legs' size and any larger. Only
-// proofs use this.
+// claims and proofs use this.
 
 import ./promises { Course, course_of, extent, is_exact, keeps_turns_along, opposite_of }
 import ./trace { Heading, Sample }
@@ -249,6 +249,7 @@ pub proof fn kept_legs_keep_an_axis(
     if larger >= size { turn_alike(samples, restored, samples.size, forward, larger) }
   } by {
     if legs.size == 1 {
+      // Neither trace has a turn.
       one_way_has_no_turns(samples, legs[0], forward, larger)
       one_way_has_no_turns(restored, legs[0], forward, larger)
     } else {

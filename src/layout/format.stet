@@ -205,12 +205,6 @@ proof fn stops_stand_for_samples(
     prove contents.allows(held[i], points[held[i]])
   }
 
-  prove every i in 0..samples.size {
-    if not rests(samples, i) { contents.leeways()[i].fits(samples[i], restored[i]) }
-  } by {
-    prove contents.allows(held[i], points[held[i]])
-  }
-
   prove moves_fit(samples, restored, contents.leeways())
 }
 
