@@ -1,7 +1,8 @@
 # Notes
 
 ## Open questions
-None.
+- **Should the screen outrank the earlier rules?** The ticket wants every sample back on the screen, and doesn't name rules 1 to 4, 8 or 9. They can't all hold for some samples that were recorded off the screen, so there the earlier rules win, and the sample may come back off it. Rule 11 lists those samples.
+- **May a sample that was just off the screen be moved into an answer at the edge?** It isn't, since that could add, merge or shift an entry, and would change a dwell time. So rule 3 is kept sample by sample, even where the order of entries alone would survive.
 
 ## Rules that must always hold
 1. Every sample comes back at its original time, and every click comes back as a click, at its exact position.
@@ -14,19 +15,28 @@ None.
 8. A trace whose times are in order is always stored.
 9. A trial that's stored with a turn size comes back with exactly the original's turns, at that size and any larger, each at its exact position. Rules 1 to 8 hold with a turn size too.
 10. A trial's pauses are those of the recording, whatever the error limit.
+11. A trial that's stored with a screen comes back on that screen, and rules 1 to 10 hold with a screen too. Where they clash, a sample that was recorded off the screen may stay off it, but no farther past any edge than it was. That's one which:
+    - is a click, or is in a rest that has one (rules 1 and 4)
+    - has no point on the screen that's within the limit and in the same regions (rules 2 and 3)
+    - is a turn, or is held back to keep the turns (rule 9).
+12. A trial that's stored with no screen has the bytes that it had before there were screens.
 
 ## Other rules
 - Samples may share a time, and keep their order. A time that goes backward is refused, with the sample's position.
 - A click is a mark on a sample, with no button. To keep a press and its release, mark both.
-- The first and last samples come back exact, as does every sample of a rest that has a click in it.
+- The first and last samples come back exact, unless they were recorded off the screen. So does every sample of a rest that has a click in it, wherever it was.
 - Each restored sample is in the same regions as its original, so exits and dwell times are kept too.
 - Regions may overlap. Starting inside one counts as entering it, and regions that are entered at the same sample are listed in the caller's order.
 - A rectangle has its left and top edges, and not the other two. A circle has its rim.
-- The regions aren't stored with the trial.
+- The regions and the screen aren't stored with the trial, and the screen isn't a region. The fitted movements may run past its edges.
+- A screen has its left and top edges, and not the other two. One with no width or no height counts as none.
+- A sample that was recorded off the screen comes back at the nearest point on it that the rules allow. Two samples that land on the same point don't become a rest.
+- With a turn size, the samples that are off the screen all move onto it if that keeps the turns. If it doesn't, each moves only as far as is safe whatever the others do, which may hold back more of them than it must.
+- A screen doesn't change the bytes of a trace whose samples are all on it, and farther than the limit from its outermost rows and columns.
 - A trace of more than 6 seconds is fitted in pieces, which are cut where the pointer is slowest. A piece has at most 64 movements.
 - A movement of no duration, which only a caller can build, is complete at its start.
 - A movement may start before the first sample or end after the last, if the recording caught only part of it.
-- With no turn size, or 0, a trace is stored in version 1 of the format, in the very bytes that it always was. With one it's stored in version 2, which earlier releases refuse by name.
+- With no turn size, or 0, a trace is stored in version 1 of the format. With one it's stored in version 2, which earlier releases refuse by name.
 - With a limit of 2 and a turn size of 10, the made-up trials of README.md's table take at most 15% more bytes on average than with no size, for each recorder.
 - Reading a trial has no default limit on its samples.
 - Listing the pauses of a trial that a caller has built or edited needs one `is_rest` for each sample. Otherwise it panics, or in Python raises `InvalidArgument`.
