@@ -89,6 +89,19 @@ test "made-up trials with no turn size have the bytes that they had" {
   expect crc.crc32(0, bodies).hex(8) == digest
 }
 
+// These are of what it wrote before there were screens.
+test "made-up trials with a turn size and no screen have the bytes that they had" {
+  (recorder, digest) =
+    each((recorders[0], "f600545a"), (recorders[1], "79f5eba3"), (recorders[2], "3e1cc01e"))
+  var bodies = List<u8>()
+  for seed in 0..60 {
+    bytes = encode(made_up(seed, recorder), u16(seed / 10), answers, u16(1 + seed % 10))
+    bodies.extend(bytes[..bytes.size - 4])
+  }
+
+  expect crc.crc32(0, bodies).hex(8) == digest
+}
+
 test "a turn size of 10 takes at most 15% more bytes, with a limit of 2" {
   set_time_limit(120s)
   recorder = each(recorders)
