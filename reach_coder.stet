@@ -43,11 +43,14 @@ pub OutOfOrder is Shown {
 //
 // With a `turn_size`, the samples come back with exactly their turns at that size and every larger
 // one, each at its exact position.
+//
+// With a `screen`, the samples that were on it come back on it.
 export fn encode(
   samples: [Sample],
   error_limit: u16,
   regions: [Region],
   turn_size: u16 = 0,
+  screen: Rectangle? = none,
 ) -> List<u8> fails OutOfOrder {
   claim never panics
   claim terminates
@@ -73,6 +76,7 @@ export fn encode(
       error_limit,
       regions,
       turn_size,
+      screen,
     })
   }
 
@@ -80,7 +84,7 @@ export fn encode(
     if samples[sample].time < samples[sample - 1].time { fail OutOfOrder { sample } }
   }
 
-  bytes = encoder.store(samples, Tolerance { error_limit, regions, turn_size })
+  bytes = encoder.store(samples, Tolerance { error_limit, regions, turn_size, screen })
 
   // The caller may well delete the original, so what's stored is read back and checked first. That
   // is proved to pass, so only a fault in the machine or the compiler could fail it.

@@ -2,14 +2,14 @@
 //
 // Each position is predicted from the restored one before it, plus how far the reaches moved in
 // between. A prediction that's good enough is left alone. Any other is moved by whole steps of a
-// grid, the coarsest that meets the error limit. Where even that won't do, at a click, at a
-// region's edge or near a turn, the remainder follows and makes the position exact.
+// grid, the coarsest that meets the error limit. Where even that won't do, at a click, near
+// a turn or at the edge of a region or the screen, the remainder follows and makes it exact.
 
 import ./leeway { Leeway }
 import ./numbers { Magnitudes, bit_symbols, get_bits, put_bits }
 import ./promises { holds, is_no_longer }
 import ./range_coder { Malformed, Odds, Reader, Sink, Symbol, choice_symbol }
-import ./trace { Point, Region, are_in_same_regions }
+import ./trace { Point, Rectangle, Region, are_in_same_regions }
 
 part layout/corrections
 
@@ -71,7 +71,12 @@ pub data Target {
   leeway: Leeway = Leeway {},
 }
 
-pub data Tolerance { error_limit: u16, regions: [Region], turn_size: u16 = 0 }
+pub data Tolerance {
+  error_limit: u16,
+  regions: [Region],
+  turn_size: u16 = 0,
+  screen: Rectangle? = none,
+}
 
 // Returns the position as a point, if it's within the limit and the leeway, and in the same
 // regions.

@@ -16,8 +16,9 @@
 
 import crc
 import leb128
+import ./aims { Aims, aims_for }
 import ./corrections { Grid, Step, Tolerance }
-import ./leeway { Leeway, leeways_for, moves_fit }
+import ./leeway { moves_fit }
 import ./numbers { get_once, once_symbols, put_once }
 import ./promises {
   holds, is_no_longer, keeps_promises, keeps_promises_at, keeps_turns, marks_rests, rests,
@@ -85,10 +86,11 @@ pub DecodeError is Shown {
 pub data Contents {
   samples: [Sample],
   tolerance: Tolerance,
+  aims: Aims,
   cadence: Cadence,
   segments: List<Segment>,
   plans: List<Plan>,
-} where plans.size == segments.size
+} where aims.samples.size == samples.size and plans.size == segments.size
 
 // The result meets the tolerance whatever the plans are.
 internal fn write(contents: Contents) -> List<u8> {
@@ -115,8 +117,8 @@ fn put_body(edit writer: Writer, contents: Contents) {
   if samples.size == 0 { return }
 
   timeline.put(edit writer, samples, contents.cadence)
-  put_once(edit writer, leb128.zigzag(samples[0].x), usual_position_width)
-  put_once(edit writer, leb128.zigzag(samples[0].y), usual_position_width)
+  put_once(edit writer, leb128.zigzag(contents.aims.samples[0].x), usual_position_width)
+  put_once(edit writer, leb128.zigzag(contents.aims.samples[0].y), usual_position_width)
   for i, next in contents.segments {
     invariant writer.symbols() + contents.segments_from(i)
       == old writer.symbols() + contents.symbols()

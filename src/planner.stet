@@ -1,5 +1,6 @@
 // Chooses how to store a segment. The fitter proposes reaches, and this keeps those that pay.
 
+import ./aims { aims_for }
 import ./corrections { Momentum, Tolerance }
 import ./fit/grow { grow }
 import ./format { Contents }
@@ -21,9 +22,10 @@ internal fn plan_trial(samples: [Sample], tolerance: Tolerance) -> Contents {
   claim result.samples == samples and result.tolerance == tolerance and result.is_consistent()
   claim is_paid_for(result) by { payment.segments_pay_for_the_trial(result) }
 
-  segments = segment.split(samples, tolerance)
+  aims = aims_for(samples, tolerance)
+  segments = segment.split(samples, aims, tolerance)
   plans = segments.map(plan)
-  Contents { samples, tolerance, cadence: Cadence.of(samples), segments, plans }
+  Contents { samples, tolerance, aims, cadence: Cadence.of(samples), segments, plans }
 }
 
 fn plan(segment: Segment) -> Plan {

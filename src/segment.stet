@@ -4,8 +4,9 @@
 // A segment ends on an exact position and learns its own odds, so a change to its reaches alters
 // the size of no other segment. That's what lets the encoder price a reach exactly.
 
+import ./aims { Aims }
 import ./corrections { Grid, Momentum, Target, Tolerance }
-import ./leeway { Leeway, leeways_for }
+import ./leeway { Leeway }
 import ./range_coder { Cost, Malformed, Meter, Reader, Sink, Symbol, cost_in, max_cost, raw_symbol }
 import ./reach { Reach, can_be_stored }
 import ./timeline { Beat }
@@ -56,22 +57,26 @@ fn must_be_exact(stops: [Stop], at: Size) -> Bool {
 }
 
 // Cuts a trace into segments. The times have to be in order.
-pub fn split(samples: [Sample], tolerance: Tolerance) -> List<Segment> {
+pub fn split(samples: [Sample], aims: Aims, tolerance: Tolerance) -> List<Segment> {
   from tolerance
-  spec all_leeways = leeways_for(samples, tolerance.turn_size)
-
-  claim is_split(result, stops_for(timeline.beats_of(samples)), samples, all_leeways, tolerance)
+  require aims.samples.size == samples.size
+  claim is_split(
+    result,
+    stops_for(timeline.beats_of(samples)),
+    aims.samples,
+    aims.leeways,
+    tolerance,
+  )
 
   beats = List.filled_by(samples.size, i => timeline.beat_at(samples, i))
   prove beats == timeline.beats_of(samples)
   stops = stops_in(beats)
-  leeways = leeways_for(samples, tolerance.turn_size)
   var segments = List<Segment>(), origin = 0
   while origin + 1 < stops.size {
     invariant origin == moves_in(segments, segments.size) and origin <= max(stops.size - 1, 0)
 
     size = next_size(stops[origin..], samples)
-    next = Segment(stops[origin..origin + size + 1], samples, leeways, tolerance)
+    next = Segment(stops[origin..origin + size + 1], aims.samples, aims.leeways, tolerance)
 
     segments.push(next)
     origin += size

@@ -1,4 +1,6 @@
 import random
+import ./aims { aims_for }
+import ./leeway { leeways_for }
 import ./range_coder { Writer, bit_cost }
 
 fn stops_of(samples: [Sample]) -> List<Stop> {
@@ -56,7 +58,8 @@ test "no segment lasts more than six seconds, on any clock" (seed: u16) {
     samples.push(at(ms, rng.below(4)))
   }
 
-  for next in split(samples, Tolerance { error_limit: 2, regions: [] }) {
+  tolerance = Tolerance { error_limit: 2, regions: [] }
+  for next in split(samples, aims_for(samples, tolerance), tolerance) {
     expect next.times[next.targets.size] <= 6e6
   }
 }

@@ -29,10 +29,11 @@ pub spec fn Contents.is_restored_by(self, trial: Trial) -> Bool {
     and identical(trial.movements, @movements(@segments.size))
 }
 
-// Whether the cadence and the segments are the samples', and the plans can be stored.
+// Whether the aims, the cadence and the segments are the samples', and the plans can be stored.
 pub spec fn Contents.is_consistent(self) -> Bool {
-  @cadence.suits(@samples)
-    and is_split(@segments, @stops(), @samples, @leeways(), @tolerance)
+  @aims == aims_for(@samples, @tolerance)
+    and @cadence.suits(@samples)
+    and is_split(@segments, @stops(), @aims.samples, @aims.leeways, @tolerance)
     and every plan in @plans { can_be_stored(plan.reaches) }
 }
 
@@ -47,8 +48,6 @@ pub spec fn Contents.movements(self, count: Int) -> [Movement] {
 }
 
 spec fn Contents.stops(self) -> [Stop] { stops_for(beats_of(@samples)) }
-
-spec fn Contents.leeways(self) -> [Leeway] { leeways_for(@samples, @tolerance.turn_size) }
 
 pub spec fn Contents.symbols(self) -> [Symbol] {
   opaque
@@ -65,8 +64,10 @@ spec fn turn_size_symbols(turn_size: u16) -> [Symbol] {
 spec fn Contents.sample_symbols(self) -> [Symbol] {
   opaque
   if @samples.size == 0 { return [] }
-  timeline.symbols(@samples, @cadence)
-    + (position_symbols(@samples[0].x) + (position_symbols(@samples[0].y) + @segments_from(0)))
+  timeline.symbols(@samples, @cadence) + (
+    position_symbols(@aims.samples[0].x)
+      + (position_symbols(@aims.samples[0].y) + @segments_from(0))
+  )
 }
 
 spec fn position_symbols(position: i32) -> [Symbol] {
@@ -96,7 +97,7 @@ spec fn Contents.allows(self, at: Int, point: Point) -> Bool {
   if at < 0 or at >= stops.size { return false }
   was = @samples[stops[at].sample]
   is_no_longer(point.x - was.x, point.y - was.y, @tolerance.error_limit)
-    and @leeways()[stops[at].sample].allows(point.x - was.x, point.y - was.y)
+    and @aims.leeways[stops[at].sample].allows(point.x - was.x, point.y - was.y)
     and (if at == 0 or at == stops.size - 1 or stops[at].has_click {
       point.x == was.x and point.y == was.y
     })
@@ -137,7 +138,12 @@ proof fn next_segment(contents: Contents, at: Int) {
     end = origin + next.targets.size + 1
     end <= stops.size
       and (end == stops.size) == (at == contents.segments.size - 1)
-      and next.is_of(stops[origin..end], contents.samples, contents.leeways(), contents.tolerance)
+      and next.is_of(
+        stops[origin..end],
+        contents.samples,
+        contents.aims.leeways,
+        contents.tolerance,
+      )
   }
 
   if at + 1 < contents.segments.size {
@@ -145,7 +151,7 @@ proof fn next_segment(contents: Contents, at: Int) {
       moves_in(contents.segments, at + 1),
       stops,
       contents.samples,
-      contents.leeways(),
+      contents.aims.leeways,
       contents.tolerance,
     )
   }
@@ -205,7 +211,7 @@ proof fn stops_stand_for_samples(
     prove contents.allows(held[i], points[held[i]])
   }
 
-  prove moves_fit(samples, restored, contents.leeways())
+  prove moves_fit(samples, restored, contents.aims.leeways)
 }
 
 // Whether each sample so far has its beat, and the point of its stop, which `held` gives.

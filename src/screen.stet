@@ -1,0 +1,31 @@
+// The screen that the samples are to come back on.
+
+import ./leeway { Leeway }
+import ./trace { Point, Rectangle }
+
+// Its outermost columns and rows, which are on it.
+pub data Screen { left: i32, right: i32, top: i32, bottom: i32 }
+  where left <= right and top <= bottom
+
+// A rectangle with no width or no height is no screen.
+pub fn Screen.of(rectangle: Rectangle?) -> Screen? {
+  Rectangle { left, top, width, height } = try rectangle
+  if width == 0 or height == 0 { return none }
+  Screen { left, right: last_of(left, width), top, bottom: last_of(top, height) }
+}
+
+// A rectangle may go on past the last position that there is.
+fn last_of(first: i32, count: u32) -> i32 { i32(min(Int(first) + count - 1, i32.max_value())) }
+
+// Narrows a point's leeway, so that it can't cross an edge or go any farther past one.
+pub fn Screen.confine(self, leeway: Leeway, point: Point) -> Leeway {
+  Leeway {
+    left: at_most(leeway.left, Int(point.x) - @left),
+    right: at_most(leeway.right, Int(@right) - point.x),
+    up: at_most(leeway.up, Int(point.y) - @top),
+    down: at_most(leeway.down, Int(@bottom) - point.y),
+  }
+}
+
+// There's no room toward an edge that the point is already past.
+fn at_most(side: u16, room: Int) -> u16 { u16(room.clamp(0, side)) }

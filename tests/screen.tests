@@ -1,0 +1,89 @@
+import reach_coder { Entry, Rectangle, Region, Sample, decode, encode, entries }
+import ./helpers { Nudge, listed, through, walk }
+
+const monitor = Rectangle { left: 0, top: 0, width: 800, height: 600 }
+
+fn restored_on(
+  screen: Rectangle,
+  samples: [Sample],
+  error_limit: u16,
+  regions: [Region] = [],
+  turn_size: u16 = 0,
+) -> List<Sample> {
+  decode(encode(samples, error_limit, regions, turn_size, screen)).samples
+}
+
+fn is_on(screen: Rectangle, sample: Sample) -> Bool {
+  0 <= Int(sample.x) - screen.left < screen.width
+    and 0 <= Int(sample.y) - screen.top < screen.height
+}
+
+const into_corner =
+  through([(760, 560), (780, 580), (799, 599), (799, 590), (799, 580), (790, 570)])
+
+test "a pointer that slides along an edge strays past it, unless there's a screen" {
+  expect decode(encode(into_corner, 5, [])).samples[2..5].all(sample => sample.x == 802)
+  expect restored_on(monitor, into_corner, 5).all(sample => is_on(monitor, sample))
+}
+
+test "a screen's left and top may be negative" {
+  screen = Rectangle { left: -1920, top: -200, width: 1920, height: 1080 }
+  samples = through([
+    (-1880, -160),
+    (-1900, -180),
+    (-1920, -200),
+    (-1920, -190),
+    (-1920, -180),
+    (-1900, -170),
+  ])
+  expect restored_on(screen, samples, 5).all(sample => is_on(screen, sample))
+}
+
+test "a screen goes with a click, a region and a turn size" {
+  var samples = through([(100, 39), (130, 0), (160, 0), (190, 0), (160, 0), (130, 0), (100, 39)])
+  samples[4].is_click = true
+  regions: List<Region> = [:rectangle(Rectangle { left: 150, top: 0, width: 100, height: 50 })]
+  restored = restored_on(monitor, samples, 50, regions, 10)
+  expect restored.all(sample => is_on(monitor, sample)) and restored[4] == samples[4]
+  expect entries(restored, regions) == [Entry { sample: 2, region: 0 }]
+  expect listed(restored, 10) == "1 down, 3 left"
+}
+
+test "a trace that's far from the edges has the same bytes with a screen" {
+  samples = through([(400, 300), (420, 280), (450, 250), (460, 240)])
+  expect encode(samples, 5, [], screen: monitor) == encode(samples, 5, [])
+}
+
+type Limit = u16 where it <= 12
+
+test "so has any trace that's just farther than the limit from the outermost rows and columns" (
+  steps: List<(Nudge, Nudge)>,
+  limit: Limit,
+  turn_size: Limit,
+) {
+  samples = walk([(0, 0)] + steps)
+  (xs, ys) = (samples.map(sample => sample.x).sorted(), samples.map(sample => sample.y).sorted())
+  margin = i32(limit) + 1
+  screen = Rectangle {
+    left: xs[0] - margin,
+    top: ys[0] - margin,
+    width: u32(xs[xs.size - 1] - xs[0] + 2 * margin + 1),
+    height: u32(ys[ys.size - 1] - ys[0] + 2 * margin + 1),
+  }
+
+  expect encode(samples, limit, [], turn_size, screen) == encode(samples, limit, [], turn_size)
+}
+
+test "a screen with no width or no height is no screen" {
+  screen = each(Rectangle { ..monitor, width: 0 }, Rectangle { ..monitor, height: 0 })
+  expect encode(into_corner, 5, [], screen: screen) == encode(into_corner, 5, [])
+}
+
+test "a trace of no samples comes back empty" { expect restored_on(monitor, [], 5).is_empty() }
+
+test "a long trace stays on a screen of two rows" {
+  screen = Rectangle { ..monitor, height: 2 }
+  samples = List.filled_by(20_000, i => Sample { time: i * 1000, x: i32(i / 25), y: i32(i % 2) })
+  restored = restored_on(screen, samples, 5)
+  expect restored.size == 20_000 and restored.all(sample => is_on(screen, sample))
+}
