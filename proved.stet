@@ -1,6 +1,8 @@
 // Rules that take several of the package's calls to state.
 
-import ./reach_coder { Entry, Pause, Region, Sample, decode, encode, entries, pauses, turns }
+import ./reach_coder {
+  Entry, Pause, Rectangle, Region, Sample, decode, encode, entries, pauses, turns,
+}
 import ./src/lengths
 import ./src/promises {
   is_before, is_entry, is_exact, is_in_order, keeps_promises, keeps_promises_at, lists_entries,
@@ -87,11 +89,12 @@ pub proof fn a_clicked_rest_is_exact(
   restored: [Sample],
   error_limit: u16,
   regions: [Region],
+  screen: Rectangle?,
   first: Int,
   click: Int,
   last: Int,
 ) {
-  require keeps_promises(original, restored, error_limit, regions)
+  require keeps_promises(original, restored, error_limit, regions, screen)
   require 0 <= first <= click <= last < original.size, original[click].is_click
   require every i in first + 1..last + 1 { rests(original, i) }
   claim every i in first..last + 1 { restored[i] == original[i] }

@@ -44,7 +44,9 @@ pub OutOfOrder is Shown {
 // With a `turn_size`, the samples come back with exactly their turns at that size and every larger
 // one, each at its exact position.
 //
-// With a `screen`, the samples that were on it come back on it.
+// With a `screen`, the samples come back on it. One that was recorded off it may stay off, if it's
+// a click or rests at one, or if moving it would break the limit or change its regions or the
+// turns.
 export fn encode(
   samples: [Sample],
   error_limit: u16,
@@ -62,7 +64,13 @@ export fn encode(
   claim if succeeds {
     every max_samples: Size {
       if max_samples >= samples.size {
-        promises.keeps_promises(samples, decode(result, max_samples).samples, error_limit, regions)
+        promises.keeps_promises(
+          samples,
+          decode(result, max_samples).samples,
+          error_limit,
+          regions,
+          screen,
+        )
           and promises.keeps_turns(samples, decode(result, max_samples).samples, turn_size)
           and promises.marks_rests(decode(result, max_samples).is_rest, samples)
           and decode(result, max_samples).error_limit == error_limit
@@ -84,26 +92,20 @@ export fn encode(
     if samples[sample].time < samples[sample - 1].time { fail OutOfOrder { sample } }
   }
 
-  bytes = encoder.store(samples, Tolerance { error_limit, regions, turn_size, screen })
+  tolerance = Tolerance { error_limit, regions, turn_size, screen }
+  bytes = encoder.store(samples, tolerance)
 
   // The caller may well delete the original, so what's stored is read back and checked first. That
   // is proved to pass, so only a fault in the machine or the compiler could fail it.
-  if not restores(bytes, samples, error_limit, regions, turn_size) {
-    panic("the trial wasn't stored faithfully")
-  }
+  if not restores(bytes, samples, tolerance) { panic("the trial wasn't stored faithfully") }
 
   bytes
 }
 
-fn restores(
-  bytes: [u8],
-  samples: [Sample],
-  error_limit: u16,
-  regions: [Region],
-  turn_size: u16,
-) -> Bool {
+fn restores(bytes: [u8], samples: [Sample], tolerance: Tolerance) -> Bool {
+  Tolerance { error_limit, regions, turn_size, screen } = tolerance
   trial = decode(bytes, samples.size) catch _ { return false }
-  fidelity.is_faithful(samples, trial.samples, error_limit, regions)
+  fidelity.is_faithful(samples, trial.samples, error_limit, regions, screen)
     and fidelity.has_same_turns(samples, trial.samples, turn_size)
 }
 

@@ -10,16 +10,19 @@ fn expect_rules(
   error_limit: u16,
   regions: [Region],
   turn_size: u16 = 0,
+  screen: Rectangle? = none,
 ) -> Trial {
-  trial = decode(encode(original, error_limit, regions, turn_size))
+  trial = decode(encode(original, error_limit, regions, turn_size, screen))
   restored = trial.samples
   expect trial.error_limit == error_limit and trial.turn_size == turn_size
   expect restored.map(sample => sample.time) == original.map(sample => sample.time)
   expect restored.filter(sample => sample.is_click) == original.filter(sample => sample.is_click)
   expect entries(restored, regions) == entries(original, regions)
-  expect restored.first() == original.first() and restored.last() == original.last()
   for i, was in original {
     now = restored[i]
+    (was_past, now_past) = (past_edges(screen, was), past_edges(screen, now))
+    for edge in 0..4 { expect now_past[edge] <= was_past[edge] }
+    if (i == 0 or i == original.size - 1) and was_past == [0; 4] { expect now == was }
     expect (F64(now.x) - F64(was.x)).hypot(F64(now.y) - F64(was.y)) <= F64(error_limit)
     expect regions.all(region => region.has(now.point()) == region.has(was.point()))
     expect trial.is_rest[i] == (i > 0 and was.point() == original[i - 1].point())
@@ -32,6 +35,14 @@ fn expect_rules(
   trial
 }
 
+// How far a sample is past each edge of the screen.
+fn past_edges(screen: Rectangle?, sample: Sample) -> [Int; 4] {
+  box = screen else return [0; 4]
+  if box.width == 0 or box.height == 0 { return [0; 4] }
+  (x, y) = (Int(sample.x) - box.left, Int(sample.y) - box.top)
+  [max(-x, 0), max(x + 1 - box.width, 0), max(-y, 0), max(y + 1 - box.height, 0)]
+}
+
 fn at(ms: Int, x: Int, y: Int, is_click: Bool = false) -> Sample {
   Sample { time: ms * 1000, x: i32(x), y: i32(y), is_click }
 }
@@ -41,8 +52,10 @@ test "any samples in order keep the rules" (
   limit: u16,
   regions: List<Region>,
   turn_size: u16,
+  screen: Rectangle,
 ) {
-  _ = expect_rules(samples.sorted_by(sample => sample.time), limit, regions, each(0, turn_size))
+  sorted = samples.sorted_by(sample => sample.time)
+  _ = expect_rules(sorted, limit, regions, each(0, turn_size), each(none, screen))
 }
 
 type Nudge = Int where -4 <= it <= 4
@@ -66,7 +79,8 @@ test "a walk along the edges of regions keeps the rules" (
     samples.push(at(ms, x, y, wait % 8 == 7))
   }
 
-  _ = expect_rules(samples, limit, regions, each(0, turn_size))
+  screen = Rectangle { left: -5, top: -3, width: 11, height: 8 }
+  _ = expect_rules(samples, limit, regions, each(0, turn_size), each(none, screen))
 }
 
 test "an empty trial, a lone click and a pointer that never moves" {
@@ -83,7 +97,15 @@ test "the ends of every range" {
     y: if i % 8 < 4 { high - i32(i) } else { low + i32(i) },
   })
 
-  _ = expect_rules(samples, u16(each(0, 3, 65535)), [], u16(each(0, 1, 65535)))
+  // Each screen leaves out a row and a column of samples, and the second goes past the range's end.
+  most = u32.max_value()
+  screen: Rectangle? = each(
+    none,
+    Rectangle { left: low, top: low, width: most, height: most },
+    Rectangle { left: low + 2, top: high - 1, width: most, height: most },
+  )
+
+  _ = expect_rules(samples, u16(each(0, 3, 65535)), [], u16(each(0, 1, 65535)), screen)
 }
 
 test "samples may share a time, and may not go back in time" {

@@ -1,9 +1,12 @@
 // Decides where each sample is to come back, and how far from there it may be.
+//
+// A sample is aimed where it was recorded, unless that's off the screen and the other rules let it
+// be moved on. Times, clicks and rests are always stored as they were recorded.
 
 import ./corrections { Tolerance }
-import ./leeway { Leeway, leeways_for }
+import ./leeway { Leeway, leeways_for, no_leeway }
 import ./screen { Screen }
-import ./trace { Sample }
+import ./trace { Point, Sample }
 
 // Where the samples are aimed, and the leeway of each around that.
 pub data Aims { samples: List<Sample>, leeways: List<Leeway> } where leeways.size == samples.size
@@ -11,8 +14,59 @@ pub data Aims { samples: List<Sample>, leeways: List<Leeway> } where leeways.siz
 pub fn aims_for(samples: [Sample], tolerance: Tolerance) -> Aims {
   claim result.samples.size == samples.size
 
-  var leeways = leeways_for(samples, tolerance.turn_size)
-  screen = Screen.of(tolerance.screen) else return Aims { samples, leeways }
-  for at, sample in samples { leeways[at] = screen.confine(leeways[at], sample.point()) }
-  Aims { samples, leeways }
+  turn_size = tolerance.turn_size
+  screen = Screen.of(tolerance.screen)
+    else return Aims { samples, leeways: leeways_for(samples, turn_size) }
+
+  aimed = moved_within(leeways_for(samples, turn_size), samples, screen, tolerance)
+  var leeways = leeways_for(aimed, turn_size)
+  for at, aim in aimed {
+    // The limit is measured from the recording, so a sample that has moved may move no more.
+    leeways[at] = if aim == samples[at] {
+      screen.confine(leeways[at], aim.point())
+    } else {
+      no_leeway
+    }
+  }
+
+  Aims { samples: aimed, leeways }
+}
+
+// Moves onto the screen each sample that can get there. A rest goes with the sample before it.
+fn moved_within(
+  leeways: [Leeway],
+  samples: [Sample],
+  screen: Screen,
+  tolerance: Tolerance,
+) -> List<Sample> {
+  require leeways.size == samples.size
+  claim result.size == samples.size
+
+  var moved = copy samples
+  for at, sample in samples {
+    point = sample.point()
+    Point { x, y } = if at > 0 and point == samples[at - 1].point() {
+      moved[at - 1].point()
+    } else if screen.has(point) or stay_has_click(samples, at) {
+      point
+    } else {
+      screen.landing(point, leeways[at], tolerance) else point
+    }
+
+    moved[at] = Sample { ..sample, x, y }
+  }
+
+  moved
+}
+
+// Whether there's a click from this sample until the pointer next moves.
+fn stay_has_click(samples: [Sample], start: Size) -> Bool {
+  require start < samples.size
+
+  for at in start..samples.size {
+    if samples[at].point() != samples[start].point() { break }
+    if samples[at].is_click { return true }
+  }
+
+  false
 }

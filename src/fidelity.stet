@@ -2,7 +2,8 @@
 // can judge the encoder's work.
 
 import ./promises { keeps_promises, keeps_promises_at, keeps_turns }
-import ./trace { Region, Sample, are_in_same_regions }
+import ./screen { Screen }
+import ./trace { Rectangle, Region, Sample, are_in_same_regions }
 import ./turning { turns }
 
 pub fn is_faithful(
@@ -10,14 +11,20 @@ pub fn is_faithful(
   restored: [Sample],
   error_limit: u16,
   regions: [Region],
+  screen: Rectangle? = none,
 ) -> Bool {
-  claim result == keeps_promises(original, restored, error_limit, regions)
+  claim result == keeps_promises(original, restored, error_limit, regions, screen)
 
   if restored.size != original.size { return false }
+  edges = Screen.of(screen)
   for i, was in original {
     now = restored[i]
     if now.time != was.time or now.is_click != was.is_click { return false }
-    if (was.is_click or i == 0 or i == original.size - 1) and now != was { return false }
+
+    is_end = i == 0 or i == original.size - 1
+    was_off = edges is some(known) and not known.has(was.point())
+    if (was.is_click or (is_end and not was_off)) and now != was { return false }
+    if edges is some(known) and not known.widened_to(was.point()).has(now.point()) { return false }
     if not now.point().is_within(error_limit, was.point()) { return false }
     if not are_in_same_regions(now.point(), was.point(), regions) { return false }
 

@@ -65,3 +65,20 @@ test "a turn that's lost, added, late or off its position is rejected" {
   restored[at] = Sample { time: 0, x: i32(x), y: i32(y) }
   expect not has_same_turns(zigzag, restored, 5) and has_same_turns(zigzag, restored, 0)
 }
+
+test "a sample may not leave the screen, or go farther off it" {
+  screen = Rectangle { left: 0, top: 0, width: 10, height: 10 }
+  (was, now, is_accepted) =
+    each((1, 0, true), (1, -1, false), (9, 10, false), (-2, -1, true), (-2, -3, false))
+  original = [5, was, 5].map(x => Sample { time: 0, x: i32(x), y: 5 })
+  restored = [5, now, 5].map(x => Sample { time: 0, x: i32(x), y: 5 })
+  expect is_faithful(original, restored, 5, [], screen) == is_accepted
+}
+
+test "the first sample may move only if it's off the screen" {
+  screen = Rectangle { left: 1, top: 0, width: 200, height: 50 }
+  var restored = copy recorded
+  restored[0].x = 1
+  expect is_faithful(recorded, restored, 5, answers, screen)
+  expect not is_faithful(recorded, restored, 5, answers, Rectangle { ..screen, left: 0 })
+}

@@ -371,8 +371,10 @@ fn fill_in(beats: [Beat], stops: [Stop], points: [Point]) -> List<Sample> {
   claim result.size == beats.size
   claim every sent: Contents {
     if beats == beats_of(sent.samples) and every k in 0..points.size { sent.allows(k, points[k]) } {
-      keeps_promises(sent.samples, result, sent.tolerance.error_limit, sent.tolerance.regions)
-        and keeps_turns(sent.samples, result, sent.tolerance.turn_size)
+      keeps_promises(
+        sent.samples, result, sent.tolerance.error_limit, sent.tolerance.regions,
+        sent.tolerance.screen,
+      ) and keeps_turns(sent.samples, result, sent.tolerance.turn_size)
     }
   }
 
@@ -391,8 +393,10 @@ fn fill_in(beats: [Beat], stops: [Stop], points: [Point]) -> List<Sample> {
 
   prove every sent: Contents {
     if beats == beats_of(sent.samples) and every k in 0..points.size { sent.allows(k, points[k]) } {
-      keeps_promises(sent.samples, samples, sent.tolerance.error_limit, sent.tolerance.regions)
-        and keeps_turns(sent.samples, samples, sent.tolerance.turn_size)
+      keeps_promises(
+        sent.samples, samples, sent.tolerance.error_limit, sent.tolerance.regions,
+        sent.tolerance.screen,
+      ) and keeps_turns(sent.samples, samples, sent.tolerance.turn_size)
     }
   } by {
     stops_stand_for_samples(sent, samples, points, held)

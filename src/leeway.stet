@@ -21,7 +21,7 @@ const ample = u16.max_value()
 // How far a sample may be moved in each heading.
 pub data Leeway { left: u16 = ample, right: u16 = ample, up: u16 = ample, down: u16 = ample }
 
-const no_leeway = Leeway { left: 0, right: 0, up: 0, down: 0 }
+pub const no_leeway = Leeway { left: 0, right: 0, up: 0, down: 0 }
 
 pub inline fn Leeway.allows(self, across: Int, down: Int) -> Bool {
   (-Int(@left) <= across) & (across <= @right) & (-Int(@up) <= down) & (down <= @down)

@@ -1,7 +1,7 @@
 // What the package promises, in the words of NOTES.md. Only claims use this, and it calls none of
 // the package's code, so a slip in the code can't change it too.
 
-import ./trace { Entry, Heading, Pause, Region, Sample, Turn }
+import ./trace { Entry, Heading, Pause, Rectangle, Region, Sample, Turn }
 
 // Rules 1 to 4, and the other rules about what comes back.
 pub spec fn keeps_promises(
@@ -9,9 +9,10 @@ pub spec fn keeps_promises(
   restored: [Sample],
   error_limit: u16,
   regions: [Region],
+  screen: Rectangle?,
 ) -> Bool {
   restored.size == original.size and every i in 0..original.size {
-    keeps_promises_at(i, original, restored, error_limit, regions)
+    keeps_promises_at(i, original, restored, error_limit, regions, screen)
   }
 }
 
@@ -21,16 +22,34 @@ pub spec fn keeps_promises_at(
   restored: [Sample],
   error_limit: u16,
   regions: [Region],
+  screen: Rectangle?,
 ) -> Bool {
   require 0 <= i < original.size, restored.size == original.size
 
   (was, now) = (original[i], restored[i])
   now.time == was.time
     and now.is_click == was.is_click
-    and (if was.is_click or i == 0 or i == original.size - 1 { now == was })
+    and (if was.is_click { now == was })
+    and (if (i == 0 or i == original.size - 1) and not is_off(screen, was.x, was.y) { now == was })
+    and strays_no_farther(screen, was, now)
     and is_no_longer(now.x - was.x, now.y - was.y, error_limit)
     and (every region in regions { holds(region, now.x, now.y) == holds(region, was.x, was.y) })
     and (if rests(original, i) { rests(restored, i) })
+}
+
+// Nothing is off a screen that has no width or no height.
+pub spec fn is_off(screen: Rectangle?, x: Int, y: Int) -> Bool {
+  screen is some(box) and box.width > 0 and box.height > 0 and not holds(:rectangle(box), x, y)
+}
+
+// Whether a sample is past no edge of the screen, except as far as it already was.
+pub spec fn strays_no_farther(screen: Rectangle?, was: Sample, now: Sample) -> Bool {
+  if screen is some(box) and box.width > 0 and box.height > 0 {
+    min(box.left, was.x) <= now.x <= max(box.left + box.width - 1, was.x)
+      and min(box.top, was.y) <= now.y <= max(box.top + box.height - 1, was.y)
+  } else {
+    true
+  }
 }
 
 pub spec fn is_no_longer(across: Int, down: Int, length: Int) -> Bool {

@@ -1,7 +1,8 @@
 // The screen that the samples are to come back on.
 
+import ./corrections { Tolerance }
 import ./leeway { Leeway }
-import ./trace { Point, Rectangle }
+import ./trace { Point, Rectangle, are_in_same_regions }
 
 // Its outermost columns and rows, which are on it.
 pub data Screen { left: i32, right: i32, top: i32, bottom: i32 }
@@ -16,6 +17,31 @@ pub fn Screen.of(rectangle: Rectangle?) -> Screen? {
 
 // A rectangle may go on past the last position that there is.
 fn last_of(first: i32, count: u32) -> i32 { i32(min(Int(first) + count - 1, i32.max_value())) }
+
+pub fn Screen.has(self, point: Point) -> Bool {
+  @left <= point.x <= @right and @top <= point.y <= @bottom
+}
+
+pub fn Screen.widened_to(self, point: Point) -> Screen {
+  Screen {
+    left: min(@left, point.x),
+    right: max(@right, point.x),
+    top: min(@top, point.y),
+    bottom: max(@bottom, point.y),
+  }
+}
+
+// Returns the nearest point on the screen, if a sample may be moved there.
+pub fn Screen.landing(self, from: Point, leeway: Leeway, tolerance: Tolerance) -> Point? {
+  nearest = Point { x: from.x.clamp(@left, @right), y: from.y.clamp(@top, @bottom) }
+  if may_move(from, nearest, leeway, tolerance) { nearest } else { none }
+}
+
+fn may_move(from: Point, to: Point, leeway: Leeway, tolerance: Tolerance) -> Bool {
+  to.is_within(tolerance.error_limit, from)
+    and leeway.allows(Int(to.x) - from.x, Int(to.y) - from.y)
+    and are_in_same_regions(to, from, tolerance.regions)
+}
 
 // Narrows a point's leeway, so that it can't cross an edge or go any farther past one.
 pub fn Screen.confine(self, leeway: Leeway, point: Point) -> Leeway {

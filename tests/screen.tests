@@ -1,4 +1,4 @@
-import reach_coder { Entry, Rectangle, Region, Sample, decode, encode, entries }
+import reach_coder { Entry, Pause, Rectangle, Region, Sample, decode, encode, entries, pauses }
 import ./helpers { Nudge, listed, through, walk }
 
 const monitor = Rectangle { left: 0, top: 0, width: 800, height: 600 }
@@ -86,4 +86,60 @@ test "a long trace stays on a screen of two rows" {
   samples = List.filled_by(20_000, i => Sample { time: i * 1000, x: i32(i / 25), y: i32(i % 2) })
   restored = restored_on(screen, samples, 5)
   expect restored.size == 20_000 and restored.all(sample => is_on(screen, sample))
+}
+
+fn positions(samples: [Sample]) -> List<(Int, Int)> {
+  samples.map(sample => (Int(sample.x), Int(sample.y)))
+}
+
+test "a sample that's just off the screen comes back on it" {
+  samples = through([(20, 50), (10, 50), (-2, 50), (10, 50), (20, 50)])
+  expect positions(restored_on(monitor, samples, 2))[2] == (0, 50)
+}
+
+test "so do the first and the last, past any edge or corner" {
+  samples = through([(-1, 601), (400, 300), (801, -1)])
+  restored = positions(restored_on(monitor, samples, 3))
+  expect restored[0] == (0, 599) and restored[2] == (799, 0)
+}
+
+test "samples that land on the same point don't become a pause, and a rest stays one" {
+  samples = through([(9, 9), (5, 0), (5, -1), (5, -2), (5, -2), (5, 0), (9, 9)])
+  trial = decode(encode(samples, 2, [], screen: monitor))
+  expect positions(trial.samples)[2..5] == [(5, 0), (5, 0), (5, 0)]
+  expect trial.is_rest == [false, false, false, false, true, false, false]
+  expect pauses(trial, 20_000) == [Pause { start: 3, end: 5 }]
+}
+
+// In the next few, the screen clashes with an earlier rule, which wins for that sample alone.
+
+test "a click off the screen stays exact, and so does a rest with one in it" {
+  var samples = through([(9, 9), (5, -1), (5, -1), (5, -1), (20, -1), (9, 9)])
+  samples[each(1..4)].is_click = true
+  restored = restored_on(monitor, samples, 2)
+  expect restored[1..4] == samples[1..4] and positions(restored)[4] == (20, 0)
+}
+
+test "a sample that's too far off the screen stays within the limit, and gets no farther off" {
+  restored = positions(restored_on(monitor, through([(9, 9), (9, -3), (20, -2), (9, 9)]), 2))
+  expect -3 <= restored[1].1 <= -1 and restored[2] == (20, 0)
+  expect positions(restored_on(monitor, through([(9, -1)]), 0)) == [(9, -1)]
+}
+
+const at_top_edge: List<Region> = [
+  :rectangle(Rectangle { left: 150, top: 0, width: 100, height: 50 }),
+]
+
+test "a pointer that leaves an answer by the screen's edge still enters it twice" {
+  samples = through([(90, 9), (100, -1), (190, 0), (200, -1), (210, 0)])
+  restored = restored_on(monitor, samples, 2, at_top_edge)
+  expect entries(restored, at_top_edge).map(entry => entry.sample) == [2, 4]
+  expect positions(restored)[1] == (100, 0) and restored[3].y == -1
+}
+
+test "a turn off the screen stays exact" {
+  samples = through([(10, 50), (20, -1), (30, -2), (40, -1), (50, 50)])
+  restored = restored_on(monitor, samples, 2, turn_size: 10)
+  expect positions(restored)[1..4] == [(20, 0), (30, -2), (40, 0)]
+  expect listed(restored, 10) == "2 down"
 }

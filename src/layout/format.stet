@@ -21,7 +21,9 @@ pub spec fn is_sealed(bytes: [u8]) -> Bool {
 }
 
 pub spec fn Contents.is_restored_by(self, trial: Trial) -> Bool {
-  keeps_promises(@samples, trial.samples, @tolerance.error_limit, @tolerance.regions)
+  keeps_promises(
+    @samples, trial.samples, @tolerance.error_limit, @tolerance.regions, @tolerance.screen,
+  )
     and keeps_turns(@samples, trial.samples, @tolerance.turn_size)
     and marks_rests(trial.is_rest, @samples)
     and trial.error_limit == @tolerance.error_limit
@@ -198,6 +200,7 @@ proof fn stops_stand_for_samples(
   require restored.size == contents.samples.size
   claim keeps_promises(
     contents.samples, restored, contents.tolerance.error_limit, contents.tolerance.regions,
+    contents.tolerance.screen,
   )
   claim keeps_turns(contents.samples, restored, contents.tolerance.turn_size)
 
@@ -205,6 +208,7 @@ proof fn stops_stand_for_samples(
   prove every i in 0..samples.size {
     keeps_promises_at(
       i, samples, restored, contents.tolerance.error_limit, contents.tolerance.regions,
+      contents.tolerance.screen,
     )
   } by {
     a_stop_is_still(samples, stops[held[i]], end_of(stops, held[i], samples.size), i)
