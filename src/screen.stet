@@ -31,10 +31,35 @@ pub fn Screen.widened_to(self, point: Point) -> Screen {
   }
 }
 
-// Returns the nearest point on the screen, if a sample may be moved there.
+// Returns the nearest point on the screen that a sample may be moved to, if there's one.
 pub fn Screen.landing(self, from: Point, leeway: Leeway, tolerance: Tolerance) -> Point? {
   nearest = Point { x: from.x.clamp(@left, @right), y: from.y.clamp(@top, @bottom) }
-  if may_move(from, nearest, leeway, tolerance) { nearest } else { none }
+  if may_move(from, nearest, leeway, tolerance) { return nearest }
+
+  // Every other point is farther along an axis, so it can only help if a region is in the way.
+  if are_in_same_regions(nearest, from, tolerance.regions) { return none }
+
+  // The best point of a row is in the nearest column, or else just to one side of a region's edge.
+  var best: Point? = none
+  limit = Int(tolerance.error_limit)
+  for y in max(@top, from.y - limit)..=min(@bottom, from.y + limit) {
+    var columns: List<Int> = [nearest.x]
+    for region in tolerance.regions {
+      (start, end) = region.columns_in(i32(y)) else continue
+      columns.extend([start - 1, start, end - 1, end])
+    }
+
+    for x in columns {
+      if not (@left <= x <= @right) { continue }
+
+      point = Point { x: i32(x), y: i32(y) }
+      is_nearer =
+        best is not some(other) or point.squared_distance(from) < other.squared_distance(from)
+      if is_nearer and may_move(from, point, leeway, tolerance) { best = point }
+    }
+  }
+
+  best
 }
 
 fn may_move(from: Point, to: Point, leeway: Leeway, tolerance: Tolerance) -> Bool {

@@ -50,7 +50,7 @@ pub fn Heading.extent(self, sample: Sample) -> Int {
   }
 }
 
-fn Point.squared_distance(self, other: Point) -> i128 {
+pub fn Point.squared_distance(self, other: Point) -> i128 {
   across = i128(@x) - i128(other.x)
   down = i128(@y) - i128(other.y)
   across * across + down * down
@@ -69,6 +69,24 @@ pub fn Region.has(self, point: Point) -> Bool {
     :rectangle(box) =>
       0 <= Int(point.x) - box.left < box.width and 0 <= Int(point.y) - box.top < box.height
     :circle(circle) => point.is_within(circle.radius, circle.center)
+  }
+}
+
+// The columns that a region has in a row, as the first and the one after the last.
+pub fn Region.columns_in(self, row: i32) -> (Int, Int)? {
+  match self {
+    :rectangle(box) => if 0 <= Int(row) - box.top < box.height {
+      (box.left, Int(box.left) + box.width)
+    } else {
+      none
+    }
+    :circle(circle) => {
+      (radius, down) = (u64(circle.radius), u64((Int(row) - circle.center.y).abs()))
+      if down > radius { return none }
+
+      across = Int((radius * radius - down * down).isqrt())
+      (circle.center.x - across, circle.center.x + across + 1)
+    }
   }
 }
 

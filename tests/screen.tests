@@ -143,3 +143,9 @@ test "a turn off the screen stays exact" {
   expect positions(restored)[1..4] == [(20, 0), (30, -2), (40, 0)]
   expect listed(restored, 10) == "2 down"
 }
+
+test "a sample lands beside an answer that's in its way, if the limit allows" {
+  samples = through([(90, 9), (150, -1), (151, -1), (249, -1), (300, 9)])
+  restored = positions(restored_on(monitor, samples, 2, at_top_edge))
+  expect restored[1] == (149, 0) and restored[2].1 == -1 and restored[3] == (250, 0)
+}
