@@ -7,6 +7,7 @@ import ./corrections { Tolerance }
 import ./leeway { Leeway, leeways_for, no_leeway }
 import ./screen { Screen }
 import ./trace { Point, Sample }
+import ./turning
 
 // Where the samples are aimed, and the leeway of each around that.
 pub data Aims { samples: List<Sample>, leeways: List<Leeway> } where leeways.size == samples.size
@@ -18,7 +19,7 @@ pub fn aims_for(samples: [Sample], tolerance: Tolerance) -> Aims {
   screen = Screen.of(tolerance.screen)
     else return Aims { samples, leeways: leeways_for(samples, turn_size) }
 
-  aimed = moved_within(leeways_for(samples, turn_size), samples, screen, tolerance)
+  aimed = moved_onto(screen, samples, tolerance)
   var leeways = leeways_for(aimed, turn_size)
   for at, aim in aimed {
     // The limit is measured from the recording, so a sample that has moved may move no more.
@@ -30,6 +31,21 @@ pub fn aims_for(samples: [Sample], tolerance: Tolerance) -> Aims {
   }
 
   Aims { samples: aimed, leeways }
+}
+
+fn moved_onto(screen: Screen, samples: [Sample], tolerance: Tolerance) -> List<Sample> {
+  claim result.size == samples.size
+
+  // Samples that move together can go farther than their leeways, so that's tried first.
+  turn_size = tolerance.turn_size
+  var free = List.filled(samples.size, Leeway {})
+  for turn in turning.turns(samples, turn_size) { free[turn.sample] = no_leeway }
+  moved = moved_within(free, samples, screen, tolerance)
+  if turn_size == 0 or moved == samples or turning.are_kept(samples, moved, turn_size) {
+    return moved
+  }
+
+  moved_within(leeways_for(samples, turn_size), samples, screen, tolerance)
 }
 
 // Moves onto the screen each sample that can get there. A rest goes with the sample before it.

@@ -2,7 +2,9 @@
 // heading, which is :right or :down.
 
 import ./swings { are_legs, comes_next, is_under_way, never_goes_back }
-import ./promises { Course, course_of, extent, opposite_of, turns_of }
+import ./promises {
+  Course, course_of, extent, keeps_turns, keeps_turns_along, opposite_of, turns_of,
+}
 import ./trace { Heading, Sample, Turn }
 
 pub type TurnSize = u16 where it > 0
@@ -100,4 +102,52 @@ fn set_off(samples: [Sample], forward: Heading, size: TurnSize) -> (Heading, Siz
   }
 
   none
+}
+
+// Whether two traces have the same turns, each at the same position, at a size and every larger
+// one. It misses a pair whose ends trade places, as in 1, 3, 0 and 0, 3, 1, which no edge causes.
+pub fn are_kept(samples: [Sample], moved: [Sample], size: TurnSize) -> Bool {
+  require 0 < samples.size == moved.size
+  claim if result { keeps_turns(samples, moved, size) }
+
+  are_kept_along(samples, moved, :right, size) and are_kept_along(samples, moved, :down, size)
+}
+
+fn are_kept_along(samples: [Sample], moved: [Sample], forward: Heading, size: TurnSize) -> Bool {
+  require 0 < samples.size == moved.size
+  claim if result { keeps_turns_along(samples, moved, forward, size) }
+
+  (was, now) = (legs(samples, forward, size), legs(moved, forward, size))
+  if was.size == 1 { return now.size == 1 }
+
+  // The turns settle how far the legs extend, apart from the outer ends of the first and the last.
+  (first, last) = (was[0], was[was.size - 1])
+  now == was
+    and was[1..].all(leg => moved[leg.start].point() == samples[leg.start].point())
+    and ends_alike(samples, moved, first, first.heading.opposite())
+    and ends_alike(samples, moved, last, last.heading)
+}
+
+// A turn needs a swing on each side. So how far an outer leg goes doesn't matter, if in both traces
+// it goes as far as any sample outside it.
+fn ends_alike(samples: [Sample], moved: [Sample], leg: Leg, heading: Heading) -> Bool {
+  require leg.start <= leg.end < samples.size == moved.size
+
+  (was, now) = (farthest(samples, leg, heading), farthest(moved, leg, heading))
+  if was == now { return true }
+
+  for at in 0..samples.size {
+    if leg.start <= at <= leg.end { continue }
+    if max(heading.extent(samples[at]), heading.extent(moved[at])) > min(was, now) { return false }
+  }
+
+  true
+}
+
+fn farthest(samples: [Sample], leg: Leg, heading: Heading) -> Int {
+  require leg.start <= leg.end < samples.size
+
+  var most = heading.extent(samples[leg.start])
+  for at in leg.start + 1..leg.end + 1 { most = max(most, heading.extent(samples[at])) }
+  most
 }

@@ -1,5 +1,7 @@
-import reach_coder { Entry, Pause, Rectangle, Region, Sample, decode, encode, entries, pauses }
-import ./helpers { Nudge, listed, through, walk }
+import reach_coder {
+  Entry, Pause, Rectangle, Region, Sample, decode, encode, entries, pauses, turns,
+}
+import ./helpers { Nudge, expect_turns_kept, listed, through, walk }
 
 const monitor = Rectangle { left: 0, top: 0, width: 800, height: 600 }
 
@@ -148,4 +150,55 @@ test "a sample lands beside an answer that's in its way, if the limit allows" {
   samples = through([(90, 9), (150, -1), (151, -1), (249, -1), (300, 9)])
   restored = positions(restored_on(monitor, samples, 2, at_top_edge))
   expect restored[1] == (149, 0) and restored[2].1 == -1 and restored[3] == (250, 0)
+}
+
+test "samples that aren't turns come onto the screen together, even at the ends of the trace" {
+  (samples, turn_size) = each(
+    (through([(10, 300), (20, 400), (30, 0), (40, -1), (50, 0)]), 10),
+    (through([(10, -1), (90, 50), (20, 20), (-1, 30)]), 10),
+    (through([(10, 50), (20, -1), (30, -1), (40, -1)]), 1),
+  )
+
+  restored = restored_on(monitor, samples, 2, turn_size: u16(turn_size))
+  expect restored.all(sample => is_on(monitor, sample))
+  expect_turns_kept(samples, restored, u16(turn_size))
+}
+
+// With both ends on the screen, the turn would drop out at a size of 51.
+test "the ends stay off the screen if a larger turn depends on them, and the others still land" {
+  samples = through([(10, -1), (-1, 20), (20, 50), (30, -1)])
+  restored = restored_on(monitor, samples, 2, turn_size: 20)
+  expect positions(restored) == [(10, -1), (0, 20), (20, 50), (30, -1)]
+  expect listed(restored, 51) == "2 up"
+}
+
+type SmallSize = u16 where 1 <= it <= 9
+type Steps = List<(Nudge, Nudge)> where it.size <= 12
+
+test "a walk comes back on the screen whenever cutting it off at the edges would keep its turns" (
+  steps: Steps,
+  turn_size: SmallSize,
+) {
+  (low, high) = (i32(each(-4, -1, 1)), i32(each(2, 6)))
+  screen = Rectangle {
+    left: low,
+    top: low,
+    width: u32(high - low + 1),
+    height: u32(high - low + 1),
+  }
+
+  samples = walk(steps)
+  cut_off =
+    samples.map(was => Sample { ..was, x: was.x.clamp(low, high), y: was.y.clamp(low, high) })
+  var is_clash = false
+  for size in turn_size..100 {
+    found = turns(samples, size)
+    if turns(cut_off, size) != found or found.any(turn => not is_on(screen, samples[turn.sample])) {
+      is_clash = true
+    }
+  }
+
+  restored = restored_on(screen, samples, 100, turn_size: turn_size)
+  expect restored.all(sample => is_on(screen, sample)) == not is_clash
+  expect_turns_kept(samples, restored, turn_size)
 }
