@@ -5,8 +5,8 @@ import ./reach_coder {
 }
 import ./src/lengths
 import ./src/promises {
-  is_before, is_entry, is_exact, is_in_order, keeps_promises, keeps_promises_at, lists_entries,
-  lists_pauses, rests,
+  holds, is_before, is_entry, is_exact, is_in_order, keeps_promises, keeps_promises_at,
+  lists_entries, lists_pauses, rests,
 }
 
 spec fn is_sorted(samples: [Sample]) -> Bool {
@@ -19,10 +19,11 @@ pub fn entries_are_kept(
   error_limit: u16,
   regions: [Region],
   turn_size: u16,
+  screen: Rectangle?,
 ) -> Bool {
   claim if is_sorted(samples) { succeeds and result }
 
-  restored = decode(encode(samples, error_limit, regions, turn_size), samples.size).samples
+  restored = decode(encode(samples, error_limit, regions, turn_size, screen), samples.size).samples
   (now, was) = (entries(restored, regions), entries(samples, regions))
 
   proof one_order(now, was)
@@ -35,11 +36,12 @@ pub fn turns_are_kept(
   error_limit: u16,
   regions: [Region],
   turn_size: u16,
+  screen: Rectangle?,
   size: u16,
 ) -> Bool {
   claim if is_sorted(samples) and 0 < turn_size <= size { succeeds and result }
 
-  restored = decode(encode(samples, error_limit, regions, turn_size), samples.size).samples
+  restored = decode(encode(samples, error_limit, regions, turn_size, screen), samples.size).samples
   found = turns(restored, size)
 
   prove if 0 < turn_size <= size {
@@ -55,6 +57,7 @@ pub fn restored_pauses(
   error_limit: u16,
   regions: [Region],
   turn_size: u16,
+  screen: Rectangle?,
   shortest: Int,
 ) -> List<Pause> {
   spec is_rest = range_list(0, samples.size).map(i => rests(samples, i))
@@ -63,14 +66,39 @@ pub fn restored_pauses(
     succeeds and lists_pauses(result, samples, is_rest, shortest)
   }
 
-  pauses(decode(encode(samples, error_limit, regions, turn_size), samples.size), shortest)
+  pauses(decode(encode(samples, error_limit, regions, turn_size, screen), samples.size), shortest)
+}
+
+// Rule 11, as a heat map needs it. A sample that was recorded on the screen always has a cell.
+pub fn restored_on(
+  samples: [Sample],
+  error_limit: u16,
+  regions: [Region],
+  turn_size: u16,
+  screen: Rectangle,
+) -> List<Sample> {
+  claim if is_sorted(samples) {
+    succeeds and result.size == samples.size and every i in 0..samples.size {
+      if holds(:rectangle(screen), samples[i].x, samples[i].y) {
+        0 <= result[i].x - screen.left < screen.width
+          and 0 <= result[i].y - screen.top < screen.height
+      }
+    }
+  }
+
+  decode(encode(samples, error_limit, regions, turn_size, screen), samples.size).samples
 }
 
 // With a limit of 0, nothing is lost.
-pub fn is_lossless(samples: [Sample], regions: [Region], turn_size: u16) -> Bool {
+pub fn is_lossless(
+  samples: [Sample],
+  regions: [Region],
+  turn_size: u16,
+  screen: Rectangle?,
+) -> Bool {
   claim if is_sorted(samples) { succeeds and result }
 
-  restored = decode(encode(samples, 0, regions, turn_size), samples.size).samples
+  restored = decode(encode(samples, 0, regions, turn_size, screen), samples.size).samples
 
   restored == samples
 }

@@ -72,6 +72,14 @@ export fn encode(
           screen,
         )
           and promises.keeps_turns(samples, decode(result, max_samples).samples, turn_size)
+          and (turn_size > 0
+            or promises.lands_on_screen(
+              samples,
+              decode(result, max_samples).samples,
+              error_limit,
+              regions,
+              screen,
+            ))
           and promises.marks_rests(decode(result, max_samples).is_rest, samples)
           and decode(result, max_samples).error_limit == error_limit
           and decode(result, max_samples).turn_size == turn_size

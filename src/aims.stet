@@ -4,16 +4,27 @@
 // be moved on. Times, clicks and rests are always stored as they were recorded.
 
 import ./corrections { Tolerance }
-import ./leeway { Leeway, leeways_for, no_leeway }
+import ./landing { Move }
+import ./leeway { Leeway, all_fit, covers_rests, leeways_for, no_leeway }
+import ./lengths { sides_are_shorter }
+import ./promises {
+  has_click_at, holds, is_no_longer, keeps_promises, keeps_turns, lands_on_screen, rests, will_do,
+}
 import ./screen { Screen }
-import ./trace { Point, Sample }
+import ./trace { Heading, Point, Sample }
 import ./turning
+
+part aims_terms
 
 // Where the samples are aimed, and the leeway of each around that.
 pub data Aims { samples: List<Sample>, leeways: List<Leeway> } where leeways.size == samples.size
 
 pub fn aims_for(samples: [Sample], tolerance: Tolerance) -> Aims {
   claim result.samples.size == samples.size
+  claim result.follow_rests(samples)
+  claim every restored: List<Sample> {
+    if result.are_met(samples, restored, tolerance) { is_kept(samples, restored, tolerance) }
+  }
 
   turn_size = tolerance.turn_size
   screen = Screen.of(tolerance.screen)
@@ -35,15 +46,25 @@ pub fn aims_for(samples: [Sample], tolerance: Tolerance) -> Aims {
 
 fn moved_onto(screen: Screen, samples: [Sample], tolerance: Tolerance) -> List<Sample> {
   claim result.size == samples.size
+  claim every at in 0..samples.size { is_moved_well(at, samples, result, screen, tolerance) }
+  claim keeps_turns(samples, result, tolerance.turn_size)
+  claim if tolerance.turn_size == 0 {
+    every at in 0..samples.size {
+      screen.has(result[at].point()) or is_stuck(samples[at], samples, screen, tolerance)
+    }
+  }
 
-  // Samples that move together can go farther than their leeways, so that's tried first.
   turn_size = tolerance.turn_size
   var free = List.filled(samples.size, Leeway {})
-  for turn in turning.turns(samples, turn_size) { free[turn.sample] = no_leeway }
-  moved = moved_within(free, samples, screen, tolerance)
-  if turn_size == 0 or moved == samples or turning.are_kept(samples, moved, turn_size) {
-    return moved
+  if turn_size == 0 or samples.size == 0 { return moved_within(free, samples, screen, tolerance) }
+
+  // Samples that move together can go farther than their leeways, so first only the turns are held.
+  for forward in [Heading.right, Heading.down] {
+    for leg in turning.legs(samples, forward, turn_size)[1..] { free[leg.start] = no_leeway }
   }
+
+  moved = moved_within(free, samples, screen, tolerance)
+  if turning.are_kept(samples, moved, turn_size) { return moved }
 
   moved_within(leeways_for(samples, turn_size), samples, screen, tolerance)
 }
@@ -57,16 +78,47 @@ fn moved_within(
 ) -> List<Sample> {
   require leeways.size == samples.size
   claim result.size == samples.size
+  claim every at in 0..samples.size { is_moved_well(at, samples, result, screen, tolerance) }
+  claim if covers_rests(leeways, samples, 1) { all_fit(samples, result, leeways) }
+  claim if every leeway in leeways { leeway == Leeway {} } {
+    every at in 0..samples.size {
+      screen.has(result[at].point()) or is_stuck(samples[at], samples, screen, tolerance)
+    }
+  }
 
   var moved = copy samples
   for at, sample in samples {
+    invariant moved.size == samples.size
+    invariant every k in 0..at { is_moved_well(k, samples, moved, screen, tolerance) }
+    invariant at == 0 or moved[at - 1] == samples[at - 1] or not is_clicked_from(at - 1, samples)
+    invariant if covers_rests(leeways, samples, 1) {
+      every k in 0..at { leeways[k].fits(samples[k], moved[k]) }
+    }
+
+    invariant if every leeway in leeways { leeway == Leeway {} } {
+      every k in 0..at {
+        screen.has(moved[k].point()) or is_stuck(samples[k], samples, screen, tolerance)
+      }
+    }
+
     point = sample.point()
     Point { x, y } = if at > 0 and point == samples[at - 1].point() {
       moved[at - 1].point()
     } else if screen.has(point) or stay_has_click(samples, at) {
       point
     } else {
-      screen.landing(point, leeways[at], tolerance) else point
+      move = Move { from: point, screen, leeway: leeways[at], tolerance }
+      prove every to: Point {
+        if leeways[at] == Leeway {}
+            and screen.has(to)
+            and will_do(to, sample, tolerance.error_limit, tolerance.regions) {
+          move.allows(to.x, to.y)
+        }
+      } by {
+        sides_are_shorter(to.x - point.x, to.y - point.y, tolerance.error_limit)
+      }
+
+      move.landing() else point
     }
 
     moved[at] = Sample { ..sample, x, y }
@@ -78,11 +130,16 @@ fn moved_within(
 // Whether there's a click from this sample until the pointer next moves.
 fn stay_has_click(samples: [Sample], start: Size) -> Bool {
   require start < samples.size
+  claim result == is_clicked_from(start, samples)
 
-  for at in start..samples.size {
-    if samples[at].point() != samples[start].point() { break }
-    if samples[at].is_click { return true }
+  var at = start
+  while not samples[at].is_click {
+    invariant start <= at < samples.size
+      and is_clicked_from(at, samples) == is_clicked_from(start, samples)
+
+    if at + 1 == samples.size or samples[at + 1].point() != samples[at].point() { return false }
+    at += 1
   }
 
-  false
+  true
 }

@@ -16,13 +16,10 @@
 
 import crc
 import leb128
-import ./aims { Aims, aims_for }
+import ./aims { Aims, aims_for, is_kept }
 import ./corrections { Grid, Step, Tolerance }
-import ./leeway { moves_fit }
 import ./numbers { get_once, once_symbols, put_once }
-import ./promises {
-  holds, is_no_longer, keeps_promises, keeps_promises_at, keeps_turns, marks_rests, rests,
-}
+import ./promises { holds, is_no_longer, marks_rests, rests }
 import ./range_coder { Malformed, Reader, Sink, Symbol, Writer, cost_in, raw_symbol, spells }
 import ./reach { Reach, can_be_stored }
 import ./segment { Plan, Segment, Stop, end_of, is_at, is_split, is_stop_of, moves_in, stops_for }
@@ -232,7 +229,7 @@ fn read_samples(edit reader: Reader, count: Size, error_limit: u16, turn_size: u
     if sent.is_consistent() and sent.samples.size == count and start.reads(sent.sample_symbols()) {
       beats == beats_of(sent.samples)
         and stops == sent.stops()
-        and is_at(first, stops[0], sent.samples)
+        and is_at(first, stops[0], sent.aims.samples)
         and reader.cursor().reads(sent.segments_from(0))
         and reader.cursor().after(sent.segments_from(0)) == start.after(sent.sample_symbols())
     }
@@ -370,11 +367,10 @@ fn fill_in(beats: [Beat], stops: [Stop], points: [Point]) -> List<Sample> {
   proved require stops == stops_for(beats)
   claim result.size == beats.size
   claim every sent: Contents {
-    if beats == beats_of(sent.samples) and every k in 0..points.size { sent.allows(k, points[k]) } {
-      keeps_promises(
-        sent.samples, result, sent.tolerance.error_limit, sent.tolerance.regions,
-        sent.tolerance.screen,
-      ) and keeps_turns(sent.samples, result, sent.tolerance.turn_size)
+    if sent.is_consistent()
+        and beats == beats_of(sent.samples)
+        and every k in 0..points.size { sent.allows(k, points[k]) } {
+      is_kept(sent.samples, result, sent.tolerance)
     }
   }
 
@@ -392,11 +388,10 @@ fn fill_in(beats: [Beat], stops: [Stop], points: [Point]) -> List<Sample> {
   }
 
   prove every sent: Contents {
-    if beats == beats_of(sent.samples) and every k in 0..points.size { sent.allows(k, points[k]) } {
-      keeps_promises(
-        sent.samples, samples, sent.tolerance.error_limit, sent.tolerance.regions,
-        sent.tolerance.screen,
-      ) and keeps_turns(sent.samples, samples, sent.tolerance.turn_size)
+    if sent.is_consistent()
+        and beats == beats_of(sent.samples)
+        and every k in 0..points.size { sent.allows(k, points[k]) } {
+      is_kept(sent.samples, samples, sent.tolerance)
     }
   } by {
     stops_stand_for_samples(sent, samples, points, held)

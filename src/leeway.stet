@@ -55,8 +55,9 @@ fn Leeway.toward(self, heading: Heading) -> edit u16 {
 // leeway covers both.
 pub fn leeways_for(samples: [Sample], turn_size: u16) -> List<Leeway> {
   claim result.size == samples.size
+  claim covers_rests(result, samples, 1)
   claim every restored: List<Sample> {
-    if moves_fit(samples, restored, result) { keeps_turns(samples, restored, turn_size) }
+    if all_fit(samples, restored, result) { keeps_turns(samples, restored, turn_size) }
   }
 
   var leeways = List.filled(samples.size, Leeway {})
@@ -65,12 +66,6 @@ pub fn leeways_for(samples: [Sample], turn_size: u16) -> List<Leeway> {
   keep_axis(edit leeways, samples, :right, turn_size)
   keep_axis(edit leeways, samples, :down, turn_size)
   share_with_rests(edit leeways, samples)
-  prove every restored: List<Sample> {
-    if moves_fit(samples, restored, leeways) { all_fit(samples, restored, leeways) }
-  } by {
-    rests_fit_too(samples, restored, leeways, samples.size)
-  }
-
   leeways
 }
 

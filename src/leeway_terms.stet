@@ -2,23 +2,12 @@
 
 part of leeway
 
-// Whether each move is restored within its leeway, and each rest as a rest.
-pub spec fn moves_fit(samples: [Sample], restored: [Sample], leeways: [Leeway]) -> Bool {
-  restored.size == samples.size == leeways.size and every at in 0..samples.size {
-    if rests(samples, at) {
-      rests(restored, at)
-    } else {
-      leeways[at].fits(samples[at], restored[at])
-    }
-  }
-}
-
-spec fn all_fit(samples: [Sample], restored: [Sample], leeways: [Leeway]) -> Bool {
+pub spec fn all_fit(samples: [Sample], restored: [Sample], leeways: [Leeway]) -> Bool {
   restored.size == samples.size == leeways.size
     and every at in 0..samples.size { leeways[at].fits(samples[at], restored[at]) }
 }
 
-spec fn Leeway.fits(self, was: Sample, now: Sample) -> Bool {
+pub spec fn Leeway.fits(self, was: Sample, now: Sample) -> Bool {
   @allows(now.x - was.x, now.y - was.y)
 }
 
@@ -30,7 +19,7 @@ pub spec fn Leeway.is_clear_for(self, distance: u16) -> Bool {
   }
 }
 
-spec fn Leeway.is_within(self, other: Leeway) -> Bool {
+pub spec fn Leeway.is_within(self, other: Leeway) -> Bool {
   @left <= other.left and @right <= other.right and @up <= other.up and @down <= other.down
 }
 
@@ -46,17 +35,8 @@ spec fn gain(samples: [Sample], from: Int, to: Int, heading: Heading) -> Int {
 }
 
 // Whether each rest from `first` on has all the leeway of the sample before it.
-spec fn covers_rests(leeways: [Leeway], samples: [Sample], first: Int) -> Bool {
+pub spec fn covers_rests(leeways: [Leeway], samples: [Sample], first: Int) -> Bool {
   leeways.size == samples.size and every at in first..samples.size {
     if rests(samples, at) { leeways[at - 1].is_within(leeways[at]) }
   }
-}
-
-proof fn rests_fit_too(samples: [Sample], restored: [Sample], leeways: [Leeway], count: Int) {
-  require moves_fit(samples, restored, leeways), covers_rests(leeways, samples, 1)
-  require 0 <= count <= samples.size
-  claim every at in 0..count { leeways[at].fits(samples[at], restored[at]) }
-  decreases count
-
-  if count > 0 { rests_fit_too(samples, restored, leeways, count - 1) }
 }

@@ -1,9 +1,9 @@
 // What the package promises, in the words of NOTES.md. Only claims use this, and it calls none of
 // the package's code, so a slip in the code can't change it too.
 
-import ./trace { Entry, Heading, Pause, Rectangle, Region, Sample, Turn }
+import ./trace { Entry, Heading, Pause, Point, Rectangle, Region, Sample, Turn }
 
-// Rules 1 to 4, and the other rules about what comes back.
+// Rules 1 to 4, that no sample strays off the screen, and the other rules about what comes back.
 pub spec fn keeps_promises(
   original: [Sample],
   restored: [Sample],
@@ -35,6 +35,34 @@ pub spec fn keeps_promises_at(
     and is_no_longer(now.x - was.x, now.y - was.y, error_limit)
     and (every region in regions { holds(region, now.x, now.y) == holds(region, was.x, was.y) })
     and (if rests(original, i) { rests(restored, i) })
+}
+
+// Rule 11, for the samples that were off the screen. Each comes back on it, unless a click was
+// recorded at its position or the screen has no point that will do for it.
+pub spec fn lands_on_screen(
+  original: [Sample],
+  restored: [Sample],
+  error_limit: u16,
+  regions: [Region],
+  screen: Rectangle?,
+) -> Bool {
+  restored.size == original.size and every i in 0..original.size {
+    if is_off(screen, restored[i].x, restored[i].y) {
+      has_click_at(original, original[i].x, original[i].y) or every to: Point {
+        is_off(screen, to.x, to.y) or not will_do(to, original[i], error_limit, regions)
+      }
+    }
+  }
+}
+
+pub spec fn has_click_at(samples: [Sample], x: Int, y: Int) -> Bool {
+  any sample in samples { sample.is_click and sample.x == x and sample.y == y }
+}
+
+// Whether a point is within the limit of a sample, and in the same regions.
+pub spec fn will_do(to: Point, was: Sample, error_limit: u16, regions: [Region]) -> Bool {
+  is_no_longer(to.x - was.x, to.y - was.y, error_limit)
+    and every region in regions { holds(region, to.x, to.y) == holds(region, was.x, was.y) }
 }
 
 // Nothing is off a screen that has no width or no height.

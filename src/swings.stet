@@ -39,14 +39,14 @@ pub spec fn are_legs(legs: [Leg], samples: [Sample], forward: Heading, size: Int
     is_leg(legs[i], samples, size)
       and is_along(legs[i].heading, forward)
       and legs[i].start == (if i == 0 { 0 } else { legs[i - 1].end })
-      and (i == 0 or legs[i].start < samples.size - 1)
+      and (i == 0 or 0 < legs[i].start < samples.size - 1)
   }
 }
 
 pub spec fn comes_next(leg: Leg, legs: [Leg], forward: Heading) -> Bool {
   is_along(leg.heading, forward)
     and leg.start == (if legs.size == 0 { 0 } else { legs[legs.size - 1].end })
-    and (legs.size == 0 or leg.start < leg.end)
+    and leg.start < leg.end
 }
 
 pub spec fn is_along(heading: Heading, forward: Heading) -> Bool {
@@ -98,13 +98,46 @@ pub spec fn extends_alike(
       == extent(heading, samples[far_point(samples, leg.start, leg.end, heading)])
 }
 
+// How far a leg goes in a heading, in the trace where that's less.
+pub spec fn shared_extent(
+  samples: [Sample],
+  restored: [Sample],
+  leg: Leg,
+  heading: Heading,
+) -> Int {
+  require leg.start <= leg.end < samples.size == restored.size
+
+  min(
+    extent(heading, samples[far_point(samples, leg.start, leg.end, heading)]),
+    extent(heading, restored[far_point(restored, leg.start, leg.end, heading)]),
+  )
+}
+
+// Whether, in both traces, a leg goes as far in a heading as any sample of either outside it.
+pub spec fn is_outermost(
+  samples: [Sample],
+  restored: [Sample],
+  leg: Leg,
+  heading: Heading,
+) -> Bool {
+  leg.start <= leg.end < samples.size == restored.size and every k in 0..samples.size {
+    leg.start <= k <= leg.end
+      or max(extent(heading, samples[k]), extent(heading, restored[k]))
+        <= shared_extent(samples, restored, leg, heading)
+  }
+}
+
 // All that a restored trace has to keep of a leg.
 pub spec fn is_leg_kept(samples: [Sample], restored: [Sample], leg: Leg, size: Int) -> Bool {
+  (is_first, is_last) = (leg.start == 0, leg.end == samples.size - 1)
+  (ahead, behind) = (leg.heading, opposite_of(leg.heading))
   is_leg(leg, restored, size)
-    and is_exact(samples, restored, leg.start)
-    and is_exact(samples, restored, leg.end)
-    and extends_alike(samples, restored, leg, leg.heading)
-    and extends_alike(samples, restored, leg, opposite_of(leg.heading))
+    and (is_first or is_exact(samples, restored, leg.start))
+    and (is_last or is_exact(samples, restored, leg.end))
+    and (extends_alike(samples, restored, leg, ahead)
+      or (is_last and is_outermost(samples, restored, leg, ahead)))
+    and (extends_alike(samples, restored, leg, behind)
+      or (is_first and is_outermost(samples, restored, leg, behind)))
 }
 
 // Whether a course has taken in a sample's position, so that meeting it again would change nothing.
@@ -176,6 +209,108 @@ spec fn are_in_step(
     and if way is :set(_, far, _) { is_exact(samples, restored, far) }
 }
 
+// Whether a course has gone as far as `top` in a heading, from `floor` or behind it, with no turn.
+spec fn is_rising(
+  course: Course,
+  heading: Heading,
+  forward: Heading,
+  floor: Int,
+  top: Int,
+) -> Bool {
+  course.turns.size == 0 and match course.way {
+    :unset(low, high) => if heading == forward {
+      high == top and low <= floor
+    } else {
+      -low == top and -high <= floor
+    }
+    :set(set_to, _, farthest) => set_to == heading and farthest == top
+  }
+}
+
+// If the first leg starts from farther back in one trace, that one may get its heading sooner.
+// Until the other does, nothing can go back far enough to turn.
+spec fn are_poised(
+  samples: [Sample],
+  restored: [Sample],
+  first: Leg,
+  count: Int,
+  forward: Heading,
+  size: Int,
+) -> Bool {
+  require first.start <= first.end < count <= samples.size <= 1 << 48, restored.size == samples.size
+
+  (was, now) = (course_of(samples, count, forward, size), course_of(restored, count, forward, size))
+  floor = -shared_extent(samples, restored, first, opposite_of(first.heading))
+  top = match was.way {
+    :unset(low, high) => if first.heading == forward { high } else { -low }
+    :set(_, _, farthest) => farthest
+  }
+
+  top - floor < size
+    and is_rising(was, first.heading, forward, floor, top)
+    and is_rising(now, first.heading, forward, floor, top)
+    and every k in first.end..samples.size {
+      min(extent(first.heading, samples[k]), extent(first.heading, restored[k])) >= floor
+    }
+}
+
+proof fn the_first_leg_sets_off(
+  samples: [Sample],
+  restored: [Sample],
+  first: Leg,
+  forward: Heading,
+  size: Int,
+) {
+  require restored.size == samples.size <= 1 << 48, size > 0, is_along(first.heading, forward)
+  require is_leg(first, samples, size), is_leg_kept(samples, restored, first, size)
+  require first.start == 0, 0 < first.end < samples.size - 1
+  claim are_in_step(samples, restored, first.end + 1, forward, size)
+    or are_poised(samples, restored, first, first.end + 1, forward, size)
+
+  a_leg_acts_as_a_jump(samples, first, first.end, forward, size)
+  a_leg_acts_as_a_jump(restored, first, first.end, forward, size)
+}
+
+proof fn a_poised_leg_has_no_turn(
+  samples: [Sample],
+  restored: [Sample],
+  first: Leg,
+  leg: Leg,
+  forward: Heading,
+  size: Int,
+) {
+  require restored.size == samples.size <= 1 << 48, size > 0
+  require is_along(first.heading, forward), is_along(leg.heading, forward)
+  require is_leg(leg, samples, size), is_leg_kept(samples, restored, leg, size)
+  require first.start < first.end <= leg.start
+  require are_poised(samples, restored, first, leg.start + 1, forward, size)
+  claim turn_alike(samples, restored, leg.end + 1, forward, size)
+  claim if leg.end < samples.size - 1 {
+    are_in_step(samples, restored, leg.end + 1, forward, size)
+      or are_poised(samples, restored, first, leg.end + 1, forward, size)
+  }
+
+  a_leg_acts_as_a_jump(samples, leg, leg.end, forward, size)
+  a_leg_acts_as_a_jump(restored, leg, leg.end, forward, size)
+  the_last_sample_is_seen(samples, leg.start, forward, size)
+  the_last_sample_is_seen(restored, leg.start, forward, size)
+}
+
+proof fn a_heading_has_a_run_up(samples: [Sample], count: Int, forward: Heading, size: Int) {
+  require 0 < count <= samples.size <= 1 << 48, size > 0
+  claim match course_of(samples, count, forward, size).way {
+    :unset(low, high) => (any k in 0..count { extent(forward, samples[k]) == low })
+      and any k in 0..count { extent(forward, samples[k]) == high }
+    :set(heading, far, farthest) => far < count
+      and extent(heading, samples[far]) == farthest
+      and any k in 0..count { extent(heading, samples[k]) <= farthest - size }
+  }
+
+  decreases count
+
+  if count > 1 { a_heading_has_a_run_up(samples, count - 1, forward, size) }
+}
+
 proof fn a_kept_leg_keeps_its_turns(
   samples: [Sample],
   restored: [Sample],
@@ -185,13 +320,14 @@ proof fn a_kept_leg_keeps_its_turns(
 ) {
   require restored.size == samples.size <= 1 << 48, size > 0, is_along(leg.heading, forward)
   require is_leg(leg, samples, size), is_leg_kept(samples, restored, leg, size)
-  require are_in_step(samples, restored, leg.start + 1, forward, size)
+  require leg.start > 0, are_in_step(samples, restored, leg.start + 1, forward, size)
   claim turn_alike(samples, restored, leg.end + 1, forward, size)
   claim if leg.end < samples.size - 1 { are_in_step(samples, restored, leg.end + 1, forward, size) }
 
   a_leg_acts_as_a_jump(samples, leg, leg.end, forward, size)
   a_leg_acts_as_a_jump(restored, leg, leg.end, forward, size)
   the_last_sample_is_seen(samples, leg.start, forward, size)
+  a_heading_has_a_run_up(samples, leg.start + 1, forward, size)
 }
 
 proof fn kept_legs_keep_their_turns(
@@ -204,20 +340,27 @@ proof fn kept_legs_keep_their_turns(
   larger: Int,
 ) {
   require restored.size == samples.size <= 1 << 48, 0 < size <= larger, 0 <= at < legs.size
-  require are_legs(legs, samples, forward, size)
+  require are_legs(legs, samples, forward, size), legs.size > 1
   require every leg in legs { is_leg_kept(samples, restored, leg, size) }
+  claim legs[0].end <= legs[at].end
   claim turn_alike(samples, restored, legs[at].end + 1, forward, larger)
   claim if legs[at].end < samples.size - 1 {
     are_in_step(samples, restored, legs[at].end + 1, forward, larger)
+      or are_poised(samples, restored, legs[0], legs[at].end + 1, forward, larger)
   }
 
   decreases at
 
-  if at > 0 {
+  if at == 0 {
+    the_first_leg_sets_off(samples, restored, legs[0], forward, larger)
+  } else {
     kept_legs_keep_their_turns(samples, restored, legs, at - 1, forward, size, larger)
+    if are_in_step(samples, restored, legs[at].start + 1, forward, larger) {
+      a_kept_leg_keeps_its_turns(samples, restored, legs[at], forward, larger)
+    } else {
+      a_poised_leg_has_no_turn(samples, restored, legs[0], legs[at], forward, larger)
+    }
   }
-
-  a_kept_leg_keeps_its_turns(samples, restored, legs[at], forward, larger)
 }
 
 proof fn one_way_has_no_turns(samples: [Sample], leg: Leg, forward: Heading, size: Int) {
@@ -226,6 +369,27 @@ proof fn one_way_has_no_turns(samples: [Sample], leg: Leg, forward: Heading, siz
   claim course_of(samples, samples.size, forward, size).turns.size == 0
 
   a_leg_acts_as_a_jump(samples, leg, leg.end, forward, size)
+}
+
+pub proof fn no_turns_are_kept(
+  samples: [Sample],
+  restored: [Sample],
+  was: Leg,
+  now: Leg,
+  forward: Heading,
+  size: Int,
+) {
+  require restored.size == samples.size <= 1 << 48, size > 0
+  require are_legs([was], samples, forward, size), was.end == samples.size - 1
+  require are_legs([now], restored, forward, size), now.end == samples.size - 1
+  claim keeps_turns_along(samples, restored, forward, size)
+
+  prove every larger: Int {
+    if larger >= size { turn_alike(samples, restored, samples.size, forward, larger) }
+  } by {
+    one_way_has_no_turns(samples, was, forward, larger)
+    one_way_has_no_turns(restored, now, forward, larger)
+  }
 }
 
 pub proof fn kept_legs_keep_an_axis(
@@ -245,14 +409,12 @@ pub proof fn kept_legs_keep_an_axis(
 
   claim keeps_turns_along(samples, restored, forward, size)
 
-  prove every larger: Int {
-    if larger >= size { turn_alike(samples, restored, samples.size, forward, larger) }
-  } by {
-    if legs.size == 1 {
-      // Neither trace has a turn.
-      one_way_has_no_turns(samples, legs[0], forward, larger)
-      one_way_has_no_turns(restored, legs[0], forward, larger)
-    } else {
+  if legs.size == 1 {
+    no_turns_are_kept(samples, restored, legs[0], legs[0], forward, size)
+  } else {
+    prove every larger: Int {
+      if larger >= size { turn_alike(samples, restored, samples.size, forward, larger) }
+    } by {
       kept_legs_keep_their_turns(samples, restored, legs, legs.size - 1, forward, size, larger)
     }
   }

@@ -74,6 +74,10 @@ pub fn Region.has(self, point: Point) -> Bool {
 
 // The columns that a region has in a row, as the first and the one after the last.
 pub fn Region.columns_in(self, row: i32) -> (Int, Int)? {
+  claim every x: Int {
+    holds(self, x, row) == (result is some((start, end)) and start <= x < end)
+  }
+
   match self {
     :rectangle(box) => if 0 <= Int(row) - box.top < box.height {
       (box.left, Int(box.left) + box.width)

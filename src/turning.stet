@@ -1,7 +1,10 @@
 // Finds where the pointer turned back. Each axis is followed by itself, and is named by its forward
 // heading, which is :right or :down.
 
-import ./swings { are_legs, comes_next, is_under_way, never_goes_back }
+import ./swings {
+  are_legs, comes_next, extends_alike, far_point, is_leg_kept, is_outermost, is_under_way,
+  never_goes_back,
+}
 import ./promises {
   Course, course_of, extent, keeps_turns, keeps_turns_along, opposite_of, turns_of,
 }
@@ -74,7 +77,7 @@ spec fn begins_at_turns(legs: [Leg], turns: [Turn]) -> Bool {
 // Returns the first heading, and the sample that sets it.
 fn set_off(samples: [Sample], forward: Heading, size: TurnSize) -> (Heading, Size)? {
   claim if result is some((heading, at)) {
-    at < samples.size
+    0 < at < samples.size
       and course_of(samples, at + 1, forward, size)
         == Course { turns: [], way: :set(heading, at, extent(heading, samples[at])) }
   } else {
@@ -118,20 +121,32 @@ fn are_kept_along(samples: [Sample], moved: [Sample], forward: Heading, size: Tu
   claim if result { keeps_turns_along(samples, moved, forward, size) }
 
   (was, now) = (legs(samples, forward, size), legs(moved, forward, size))
-  if was.size == 1 { return now.size == 1 }
+  if was.size == 1 and now.size == 1 {
+    proof swings.no_turns_are_kept(samples, moved, was[0], now[0], forward, size)
+    return true
+  }
 
   // The turns settle how far the legs extend, apart from the outer ends of the first and the last.
   (first, last) = (was[0], was[was.size - 1])
-  now == was
+  is_alike = now == was
     and was[1..].all(leg => moved[leg.start].point() == samples[leg.start].point())
     and ends_alike(samples, moved, first, first.heading.opposite())
     and ends_alike(samples, moved, last, last.heading)
+
+  prove if is_alike { keeps_turns_along(samples, moved, forward, size) } by {
+    prove every i in 0..was.size { is_leg_kept(samples, moved, was[i], size) }
+    swings.kept_legs_keep_an_axis(samples, moved, was, forward, size)
+  }
+
+  is_alike
 }
 
 // A turn needs a swing on each side. So how far an outer leg goes doesn't matter, if in both traces
 // it goes as far as any sample outside it.
 fn ends_alike(samples: [Sample], moved: [Sample], leg: Leg, heading: Heading) -> Bool {
   require leg.start <= leg.end < samples.size == moved.size
+  claim result
+    == (extends_alike(samples, moved, leg, heading) or is_outermost(samples, moved, leg, heading))
 
   (was, now) = (farthest(samples, leg, heading), farthest(moved, leg, heading))
   if was == now { return true }
@@ -146,8 +161,14 @@ fn ends_alike(samples: [Sample], moved: [Sample], leg: Leg, heading: Heading) ->
 
 fn farthest(samples: [Sample], leg: Leg, heading: Heading) -> Int {
   require leg.start <= leg.end < samples.size
+  claim result == extent(heading, samples[far_point(samples, leg.start, leg.end, heading)])
 
   var most = heading.extent(samples[leg.start])
-  for at in leg.start + 1..leg.end + 1 { most = max(most, heading.extent(samples[at])) }
+  for at in leg.start + 1..leg.end + 1 {
+    invariant most == extent(heading, samples[far_point(samples, leg.start, at - 1, heading)])
+
+    most = max(most, heading.extent(samples[at]))
+  }
+
   most
 }

@@ -21,10 +21,7 @@ pub spec fn is_sealed(bytes: [u8]) -> Bool {
 }
 
 pub spec fn Contents.is_restored_by(self, trial: Trial) -> Bool {
-  keeps_promises(
-    @samples, trial.samples, @tolerance.error_limit, @tolerance.regions, @tolerance.screen,
-  )
-    and keeps_turns(@samples, trial.samples, @tolerance.turn_size)
+  is_kept(@samples, trial.samples, @tolerance)
     and marks_rests(trial.is_rest, @samples)
     and trial.error_limit == @tolerance.error_limit
     and trial.turn_size == @tolerance.turn_size
@@ -97,7 +94,7 @@ spec fn Contents.allows(self, at: Int, point: Point) -> Bool {
   opaque
   stops = @stops()
   if at < 0 or at >= stops.size { return false }
-  was = @samples[stops[at].sample]
+  was = @aims.samples[stops[at].sample]
   is_no_longer(point.x - was.x, point.y - was.y, @tolerance.error_limit)
     and @aims.leeways[stops[at].sample].allows(point.x - was.x, point.y - was.y)
     and (if at == 0 or at == stops.size - 1 or stops[at].has_click {
@@ -114,7 +111,7 @@ spec fn Contents.is_over(self, stops: [Stop], grid: Grid) -> Bool {
 }
 
 spec fn Contents.begins_with(self, first: Point, stops: [Stop], grid: Grid) -> Bool {
-  @is_over(stops, grid) and stops.size > 0 and is_at(first, stops[0], @samples)
+  @is_over(stops, grid) and stops.size > 0 and is_at(first, stops[0], @aims.samples)
 }
 
 // Whether these are good points and the right movements for the first few segments.
@@ -122,7 +119,7 @@ spec fn Contents.is_read_up_to(self, count: Int, points: [Point], movements: [Mo
   0 <= count <= @segments.size
     and points.size == moves_in(@segments, count) + 1
     and points.size <= @stops().size
-    and is_at(points[points.size - 1], @stops()[points.size - 1], @samples)
+    and is_at(points[points.size - 1], @stops()[points.size - 1], @aims.samples)
     and (every k in 0..points.size { @allows(k, points[k]) })
     and identical(movements, @movements(count))
 }
@@ -142,7 +139,7 @@ proof fn next_segment(contents: Contents, at: Int) {
       and (end == stops.size) == (at == contents.segments.size - 1)
       and next.is_of(
         stops[origin..end],
-        contents.samples,
+        contents.aims.samples,
         contents.aims.leeways,
         contents.tolerance,
       )
@@ -152,7 +149,7 @@ proof fn next_segment(contents: Contents, at: Int) {
     prove contents.segments[at + 1].is_cut_at(
       moves_in(contents.segments, at + 1),
       stops,
-      contents.samples,
+      contents.aims.samples,
       contents.aims.leeways,
       contents.tolerance,
     )
@@ -169,7 +166,7 @@ proof fn targets_stand_for_stops(contents: Contents, at: Int, moves: [Point]) {
   spec origin = moves_in(contents.segments, at)
 
   claim every k in 0..moves.size { contents.allows(origin + 1 + k, moves[k]) }
-  claim is_at(moves[moves.size - 1], contents.stops()[origin + moves.size], contents.samples)
+  claim is_at(moves[moves.size - 1], contents.stops()[origin + moves.size], contents.aims.samples)
 
   next_segment(contents, at)
 }
@@ -179,12 +176,14 @@ spec fn is_in_stop(sample: Int, stops: [Stop], at: Int, count: Int) -> Bool {
   0 <= at < stops.size and stops[at].sample <= sample < end_of(stops, at, count)
 }
 
-proof fn a_stop_is_still(samples: [Sample], stop: Stop, end: Int, at: Int) {
+proof fn a_stop_is_still(samples: [Sample], aims: Aims, stop: Stop, end: Int, at: Int) {
   require is_stop_of(stop, end, beats_of(samples)), stop.sample <= at < end
-  claim samples[at].x == samples[stop.sample].x and samples[at].y == samples[stop.sample].y
+  require aims.follow_rests(samples)
+  claim aims.samples[at].point() == aims.samples[stop.sample].point()
+  claim aims.leeways[stop.sample].is_within(aims.leeways[at])
   decreases at
 
-  if at > stop.sample { a_stop_is_still(samples, stop, end, at - 1) }
+  if at > stop.sample { a_stop_is_still(samples, aims, stop, end, at - 1) }
 }
 
 // If each sample is restored at its stop's point, and those points will do, the promises are kept.
@@ -198,24 +197,14 @@ proof fn stops_stand_for_samples(
     every k in 0..points.size { contents.allows(k, points[k]) }
   require is_filled_in(restored, beats_of(contents.samples), contents.stops(), points, held)
   require restored.size == contents.samples.size
-  claim keeps_promises(
-    contents.samples, restored, contents.tolerance.error_limit, contents.tolerance.regions,
-    contents.tolerance.screen,
-  )
-  claim keeps_turns(contents.samples, restored, contents.tolerance.turn_size)
+  require contents.aims == aims_for(contents.samples, contents.tolerance)
+  claim is_kept(contents.samples, restored, contents.tolerance)
 
-  spec (samples, stops) = (contents.samples, contents.stops())
-  prove every i in 0..samples.size {
-    keeps_promises_at(
-      i, samples, restored, contents.tolerance.error_limit, contents.tolerance.regions,
-      contents.tolerance.screen,
-    )
-  } by {
-    a_stop_is_still(samples, stops[held[i]], end_of(stops, held[i], samples.size), i)
+  spec (samples, aims, stops) = (contents.samples, contents.aims, contents.stops())
+  prove every i in 0..samples.size { aims.is_met_at(i, samples, restored, contents.tolerance) } by {
+    a_stop_is_still(samples, aims, stops[held[i]], end_of(stops, held[i], samples.size), i)
     prove contents.allows(held[i], points[held[i]])
   }
-
-  prove moves_fit(samples, restored, contents.aims.leeways)
 }
 
 // Whether each sample so far has its beat, and the point of its stop, which `held` gives.
@@ -265,21 +254,26 @@ pub proof fn a_plan_changes_only_its_segment(contents: Contents, at: Int, plan: 
 proof fn cost_is_the_segments(contents: Contents) {
   require contents.samples.size > 0
   claim cost_in(contents.symbols())
-    == header_cost(contents.samples, contents.tolerance, contents.cadence)
+    == header_cost(contents.samples, contents.aims.samples[0], contents.tolerance, contents.cadence)
       + cost_in(contents.segments_from(0))
 
   unfold contents.symbols()
 }
 
-spec fn header_cost(samples: [Sample], tolerance: Tolerance, cadence: Cadence) -> Int {
+spec fn header_cost(
+  samples: [Sample],
+  first: Sample,
+  tolerance: Tolerance,
+  cadence: Cadence,
+) -> Int {
   require 0 < samples.size <= 1 << 48
 
   cost_in(once_symbols(u64(samples.size), usual_count_width))
     + cost_in(once_symbols(tolerance.error_limit, usual_limit_width))
     + cost_in(turn_size_symbols(tolerance.turn_size))
     + cost_in(timeline.symbols(samples, cadence))
-    + cost_in(position_symbols(samples[0].x))
-    + cost_in(position_symbols(samples[0].y))
+    + cost_in(position_symbols(first.x))
+    + cost_in(position_symbols(first.y))
 }
 
 pub spec fn Contents.added_cost(self, at: Int, plan: Plan) -> Int {

@@ -1,4 +1,4 @@
-import ./trace { Circle, Region }
+import ./trace { Circle, Rectangle }
 
 type Small = i32 where -7 <= it <= 7
 type Length = u32 where it <= 7
@@ -30,7 +30,8 @@ test "a sample lands as near as any point that it may be moved to" (
         and regions.all(region => region.has(to) == region.has(from))
     )
 
-    found = screen.landing(from, room, Tolerance { error_limit, regions })
+    found =
+      Move { from, screen, leeway: room, tolerance: Tolerance { error_limit, regions } }.landing()
     expect found.map(to => to.squared_distance(from))
       == allowed.map(to => to.squared_distance(from)).min()
     if found is some(to) { expect allowed.has(to) }

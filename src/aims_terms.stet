@@ -1,0 +1,83 @@
+// The terms that aims.stet's claims use.
+
+part of aims
+
+// All that's promised of the restored samples.
+pub spec fn is_kept(samples: [Sample], restored: [Sample], tolerance: Tolerance) -> Bool {
+  Tolerance { error_limit, regions, turn_size, screen } = tolerance
+  keeps_promises(samples, restored, error_limit, regions, screen)
+    and keeps_turns(samples, restored, turn_size)
+    and (turn_size > 0 or lands_on_screen(samples, restored, error_limit, regions, screen))
+}
+
+// All that the format has to do for that.
+pub spec fn Aims.are_met(
+  self,
+  samples: [Sample],
+  restored: [Sample],
+  tolerance: Tolerance,
+) -> Bool {
+  samples.size == @samples.size == restored.size
+    and every at in 0..samples.size { @is_met_at(at, samples, restored, tolerance) }
+}
+
+pub spec fn Aims.is_met_at(
+  self,
+  at: Int,
+  samples: [Sample],
+  restored: [Sample],
+  tolerance: Tolerance,
+) -> Bool {
+  require 0 <= at < samples.size, samples.size == @samples.size == restored.size
+
+  (was, aim, now) = (samples[at], @samples[at], restored[at])
+  now.time == was.time
+    and now.is_click == was.is_click
+    and (if was.is_click or at == 0 or at == samples.size - 1 { now.point() == aim.point() })
+    and will_do(now.point(), aim, tolerance.error_limit, tolerance.regions)
+    and @leeways[at].fits(aim, now)
+    and (if rests(samples, at) { rests(restored, at) })
+}
+
+// Whether a point that suits the sample before a recorded rest suits the rest too.
+pub spec fn Aims.follow_rests(self, samples: [Sample]) -> Bool {
+  samples.size == @samples.size and every at in 1..samples.size {
+    if rests(samples, at) {
+      rests(@samples, at) and @leeways[at - 1].is_within(@leeways[at])
+    }
+  }
+}
+
+spec fn is_moved_well(
+  at: Int,
+  samples: [Sample],
+  moved: [Sample],
+  screen: Screen,
+  tolerance: Tolerance,
+) -> Bool {
+  require 0 <= at < samples.size == moved.size
+
+  (was, now) = (samples[at], moved[at])
+  (if rests(samples, at) { rests(moved, at) })
+    and (now == was
+      or (now == Sample { ..was, x: now.x, y: now.y }
+        and not was.is_click
+        and not screen.has(was.point())
+        and screen.has(now.point())
+        and will_do(now.point(), was, tolerance.error_limit, tolerance.regions)))
+}
+
+// Whether a sample has to stay off the screen, though it has all the leeway that there is.
+spec fn is_stuck(sample: Sample, samples: [Sample], screen: Screen, tolerance: Tolerance) -> Bool {
+  has_click_at(samples, sample.x, sample.y) or every to: Point {
+    not (screen.has(to) and will_do(to, sample, tolerance.error_limit, tolerance.regions))
+  }
+}
+
+spec fn is_clicked_from(start: Int, samples: [Sample]) -> Bool {
+  require 0 <= start < samples.size
+  claim if result { has_click_at(samples, samples[start].x, samples[start].y) }
+  decreases samples.size - start
+
+  samples[start].is_click or (rests(samples, start + 1) and is_clicked_from(start + 1, samples))
+}
