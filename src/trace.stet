@@ -74,6 +74,7 @@ pub fn Region.has(self, point: Point) -> Bool {
 
 // The columns that a region has in a row, as the first and the one after the last.
 pub fn Region.columns_in(self, row: i32) -> (Int, Int)? {
+  claim if result is some((start, end)) { -(1 << 33) <= start <= end }
   claim every x: Int {
     holds(self, x, row) == (result is some((start, end)) and start <= x < end)
   }
