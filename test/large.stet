@@ -1,7 +1,7 @@
 // Runs long and hostile traces through the package, which are too slow for the ordinary tests.
 
 import random { Rng }
-import reach_coder { Region, Sample }
+import reach_coder { Rectangle, Region, Sample }
 import ../demo/participant { Behavior, Recorder, answers }
 
 // Returns the number of bytes that were stored.
@@ -11,8 +11,9 @@ fn round_trip(
   error_limit: u16,
   regions: [Region],
   turn_size: u16,
+  screen: Rectangle? = none,
 ) -> Int {
-  bytes = reach_coder.encode(samples, error_limit, regions, turn_size)
+  bytes = reach_coder.encode(samples, error_limit, regions, turn_size, screen)
   trial = reach_coder.decode(bytes)
   restored = trial.samples
   if restored.size != samples.size { panic("{name}: samples were lost") }
@@ -22,6 +23,10 @@ fn round_trip(
     limit = if was.is_click { 0.0 } else { F64(error_limit) }
     if now.time != was.time or now.is_click != was.is_click or error > limit {
       panic("{name}: sample {i} came back wrong")
+    }
+
+    if screen is some(box) and is_on(box, was) and not is_on(box, now) {
+      panic("{name}: sample {i} left the screen")
     }
   }
 
@@ -41,6 +46,11 @@ fn round_trip(
   bytes.size
 }
 
+fn is_on(screen: Rectangle, sample: Sample) -> Bool {
+  0 <= Int(sample.x) - screen.left < screen.width
+    and 0 <= Int(sample.y) - screen.top < screen.height
+}
+
 fn check_turns(name: Str, samples: [Sample], restored: [Sample], turn_size: u16) {
   for times in [1, 2, 7, 100] {
     size = u16.of(Int(turn_size) * times) else return
@@ -52,9 +62,15 @@ fn check_turns(name: Str, samples: [Sample], restored: [Sample], turn_size: u16)
   }
 }
 
-fn report(name: Str, samples: [Sample], max_bytes: Int, turn_size: u16 = 0) {
+fn report(
+  name: Str,
+  samples: [Sample],
+  max_bytes: Int,
+  turn_size: u16 = 0,
+  screen: Rectangle? = none,
+) {
   start = Clock.monotonic()
-  size = round_trip(name, samples, 2, answers, turn_size)
+  size = round_trip(name, samples, 2, answers, turn_size, screen)
   Console.print("{name}: {samples.size} samples in {size} bytes, {Clock.monotonic() - start}")
   if size > max_bytes { panic("{name}: that's more than {max_bytes} bytes") }
 }
@@ -99,6 +115,10 @@ fn main() {
   report("an hour at 1000 Hz", fast, 350_000)
   report("the same, with its turns", fast, 350_000, turn_size: 10)
 
+  // The top edge runs through the answers, so samples are off it by every distance.
+  screen = Rectangle { left: 0, top: 100, width: 1280, height: 620 }
+  report("the same, on a screen", fast, 400_000, turn_size: 10, screen: screen)
+
   // It's one leg along each axis, so any work that's quadratic in a leg would show.
   drift = List.filled_by(1_000_000, i => Sample { time: i * 1000, x: i32(i / 10), y: i32(i / 70) })
   report("a long drift, with its turns", drift, 200_000, turn_size: 1)
@@ -114,11 +134,19 @@ fn main() {
   report("noise, with its turns", noise, 3 * noise.size, turn_size: 1)
   report("noise at one instant", noise.map(sample => Sample { ..sample, time: 0 }), 3 * noise.size)
   report("a pointer at rest", noise.map(sample => Sample { ..sample, x: 1, y: 1 }), 500)
+  off_screen = noise.map(sample => Sample { ..sample, x: 1, y: 99 })
+  report("a pointer at rest off the screen", off_screen, 500, screen: screen)
+
+  // Each sample is just above an answer at the edge, so it's searched for in vain.
+  blocked = noise.map(sample => Sample { ..sample, x: 100 + sample.x % 100, y: 39 })
+  report("noise above an answer", blocked, 2 * noise.size, 10, Rectangle { ..screen, top: 40 })
 
   for i in 0..3000 {
     (samples, error_limit) = (odd_trace(edit rng), u16(rng.below(1 << rng.below(17))))
     for turn_size in [0, u16(1 << (i % 16))] {
       _ = round_trip("odd trace {i}", samples, error_limit, answers, turn_size)
     }
+
+    _ = round_trip("odd trace {i} on a screen", samples, error_limit, answers, u16(i % 4), screen)
   }
 }
