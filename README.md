@@ -6,6 +6,7 @@ Stores the pointer trace of an experiment's trial as a few overlapping smooth re
 - The pointer enters the answer regions in the original order, and at the same samples.
 - Where the pointer rested, it still rests, and `is_rest` says exactly which samples those are.
 - With a turn size, the reversals of direction are exactly the original's, at that size and every larger one.
+- With a screen, the samples come back on it. One that was recorded off it is moved on, if the promises above allow.
 - A fitted movement is kept only if the trial would take more bits without it.
 
 ## Using it
@@ -16,13 +17,14 @@ import lab/reach_coder { Rectangle, Region, Sample }
 
 fn main() {
   answers: List<Region> = [:rectangle(Rectangle { left: 60, top: 40, width: 240, height: 120 })]
+  screen = Rectangle { left: 0, top: 0, width: 1280, height: 720 }
   samples = [
     Sample { time: 0, x: 640, y: 680 },  // Times are in microseconds.
     Sample { time: 250_000, x: 410, y: 390 },
     Sample { time: 500_000, x: 180, y: 100, is_click: true },
   ]
 
-  bytes = reach_coder.encode(samples, error_limit: 2, regions: answers, turn_size: 10)
+  bytes = reach_coder.encode(samples, error_limit: 2, regions: answers, turn_size: 10, screen: screen)
   trial = reach_coder.decode(bytes, max_samples: 100_000)
   for sample in trial.samples { Console.print("{sample.time}: {sample.x}, {sample.y}") }
   for movement in trial.movements { Console.print("{movement}") }
@@ -33,16 +35,29 @@ fn main() {
 
 | Call | What it does |
 |-|-|
-| `encode(samples, error_limit, regions, turn_size)` | Returns the bytes of one trial. It fails only if a time is earlier than the one before it. A limit of 0 loses nothing. The optional `turn_size`, up to 65,535, keeps the turns of that size or more. |
+| `encode(samples, error_limit, regions, turn_size, screen)` | Returns the bytes of one trial. It fails only if a time is earlier than the one before it. A limit of 0 loses nothing. The optional `turn_size`, up to 65,535, keeps the turns of that size or more. The optional `screen` is a rectangle that keeps the samples on it. |
 | `decode(bytes, max_samples)` | Returns the samples, which of them are rests, the movements, the error limit and the turn size, which is 0 if there was none. It fails if the bytes are damaged, are of a later version, or hold more samples than the optional `max_samples`. Pass that for bytes that you don't trust, since one byte can stand for 700 samples. |
 | `entries(samples, regions)` | Lists each time that the pointer enters a region, which is a rectangle or a circle. |
 | `turns(samples, size)` | Lists each reversal of at least `size` along x or y, as its sample's place in the list and the new heading. A size of 0 lists none. |
 | `pauses(trial, shortest)` | Lists the samples at which each pause of at least `shortest` microseconds starts and ends. |
 | `progress(movement, time)` | Says what share of its distance a movement has covered, for plotting it. |
 
-Positions are whole numbers. For fractions of a pixel, scale the samples, the regions and the limit alike.
+Positions are whole numbers. For fractions of a pixel, scale the samples, the regions, the screen and the limit alike.
 
 demo/main.stet stores a change of mind and prints its movements, turns and pauses: `stet build demo/main.stet -o tmp/demo && tmp/demo`. For Python, `stet build --lib python -o dist/python` writes a wheel of `stet_reach_coder`, which has the same six calls.
+
+## Keeping samples on the screen
+Without a screen, a pointer that slides along an edge can come back just past it. Pass `screen` to stop that, in Python as `encode(samples, 2, [], screen=Rectangle(0, 0, 800, 600))`. That screen has x from 0 to 799 and y from 0 to 599. Its left and top may be negative, and one with no width or no height counts as none. It isn't an answer region and isn't stored, so `decode` doesn't need it. The fitted movements may still run past an edge.
+
+A sample that was recorded on the screen always comes back on it. One that was recorded off it comes back at the nearest point on it that's within the limit and in the same regions, even if it's the first or the last. Rests and pauses are still the recording's.
+
+**If your recorder reports positions past the edge, a few may stay there,** since the other promises come first. Such a sample is never farther past an edge than it was. It may stay off the screen if:
+- it's a click, or is in a rest that has one
+- it's farther from the screen than the limit
+- every point that it could reach is in other regions, as when it's just above an answer at the top edge
+- it's a turn, or moving it could change the turns. If moving all the others together would change one, each moves only as far as is safe by itself, so more may stay than have to.
+
+If you'd rather change those measurements than meet such a sample, move the recorded positions onto the screen before you store them. Then every sample comes back on it.
 
 ## Reading the results
 A movement is a straight minimum-jerk reach, and those that overlap add up. They're chosen to save bits, so **don't take their number as a measurement**. A lopsided or curved stroke may take two or three, and a stroke that the corrections store more cheaply gets none. That's usual at 60 Hz with a limit under 2 pixels, or with strong tremor. The fitter can also miss quick strokes that overlap. Measure the path from the restored samples.
@@ -76,14 +91,17 @@ The table above has no turn size. These are the bytes with one:
 
 With a limit of 2, a size of 10 costs 3 to 6% more, and a size of 1 costs 18 to 70% more. A small size makes tremor count as turns, and leaves a slow pointer little room for error, so many samples have to be exact. A larger limit doesn't win that back: at 1000 Hz, a size of 1 with a limit of 5 takes 370 bytes. So for a size of 1, try a limit of 0, which keeps every turn and may be smaller. A trial with a turn size is in version 2 of the format, which earlier releases of this package can't read.
 
-Time grows in proportion to length, with a turn size or without. An hour at 1000 Hz, with 1.1 million samples, takes 265 KB and about 3.5 seconds. src/format.stet describes the format.
+With a limit of 2, a screen cost under 1% more bytes at 60 Hz and up to 3% at 1000 Hz, in made-up trials that slide along its top edge. It doesn't change the format. A sample that's off the screen with a region in its way takes a search of the screen's rows that are within the limit, which is about 50 µs for 1,080 rows.
+
+Time grows in proportion to length, with a turn size or a screen too. An hour at 1000 Hz, with 1.1 million samples, takes 265 KB and about 3.5 seconds. src/format.stet describes the format.
 
 ## How sure it is
 The promises are stated in src/promises.stet and src/payment.stet, and claimed in reach_coder.stet and proved.stet. The proofs assume that memory doesn't run out, and that Stet's compiler and its std are right.
 
-**Proved, for every input, with any turn size or none**
+**Proved, for every input, with or without a turn size or a screen**
 - `encode` never panics or hangs. It fails exactly when the times are out of order, and then names a sample that goes back in time.
-- `decode` accepts whatever `encode` returned, if `max_samples` allows it, and gives the same error limit and turn size. Every time and click is exact, every sample is within the limit and in the same regions, and every rest is still. `is_rest` marks each recorded rest and nothing else. The first and last samples are exact, and so is a rest that has a click in it. A limit of 0 loses nothing.
+- `decode` accepts whatever `encode` returned, if `max_samples` allows it, and gives the same error limit and turn size. Every time and click is exact, every sample is within the limit and in the same regions, and every rest is still. `is_rest` marks each recorded rest and nothing else. The first and last samples are exact unless they were off the screen, and a rest that has a click in it always is. A limit of 0 loses nothing.
+- A sample that was recorded on the screen comes back on it, and no sample comes back farther past an edge than it was. With no turn size, one that was off the screen comes back on it too, unless a click was recorded at its position, or no point on the screen is within the limit and in the same regions.
 - `entries` lists each entry into a region once, in order, and nothing else. It gives the same list for the restored samples as for the originals. The claims have their own definitions of a rectangle, a circle and a distance.
 - `turns` lists just what the rule above gives. If a trial was stored with a turn size, it gives the same list for the restored samples as for the originals, at that size and every larger one, and each turn's sample is exact.
 - `pauses` lists each of the recording's pauses once, in order, and nothing else, whatever the error limit.
@@ -94,10 +112,12 @@ The promises are stated in src/promises.stet and src/payment.stet, and claimed i
 **Only tested**
 - That trials which were stored earlier still read the same. The proofs show that today's writer and reader agree, and would still hold if both changed. tests/version_1.txt and version_2.txt have 67 stored trials that have to read exactly as they did, and src/reach.tests pins the reaches' arithmetic to its last bit.
 - That a trace with no turn size has the very bytes that it had before there were turn sizes, and that a size of 10 costs at most 15% more with a limit of 2.
+- That a trace has the bytes that it had before there were screens, if it has no screen, one with no width or height, or one whose edges are all farther than the limit.
+- That a sample which was off the screen lands at the nearest point that will do, that it lands if the only clicks at its position were at other visits, and that it lands with a turn size. For the last, short walks with no regions have to come back on the screen whenever cutting them off at its edges would keep their turns.
 - That the rule for turns finds every reversal and no other. Tests compare it with a slow model, and with a definition that follows no heading.
 - That the meter's bits are the real coder's. Tests write whole trials again without each movement, and count the bits. A trial is rounded up to whole bytes, so a saving of a few bits may not show in its size.
 - That the fitter finds movements at all, that it recovers those that a trace was made from, and that the listed movements, added up through `progress`, are what the samples were restored with. An encoder that kept none would meet every claim.
 - That a trial which is cut short, extended or changed in one bit is refused. A CRC-32 catches accidents, and not forgery.
 - The curve that `progress` follows, where a trace is cut into pieces, and the sizes of hour-long traces. The times above were only measured.
 
-**Also checked on every call.** `encode` decodes its own output, and panics rather than return a trial that breaks a promise about its samples. That's proved never to happen, so it only guards against a fault in the machine or the compiler, and it compares the turns at the stored size only. It's one of the two calls of `panic` that `stet add` reports, and the other only runs in the build.
+**Also checked on every call.** `encode` decodes its own output, and panics rather than return a trial that breaks a promise about its samples. That's proved never to happen, so it only guards against a fault in the machine or the compiler, and it compares the turns at the stored size only, and doesn't ask whether a sample that stayed off the screen had to. It's one of the two calls of `panic` that `stet add` reports, and the other only runs in the build.
