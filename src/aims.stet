@@ -88,12 +88,8 @@ fn moved_within(
 
   var moved = copy samples
   for at, sample in samples {
-    invariant moved.size == samples.size
     invariant every k in 0..at { is_moved_well(k, samples, moved, screen, tolerance) }
     invariant at == 0 or moved[at - 1] == samples[at - 1] or not is_clicked_from(at - 1, samples)
-    invariant if covers_rests(leeways, samples, 1) {
-      every k in 0..at { leeways[k].fits(samples[k], moved[k]) }
-    }
 
     invariant if every leeway in leeways { leeway == Leeway {} } {
       every k in 0..at {
@@ -134,9 +130,6 @@ fn stay_has_click(samples: [Sample], start: Size) -> Bool {
 
   var at = start
   while not samples[at].is_click {
-    invariant start <= at < samples.size
-      and is_clicked_from(at, samples) == is_clicked_from(start, samples)
-
     if at + 1 == samples.size or samples[at + 1].point() != samples[at].point() { return false }
     at += 1
   }

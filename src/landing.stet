@@ -2,7 +2,7 @@
 
 import ./corrections { Tolerance }
 import ./leeway { Leeway }
-import ./lengths { nearer_is_shorter, sides_are_shorter }
+import ./lengths { nearer_is_shorter }
 import ./promises { holds, is_no_longer }
 import ./screen { Screen }
 import ./trace { Point, Region, are_in_same_regions }
@@ -46,7 +46,6 @@ pub fn Move.landing(self) -> Point? {
       to.y - @from.y,
       limit,
     )
-    sides_are_shorter(to.x - @from.x, to.y - @from.y, limit)
   }
 
   // Every other point is farther along an axis, so it can only help if a region is in the way.
@@ -122,7 +121,6 @@ proof fn a_row_is_refused(move: Move, nearest: Int, x: Int, y: Int) {
 
   if x != nearest {
     spec (next, from) = (if x < nearest { x + 1 } else { x - 1 }, move.from)
-    nearer_is_shorter(next - from.x, y - from.y, x - from.x, y - from.y, move.tolerance.error_limit)
     a_row_is_refused(move, nearest, next, y)
   }
 }

@@ -40,7 +40,4 @@ pub proof fn nearer_is_shorter(x1: Int, y1: Int, x2: Int, y2: Int, length: Int) 
   claim if x1.abs() <= x2.abs() and y1.abs() <= y2.abs() and is_no_longer(x2, y2, length) {
     is_no_longer(x1, y1, length)
   }
-
-  squares_grow(x1.abs(), x2.abs())
-  squares_grow(y1.abs(), y2.abs())
 }

@@ -387,6 +387,7 @@ pub proof fn no_turns_are_kept(
   prove every larger: Int {
     if larger >= size { turn_alike(samples, restored, samples.size, forward, larger) }
   } by {
+    // Neither trace has a turn.
     one_way_has_no_turns(samples, was, forward, larger)
     one_way_has_no_turns(restored, now, forward, larger)
   }

@@ -164,11 +164,7 @@ fn farthest(samples: [Sample], leg: Leg, heading: Heading) -> Int {
   claim result == extent(heading, samples[far_point(samples, leg.start, leg.end, heading)])
 
   var most = heading.extent(samples[leg.start])
-  for at in leg.start + 1..leg.end + 1 {
-    invariant most == extent(heading, samples[far_point(samples, leg.start, at - 1, heading)])
-
-    most = max(most, heading.extent(samples[at]))
-  }
+  for at in leg.start + 1..leg.end + 1 { most = max(most, heading.extent(samples[at])) }
 
   most
 }
