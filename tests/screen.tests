@@ -122,6 +122,13 @@ test "a click off the screen stays exact, and so does a rest with one in it" {
   expect restored[1..4] == samples[1..4] and positions(restored)[4] == (20, 0)
 }
 
+test "a click doesn't hold another visit to its position" {
+  var samples = through([(5, -1), (20, 9), (5, -1), (20, 9), (5, -1)])
+  samples[2].is_click = true
+  restored = positions(restored_on(monitor, samples, 2))
+  expect [restored[0], restored[2], restored[4]] == [(5, 0), (5, -1), (5, 0)]
+}
+
 test "a sample that's too far off the screen stays within the limit, and gets no farther off" {
   restored = positions(restored_on(monitor, through([(9, 9), (9, -3), (20, -2), (9, 9)]), 2))
   expect -3 <= restored[1].1 <= -1 and restored[2] == (20, 0)
