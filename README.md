@@ -112,7 +112,7 @@ The promises are stated in src/promises.stet and src/payment.stet, and claimed i
 **Only tested**
 - That trials which were stored earlier still read the same. The proofs show that today's writer and reader agree, and would still hold if both changed. tests/version_1.txt and version_2.txt have 67 stored trials that have to read exactly as they did, and src/reach.tests pins the reaches' arithmetic to its last bit.
 - That a trace with no turn size has the very bytes that it had before there were turn sizes, and that a size of 10 costs at most 15% more with a limit of 2.
-- That a trace has the bytes that it had before there were screens, if it has no screen, one with no width or height, or one whose edges are all farther than the limit.
+- That a trace has the bytes that it had before there were screens, if it has no screen, one with no width or height, or one that has all of its samples, each farther than the limit from the outermost rows and columns.
 - That a sample which was off the screen lands at the nearest point that will do, that it lands if the only clicks at its position were at other visits, and that it lands with a turn size. For the last, short walks with no regions have to come back on the screen whenever cutting them off at its edges would keep their turns.
 - That the rule for turns finds every reversal and no other. Tests compare it with a slow model, and with a definition that follows no heading.
 - That the meter's bits are the real coder's. Tests write whole trials again without each movement, and count the bits. A trial is rounded up to whole bytes, so a saving of a few bits may not show in its size.

@@ -66,6 +66,7 @@ fn moved_onto(screen: Screen, samples: [Sample], tolerance: Tolerance) -> List<S
   moved = moved_within(free, samples, screen, tolerance)
   if turning.are_kept(samples, moved, turn_size) { return moved }
 
+  // The screen clashes with a turn, so each sample moves only as far as is safe by itself.
   moved_within(leeways_for(samples, turn_size), samples, screen, tolerance)
 }
 
