@@ -42,7 +42,7 @@ fn main() {
 | `pauses(trial, shortest)` | Lists the samples at which each pause of at least `shortest` microseconds starts and ends. |
 | `progress(movement, time)` | Says what share of its distance a movement has covered, for plotting it. |
 
-Positions are whole numbers. For fractions of a pixel, scale the samples, the regions, the screen and the limit alike.
+Positions are whole numbers. For fractions of a pixel, scale the samples, the regions, the screen, the limit and the turn size alike.
 
 demo/main.stet stores a change of mind and prints its movements, turns and pauses: `stet build demo/main.stet -o tmp/demo && tmp/demo`. For Python, `stet build --lib python -o dist/python` writes a wheel of `stet_reach_coder`, which has the same six calls.
 
@@ -91,7 +91,7 @@ The table above has no turn size. These are the bytes with one:
 
 With a limit of 2, a size of 10 costs 3 to 6% more, and a size of 1 costs 18 to 70% more. A small size makes tremor count as turns, and leaves a slow pointer little room for error, so many samples have to be exact. A larger limit doesn't win that back: at 1000 Hz, a size of 1 with a limit of 5 takes 370 bytes. So for a size of 1, try a limit of 0, which keeps every turn and may be smaller. A trial with a turn size is in version 2 of the format, which earlier releases of this package can't read.
 
-With a limit of 2, a screen cost under 1% more bytes at 60 Hz and up to 3% at 1000 Hz, in made-up trials that slide along its top edge. It doesn't change the format. A sample that's off the screen with a region in its way takes a search of the screen's rows that are within the limit, which is about 50 µs for 1,080 rows.
+With a limit of 2, a screen cost under 1% more bytes at 60 Hz and up to 3% at 1000 Hz, in made-up trials that slide along its top edge. It doesn't change the format. A sample that's off the screen with a region in its way takes a search of the screen's rows that are within the limit, which is about 50 µs for 1,080 rows. Many regions make that much slower: it's 3.5 ms if they're a 10 by 10 grid.
 
 Time grows in proportion to length, with a turn size or a screen too. An hour at 1000 Hz, with 1.1 million samples, takes 265 KB and about 3.5 seconds. src/format.stet describes the format.
 
@@ -99,25 +99,32 @@ Time grows in proportion to length, with a turn size or a screen too. An hour at
 The promises are stated in src/promises.stet and src/payment.stet, and claimed in reach_coder.stet and proved.stet. The proofs assume that memory doesn't run out, and that Stet's compiler and its std are right.
 
 **Proved, for every input, with or without a turn size or a screen**
-- `encode` never panics or hangs. It fails exactly when the times are out of order, and then names a sample that goes back in time.
-- `decode` accepts whatever `encode` returned, if `max_samples` allows it, and gives the same error limit and turn size. Every time and click is exact, every sample is within the limit and in the same regions, and every rest is still. `is_rest` marks each recorded rest and nothing else. The first and last samples are exact unless they were off the screen, and a rest that has a click in it always is. A limit of 0 loses nothing.
-- A sample that was recorded on the screen comes back on it, and no sample comes back farther past an edge than it was. With no turn size, one that was off the screen comes back on it too, unless a click was recorded at its position, or no point on the screen is within the limit and in the same regions.
-- `entries` lists each entry into a region once, in order, and nothing else. It gives the same list for the restored samples as for the originals. The claims have their own definitions of a rectangle, a circle and a distance.
-- `turns` lists just what the rule above gives. If a trial was stored with a turn size, it gives the same list for the restored samples as for the originals, at that size and every larger one, and each turn's sample is exact.
+- `encode` always finishes, and never panics. It fails exactly when the times are out of order, and then names a sample that goes back in time.
+- `decode` accepts whatever `encode` returned, if `max_samples` allows it, and gives the same error limit and turn size.
+- Every time and click comes back exact, and every sample is within the limit and in the same regions. A limit of 0 loses nothing. The first and last samples are exact unless they were recorded off the screen.
+- Every rest is still, and one that has a click in it is exact. `is_rest` marks each recorded rest and nothing else.
+- A sample that was recorded on the screen comes back on it, and no sample comes back farther past an edge than it was.
+- If there's no turn size, a sample that was recorded off the screen comes back on it. The exceptions are a sample at a position where a click was recorded, and one for which no point on the screen is within the limit and in the same regions. **With a turn size, it isn't proved that any such sample comes back on the screen,** and some that could don't (see REVIEWS.md).
+- `entries` lists each entry into a region once, in order, and nothing else. It gives the same list for the restored samples as for the originals.
+- `turns` lists just what the rule under "Reading the results" gives. If a trial was stored with a turn size, it gives the same list for the restored samples as for the originals, at that size and every larger one, and each turn's sample is exact.
 - `pauses` lists each of the recording's pauses once, in order, and nothing else, whatever the error limit.
-- The movements that `decode` lists are those that were stored. The whole trial would take at least one bit more without any one of them, or without all of one piece's (a long trace is cut into pieces of up to 6 seconds). Those are bits as the coder's meter counts them, for the choices that the bytes hold. Nothing is claimed of other groups, so a trial can be smaller without two of its movements.
+- Each movement that `decode` lists saves at least one bit, by the coder's own count, compared with dropping it and leaving the others as they are. So do all the movements of one piece of a trace, taken together. Other groups needn't save any, so a trial can be smaller without two of its movements.
 - `progress` is from 0 to 1, if the movement's start and duration are finite.
-- No bytes can make `decode` panic or hang. It never returns more than `max_samples`, and it refuses bytes whose version or CRC-32 is wrong.
+- `decode` always finishes, and no bytes can make it panic. It never returns more than `max_samples`, and it refuses bytes whose version or CRC-32 is wrong.
+
+Nothing is proved about how long a call takes, or how small a trial is. The times above were only measured.
 
 **Only tested**
 - That trials which were stored earlier still read the same. The proofs show that today's writer and reader agree, and would still hold if both changed. tests/version_1.txt and version_2.txt have 67 stored trials that have to read exactly as they did, and src/reach.tests pins the reaches' arithmetic to its last bit.
-- That a trace with no turn size has the very bytes that it had before there were turn sizes, and that a size of 10 costs at most 15% more with a limit of 2.
-- That a trace has the bytes that it had before there were screens, if it has no screen, one with no width or height, or one that has all of its samples, each farther than the limit from the outermost rows and columns.
-- That a sample which was off the screen lands at the nearest point that will do, that it lands if the only clicks at its position were at other visits, and that it lands with a turn size. For the last, short walks with no regions have to come back on the screen whenever cutting them off at its edges would keep their turns.
-- That the rule for turns finds every reversal and no other. Tests compare it with a slow model, and with a definition that follows no heading.
-- That the meter's bits are the real coder's. Tests write whole trials again without each movement, and count the bits. A trial is rounded up to whole bytes, so a saving of a few bits may not show in its size.
-- That the fitter finds movements at all, that it recovers those that a trace was made from, and that the listed movements, added up through `progress`, are what the samples were restored with. An encoder that kept none would meet every claim.
+- That a trace with no screen has the bytes that it had before there were screens, and if it has no turn size either, before there were turn sizes.
+- That a screen changes no bytes if it has no width or no height, or if every sample is on it and farther than the limit from its outermost rows and columns.
+- That a sample which is moved onto the screen goes to the nearest point allowed, and that a click doesn't keep other visits to its position off the screen.
+- That with a turn size, the samples are moved onto the screen if moving them all keeps the turns. That's tested on short traces with no regions.
+- That the rule for turns finds every reversal and no other. Tests compare `turns` with two separate definitions.
+- That the coder's count of bits is what it really writes. Tests write whole trials again without each movement, and count the bits. A trial is rounded up to whole bytes, so a saving of a few bits may not show in its size.
+- That the movements describe the trace. An encoder that found none would meet every claim, and so would a decoder that listed them with the wrong times or distances. Tests check that the movements which a trace was made from are recovered, and that the listed ones, added up through `progress`, are what the samples were restored with.
 - That a trial which is cut short, extended or changed in one bit is refused. A CRC-32 catches accidents, and not forgery.
-- The curve that `progress` follows, where a trace is cut into pieces, and the sizes of hour-long traces. The times above were only measured.
+- The curve that `progress` follows, where a trace is cut into pieces, and that a piece has at most 6 seconds of movement.
+- The sizes of hour-long traces, and that a turn size of 10 costs at most 15% more bytes with a limit of 2.
 
-**Also checked on every call.** `encode` decodes its own output, and panics rather than return a trial that breaks a promise about its samples. That's proved never to happen, so it only guards against a fault in the machine or the compiler, and it compares the turns at the stored size only, and doesn't ask whether a sample that stayed off the screen had to. It's one of the two calls of `panic` that `stet add` reports, and the other only runs in the build.
+**Also checked on every call.** `encode` decodes its own output, and panics rather than return samples that break a promise. That's proved never to happen, so it only guards against a fault in the machine or the compiler. The check compares the turns at the stored size only, and doesn't ask whether a sample that stayed off the screen had to. `stet add` reports two calls of `panic`: this is one, and the other only runs in the build.
