@@ -51,3 +51,10 @@ test "trials that were stored by version 1 read exactly as they did" {
 }
 
 test "so do those of version 2" { expect_unchanged(version_2, 9) }
+
+test "a trial that was stored with a movement that the pointer never made still lists it" {
+  stored = "01c5d000ba811e61cfc7f5d0f08076622659ab186a14b8ddf458e5ee503d75"
+  trial = reach_coder.decode(codec.from_hex(stored) else panic("it's hex"))
+  expect trial.movements.map(movement => movement.across) == [-81, 879]
+  expect trial.samples.sum(sample => Int(sample.x)) == 37_166
+}
