@@ -19,7 +19,7 @@
     - is a click, or is in a rest that has one (rules 1 and 4)
     - has no point on the screen that's within the limit and in the same regions (rules 2 and 3)
     - is a turn, or is held back to keep the turns (rule 9).
-12. A trial that's stored with no screen has the bytes that it had before there were screens.
+12. A newly stored trial lists a movement only if the pointer was seen to go that way: from some recorded sample in its time to a later one, the pointer advances in its direction by at least a tenth of its length. Its time runs from the last sample at or before its start to the first at or after its end, or else to the trace's own ends.
 
 ## Other rules
 - Samples may share a time, and keep their order. A time that goes backward is refused, with the sample's position.

@@ -96,6 +96,10 @@ export fn encode(
     })
   }
 
+  claim if succeeds {
+    every movement in decode(result, samples.size).movements { promises.is_seen(movement, samples) }
+  }
+
   for sample in 1..samples.size {
     if samples[sample].time < samples[sample - 1].time { fail OutOfOrder { sample } }
   }

@@ -1,6 +1,7 @@
 // What the package promises, in the words of NOTES.md. Only claims use this, and it calls none of
 // the package's code, so a slip in the code can't change it too.
 
+import ./format { Movement }
 import ./trace { Entry, Heading, Pause, Point, Rectangle, Region, Sample, Turn }
 
 // Rules 1 to 4, that no sample strays off the screen, and the other rules about what comes back.
@@ -247,4 +248,31 @@ pub spec fn opposite_of(heading: Heading) -> Heading {
     :up => :down
     :down => :up
   }
+}
+
+// Rule 12. From some sample in a movement's time to a later one, the pointer advances in its
+// direction by at least a tenth of its length. The samples' times are in order.
+pub spec fn is_seen(movement: Movement, samples: [Sample]) -> Bool {
+  any later in 0..samples.size {
+    any earlier in 0..later {
+      is_in_time_of(movement, samples, earlier)
+        and is_in_time_of(movement, samples, later)
+        and 10 * (gone_with(movement, samples[later]) - gone_with(movement, samples[earlier]))
+          >= movement.across * movement.across + movement.down * movement.down
+    }
+  }
+}
+
+// A movement's time runs from the last sample at or before its start to the first at or after its
+// end, or else to the trace's own ends.
+pub spec fn is_in_time_of(movement: Movement, samples: [Sample], at: Int) -> Bool {
+  require 0 <= at < samples.size
+
+  (at == samples.size - 1 or not (F64(samples[at + 1].time) <= movement.start))
+    and (at == 0 or not (F64(samples[at - 1].time) >= movement.start + movement.duration))
+}
+
+// How far a sample is in a movement's direction, times the movement's length.
+pub spec fn gone_with(movement: Movement, sample: Sample) -> Int {
+  sample.x * movement.across + sample.y * movement.down
 }

@@ -1,4 +1,7 @@
-import reach_coder { Movement, Sample, decode, encode }
+import math { tau }
+import random
+import reach_coder { Movement, Rectangle, Sample, decode, encode }
+import ../demo/participant { Behavior, Recorder, answers }
 
 fn smooth(phase: F64) -> F64 {
   u = phase.clamp(0.0, 1.0)
@@ -33,5 +36,65 @@ test "a real change of mind is listed as its two movements" {
   expect found.size == 2
   for i, (across, down) in [(-300, -400), (900, -200)] {
     expect F64(found[i].across - across).hypot(F64(found[i].down - down)) <= 10.0
+  }
+}
+
+// Rule 12, in the ticket's words.
+fn is_seen(movement: Movement, samples: [Sample]) -> Bool {
+  Movement { start, duration, across, down, .. } = movement
+  first = samples.find_last_where(sample => F64(sample.time) <= start) else 0
+  last = samples.find_where(sample => F64(sample.time) >= start + duration) else (samples.size - 1)
+  for later in first..last + 1 {
+    for from in samples[first..later] {
+      advance = (samples[later].x - from.x) * across + (samples[later].y - from.y) * down
+      if 10 * advance >= across * across + down * down { return true }
+    }
+  }
+
+  false
+}
+
+// Straight strokes that go any way and are lopsided either way, with waits between them. The clock
+// has ties, and the recording may begin or end in the middle of one.
+fn lopsided_strokes(seed: u16) -> List<Sample> {
+  var rng = random.new(seed), samples = List<Sample>(), x = 400.0, y = 300.0
+  tick = if rng.chance(0.3) { 25_000 } else { 1 }
+  for _ in 0..1 + rng.below(8) {
+    (length, angle) = (50.0 + 800.0 * rng.float(), tau * rng.float())
+    (count, skew) = (20 + rng.below(50), 0.6 + 0.8 * rng.float())
+    (across, down) = (length * angle.cos(), length * angle.sin())
+    for i in 0..count + rng.below(30) {
+      share = smooth((F64(i) / F64(count)).pow(skew))
+      sample = at_60_hz(samples.size, x + across * share, y + down * share)
+      samples.push(Sample { ..sample, time: sample.time / tick * tick })
+    }
+
+    (x, y) = (x + across, y + down)
+  }
+
+  copy samples[rng.below(10)..samples.size - rng.below(10)]
+}
+
+type Limit = u16 where it <= 8
+
+test "the pointer was seen to go the way of each movement of lopsided strokes" (
+  seed: u16,
+  limit: Limit,
+  turn_size: Limit,
+  has_screen: Bool,
+) {
+  set_time_limit(120s)
+  samples = lopsided_strokes(seed)
+  screen = Rectangle { left: 0, top: 0, width: if has_screen { 800 } else { 0 }, height: 600 }
+  for movement in decode(encode(samples, limit, [], turn_size, screen)).movements {
+    expect is_seen(movement, samples)
+  }
+}
+
+test "and of each of a participant's" (seed: u16, behavior: Behavior, limit: Limit) {
+  set_time_limit(120s)
+  samples = participant.trial(seed, behavior, Recorder { reports_rests: seed % 2 == 0 })
+  for movement in decode(encode(samples, limit, answers)).movements {
+    expect is_seen(movement, samples)
   }
 }
