@@ -7,7 +7,7 @@ Stores the pointer trace of an experiment's trial as a few overlapping smooth re
 - Where the pointer rested, it still rests, and `is_rest` says exactly which samples those are.
 - With a turn size, the reversals of direction are exactly the original's, at that size and every larger one.
 - With a screen, the samples come back on it. One that was recorded off it is moved on, if the promises above allow.
-- A fitted movement is kept only if the trial would take more bits without it.
+- A fitted movement is kept only if the trial would take more bits without it, and the pointer was seen to go that way.
 
 ## Using it
 Add the package with `stet add DIR lab/reach_coder`, where DIR is this folder.
@@ -60,7 +60,9 @@ A sample that was recorded on the screen always comes back on it. One that was r
 If you'd rather change those measurements than meet such a sample, move the recorded positions onto the screen before you store them. Then every sample comes back on it.
 
 ## Reading the results
-A movement is a straight minimum-jerk reach, and those that overlap add up. They're chosen to save bits, so **don't take their number as a measurement**. A lopsided or curved stroke may take two or three, and a stroke that the corrections store more cheaply gets none. That's usual at 60 Hz with a limit under 2 pixels, or with strong tremor. The fitter can also miss quick strokes that overlap. Measure the path from the restored samples.
+A movement is a straight minimum-jerk reach, and those that overlap add up. They're chosen to save bits, so **their number, distances and directions aren't measurements**. A lopsided or curved stroke may take two or three, and a stroke that the corrections store more cheaply gets none. That's usual at 60 Hz with a limit under 2 pixels, or with strong tremor. The fitter can also miss quick strokes that overlap. Measure the path from the restored samples.
+
+A movement is kept only if, from some recorded sample in its time to a later one, the pointer advances in its direction by at least a tenth of its length. Its time here runs from the last sample at or before its start to the first at or after its end, or else to the trace's own ends. So a stroke that only goes right lists no movement straight to the left, but the samples can't settle which movements were really made. Trials that were stored before this rule keep the movements that they had, which may go against the pointer.
 
 **Measure hesitations with `pauses`, and not by comparing restored positions.** It reads `trial.is_rest`, which says whether each sample was recorded at the same position as the one before it. A stay begins at each sample that isn't a rest, and ends at the next such sample, or else at the last sample. A pause is a stay that lasts at least `shortest`, and longer than no time. Its length is `samples[pause.end].time - samples[pause.start].time`, which is exact at any limit, and for trials stored earlier too. Choose a `shortest` well above the recorder's interval, or each step from one sample to the next is a pause. The restored positions show more and longer pauses than there were, because a slow pointer can move by up to twice the limit before they do.
 
@@ -76,24 +78,24 @@ These are means over 1,000 made-up trials of about two seconds, on one core (ben
 | Recorder | Limit, px | Samples | Movements | Encode | Decode | Bytes | With no movements |
 |-|-:|-:|-:|-:|-:|-:|-:|
 | 60 Hz | 0 | 71 | 0.0 | 210 µs | 8 µs | 73.5 | 73.5 |
-| 60 Hz | 2 | 71 | 2.2 | 150 µs | 7 µs | 58.4 | 59.7 |
-| 60 Hz | 5 | 71 | 2.8 | 110 µs | 6 µs | 48.0 | 51.6 |
-| 100 Hz, with rests | 2 | 188 | 4.3 | 210 µs | 11 µs | 64.1 | 69.4 |
-| 1000 Hz | 2 | 752 | 4.9 | 970 µs | 47 µs | 175.4 | 272.9 |
+| 60 Hz | 2 | 71 | 2.0 | 150 µs | 7 µs | 58.5 | 59.7 |
+| 60 Hz | 5 | 71 | 2.7 | 110 µs | 6 µs | 48.0 | 51.6 |
+| 100 Hz, with rests | 2 | 188 | 3.8 | 210 µs | 11 µs | 64.6 | 69.4 |
+| 1000 Hz | 2 | 752 | 4.5 | 970 µs | 47 µs | 178.1 | 272.9 |
 
 The table above has no turn size. These are the bytes with one:
 
 | Recorder | Limit, px | No size | Size 10 | Size 5 | Size 3 | Size 1 | Limit 0, no size |
 |-|-:|-:|-:|-:|-:|-:|-:|
-| 60 Hz | 2 | 58.4 | 61.6 | 62.0 | 62.5 | 68.8 | 73.5 |
-| 100 Hz, with rests | 2 | 64.1 | 67.5 | 68.0 | 68.7 | 80.8 | 88.8 |
-| 1000 Hz | 2 | 175.4 | 180.1 | 180.9 | 185.4 | 298.9 | 325.4 |
+| 60 Hz | 2 | 58.5 | 61.7 | 62.2 | 62.6 | 68.9 | 73.5 |
+| 100 Hz, with rests | 2 | 64.6 | 68.1 | 68.6 | 69.3 | 81.5 | 88.8 |
+| 1000 Hz | 2 | 178.1 | 183.0 | 183.9 | 188.8 | 304.0 | 325.8 |
 
-With a limit of 2, a size of 10 costs 3 to 6% more, and a size of 1 costs 18 to 70% more. A small size makes tremor count as turns, and leaves a slow pointer little room for error, so many samples have to be exact. A larger limit doesn't win that back: at 1000 Hz, a size of 1 with a limit of 5 takes 370 bytes. So for a size of 1, try a limit of 0, which keeps every turn and may be smaller. A trial with a turn size is in version 2 of the format, which earlier releases of this package can't read.
+With a limit of 2, a size of 10 costs 3 to 6% more, and a size of 1 costs 18 to 71% more. A small size makes tremor count as turns, and leaves a slow pointer little room for error, so many samples have to be exact. A larger limit doesn't win that back: at 1000 Hz, a size of 1 with a limit of 5 takes 371 bytes. So for a size of 1, try a limit of 0, which keeps every turn and may be smaller. A trial with a turn size is in version 2 of the format, which earlier releases of this package can't read.
 
 With a limit of 2, a screen cost under 1% more bytes at 60 Hz and up to 3% at 1000 Hz, in made-up trials that slide along its top edge. It doesn't change the format. A sample that's off the screen with a region in its way takes a search of the screen's rows that are within the limit, which is about 50 µs for 1,080 rows. Many regions make that much slower: it's 3.5 ms if they're a 10 by 10 grid.
 
-Time grows in proportion to length, with a turn size or a screen too. An hour at 1000 Hz, with 1.1 million samples, takes 265 KB and about 3.5 seconds. src/format.stet describes the format.
+Time grows in proportion to length, with a turn size or a screen too. An hour at 1000 Hz, with 1.1 million samples, takes 269 KB and about 3.5 seconds. src/format.stet describes the format.
 
 ## How sure it is
 The promises are stated in src/promises.stet and src/payment.stet, and claimed in reach_coder.stet and proved.stet. The proofs assume that memory doesn't run out, and that Stet's compiler and its std are right.
@@ -109,6 +111,7 @@ The promises are stated in src/promises.stet and src/payment.stet, and claimed i
 - `turns` lists just what the rule under "Reading the results" gives. If a trial was stored with a turn size, it gives the same list for the restored samples as for the originals, at that size and every larger one, and each turn's sample is exact.
 - `pauses` lists each of the recording's pauses once, in order, and nothing else, whatever the error limit.
 - Each movement that `decode` lists saves at least one bit, by the coder's own count, compared with dropping it and leaving the others as they are. So do all the movements of one piece of a trace, taken together. Other groups needn't save any, so a trial can be smaller without two of its movements.
+- For each movement that `decode` lists of what `encode` returned, the recorded pointer went that way, by the rule under "Reading the results".
 - `progress` is from 0 to 1, if the movement's start and duration are finite.
 - `decode` always finishes, and no bytes can make it panic. It never returns more than `max_samples`, and it refuses bytes whose version or CRC-32 is wrong.
 
@@ -116,7 +119,6 @@ Nothing is proved about how long a call takes, or how small a trial is. The time
 
 **Only tested**
 - That trials which were stored earlier still read the same. The proofs show that today's writer and reader agree, and would still hold if both changed. tests/version_1.txt and version_2.txt have 67 stored trials that have to read exactly as they did, and src/reach.tests pins the reaches' arithmetic to its last bit.
-- That a trace with no screen has the bytes that it had before there were screens, and if it has no turn size either, before there were turn sizes.
 - That a screen changes no bytes if it has no width or no height, or if every sample is on it and farther than the limit from its outermost rows and columns.
 - That a sample which is moved onto the screen goes to the nearest point allowed, and that a click doesn't keep other visits to its position off the screen.
 - That with a turn size, the samples are moved onto the screen if moving them all keeps the turns. That's tested on short traces with no regions.
@@ -125,6 +127,6 @@ Nothing is proved about how long a call takes, or how small a trial is. The time
 - That the movements describe the trace. An encoder that found none would meet every claim, and so would a decoder that listed them with the wrong times or distances. Tests check that the movements which a trace was made from are recovered, and that the listed ones, added up through `progress`, are what the samples were restored with.
 - That a trial which is cut short, extended or changed in one bit is refused. A CRC-32 catches accidents, and not forgery.
 - The curve that `progress` follows, where a trace is cut into pieces, and that a piece has at most 6 seconds of movement.
-- The sizes of hour-long traces, and that a turn size of 10 costs at most 15% more bytes with a limit of 2.
+- The sizes of hour-long traces and those in the tables, and that a turn size of 10 costs at most 15% more bytes with a limit of 2.
 
 **Also checked on every call.** `encode` decodes its own output, and panics rather than return samples that break a promise. That's proved never to happen, so it only guards against a fault in the machine or the compiler. The check compares the turns at the stored size only, and doesn't ask whether a sample that stayed off the screen had to. `stet add` reports two calls of `panic`: this is one, and the other only runs in the build.

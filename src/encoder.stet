@@ -8,6 +8,7 @@ import ./format { Contents }
 import ./payment { is_paid_for }
 import ./planner
 import ./trace { Sample }
+import ./witness { lists_only_seen }
 
 pub fn store(samples: [Sample], tolerance: Tolerance) -> List<u8> {
   require every i in 1..samples.size { samples[i - 1].time <= samples[i].time }
@@ -16,6 +17,7 @@ pub fn store(samples: [Sample], tolerance: Tolerance) -> List<u8> {
       and contents.samples == samples
       and contents.tolerance == tolerance
       and is_paid_for(contents)
+      and lists_only_seen(contents, contents.segments.size)
   }
 
   format.write(planner.plan_trial(samples, tolerance))

@@ -434,9 +434,9 @@ fn get_segment_size(edit reader: Reader, moves_left: Size) -> Size fails Malform
 }
 
 // Where a segment is on the samples' clock. `start` is the time of its first move.
-data Piece { start: Int, cut_before: Int?, cut_after: Int? }
+pub data Piece { start: Int, cut_before: Int?, cut_after: Int? }
 
-fn Piece.of(stops: [Stop], origin: Size, moves: Size) -> Piece {
+pub fn Piece.of(stops: [Stop], origin: Size, moves: Size) -> Piece {
   require moves > 0, origin + moves < stops.size
 
   Piece {
@@ -447,12 +447,16 @@ fn Piece.of(stops: [Stop], origin: Size, moves: Size) -> Piece {
 }
 
 fn movements_of(reaches: [Reach], piece: Piece, step: Step) -> List<Movement> {
-  reaches.map(reach => Movement {
+  reaches.map(reach => movement_of(reach, piece, step))
+}
+
+pub fn movement_of(reach: Reach, piece: Piece, step: Step) -> Movement {
+  Movement {
     start: F64(piece.start) + reach.start(),
     duration: F64(reach.duration),
     across: reach.steps_x * step,
     down: reach.steps_y * step,
     cut_before: piece.cut_before,
     cut_after: piece.cut_after,
-  })
+  }
 }

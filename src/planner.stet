@@ -3,13 +3,14 @@
 import ./aims { aims_for }
 import ./corrections { Momentum, Tolerance }
 import ./fit/grow { grow }
-import ./format { Contents }
+import ./format { Contents, Piece }
 import ./payment { is_paid_for, pays }
 import ./range_coder { Cost, bit_cost, cost_in }
 import ./reach { Reach, can_be_stored }
-import ./segment { Plan, Segment }
+import ./segment { Plan, Segment, moves_in }
 import ./timeline { Cadence }
 import ./trace { Sample }
+import ./witness { Witness, is_witnessed, lists_only_seen }
 
 // A reach has to save a whole bit, which is far more than the meter can be off by.
 const least_saving = bit_cost
@@ -21,17 +22,35 @@ internal fn plan_trial(samples: [Sample], tolerance: Tolerance) -> Contents {
   proved require timeline.is_in_order(samples)
   claim result.samples == samples and result.tolerance == tolerance and result.is_consistent()
   claim is_paid_for(result) by { payment.segments_pay_for_the_trial(result) }
+  claim lists_only_seen(result, result.segments.size) by {
+    witness.seen_plans_list_only_seen(result, result.segments.size)
+  }
 
   aims = aims_for(samples, tolerance)
   segments = segment.split(samples, aims, tolerance)
-  plans = segments.map(plan)
+  stops = segment.stops_of(samples)
+  var plans = List<Plan>(), origin = 0
+  for at, next in segments {
+    invariant plans.size == at and origin == moves_in(segments, at)
+    invariant every k in 0..at {
+      can_be_stored(plans[k].reaches)
+        and pays(plans[k], segments[k])
+        and is_witnessed(plans[k], segments, k, samples)
+    }
+
+    piece = Piece.of(stops, origin, next.targets.size)
+    plans.push(plan(next, Witness { samples, piece, step: next.grid().step() }))
+    origin += next.targets.size
+  }
+
   Contents { samples, tolerance, aims, cadence: Cadence.of(samples), segments, plans }
 }
 
-fn plan(segment: Segment) -> Plan {
+fn plan(segment: Segment, witness: Witness) -> Plan {
   claim can_be_stored(result.reaches) and pays(result, segment)
+  claim witness.saw_all(result.reaches)
 
-  chosen = keep_paying(segment, grow(segment))
+  chosen = keep_paying(segment, grow(segment, witness))
   prove every other: Plan {
     every i in 0..chosen.reaches.size {
       if other.reaches == chosen.reaches.without(i) {
@@ -46,7 +65,7 @@ fn plan(segment: Segment) -> Plan {
 // Drops reaches until the segment would be larger without any one of them, or without them all.
 fn keep_paying(segment: Segment, proposed: [Reach]) -> Plan {
   proved require can_be_stored(proposed)
-  claim can_be_stored(result.reaches)
+  claim can_be_stored(result.reaches) and every reach in result.reaches { proposed.has(reach) }
   claim every i in 0..result.reaches.size {
     every momentum: Momentum {
       cost_without(segment, result, i, momentum) >= segment.cost(result) + least_saving
@@ -64,6 +83,7 @@ fn keep_paying(segment: Segment, proposed: [Reach]) -> Plan {
   // Dropping one reach changes what the others save, so they're all priced again.
   loop {
     invariant can_be_stored(best.plan.reaches)
+    invariant every reach in best.plan.reaches { proposed.has(reach) }
     invariant best.cost == segment.cost(best.plan)
     decreases best.plan.reaches.size
 

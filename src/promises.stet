@@ -251,25 +251,20 @@ pub spec fn opposite_of(heading: Heading) -> Heading {
 }
 
 // Rule 12. From some sample in a movement's time to a later one, the pointer advances in its
-// direction by at least a tenth of its length. The samples' times are in order.
+// direction by at least a tenth of its length.
+//
+// Its time runs from the last sample at or before its start to the first at or after its end, or
+// else to the trace's own ends. The times are in order, so each sample's neighbor settles that.
 pub spec fn is_seen(movement: Movement, samples: [Sample]) -> Bool {
+  Movement { start, duration, across, down, .. } = movement
   any later in 0..samples.size {
     any earlier in 0..later {
-      is_in_time_of(movement, samples, earlier)
-        and is_in_time_of(movement, samples, later)
+      F64(samples[earlier + 1].time) > start
+        and F64(samples[later - 1].time) < start + duration
         and 10 * (gone_with(movement, samples[later]) - gone_with(movement, samples[earlier]))
-          >= movement.across * movement.across + movement.down * movement.down
+          >= across * across + down * down
     }
   }
-}
-
-// A movement's time runs from the last sample at or before its start to the first at or after its
-// end, or else to the trace's own ends.
-pub spec fn is_in_time_of(movement: Movement, samples: [Sample], at: Int) -> Bool {
-  require 0 <= at < samples.size
-
-  (at == samples.size - 1 or not (F64(samples[at + 1].time) <= movement.start))
-    and (at == 0 or not (F64(samples[at - 1].time) >= movement.start + movement.duration))
 }
 
 // How far a sample is in a movement's direction, times the movement's length.

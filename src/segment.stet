@@ -38,6 +38,15 @@ pub fn stops_in(beats: [Beat]) -> List<Stop> {
   stops
 }
 
+pub fn stops_of(samples: [Sample]) -> List<Stop> {
+  claim result == stops_for(timeline.beats_of(samples))
+  claim result.all(stop => stop.sample < samples.size)
+
+  beats = List.filled_by(samples.size, i => timeline.beat_at(samples, i))
+  prove beats == timeline.beats_of(samples)
+  stops_in(beats)
+}
+
 // In the functions below, `stops` begins with the segment's origin, which has been coded already.
 
 fn elapsed(from: Stop, to: Stop) -> F64 { F64(i128(to.time) - i128(from.time)) }
@@ -68,9 +77,7 @@ pub fn split(samples: [Sample], aims: Aims, tolerance: Tolerance) -> List<Segmen
     tolerance,
   )
 
-  beats = List.filled_by(samples.size, i => timeline.beat_at(samples, i))
-  prove beats == timeline.beats_of(samples)
-  stops = stops_in(beats)
+  stops = stops_of(samples)
   var segments = List<Segment>(), origin = 0
   while origin + 1 < stops.size {
     invariant origin == moves_in(segments, segments.size) and origin <= max(stops.size - 1, 0)

@@ -1,4 +1,4 @@
-import reach_coder { Sample, turns }
+import reach_coder { Movement, Sample, turns }
 
 // Samples that are 10 ms apart.
 pub fn through(positions: [(Int, Int)]) -> List<Sample> {
@@ -49,4 +49,19 @@ pub fn expect_turns_kept(original: [Sample], restored: [Sample], turn_size: u16)
     expect turns(restored, same) == found
     size = same.checked_add(1) else break
   }
+}
+
+// Rule 12, in the ticket's words.
+pub fn goes_its_way(samples: [Sample], movement: Movement) -> Bool {
+  Movement { start, duration, across, down, .. } = movement
+  first = samples.find_last_where(sample => F64(sample.time) <= start) else 0
+  last = samples.find_where(sample => F64(sample.time) >= start + duration) else (samples.size - 1)
+  for later in first..last + 1 {
+    for from in samples[first..later] {
+      advance = (samples[later].x - from.x) * across + (samples[later].y - from.y) * down
+      if 10 * advance >= across * across + down * down { return true }
+    }
+  }
+
+  false
 }

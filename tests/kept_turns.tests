@@ -1,5 +1,4 @@
 import codec
-import crc
 import reach_coder { Sample, Trial, decode, encode, pauses }
 import ../demo/participant { Behavior, Recorder, answers }
 import ./helpers { Nudge, along_x, expect_turns_kept, listed, walk }
@@ -74,32 +73,6 @@ const recorders = [
 
 fn made_up(seed: Int, recorder: Recorder) -> List<Sample> {
   participant.trial(seed, Behavior.all[seed % 3], recorder)
-}
-
-// These digests are of what the package wrote before it kept turns.
-test "made-up trials with no turn size have the bytes that they had" {
-  (recorder, digest) =
-    each((recorders[0], "f826599c"), (recorders[1], "d2e40c77"), (recorders[2], "c220e394"))
-  var bodies = List<u8>()
-  for seed in 0..60 {
-    bytes = encode(made_up(seed, recorder), u16(seed / 10), answers)
-    bodies.extend(bytes[..bytes.size - 4])  // A CRC would cancel the one before it.
-  }
-
-  expect crc.crc32(0, bodies).hex(8) == digest
-}
-
-// These are of what it wrote before there were screens.
-test "made-up trials with a turn size and no screen have the bytes that they had" {
-  (recorder, digest) =
-    each((recorders[0], "f600545a"), (recorders[1], "79f5eba3"), (recorders[2], "3e1cc01e"))
-  var bodies = List<u8>()
-  for seed in 0..60 {
-    bytes = encode(made_up(seed, recorder), u16(seed / 10), answers, u16(1 + seed % 10))
-    bodies.extend(bytes[..bytes.size - 4])
-  }
-
-  expect crc.crc32(0, bodies).hex(8) == digest
 }
 
 test "a turn size of 10 takes at most 15% more bytes, with a limit of 2" {

@@ -2,6 +2,7 @@ import math { tau }
 import random
 import reach_coder { Movement, Rectangle, Sample, decode, encode }
 import ../demo/participant { Behavior, Recorder, answers }
+import ./helpers { goes_its_way }
 
 fn smooth(phase: F64) -> F64 {
   u = phase.clamp(0.0, 1.0)
@@ -39,21 +40,6 @@ test "a real change of mind is listed as its two movements" {
   }
 }
 
-// Rule 12, in the ticket's words.
-fn is_seen(movement: Movement, samples: [Sample]) -> Bool {
-  Movement { start, duration, across, down, .. } = movement
-  first = samples.find_last_where(sample => F64(sample.time) <= start) else 0
-  last = samples.find_where(sample => F64(sample.time) >= start + duration) else (samples.size - 1)
-  for later in first..last + 1 {
-    for from in samples[first..later] {
-      advance = (samples[later].x - from.x) * across + (samples[later].y - from.y) * down
-      if 10 * advance >= across * across + down * down { return true }
-    }
-  }
-
-  false
-}
-
 // Straight strokes that go any way and are lopsided either way, with waits between them. The clock
 // has ties, and the recording may begin or end in the middle of one.
 fn lopsided_strokes(seed: u16) -> List<Sample> {
@@ -87,7 +73,7 @@ test "the pointer was seen to go the way of each movement of lopsided strokes" (
   samples = lopsided_strokes(seed)
   screen = Rectangle { left: 0, top: 0, width: if has_screen { 800 } else { 0 }, height: 600 }
   for movement in decode(encode(samples, limit, [], turn_size, screen)).movements {
-    expect is_seen(movement, samples)
+    expect goes_its_way(samples, movement)
   }
 }
 
@@ -95,6 +81,6 @@ test "and of each of a participant's" (seed: u16, behavior: Behavior, limit: Lim
   set_time_limit(120s)
   samples = participant.trial(seed, behavior, Recorder { reports_rests: seed % 2 == 0 })
   for movement in decode(encode(samples, limit, answers)).movements {
-    expect is_seen(movement, samples)
+    expect goes_its_way(samples, movement)
   }
 }

@@ -2,6 +2,7 @@
 
 import ../reach { Reach, can_be_stored, max_reaches }
 import ../segment { Plan, Segment }
+import ../witness { Witness }
 import ./motion { Draft, Motion }
 import ./refine { max_group, refine }
 import ./search { Search }
@@ -10,18 +11,27 @@ import ./search { Search }
 data Fit { drafts: List<Draft>, left: Motion }
 
 // Returns reaches in order of their middles. A later one may have made an earlier one useless.
-pub fn grow(segment: Segment) -> List<Reach> {
-  claim can_be_stored(result)
+pub fn grow(segment: Segment, witness: Witness) -> List<Reach> {
+  claim can_be_stored(result) and witness.saw_all(result)
 
   var fit = Fit { drafts: [], left: Motion.of(segment) }
   var search = Search(fit.left), cost = price(segment, fit)
 
   // Each pass adds a draft or gives up at least one probe, so this many are always enough.
   for _ in 0..max_reaches + search.probe_count() {
+    invariant witness.saw_all(fit.reaches())
+
     if fit.drafts.size == max_reaches { break }
     guess = search.best(fit.left) else break
     var larger = copy fit
     larger.add(guess)
+
+    // Adding a reach adjusts its neighbors, so the witness has to have seen those again too.
+    // Dropping the unseen ones at the end would leave the others fitted to cancel them.
+    if not larger.reaches().all(reach => witness.saw(reach)) {
+      search.give_up_near(guess)
+      continue
+    }
 
     larger_cost = price(segment, larger)
     if larger_cost < cost or is_headway(fit.left, larger.left, guess) {
