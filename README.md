@@ -93,7 +93,7 @@ The table above has no turn size. These are the bytes with one:
 
 With a limit of 2, a size of 10 costs 3 to 6% more, and a size of 1 costs 18 to 71% more. A small size makes tremor count as turns, and leaves a slow pointer little room for error, so many samples have to be exact. A larger limit doesn't win that back: at 1000 Hz, a size of 1 with a limit of 5 takes 371 bytes. So for a size of 1, try a limit of 0, which keeps every turn and may be smaller. A trial with a turn size is in version 2 of the format, which earlier releases of this package can't read.
 
-With a limit of 2, a screen cost under 1% more bytes at 60 Hz and up to 3% at 1000 Hz, in made-up trials that slide along its top edge. It doesn't change the format. A sample that's off the screen with a region in its way takes a search of the screen's rows that are within the limit, which is about 50 µs for 1,080 rows. Many regions make that much slower: it's 3.5 ms if they're a 10 by 10 grid.
+With a limit of 2, a screen cost under 1% more bytes at 60 Hz and up to 3% at 1000 Hz, in made-up trials that slide along its top edge. It doesn't change the format. A sample that's off the screen with a region in its way takes a search, whose time depends on the regions and hardly on the limit. If they cover the whole screen, that's about 15 µs for 101 columns or a 10 by 10 grid, and up to a few milliseconds for hundreds that overlap or for 10,000 that don't.
 
 Time grows in proportion to length, with a turn size or a screen too. An hour at 1000 Hz, with 1.1 million samples, takes 269 KB and about 3.5 seconds. src/format.stet describes the format.
 
@@ -115,7 +115,7 @@ The promises are stated in src/promises.stet and src/payment.stet, and claimed i
 - `progress` is from 0 to 1, if the movement's start and duration are finite.
 - `decode` always finishes, and no bytes can make it panic. It never returns more than `max_samples`, and it refuses bytes whose version or CRC-32 is wrong.
 
-Nothing is proved about how long a call takes, or how small a trial is. The times above were only measured.
+Nothing is proved about how long a call takes, or how small a trial is. The times above were only measured, and test/crowded.stet checks that off-screen samples among many regions stay quick.
 
 **Only tested**
 - That trials which were stored earlier still read the same. The proofs show that today's writer and reader agree, and would still hold if both changed. tests/version_1.txt and version_2.txt have 67 stored trials that have to read exactly as they did, and src/reach.tests pins the reaches' arithmetic to its last bit.

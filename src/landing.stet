@@ -3,6 +3,7 @@
 import ./corrections { Tolerance }
 import ./leeway { Leeway }
 import ./lengths { nearer_is_shorter }
+import ./patch { Patch }
 import ./promises { holds, is_no_longer }
 import ./screen { Screen }
 import ./trace { Point, Region, are_in_same_regions }
@@ -20,7 +21,31 @@ pub spec fn Move.allows(self, x: Int, y: Int) -> Bool {
     }
 }
 
+// A leeway spans fewer than 2^34 points, which can't be cut into this many patches.
+const max_steps = 1 << 35
+
+// A patch that's still to be searched. Regions that are known to allow all of it are left out.
+data Lead { patch: Patch, regions: List<Region> }
+
+// Whether a point of the patch only has to be within the limit, and agree with the listed regions.
+spec fn Move.is_sound(self, lead: Lead) -> Bool {
+  (every region in lead.regions { @tolerance.regions.has(region) }) and every to: Point {
+    if lead.patch.has(to) {
+      @screen.has(to)
+        and @leeway.allows(to.x - @from.x, to.y - @from.y)
+        and if @agrees(to, lead.regions) { @agrees(to, @tolerance.regions) }
+    }
+  }
+}
+
+spec fn Move.agrees(self, to: Point, regions: [Region]) -> Bool {
+  every region in regions { holds(region, to.x, to.y) == holds(region, @from.x, @from.y) }
+}
+
 // Returns the nearest point that's allowed, if there's one.
+//
+// If a patch's nearest point is in the wrong regions, the patch is cut in two, and each part keeps
+// only the regions that have an edge in it. So the work hardly depends on the limit.
 pub fn Move.landing(self) -> Point? {
   claim if result is some(to) {
     @allows(to.x, to.y)
@@ -28,99 +53,110 @@ pub fn Move.landing(self) -> Point? {
     every to: Point { not @allows(to.x, to.y) }
   }
 
-  Screen { left, right, top, bottom } = @screen
-  limit = Int(@tolerance.error_limit)
-  nearest = Point { x: @from.x.clamp(left, right), y: @from.y.clamp(top, bottom) }
-  if @nearer_of(none, nearest.x, nearest.y) is some(to) { return to }
-
-  prove every to: Point {
-    if @allows(to.x, to.y) {
-      is_no_longer(nearest.x - @from.x, nearest.y - @from.y, limit)
-        and (to.y - @from.y).abs() <= limit
-    }
-  } by {
-    nearer_is_shorter(
-      nearest.x - @from.x,
-      nearest.y - @from.y,
-      to.x - @from.x,
-      to.y - @from.y,
-      limit,
-    )
-  }
-
-  // Every other point is farther along an axis, so it can only help if a region is in the way.
-  if are_in_same_regions(nearest, @from, @tolerance.regions) { return none }
-
-  // The best point of a row is in the nearest column, or else just to one side of a region's edge.
   var best: Point? = none
-  for y in max(top, @from.y - limit)..min(bottom, @from.y + limit) + 1 {
+  var leads: List<Lead> = [Lead { patch: try @within_leeway(), regions: @tolerance.regions }]
+  for step in 0..max_steps {
+    invariant leads.size <= step + 1
+    invariant leads.sum(next => next.patch.weight()) <= max_steps - step
+    invariant every next in leads { @is_sound(next) }
     invariant if best is some(to) {
       @allows(to.x, to.y)
     } else {
-      every to: Point { to.y >= y or not @allows(to.x, to.y) }
-    }
-
-    spec before = best
-    best = @nearer_of(best, nearest.x, y)
-    for i, region in @tolerance.regions {
-      invariant if best is some(to) {
-        @allows(to.x, to.y)
-      } else {
-        before is none
-          and not @allows(nearest.x, y)
-          and every k in 0..i { @refuses_edges(@tolerance.regions[k], y) }
+      every to: Point {
+        if @allows(to.x, to.y) {
+          any next in leads { next.patch.has(to) }
+        }
       }
-
-      (start, end) = region.columns_in(i32(y)) else continue
-      for x in [start - 1, start, end - 1, end] { best = @nearer_of(best, x, y) }
     }
 
-    prove every to: Point {
-      if best is none and to.y == y { not @allows(to.x, y) }
+    lead = leads.pop() else break
+    to = lead.patch.nearest_to(@from)
+    prove every other: Point {
+      if lead.patch.has(other) and @allows(other.x, other.y) {
+        is_no_longer(to.x - @from.x, to.y - @from.y, @tolerance.error_limit)
+      }
     } by {
-      a_row_is_refused(self, nearest.x, to.x, y)
+      nearer_is_shorter(
+        to.x - @from.x,
+        to.y - @from.y,
+        other.x - @from.x,
+        other.y - @from.y,
+        @tolerance.error_limit,
+      )
     }
+
+    if not to.is_within(@tolerance.error_limit, @from) { continue }
+    if best is some(other) and @rank(other) <= @rank(to) { continue }
+
+    if are_in_same_regions(to, @from, lead.regions) { best = to } else { leads.append(@cut(lead)) }
   }
 
   best
 }
 
-// Returns the point at x and y, if it's allowed and is nearer than the best so far.
-fn Move.nearer_of(self, best: Point?, x: Int, y: Int) -> Point? {
-  claim result == best or (result is some(to) and @allows(to.x, to.y))
-  claim if result is none { not @allows(x, y) }
-
-  to = Point { x: i32.of(x) else return best, y: i32.of(y) else return best }
-  if best is some(other) and other.squared_distance(@from) <= to.squared_distance(@from) {
-    return best
+// The nearer part comes last, to be searched first, since what's found there may rule out the
+// other.
+fn Move.cut(self, lead: Lead) -> List<Lead> {
+  require lead.regions.size > 0
+  proved require not @agrees(lead.patch.nearest_to(@from), lead.regions)
+  claim result.size <= 2
+  claim if @is_sound(lead) {
+    every part in result { @is_sound(part) }
   }
 
-  is_allowed = @screen.has(to)
-    and to.is_within(@tolerance.error_limit, @from)
-    and @leeway.allows(x - @from.x, y - @from.y)
-    and are_in_same_regions(to, @from, @tolerance.regions)
-  if is_allowed { to } else { best }
-}
-
-spec fn Move.refuses_edges(self, region: Region, y: Int) -> Bool {
-  every x: Int {
-    if holds(region, x, y) != holds(region, x + 1, y) {
-      not @allows(x, y) and not @allows(x + 1, y)
+  claim every to: Point {
+    if lead.patch.has(to) and @agrees(to, lead.regions) {
+      any part in result { part.patch.has(to) }
     }
   }
+
+  claim result.sum(part => part.patch.weight()) < lead.patch.weight()
+
+  // Cutting by the middle region tends to leave half of them on each side.
+  (first, second) = lead.patch.cut_by(lead.regions[lead.regions.size / 2]) else return []
+  is_first_nearer = first.nearest_to(@from) == lead.patch.nearest_to(@from)
+  parts = if is_first_nearer { [second, first] } else { [first, second] }
+  parts.filter_map(part => @lead_in(part, lead.regions))
 }
 
-// An allowed point would stay allowed as it stepped toward the nearest column, until it met an
-// edge.
-proof fn a_row_is_refused(move: Move, nearest: Int, x: Int, y: Int) {
-  require nearest == move.from.x.clamp(move.screen.left, move.screen.right),
-    not move.allows(nearest, y)
-  require every region in move.tolerance.regions { move.refuses_edges(region, y) }
-  claim not move.allows(x, y)
-  decreases (x - nearest).abs()
-
-  if x != nearest {
-    spec (next, from) = (if x < nearest { x + 1 } else { x - 1 }, move.from)
-    a_row_is_refused(move, nearest, next, y)
+// Returns none if one of the regions rules out the whole patch.
+fn Move.lead_in(self, patch: Patch, regions: [Region]) -> Lead? {
+  claim if result is some(lead) {
+    lead.patch == patch and every region in lead.regions { regions.has(region) }
   }
+
+  claim every to: Point {
+    if patch.has(to) {
+      @agrees(to, regions) == (result is some(lead) and @agrees(to, lead.regions))
+    }
+  }
+
+  var crossing = List<Region>()
+  for at, region in regions {
+    invariant every kept in crossing { regions.has(kept) }
+    invariant every to: Point {
+      if patch.has(to) { @agrees(to, regions[..at]) == @agrees(to, crossing) }
+    }
+
+    match patch.is_inside(region) {
+      some(is_inside) => if is_inside != region.has(@from) { return none }
+      none => crossing.push(region)
+    }
+  }
+
+  Lead { patch, regions: crossing }
 }
+
+// The part of the screen that the leeway reaches.
+fn Move.within_leeway(self) -> Patch? {
+  claim if result is some(patch) { patch.weight() <= max_steps }
+
+  (x, y) = (Int(@from.x), Int(@from.y))
+  (left, right) = (max(x - @leeway.left, @screen.left), min(x + @leeway.right, @screen.right))
+  (top, bottom) = (max(y - @leeway.up, @screen.top), min(y + @leeway.down, @screen.bottom))
+  if left > right or top > bottom { return none }
+  Patch { left: i32(left), right: i32(right), top: i32(top), bottom: i32(bottom) }
+}
+
+// Of points that are equally near, the highest comes first, and then the leftmost.
+fn Move.rank(self, to: Point) -> (i128, i32, i32) { (to.squared_distance(@from), to.y, to.x) }

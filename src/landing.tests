@@ -11,11 +11,12 @@ test "a sample lands as near as any point that it may be moved to" (
   leeway: (Limit, Limit, Limit, Limit)?,
 ) {
   var regions = List<Region>()
-  for (left, top, width, height) in boxes.first_items(2) {
+  most = each(2, 5)
+  for (left, top, width, height) in boxes.first_items(most) {
     regions.push(:rectangle(Rectangle { left, top, width, height }))
   }
 
-  for (x, y, radius) in circles.first_items(2) {
+  for (x, y, radius) in circles.first_items(most) {
     regions.push(:circle(Circle { center: Point { x, y }, radius }))
   }
 

@@ -72,29 +72,6 @@ pub fn Region.has(self, point: Point) -> Bool {
   }
 }
 
-// The columns that a region has in a row, as the first and the one after the last.
-pub fn Region.columns_in(self, row: i32) -> (Int, Int)? {
-  claim if result is some((start, end)) { -(1 << 33) <= start <= end }
-  claim every x: Int {
-    holds(self, x, row) == (result is some((start, end)) and start <= x < end)
-  }
-
-  match self {
-    :rectangle(box) => if 0 <= Int(row) - box.top < box.height {
-      (box.left, Int(box.left) + box.width)
-    } else {
-      none
-    }
-    :circle(circle) => {
-      (radius, down) = (u64(circle.radius), u64((Int(row) - circle.center.y).abs()))
-      if down > radius { return none }
-
-      across = Int((radius * radius - down * down).isqrt())
-      (circle.center.x - across, circle.center.x + across + 1)
-    }
-  }
-}
-
 // If this is false, then all that's within `distance` of the point is on the same side of the edge.
 pub fn Region.has_edge_near(self, point: Point, distance: u16) -> Bool {
   claim if not result { is_clear_of(self, point, distance) }
