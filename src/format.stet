@@ -436,7 +436,7 @@ fn get_segment_size(edit reader: Reader, moves_left: Size) -> Size fails Malform
 // Where a segment is on the samples' clock. `start` is the time of its first move.
 pub data Piece { start: Int, cut_before: Int?, cut_after: Int? }
 
-pub fn Piece.of(stops: [Stop], origin: Size, moves: Size) -> Piece {
+fn Piece.of(stops: [Stop], origin: Size, moves: Size) -> Piece {
   require moves > 0, origin + moves < stops.size
 
   Piece {
@@ -451,6 +451,8 @@ fn movements_of(reaches: [Reach], piece: Piece, step: Step) -> List<Movement> {
 }
 
 pub fn movement_of(reach: Reach, piece: Piece, step: Step) -> Movement {
+  claim result.across.abs() < 1 << 49 and result.down.abs() < 1 << 49
+
   Movement {
     start: F64(piece.start) + reach.start(),
     duration: F64(reach.duration),

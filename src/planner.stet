@@ -3,14 +3,14 @@
 import ./aims { aims_for }
 import ./corrections { Momentum, Tolerance }
 import ./fit/grow { grow }
-import ./format { Contents, Piece }
+import ./format { Contents }
 import ./payment { is_paid_for, pays }
 import ./range_coder { Cost, bit_cost, cost_in }
 import ./reach { Reach, can_be_stored }
-import ./segment { Plan, Segment, moves_in }
+import ./segment { Plan, Segment }
 import ./timeline { Cadence }
 import ./trace { Sample }
-import ./witness { Witness, is_witnessed, lists_only_seen }
+import ./witness { Witness, lists_only_seen }
 
 // A reach has to save a whole bit, which is far more than the meter can be off by.
 const least_saving = bit_cost
@@ -28,21 +28,7 @@ internal fn plan_trial(samples: [Sample], tolerance: Tolerance) -> Contents {
 
   aims = aims_for(samples, tolerance)
   segments = segment.split(samples, aims, tolerance)
-  stops = segment.stops_of(samples)
-  var plans = List<Plan>(), origin = 0
-  for at, next in segments {
-    invariant plans.size == at and origin == moves_in(segments, at)
-    invariant every k in 0..at {
-      can_be_stored(plans[k].reaches)
-        and pays(plans[k], segments[k])
-        and is_witnessed(plans[k], segments, k, samples)
-    }
-
-    piece = Piece.of(stops, origin, next.targets.size)
-    plans.push(plan(next, Witness { samples, piece, step: next.grid().step() }))
-    origin += next.targets.size
-  }
-
+  plans = segments.map(next => plan(next, Witness(next, samples)))
   Contents { samples, tolerance, aims, cadence: Cadence.of(samples), segments, plans }
 }
 

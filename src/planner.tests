@@ -3,7 +3,7 @@ import ./leeway { leeways_for }
 import ./range_coder { Writer }
 
 fn segment_of(samples: [Sample], error_limit: u16) -> Segment {
-  stops = segment.stops_of(samples)
+  stops = segment.stops_in(List.filled_by(samples.size, i => timeline.beat_at(samples, i)))
   Segment(stops, samples, leeways_for(samples, 0), Tolerance { error_limit, regions: answers })
 }
 
@@ -24,8 +24,7 @@ test "a trial is larger without any one of its reaches, or without them all" (
   set_time_limit(120s)
   samples = participant.trial(seed, behavior, Recorder { lag: 0.0 })
   trial = segment_of(samples, limit)
-  piece = Piece.of(segment.stops_of(samples), 0, trial.targets.size)
-  chosen = plan(trial, Witness { samples, piece, step: trial.grid().step() })
+  chosen = plan(trial, Witness(trial, samples))
   size = size_of(trial, chosen)
   for i in 0..chosen.reaches.size {
     var others = copy chosen.reaches

@@ -38,15 +38,6 @@ pub fn stops_in(beats: [Beat]) -> List<Stop> {
   stops
 }
 
-pub fn stops_of(samples: [Sample]) -> List<Stop> {
-  claim result == stops_for(timeline.beats_of(samples))
-  claim result.all(stop => stop.sample < samples.size)
-
-  beats = List.filled_by(samples.size, i => timeline.beat_at(samples, i))
-  prove beats == timeline.beats_of(samples)
-  stops_in(beats)
-}
-
 // In the functions below, `stops` begins with the segment's origin, which has been coded already.
 
 fn elapsed(from: Stop, to: Stop) -> F64 { F64(i128(to.time) - i128(from.time)) }
@@ -77,7 +68,9 @@ pub fn split(samples: [Sample], aims: Aims, tolerance: Tolerance) -> List<Segmen
     tolerance,
   )
 
-  stops = stops_of(samples)
+  beats = List.filled_by(samples.size, i => timeline.beat_at(samples, i))
+  prove beats == timeline.beats_of(samples)
+  stops = stops_in(beats)
   var segments = List<Segment>(), origin = 0
   while origin + 1 < stops.size {
     invariant origin == moves_in(segments, segments.size) and origin <= max(stops.size - 1, 0)
@@ -114,9 +107,15 @@ fn next_size(stops: [Stop], samples: [Sample]) -> Size {
   cut
 }
 
-// `times` has the origin's and then each target's, in microseconds from the first target's.
-pub data Segment { origin: Point, times: List<F64>, targets: List<Target>, tolerance: Tolerance }
-  where targets.size > 0 and times.size == targets.size + 1
+// `start` is the first target's time on the samples' clock. `times` has the origin's and then each
+// target's, in microseconds from that.
+pub data Segment {
+  origin: Point,
+  start: Int,
+  times: List<F64>,
+  targets: List<Target>,
+  tolerance: Tolerance,
+} where targets.size > 0 and times.size == targets.size + 1
 
 pub fn Segment.new(
   stops: [Stop],
@@ -137,7 +136,13 @@ pub fn Segment.new(
     Target { point, must_be_exact: must_be_exact(stops, i + 1), is_near_edge, leeway: leeways[at] }
   })
 
-  Segment { origin: samples[stops[0].sample].point(), times: times_of(stops), targets, tolerance }
+  Segment {
+    origin: samples[stops[0].sample].point(),
+    start: stops[1].time,
+    times: times_of(stops),
+    targets,
+    tolerance,
+  }
 }
 
 pub fn Segment.grid(self) -> Grid { Grid.for_limit(@tolerance.error_limit) }

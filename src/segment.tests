@@ -3,6 +3,10 @@ import ./aims { aims_for }
 import ./leeway { leeways_for }
 import ./range_coder { Writer, bit_cost }
 
+fn stops_of(samples: [Sample]) -> List<Stop> {
+  stops_in(List.filled_by(samples.size, i => timeline.beat_at(samples, i)))
+}
+
 fn at(ms: Int, x: Int, is_click: Bool = false) -> Sample {
   Sample { time: ms * 1000, x: i32(x), y: 0, is_click }
 }

@@ -5,13 +5,21 @@ import ./corrections { Step }
 import ./format { Contents, Piece, movement_of }
 import ./promises { gone_with, is_seen }
 import ./reach { Reach }
-import ./segment { Plan, Segment, moves_in, stops_for }
-import ./timeline { beats_of, is_in_order }
+import ./segment { Segment }
+import ./timeline { is_in_order }
 import ./trace { Sample }
 
 // The whole recording, since a reach may run past its piece, and what turns that piece's reaches
 // into movements.
 pub data Witness { samples: [Sample], piece: Piece, step: Step }
+
+// A movement's cuts have no bearing on its time, so they're left out.
+pub fn Witness.new(segment: Segment, samples: [Sample]) -> Witness {
+  from samples
+
+  piece = Piece { start: segment.start, cut_before: none, cut_after: none }
+  Witness { samples, piece, step: segment.grid().step() }
+}
 
 pub spec fn Witness.saw_all(self, reaches: [Reach]) -> Bool {
   if is_in_order(@samples) {
@@ -61,20 +69,6 @@ proof fn rounding_keeps_order(time: Int, later: Int, start: F64) {
   claim if F64(time) > start { F64(later) > start }
 }
 
-// Whether the witness of one of a trace's segments saw all of a plan.
-pub spec fn is_witnessed(plan: Plan, segments: [Segment], at: Int, samples: [Sample]) -> Bool {
-  require 0 <= at < segments.size, samples.size <= 1 << 48
-
-  (stops, origin) = (stops_for(beats_of(samples)), moves_in(segments, at))
-  size = segments[at].targets.size
-  origin + size < stops.size
-    and Witness {
-      samples,
-      piece: Piece.of(stops, origin, size),
-      step: segments[at].grid().step(),
-    }.saw_all(plan.reaches)
-}
-
 // Rule 12, for the movements of the first few segments.
 pub spec fn lists_only_seen(contents: Contents, count: Int) -> Bool {
   require 0 <= count <= contents.segments.size, contents.is_consistent()
@@ -86,11 +80,26 @@ pub proof fn seen_plans_list_only_seen(contents: Contents, count: Int) {
   require 0 <= count <= contents.segments.size, contents.is_consistent()
   require is_in_order(contents.samples),
     every at in 0..count {
-      is_witnessed(contents.plans[at], contents.segments, at, contents.samples)
+      Witness(contents.segments[at], contents.samples).saw_all(contents.plans[at].reaches)
     }
 
   claim lists_only_seen(contents, count)
   decreases count
 
-  if count > 0 { seen_plans_list_only_seen(contents, count - 1) }
+  if count > 0 {
+    seen_plans_list_only_seen(contents, count - 1)
+    spec (last, samples) = (contents.segments[count - 1], contents.samples)
+    spec piece = contents.piece(count - 1)
+    prove piece.start == last.start
+    prove every reach in contents.plans[count - 1].reaches {
+      is_seen(movement_of(reach, piece, last.grid().step()), samples)
+    } by {
+      cuts_have_no_bearing(reach, Witness(last, samples).piece, piece, last.grid().step(), samples)
+    }
+  }
+}
+
+proof fn cuts_have_no_bearing(reach: Reach, a: Piece, b: Piece, step: Step, samples: [Sample]) {
+  require a.start == b.start, is_seen(movement_of(reach, a, step), samples)
+  claim is_seen(movement_of(reach, b, step), samples)
 }

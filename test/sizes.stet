@@ -14,6 +14,7 @@ fn check(recorder: Recorder, error_limit: u16, turn_size: u16, was: F64) {
   })
 
   mean = F64(sizes.sum()) / F64(sizes.size)
+  Console.print("limit {error_limit}, turn size {turn_size}: {mean} bytes, from {was}")
   if mean > 1.05 * was { panic("a mean of {was} bytes has grown to {mean}") }
 }
 

@@ -41,9 +41,15 @@ pub spec fn Contents.movements(self, count: Int) -> [Movement] {
   require 0 <= count <= @segments.size, @is_consistent()
 
   if count == 0 { return [] }
-  last = @segments[count - 1]
-  piece = Piece.of(@stops(), moves_in(@segments, count - 1), last.targets.size)
-  @movements(count - 1) + movements_of(@plans[count - 1].reaches, piece, last.grid().step())
+  step = @segments[count - 1].grid().step()
+  @movements(count - 1) + movements_of(@plans[count - 1].reaches, @piece(count - 1), step)
+}
+
+pub spec fn Contents.piece(self, at: Int) -> Piece {
+  require 0 <= at < @segments.size, @is_consistent()
+  claim result.start == @segments[at].start
+
+  Piece.of(@stops(), moves_in(@segments, at), @segments[at].targets.size)
 }
 
 spec fn Contents.stops(self) -> [Stop] { stops_for(beats_of(@samples)) }

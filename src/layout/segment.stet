@@ -82,6 +82,7 @@ pub spec fn Segment.is_of(
   @is_timed_by(stops)
     and leeways.size == samples.size
     and @tolerance == tolerance
+    and @start == stops[1].time
     and is_at(@origin, stops[0], samples)
     and every k in 0..@targets.size {
       is_at(@targets[k].point, stops[k + 1], samples)
