@@ -1,6 +1,7 @@
 // With a turn size, which samples are held off the screen?
 
-import reach_coder { Rectangle, Sample, decode, encode }
+import random { Rng }
+import reach_coder { Point, Rectangle, Region, Sample, decode, encode, turns }
 import ./helpers { expect_turns_kept, listed, through }
 
 const monitor = Rectangle { left: 0, top: 0, width: 800, height: 600 }
@@ -34,4 +35,88 @@ test "a click in a slide holds only the samples before it" {
   back = restored(samples, 2)
   expect positions(back)[4..7] == [(40, 0), (50, 0), (60, 0)]
   expect back[1..4].all(sample => sample.y < 0) and listed(back, 2) == "1 down"
+}
+
+// The rest is rule 11 in the ticket's words, by trying every point and every size.
+
+const small = Rectangle { left: 0, top: 0, width: 8, height: 6 }
+
+fn is_on(point: Point) -> Bool { Region.rectangle(small).has(point) }
+
+fn nearest_allowed(from: Point, limit: u16, regions: [Region]) -> List<Point> {
+  allowed = List
+    .filled_by(8 * 6, i => Point { x: i32(i % 8), y: i32(i / 8) })
+    .filter(
+      to => to.is_within(limit, from) and regions.all(region => region.has(to) == region.has(from))
+    )
+
+  least = allowed.map(to => to.squared_distance(from)).min()
+  allowed.filter(to => to.squared_distance(from) == least)
+}
+
+fn has_same_turns(samples: [Sample], moved: [Sample], turn_size: u16) -> Bool {
+  var size = turn_size
+  loop {
+    found = turns(samples, size)
+    if turns(moved, size) != found
+        or found.any(turn => moved[turn.sample] != samples[turn.sample]) {
+      return false
+    }
+
+    if found.is_empty() { return true }
+    size += 1
+  }
+}
+
+fn expect_none_held_needlessly(samples: [Sample], limit: u16, regions: [Region], turn_size: u16) {
+  back = decode(encode(samples, limit, regions, turn_size, small)).samples
+  expect has_same_turns(samples, back, turn_size)
+
+  landed = List.filled_by(samples.size, i => {
+    if is_on(back[i].point()) and not is_on(samples[i].point()) { back[i] } else { samples[i] }
+  })
+
+  var start = 0
+  for stay in samples.chunks_by(sample => sample.point()) {
+    if not is_on(back[start].point()) and not stay.any(sample => sample.is_click) {
+      for to in nearest_allowed(stay[0].point(), limit, regions) {
+        var tried = copy landed
+        for edit sample in tried[start..start + stay.size] { (sample.x, sample.y) = (to.x, to.y) }
+        expect not has_same_turns(samples, tried, turn_size)
+      }
+    }
+
+    start += stay.size
+  }
+}
+
+// A walk around the small screen, which rests, jumps, clicks and slides along its edges.
+fn wander(edit rng: Rng) -> List<Sample> {
+  var samples = List<Sample>(), x = 0, y = 0
+  (stride, jumps) = (1 + rng.below(3), 0.5 * rng.float())
+  for i in 0..2 + rng.below(2 << rng.below(5)) {
+    if i == 0 or rng.chance(jumps) { x = rng.below(14) - 3 }
+    if i == 0 or rng.chance(jumps) { y = rng.below(12) - 3 }
+    if rng.chance(0.6) { x = (x + rng.below(2 * stride + 1) - stride).clamp(-4, 11) }
+    if rng.chance(0.6) { y = (y + rng.below(2 * stride + 1) - stride).clamp(-4, 9) }
+    samples.push(Sample { time: i * 10_000, x: i32(x), y: i32(y), is_click: rng.chance(0.04) })
+  }
+
+  samples
+}
+
+test "a sample stays off the screen only if landing it too would change the turns" (seed: u32) {
+  set_time_limit(120s)
+  var rng = random.new(seed)
+  for _ in 0..100 {
+    regions = List.filled_by(rng.below(3), _ => Region.rectangle(Rectangle {
+      left: i32(rng.below(8) - 1),
+      top: i32(rng.below(3) * 2),
+      width: u32(1 + rng.below(5)),
+      height: u32(1 + rng.below(4)),
+    }))
+
+    (limit, turn_size) = (u16(1 + rng.below(6)), u16(1 + rng.below(7)))
+    expect_none_held_needlessly(wander(edit rng), limit, regions, turn_size)
+  }
 }
