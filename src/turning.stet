@@ -108,7 +108,7 @@ fn set_off(samples: [Sample], forward: Heading, size: TurnSize) -> (Heading, Siz
 }
 
 // Whether two traces have the same turns, each at the same position, at a size and every larger
-// one. It misses a pair whose ends trade places, as in 1, 3, 0 and 0, 3, 1, which no edge causes.
+// one.
 pub fn are_kept(samples: [Sample], moved: [Sample], size: TurnSize) -> Bool {
   require 0 < samples.size == moved.size
   claim if result { keeps_turns(samples, moved, size) }
@@ -117,6 +117,24 @@ pub fn are_kept(samples: [Sample], moved: [Sample], size: TurnSize) -> Bool {
 }
 
 fn are_kept_along(samples: [Sample], moved: [Sample], forward: Heading, size: TurnSize) -> Bool {
+  require 0 < samples.size == moved.size
+  claim if result { keeps_turns_along(samples, moved, forward, size) }
+
+  if legs_are_kept(samples, moved, forward, size) { return true }
+
+  // The ends may have traded places, as in 1, 3, 0 and 0, 3, 1. Then they're changed one at a time.
+  cut = legs(samples, forward, size)[0].end
+  for halfway in [moved[..cut] + samples[cut..], samples[..cut] + moved[cut..]] {
+    if legs_are_kept(samples, halfway, forward, size)
+        and legs_are_kept(halfway, moved, forward, size) {
+      return true
+    }
+  }
+
+  false
+}
+
+fn legs_are_kept(samples: [Sample], moved: [Sample], forward: Heading, size: TurnSize) -> Bool {
   require 0 < samples.size == moved.size
   claim if result { keeps_turns_along(samples, moved, forward, size) }
 

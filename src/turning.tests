@@ -18,9 +18,7 @@ test "turns are found to be kept as they are by trying every larger size" {
           and found.all(turn => moved[turn.sample] == samples[turn.sample])
       }
 
-      // The ends can only trade places if some samples go each way.
-      says_kept = are_kept(samples, moved, size)
-      expect says_kept == is_same or (is_same and shifts.has(-1) and shifts.has(1))
+      expect are_kept(samples, moved, size) == is_same
     }
   }
 }
