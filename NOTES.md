@@ -1,8 +1,7 @@
 # Notes
 
 ## Open questions
-- **Should the screen outrank the earlier rules?** The ticket wants every sample back on the screen, and doesn't name rules 1 to 4, 8 or 9. They can't all hold for some samples that were recorded off the screen, so there the earlier rules win, and the sample may come back off it. Rule 11 lists those samples.
-- **May a sample that was just off the screen be moved into an answer at the edge?** It isn't, since that could add, merge or shift an entry, and would change a dwell time. So rule 3 is kept sample by sample, even where the order of entries alone would survive.
+- **Do sizes above 65,535 count when a sample is held off the screen for the turns?** They do, since rule 9 says any larger size, though `turns` can't be asked for one. So the first or last stretch of a trace may stay off for a swing that large, as it can be in hundredths of a pixel.
 
 ## Rules that must always hold
 1. Every sample comes back at its original time, and every click comes back as a click, at its exact position.
@@ -15,23 +14,25 @@
 8. A trace whose times are in order is always stored.
 9. A trial that's stored with a turn size comes back with exactly the original's turns, at that size and any larger, each at its exact position. Rules 1 to 8 hold with a turn size too.
 10. A trial's pauses are those of the recording, whatever the error limit.
-11. A trial that's stored with a screen comes back on that screen, and rules 1 to 10 hold with a screen too. Where they clash, a sample that was recorded off the screen may stay off it, but no farther past any edge than it was. That's one which:
+11. A trial that's stored with a screen comes back on that screen, and rules 1 to 10 hold with a screen too. Where they clash, those rules win. A sample that was recorded off the screen stays off it only if landing it would break one, and is then no farther past any edge than it was. That's one which:
     - is a click, or is in a rest that has one (rules 1 and 4)
     - has no point on the screen that's within the limit and in the same regions (rules 2 and 3)
-    - is a turn, or is held back to keep the turns (rule 9).
+    - is a turn, or would change the turns if it landed too (rule 9). That means putting it, with its rest, at the nearest point that the limit and the regions allow, with the others that landed where they landed, and all else as recorded
+    - is in a chain of landings that takes more than 64 sweeps, as README.md says (rule 13).
 12. A newly stored trial lists a movement only if the pointer was seen to go that way: from some recorded sample in its time to a later one, the pointer advances in its direction by at least a tenth of its length. Its time runs from the last sample at or before its start to the first at or after its end, or else to the trace's own ends.
+13. Storing takes time in proportion to a trace's length.
 
 ## Other rules
 - Samples may share a time, and keep their order. A time that goes backward is refused, with the sample's position.
 - A click is a mark on a sample, with no button. To keep a press and its release, mark both.
 - The first and last samples come back exact, unless they were recorded off the screen. So does every sample of a rest that has a click in it, wherever it was.
-- Each restored sample is in the same regions as its original, so exits and dwell times are kept too.
+- Each restored sample is in the same regions as its original, so exits and dwell times are kept too. One that was just off the screen isn't moved into an answer at the edge.
 - Regions may overlap. Starting inside one counts as entering it, and regions that are entered at the same sample are listed in the caller's order.
 - A rectangle has its left and top edges, and not the other two. A circle has its rim.
 - The regions and the screen aren't stored with the trial, and the screen isn't a region. The fitted movements may run past its edges.
 - A screen has its left and top edges, and not the other two. One with no width or no height counts as none.
 - A sample that was recorded off the screen comes back at the nearest point on it that the rules allow. Two samples that land on the same point don't become a rest.
-- With a turn size, the samples that are off the screen all move onto it if that keeps the turns. If it doesn't, each moves only as far as is safe whatever the others do, which may hold back more of them than it must.
+- With a turn size, the samples that are off the screen all move onto it if that keeps the turns. If it doesn't, they land one at a time, and each tries every point that's equally near.
 - A screen doesn't change the bytes of a trace whose samples are all on it, and farther than the limit from its outermost rows and columns.
 - A trace of more than 6 seconds is fitted in pieces, which are cut where the pointer is slowest. A piece has at most 64 movements.
 - A movement of no duration, which only a caller can build, is complete at its start.

@@ -49,13 +49,15 @@ demo/main.stet stores a change of mind and prints its movements, turns and pause
 ## Keeping samples on the screen
 Without a screen, a pointer that slides along an edge can come back just past it. Pass `screen` to stop that, in Python as `encode(samples, 2, [], screen=Rectangle(0, 0, 800, 600))`. That screen has x from 0 to 799 and y from 0 to 599. Its left and top may be negative, and one with no width or no height counts as none. It isn't an answer region and isn't stored, so `decode` doesn't need it. The fitted movements may still run past an edge.
 
-A sample that was recorded on the screen always comes back on it. One that was recorded off it comes back at the nearest point on it that's within the limit and in the same regions, even if it's the first or the last. Rests and pauses are still the recording's.
+A sample that was recorded on the screen always comes back on it. One that was recorded off it comes back at the nearest point on it that's within the limit and in the same regions, even if it's the first or the last. If that would change the turns, it may come back at a farther point that doesn't. Rests and pauses are still the recording's.
 
 **If your recorder reports positions past the edge, a few may stay there,** since the other promises come first. Such a sample is never farther past an edge than it was. It may stay off the screen if:
 - it's a click, or is in a rest that has one
 - it's farther from the screen than the limit
 - every point that it could reach is in other regions, as when it's just above an answer at the top edge
-- it's a turn, or moving it could change the turns. If moving all the others together would change one, each moves only as far as is safe by itself, so more may stay than have to.
+- it's a turn, or landing it too would change the turns. That means putting it, with its rest, at the nearest point that the limit and the regions allow, with the others that landed where they landed, and all else as recorded.
+
+With a turn size there's one exception, which keeps storing in proportion to length. One landing can make room for another, so the trace is swept backward and forward in turn, at most 64 times. If samples wait for each other in a chain that switches between earlier and later ones more often than that, the rest of the chain stays off. A slide along an edge takes a sweep or two, however long it is, and no drawn trace has come near the limit.
 
 If you'd rather change those measurements than meet such a sample, move the recorded positions onto the screen before you store them. Then every sample comes back on it.
 
@@ -106,7 +108,7 @@ The promises are stated in src/promises.stet and src/payment.stet, and claimed i
 - Every time and click comes back exact, and every sample is within the limit and in the same regions. A limit of 0 loses nothing. The first and last samples are exact unless they were recorded off the screen.
 - Every rest is still, and one that has a click in it is exact. `is_rest` marks each recorded rest and nothing else.
 - A sample that was recorded on the screen comes back on it, and no sample comes back farther past an edge than it was.
-- If there's no turn size, a sample that was recorded off the screen comes back on it. The exceptions are a sample at a position where a click was recorded, and one for which no point on the screen is within the limit and in the same regions. **With a turn size, it isn't proved that any such sample comes back on the screen,** and some that could don't (see REVIEWS.md).
+- If there's no turn size, a sample that was recorded off the screen comes back on it. The exceptions are a sample at a position where a click was recorded, and one for which no point on the screen is within the limit and in the same regions. **With a turn size, it isn't proved that any such sample comes back on the screen.** That's only tested.
 - `entries` lists each entry into a region once, in order, and nothing else. It gives the same list for the restored samples as for the originals.
 - `turns` lists just what the rule under "Reading the results" gives. If a trial was stored with a turn size, it gives the same list for the restored samples as for the originals, at that size and every larger one, and each turn's sample is exact.
 - `pauses` lists each of the recording's pauses once, in order, and nothing else, whatever the error limit.
@@ -121,7 +123,7 @@ Nothing is proved about how long a call takes, or how small a trial is. The time
 - That trials which were stored earlier still read the same. The proofs show that today's writer and reader agree, and would still hold if both changed. tests/version_1.txt and version_2.txt have 67 stored trials that have to read exactly as they did, and src/reach.tests pins the reaches' arithmetic to its last bit.
 - That a screen changes no bytes if it has no width or no height, or if every sample is on it and farther than the limit from its outermost rows and columns.
 - That a sample which is moved onto the screen goes to the nearest point allowed, and that a click doesn't keep other visits to its position off the screen.
-- That with a turn size, the samples are moved onto the screen if moving them all keeps the turns. That's tested on short traces with no regions.
+- That with a turn size, a sample stays off the screen only if landing it too would change the turns, and that the samples all land if moving them together keeps the turns. Short traces are compared with a model that tries every point and every size.
 - That the rule for turns finds every reversal and no other. Tests compare `turns` with two separate definitions.
 - That the coder's count of bits is what it really writes. Tests write whole trials again without each movement, and count the bits. A trial is rounded up to whole bytes, so a saving of a few bits may not show in its size.
 - That the movements describe the trace. An encoder that found none would meet every claim, and so would a decoder that listed them with the wrong times or distances. Tests check that the movements which a trace was made from are recovered, and that the listed ones, added up through `progress`, are what the samples were restored with.

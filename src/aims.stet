@@ -11,8 +11,9 @@ import ./promises {
   has_click_at, holds, is_no_longer, keeps_promises, keeps_turns, lands_on_screen, rests, will_do,
 }
 import ./screen { Screen }
+import ./stragglers { Stay }
 import ./trace { Heading, Point, Sample }
-import ./turning
+import ./turning { TurnSize }
 
 part aims_terms
 
@@ -66,8 +67,43 @@ fn moved_onto(screen: Screen, samples: [Sample], tolerance: Tolerance) -> List<S
   moved = moved_within(free, samples, screen, tolerance)
   if turning.are_kept(samples, moved, turn_size) { return moved }
 
-  // The screen clashes with a turn, so each sample moves only as far as is safe by itself.
-  moved_within(leeways_for(samples, turn_size), samples, screen, tolerance)
+  // The screen clashes with a turn. The moves that are safe in any combination come first, and then
+  // the others are tried one at a time.
+  safe = moved_within(leeways_for(samples, turn_size), samples, screen, tolerance)
+  room = room_for_stragglers(samples, safe, moved, screen, tolerance, turn_size)
+  settled = moved_within(room, samples, screen, tolerance)
+  if turning.are_kept(samples, settled, turn_size) { settled } else { safe }
+}
+
+// Tries each stay that isn't yet where it's `wanted`. Returns leeways that just reach where the
+// stays end up.
+fn room_for_stragglers(
+  samples: [Sample],
+  safe: [Sample],
+  wanted: [Sample],
+  screen: Screen,
+  tolerance: Tolerance,
+  turn_size: TurnSize,
+) -> List<Leeway> {
+  require safe.size == samples.size, wanted.size == samples.size
+  claim result.size == samples.size
+
+  var starts = List<Size>(), stays = List<Stay>()
+  for at, sample in samples {
+    if at > 0 and sample.point() == samples[at - 1].point() { continue }
+
+    move = Move { from: sample.point(), screen, leeway: Leeway {}, tolerance }
+    goals = if safe[at] == wanted[at] { List<Point>() } else { move.landings() }
+    starts.push(at)
+    stays.push(Stay { point: safe[at].point(), goals })
+  }
+
+  var room = List.filled(samples.size, no_leeway)
+  for i, to in stragglers.land(stays, turn_size) {
+    room[starts[i]] = Leeway.reaching(samples[starts[i]].point(), to)
+  }
+
+  room
 }
 
 // Moves onto the screen each sample that can get there. A rest goes with the sample before it.
@@ -115,7 +151,7 @@ fn moved_within(
         sides_are_shorter(to.x - point.x, to.y - point.y, tolerance.error_limit)
       }
 
-      move.landing() else point
+      move.landings().first() else point
     }
 
     moved[at] = Sample { ..sample, x, y }

@@ -42,26 +42,25 @@ spec fn Move.agrees(self, to: Point, regions: [Region]) -> Bool {
   every region in regions { holds(region, to.x, to.y) == holds(region, @from.x, @from.y) }
 }
 
-// Returns the nearest point that's allowed, if there's one.
+// Returns the nearest points that are allowed, with the highest first, and then the leftmost.
 //
 // If a patch's nearest point is in the wrong regions, the patch is cut in two, and each part keeps
 // only the regions that have an edge in it. So the work hardly depends on the limit.
-pub fn Move.landing(self) -> Point? {
-  claim if result is some(to) {
-    @allows(to.x, to.y)
-  } else {
+pub fn Move.landings(self) -> List<Point> {
+  claim every to in result { @allows(to.x, to.y) }
+  claim if result.size == 0 {
     every to: Point { not @allows(to.x, to.y) }
   }
 
-  var best: Point? = none
-  var leads: List<Lead> = [Lead { patch: try @within_leeway(), regions: @tolerance.regions }]
+  patch = @within_leeway() else return []
+  var found = List<Point>()
+  var leads: List<Lead> = [Lead { patch, regions: @tolerance.regions }]
   for step in 0..max_steps {
-    invariant leads.size <= step + 1
+    invariant leads.size <= step + 1 and found.size <= step
     invariant leads.sum(next => next.patch.weight()) <= max_steps - step
     invariant every next in leads { @is_sound(next) }
-    invariant if best is some(to) {
-      @allows(to.x, to.y)
-    } else {
+    invariant every to in found { @allows(to.x, to.y) }
+    invariant if found.size == 0 {
       every to: Point {
         if @allows(to.x, to.y) {
           any next in leads { next.patch.has(to) }
@@ -86,12 +85,19 @@ pub fn Move.landing(self) -> Point? {
     }
 
     if not to.is_within(@tolerance.error_limit, @from) { continue }
-    if best is some(other) and @rank(other) <= @rank(to) { continue }
+    distance = to.squared_distance(@from)
+    least = found.first()?.squared_distance(@from) else distance
+    if distance > least { continue }
 
-    if are_in_same_regions(to, @from, lead.regions) { best = to } else { leads.append(@cut(lead)) }
+    if are_in_same_regions(to, @from, lead.regions) {
+      if distance < least { found.clear() }
+      found.push(to)
+    } else {
+      leads.append(@cut(lead))
+    }
   }
 
-  best
+  found.sorted_by(to => (to.y, to.x))
 }
 
 // The nearer part comes last, to be searched first, since what's found there may rule out the
@@ -157,6 +163,3 @@ fn Move.within_leeway(self) -> Patch? {
   if left > right or top > bottom { return none }
   Patch { left: i32(left), right: i32(right), top: i32(top), bottom: i32(bottom) }
 }
-
-// Of points that are equally near, the highest comes first, and then the leftmost.
-fn Move.rank(self, to: Point) -> (i128, i32, i32) { (to.squared_distance(@from), to.y, to.x) }

@@ -4,7 +4,7 @@ type Small = i32 where -7 <= it <= 7
 type Length = u32 where it <= 7
 type Limit = u16 where it <= 9
 
-test "a sample lands as near as any point that it may be moved to" (
+test "a sample's landings are the nearest of the points that it may be moved to" (
   boxes: List<(Small, Small, Length, Length)>,
   circles: List<(Small, Small, Length)>,
   error_limit: Limit,
@@ -31,10 +31,8 @@ test "a sample lands as near as any point that it may be moved to" (
         and regions.all(region => region.has(to) == region.has(from))
     )
 
-    found =
-      Move { from, screen, leeway: room, tolerance: Tolerance { error_limit, regions } }.landing()
-    expect found.map(to => to.squared_distance(from))
-      == allowed.map(to => to.squared_distance(from)).min()
-    if found is some(to) { expect allowed.has(to) }
+    least = allowed.map(to => to.squared_distance(from)).min()
+    move = Move { from, screen, leeway: room, tolerance: Tolerance { error_limit, regions } }
+    expect move.landings() == allowed.filter(to => to.squared_distance(from) == least)
   }
 }

@@ -10,7 +10,7 @@ import ./promises {
   extent, is_exact, is_no_longer, keeps_turns, keeps_turns_along, opposite_of, rests,
 }
 import ./swings { are_legs, extends_alike, far_point, is_leg, is_leg_kept, never_goes_back }
-import ./trace { Heading, Sample }
+import ./trace { Heading, Point, Sample }
 import ./turning { Leg, TurnSize }
 
 part leeway_terms
@@ -22,6 +22,20 @@ const ample = u16.max_value()
 pub data Leeway { left: u16 = ample, right: u16 = ample, up: u16 = ample, down: u16 = ample }
 
 pub const no_leeway = Leeway { left: 0, right: 0, up: 0, down: 0 }
+
+// The least leeway that lets a sample get from one point to another, if any does.
+pub fn Leeway.reaching(from: Point, to: Point) -> Leeway {
+  (across, down) = (Int(to.x) - from.x, Int(to.y) - from.y)
+  Leeway {
+    left: at_most(ample, -across),
+    right: at_most(ample, across),
+    up: at_most(ample, -down),
+    down: at_most(ample, down),
+  }
+}
+
+// Narrows one side of a leeway to the room that there is, which is none if that's negative.
+pub fn at_most(side: u16, room: Int) -> u16 { u16(room.clamp(0, side)) }
 
 pub inline fn Leeway.allows(self, across: Int, down: Int) -> Bool {
   (-Int(@left) <= across) & (across <= @right) & (-Int(@up) <= down) & (down <= @down)

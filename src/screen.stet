@@ -1,6 +1,6 @@
 // The screen that the samples are to come back on.
 
-import ./leeway { Leeway }
+import ./leeway { Leeway, at_most }
 import ./trace { Point, Rectangle }
 
 // Its outermost columns and rows, which are on it.
@@ -43,6 +43,3 @@ pub fn Screen.confine(self, leeway: Leeway, point: Point) -> Leeway {
     down: at_most(leeway.down, Int(@bottom) - point.y),
   }
 }
-
-// There's no room toward an edge that the point is already past.
-fn at_most(side: u16, room: Int) -> u16 { u16(room.clamp(0, side)) }

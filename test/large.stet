@@ -141,6 +141,16 @@ fn main() {
   blocked = noise.map(sample => Sample { ..sample, x: 100 + sample.x % 100, y: 39 })
   report("noise above an answer", blocked, 2 * noise.size, 10, Rectangle { ..screen, top: 40 })
 
+  // The slide starts with a turn, so each of its samples can land only after all the later ones.
+  slide = List.filled_by(1_000_000, i => Sample {
+    time: i * 1000,
+    x: i32(400 + i % 2),
+    y: if i % 999_998 == 0 { 400 } else if i < 999_998 { 98 } else { 99 },
+  })
+
+  restored = reach_coder.decode(reach_coder.encode(slide, 2, [], 2, screen)).samples
+  if restored.count(sample => not is_on(screen, sample)) != 2 { panic("the slide didn't land") }
+
   for i in 0..3000 {
     (samples, error_limit) = (odd_trace(edit rng), u16(rng.below(1 << rng.below(17))))
     for turn_size in [0, u16(1 << (i % 16))] {
