@@ -120,3 +120,9 @@ test "a sample stays off the screen only if landing it too would change the turn
     expect_none_held_needlessly(wander(edit rng), limit, regions, turn_size)
   }
 }
+
+// Sample 1 may not go to (7, 2), but its error limit could take it to (6, 5), and free sample 2.
+test "a sample that's held doesn't drift onto the screen, and leave another held for nothing" {
+  answer = Region.rectangle(Rectangle { left: 7, top: 3, width: 2, height: 3 })
+  expect_none_held_needlessly(through([(7, 6), (9, 4), (9, 5)]), 4, [answer], 3)
+}
