@@ -34,12 +34,14 @@ pub fn Screen.widened_to(self, point: Point) -> Screen {
   }
 }
 
-// Narrows a point's leeway, so that it can't cross an edge or go any farther past one.
+// Narrows a point's leeway, so that it can't cross an edge either way, or go any farther past one.
+// Which samples land is settled before this, and one more could change what the others may do.
 pub fn Screen.confine(self, leeway: Leeway, point: Point) -> Leeway {
+  (x, y) = (Int(point.x), Int(point.y))
   Leeway {
-    left: at_most(leeway.left, Int(point.x) - @left),
-    right: at_most(leeway.right, Int(@right) - point.x),
-    up: at_most(leeway.up, Int(point.y) - @top),
-    down: at_most(leeway.down, Int(@bottom) - point.y),
+    left: at_most(leeway.left, if x > @right { x - @right - 1 } else { x - @left }),
+    right: at_most(leeway.right, if x < @left { @left - x - 1 } else { @right - x }),
+    up: at_most(leeway.up, if y > @bottom { y - @bottom - 1 } else { y - @top }),
+    down: at_most(leeway.down, if y < @top { @top - y - 1 } else { @bottom - y }),
   }
 }
