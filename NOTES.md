@@ -13,7 +13,7 @@
 7. A trial that was stored earlier reads exactly as it did. A change to the format needs a new version.
 8. A trace whose times are in order is always stored.
 9. A trial that's stored with a turn size comes back with exactly the original's turns, at that size and any larger, each at its exact position. Rules 1 to 8 hold with a turn size too.
-10. A trial's pauses are those of the recording, whatever the error limit.
+10. A trial's pauses are those of the recording, whatever the error limit. Whatever samples are stored count as the recording, even if they were restored or moved by hand.
 11. A trial that's stored with a screen comes back on that screen, and rules 1 to 10 hold with a screen too. Where they clash, those rules win. A sample that was recorded off the screen stays off it only if landing it would break one, and is then no farther past any edge than it was. That's one which:
     - is a click, or is in a rest that has one (rules 1 and 4)
     - has no point on the screen that's within the limit and in the same regions (rules 2 and 3)

@@ -42,6 +42,8 @@ fn main() {
 | `pauses(trial, shortest)` | Lists the samples at which each pause of at least `shortest` microseconds starts and ends. |
 | `progress(movement, time)` | Says what share of its distance a movement has covered, for plotting it. |
 
+**Store only recordings.** `encode` can't tell other samples from a recording, and takes any two in a row at one position for a rest. A slow pointer is often restored as still, so storing a restored trial again invents pauses, even with a limit of 0, and adds to the error. To change a trial's limit, turn size or screen, go back to its recording.
+
 Positions are whole numbers. For fractions of a pixel, scale the samples, the regions, the screen, the limit and the turn size alike.
 
 demo/main.stet stores a change of mind and prints its movements, turns and pauses: `stet build demo/main.stet -o tmp/demo && tmp/demo`. For Python, `stet build --lib python -o dist/python` writes a wheel of `stet_reach_coder`, which has the same six calls.
@@ -59,7 +61,7 @@ A sample that was recorded on the screen always comes back on it. One that was r
 
 With a turn size there's one exception, which keeps storing in proportion to length. One landing can make room for another, so the trace is swept backward and forward in turn, at most 64 times. If samples wait for each other in a chain that switches between earlier and later ones more often than that, the rest of the chain stays off. A slide along an edge takes a sweep or two, however long it is, and no drawn trace has come near the limit.
 
-If you'd rather change those measurements than meet such a sample, move the recorded positions onto the screen before you store them. Then every sample comes back on it.
+**Moving positions onto the screen by hand before you store them changes the pauses,** and can change the clicks, entries and turns too. Samples that end up at one point are stored as a rest. Take samples 50 ms apart, with one x and a y of 20, 0, -1, -2, -1, 0, 20. They have no pause of 100 ms, but moved by hand they have one of 250 ms. So store the recording with `screen`, and take your measurements. If a plot needs every sample on the screen, move them in a copy of the restored samples.
 
 ## Reading the results
 A movement is a straight minimum-jerk reach, and those that overlap add up. They're chosen to save bits, so **their number, distances and directions aren't measurements**. A lopsided or curved stroke may take two or three, and a stroke that the corrections store more cheaply gets none. That's usual at 60 Hz with a limit under 2 pixels, or with strong tremor. The fitter can also miss quick strokes that overlap. Measure the path from the restored samples.

@@ -41,6 +41,9 @@ pub OutOfOrder is Shown {
 // Stores one trial. No sample will come back farther than `error_limit` from where it was, or in
 // other regions than it was in. With a limit of 0, nothing is lost.
 //
+// The samples should be a recording. Ones that were restored, or moved by hand, can have rests that
+// the pointer never made, and those are stored as pauses.
+//
 // With a `turn_size`, the samples come back with exactly their turns at that size and every larger
 // one, each at its exact position.
 //

@@ -1,5 +1,5 @@
 import codec
-import reach_coder { Pause, Sample, Trial, decode, encode, pauses }
+import reach_coder { Pause, Rectangle, Sample, Trial, decode, encode, pauses }
 
 fn stored(moments: [(Int, i32)], error_limit: u16) -> Trial {
   decode(encode(moments.map(((time, x)) => Sample { time, x, y: 0 }), error_limit, []))
@@ -33,6 +33,32 @@ test "a trial that was stored before pauses were listed has them" {
   bytes = "01adde3cf748cb46015a25b47b7f400e20ecf6e053ff45c099ead6cabb8a3ea105c8"
   trial = decode(codec.from_hex(bytes) else panic("it's hex"))
   expect spans(trial, 50_000) == [(41, 44)]
+}
+
+fn every_50_ms(positions: [(i32, i32)]) -> List<Sample> {
+  List.filled_by(positions.size, i => Sample {
+    time: i * 50_000,
+    x: positions[i].0,
+    y: positions[i].1,
+  })
+}
+
+// README.md warns of the next two.
+
+test "a restored trial that's stored again has a pause that the recording didn't" {
+  trial = decode(encode(every_50_ms(List.filled_by(6, i => (i32(100 + i), i32(300)))), 2, []))
+  expect spans(trial, 100_000) == []
+  expect trial.samples.map(sample => sample.x) == [100, 100, 100, 103, 104, 105]
+  expect spans(decode(encode(trial.samples, u16(each(0, 2)), [])), 100_000) == [(0, 3)]
+}
+
+test "moving samples onto the screen by hand makes a pause, and passing the screen doesn't" {
+  samples = every_50_ms([20, 0, -1, -2, -1, 0, 20].map(y => (i32(100), i32(y))))
+  screen = Rectangle { left: 0, top: 0, width: 800, height: 600 }
+  expect spans(decode(encode(samples, 2, [], screen: screen)), 100_000) == []
+
+  by_hand = samples.map(sample => Sample { ..sample, y: max(sample.y, 0) })
+  expect spans(decode(encode(by_hand, 2, [], screen: screen)), 100_000) == [(1, 6)]
 }
 
 // The ticket's words, applied to the recording.
