@@ -9,7 +9,7 @@
 3. The pointer enters the answer regions in exactly the original order. A region is entered only at a sample, and not by crossing it between two.
 4. Where the pointer rested, it still rests, and the trial says exactly which samples were rests. The restored positions needn't show hesitations by themselves.
 5. A fitted movement is kept only if it saves more bits than it costs, given the others, and so do all of a piece's together. Other groups of movements needn't pay.
-6. Damaged bytes never crash the program that reads them, and are refused.
+6. Damaged bytes never crash the program that reads them, and are refused unless they end with a right checksum. Those that do, such as a trial with its own CRC-32 added, can't be told from a forgery, and may be read as another trial.
 7. A trial that was stored earlier reads exactly as it did. A change to the format needs a new version.
 8. A trace whose times are in order is always stored.
 9. A trial that's stored with a turn size comes back with exactly the original's turns, at that size and any larger, each at its exact position. Rules 1 to 8 hold with a turn size too.

@@ -36,13 +36,15 @@ fn main() {
 | Call | What it does |
 |-|-|
 | `encode(samples, error_limit, regions, turn_size, screen)` | Returns the bytes of one trial. It fails only if a time is earlier than the one before it. A limit of 0 loses nothing. The optional `turn_size`, up to 65,535, keeps the turns of that size or more. The optional `screen` is a rectangle that keeps the samples on it. |
-| `decode(bytes, max_samples)` | Returns the samples, which of them are rests, the movements, the error limit and the turn size, which is 0 if there was none. It fails if the bytes are damaged, are of a later version, or hold more samples than the optional `max_samples`. Pass that for bytes that you don't trust, since one byte can stand for 700 samples. |
+| `decode(bytes, max_samples)` | Returns the samples, which of them are rests, the movements, the error limit and the turn size, which is 0 if there was none. It fails if the bytes are damaged in a way that their checksum or layout shows (see below), are of a later version, or hold more samples than the optional `max_samples`. Pass that for bytes that you don't trust, since one byte can stand for 700 samples. |
 | `entries(samples, regions)` | Lists each time that the pointer enters a region, which is a rectangle or a circle. |
 | `turns(samples, size)` | Lists each reversal of at least `size` along x or y, as its sample's place in the list and the new heading. A size of 0 lists none. |
 | `pauses(trial, shortest)` | Lists the samples at which each pause of at least `shortest` microseconds starts and ends. |
 | `progress(movement, time)` | Says what share of its distance a movement has covered, for plotting it. |
 
 **Store only recordings.** `encode` can't tell other samples from a recording, and takes any two in a row at one position for a rest. A slow pointer is often restored as still, so storing a restored trial again invents pauses, even with a limit of 0, and adds to the error. To change a trial's limit, turn size or screen, go back to its recording.
+
+**Give `decode` exactly the bytes that `encode` returned.** Damage is found by a CRC-32 in the last four. Bytes that are changed or extended, and still end with a right checksum, can't be told from a forgery, and may be read as another trial. That can happen by accident if your storage adds a CRC-32 of its own, low byte first, and you leave it on. For every trial, that's the bytes 1c df 44 21. Most trials are then refused, but a few are read with wrong samples.
 
 Positions are whole numbers. For fractions of a pixel, scale the samples, the regions, the screen, the limit and the turn size alike.
 
@@ -129,7 +131,7 @@ Nothing is proved about how long a call takes, or how small a trial is. The time
 - That the rule for turns finds every reversal and no other. Tests compare `turns` with two separate definitions.
 - That the coder's count of bits is what it really writes. Tests write whole trials again without each movement, and count the bits. A trial is rounded up to whole bytes, so a saving of a few bits may not show in its size.
 - That the movements describe the trace. An encoder that found none would meet every claim, and so would a decoder that listed them with the wrong times or distances. Tests check that the movements which a trace was made from are recovered, and that the listed ones, added up through `progress`, are what the samples were restored with.
-- That a trial which is cut short, extended or changed in one bit is refused. A CRC-32 catches accidents, and not forgery.
+- That a trial which is cut short, extended or changed in one bit is refused, unless it then ends with a right checksum. One that does may be read as another trial, as a forgery may, and that includes one with its own CRC-32 added.
 - The curve that `progress` follows, where a trace is cut into pieces, and that a piece has at most 6 seconds of movement.
 - The sizes of hour-long traces and those in the tables, and that a turn size of 10 costs at most 15% more bytes with a limit of 2.
 

@@ -1,8 +1,9 @@
 import codec
+import crc
 import math { tau }
 import random
 import ./demo/participant { Behavior, Recorder, answers }
-import ./tests/helpers { expect_turns_kept }
+import ./tests/helpers { expect_turns_kept, through }
 
 // The rules in the spec's words. This shares nothing with the encoder's own check.
 fn expect_rules(
@@ -130,6 +131,15 @@ test "a trial that's cut short, extended or changed in any bit is refused" {
     changed[bit / 8] ^= u8(1) << (bit % 8)
     expect decode(changed) fails :damaged
   }
+}
+
+// README.md gives this limit.
+test "a trial that's extended by its own checksum may be read as another" {
+  samples = through([(302, 285), (293, 305), (288, 323), (289, 320), (304, 320)])
+  bytes = encode(samples, 0, [])
+  added = crc.crc32(0, bytes).le_bytes()
+  expect codec.hex(added) == "1cdf4421"
+  expect decode(bytes + added).samples[4] == at(40, 305, 238_678)
 }
 
 test "a trial with more samples than the caller allows is refused" {
