@@ -56,10 +56,8 @@ pub fn Move.landings(self) -> List<Point> {
   var found = List<Point>()
   var leads: List<Lead> = [Lead { patch, regions: @tolerance.regions }]
   for step in 0..max_steps {
-    invariant leads.size <= step + 1 and found.size <= step
     invariant leads.sum(next => next.patch.weight()) <= max_steps - step
     invariant every next in leads { @is_sound(next) }
-    invariant every to in found { @allows(to.x, to.y) }
     invariant if found.size == 0 {
       every to: Point {
         if @allows(to.x, to.y) {
@@ -70,18 +68,15 @@ pub fn Move.landings(self) -> List<Point> {
 
     lead = leads.pop() else break
     to = lead.patch.nearest_to(@from)
+
+    // If the nearest point is beyond the limit, so is the whole patch.
     prove every other: Point {
       if lead.patch.has(other) and @allows(other.x, other.y) {
         is_no_longer(to.x - @from.x, to.y - @from.y, @tolerance.error_limit)
       }
     } by {
-      nearer_is_shorter(
-        to.x - @from.x,
-        to.y - @from.y,
-        other.x - @from.x,
-        other.y - @from.y,
-        @tolerance.error_limit,
-      )
+      spec (across, down) = (other.x - @from.x, other.y - @from.y)
+      nearer_is_shorter(to.x - @from.x, to.y - @from.y, across, down, @tolerance.error_limit)
     }
 
     if not to.is_within(@tolerance.error_limit, @from) { continue }
@@ -138,12 +133,7 @@ fn Move.lead_in(self, patch: Patch, regions: [Region]) -> Lead? {
   }
 
   var crossing = List<Region>()
-  for at, region in regions {
-    invariant every kept in crossing { regions.has(kept) }
-    invariant every to: Point {
-      if patch.has(to) { @agrees(to, regions[..at]) == @agrees(to, crossing) }
-    }
-
+  for region in regions {
     match patch.is_inside(region) {
       some(is_inside) => if is_inside != region.has(@from) { return none }
       none => crossing.push(region)

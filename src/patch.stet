@@ -49,6 +49,8 @@ pub fn Patch.is_inside(self, region: Region) -> Bool? {
     }
     :circle(Circle { center, radius }) => {
       (near, far) = (@nearest_to(center), @farthest_from(center))
+
+      // Every point of the patch is between those two in its distance from the center.
       prove every to: Point {
         if @has(to) {
           (if holds(region, to.x, to.y) { holds(region, near.x, near.y) })

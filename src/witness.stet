@@ -90,7 +90,6 @@ pub proof fn seen_plans_list_only_seen(contents: Contents, count: Int) {
     seen_plans_list_only_seen(contents, count - 1)
     spec (last, samples) = (contents.segments[count - 1], contents.samples)
     spec piece = contents.piece(count - 1)
-    prove piece.start == last.start
     prove every reach in contents.plans[count - 1].reaches {
       is_seen(movement_of(reach, piece, last.grid().step()), samples)
     } by {
