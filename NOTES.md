@@ -23,7 +23,7 @@
 13. Storing takes time in proportion to a trace's length.
 
 ## Other rules
-- Samples may share a time, and keep their order. A time that goes backward is refused, with the sample's position.
+- Samples may share a time, and keep their order, which also settles which is first, last or later in rule 12. A time that goes backward is refused, with the sample's position.
 - A click is a mark on a sample, with no button. To keep a press and its release, mark both.
 - The first and last samples come back exact, unless they were recorded off the screen. So does every sample of a rest that has a click in it, wherever it was.
 - Each restored sample is in the same regions as its original, so exits and dwell times are kept too. One that was just off the screen isn't moved into an answer at the edge.
