@@ -36,7 +36,7 @@ fn main() {
 | Call | What it does |
 |-|-|
 | `encode(samples, error_limit, regions, turn_size, screen)` | Returns the bytes of one trial. It fails only if a time is earlier than the one before it. A limit of 0 loses nothing. The optional `turn_size`, up to 65,535, keeps the turns of that size or more. The optional `screen` is a rectangle that keeps the samples on it. |
-| `decode(bytes, max_samples)` | Returns the samples, which of them are rests, the movements, the error limit and the turn size, which is 0 if there was none. It fails if the bytes are damaged in a way that their checksum or layout shows (see below), are of a later version, or hold more samples than the optional `max_samples`. Pass that for bytes that you don't trust, since one byte can stand for 700 samples. |
+| `decode(bytes, max_samples)` | Returns the samples, which of them are rests, the movements, the error limit and the turn size, which is 0 if there was none. It fails if the bytes are damaged in a way that their checksum or layout shows (see below), are of a later version, or hold more samples than the optional `max_samples`, which has no limit by default. Pass that for bytes that you don't trust, since one byte can stand for 700 samples. |
 | `entries(samples, regions)` | Lists each time that the pointer enters a region, which is a rectangle or a circle. |
 | `turns(samples, size)` | Lists each reversal of at least `size` along x or y, as its sample's place in the list and the new heading. A size of 0 lists none. |
 | `pauses(trial, shortest)` | Lists the samples at which each pause of at least `shortest` microseconds starts and ends. |
@@ -97,7 +97,7 @@ The table above has no turn size. These are the bytes with one:
 | 100 Hz, with rests | 2 | 64.6 | 68.1 | 68.6 | 69.3 | 81.5 | 88.8 |
 | 1000 Hz | 2 | 178.1 | 183.0 | 183.9 | 188.8 | 304.0 | 325.8 |
 
-With a limit of 2, a size of 10 costs 3 to 6% more, and a size of 1 costs 18 to 71% more. A small size makes tremor count as turns, and leaves a slow pointer little room for error, so many samples have to be exact. A larger limit doesn't win that back: at 1000 Hz, a size of 1 with a limit of 5 takes 371 bytes. So for a size of 1, try a limit of 0, which keeps every turn and may be smaller. A trial with a turn size is in version 2 of the format, which earlier releases of this package can't read.
+With a limit of 2, a size of 10 costs 3 to 6% more, and a size of 1 costs 18 to 71% more. A small size makes tremor count as turns, and leaves a slow pointer little room for error, so many samples have to be exact. A larger limit doesn't win that back: at 1000 Hz, a size of 1 with a limit of 5 takes 371 bytes. So for a size of 1, try a limit of 0, which keeps every turn and may be smaller. A trial with no turn size is in version 1 of the format. One with a turn size is in version 2, which earlier releases of this package refuse by name.
 
 With a limit of 2, a screen cost under 1% more bytes at 60 Hz and up to 3% at 1000 Hz, in made-up trials that slide along its top edge. It doesn't change the format. A sample that's off the screen with a region in its way takes a search, whose time depends on the regions and hardly on the limit. If they cover the whole screen, that's about 15 µs for 101 columns or a 10 by 10 grid, and up to a few milliseconds for hundreds that overlap or for 10,000 that don't.
 

@@ -51,7 +51,7 @@ pub fn turns_are_kept(
   found == turns(samples, size) and found.all(turn => restored[turn.sample] == samples[turn.sample])
 }
 
-// Rule 10. The claim looks only at the recording.
+// Rule 4, for the pauses. The claim looks only at the recording.
 pub fn restored_pauses(
   samples: [Sample],
   error_limit: u16,
@@ -69,7 +69,7 @@ pub fn restored_pauses(
   pauses(decode(encode(samples, error_limit, regions, turn_size, screen), samples.size), shortest)
 }
 
-// Rule 11, as a heat map needs it. A sample that was recorded on the screen always has a cell.
+// Rule 10, as a heat map needs it. A sample that was recorded on the screen always has a cell.
 pub fn restored_on(
   samples: [Sample],
   error_limit: u16,

@@ -4,7 +4,7 @@
 import ./format { Movement }
 import ./trace { Entry, Heading, Pause, Point, Rectangle, Region, Sample, Turn }
 
-// Rules 1 to 4, that no sample strays off the screen, and the other rules about what comes back.
+// Rules 1 to 4, and the part of rule 10 that no sample strays off the screen.
 pub spec fn keeps_promises(
   original: [Sample],
   restored: [Sample],
@@ -38,7 +38,7 @@ pub spec fn keeps_promises_at(
     and (if rests(original, i) { rests(restored, i) })
 }
 
-// Rule 11, for the samples that were off the screen. Each comes back on it, unless a click was
+// Rule 10, for the samples that were off the screen. Each comes back on it, unless a click was
 // recorded at its position or the screen has no point that will do for it.
 pub spec fn lands_on_screen(
   original: [Sample],
@@ -250,7 +250,7 @@ pub spec fn opposite_of(heading: Heading) -> Heading {
   }
 }
 
-// Rule 12. From some sample in a movement's time to a later one, the pointer advances in its
+// Rule 11. From some sample in a movement's time to a later one, the pointer advances in its
 // direction by at least a tenth of its length.
 //
 // Its time runs from the last sample at or before its start to the first at or after its end, or

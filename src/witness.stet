@@ -69,7 +69,7 @@ proof fn rounding_keeps_order(time: Int, later: Int, start: F64) {
   claim if F64(time) > start { F64(later) > start }
 }
 
-// Rule 12, for the movements of the first few segments.
+// Rule 11, for the movements of the first few segments.
 pub spec fn lists_only_seen(contents: Contents, count: Int) -> Bool {
   require 0 <= count <= contents.segments.size, contents.is_consistent()
 

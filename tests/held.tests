@@ -37,7 +37,7 @@ test "a click in a slide holds only the samples before it" {
   expect back[1..4].all(sample => sample.y < 0) and listed(back, 2) == "1 down"
 }
 
-// The rest is rule 11 in the ticket's words, by trying every point and every size.
+// The tests below check rule 10 of NOTES.md, by trying every point and every size.
 
 const small = Rectangle { left: 0, top: 0, width: 8, height: 6 }
 

@@ -51,7 +51,7 @@ pub fn expect_turns_kept(original: [Sample], restored: [Sample], turn_size: u16)
   }
 }
 
-// Rule 12, in the ticket's words.
+// Rule 11, in the words of NOTES.md.
 pub fn goes_its_way(samples: [Sample], movement: Movement) -> Bool {
   Movement { start, duration, across, down, .. } = movement
   first = samples.find_last_where(sample => F64(sample.time) <= start) else 0
