@@ -148,6 +148,38 @@ test "a trial with more samples than the caller allows is refused" {
   expect decode(bytes, max_samples: 4) fails :too_many_samples(5)
 }
 
+fn refusal_of(bytes: [u8], max_samples: Size = 100) -> Text {
+  _ = decode(bytes, max_samples) catch e { return "{e}" }
+  "accepted"
+}
+
+test "a trial that can't be read says why" {
+  var later: List<u8> = [3, 0, 0]
+  later.put_le32(crc.crc32(0, later))
+  expect refusal_of([0]) == "the trial is damaged or incomplete"
+  expect refusal_of(later) == "the trial has format version 3, and this reads up to 2"
+  expect refusal_of(encode(short_trial, 2, []), max_samples: 4)
+    == "the trial has 5 samples, which is more than max_samples"
+}
+
+test "a trace that can't be stored names the first sample that goes back in time" {
+  _ = encode([at(0, 0, 0), at(-10, 0, 0), at(-20, 0, 0)], 2, []) catch e {
+    expect "{e}" == "sample 1 is earlier than the one before it"
+    return
+  }
+
+  panic("it was stored")
+}
+
+test "a movement's progress counts only the part between its cuts" {
+  movement = Movement { start: 0.0, duration: 1000.0, across: 30, down: 0 }
+  times = [250, 500, 750, 1000]
+  expect times.map(time => progress(Movement { ..movement, cut_before: 500 }, time))
+    == [0.0, 0.0, 0.396484375, 0.5]
+  expect times.map(time => progress(Movement { ..movement, cut_after: 500 }, time))
+    == [0.103515625, 0.5, 0.5, 0.5]
+}
+
 test "a movement's progress is on the samples' clock" {
   movement = Movement { start: 1000.0, duration: 400.0, across: 30, down: 0 }
   expect [0, 1200, 1400].map(time => progress(movement, time)) == [0.0, 0.5, 1.0]

@@ -1,7 +1,7 @@
 // With a turn size, which samples are held off the screen?
 
 import random { Rng }
-import reach_coder { Point, Rectangle, Region, Sample, decode, encode, turns }
+import reach_coder { Pause, Point, Rectangle, Region, Sample, decode, encode, pauses, turns }
 import ./helpers { expect_turns_kept, listed, through }
 
 const monitor = Rectangle { left: 0, top: 0, width: 800, height: 600 }
@@ -35,6 +35,21 @@ test "a click in a slide holds only the samples before it" {
   back = restored(samples, 2)
   expect positions(back)[4..7] == [(40, 0), (50, 0), (60, 0)]
   expect back[1..4].all(sample => sample.y < 0) and listed(back, 2) == "1 down"
+}
+
+test "a rest in a slide lands as one, and is still the only pause" {
+  samples = through([(0, 300), (10, -2), (20, -2), (20, -2), (30, -2), (60, 300), (70, -1)])
+  trial = decode(encode(samples, 2, [], 3, monitor))
+  expect positions(trial.samples)
+    == [(0, 300), (10, -2), (20, 0), (20, 0), (30, 0), (60, 300), (70, -1)]
+  expect trial.is_rest == [false, false, false, true, false, false, false]
+  expect pauses(trial, 20_000) == [Pause { start: 2, end: 4 }]
+}
+
+test "a turn of a size above 65,535 holds the ends off the screen" {
+  samples = through([(10, -1), (20, 100_000), (30, -1)])
+  tall = Rectangle { ..monitor, height: 200_000 }
+  expect decode(encode(samples, 2, [], 10, tall)).samples == samples
 }
 
 // The tests below check rule 10 of NOTES.md, by trying every point and every size.

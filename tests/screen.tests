@@ -159,6 +159,23 @@ test "a sample lands beside an answer that's in its way, if the limit allows" {
   expect restored[1] == (149, 0) and restored[2].1 == -1 and restored[3] == (250, 0)
 }
 
+test "a sample above an answer lands if the answer is drawn past the edge" {
+  regions: List<Region> = [:rectangle(Rectangle { left: 150, top: -10, width: 100, height: 60 })]
+  restored = restored_on(monitor, through([(90, 9), (200, -1), (300, 9)]), 2, regions)
+  expect positions(restored)[1] == (200, 0)
+  expect entries(restored, regions) == [Entry { sample: 1, region: 0 }]
+}
+
+test "of two equally near landings, the higher is taken, and then the one to the left" {
+  column = Region.rectangle(Rectangle { left: 150, top: 0, width: 1, height: 50 })
+  above = restored_on(monitor, through([(90, 9), (150, -1), (300, 9)]), 2, [column])
+  expect positions(above)[1] == (149, 0)
+
+  row = Region.rectangle(Rectangle { left: 0, top: 150, width: 50, height: 1 })
+  beside = restored_on(monitor, through([(9, 90), (-1, 150), (9, 300)]), 2, [row])
+  expect positions(beside)[1] == (0, 149)
+}
+
 test "samples that aren't turns come onto the screen together, even at the ends of the trace" {
   (samples, turn_size) = each(
     (through([(10, 300), (20, 400), (30, 0), (40, -1), (50, 0)]), 10),
