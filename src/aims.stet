@@ -11,7 +11,7 @@ import ./promises {
   has_click_at, holds, is_no_longer, keeps_promises, keeps_turns, lands_on_screen, rests, will_do,
 }
 import ./screen { Screen }
-import ./stragglers { Stay }
+import ./stragglers
 import ./trace { Heading, Point, Sample }
 import ./turning { TurnSize }
 
@@ -85,21 +85,22 @@ fn room_for_stragglers(
   tolerance: Tolerance,
   turn_size: TurnSize,
 ) -> List<Leeway> {
-  require safe.size == samples.size, wanted.size == samples.size
+  require 0 < safe.size == samples.size, wanted.size == samples.size
   claim result.size == samples.size
 
-  var starts = List<Size>(), stays = List<Stay>()
+  var starts = List<Size>(), path = List<Sample>(), goals = List<List<Point>>()
   for at, sample in samples {
     if at > 0 and sample.point() == samples[at - 1].point() { continue }
 
     move = Move { from: sample.point(), screen, leeway: Leeway {}, tolerance }
-    goals = if safe[at] == wanted[at] { List<Point>() } else { move.landings() }
+    goals.push(if safe[at] == wanted[at] { [] } else { move.landings() })
     starts.push(at)
-    stays.push(Stay { point: safe[at].point(), goals })
+    path.push(safe[at])
   }
 
   var room = List.filled(samples.size, no_leeway)
-  for i, to in stragglers.land(stays, turn_size) {
+  for i, landing in stragglers.land(path, goals, turn_size) {
+    to = landing else path[i].point()
     room[starts[i]] = Leeway.reaching(samples[starts[i]].point(), to)
   }
 

@@ -1,5 +1,5 @@
-// Lands the samples that their leeways held off the screen, one stay at a time, wherever that keeps
-// the turns. It only proposes, and aims.stet checks the outcome.
+// Lands the stays that their leeways held off the screen, one at a time, wherever that keeps the
+// turns. It only proposes, and its caller checks the turns of the outcome.
 //
 // Whether a stay may land depends on a few facts about the stays on each side of it. So the trace
 // is swept backward and forward in turn. Each sweep gathers the facts of the side that it comes
@@ -12,69 +12,96 @@ import ./turning { TurnSize }
 // each time that it doubles back, so this limit keeps the time in proportion to the length.
 const max_sweeps = 64
 
-// A position that was held from one sample until the pointer next moved. It may go to any of its
-// goals, and has none if it's to be left where it is.
-pub data Stay { point: Point, goals: List<Point> = [] }
-
-// Returns a point for each stay. None of the turns may have a goal.
-pub fn land(stays: [Stay], size: TurnSize) -> List<Point> {
-  claim result.size == stays.size
-
-  var visits = stays.map(stay => Visit { stay })
-  mark_turns(edit visits, size)
-
-  // The first sweep has no facts about what's ahead, so it lands nothing.
-  var way = Way.forward
-  _ = sweep(edit visits, way, size, may_land: false)
-  for _ in 0..max_sweeps {
-    visits.reverse()
-    way = if way is :forward { :backward } else { :forward }
-    if not sweep(edit visits, way, size, may_land: true) { break }
+// `path` has one sample for each stay, and `goals` the points that it may go to, best first. A turn
+// may not have any. Returns where each stay landed, or none if it's to be left where it is.
+pub fn land(path: [Sample], goals: [List<Point>], size: TurnSize) -> List<Point?> {
+  require 0 < path.size == goals.size
+  claim result.size == path.size
+  claim every at in 0..path.size {
+    if result[at] is some(to) { goals[at].has(to) }
   }
 
-  if way is :backward { visits.reverse() }
-  visits.map(visit => visit.stay.point)
+  var visits = survey(path, size)
+  for done in 0..max_sweeps {
+    invariant have_landed_at_goals(visits, goals)
+
+    direction: Direction = if done % 2 == 0 { :backward } else { :forward }
+    if not sweep(edit visits, goals, direction, size) { break }
+  }
+
+  visits.map(visit => if visit.has_landed { visit.point } else { none })
 }
 
-type Way = forward | backward
+type Direction = forward | backward
 
 // A turn is where a position stops growing, or stops shrinking.
 type Extreme = peak | trough
 
-// The arrays are for x and y. `passed` is what the last sweep had passed when it got here.
-data Visit { stay: Stay, turns: [Extreme?; 2] = [none; 2], passed: [Side; 2] = [Side {}; 2] }
+// What the sweeps know of a stay. `passed` is what the last one had passed when it got here. The
+// arrays are for x and y.
+data Visit {
+  point: Point,
+  has_landed: Bool = false,
+  turns: [Extreme?; 2] = [none; 2],
+  passed: [Side; 2] = [Side {}; 2],
+}
 
-fn mark_turns(edit visits: [Visit], size: TurnSize) {
-  if visits.size == 0 { return }
-  path = visits.map(visit => Sample { time: 0, x: visit.stay.point.x, y: visit.stay.point.y })
+spec fn have_landed_at_goals(visits: [Visit], goals: [List<Point>]) -> Bool {
+  visits.size == goals.size and every at in 0..visits.size {
+    if visits[at].has_landed { goals[at].has(visits[at].point) }
+  }
+}
+
+// Finds the turns, and what lies before each stay, which the first sweep needs as it goes backward.
+fn survey(path: [Sample], size: TurnSize) -> List<Visit> {
+  require path.size > 0
+  claim result.size == path.size and every visit in result { not visit.has_landed }
+
+  var visits = path.map(sample => Visit { point: sample.point() })
   for axis, forward in [Heading.right, Heading.down] {
     for leg in turning.legs(path, forward, size)[1..] {
       visits[leg.start].turns[axis] = if leg.heading == forward { :trough } else { :peak }
     }
   }
+
+  var behind = [Side {}; 2]
+  for edit visit in visits {
+    visit.passed = behind
+    behind = visit.added_to(behind, size)
+  }
+
+  visits
 }
 
 // Returns whether any stay landed.
-fn sweep(edit visits: [Visit], way: Way, size: TurnSize, may_land: Bool) -> Bool {
-  var behind = [Side {}; 2], has_landed = false
-  for edit visit in visits {
+fn sweep(edit visits: [Visit], goals: [List<Point>], direction: Direction, size: TurnSize) -> Bool {
+  require visits.size == goals.size
+  claim if have_landed_at_goals(old visits, goals) { have_landed_at_goals(visits, goals) }
+
+  var behind = [Side {}; 2], has_any_landed = false
+  for step in 0..visits.size {
+    at = if direction is :forward { step } else { visits.size - 1 - step }
+    edit visit = visits[at]
     ahead = replace(edit visit.passed, behind)
-    (before, after) = if way is :forward { (behind, ahead) } else { (ahead, behind) }
-    from = visit.stay.point
-    if may_land
-        and visit.stay.goals.first_where(to => {
-          keeps_turns(before[0], from.x, to.x, after[0], size)
-            and keeps_turns(before[1], from.y, to.y, after[1], size)
-        }) is some(goal) {
-      (visit.stay, has_landed) = (Stay { point: goal }, true)
+    if not visit.has_landed {
+      (before, after) = if direction is :forward { (behind, ahead) } else { (ahead, behind) }
+      from = visit.point
+      if goals[at].first_where(to => {
+        may_shift(before[0], from.x, to.x, after[0], size)
+          and may_shift(before[1], from.y, to.y, after[1], size)
+      }) is some(goal) {
+        (visit.point, visit.has_landed, has_any_landed) = (goal, true, true)
+      }
     }
 
-    for axis, position in [visit.stay.point.x, visit.stay.point.y] {
-      behind[axis] = behind[axis].with(position, visit.turns[axis], size)
-    }
+    behind = visit.added_to(behind, size)
   }
 
-  has_landed
+  has_any_landed
+}
+
+fn Visit.added_to(self, sides: [Side; 2], size: TurnSize) -> [Side; 2] {
+  [sides[0].with(@point.x, @turns[0], size), sides[1].with(@point.y, @turns[1], size)]
 }
 
 // The least and the greatest of some positions. With none, they're the wrong way around.
@@ -108,7 +135,7 @@ fn Side.with(self, position: i32, turn: Extreme?, size: TurnSize) -> Side {
 }
 
 // Whether moving a stay along an axis keeps the turns, at the size and every larger one.
-fn keeps_turns(before: Side, from: i32, to: i32, after: Side, size: TurnSize) -> Bool {
+fn may_shift(before: Side, from: i32, to: i32, after: Side, size: TurnSize) -> Bool {
   // It mustn't take a turn's place. Of equals, the earliest is the turn.
   if before.turn == :peak and to > before.leg.high { return false }
   if before.turn == :trough and to < before.leg.low { return false }
