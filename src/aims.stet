@@ -12,7 +12,7 @@ import ./promises {
 }
 import ./screen { Screen }
 import ./stragglers
-import ./trace { Heading, Point, Sample }
+import ./trace { Heading, Point, Sample, is_rest }
 import ./turning { TurnSize }
 
 part aims_terms
@@ -90,7 +90,7 @@ fn room_for_stragglers(
 
   var starts = List<Size>(), path = List<Sample>(), goals = List<List<Point>>()
   for at, sample in samples {
-    if at > 0 and sample.point() == samples[at - 1].point() { continue }
+    if is_rest(samples, at) { continue }
 
     move = Move { from: sample.point(), screen, leeway: Leeway {}, tolerance }
     goals.push(if safe[at] == wanted[at] { [] } else { move.landings() })
@@ -136,7 +136,7 @@ fn moved_within(
     }
 
     point = sample.point()
-    Point { x, y } = if at > 0 and point == samples[at - 1].point() {
+    Point { x, y } = if is_rest(samples, at) {
       moved[at - 1].point()
     } else if screen.has(point) or stay_has_click(samples, at) {
       point
@@ -168,7 +168,7 @@ fn stay_has_click(samples: [Sample], start: Size) -> Bool {
 
   var at = start
   while not samples[at].is_click {
-    if at + 1 == samples.size or samples[at + 1].point() != samples[at].point() { return false }
+    if at + 1 == samples.size or not is_rest(samples, at + 1) { return false }
     at += 1
   }
 

@@ -115,7 +115,7 @@ internal simd fn put(
   var tracker = Tracker(origin, Grid.for_limit(tolerance.error_limit), momentum)
   for i, target in targets {
     invariant tracker.grid() == Grid.for_limit(tolerance.error_limit)
-    invariant sink.symbols() + moves_from(i, tracker, targets, shifts, tolerance)
+    invariant sink.symbols() + targets_from(i, tracker, targets, shifts, tolerance)
       == old sink.symbols() + all
 
     correction = tracker.correct(shifts[i], target, tolerance)
@@ -158,8 +158,8 @@ pub inline fn get(
             and (every k in 0..targets.size { must_be_exact(k) == targets[k].must_be_exact })
             and start.reads(symbols(origin, targets, shifts, momentum, tolerance)) {
           (every k in 0..i { tolerance.is_met(targets[k], points[k]) })
-            and reader.cursor().reads(moves_from(i, tracker, targets, shifts, tolerance))
-            and reader.cursor().after(moves_from(i, tracker, targets, shifts, tolerance))
+            and reader.cursor().reads(targets_from(i, tracker, targets, shifts, tolerance))
+            and reader.cursor().after(targets_from(i, tracker, targets, shifts, tolerance))
               == start.after(symbols(origin, targets, shifts, momentum, tolerance))
         }
       }

@@ -31,13 +31,13 @@ test "the grid is the coarsest that meets the limit" {
 }
 
 test "every position is restored within its limits, however bad the prediction" (
-  moves: List<(Point, Bool, Shift)>,
+  drawn: List<(Point, Bool, Shift)>,
   momentum: Momentum,
   error_limit: u16,
   regions: List<Region>,
 ) {
-  targets = moves.map(move => Target { point: move.0, must_be_exact: move.1, is_near_edge: true })
-  points = restore(targets, moves.map(move => move.2), momentum, Tolerance { error_limit, regions })
+  targets = drawn.map(one => Target { point: one.0, must_be_exact: one.1, is_near_edge: true })
+  points = restore(targets, drawn.map(one => one.2), momentum, Tolerance { error_limit, regions })
   for i, target in targets {
     expect points[i].is_within(if target.must_be_exact { 0 } else { error_limit }, target.point)
     expect are_in_same_regions(points[i], target.point, regions)

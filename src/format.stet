@@ -7,7 +7,7 @@
 //               and unless there are no samples, the times, clicks and rests (timeline.stet),
 //               the first position,
 //               and each segment (segment.stet): whether it's the last, and if not how many
-//               moves it has, then its momentum, its reaches and its corrections
+//               stays it has, then its momentum, its reaches and its corrections
 //   4 bytes   the CRC-32 of all the rest, low byte first
 //
 // The odds and rounding rules in those modules are part of the format. A change to any of them
@@ -22,7 +22,8 @@ import ./numbers { get_once, once_symbols, put_once }
 import ./promises { holds, is_no_longer, marks_rests, rests }
 import ./range_coder { Malformed, Reader, Sink, Symbol, Writer, cost_in, raw_symbol, spells }
 import ./reach { Reach, can_be_stored }
-import ./segment { Plan, Segment, Stop, end_of, is_at, is_split, is_stop_of, moves_in, stops_for }
+import ./segment { Plan, Segment, is_at, is_split, targets_in }
+import ./stays { Stay, end_of, is_stay_of, stays_for, stays_in }
 import ./timeline { Beat, Cadence, beat_of, beats_of }
 import ./trace { Point, Sample }
 
@@ -223,38 +224,38 @@ fn read_samples(edit reader: Reader, count: Size, error_limit: u16, turn_size: u
   }
 
   beats = timeline.get(edit reader, count)
-  stops = segment.stops_in(beats)
+  stays = stays_in(beats)
   first = Point { x: get_position(edit reader), y: get_position(edit reader) }
   prove every sent: Contents {
     if sent.is_consistent() and sent.samples.size == count and start.reads(sent.sample_symbols()) {
       beats == beats_of(sent.samples)
-        and stops == sent.stops()
-        and is_at(first, stops[0], sent.aims.samples)
+        and stays == sent.stays()
+        and is_at(first, stays[0], sent.aims.samples)
         and reader.cursor().reads(sent.segments_from(0))
         and reader.cursor().after(sent.segments_from(0)) == start.after(sent.sample_symbols())
     }
   }
 
-  (points, movements) = read_segments(edit reader, first, stops, Grid.for_limit(error_limit))
+  (points, movements) = read_segments(edit reader, first, stays, Grid.for_limit(error_limit))
   is_rest = beats.map(beat => beat.is_rest)
-  Trial { samples: fill_in(beats, stops, points), movements, error_limit, is_rest, turn_size }
+  Trial { samples: fill_in(beats, stays, points), movements, error_limit, is_rest, turn_size }
 }
 
-// Returns a point for each stop, and the movements.
+// Returns a point for each stay, and the movements.
 fn read_segments(
   edit reader: Reader,
   first: Point,
-  stops: [Stop],
+  stays: [Stay],
   grid: Grid,
 ) -> (List<Point>, List<Movement>) fails Malformed {
-  require stops.size > 0
+  require stays.size > 0
   spec start = (old reader).cursor()
 
-  claim if succeeds { result.0.size == stops.size }
+  claim if succeeds { result.0.size == stays.size }
   claim every sent: Contents {
-    if sent.begins_with(first, stops, grid) and start.reads(sent.segments_from(0)) {
+    if sent.begins_with(first, stays, grid) and start.reads(sent.segments_from(0)) {
       succeeds
-        and (every k in 0..stops.size { sent.allows(k, result.0[k]) })
+        and (every k in 0..stays.size { sent.allows(k, result.0[k]) })
         and identical(result.1, sent.movements(sent.segments.size))
         and reader.cursor() == start.after(sent.segments_from(0))
     }
@@ -262,21 +263,21 @@ fn read_segments(
 
   var points: List<Point> = [first], movements = List<Movement>()
   spec var done = 0
-  while points.size < stops.size {
+  while points.size < stays.size {
     invariant every sent: Contents {
-      if sent.begins_with(first, stops, grid) and start.reads(sent.segments_from(0)) {
+      if sent.begins_with(first, stays, grid) and start.reads(sent.segments_from(0)) {
         sent.is_read_up_to(done, points, movements)
           and reader.cursor().reads(sent.segments_from(done))
           and reader.cursor().after(sent.segments_from(done)) == start.after(sent.segments_from(0))
       }
     }
 
-    read_segment(edit reader, stops, grid, edit points, edit movements, proof_only(done))
+    read_segment(edit reader, stays, grid, edit points, edit movements, proof_only(done))
     spec done += 1
   }
 
   prove every sent: Contents {
-    if sent.begins_with(first, stops, grid) and start.reads(sent.segments_from(0)) {
+    if sent.begins_with(first, stays, grid) and start.reads(sent.segments_from(0)) {
       done == sent.segments.size
     }
   }
@@ -287,19 +288,19 @@ fn read_segments(
 // Reads the segment that starts at the last of the points. `done` have been read before it.
 fn read_segment(
   edit reader: Reader,
-  stops: [Stop],
+  stays: [Stay],
   grid: Grid,
   edit points: List<Point>,
   edit movements: List<Movement>,
   done: ProofOnly<Int>,
 ) fails Malformed {
-  require 1 <= points.size < stops.size
+  require 1 <= points.size < stays.size
   proved require done >= 0
   spec start = (old reader).cursor()
 
-  claim if succeeds { old points.size < points.size <= stops.size }
+  claim if succeeds { old points.size < points.size <= stays.size }
   claim every sent: Contents {
-    if sent.is_over(stops, grid)
+    if sent.is_over(stays, grid)
         and sent.is_read_up_to(done, old points, old movements)
         and start.reads(sent.segments_from(done)) {
       succeeds
@@ -312,13 +313,13 @@ fn read_segment(
 
   origin = points.size - 1
   prove every sent: Contents {
-    if sent.is_over(stops, grid) and sent.is_read_up_to(done, points, movements) {
+    if sent.is_over(stays, grid) and sent.is_read_up_to(done, points, movements) {
       done < sent.segments.size
-        and origin + sent.segments[done].targets.size < stops.size
-        and (origin + sent.segments[done].targets.size + 1 == stops.size)
+        and origin + sent.segments[done].targets.size < stays.size
+        and (origin + sent.segments[done].targets.size + 1 == stays.size)
           == (done == sent.segments.size - 1)
         and sent.segments[done].is_timed_by(
-          stops[origin..origin + sent.segments[done].targets.size + 1]
+          stays[origin..origin + sent.segments[done].targets.size + 1]
         )
         and sent.segments[done].origin == points[origin]
         and sent.segments[done].tolerance == sent.tolerance
@@ -328,17 +329,17 @@ fn read_segment(
     next_segment(sent, done)
   }
 
-  size = get_segment_size(edit reader, stops.size - points.size)
-  (reaches, moves) =
-    segment.get(edit reader, points[origin], stops[origin..origin + size + 1], grid)
+  size = get_segment_size(edit reader, stays.size - points.size)
+  (reaches, restored) =
+    segment.get(edit reader, points[origin], stays[origin..origin + size + 1], grid)
   prove every sent: Contents {
-    if sent.is_over(stops, grid)
+    if sent.is_over(stays, grid)
         and sent.is_read_up_to(done, points, movements)
         and start.reads(sent.segments_from(done)) {
       size == sent.segments[done].targets.size
         and reaches == sent.plans[done].reaches
-        and (every k in 0..moves.size {
-          sent.tolerance.is_met(sent.segments[done].targets[k], moves[k])
+        and (every k in 0..restored.size {
+          sent.tolerance.is_met(sent.segments[done].targets[k], restored[k])
         })
         and reader.cursor().reads(sent.segments_from(done + 1))
         and reader.cursor().after(sent.segments_from(done + 1))
@@ -346,25 +347,25 @@ fn read_segment(
     }
   }
 
-  added = movements_of(reaches, Piece.of(stops, origin, size), grid.step())
+  added = movements_of(reaches, Piece.of(stays, origin, size), grid.step())
   prove every sent: Contents {
-    if sent.is_over(stops, grid)
+    if sent.is_over(stays, grid)
         and sent.is_read_up_to(done, points, movements)
         and start.reads(sent.segments_from(done)) {
-      sent.is_read_up_to(done + 1, points + moves, movements + added)
+      sent.is_read_up_to(done + 1, points + restored, movements + added)
     }
   } by {
-    targets_stand_for_stops(sent, done, moves)
+    targets_stand_for_stays(sent, done, restored)
   }
 
   movements.append(added)
-  points.extend(moves)
+  points.extend(restored)
 }
 
-// Gives each beat the point of its stop.
-fn fill_in(beats: [Beat], stops: [Stop], points: [Point]) -> List<Sample> {
-  require 0 < points.size == stops.size
-  proved require stops == stops_for(beats)
+// Gives each beat the point of its stay.
+fn fill_in(beats: [Beat], stays: [Stay], points: [Point]) -> List<Sample> {
+  require 0 < points.size == stays.size
+  proved require stays == stays_for(beats)
   claim result.size == beats.size
   claim every sent: Contents {
     if sent.is_consistent()
@@ -374,17 +375,17 @@ fn fill_in(beats: [Beat], stops: [Stop], points: [Point]) -> List<Sample> {
     }
   }
 
-  var samples = List<Sample>(), stop = 0
+  var samples = List<Sample>(), stay = 0
   samples.reserve(beats.size)
   spec var held: [Int] = []
   for i, beat in beats {
-    invariant samples.size == i and is_filled_in(samples, beats, stops, points, held)
-    invariant stop == if i == 0 { 0 } else { held[i - 1] }
+    invariant samples.size == i and is_filled_in(samples, beats, stays, points, held)
+    invariant stay == if i == 0 { 0 } else { held[i - 1] }
 
-    if stop + 1 < stops.size and stops[stop + 1].sample == i { stop += 1 }
-    Point { x, y } = points[stop]
+    if stay + 1 < stays.size and stays[stay + 1].sample == i { stay += 1 }
+    Point { x, y } = points[stay]
     samples.push(Sample { time: beat.time, x, y, is_click: beat.is_click })
-    spec held = held + [stop]
+    spec held = held + [stay]
   }
 
   prove every sent: Contents {
@@ -394,7 +395,7 @@ fn fill_in(beats: [Beat], stops: [Stop], points: [Point]) -> List<Sample> {
       is_kept(sent.samples, samples, sent.tolerance)
     }
   } by {
-    stops_stand_for_samples(sent, samples, points, held)
+    stays_stand_for_samples(sent, samples, points, held)
   }
 
   samples
@@ -412,37 +413,37 @@ fn get_position(edit reader: Reader) -> i32 fails Malformed {
   i32.of(leb128.from_zigzag(get_once(edit reader, usual_position_width))) else fail Malformed {}
 }
 
-fn get_segment_size(edit reader: Reader, moves_left: Size) -> Size fails Malformed {
-  require moves_left >= 1
+fn get_segment_size(edit reader: Reader, stays_left: Size) -> Size fails Malformed {
+  require stays_left >= 1
   spec start = (old reader).cursor()
 
-  claim if succeeds { 1 <= result <= moves_left }
+  claim if succeeds { 1 <= result <= stays_left }
   claim every sent: Size {
     every is_last: Bool {
-      if 1 <= sent <= moves_left
-          and is_last == (sent == moves_left)
+      if 1 <= sent <= stays_left
+          and is_last == (sent == stays_left)
           and start.reads(size_symbols(sent, is_last)) {
         succeeds and result == sent and reader.cursor() == start.after(size_symbols(sent, is_last))
       }
     }
   }
 
-  if reader.get_raw(1) == 1 { return moves_left }
+  if reader.get_raw(1) == 1 { return stays_left }
   extra = get_once(edit reader, usual_count_width)
-  if extra >= u64(moves_left - 1) { fail Malformed {} }
+  if extra >= u64(stays_left - 1) { fail Malformed {} }
   Int(extra) + 1
 }
 
-// Where a segment is on the samples' clock. `start` is the time of its first move.
+// Where a segment is on the samples' clock. `start` is the time of its first target.
 pub data Piece { start: Int, cut_before: Int?, cut_after: Int? }
 
-fn Piece.of(stops: [Stop], origin: Size, moves: Size) -> Piece {
-  require moves > 0, origin + moves < stops.size
+fn Piece.of(stays: [Stay], origin: Size, size: Size) -> Piece {
+  require size > 0, origin + size < stays.size
 
   Piece {
-    start: stops[origin + 1].time,
-    cut_before: if origin > 0 { stops[origin].time } else { none },
-    cut_after: if origin + moves < stops.size - 1 { stops[origin + moves].time } else { none },
+    start: stays[origin + 1].time,
+    cut_before: if origin > 0 { stays[origin].time } else { none },
+    cut_after: if origin + size < stays.size - 1 { stays[origin + size].time } else { none },
   }
 }
 

@@ -10,7 +10,7 @@ import ./promises {
   extent, is_exact, is_no_longer, keeps_turns, keeps_turns_along, opposite_of, rests,
 }
 import ./swings { are_legs, extends_alike, far_point, is_leg, is_leg_kept, never_goes_back }
-import ./trace { Heading, Point, Sample }
+import ./trace { Heading, Point, Sample, is_rest }
 import ./turning { Leg, TurnSize }
 
 part leeway_terms
@@ -217,7 +217,7 @@ fn share_with_rests(edit leeways: [Leeway], samples: [Sample]) {
   claim is_narrower(leeways, old leeways) and covers_rests(leeways, samples, 1)
 
   for at in reverse 1..samples.size {
-    if samples[at].point() != samples[at - 1].point() { continue }
+    if not is_rest(samples, at) { continue }
 
     (first, rest) = (leeways[at - 1], leeways[at])
     leeways[at - 1] = Leeway {

@@ -1,10 +1,11 @@
 import ../demo/participant { Behavior, Recorder, answers }
 import ./leeway { leeways_for }
 import ./range_coder { Writer }
+import ./stays { stays_of }
 
 fn segment_of(samples: [Sample], error_limit: u16) -> Segment {
-  stops = segment.stops_in(List.filled_by(samples.size, i => timeline.beat_at(samples, i)))
-  Segment(stops, samples, leeways_for(samples, 0), Tolerance { error_limit, regions: answers })
+  stays = stays_of(samples)
+  Segment(stays, samples, leeways_for(samples, 0), Tolerance { error_limit, regions: answers })
 }
 
 // Measures with the real coder and not the meter. 16 copies turn a bit into two bytes.

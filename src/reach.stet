@@ -15,7 +15,7 @@ part layout/reach
 // This bounds the work that each sample takes to decode.
 pub const max_reaches = 64
 
-// Times are in microseconds from the segment's first move. Durations go from 16 ms to 8 s.
+// Times are in microseconds from the segment's first target. Durations go from 16 ms to 8 s.
 const first_octave = 14
 const last_octave = 22
 const earliest_middle = -(1 << 17)

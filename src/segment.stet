@@ -1,5 +1,5 @@
-// A segment is a few seconds of moves, with the reaches that describe them. A move is a sample that
-// isn't a rest. Most trials are one segment.
+// A segment is a few seconds of a trace, with a target for each stay and the reaches that describe
+// the way between them. Most trials are one segment.
 //
 // A segment ends on an exact position and learns its own odds, so a change to its reaches alters
 // the size of no other segment. That's what lets the encoder price a reach exactly.
@@ -9,7 +9,8 @@ import ./corrections { Grid, Momentum, Target, Tolerance }
 import ./leeway { Leeway }
 import ./range_coder { Cost, Malformed, Meter, Reader, Sink, Symbol, cost_in, max_cost, raw_symbol }
 import ./reach { Reach, can_be_stored }
-import ./timeline { Beat }
+import ./stays { Stay, stays_for, stays_of }
+import ./timeline
 import ./trace { Point, Sample, is_clear_of }
 
 part layout/segment
@@ -18,42 +19,22 @@ part layout/segment
 const shortest_cut = 3_000_000.0
 pub const longest_span = 6_000_000.0
 
-// A position that the pointer held, from one sample until the next that isn't a rest.
-pub data Stop { sample: Size, time: Int, has_click: Bool }
+// In the functions below, `stays` begins with the segment's origin, which has been coded already.
 
-pub fn stops_in(beats: [Beat]) -> List<Stop> {
-  claim result == stops_for(beats)
-  claim result.all(stop => stop.sample < beats.size)
-  claim beats.size == 0 or result.size > 0
+fn elapsed(from: Stay, to: Stay) -> F64 { F64(i128(to.time) - i128(from.time)) }
 
-  var stops = List<Stop>()
-  for sample, beat in beats {
-    if beat.is_rest and stops.size > 0 {
-      stops[stops.size - 1].has_click = stops[stops.size - 1].has_click or beat.is_click
-    } else {
-      stops.push(Stop { sample, time: beat.time, has_click: beat.is_click })
-    }
-  }
+fn times_of(stays: [Stay]) -> List<F64> {
+  require stays.size >= 2
+  claim result.size == stays.size
+  claim every k in 0..stays.size { identical(result[k], elapsed(stays[1], stays[k])) }
 
-  stops
+  stays.map(stay => elapsed(stays[1], stay))
 }
 
-// In the functions below, `stops` begins with the segment's origin, which has been coded already.
+fn must_be_exact(stays: [Stay], at: Size) -> Bool {
+  require at < stays.size
 
-fn elapsed(from: Stop, to: Stop) -> F64 { F64(i128(to.time) - i128(from.time)) }
-
-fn times_of(stops: [Stop]) -> List<F64> {
-  require stops.size >= 2
-  claim result.size == stops.size
-  claim every k in 0..stops.size { identical(result[k], elapsed(stops[1], stops[k])) }
-
-  stops.map(stop => elapsed(stops[1], stop))
-}
-
-fn must_be_exact(stops: [Stop], at: Size) -> Bool {
-  require at < stops.size
-
-  stops[at].has_click or at == stops.size - 1
+  stays[at].has_click or at == stays.size - 1
 }
 
 // Cuts a trace into segments. The times have to be in order.
@@ -62,21 +43,19 @@ pub fn split(samples: [Sample], aims: Aims, tolerance: Tolerance) -> List<Segmen
   require aims.samples.size == samples.size
   claim is_split(
     result,
-    stops_for(timeline.beats_of(samples)),
+    stays_for(timeline.beats_of(samples)),
     aims.samples,
     aims.leeways,
     tolerance,
   )
 
-  beats = List.filled_by(samples.size, i => timeline.beat_at(samples, i))
-  prove beats == timeline.beats_of(samples)
-  stops = stops_in(beats)
+  stays = stays_of(samples)
   var segments = List<Segment>(), origin = 0
-  while origin + 1 < stops.size {
-    invariant origin == moves_in(segments, segments.size) and origin <= max(stops.size - 1, 0)
+  while origin + 1 < stays.size {
+    invariant origin == targets_in(segments, segments.size) and origin <= max(stays.size - 1, 0)
 
-    size = next_size(stops[origin..], samples)
-    next = Segment(stops[origin..origin + size + 1], aims.samples, aims.leeways, tolerance)
+    size = next_size(stays[origin..], samples)
+    next = Segment(stays[origin..origin + size + 1], aims.samples, aims.leeways, tolerance)
 
     segments.push(next)
     origin += size
@@ -85,19 +64,19 @@ pub fn split(samples: [Sample], aims: Aims, tolerance: Tolerance) -> List<Segmen
   segments
 }
 
-// Returns how many of the moves that are left go in the next segment.
-fn next_size(stops: [Stop], samples: [Sample]) -> Size {
-  require stops.size >= 2
-  require stops.all(stop => stop.sample < samples.size)
-  claim 1 <= result < stops.size
+// Returns how many of the stays that are left go in the next segment.
+fn next_size(stays: [Stay], samples: [Sample]) -> Size {
+  require stays.size >= 2
+  require stays.all(stay => stay.sample < samples.size)
+  claim 1 <= result < stays.size
 
-  if elapsed(stops[1], stops[stops.size - 1]) <= longest_span { return stops.size - 1 }
+  if elapsed(stays[1], stays[stays.size - 1]) <= longest_span { return stays.size - 1 }
 
   var cut = 1, least_speed = F64.infinity()
-  for at in 1..stops.size - 1 {
-    (here, next) = (stops[at], stops[at + 1])
-    if elapsed(stops[1], here) > longest_span { break }
-    if elapsed(stops[1], next) <= shortest_cut or next.time == here.time { continue }
+  for at in 1..stays.size - 1 {
+    (here, next) = (stays[at], stays[at + 1])
+    if elapsed(stays[1], here) > longest_span { break }
+    if elapsed(stays[1], next) <= shortest_cut or next.time == here.time { continue }
 
     (from, to) = (samples[here.sample], samples[next.sample])
     speed = F64((Int(to.x) - from.x).abs() + (Int(to.y) - from.y).abs()) / elapsed(here, next)
@@ -118,28 +97,28 @@ pub data Segment {
 } where targets.size > 0 and times.size == targets.size + 1
 
 pub fn Segment.new(
-  stops: [Stop],
+  stays: [Stay],
   samples: [Sample],
   leeways: [Leeway],
   tolerance: Tolerance,
 ) -> Segment {
   from tolerance
-  require stops.size >= 2, leeways.size == samples.size
-  require stops.all(stop => stop.sample < samples.size)
-  claim result.is_of(stops, samples, leeways, tolerance)
+  require stays.size >= 2, leeways.size == samples.size
+  require stays.all(stay => stay.sample < samples.size)
+  claim result.is_of(stays, samples, leeways, tolerance)
 
-  targets = List.filled_by(stops.size - 1, i => {
-    at = stops[i + 1].sample
+  targets = List.filled_by(stays.size - 1, i => {
+    at = stays[i + 1].sample
     point = samples[at].point()
     is_near_edge = leeways[at].has_edge_near(tolerance.error_limit)
       or tolerance.regions.any(region => region.has_edge_near(point, tolerance.error_limit))
-    Target { point, must_be_exact: must_be_exact(stops, i + 1), is_near_edge, leeway: leeways[at] }
+    Target { point, must_be_exact: must_be_exact(stays, i + 1), is_near_edge, leeway: leeways[at] }
   })
 
   Segment {
-    origin: samples[stops[0].sample].point(),
-    start: stops[1].time,
-    times: times_of(stops),
+    origin: samples[stays[0].sample].point(),
+    start: stays[1].time,
+    times: times_of(stays),
     targets,
     tolerance,
   }
@@ -170,22 +149,22 @@ internal fn Segment.cost(self, plan: Plan) -> Cost {
   meter.cost
 }
 
-// Returns the segment's reaches, and a position for each stop after the origin.
+// Returns the segment's reaches, and a position for each stay after the origin.
 pub fn get(
   edit reader: Reader,
   origin: Point,
-  stops: [Stop],
+  stays: [Stay],
   grid: Grid,
 ) -> (List<Reach>, List<Point>) fails Malformed {
-  require stops.size >= 2
+  require stays.size >= 2
   spec start = (old reader).cursor()
 
-  claim if succeeds { result.1.size == stops.size - 1 }
+  claim if succeeds { result.1.size == stays.size - 1 }
   claim every sent: Segment {
     every plan: Plan {
       if sent.origin == origin
           and sent.grid() == grid
-          and sent.is_timed_by(stops)
+          and sent.is_timed_by(stays)
           and can_be_stored(plan.reaches)
           and start.reads(sent.symbols(plan)) {
         succeeds
@@ -200,17 +179,17 @@ pub fn get(
 
   momentum = Momentum.all[Int(reader.get_raw(2))]
   reaches = reach.get(edit reader)
-  times = times_of(stops)
+  times = times_of(stays)
   shifts = reach.shifts(reaches, times, grid.step())
   prove every sent: Segment {
-    if sent.is_timed_by(stops) { identical(sent.times, times) }
+    if sent.is_timed_by(stays) { identical(sent.times, times) }
   }
 
   prove every sent: Segment {
     every plan: Plan {
       if sent.origin == origin
           and sent.grid() == grid
-          and sent.is_timed_by(stops)
+          and sent.is_timed_by(stays)
           and can_be_stored(plan.reaches)
           and start.reads(sent.symbols(plan)) {
         plan == Plan { reaches, momentum }
@@ -224,6 +203,6 @@ pub fn get(
   }
 
   points =
-    corrections.get(edit reader, origin, shifts, momentum, grid, i => must_be_exact(stops, i + 1))
+    corrections.get(edit reader, origin, shifts, momentum, grid, i => must_be_exact(stays, i + 1))
   (reaches, points)
 }

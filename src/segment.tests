@@ -3,27 +3,18 @@ import ./aims { aims_for }
 import ./leeway { leeways_for }
 import ./range_coder { Writer, bit_cost }
 
-fn stops_of(samples: [Sample]) -> List<Stop> {
-  stops_in(List.filled_by(samples.size, i => timeline.beat_at(samples, i)))
-}
-
 fn at(ms: Int, x: Int, is_click: Bool = false) -> Sample {
   Sample { time: ms * 1000, x: i32(x), y: 0, is_click }
 }
 
-test "a rest is one stop, which has the click of any of its samples" {
-  stops = stops_of([at(0, 1), at(1, 2), at(2, 2, true), at(3, 2), at(4, 1)])
-  expect stops.map(stop => (stop.sample, stop.has_click)) == [(0, false), (1, true), (4, false)]
-}
-
 test "a short trial is one segment, however long the wait before it moves" {
   samples = [at(0, 0), at(60_000, 1), at(63_000, 2), at(66_000, 3)]
-  expect next_size(stops_of(samples), samples) == 3
+  expect next_size(stays_of(samples), samples) == 3
 }
 
 test "a long trace is cut where it's slowest" {
   samples = List.filled_by(100, i => at(i * 100, i * 10 - if i > 45 { 9 } else { 0 }))
-  expect next_size(stops_of(samples), samples) == 45
+  expect next_size(stays_of(samples), samples) == 45
 }
 
 test "the right reach makes a segment smaller, and it reads back" {
@@ -32,10 +23,10 @@ test "the right reach makes a segment smaller, and it reads back" {
     at(i * 16, (600.0 * share).round().to_int() else panic("it's finite"))
   })
 
-  stops = stops_of(samples)
+  stays = stays_of(samples)
   segment =
-    Segment(stops, samples, leeways_for(samples, 0), Tolerance { error_limit: 2, regions: [] })
-  middle = 262_144.0 + 16_000.0 - F64(stops[1].time)
+    Segment(stays, samples, leeways_for(samples, 0), Tolerance { error_limit: 2, regions: [] })
+  middle = 262_144.0 + 16_000.0 - F64(stays[1].time)
   right = Reach.rounded(middle, 524_288.0, 200.0, 0.0) else panic("it's in range")
   plan = Plan { reaches: [right], momentum: :hold }
   expect segment.cost(plan) + 20 * bit_cost
@@ -45,7 +36,7 @@ test "the right reach makes a segment smaller, and it reads back" {
   segment.put(edit writer, plan)
   bytes = writer.finish()
   var reader = Reader(bytes)
-  (reaches, points) = get(edit reader, segment.origin, stops, segment.grid())
+  (reaches, points) = get(edit reader, segment.origin, stays, segment.grid())
   expect reaches == [right] and points.last() == Point { x: 600, y: 0 }
   for i, point in points { expect point.is_within(2, segment.targets[i].point) }
 }

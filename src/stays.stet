@@ -1,7 +1,40 @@
-// Finds a trial's hesitations from its recorded rests, which no error limit changes.
+// Groups a trace into stays, which are the positions that the pointer held, and lists those that
+// are pauses. Both go by the recorded rests, which no error limit changes.
 
 import ./promises { is_pause, lists_pauses }
+import ./timeline { Beat, beat_at, beats_of }
 import ./trace { Pause, Sample }
+
+part stays_terms
+
+// A position that the pointer held, from one sample until the next that isn't a rest.
+pub data Stay { sample: Size, time: Int, has_click: Bool }
+
+pub fn stays_in(beats: [Beat]) -> List<Stay> {
+  claim result == stays_for(beats)
+  claim result.all(stay => stay.sample < beats.size)
+  claim beats.size == 0 or result.size > 0
+
+  var stays = List<Stay>()
+  for sample, beat in beats {
+    if beat.is_rest and stays.size > 0 {
+      stays[stays.size - 1].has_click = stays[stays.size - 1].has_click or beat.is_click
+    } else {
+      stays.push(Stay { sample, time: beat.time, has_click: beat.is_click })
+    }
+  }
+
+  stays
+}
+
+pub fn stays_of(samples: [Sample]) -> List<Stay> {
+  claim result == stays_for(beats_of(samples))
+  claim result.all(stay => stay.sample < samples.size)
+
+  beats = List.filled_by(samples.size, i => beat_at(samples, i))
+  prove beats == beats_of(samples)
+  stays_in(beats)
+}
 
 pub fn pauses(samples: [Sample], is_rest: [Bool], shortest: Int) -> List<Pause> {
   require is_rest.size == samples.size

@@ -19,7 +19,7 @@ const usual_interval_width = 5
 // The usual interval and its jitter are estimated from about this many intervals.
 const surveyed_intervals = 64
 
-// A sample without its position. A rest is at the same position as the sample before it.
+// A sample without its position.
 pub data Beat { time: Int, is_click: Bool, is_rest: Bool }
 
 pub fn beat_at(samples: [Sample], at: Size) -> Beat {
@@ -27,8 +27,7 @@ pub fn beat_at(samples: [Sample], at: Size) -> Beat {
   claim result == beat_of(samples, at)
 
   sample = samples[at]
-  is_rest = at > 0 and sample.point() == samples[at - 1].point()
-  Beat { time: sample.time, is_click: sample.is_click, is_rest }
+  Beat { time: sample.time, is_click: sample.is_click, is_rest: trace.is_rest(samples, at) }
 }
 
 pub spec fn is_in_order(samples: [Sample]) -> Bool {

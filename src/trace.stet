@@ -1,7 +1,7 @@
 // What an experiment records: where the pointer was, and where the answers are on the screen.
 
 import ./lengths { lengths_add, sides_are_shorter }
-import ./promises { holds, is_before, is_entry, is_in_order, is_no_longer, lists_entries }
+import ./promises { holds, is_before, is_entry, is_in_order, is_no_longer, lists_entries, rests }
 
 // Positions are in pixels, or in any finer unit that the regions and the error limit share.
 pub data Point { x: i32, y: i32 }
@@ -30,6 +30,14 @@ pub data Turn { sample: Size, heading: Heading }
 pub data Pause { start: Size, end: Size }
 
 pub fn Sample.point(self) -> Point { Point { x: @x, y: @y } }
+
+// Whether a sample is at the same position as the one before it.
+pub fn is_rest(samples: [Sample], at: Size) -> Bool {
+  require at < samples.size
+  claim result == rests(samples, at)
+
+  at > 0 and samples[at].point() == samples[at - 1].point()
+}
 
 pub fn Heading.opposite(self) -> Heading {
   match self {

@@ -7,7 +7,7 @@
 import ../reach { Reach }
 import ../segment { Segment }
 
-// Knots are moves that are at least this far apart, so a fast mouse is no more work than a slow
+// Knots are targets that are at least this far apart, so a fast mouse is no more work than a slow
 // one.
 const knot_spacing = 12_000.0
 

@@ -1,13 +1,13 @@
 import ../corrections { Tolerance }
 import ../leeway { leeways_for }
-import ../segment { Stop }
+import ../stays { Stay }
 import ../trace { Sample }
 import ./helpers { motion_of }
 
 test "a fast mouse is thinned to knots, which cover its whole distance" {
   samples = List.filled_by(30, i => Sample { time: i * 1000, x: i32(3 * i), y: 0 })
-  stops = List.filled_by(30, i => Stop { sample: i, time: i * 1000, has_click: false })
-  motion = Motion.of(Segment(stops, samples, leeways_for(samples, 0), Tolerance {
+  stays = List.filled_by(30, i => Stay { sample: i, time: i * 1000, has_click: false })
+  motion = Motion.of(Segment(stays, samples, leeways_for(samples, 0), Tolerance {
     error_limit: 2,
     regions: [],
   }))

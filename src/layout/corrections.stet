@@ -10,7 +10,7 @@ pub spec fn symbols(
   tolerance: Tolerance,
 ) -> [Symbol] {
   opaque
-  moves_from(
+  targets_from(
     0,
     Tracker(origin, Grid.for_limit(tolerance.error_limit), momentum),
     targets,
@@ -31,7 +31,7 @@ pub spec fn Tolerance.is_met(self, target: Target, point: Point) -> Bool {
     })
 }
 
-spec fn moves_from(
+spec fn targets_from(
   at: Int,
   tracker: Tracker,
   targets: [Target],
@@ -44,7 +44,7 @@ spec fn moves_from(
   if at >= targets.size or at >= shifts.size { return [] }
   (shift, must_be_exact) = (shifts[at], targets[at].must_be_exact)
   correction = tracker.correct(shift, targets[at], tolerance)
-  tracker.symbols(shift, must_be_exact, correction) + moves_from(
+  tracker.symbols(shift, must_be_exact, correction) + targets_from(
     at + 1,
     tracker.after(shift, must_be_exact, correction),
     targets,

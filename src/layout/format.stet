@@ -32,7 +32,7 @@ pub spec fn Contents.is_restored_by(self, trial: Trial) -> Bool {
 pub spec fn Contents.is_consistent(self) -> Bool {
   @aims == aims_for(@samples, @tolerance)
     and @cadence.suits(@samples)
-    and is_split(@segments, @stops(), @aims.samples, @aims.leeways, @tolerance)
+    and is_split(@segments, @stays(), @aims.samples, @aims.leeways, @tolerance)
     and every plan in @plans { can_be_stored(plan.reaches) }
 }
 
@@ -49,10 +49,10 @@ pub spec fn Contents.piece(self, at: Int) -> Piece {
   require 0 <= at < @segments.size, @is_consistent()
   claim result.start == @segments[at].start
 
-  Piece.of(@stops(), moves_in(@segments, at), @segments[at].targets.size)
+  Piece.of(@stays(), targets_in(@segments, at), @segments[at].targets.size)
 }
 
-spec fn Contents.stops(self) -> [Stop] { stops_for(beats_of(@samples)) }
+spec fn Contents.stays(self) -> [Stay] { stays_for(beats_of(@samples)) }
 
 pub spec fn Contents.symbols(self) -> [Symbol] {
   opaque
@@ -95,15 +95,15 @@ spec fn size_symbols(size: Size, is_last: Bool) -> [Symbol] {
   raw_symbol(1, 0) + once_symbols(u64(max(size - 1, 0)), usual_count_width)
 }
 
-// Whether a point will do for one of the stops.
+// Whether a point will do for one of the stays.
 spec fn Contents.allows(self, at: Int, point: Point) -> Bool {
   opaque
-  stops = @stops()
-  if at < 0 or at >= stops.size { return false }
-  was = @aims.samples[stops[at].sample]
+  stays = @stays()
+  if at < 0 or at >= stays.size { return false }
+  was = @aims.samples[stays[at].sample]
   is_no_longer(point.x - was.x, point.y - was.y, @tolerance.error_limit)
-    and @aims.leeways[stops[at].sample].allows(point.x - was.x, point.y - was.y)
-    and (if at == 0 or at == stops.size - 1 or stops[at].has_click {
+    and @aims.leeways[stays[at].sample].allows(point.x - was.x, point.y - was.y)
+    and (if at == 0 or at == stays.size - 1 or stays[at].has_click {
       point.x == was.x and point.y == was.y
     })
     and every region in @tolerance.regions {
@@ -111,21 +111,21 @@ spec fn Contents.allows(self, at: Int, point: Point) -> Bool {
     }
 }
 
-// Whether the reader has found these contents' stops and grid.
-spec fn Contents.is_over(self, stops: [Stop], grid: Grid) -> Bool {
-  @is_consistent() and stops == @stops() and grid == Grid.for_limit(@tolerance.error_limit)
+// Whether the reader has found these contents' stays and grid.
+spec fn Contents.is_over(self, stays: [Stay], grid: Grid) -> Bool {
+  @is_consistent() and stays == @stays() and grid == Grid.for_limit(@tolerance.error_limit)
 }
 
-spec fn Contents.begins_with(self, first: Point, stops: [Stop], grid: Grid) -> Bool {
-  @is_over(stops, grid) and stops.size > 0 and is_at(first, stops[0], @aims.samples)
+spec fn Contents.begins_with(self, first: Point, stays: [Stay], grid: Grid) -> Bool {
+  @is_over(stays, grid) and stays.size > 0 and is_at(first, stays[0], @aims.samples)
 }
 
 // Whether these are good points and the right movements for the first few segments.
 spec fn Contents.is_read_up_to(self, count: Int, points: [Point], movements: [Movement]) -> Bool {
   0 <= count <= @segments.size
-    and points.size == moves_in(@segments, count) + 1
-    and points.size <= @stops().size
-    and is_at(points[points.size - 1], @stops()[points.size - 1], @aims.samples)
+    and points.size == targets_in(@segments, count) + 1
+    and points.size <= @stays().size
+    and is_at(points[points.size - 1], @stays()[points.size - 1], @aims.samples)
     and (every k in 0..points.size { @allows(k, points[k]) })
     and identical(movements, @movements(count))
 }
@@ -134,17 +134,17 @@ spec fn Contents.is_read_up_to(self, count: Int, points: [Point], movements: [Mo
 proof fn next_segment(contents: Contents, at: Int) {
   require contents.is_consistent(), 0 <= at <= contents.segments.size
 
-  spec origin = moves_in(contents.segments, at)
-  spec stops = contents.stops()
+  spec origin = targets_in(contents.segments, at)
+  spec stays = contents.stays()
 
-  claim (at < contents.segments.size) == (origin + 1 < stops.size)
+  claim (at < contents.segments.size) == (origin + 1 < stays.size)
   claim if at < contents.segments.size {
     next = contents.segments[at]
     end = origin + next.targets.size + 1
-    end <= stops.size
-      and (end == stops.size) == (at == contents.segments.size - 1)
+    end <= stays.size
+      and (end == stays.size) == (at == contents.segments.size - 1)
       and next.is_of(
-        stops[origin..end],
+        stays[origin..end],
         contents.aims.samples,
         contents.aims.leeways,
         contents.tolerance,
@@ -153,8 +153,8 @@ proof fn next_segment(contents: Contents, at: Int) {
 
   if at + 1 < contents.segments.size {
     prove contents.segments[at + 1].is_cut_at(
-      moves_in(contents.segments, at + 1),
-      stops,
+      targets_in(contents.segments, at + 1),
+      stays,
       contents.aims.samples,
       contents.aims.leeways,
       contents.tolerance,
@@ -162,74 +162,78 @@ proof fn next_segment(contents: Contents, at: Int) {
   }
 }
 
-proof fn targets_stand_for_stops(contents: Contents, at: Int, moves: [Point]) {
+proof fn targets_stand_for_stays(contents: Contents, at: Int, restored: [Point]) {
   require contents.is_consistent(), 0 <= at < contents.segments.size
-  require moves.size == contents.segments[at].targets.size
-  require every k in 0..moves.size {
-    contents.tolerance.is_met(contents.segments[at].targets[k], moves[k])
+  require restored.size == contents.segments[at].targets.size
+  require every k in 0..restored.size {
+    contents.tolerance.is_met(contents.segments[at].targets[k], restored[k])
   }
 
-  spec origin = moves_in(contents.segments, at)
+  spec origin = targets_in(contents.segments, at)
 
-  claim every k in 0..moves.size { contents.allows(origin + 1 + k, moves[k]) }
-  claim is_at(moves[moves.size - 1], contents.stops()[origin + moves.size], contents.aims.samples)
+  claim every k in 0..restored.size { contents.allows(origin + 1 + k, restored[k]) }
+  claim is_at(
+    restored[restored.size - 1],
+    contents.stays()[origin + restored.size],
+    contents.aims.samples,
+  )
 
   next_segment(contents, at)
 }
 
-// Whether a sample is one of a stop's.
-spec fn is_in_stop(sample: Int, stops: [Stop], at: Int, count: Int) -> Bool {
-  0 <= at < stops.size and stops[at].sample <= sample < end_of(stops, at, count)
+// Whether a sample is one of a stay's.
+spec fn is_in_stay(sample: Int, stays: [Stay], at: Int, count: Int) -> Bool {
+  0 <= at < stays.size and stays[at].sample <= sample < end_of(stays, at, count)
 }
 
-proof fn a_stop_is_still(samples: [Sample], aims: Aims, stop: Stop, end: Int, at: Int) {
-  require is_stop_of(stop, end, beats_of(samples)), stop.sample <= at < end
+proof fn a_stay_is_still(samples: [Sample], aims: Aims, stay: Stay, end: Int, at: Int) {
+  require is_stay_of(stay, end, beats_of(samples)), stay.sample <= at < end
   require aims.follow_rests(samples)
-  claim aims.samples[at].point() == aims.samples[stop.sample].point()
-  claim aims.leeways[stop.sample].is_within(aims.leeways[at])
+  claim aims.samples[at].point() == aims.samples[stay.sample].point()
+  claim aims.leeways[stay.sample].is_within(aims.leeways[at])
   decreases at
 
-  if at > stop.sample { a_stop_is_still(samples, aims, stop, end, at - 1) }
+  if at > stay.sample { a_stay_is_still(samples, aims, stay, end, at - 1) }
 }
 
-// If each sample is restored at its stop's point, and those points will do, the promises are kept.
-proof fn stops_stand_for_samples(
+// If each sample is restored at its stay's point, and those points will do, the promises are kept.
+proof fn stays_stand_for_samples(
   contents: Contents,
   restored: [Sample],
   points: [Point],
   held: [Int],
 ) {
-  require points.size == contents.stops().size,
+  require points.size == contents.stays().size,
     every k in 0..points.size { contents.allows(k, points[k]) }
-  require is_filled_in(restored, beats_of(contents.samples), contents.stops(), points, held)
+  require is_filled_in(restored, beats_of(contents.samples), contents.stays(), points, held)
   require restored.size == contents.samples.size
   require contents.aims == aims_for(contents.samples, contents.tolerance)
   claim is_kept(contents.samples, restored, contents.tolerance)
 
-  spec (samples, aims, stops) = (contents.samples, contents.aims, contents.stops())
+  spec (samples, aims, stays) = (contents.samples, contents.aims, contents.stays())
   prove every i in 0..samples.size { aims.is_met_at(i, samples, restored, contents.tolerance) } by {
-    a_stop_is_still(samples, aims, stops[held[i]], end_of(stops, held[i], samples.size), i)
+    a_stay_is_still(samples, aims, stays[held[i]], end_of(stays, held[i], samples.size), i)
     prove contents.allows(held[i], points[held[i]])
   }
 }
 
-// Whether each sample so far has its beat, and the point of its stop, which `held` gives.
+// Whether each sample so far has its beat, and the point of its stay, which `held` gives.
 spec fn is_filled_in(
   samples: [Sample],
   beats: [Beat],
-  stops: [Stop],
+  stays: [Stay],
   points: [Point],
   held: [Int],
 ) -> Bool {
   held.size == samples.size
     and samples.size <= beats.size
-    and points.size == stops.size
+    and points.size == stays.size
     and every i in 0..samples.size {
-      is_in_stop(i, stops, held[i], beats.size)
+      is_in_stay(i, stays, held[i], beats.size)
         and (if i == 0 {
           held[i] == 0
         } else {
-          held[i] == held[i - 1] or stops[held[i]].sample == i
+          held[i] == held[i - 1] or stays[held[i]].sample == i
         })
         and samples[i] == Sample {
           time: beats[i].time,
