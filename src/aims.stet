@@ -7,10 +7,11 @@ import ./corrections { Tolerance }
 import ./landing { Move }
 import ./leeway { Leeway, all_fit, covers_rests, leeways_for, no_leeway }
 import ./lengths { sides_are_shorter }
+import ./patch { Patch }
 import ./promises {
   has_click_at, holds, is_no_longer, keeps_promises, keeps_turns, lands_on_screen, rests, will_do,
 }
-import ./screen { Screen }
+import ./screen { confine, screen_of }
 import ./stragglers
 import ./trace { Heading, Point, Sample, is_rest }
 import ./turning { TurnSize }
@@ -28,7 +29,7 @@ pub fn aims_for(samples: [Sample], tolerance: Tolerance) -> Aims {
   }
 
   turn_size = tolerance.turn_size
-  screen = Screen.of(tolerance.screen)
+  screen = screen_of(tolerance.screen)
     else return Aims { samples, leeways: leeways_for(samples, turn_size) }
 
   aimed = moved_onto(screen, samples, tolerance)
@@ -36,7 +37,7 @@ pub fn aims_for(samples: [Sample], tolerance: Tolerance) -> Aims {
   for at, aim in aimed {
     // The limit is measured from the recording, so a sample that has moved may move no more.
     leeways[at] = if aim == samples[at] {
-      screen.confine(leeways[at], aim.point())
+      confine(leeways[at], aim.point(), screen)
     } else {
       no_leeway
     }
@@ -45,7 +46,7 @@ pub fn aims_for(samples: [Sample], tolerance: Tolerance) -> Aims {
   Aims { samples: aimed, leeways }
 }
 
-fn moved_onto(screen: Screen, samples: [Sample], tolerance: Tolerance) -> List<Sample> {
+fn moved_onto(screen: Patch, samples: [Sample], tolerance: Tolerance) -> List<Sample> {
   claim result.size == samples.size
   claim every at in 0..samples.size { is_moved_well(at, samples, result, screen, tolerance) }
   claim keeps_turns(samples, result, tolerance.turn_size)
@@ -81,7 +82,7 @@ fn room_for_stragglers(
   samples: [Sample],
   safe: [Sample],
   wanted: [Sample],
-  screen: Screen,
+  screen: Patch,
   tolerance: Tolerance,
   turn_size: TurnSize,
 ) -> List<Leeway> {
@@ -111,7 +112,7 @@ fn room_for_stragglers(
 fn moved_within(
   leeways: [Leeway],
   samples: [Sample],
-  screen: Screen,
+  screen: Patch,
   tolerance: Tolerance,
 ) -> List<Sample> {
   require leeways.size == samples.size

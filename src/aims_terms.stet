@@ -52,7 +52,7 @@ spec fn is_moved_well(
   at: Int,
   samples: [Sample],
   moved: [Sample],
-  screen: Screen,
+  screen: Patch,
   tolerance: Tolerance,
 ) -> Bool {
   require 0 <= at < samples.size == moved.size
@@ -68,7 +68,7 @@ spec fn is_moved_well(
 }
 
 // Whether a sample has to stay off the screen, though it has all the leeway that there is.
-spec fn is_stuck(sample: Sample, samples: [Sample], screen: Screen, tolerance: Tolerance) -> Bool {
+spec fn is_stuck(sample: Sample, samples: [Sample], screen: Patch, tolerance: Tolerance) -> Bool {
   has_click_at(samples, sample.x, sample.y) or every to: Point {
     not (screen.has(to) and will_do(to, sample, tolerance.error_limit, tolerance.regions))
   }

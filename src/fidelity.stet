@@ -2,7 +2,7 @@
 // can judge the encoder's work.
 
 import ./promises { keeps_promises, keeps_promises_at, keeps_turns }
-import ./screen { Screen }
+import ./screen { screen_of }
 import ./trace { Rectangle, Region, Sample, are_in_same_regions }
 import ./turning { turns }
 
@@ -16,7 +16,7 @@ pub fn is_faithful(
   claim result == keeps_promises(original, restored, error_limit, regions, screen)
 
   if restored.size != original.size { return false }
-  edges = Screen.of(screen)
+  edges = screen_of(screen)
   for i, was in original {
     now = restored[i]
     if now.time != was.time or now.is_click != was.is_click { return false }

@@ -5,11 +5,10 @@ import ./leeway { Leeway }
 import ./lengths { nearer_is_shorter }
 import ./patch { Patch }
 import ./promises { holds, is_no_longer }
-import ./screen { Screen }
 import ./trace { Point, Region, are_in_same_regions }
 
 // A move onto the screen, which has to be within the limit and the leeway, and keep the regions.
-pub data Move { from: Point, screen: Screen, leeway: Leeway, tolerance: Tolerance }
+pub data Move { from: Point, screen: Patch, leeway: Leeway, tolerance: Tolerance }
 
 pub spec fn Move.allows(self, x: Int, y: Int) -> Bool {
   @screen.left <= x <= @screen.right

@@ -21,7 +21,7 @@ test "a sample's landings are the nearest of the points that it may be moved to"
   }
 
   room = leeway.map(((left, right, up, down)) => Leeway { left, right, up, down }) else Leeway {}
-  screen = Screen { left: -4, right: 3, top: -2, bottom: 4 }
+  screen = Patch { left: -4, right: 3, top: -2, bottom: 4 }
   on_screen = List.filled_by(8 * 7, i => Point { x: i32(i % 8 - 4), y: i32(i / 8 - 2) })
   for i in 0..15 * 15 {
     from = Point { x: i32(i % 15 - 7), y: i32(i / 15 - 7) }

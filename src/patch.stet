@@ -1,4 +1,5 @@
-// A rectangle of points, for searching the screen many points at a time.
+// A rectangle that has at least one point, such as the screen or a part of it that's being
+// searched.
 
 import ./lengths { nearer_is_shorter }
 import ./promises { holds }
@@ -8,8 +9,15 @@ import ./trace { Circle, Point, Region }
 pub data Patch { left: i32, right: i32, top: i32, bottom: i32 }
   where left <= right and top <= bottom
 
-pub spec fn Patch.has(self, to: Point) -> Bool {
-  @left <= to.x <= @right and @top <= to.y <= @bottom
+pub fn Patch.has(self, to: Point) -> Bool { @left <= to.x <= @right and @top <= to.y <= @bottom }
+
+pub fn Patch.widened_to(self, point: Point) -> Patch {
+  Patch {
+    left: min(@left, point.x),
+    right: max(@right, point.x),
+    top: min(@top, point.y),
+    bottom: max(@bottom, point.y),
+  }
 }
 
 // The two parts of a patch weigh less than the whole, so a search that cuts them up has to end.
