@@ -7,13 +7,13 @@ pub module
 must only panic explicitly
 
 import system
-import ./src/corrections { Tolerance }
 import ./src/encoder
 import ./src/fidelity
 import ./src/format
 import ./src/payment
 import ./src/promises
 import ./src/reach
+import ./src/settings { Settings }
 import ./src/stays
 import ./src/trace
 import ./src/turning
@@ -91,7 +91,7 @@ export fn encode(
   }
 
   claim if succeeds {
-    payment.all_pay(decode(result, samples.size).movements, result, samples, Tolerance {
+    payment.all_pay(decode(result, samples.size).movements, result, samples, Settings {
       error_limit,
       regions,
       turn_size,
@@ -107,18 +107,18 @@ export fn encode(
     if samples[sample].time < samples[sample - 1].time { fail OutOfOrder { sample } }
   }
 
-  tolerance = Tolerance { error_limit, regions, turn_size, screen }
-  bytes = encoder.store(samples, tolerance)
+  settings = Settings { error_limit, regions, turn_size, screen }
+  bytes = encoder.store(samples, settings)
 
   // The caller may well delete the original, so what's stored is read back and checked first. That
   // is proved to pass, so only a fault in the machine or the compiler could fail it.
-  if not restores(bytes, samples, tolerance) { panic("the trial wasn't stored faithfully") }
+  if not restores(bytes, samples, settings) { panic("the trial wasn't stored faithfully") }
 
   bytes
 }
 
-fn restores(bytes: [u8], samples: [Sample], tolerance: Tolerance) -> Bool {
-  Tolerance { error_limit, regions, turn_size, screen } = tolerance
+fn restores(bytes: [u8], samples: [Sample], settings: Settings) -> Bool {
+  Settings { error_limit, regions, turn_size, screen } = settings
   trial = decode(bytes, samples.size) catch _ { return false }
   fidelity.is_faithful(samples, trial.samples, error_limit, regions, screen)
     and fidelity.has_same_turns(samples, trial.samples, turn_size)

@@ -3,7 +3,6 @@
 // A sample is aimed where it was recorded, unless that's off the screen and the other rules let it
 // be moved on. Times, clicks and rests are always stored as they were recorded.
 
-import ./corrections { Tolerance }
 import ./landing { Move }
 import ./leeway { Leeway, all_fit, covers_rests, leeways_for, no_leeway }
 import ./lengths { sides_are_shorter }
@@ -12,6 +11,7 @@ import ./promises {
   has_click_at, holds, is_no_longer, keeps_promises, keeps_turns, lands_on_screen, rests, will_do,
 }
 import ./screen { confine, screen_of }
+import ./settings { Settings }
 import ./stragglers
 import ./trace { Heading, Point, Sample, is_rest }
 import ./turning { TurnSize }
@@ -21,18 +21,18 @@ part aims_terms
 // Where the samples are aimed, and the leeway of each around that.
 pub data Aims { samples: List<Sample>, leeways: List<Leeway> } where leeways.size == samples.size
 
-pub fn aims_for(samples: [Sample], tolerance: Tolerance) -> Aims {
+pub fn aims_for(samples: [Sample], settings: Settings) -> Aims {
   claim result.samples.size == samples.size
   claim result.follow_rests(samples)
   claim every restored: List<Sample> {
-    if result.are_met(samples, restored, tolerance) { is_kept(samples, restored, tolerance) }
+    if result.are_met(samples, restored, settings) { is_kept(samples, restored, settings) }
   }
 
-  turn_size = tolerance.turn_size
-  screen = screen_of(tolerance.screen)
+  turn_size = settings.turn_size
+  screen = screen_of(settings.screen)
     else return Aims { samples, leeways: leeways_for(samples, turn_size) }
 
-  aimed = moved_onto(screen, samples, tolerance)
+  aimed = moved_onto(screen, samples, settings)
   var leeways = leeways_for(aimed, turn_size)
   for at, aim in aimed {
     // The limit is measured from the recording, so a sample that has moved may move no more.
@@ -46,33 +46,33 @@ pub fn aims_for(samples: [Sample], tolerance: Tolerance) -> Aims {
   Aims { samples: aimed, leeways }
 }
 
-fn moved_onto(screen: Patch, samples: [Sample], tolerance: Tolerance) -> List<Sample> {
+fn moved_onto(screen: Patch, samples: [Sample], settings: Settings) -> List<Sample> {
   claim result.size == samples.size
-  claim every at in 0..samples.size { is_moved_well(at, samples, result, screen, tolerance) }
-  claim keeps_turns(samples, result, tolerance.turn_size)
-  claim if tolerance.turn_size == 0 {
+  claim every at in 0..samples.size { is_moved_well(at, samples, result, screen, settings) }
+  claim keeps_turns(samples, result, settings.turn_size)
+  claim if settings.turn_size == 0 {
     every at in 0..samples.size {
-      screen.has(result[at].point()) or is_stuck(samples[at], samples, screen, tolerance)
+      screen.has(result[at].point()) or is_stuck(samples[at], samples, screen, settings)
     }
   }
 
-  turn_size = tolerance.turn_size
+  turn_size = settings.turn_size
   var free = List.filled(samples.size, Leeway {})
-  if turn_size == 0 or samples.size == 0 { return moved_within(free, samples, screen, tolerance) }
+  if turn_size == 0 or samples.size == 0 { return moved_within(free, samples, screen, settings) }
 
   // Samples that move together can go farther than their leeways, so first only the turns are held.
   for forward in [Heading.right, Heading.down] {
     for leg in turning.legs(samples, forward, turn_size)[1..] { free[leg.start] = no_leeway }
   }
 
-  moved = moved_within(free, samples, screen, tolerance)
+  moved = moved_within(free, samples, screen, settings)
   if turning.are_kept(samples, moved, turn_size) { return moved }
 
   // The screen clashes with a turn. The moves that are safe in any combination come first, and then
   // the others are tried one at a time.
-  safe = moved_within(leeways_for(samples, turn_size), samples, screen, tolerance)
-  room = room_for_stragglers(samples, safe, moved, screen, tolerance, turn_size)
-  settled = moved_within(room, samples, screen, tolerance)
+  safe = moved_within(leeways_for(samples, turn_size), samples, screen, settings)
+  room = room_for_stragglers(samples, safe, moved, screen, settings, turn_size)
+  settled = moved_within(room, samples, screen, settings)
   if turning.are_kept(samples, settled, turn_size) { settled } else { safe }
 }
 
@@ -83,7 +83,7 @@ fn room_for_stragglers(
   safe: [Sample],
   wanted: [Sample],
   screen: Patch,
-  tolerance: Tolerance,
+  settings: Settings,
   turn_size: TurnSize,
 ) -> List<Leeway> {
   require 0 < safe.size == samples.size, wanted.size == samples.size
@@ -93,7 +93,7 @@ fn room_for_stragglers(
   for at, sample in samples {
     if is_rest(samples, at) { continue }
 
-    move = Move { from: sample.point(), screen, leeway: Leeway {}, tolerance }
+    move = Move { from: sample.point(), screen, leeway: Leeway {}, tolerance: settings.tolerance() }
     goals.push(if safe[at] == wanted[at] { [] } else { move.landings() })
     starts.push(at)
     path.push(safe[at])
@@ -113,26 +113,26 @@ fn moved_within(
   leeways: [Leeway],
   samples: [Sample],
   screen: Patch,
-  tolerance: Tolerance,
+  settings: Settings,
 ) -> List<Sample> {
   require leeways.size == samples.size
   claim result.size == samples.size
-  claim every at in 0..samples.size { is_moved_well(at, samples, result, screen, tolerance) }
+  claim every at in 0..samples.size { is_moved_well(at, samples, result, screen, settings) }
   claim if covers_rests(leeways, samples, 1) { all_fit(samples, result, leeways) }
   claim if every leeway in leeways { leeway == Leeway {} } {
     every at in 0..samples.size {
-      screen.has(result[at].point()) or is_stuck(samples[at], samples, screen, tolerance)
+      screen.has(result[at].point()) or is_stuck(samples[at], samples, screen, settings)
     }
   }
 
   var moved = copy samples
   for at, sample in samples {
-    invariant every k in 0..at { is_moved_well(k, samples, moved, screen, tolerance) }
+    invariant every k in 0..at { is_moved_well(k, samples, moved, screen, settings) }
     invariant at == 0 or moved[at - 1] == samples[at - 1] or not is_clicked_from(at - 1, samples)
 
     invariant if every leeway in leeways { leeway == Leeway {} } {
       every k in 0..at {
-        screen.has(moved[k].point()) or is_stuck(samples[k], samples, screen, tolerance)
+        screen.has(moved[k].point()) or is_stuck(samples[k], samples, screen, settings)
       }
     }
 
@@ -142,15 +142,15 @@ fn moved_within(
     } else if screen.has(point) or stay_has_click(samples, at) {
       point
     } else {
-      move = Move { from: point, screen, leeway: leeways[at], tolerance }
+      move = Move { from: point, screen, leeway: leeways[at], tolerance: settings.tolerance() }
       prove every to: Point {
         if leeways[at] == Leeway {}
             and screen.has(to)
-            and will_do(to, sample, tolerance.error_limit, tolerance.regions) {
+            and will_do(to, sample, settings.error_limit, settings.regions) {
           move.allows(to.x, to.y)
         }
       } by {
-        sides_are_shorter(to.x - point.x, to.y - point.y, tolerance.error_limit)
+        sides_are_shorter(to.x - point.x, to.y - point.y, settings.error_limit)
       }
 
       move.landings().first() else point

@@ -3,22 +3,17 @@
 part of aims
 
 // All that's promised of the restored samples.
-pub spec fn is_kept(samples: [Sample], restored: [Sample], tolerance: Tolerance) -> Bool {
-  Tolerance { error_limit, regions, turn_size, screen } = tolerance
+pub spec fn is_kept(samples: [Sample], restored: [Sample], settings: Settings) -> Bool {
+  Settings { error_limit, regions, turn_size, screen } = settings
   keeps_promises(samples, restored, error_limit, regions, screen)
     and keeps_turns(samples, restored, turn_size)
     and (turn_size > 0 or lands_on_screen(samples, restored, error_limit, regions, screen))
 }
 
 // All that the format has to do for that.
-pub spec fn Aims.are_met(
-  self,
-  samples: [Sample],
-  restored: [Sample],
-  tolerance: Tolerance,
-) -> Bool {
+pub spec fn Aims.are_met(self, samples: [Sample], restored: [Sample], settings: Settings) -> Bool {
   samples.size == @samples.size == restored.size
-    and every at in 0..samples.size { @is_met_at(at, samples, restored, tolerance) }
+    and every at in 0..samples.size { @is_met_at(at, samples, restored, settings) }
 }
 
 pub spec fn Aims.is_met_at(
@@ -26,7 +21,7 @@ pub spec fn Aims.is_met_at(
   at: Int,
   samples: [Sample],
   restored: [Sample],
-  tolerance: Tolerance,
+  settings: Settings,
 ) -> Bool {
   require 0 <= at < samples.size, samples.size == @samples.size == restored.size
 
@@ -34,7 +29,7 @@ pub spec fn Aims.is_met_at(
   now.time == was.time
     and now.is_click == was.is_click
     and (if was.is_click or at == 0 or at == samples.size - 1 { now.point() == aim.point() })
-    and will_do(now.point(), aim, tolerance.error_limit, tolerance.regions)
+    and will_do(now.point(), aim, settings.error_limit, settings.regions)
     and @leeways[at].fits(aim, now)
     and (if rests(samples, at) { rests(restored, at) })
 }
@@ -53,7 +48,7 @@ spec fn is_moved_well(
   samples: [Sample],
   moved: [Sample],
   screen: Patch,
-  tolerance: Tolerance,
+  settings: Settings,
 ) -> Bool {
   require 0 <= at < samples.size == moved.size
 
@@ -64,13 +59,13 @@ spec fn is_moved_well(
         and not was.is_click
         and not screen.has(was.point())
         and screen.has(now.point())
-        and will_do(now.point(), was, tolerance.error_limit, tolerance.regions)))
+        and will_do(now.point(), was, settings.error_limit, settings.regions)))
 }
 
 // Whether a sample has to stay off the screen, though it has all the leeway that there is.
-spec fn is_stuck(sample: Sample, samples: [Sample], screen: Patch, tolerance: Tolerance) -> Bool {
+spec fn is_stuck(sample: Sample, samples: [Sample], screen: Patch, settings: Settings) -> Bool {
   has_click_at(samples, sample.x, sample.y) or every to: Point {
-    not (screen.has(to) and will_do(to, sample, tolerance.error_limit, tolerance.regions))
+    not (screen.has(to) and will_do(to, sample, settings.error_limit, settings.regions))
   }
 }
 

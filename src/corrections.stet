@@ -9,7 +9,7 @@ import ./leeway { Leeway }
 import ./numbers { Magnitudes, bit_symbols, get_bits, put_bits }
 import ./promises { holds, is_no_longer }
 import ./range_coder { Malformed, Odds, Reader, Sink, Symbol, choice_symbol }
-import ./trace { Point, Rectangle, Region, are_in_same_regions }
+import ./trace { Point, Region, are_in_same_regions }
 
 part layout/corrections
 
@@ -71,12 +71,8 @@ pub data Target {
   leeway: Leeway = Leeway {},
 }
 
-pub data Tolerance {
-  error_limit: u16,
-  regions: [Region],
-  turn_size: u16 = 0,
-  screen: Rectangle? = none,
-}
+// How far a restored point may be from its target, and the regions whose edges it may not cross.
+pub data Tolerance { error_limit: u16, regions: [Region] }
 
 // Returns the position as a point, if it's within the limit and the leeway, and in the same
 // regions.

@@ -17,12 +17,13 @@
 import crc
 import leb128
 import ./aims { Aims, aims_for, is_kept }
-import ./corrections { Grid, Step, Tolerance }
+import ./corrections { Grid, Step }
 import ./numbers { get_once, once_symbols, put_once }
 import ./promises { holds, is_no_longer, marks_rests, rests }
 import ./range_coder { Malformed, Reader, Sink, Symbol, Writer, cost_in, raw_symbol, spells }
 import ./reach { Reach, can_be_stored }
 import ./segment { Plan, Segment, is_at, is_split, targets_in }
+import ./settings { Settings }
 import ./stays { Stay, end_of, is_stay_of, stays_for, stays_in }
 import ./timeline { Beat, Cadence, beat_of, beats_of }
 import ./trace { Point, Sample }
@@ -83,21 +84,21 @@ pub DecodeError is Shown {
 // A trial that's ready to be written, with a plan for each segment.
 pub data Contents {
   samples: [Sample],
-  tolerance: Tolerance,
+  settings: Settings,
   aims: Aims,
   cadence: Cadence,
   segments: List<Segment>,
   plans: List<Plan>,
 } where aims.samples.size == samples.size and plans.size == segments.size
 
-// The result meets the tolerance whatever the plans are.
+// The result meets the settings whatever the plans are.
 internal fn write(contents: Contents) -> List<u8> {
   proved require contents.is_consistent()
   claim stores(result, contents)
 
   var writer = Writer()
   put_body(edit writer, contents)
-  seal(writer.finish(), version_for(contents.tolerance.turn_size))
+  seal(writer.finish(), version_for(contents.settings.turn_size))
 }
 
 fn version_for(turn_size: u16) -> u8 {
@@ -110,8 +111,8 @@ fn put_body(edit writer: Writer, contents: Contents) {
 
   samples = contents.samples
   put_once(edit writer, u64(samples.size), usual_count_width)
-  put_once(edit writer, contents.tolerance.error_limit, usual_limit_width)
-  put_turn_size(edit writer, contents.tolerance.turn_size)
+  put_once(edit writer, contents.settings.error_limit, usual_limit_width)
+  put_turn_size(edit writer, contents.settings.turn_size)
   if samples.size == 0 { return }
 
   timeline.put(edit writer, samples, contents.cadence)
@@ -171,7 +172,7 @@ fn read_body(body: [u8], version: u8, max_samples: Size) -> Trial {
   claim every sent: Contents {
     if body.size > 0
         and sent.is_consistent()
-        and version == version_for(sent.tolerance.turn_size)
+        and version == version_for(sent.settings.turn_size)
         and spells(body, sent.symbols())
         and sent.samples.size <= max_samples {
       succeeds and sent.is_restored_by(result)
@@ -210,8 +211,8 @@ fn read_samples(edit reader: Reader, count: Size, error_limit: u16, turn_size: u
   claim every sent: Contents {
     if sent.is_consistent()
         and sent.samples.size == count
-        and sent.tolerance.error_limit == error_limit
-        and sent.tolerance.turn_size == turn_size
+        and sent.settings.error_limit == error_limit
+        and sent.settings.turn_size == turn_size
         and start.reads(sent.sample_symbols()) {
       succeeds
         and sent.is_restored_by(result)
@@ -322,7 +323,7 @@ fn read_segment(
           stays[origin..origin + sent.segments[done].targets.size + 1]
         )
         and sent.segments[done].origin == points[origin]
-        and sent.segments[done].tolerance == sent.tolerance
+        and sent.segments[done].tolerance == sent.settings.tolerance()
         and can_be_stored(sent.plans[done].reaches)
     }
   } by {
@@ -339,7 +340,7 @@ fn read_segment(
       size == sent.segments[done].targets.size
         and reaches == sent.plans[done].reaches
         and (every k in 0..restored.size {
-          sent.tolerance.is_met(sent.segments[done].targets[k], restored[k])
+          sent.settings.tolerance().is_met(sent.segments[done].targets[k], restored[k])
         })
         and reader.cursor().reads(sent.segments_from(done + 1))
         and reader.cursor().after(sent.segments_from(done + 1))
@@ -371,7 +372,7 @@ fn fill_in(beats: [Beat], stays: [Stay], points: [Point]) -> List<Sample> {
     if sent.is_consistent()
         and beats == beats_of(sent.samples)
         and every k in 0..points.size { sent.allows(k, points[k]) } {
-      is_kept(sent.samples, result, sent.tolerance)
+      is_kept(sent.samples, result, sent.settings)
     }
   }
 
@@ -392,7 +393,7 @@ fn fill_in(beats: [Beat], stays: [Stay], points: [Point]) -> List<Sample> {
     if sent.is_consistent()
         and beats == beats_of(sent.samples)
         and every k in 0..points.size { sent.allows(k, points[k]) } {
-      is_kept(sent.samples, samples, sent.tolerance)
+      is_kept(sent.samples, samples, sent.settings)
     }
   } by {
     stays_stand_for_samples(sent, samples, points, held)

@@ -38,8 +38,8 @@ test "a forged trial is refused, or is in order and within the limit" (changes: 
   samples = List.filled_by(30, i => Sample { time: i * 400_000, x: i32(i * i), y: i32(i / 2) })
   reaches = [Reach.rounded(900_000.0, 2_000_000.0, 9.0, 1.0) else panic("it's in range")].list()
   plan = Plan { reaches, momentum: :coast }
-  tolerance = Tolerance { error_limit: 2, regions: [], turn_size: u16(each(0, 10)) }
-  var contents = planner.plan_trial(samples, tolerance)
+  settings = Settings { error_limit: 2, regions: [], turn_size: u16(each(0, 10)) }
+  var contents = planner.plan_trial(samples, settings)
   for edit each_plan in contents.plans { each_plan = plan }
   bytes = write(contents)
 
@@ -69,7 +69,7 @@ fn carried(movements: [Movement], from: Int, to: Int) -> (F64, F64) {
 test "the listed movements add up to what the trial was restored with" (drafts: Drafts, seed: u16) {
   var rng = random.new(seed)
   samples = List.filled_by(100, i => Sample { time: i * 150_000, x: i32(rng.below(9)), y: i32(i) })
-  var contents = planner.plan_trial(samples, Tolerance { error_limit: 2, regions: [] })
+  var contents = planner.plan_trial(samples, Settings { error_limit: 2, regions: [] })
   for edit plan in contents.plans {
     plan.reaches = drafts
       .filter_map(draft => Reach.rounded(F64(draft.0), F64(draft.1), F64(draft.2), F64(draft.3)))
@@ -106,7 +106,7 @@ fn bits_of(contents: Contents) -> Int {
 fn expect_movements_pay(samples: [Sample], error_limit: u16, turn_size: u16 = 0) -> (Int, Int) {
   stored = reach_coder.encode(samples, error_limit, answers, turn_size)
   listed = reach_coder.decode(stored).movements
-  contents = planner.plan_trial(samples, Tolerance { error_limit, regions: answers, turn_size })
+  contents = planner.plan_trial(samples, Settings { error_limit, regions: answers, turn_size })
   bits = bits_of(contents)
   expect write(contents) == stored
   expect stored.size == 1 + bits.ceil_div(8) + checksum_size

@@ -1,10 +1,10 @@
 // Rule 5 of NOTES.md, about the bytes that are stored and the movements that they list. Bits are
 // counted as a Meter counts them.
 
-import ./corrections { Tolerance }
 import ./format { Contents, Movement }
 import ./range_coder { bit_cost, cost_in }
 import ./segment { Plan, Segment }
+import ./settings { Settings }
 import ./trace { Sample }
 
 // Whether the bytes store these samples with these movements, and the whole trial would take at
@@ -13,12 +13,12 @@ pub spec fn all_pay(
   movements: [Movement],
   bytes: [u8],
   samples: [Sample],
-  tolerance: Tolerance,
+  settings: Settings,
 ) -> Bool {
   any contents: Contents {
     format.stores(bytes, contents)
       and contents.samples == samples
-      and contents.tolerance == tolerance
+      and contents.settings == settings
       and identical(movements, contents.movements(contents.segments.size))
       and is_paid_for(contents)
   }

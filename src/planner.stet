@@ -1,13 +1,14 @@
 // Chooses how to store a segment. The fitter proposes reaches, and this keeps those that pay.
 
 import ./aims { aims_for }
-import ./corrections { Momentum, Tolerance }
+import ./corrections { Momentum }
 import ./fit/grow { grow }
 import ./format { Contents }
 import ./payment { is_paid_for, pays }
 import ./range_coder { Cost, bit_cost, cost_in }
 import ./reach { Reach, can_be_stored }
 import ./segment { Plan, Segment }
+import ./settings { Settings }
 import ./timeline { Cadence }
 import ./trace { Sample }
 import ./witness { Witness, lists_only_seen }
@@ -17,19 +18,19 @@ const least_saving = bit_cost
 
 data Offer { plan: Plan, cost: Cost }
 
-internal fn plan_trial(samples: [Sample], tolerance: Tolerance) -> Contents {
-  from samples, tolerance
+internal fn plan_trial(samples: [Sample], settings: Settings) -> Contents {
+  from samples, settings
   proved require timeline.is_in_order(samples)
-  claim result.samples == samples and result.tolerance == tolerance and result.is_consistent()
+  claim result.samples == samples and result.settings == settings and result.is_consistent()
   claim is_paid_for(result) by { payment.segments_pay_for_the_trial(result) }
   claim lists_only_seen(result, result.segments.size) by {
     witness.seen_plans_list_only_seen(result, result.segments.size)
   }
 
-  aims = aims_for(samples, tolerance)
-  segments = segment.split(samples, aims, tolerance)
+  aims = aims_for(samples, settings)
+  segments = segment.split(samples, aims, settings.tolerance())
   plans = segments.map(next => plan(next, Witness(next, samples)))
-  Contents { samples, tolerance, aims, cadence: Cadence.of(samples), segments, plans }
+  Contents { samples, settings, aims, cadence: Cadence.of(samples), segments, plans }
 }
 
 fn plan(segment: Segment, witness: Witness) -> Plan {

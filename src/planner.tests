@@ -1,4 +1,5 @@
 import ../demo/participant { Behavior, Recorder, answers }
+import ./corrections { Tolerance }
 import ./leeway { leeways_for }
 import ./range_coder { Writer }
 import ./stays { stays_of }

@@ -2,6 +2,7 @@ import random
 import ./aims { aims_for }
 import ./leeway { leeways_for }
 import ./range_coder { Writer, bit_cost }
+import ./settings { Settings }
 
 fn at(ms: Int, x: Int, is_click: Bool = false) -> Sample {
   Sample { time: ms * 1000, x: i32(x), y: 0, is_click }
@@ -49,8 +50,8 @@ test "no segment lasts more than six seconds, on any clock" (seed: u16) {
     samples.push(at(ms, rng.below(4)))
   }
 
-  tolerance = Tolerance { error_limit: 2, regions: [] }
-  for next in split(samples, aims_for(samples, tolerance), tolerance) {
+  settings = Settings { error_limit: 2, regions: [] }
+  for next in split(samples, aims_for(samples, settings), settings.tolerance()) {
     expect next.times[next.targets.size] <= 6e6
   }
 }

@@ -6,7 +6,7 @@ part of format
 pub spec fn stores(bytes: [u8], contents: Contents) -> Bool {
   end = bytes.size - checksum_size
   is_sealed(bytes)
-    and bytes[0] == version_for(contents.tolerance.turn_size)
+    and bytes[0] == version_for(contents.settings.turn_size)
     and end > 1
     and contents.is_consistent()
     and spells(bytes[1..end], contents.symbols())
@@ -21,18 +21,18 @@ pub spec fn is_sealed(bytes: [u8]) -> Bool {
 }
 
 pub spec fn Contents.is_restored_by(self, trial: Trial) -> Bool {
-  is_kept(@samples, trial.samples, @tolerance)
+  is_kept(@samples, trial.samples, @settings)
     and marks_rests(trial.is_rest, @samples)
-    and trial.error_limit == @tolerance.error_limit
-    and trial.turn_size == @tolerance.turn_size
+    and trial.error_limit == @settings.error_limit
+    and trial.turn_size == @settings.turn_size
     and identical(trial.movements, @movements(@segments.size))
 }
 
 // Whether the aims, the cadence and the segments are the samples', and the plans can be stored.
 pub spec fn Contents.is_consistent(self) -> Bool {
-  @aims == aims_for(@samples, @tolerance)
+  @aims == aims_for(@samples, @settings)
     and @cadence.suits(@samples)
-    and is_split(@segments, @stays(), @aims.samples, @aims.leeways, @tolerance)
+    and is_split(@segments, @stays(), @aims.samples, @aims.leeways, @settings.tolerance())
     and every plan in @plans { can_be_stored(plan.reaches) }
 }
 
@@ -57,8 +57,8 @@ spec fn Contents.stays(self) -> [Stay] { stays_for(beats_of(@samples)) }
 pub spec fn Contents.symbols(self) -> [Symbol] {
   opaque
   once_symbols(u64(@samples.size), usual_count_width) + (
-    once_symbols(@tolerance.error_limit, usual_limit_width)
-      + (turn_size_symbols(@tolerance.turn_size) + @sample_symbols())
+    once_symbols(@settings.error_limit, usual_limit_width)
+      + (turn_size_symbols(@settings.turn_size) + @sample_symbols())
   )
 }
 
@@ -101,19 +101,19 @@ spec fn Contents.allows(self, at: Int, point: Point) -> Bool {
   stays = @stays()
   if at < 0 or at >= stays.size { return false }
   was = @aims.samples[stays[at].sample]
-  is_no_longer(point.x - was.x, point.y - was.y, @tolerance.error_limit)
+  is_no_longer(point.x - was.x, point.y - was.y, @settings.error_limit)
     and @aims.leeways[stays[at].sample].allows(point.x - was.x, point.y - was.y)
     and (if at == 0 or at == stays.size - 1 or stays[at].has_click {
       point.x == was.x and point.y == was.y
     })
-    and every region in @tolerance.regions {
+    and every region in @settings.regions {
       holds(region, point.x, point.y) == holds(region, was.x, was.y)
     }
 }
 
 // Whether the reader has found these contents' stays and grid.
 spec fn Contents.is_over(self, stays: [Stay], grid: Grid) -> Bool {
-  @is_consistent() and stays == @stays() and grid == Grid.for_limit(@tolerance.error_limit)
+  @is_consistent() and stays == @stays() and grid == Grid.for_limit(@settings.error_limit)
 }
 
 spec fn Contents.begins_with(self, first: Point, stays: [Stay], grid: Grid) -> Bool {
@@ -147,7 +147,7 @@ proof fn next_segment(contents: Contents, at: Int) {
         stays[origin..end],
         contents.aims.samples,
         contents.aims.leeways,
-        contents.tolerance,
+        contents.settings.tolerance(),
       )
   }
 
@@ -157,7 +157,7 @@ proof fn next_segment(contents: Contents, at: Int) {
       stays,
       contents.aims.samples,
       contents.aims.leeways,
-      contents.tolerance,
+      contents.settings.tolerance(),
     )
   }
 }
@@ -166,7 +166,7 @@ proof fn targets_stand_for_stays(contents: Contents, at: Int, restored: [Point])
   require contents.is_consistent(), 0 <= at < contents.segments.size
   require restored.size == contents.segments[at].targets.size
   require every k in 0..restored.size {
-    contents.tolerance.is_met(contents.segments[at].targets[k], restored[k])
+    contents.settings.tolerance().is_met(contents.segments[at].targets[k], restored[k])
   }
 
   spec origin = targets_in(contents.segments, at)
@@ -207,11 +207,11 @@ proof fn stays_stand_for_samples(
     every k in 0..points.size { contents.allows(k, points[k]) }
   require is_filled_in(restored, beats_of(contents.samples), contents.stays(), points, held)
   require restored.size == contents.samples.size
-  require contents.aims == aims_for(contents.samples, contents.tolerance)
-  claim is_kept(contents.samples, restored, contents.tolerance)
+  require contents.aims == aims_for(contents.samples, contents.settings)
+  claim is_kept(contents.samples, restored, contents.settings)
 
   spec (samples, aims, stays) = (contents.samples, contents.aims, contents.stays())
-  prove every i in 0..samples.size { aims.is_met_at(i, samples, restored, contents.tolerance) } by {
+  prove every i in 0..samples.size { aims.is_met_at(i, samples, restored, contents.settings) } by {
     a_stay_is_still(samples, aims, stays[held[i]], end_of(stays, held[i], samples.size), i)
     prove contents.allows(held[i], points[held[i]])
   }
@@ -264,23 +264,18 @@ pub proof fn a_plan_changes_only_its_segment(contents: Contents, at: Int, plan: 
 proof fn cost_is_the_segments(contents: Contents) {
   require contents.samples.size > 0
   claim cost_in(contents.symbols())
-    == header_cost(contents.samples, contents.aims.samples[0], contents.tolerance, contents.cadence)
+    == header_cost(contents.samples, contents.aims.samples[0], contents.settings, contents.cadence)
       + cost_in(contents.segments_from(0))
 
   unfold contents.symbols()
 }
 
-spec fn header_cost(
-  samples: [Sample],
-  first: Sample,
-  tolerance: Tolerance,
-  cadence: Cadence,
-) -> Int {
+spec fn header_cost(samples: [Sample], first: Sample, settings: Settings, cadence: Cadence) -> Int {
   require 0 < samples.size <= 1 << 48
 
   cost_in(once_symbols(u64(samples.size), usual_count_width))
-    + cost_in(once_symbols(tolerance.error_limit, usual_limit_width))
-    + cost_in(turn_size_symbols(tolerance.turn_size))
+    + cost_in(once_symbols(settings.error_limit, usual_limit_width))
+    + cost_in(turn_size_symbols(settings.turn_size))
     + cost_in(timeline.symbols(samples, cadence))
     + cost_in(position_symbols(first.x))
     + cost_in(position_symbols(first.y))
