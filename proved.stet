@@ -5,7 +5,7 @@ import ./reach_coder {
 }
 import ./src/lengths
 import ./src/promises {
-  holds, is_before, is_entry, is_exact, is_in_order, keeps_promises, keeps_promises_at,
+  holds, is_before, is_entry, is_exact, entries_are_in_order, keeps_promises, keeps_promises_at,
   lists_entries, lists_pauses, rests,
 }
 
@@ -104,7 +104,9 @@ pub fn is_lossless(
 }
 
 proof fn one_order(a: [Entry], b: [Entry]) {
-  require is_in_order(a), is_in_order(b), every entry: Entry { a.has(entry) == b.has(entry) }
+  require entries_are_in_order(a),
+    entries_are_in_order(b),
+    every entry: Entry { a.has(entry) == b.has(entry) }
   claim a == b
   decreases a.size
 

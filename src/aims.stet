@@ -3,7 +3,7 @@
 // A sample is aimed where it was recorded, unless that's off the screen and the other rules let it
 // be moved on. Times, clicks and rests are always stored as they were recorded.
 
-import ./landing { Move }
+import ./landing_search { LandingSearch }
 import ./leeway { Leeway, all_fit, covers_rests, leeways_for, no_leeway }
 import ./lengths { sides_are_shorter }
 import ./patch { Patch }
@@ -93,8 +93,14 @@ fn room_for_stragglers(
   for at, sample in samples {
     if is_rest(samples, at) { continue }
 
-    move = Move { from: sample.point(), screen, leeway: Leeway {}, tolerance: settings.tolerance() }
-    goals.push(if safe[at] == wanted[at] { [] } else { move.landings() })
+    search = LandingSearch {
+      from: sample.point(),
+      screen,
+      leeway: Leeway {},
+      tolerance: settings.tolerance(),
+    }
+
+    goals.push(if safe[at] == wanted[at] { [] } else { search.landings() })
     starts.push(at)
     path.push(safe[at])
   }
@@ -142,18 +148,24 @@ fn moved_within(
     } else if screen.has(point) or stay_has_click(samples, at) {
       point
     } else {
-      move = Move { from: point, screen, leeway: leeways[at], tolerance: settings.tolerance() }
+      search = LandingSearch {
+        from: point,
+        screen,
+        leeway: leeways[at],
+        tolerance: settings.tolerance(),
+      }
+
       prove every to: Point {
         if leeways[at] == Leeway {}
             and screen.has(to)
             and will_do(to, sample, settings.error_limit, settings.regions) {
-          move.allows(to.x, to.y)
+          search.allows(to.x, to.y)
         }
       } by {
         sides_are_shorter(to.x - point.x, to.y - point.y, settings.error_limit)
       }
 
-      move.landings().first() else point
+      search.landings().first() else point
     }
 
     moved[at] = Sample { ..sample, x, y }

@@ -52,9 +52,9 @@ fn Grid.is_lossless(self) -> Bool { @down.slack == 0 }
 // How far the reaches moved between two samples.
 pub data Shift { x: i32, y: i32 }
 
-// How the movement that the reaches don't explain is expected to go on. At each sample, this drift
+// How the motion that the reaches don't explain is expected to go on. At each sample, this drift
 // keeps a share of itself and gains a share of the correction, both in sixteenths. It bounces back
-// after a tremor, and carries on in a movement that has no reach.
+// after a tremor, and carries on in a stroke that has no reach.
 pub table Momentum | keeps: Int | gains: Int {
   bounce           | 0          | -5
   hold             | 0          | 0

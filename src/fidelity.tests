@@ -48,7 +48,7 @@ test "the first and last samples may not move" {
   expect not accepts_with(7, Sample { ..recorded[7], y: 11 })
 }
 
-test "a rest that has become a movement is rejected" {
+test "a rest that's no longer still is rejected" {
   expect not accepts_with(3, Sample { ..recorded[3], x: 51 })
 }
 

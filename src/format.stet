@@ -57,7 +57,7 @@ pub data Movement {
 // A restored trial. The movements are in order of their peaks, within each few seconds.
 //
 // `is_rest` says, for each sample, whether it was recorded at the same position as the one before
-// it. Measure hesitations by that, since a slow movement can be restored as still.
+// it. Measure hesitations by that, since a slow pointer can be restored as still.
 //
 // The samples have the original's turns at `turn_size` and every larger size, unless it's 0.
 pub data Trial {

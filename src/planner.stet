@@ -20,7 +20,7 @@ data Offer { plan: Plan, cost: Cost }
 
 internal fn plan_trial(samples: [Sample], settings: Settings) -> Contents {
   from samples, settings
-  proved require timeline.is_in_order(samples)
+  proved require timeline.times_are_in_order(samples)
   claim result.samples == samples and result.settings == settings and result.is_consistent()
   claim is_paid_for(result) by { payment.segments_pay_for_the_trial(result) }
   claim lists_only_seen(result, result.segments.size) by {

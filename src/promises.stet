@@ -107,10 +107,10 @@ pub spec fn marks_rests(is_rest: [Bool], original: [Sample]) -> Bool {
 // Whether `listed` has each entry into a region once, and nothing else, in order.
 pub spec fn lists_entries(listed: [Entry], samples: [Sample], regions: [Region]) -> Bool {
   (every entry: Entry { listed.has(entry) == is_entry(entry, samples, regions) })
-    and is_in_order(listed)
+    and entries_are_in_order(listed)
 }
 
-pub spec fn is_in_order(listed: [Entry]) -> Bool {
+pub spec fn entries_are_in_order(listed: [Entry]) -> Bool {
   every j in 0..listed.size {
     every i in 0..j { is_before(listed[i], listed[j].sample, listed[j].region) }
   }

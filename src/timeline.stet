@@ -30,7 +30,7 @@ pub fn beat_at(samples: [Sample], at: Size) -> Beat {
   Beat { time: sample.time, is_click: sample.is_click, is_rest: trace.is_rest(samples, at) }
 }
 
-pub spec fn is_in_order(samples: [Sample]) -> Bool {
+pub spec fn times_are_in_order(samples: [Sample]) -> Bool {
   every i in 1..samples.size { samples[i - 1].time <= samples[i].time }
 }
 
@@ -38,7 +38,7 @@ pub spec fn is_in_order(samples: [Sample]) -> Bool {
 pub data Cadence { unit: Unit, usual: u64, jitter_width: JitterWidth }
 
 internal fn Cadence.of(samples: [Sample]) -> Cadence {
-  proved require is_in_order(samples)
+  proved require times_are_in_order(samples)
   claim result.suits(samples)
 
   unit = unit_of(samples)
@@ -56,7 +56,7 @@ internal fn Cadence.of(samples: [Sample]) -> Cadence {
 }
 
 fn unit_of(samples: [Sample]) -> Unit {
-  proved require is_in_order(samples)
+  proved require times_are_in_order(samples)
   claim result > 0 and every i in 1..samples.size { gap_before(samples, i) % result == 0 }
 
   var unit = u64(0)

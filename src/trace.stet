@@ -1,7 +1,9 @@
 // What an experiment records: where the pointer was, and where the answers are on the screen.
 
 import ./lengths { lengths_add, sides_are_shorter }
-import ./promises { holds, is_before, is_entry, is_in_order, is_no_longer, lists_entries, rests }
+import ./promises {
+  holds, is_before, is_entry, entries_are_in_order, is_no_longer, lists_entries, rests,
+}
 
 // Positions are in pixels, or in any finer unit that the regions and the error limit share.
 pub data Point { x: i32, y: i32 }
@@ -153,7 +155,7 @@ pub fn entries(samples: [Sample], regions: [Region]) -> List<Entry> {
 
   var found = List<Entry>()
   for sample in 0..samples.size {
-    invariant is_in_order(found)
+    invariant entries_are_in_order(found)
 
     for region in 0..regions.size {
       invariant every entry: Entry {

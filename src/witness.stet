@@ -6,7 +6,7 @@ import ./format { Contents, Piece, movement_of }
 import ./promises { gone_with, is_seen }
 import ./reach { Reach }
 import ./segment { Segment }
-import ./timeline { is_in_order }
+import ./timeline { times_are_in_order }
 import ./trace { Sample }
 
 // The whole recording, since a reach may run past its piece, and what turns that piece's reaches
@@ -22,7 +22,7 @@ pub fn Witness.new(segment: Segment, samples: [Sample]) -> Witness {
 }
 
 pub spec fn Witness.saw_all(self, reaches: [Reach]) -> Bool {
-  if is_in_order(@samples) {
+  if times_are_in_order(@samples) {
     every reach in reaches { is_seen(movement_of(reach, @piece, @step), @samples) }
   } else {
     true
@@ -32,7 +32,9 @@ pub spec fn Witness.saw_all(self, reaches: [Reach]) -> Bool {
 // Whether, from some sample in a reach's time to a later one, the pointer advances in its direction
 // by at least a tenth of its length.
 pub fn Witness.saw(self, reach: Reach) -> Bool {
-  claim if result and is_in_order(@samples) { is_seen(movement_of(reach, @piece, @step), @samples) }
+  claim if result and times_are_in_order(@samples) {
+    is_seen(movement_of(reach, @piece, @step), @samples)
+  }
 
   movement = movement_of(reach, @piece, @step)
   (across, down) = (i128(movement.across), i128(movement.down))
@@ -43,7 +45,7 @@ pub fn Witness.saw(self, reach: Reach) -> Bool {
   var rearmost = first
   for at in first + 1..@samples.size {
     invariant first <= rearmost < at
-    invariant if at < @samples.size and is_in_order(@samples) {
+    invariant if at < @samples.size and times_are_in_order(@samples) {
       F64(@samples[rearmost + 1].time) > movement.start and F64(@samples[at].time) > movement.start
     }
 
@@ -54,7 +56,7 @@ pub fn Witness.saw(self, reach: Reach) -> Bool {
     prove advance == gone_with(movement, to) - gone_with(movement, from)
     if 10 * advance >= across * across + down * down { return true }
     if advance < 0 { rearmost = at }
-    prove if at + 1 < @samples.size and is_in_order(@samples) {
+    prove if at + 1 < @samples.size and times_are_in_order(@samples) {
       F64(@samples[at + 1].time) > movement.start
     } by {
       rounding_keeps_order(@samples[at].time, @samples[at + 1].time, movement.start)
@@ -78,7 +80,7 @@ pub spec fn lists_only_seen(contents: Contents, count: Int) -> Bool {
 
 pub proof fn seen_plans_list_only_seen(contents: Contents, count: Int) {
   require 0 <= count <= contents.segments.size, contents.is_consistent()
-  require is_in_order(contents.samples),
+  require times_are_in_order(contents.samples),
     every at in 0..count {
       Witness(contents.segments[at], contents.samples).saw_all(contents.plans[at].reaches)
     }

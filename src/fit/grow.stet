@@ -47,7 +47,7 @@ pub fn grow(segment: Segment, witness: Witness) -> List<Reach> {
 const headway_share = 0.3
 const headway_gain = 10.0
 
-// A large movement that takes two reaches saves few bits until it has both. So a reach is let in on
+// A large stroke that takes two reaches saves few bits until it has both. So a reach is let in on
 // trust if it removes most of a large error, and the planner drops it later if it still doesn't
 // pay.
 fn is_headway(before: Motion, after: Motion, guess: Draft) -> Bool {

@@ -1,6 +1,6 @@
-// What the fitter works on: how far the pointer moved between one knot and the next.
+// What the fitter works on: the pointer's displacement between one knot and the next.
 //
-// Fitting these movements, and not the positions, keeps each reach's effect inside its own span of
+// Fitting displacements, and not the positions, keeps each reach's effect inside its own span of
 // time. It also suits the corrections, which pay for a change in the error and not for its size.
 // Times here are in milliseconds, and distances in steps of the grid.
 
@@ -33,7 +33,7 @@ pub inline fn phase_at(time: F32, start: F32, rate: F32) -> F32 {
 // This is reach.progress, at the precision that fits eight to a vector.
 pub inline fn share_at(u: F32) -> F32 { u * u * u * (10.0 + u * (6.0 * u - 15.0)) }
 
-// Movement i lasts from times[i] to times[i + 1]. Those in the padding take no time.
+// Displacement i lasts from times[i] to times[i + 1]. Those in the padding take no time.
 pub data Motion { times: List<F32>, across: List<F32>, down: List<F32> }
   where across.size >= lanes and down.size == across.size and times.size == across.size + 1
 
@@ -57,10 +57,10 @@ pub fn Motion.of(segment: Segment) -> Motion {
   Motion { times, across, down }
 }
 
-// The movements from `first` up to `end`, which are a whole number of vectors.
+// The displacements from `first` up to `end`, which are a whole number of vectors.
 pub data Span { first: Size, end: Size } where first <= end
 
-// Returns a span that has every movement which overlaps the two times.
+// Returns a span that has every displacement which overlaps the two times.
 pub fn Motion.span(self, from: F32, to: F32) -> Span {
   claim result.end <= @across.size
 
@@ -70,7 +70,7 @@ pub fn Motion.span(self, from: F32, to: F32) -> Span {
   Span { first, end: first + size.round_up(lanes) }
 }
 
-// Returns the sum of the squared movements in a span.
+// Returns the sum of the squared displacements in a span.
 pub simd fn Motion.energy(self, span: Span) -> F32 {
   require span.end <= @across.size
 
@@ -78,7 +78,7 @@ pub simd fn Motion.energy(self, span: Span) -> F32 {
   dot(across, across) + dot(down, down)
 }
 
-// Takes a reach's movement out of this one, or with a weight of -1 puts it back.
+// Takes a reach's motion out of this one, or with a weight of -1 puts it back.
 pub simd fn Motion.subtract(edit self, draft: Draft, weight: F32 = 1.0) {
   Span { first, end } = @span(draft.start(), draft.end())
   (start, rate) = (draft.start(), 1.0 / draft.duration)

@@ -135,7 +135,7 @@ simd fn Window.evaluate(edit self, group: [Draft]) -> F32 {
   charge + dot(@error_across, @error_across) + dot(@error_down, @error_down)
 }
 
-// Fills in a draft's three columns, and takes its movement out of the errors.
+// Fills in a draft's three columns, and takes its displacements out of the errors.
 inline fn trace_draft(
   draft: Draft,
   times: [F32],

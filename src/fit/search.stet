@@ -21,8 +21,8 @@ const least_gain = 0.5
 // explain more than either of them does, and then hides both.
 const usual_duration: F32 = 370.0
 
-// A reach of one step. Its movements over the span are in `shapes`, from `offset` on, and `energy`
-// is the sum of their squares.
+// A reach of one step. Its displacements over the span are in `shapes`, from `offset` on, and
+// `energy` is the sum of their squares.
 data Probe { middle: F32, duration: F32, span: Span, offset: Size, energy: F32 }
 
 // `size` is that of the motion.

@@ -10,7 +10,7 @@ pub spec fn symbols(samples: [Sample], cadence: Cadence) -> [Symbol] {
 }
 
 pub spec fn Cadence.suits(self, samples: [Sample]) -> Bool {
-  is_in_order(samples) and every i in 1..samples.size { gap_before(samples, i) % @unit == 0 }
+  times_are_in_order(samples) and every i in 1..samples.size { gap_before(samples, i) % @unit == 0 }
 }
 
 pub spec fn are_beats_of(beats: [Beat], samples: [Sample]) -> Bool {

@@ -7,10 +7,11 @@ import ./patch { Patch }
 import ./promises { holds, is_no_longer }
 import ./trace { Point, Region, are_in_same_regions }
 
-// A move onto the screen, which has to be within the limit and the leeway, and keep the regions.
-pub data Move { from: Point, screen: Patch, leeway: Leeway, tolerance: Tolerance }
+// A search for the points of the screen that are within the limit and the leeway of `from`, and in
+// the same regions.
+pub data LandingSearch { from: Point, screen: Patch, leeway: Leeway, tolerance: Tolerance }
 
-pub spec fn Move.allows(self, x: Int, y: Int) -> Bool {
+pub spec fn LandingSearch.allows(self, x: Int, y: Int) -> Bool {
   @screen.left <= x <= @screen.right
     and @screen.top <= y <= @screen.bottom
     and is_no_longer(x - @from.x, y - @from.y, @tolerance.error_limit)
@@ -27,7 +28,7 @@ const max_steps = 1 << 35
 data Lead { patch: Patch, regions: List<Region> }
 
 // Whether a point of the patch only has to be within the limit, and agree with the listed regions.
-spec fn Move.is_sound(self, lead: Lead) -> Bool {
+spec fn LandingSearch.is_sound(self, lead: Lead) -> Bool {
   (every region in lead.regions { @tolerance.regions.has(region) }) and every to: Point {
     if lead.patch.has(to) {
       @screen.has(to)
@@ -37,7 +38,7 @@ spec fn Move.is_sound(self, lead: Lead) -> Bool {
   }
 }
 
-spec fn Move.agrees(self, to: Point, regions: [Region]) -> Bool {
+spec fn LandingSearch.agrees(self, to: Point, regions: [Region]) -> Bool {
   every region in regions { holds(region, to.x, to.y) == holds(region, @from.x, @from.y) }
 }
 
@@ -45,7 +46,7 @@ spec fn Move.agrees(self, to: Point, regions: [Region]) -> Bool {
 //
 // If a patch's nearest point is in the wrong regions, the patch is cut in two, and each part keeps
 // only the regions that have an edge in it. So the work hardly depends on the limit.
-pub fn Move.landings(self) -> List<Point> {
+pub fn LandingSearch.landings(self) -> List<Point> {
   claim every to in result { @allows(to.x, to.y) }
   claim if result.size == 0 {
     every to: Point { not @allows(to.x, to.y) }
@@ -96,7 +97,7 @@ pub fn Move.landings(self) -> List<Point> {
 
 // The nearer part comes last, to be searched first, since what's found there may rule out the
 // other.
-fn Move.cut(self, lead: Lead) -> List<Lead> {
+fn LandingSearch.cut(self, lead: Lead) -> List<Lead> {
   require lead.regions.size > 0
   proved require not @agrees(lead.patch.nearest_to(@from), lead.regions)
   claim result.size <= 2
@@ -120,7 +121,7 @@ fn Move.cut(self, lead: Lead) -> List<Lead> {
 }
 
 // Returns none if one of the regions rules out the whole patch.
-fn Move.lead_in(self, patch: Patch, regions: [Region]) -> Lead? {
+fn LandingSearch.lead_in(self, patch: Patch, regions: [Region]) -> Lead? {
   claim if result is some(lead) {
     lead.patch == patch and every region in lead.regions { regions.has(region) }
   }
@@ -143,7 +144,7 @@ fn Move.lead_in(self, patch: Patch, regions: [Region]) -> Lead? {
 }
 
 // The part of the screen that the leeway reaches.
-fn Move.within_leeway(self) -> Patch? {
+fn LandingSearch.within_leeway(self) -> Patch? {
   claim if result is some(patch) { patch.weight() <= max_steps }
 
   (x, y) = (Int(@from.x), Int(@from.y))

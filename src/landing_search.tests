@@ -32,7 +32,13 @@ test "a sample's landings are the nearest of the points that it may be moved to"
     )
 
     least = allowed.map(to => to.squared_distance(from)).min()
-    move = Move { from, screen, leeway: room, tolerance: Tolerance { error_limit, regions } }
-    expect move.landings() == allowed.filter(to => to.squared_distance(from) == least)
+    search = LandingSearch {
+      from,
+      screen,
+      leeway: room,
+      tolerance: Tolerance { error_limit, regions },
+    }
+
+    expect search.landings() == allowed.filter(to => to.squared_distance(from) == least)
   }
 }
