@@ -42,37 +42,3 @@ pub spec fn Aims.follow_rests(self, samples: [Sample]) -> Bool {
     }
   }
 }
-
-spec fn is_moved_well(
-  at: Int,
-  samples: [Sample],
-  moved: [Sample],
-  screen: Patch,
-  settings: Settings,
-) -> Bool {
-  require 0 <= at < samples.size == moved.size
-
-  (was, now) = (samples[at], moved[at])
-  (if rests(samples, at) { rests(moved, at) })
-    and (now == was
-      or (now == Sample { ..was, x: now.x, y: now.y }
-        and not was.is_click
-        and not screen.has(was.point())
-        and screen.has(now.point())
-        and will_do(now.point(), was, settings.error_limit, settings.regions)))
-}
-
-// Whether a sample has to stay off the screen, though it has all the leeway that there is.
-spec fn is_stuck(sample: Sample, samples: [Sample], screen: Patch, settings: Settings) -> Bool {
-  has_click_at(samples, sample.x, sample.y) or every to: Point {
-    not (screen.has(to) and will_do(to, sample, settings.error_limit, settings.regions))
-  }
-}
-
-spec fn is_clicked_from(start: Int, samples: [Sample]) -> Bool {
-  require 0 <= start < samples.size
-  claim if result { has_click_at(samples, samples[start].x, samples[start].y) }
-  decreases samples.size - start
-
-  samples[start].is_click or (rests(samples, start + 1) and is_clicked_from(start + 1, samples))
-}

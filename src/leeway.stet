@@ -23,17 +23,6 @@ pub data Leeway { left: u16 = ample, right: u16 = ample, up: u16 = ample, down: 
 
 pub const no_leeway = Leeway { left: 0, right: 0, up: 0, down: 0 }
 
-// The least leeway that lets a sample get from one point to another, if any does.
-pub fn Leeway.reaching(from: Point, to: Point) -> Leeway {
-  (across, down) = (Int(to.x) - from.x, Int(to.y) - from.y)
-  Leeway {
-    left: at_most(ample, -across),
-    right: at_most(ample, across),
-    up: at_most(ample, -down),
-    down: at_most(ample, down),
-  }
-}
-
 // Narrows one side of a leeway to the room that there is, which is none if that's negative.
 pub fn at_most(side: u16, room: Int) -> u16 { u16(room.clamp(0, side)) }
 

@@ -9,6 +9,7 @@ import ./range_coder { Cost, bit_cost, cost_in }
 import ./reach { Reach, can_be_stored }
 import ./segment { Plan, Segment }
 import ./settings { Settings }
+import ./stays { stays_of }
 import ./timeline { Cadence }
 import ./trace { Sample }
 import ./witness { Witness, lists_only_seen }
@@ -27,8 +28,9 @@ internal fn plan_trial(samples: [Sample], settings: Settings) -> Contents {
     witness.seen_plans_list_only_seen(result, result.segments.size)
   }
 
-  aims = aims_for(samples, settings)
-  segments = segment.split(samples, aims, settings.tolerance())
+  stays = stays_of(samples)
+  aims = aims_for(samples, stays, settings)
+  segments = segment.split(samples, stays, aims, settings.tolerance())
   plans = segments.map(next => plan(next, Witness(next, samples)))
   Contents { samples, settings, aims, cadence: Cadence.of(samples), segments, plans }
 }

@@ -2,7 +2,6 @@ import ../demo/participant { Behavior, Recorder, answers }
 import ./corrections { Tolerance }
 import ./leeway { leeways_for }
 import ./range_coder { Writer }
-import ./stays { stays_of }
 
 fn segment_of(samples: [Sample], error_limit: u16) -> Segment {
   stays = stays_of(samples)

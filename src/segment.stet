@@ -9,8 +9,7 @@ import ./corrections { Grid, Momentum, Target, Tolerance }
 import ./leeway { Leeway }
 import ./range_coder { Cost, Malformed, Meter, Reader, Sink, Symbol, cost_in, max_cost, raw_symbol }
 import ./reach { Reach, can_be_stored }
-import ./stays { Stay, stays_for, stays_of }
-import ./timeline
+import ./stays { Stay }
 import ./trace { Point, Sample, is_clear_of }
 
 part layout/segment
@@ -38,18 +37,11 @@ fn must_be_exact(stays: [Stay], at: Size) -> Bool {
 }
 
 // Cuts a trace into segments. The times have to be in order.
-pub fn split(samples: [Sample], aims: Aims, tolerance: Tolerance) -> List<Segment> {
+pub fn split(samples: [Sample], stays: [Stay], aims: Aims, tolerance: Tolerance) -> List<Segment> {
   from tolerance
-  require aims.samples.size == samples.size
-  claim is_split(
-    result,
-    stays_for(timeline.beats_of(samples)),
-    aims.samples,
-    aims.leeways,
-    tolerance,
-  )
+  require aims.samples.size == samples.size, stays.all(stay => stay.sample < samples.size)
+  claim is_split(result, stays, aims.samples, aims.leeways, tolerance)
 
-  stays = stays_of(samples)
   var segments = List<Segment>(), origin = 0
   while origin + 1 < stays.size {
     invariant origin == targets_in(segments, segments.size) and origin <= max(stays.size - 1, 0)

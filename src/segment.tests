@@ -3,6 +3,7 @@ import ./aims { aims_for }
 import ./leeway { leeways_for }
 import ./range_coder { Writer, bit_cost }
 import ./settings { Settings }
+import ./stays { stays_of }
 
 fn at(ms: Int, x: Int, is_click: Bool = false) -> Sample {
   Sample { time: ms * 1000, x: i32(x), y: 0, is_click }
@@ -51,7 +52,8 @@ test "no segment lasts more than six seconds, on any clock" (seed: u16) {
   }
 
   settings = Settings { error_limit: 2, regions: [] }
-  for next in split(samples, aims_for(samples, settings), settings.tolerance()) {
+  stays = stays_of(samples)
+  for next in split(samples, stays, aims_for(samples, stays, settings), settings.tolerance()) {
     expect next.times[next.targets.size] <= 6e6
   }
 }

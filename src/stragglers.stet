@@ -15,7 +15,7 @@ const max_sweeps = 64
 // `path` has one sample for each stay, and `goals` the points that it may go to, best first. A turn
 // may not have any. Returns where each stay landed, or none if it's to be left where it is.
 pub fn land(path: [Sample], goals: [List<Point>], size: TurnSize) -> List<Point?> {
-  require 0 < path.size == goals.size
+  require path.size == goals.size
   claim result.size == path.size
   claim every at in 0..path.size {
     if result[at] is some(to) { goals[at].has(to) }
@@ -54,9 +54,9 @@ spec fn have_landed_at_goals(visits: [Visit], goals: [List<Point>]) -> Bool {
 
 // Finds the turns, and what lies before each stay, which the first sweep needs as it goes backward.
 fn survey(path: [Sample], size: TurnSize) -> List<Visit> {
-  require path.size > 0
   claim result.size == path.size and every visit in result { not visit.has_landed }
 
+  if path.is_empty() { return [] }
   var visits = path.map(sample => Visit { point: sample.point() })
   for axis, forward in [Heading.right, Heading.down] {
     for leg in turning.legs(path, forward, size)[1..] {

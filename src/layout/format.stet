@@ -30,7 +30,7 @@ pub spec fn Contents.is_restored_by(self, trial: Trial) -> Bool {
 
 // Whether the aims, the cadence and the segments are the samples', and the plans can be stored.
 pub spec fn Contents.is_consistent(self) -> Bool {
-  @aims == aims_for(@samples, @settings)
+  @aims == aims_for(@samples, @stays(), @settings)
     and @cadence.suits(@samples)
     and is_split(@segments, @stays(), @aims.samples, @aims.leeways, @settings.tolerance())
     and every plan in @plans { can_be_stored(plan.reaches) }
@@ -207,7 +207,7 @@ proof fn stays_stand_for_samples(
     every k in 0..points.size { contents.allows(k, points[k]) }
   require is_filled_in(restored, beats_of(contents.samples), contents.stays(), points, held)
   require restored.size == contents.samples.size
-  require contents.aims == aims_for(contents.samples, contents.settings)
+  require contents.aims == aims_for(contents.samples, contents.stays(), contents.settings)
   claim is_kept(contents.samples, restored, contents.settings)
 
   spec (samples, aims, stays) = (contents.samples, contents.aims, contents.stays())
