@@ -22,7 +22,7 @@ import ./numbers { get_once, once_symbols, put_once }
 import ./promises { holds, is_no_longer, marks_rests, rests }
 import ./range_coder { Malformed, Reader, Sink, Symbol, Writer, cost_in, raw_symbol, spells }
 import ./reach { Reach, can_be_stored }
-import ./segment { Plan, Segment, is_at, is_split, targets_in }
+import ./segment { Piece, Plan, Segment, is_at, is_split, targets_in }
 import ./settings { Settings }
 import ./stays { Stay, end_of, is_stay_of, stays_for, stays_in }
 import ./timeline { Beat, Cadence, beat_of, beats_of }
@@ -322,6 +322,7 @@ fn read_segment(
         and sent.segments[done].is_timed_by(
           stays[origin..origin + sent.segments[done].targets.size + 1]
         )
+        and sent.segments[done].piece == Piece.of(stays, origin, sent.segments[done].targets.size)
         and sent.segments[done].origin == points[origin]
         and sent.segments[done].tolerance == sent.settings.tolerance()
         and can_be_stored(sent.plans[done].reaches)
@@ -433,19 +434,6 @@ fn get_segment_size(edit reader: Reader, stays_left: Size) -> Size fails Malform
   extra = get_once(edit reader, usual_count_width)
   if extra >= u64(stays_left - 1) { fail Malformed {} }
   Int(extra) + 1
-}
-
-// Where a segment is on the samples' clock. `start` is the time of its first target.
-pub data Piece { start: Int, cut_before: Int?, cut_after: Int? }
-
-fn Piece.of(stays: [Stay], origin: Size, size: Size) -> Piece {
-  require size > 0, origin + size < stays.size
-
-  Piece {
-    start: stays[origin + 1].time,
-    cut_before: if origin > 0 { stays[origin].time } else { none },
-    cut_after: if origin + size < stays.size - 1 { stays[origin + size].time } else { none },
-  }
 }
 
 fn movements_of(reaches: [Reach], piece: Piece, step: Step) -> List<Movement> {

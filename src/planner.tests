@@ -1,12 +1,6 @@
 import ../demo/participant { Behavior, Recorder, answers }
-import ./corrections { Tolerance }
-import ./leeway { leeways_for }
+import ./segment_helpers { segment_of }
 import ./range_coder { Writer }
-
-fn segment_of(samples: [Sample], error_limit: u16) -> Segment {
-  stays = stays_of(samples)
-  Segment(stays, samples, leeways_for(samples, 0), Tolerance { error_limit, regions: answers })
-}
 
 // Measures with the real coder and not the meter. 16 copies turn a bit into two bytes.
 fn size_of(segment: Segment, plan: Plan) -> Int {
@@ -24,7 +18,7 @@ test "a trial is larger without any one of its reaches, or without them all" (
 ) {
   set_time_limit(120s)
   samples = participant.trial(seed, behavior, Recorder { lag: 0.0 })
-  trial = segment_of(samples, limit)
+  trial = segment_of(samples, limit, answers)
   chosen = plan(trial, Witness(trial, samples))
   size = size_of(trial, chosen)
   for i in 0..chosen.reaches.size {
@@ -46,5 +40,5 @@ test "a reach that pays is kept, and one that's idle or harmful is dropped" {
   drafts = [(393_216.0, 300.0), (500_000.0, 40.0), (5_000_000.0, 9.0)]
   proposed = drafts.filter_map(draft => Reach.rounded(draft.0, 786_432.0, draft.1, 0.0))
   expect proposed.size == 3
-  expect keep_paying(segment_of(samples, 2), proposed).reaches == proposed[..1]
+  expect keep_paying(segment_of(samples, 2, answers), proposed).reaches == proposed[..1]
 }

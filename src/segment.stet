@@ -47,9 +47,8 @@ pub fn split(samples: [Sample], stays: [Stay], aims: Aims, tolerance: Tolerance)
     invariant origin == targets_in(segments, segments.size) and origin <= max(stays.size - 1, 0)
 
     size = next_size(stays[origin..], samples)
-    next = Segment(stays[origin..origin + size + 1], aims.samples, aims.leeways, tolerance)
-
-    segments.push(next)
+    (piece, covered) = (Piece.of(stays, origin, size), stays[origin..origin + size + 1])
+    segments.push(Segment(piece, covered, aims.samples, aims.leeways, tolerance))
     origin += size
   }
 
@@ -78,17 +77,32 @@ fn next_size(stays: [Stay], samples: [Sample]) -> Size {
   cut
 }
 
-// `start` is the first target's time on the samples' clock. `times` has the origin's and then each
-// target's, in microseconds from that.
+// Where a segment is on the samples' clock. `start` is the time of its first target, and the cuts
+// are where it meets the segments on each side.
+pub data Piece { start: Int, cut_before: Int?, cut_after: Int? }
+
+// For the segment that has the `size` stays after `origin`, out of all of a trace's.
+pub fn Piece.of(stays: [Stay], origin: Size, size: Size) -> Piece {
+  require size > 0, origin + size < stays.size
+
+  Piece {
+    start: stays[origin + 1].time,
+    cut_before: if origin > 0 { stays[origin].time } else { none },
+    cut_after: if origin + size < stays.size - 1 { stays[origin + size].time } else { none },
+  }
+}
+
+// `times` has the origin's and then each target's, in microseconds from the piece's start.
 pub data Segment {
   origin: Point,
-  start: Int,
+  piece: Piece,
   times: List<F64>,
   targets: List<Target>,
   tolerance: Tolerance,
 } where targets.size > 0 and times.size == targets.size + 1
 
 pub fn Segment.new(
+  piece: Piece,
   stays: [Stay],
   samples: [Sample],
   leeways: [Leeway],
@@ -97,7 +111,7 @@ pub fn Segment.new(
   from tolerance
   require stays.size >= 2, leeways.size == samples.size
   require stays.all(stay => stay.sample < samples.size)
-  claim result.is_of(stays, samples, leeways, tolerance)
+  claim result.piece == piece and result.is_of(stays, samples, leeways, tolerance)
 
   targets = List.filled_by(stays.size - 1, i => {
     at = stays[i + 1].sample
@@ -109,7 +123,7 @@ pub fn Segment.new(
 
   Segment {
     origin: samples[stays[0].sample].point(),
-    start: stays[1].time,
+    piece,
     times: times_of(stays),
     targets,
     tolerance,

@@ -1,6 +1,6 @@
 import random
 import ./aims { aims_for }
-import ./leeway { leeways_for }
+import ./segment_helpers { segment_of }
 import ./range_coder { Writer, bit_cost }
 import ./settings { Settings }
 import ./stays { stays_of }
@@ -26,8 +26,7 @@ test "the right reach makes a segment smaller, and it reads back" {
   })
 
   stays = stays_of(samples)
-  segment =
-    Segment(stays, samples, leeways_for(samples, 0), Tolerance { error_limit: 2, regions: [] })
+  segment = segment_of(samples, 2)
   middle = 262_144.0 + 16_000.0 - F64(stays[1].time)
   right = Reach.rounded(middle, 524_288.0, 200.0, 0.0) else panic("it's in range")
   plan = Plan { reaches: [right], momentum: :hold }

@@ -2,10 +2,10 @@
 // lopsided stroke well, and the one that goes backward would be read as a change of mind.
 
 import ./corrections { Step }
-import ./format { Contents, Piece, movement_of }
+import ./format { Contents, movement_of }
 import ./promises { gone_with, is_seen }
 import ./reach { Reach }
-import ./segment { Segment }
+import ./segment { Piece, Segment }
 import ./timeline { times_are_in_order }
 import ./trace { Sample }
 
@@ -13,12 +13,10 @@ import ./trace { Sample }
 // into movements.
 pub data Witness { samples: [Sample], piece: Piece, step: Step }
 
-// A movement's cuts have no bearing on its time, so they're left out.
 pub fn Witness.new(segment: Segment, samples: [Sample]) -> Witness {
   from samples
 
-  piece = Piece { start: segment.start, cut_before: none, cut_after: none }
-  Witness { samples, piece, step: segment.grid().step() }
+  Witness { samples, piece: segment.piece, step: segment.grid().step() }
 }
 
 pub spec fn Witness.saw_all(self, reaches: [Reach]) -> Bool {
@@ -88,19 +86,5 @@ pub proof fn seen_plans_list_only_seen(contents: Contents, count: Int) {
   claim lists_only_seen(contents, count)
   decreases count
 
-  if count > 0 {
-    seen_plans_list_only_seen(contents, count - 1)
-    spec (last, samples) = (contents.segments[count - 1], contents.samples)
-    spec piece = contents.piece(count - 1)
-    prove every reach in contents.plans[count - 1].reaches {
-      is_seen(movement_of(reach, piece, last.grid().step()), samples)
-    } by {
-      cuts_have_no_bearing(reach, Witness(last, samples).piece, piece, last.grid().step(), samples)
-    }
-  }
-}
-
-proof fn cuts_have_no_bearing(reach: Reach, a: Piece, b: Piece, step: Step, samples: [Sample]) {
-  require a.start == b.start, is_seen(movement_of(reach, a, step), samples)
-  claim is_seen(movement_of(reach, b, step), samples)
+  if count > 0 { seen_plans_list_only_seen(contents, count - 1) }
 }

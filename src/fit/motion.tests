@@ -1,17 +1,10 @@
-import ../corrections { Tolerance }
-import ../leeway { leeways_for }
-import ../stays { Stay }
+import ../segment_helpers { segment_of }
 import ../trace { Sample }
 import ./helpers { motion_of }
 
 test "a fast mouse is thinned to knots, which cover its whole distance" {
   samples = List.filled_by(30, i => Sample { time: i * 1000, x: i32(3 * i), y: 0 })
-  stays = List.filled_by(30, i => Stay { sample: i, time: i * 1000, has_click: false })
-  motion = Motion.of(Segment(stays, samples, leeways_for(samples, 0), Tolerance {
-    error_limit: 2,
-    regions: [],
-  }))
-
+  motion = Motion.of(segment_of(samples, 2))
   expect motion.times[..5] == [-1.0, 11.0, 23.0, 28.0, 28.0]
   expect motion.across[..4] == [12.0, 12.0, 5.0, 0.0]
 }

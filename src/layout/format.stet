@@ -41,15 +41,8 @@ pub spec fn Contents.movements(self, count: Int) -> [Movement] {
   require 0 <= count <= @segments.size, @is_consistent()
 
   if count == 0 { return [] }
-  step = @segments[count - 1].grid().step()
-  @movements(count - 1) + movements_of(@plans[count - 1].reaches, @piece(count - 1), step)
-}
-
-pub spec fn Contents.piece(self, at: Int) -> Piece {
-  require 0 <= at < @segments.size, @is_consistent()
-  claim result.start == @segments[at].start
-
-  Piece.of(@stays(), targets_in(@segments, at), @segments[at].targets.size)
+  last = @segments[count - 1]
+  @movements(count - 1) + movements_of(@plans[count - 1].reaches, last.piece, last.grid().step())
 }
 
 spec fn Contents.stays(self) -> [Stay] { stays_for(beats_of(@samples)) }
@@ -143,6 +136,7 @@ proof fn next_segment(contents: Contents, at: Int) {
     end = origin + next.targets.size + 1
     end <= stays.size
       and (end == stays.size) == (at == contents.segments.size - 1)
+      and next.piece == Piece.of(stays, origin, next.targets.size)
       and next.is_of(
         stays[origin..end],
         contents.aims.samples,

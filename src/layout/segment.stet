@@ -38,6 +38,7 @@ pub spec fn Segment.is_cut_at(
   opaque
   0 <= origin
     and origin + @targets.size < stays.size
+    and @piece == Piece.of(stays, origin, @targets.size)
     and @is_of(stays[origin..origin + @targets.size + 1], samples, leeways, tolerance)
 }
 
@@ -51,7 +52,6 @@ pub spec fn Segment.is_of(
   @is_timed_by(stays)
     and leeways.size == samples.size
     and @tolerance == tolerance
-    and @start == stays[1].time
     and is_at(@origin, stays[0], samples)
     and every k in 0..@targets.size {
       is_at(@targets[k].point, stays[k + 1], samples)
