@@ -2,8 +2,8 @@ import codec
 import crc
 import math { tau }
 import random
-import ./demo/participant { Behavior, Recorder, answers }
-import ./tests/helpers { expect_turns_kept, through }
+import ./demo/participant { Behavior, Recorder, answers, whole }
+import ./tests/helpers { Nudge, at, expect_turns_kept, through }
 
 // The rules in the spec's words. This shares nothing with the encoder's own check.
 fn expect_rules(
@@ -44,10 +44,6 @@ fn past_edges(screen: Rectangle?, sample: Sample) -> [Int; 4] {
   [max(-x, 0), max(x + 1 - box.width, 0), max(-y, 0), max(y + 1 - box.height, 0)]
 }
 
-fn at(ms: Int, x: Int, y: Int, is_click: Bool = false) -> Sample {
-  Sample { time: ms * 1000, x: i32(x), y: i32(y), is_click }
-}
-
 test "any samples in order keep the rules" (
   samples: List<Sample>,
   limit: u16,
@@ -59,7 +55,6 @@ test "any samples in order keep the rules" (
   _ = expect_rules(sorted, limit, regions, each(0, turn_size), each(none, screen))
 }
 
-type Nudge = Int where -4 <= it <= 4
 type SmallLimit = u16 where it <= 9
 
 // Small steps among small regions, so that most samples are near an edge.
@@ -217,8 +212,6 @@ test "a slow start isn't taken for a hesitation, and a real one keeps its length
   expect decode(encode(samples, 2, [])).is_rest
     == [false, false, false, false, false, true, true, false, false]
 }
-
-fn whole(value: F64) -> Int { value.round().to_int() else panic("it's finite") }
 
 // Samples these movements exactly, at 125 Hz.
 fn trace_of(movements: [Movement], ms: Int) -> List<Sample> {

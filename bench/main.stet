@@ -1,12 +1,12 @@
 // Measures size and speed on made-up trials from several kinds of recorder.
 
 import reach_coder
-import ../demo/participant { Behavior, Recorder, answers }
+import ../demo/participant { Recorder, answers, at_1000_hz, at_100_hz_with_rests, at_60_hz }
 
 const trial_count = 1000
 
 fn measure(name: Str, recorder: Recorder, error_limit: u16, turn_size: u16 = 0) {
-  trials = List.filled_by(trial_count, i => participant.trial(i, Behavior.all[i % 3], recorder))
+  trials = List.filled_by(trial_count, i => participant.nth_trial(i, recorder))
 
   start = Clock.monotonic()
   stored = trials.map(samples => reach_coder.encode(samples, error_limit, answers, turn_size))
@@ -37,19 +37,16 @@ fn main() {
   print_row("each trial", [
     "limit", "turn size", "samples", "bytes", "movements", "encode us", "decode us",
   ])
-  for limit in [0, 1, 2, 5] { measure("60 Hz", Recorder {}, u16(limit)) }
+  for limit in [0, 1, 2, 5] { measure("60 Hz", at_60_hz, u16(limit)) }
   measure("60 Hz, uneven", Recorder { lag: 8000.0 }, 2)
   measure("60 Hz, strong tremor", Recorder { tremor: 3.0 }, 2)
-
-  with_rests = Recorder { interval: 10_000.0, reports_rests: true }
-  fast = Recorder { interval: 1000.0, clock_unit: 100, lag: 100.0 }
-  measure("100 Hz, with rests", with_rests, 2)
-  measure("1000 Hz", fast, 2)
+  measure("100 Hz, with rests", at_100_hz_with_rests, 2)
+  measure("1000 Hz", at_1000_hz, 2)
 
   for (name, recorder) in [
-    ("60 Hz", Recorder {}),
-    ("100 Hz, with rests", with_rests),
-    ("1000 Hz", fast),
+    ("60 Hz", at_60_hz),
+    ("100 Hz, with rests", at_100_hz_with_rests),
+    ("1000 Hz", at_1000_hz),
   ] {
     for turn_size in [10, 5, 3, 1] { measure(name, recorder, 2, u16(turn_size)) }
     for turn_size in [0, 10, 1] { measure(name, recorder, 5, u16(turn_size)) }

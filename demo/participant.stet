@@ -23,6 +23,11 @@ pub data Recorder {
   reports_rests: Bool = false,
 }
 
+// The recorders of README.md's tables.
+pub const at_60_hz = Recorder {}
+pub const at_100_hz_with_rests = Recorder { interval: 10_000.0, reports_rests: true }
+pub const at_1000_hz = Recorder { interval: 1000.0, clock_unit: 100, lag: 100.0 }
+
 pub type Behavior = decides | hesitates | changes_mind
 
 data Spot { x: F64, y: F64 }
@@ -61,7 +66,12 @@ pub fn trial(seed: Int, behavior: Behavior, recorder: Recorder = Recorder {}) ->
   samples
 }
 
-fn whole(value: F64) -> Int { value.round().to_int() else panic("it's finite") }
+// One of a series of trials, which takes each behavior in turn.
+pub fn nth_trial(n: Int, recorder: Recorder) -> List<Sample> {
+  trial(n, Behavior.all[n % 3], recorder)
+}
+
+pub fn whole(value: F64) -> Int { value.round().to_int() else panic("it's finite") }
 
 fn between(edit rng: Rng, low: F64, high: F64) -> F64 { low + (high - low) * rng.float() }
 

@@ -1,5 +1,5 @@
 import random
-import ../demo/participant { Behavior, Recorder, answers }
+import ../demo/participant { Behavior, Recorder, answers, at_1000_hz, at_60_hz }
 import ../reach_coder
 import ./corrections { Momentum }
 import ./planner
@@ -165,7 +165,7 @@ test "so does one that keeps its turns" (seed: u16, behavior: Behavior, limit: S
 
 test "so does a trace of several segments, from a slow or a fast mouse" {
   set_time_limit(120s)
-  recorder = each(Recorder {}, Recorder { interval: 1000.0, clock_unit: 100, lag: 100.0 })
+  recorder = each(at_60_hz, at_1000_hz)
   (limit, turn_size) = (u16(each(2, 5)), u16(each(0, 3)))
   (movements, segments) = expect_movements_pay(session(3, recorder), limit, turn_size)
   expect movements >= 5 and segments >= 2

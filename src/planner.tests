@@ -1,4 +1,4 @@
-import ../demo/participant { Behavior, Recorder, answers }
+import ../demo/participant { Behavior, Recorder, answers, whole }
 import ./segment_helpers { segment_of }
 import ./range_coder { Writer }
 
@@ -34,7 +34,7 @@ test "a trial is larger without any one of its reaches, or without them all" (
 test "a reach that pays is kept, and one that's idle or harmful is dropped" {
   samples = List.filled_by(50, i => {
     x = 900.0 * reach.progress(F64(i - 1) * 16_000.0 / 786_432.0) + F64(min(i, 1))
-    Sample { time: i * 16_000, x: i32(x.round().to_int() else panic("it's finite")), y: 500 }
+    Sample { time: i * 16_000, x: i32(whole(x)), y: 500 }
   })
 
   drafts = [(393_216.0, 300.0), (500_000.0, 40.0), (5_000_000.0, 9.0)]

@@ -1,28 +1,26 @@
 import random
+import ../demo/participant { whole }
+import ../tests/helpers { at }
 import ./aims { aims_for }
 import ./segment_helpers { segment_of }
 import ./range_coder { Writer, bit_cost }
 import ./settings { Settings }
 import ./stays { stays_of }
 
-fn at(ms: Int, x: Int, is_click: Bool = false) -> Sample {
-  Sample { time: ms * 1000, x: i32(x), y: 0, is_click }
-}
-
 test "a short trial is one segment, however long the wait before it moves" {
-  samples = [at(0, 0), at(60_000, 1), at(63_000, 2), at(66_000, 3)]
+  samples = [at(0, 0, 0), at(60_000, 1, 0), at(63_000, 2, 0), at(66_000, 3, 0)]
   expect next_size(stays_of(samples), samples) == 3
 }
 
 test "a long trace is cut where it's slowest" {
-  samples = List.filled_by(100, i => at(i * 100, i * 10 - if i > 45 { 9 } else { 0 }))
+  samples = List.filled_by(100, i => at(i * 100, i * 10 - if i > 45 { 9 } else { 0 }, 0))
   expect next_size(stays_of(samples), samples) == 45
 }
 
 test "the right reach makes a segment smaller, and it reads back" {
   samples = List.filled_by(42, i => {
     share = reach.progress(F64(i - 1) * 16_000.0 / 524_288.0)
-    at(i * 16, (600.0 * share).round().to_int() else panic("it's finite"))
+    at(i * 16, whole(600.0 * share), 0)
   })
 
   stays = stays_of(samples)
@@ -47,7 +45,7 @@ test "no segment lasts more than six seconds, on any clock" (seed: u16) {
   var rng = random.new(seed), samples = List<Sample>(), ms = 0
   for _ in 0..200 {
     ms += rng.below(1 << rng.below(14))
-    samples.push(at(ms, rng.below(4)))
+    samples.push(at(ms, rng.below(4), 0))
   }
 
   settings = Settings { error_limit: 2, regions: [] }

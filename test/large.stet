@@ -2,7 +2,8 @@
 
 import random { Rng }
 import reach_coder { Rectangle, Region, Sample }
-import ../demo/participant { Behavior, Recorder, answers }
+import ../demo/participant { Recorder, answers, at_60_hz }
+import ../tests/edges { is_on }
 
 // Returns the number of bytes that were stored.
 fn round_trip(
@@ -46,11 +47,6 @@ fn round_trip(
   bytes.size
 }
 
-fn is_on(screen: Rectangle, sample: Sample) -> Bool {
-  0 <= Int(sample.x) - screen.left < screen.width
-    and 0 <= Int(sample.y) - screen.top < screen.height
-}
-
 fn check_turns(name: Str, samples: [Sample], restored: [Sample], turn_size: u16) {
   for times in [1, 2, 7, 100] {
     size = u16.of(Int(turn_size) * times) else return
@@ -79,7 +75,7 @@ fn report(
 fn session(recorder: Recorder, minutes: Int) -> List<Sample> {
   var samples = List<Sample>(), start = 0, seed = 0
   while start < minutes * 60_000_000 {
-    for sample in participant.trial(seed, Behavior.all[seed % 3], recorder) {
+    for sample in participant.nth_trial(seed, recorder) {
       samples.push(Sample { ..sample, time: start + sample.time })
     }
 
@@ -110,7 +106,7 @@ fn odd_trace(edit rng: Rng) -> List<Sample> {
 fn on_screen(value: F64) -> i32 { i32(value.to_int_clamped(i32.min_value(), i32.max_value())) }
 
 fn main() {
-  report("an hour at 60 Hz", session(Recorder {}, 60), 100_000)
+  report("an hour at 60 Hz", session(at_60_hz, 60), 100_000)
   fast = session(Recorder { interval: 1000.0, lag: 100.0 }, 60)
   report("an hour at 1000 Hz", fast, 350_000)
   report("the same, with its turns", fast, 350_000, turn_size: 10)

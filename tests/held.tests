@@ -2,29 +2,24 @@
 
 import random { Rng }
 import reach_coder { Pause, Point, Rectangle, Region, Sample, decode, encode, pauses, turns }
-import ./helpers { expect_turns_kept, listed, through }
+import ./edges { is_on }
+import ./helpers { expect_turns_kept, listed, monitor, positions, restored_on, through }
 
-const monitor = Rectangle { left: 0, top: 0, width: 800, height: 600 }
-
-fn restored(samples: [Sample], turn_size: u16) -> List<Sample> {
-  back = decode(encode(samples, 2, [], turn_size, monitor)).samples
+fn restored_with_turns(samples: [Sample], turn_size: u16) -> List<Sample> {
+  back = restored_on(monitor, samples, 2, [], turn_size)
   expect_turns_kept(samples, back, turn_size)
   back
 }
 
-fn positions(samples: [Sample]) -> List<(Int, Int)> {
-  samples.map(sample => (Int(sample.x), Int(sample.y)))
-}
-
 test "the first sample lands, though a turn and the last one have to stay off" {
-  back = restored(through([(-1, 20), (100, -1), (200, 300), (300, -1)]), 10)
+  back = restored_with_turns(through([(-1, 20), (100, -1), (200, 300), (300, -1)]), 10)
   expect positions(back) == [(0, 20), (100, -1), (200, 300), (300, -1)]
 }
 
 const along_top = [(0, 300), (10, -2), (20, -2), (30, -2), (40, -2), (50, -2)].list()
 
 test "a slide lands from its end back to the turn, though the last sample has to stay off" {
-  back = restored(through(along_top + [(60, 300), (70, -1)]), 3)
+  back = restored_with_turns(through(along_top + [(60, 300), (70, -1)]), 3)
   expect positions(back)[2..6] == [(20, 0), (30, 0), (40, 0), (50, 0)]
   expect back[1].y < 0 and back[7].y < 0
 }
@@ -32,7 +27,7 @@ test "a slide lands from its end back to the turn, though the last sample has to
 test "a click in a slide holds only the samples before it" {
   var samples = through(along_top + [(60, -2), (70, 300)])
   samples[3].is_click = true
-  back = restored(samples, 2)
+  back = restored_with_turns(samples, 2)
   expect positions(back)[4..7] == [(40, 0), (50, 0), (60, 0)]
   expect back[1..4].all(sample => sample.y < 0) and listed(back, 2) == "1 down"
 }
@@ -49,14 +44,12 @@ test "a rest in a slide lands as one, and is still the only pause" {
 test "a turn of a size above 65,535 holds the ends off the screen" {
   samples = through([(10, -1), (20, 100_000), (30, -1)])
   tall = Rectangle { ..monitor, height: 200_000 }
-  expect decode(encode(samples, 2, [], 10, tall)).samples == samples
+  expect restored_on(tall, samples, 2, [], 10) == samples
 }
 
 // The tests below check rule 10 of NOTES.md, by trying every point and every size.
 
 const small = Rectangle { left: 0, top: 0, width: 8, height: 6 }
-
-fn is_on(point: Point) -> Bool { Region.rectangle(small).has(point) }
 
 fn nearest_allowed(from: Point, limit: u16, regions: [Region]) -> List<Point> {
   allowed = List
@@ -84,16 +77,16 @@ fn has_same_turns(samples: [Sample], moved: [Sample], turn_size: u16) -> Bool {
 }
 
 fn expect_none_held_needlessly(samples: [Sample], limit: u16, regions: [Region], turn_size: u16) {
-  back = decode(encode(samples, limit, regions, turn_size, small)).samples
+  back = restored_on(small, samples, limit, regions, turn_size)
   expect has_same_turns(samples, back, turn_size)
 
   landed = List.filled_by(samples.size, i => {
-    if is_on(back[i].point()) and not is_on(samples[i].point()) { back[i] } else { samples[i] }
+    if is_on(small, back[i]) and not is_on(small, samples[i]) { back[i] } else { samples[i] }
   })
 
   var start = 0
   for stay in samples.chunks_by(sample => sample.point()) {
-    if not is_on(back[start].point()) and not stay.any(sample => sample.is_click) {
+    if not is_on(small, back[start]) and not stay.any(sample => sample.is_click) {
       for to in nearest_allowed(stay[0].point(), limit, regions) {
         var tried = copy landed
         for edit sample in tried[start..start + stay.size] { (sample.x, sample.y) = (to.x, to.y) }

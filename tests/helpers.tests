@@ -1,4 +1,8 @@
-import reach_coder { Movement, Sample, turns }
+import reach_coder { Movement, Rectangle, Region, Sample, decode, encode, turns }
+
+pub fn at(ms: Int, x: Int, y: Int, is_click: Bool = false) -> Sample {
+  Sample { time: ms * 1000, x: i32(x), y: i32(y), is_click }
+}
 
 // Samples that are 10 ms apart.
 pub fn through(positions: [(Int, Int)]) -> List<Sample> {
@@ -10,6 +14,10 @@ pub fn through(positions: [(Int, Int)]) -> List<Sample> {
 }
 
 pub fn along_x(xs: [Int]) -> List<Sample> { through(xs.map(x => (x, 0))) }
+
+pub fn positions(samples: [Sample]) -> List<(Int, Int)> {
+  samples.map(sample => (Int(sample.x), Int(sample.y)))
+}
 
 pub type Nudge = Int where -4 <= it <= 4
 
@@ -24,7 +32,19 @@ pub fn walk(steps: [(Nudge, Nudge)]) -> List<Sample> {
   through(positions)
 }
 
-// The turns as the ticket writes them, such as "1 left, 4 right".
+pub const monitor = Rectangle { left: 0, top: 0, width: 800, height: 600 }
+
+pub fn restored_on(
+  screen: Rectangle,
+  samples: [Sample],
+  error_limit: u16,
+  regions: [Region] = [],
+  turn_size: u16 = 0,
+) -> List<Sample> {
+  decode(encode(samples, error_limit, regions, turn_size, screen)).samples
+}
+
+// The turns in short, such as "1 left, 4 right".
 pub fn listed(samples: [Sample], size: u16) -> Text {
   turns(samples, size).map(turn => "{turn.sample} {turn.heading.name}").join(", ")
 }

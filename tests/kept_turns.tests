@@ -1,6 +1,6 @@
 import codec
 import reach_coder { Sample, Trial, decode, encode, pauses }
-import ../demo/participant { Behavior, Recorder, answers }
+import ../demo/participant { answers, at_1000_hz, at_100_hz_with_rests, at_60_hz }
 import ./helpers { Nudge, along_x, expect_turns_kept, listed, walk }
 
 fn stored(samples: [Sample], error_limit: u16, turn_size: u16) -> Trial {
@@ -64,21 +64,10 @@ test "a walk keeps its turns, in one piece or in many" (
   expect_turns_kept(samples, stored(samples, limit, size).samples, size)
 }
 
-// The recorders of README.md's table.
-const recorders = [
-  Recorder {},
-  Recorder { interval: 10_000.0, reports_rests: true },
-  Recorder { interval: 1000.0, clock_unit: 100, lag: 100.0 },
-]
-
-fn made_up(seed: Int, recorder: Recorder) -> List<Sample> {
-  participant.trial(seed, Behavior.all[seed % 3], recorder)
-}
-
 test "a turn size of 10 takes at most 15% more bytes, with a limit of 2" {
   set_time_limit(120s)
-  recorder = each(recorders)
-  trials = List.filled_by(90, seed => made_up(seed, recorder))
+  recorder = each(at_60_hz, at_100_hz_with_rests, at_1000_hz)
+  trials = List.filled_by(90, seed => participant.nth_trial(seed, recorder))
   plain = trials.sum(samples => encode(samples, 2, answers).size)
   expect 100 * trials.sum(samples => encode(samples, 2, answers, 10).size) <= 115 * plain
 }

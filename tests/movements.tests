@@ -1,25 +1,23 @@
 import math { tau }
 import random
 import reach_coder { Movement, Rectangle, Sample, decode, encode }
-import ../demo/participant { Behavior, Recorder, answers }
-import ./helpers { goes_its_way }
+import ../demo/participant { Behavior, Recorder, answers, whole }
+import ./helpers { goes_its_way, monitor }
 
 fn smooth(phase: F64) -> F64 {
   u = phase.clamp(0.0, 1.0)
   10.0 * u.powi(3) - 15.0 * u.powi(4) + 6.0 * u.powi(5)
 }
 
-fn whole(value: F64) -> i32 { i32(value.round().to_int() else panic("it's finite")) }
-
-fn at_60_hz(i: Int, x: F64, y: F64) -> Sample {
-  Sample { time: i * 16_667, x: whole(x), y: whole(y) }
+fn frame(i: Int, x: F64, y: F64) -> Sample {
+  Sample { time: i * 16_667, x: i32(whole(x)), y: i32(whole(y)) }
 }
 
 fn listed_for(samples: [Sample]) -> List<Movement> { decode(encode(samples, 2, [])).movements }
 
 test "a stroke to the right that speeds up faster than it slows down has no movement to the left" {
   samples = List.filled_by(69, i => {
-    at_60_hz(i, 100.0 + 800.0 * smooth((F64(max(i - 10, 0)) / 48.0).pow(0.8)), 300.0)
+    frame(i, 100.0 + 800.0 * smooth((F64(max(i - 10, 0)) / 48.0).pow(0.8)), 300.0)
   })
 
   expect samples[11..16].map(sample => sample.x) == [101, 103, 109, 117, 127]
@@ -31,7 +29,7 @@ test "a stroke to the right that speeds up faster than it slows down has no move
 test "a real change of mind is listed as its two movements" {
   found = listed_for(List.filled_by(80, i => {
     (a, b) = (smooth(F64(i - 12) / 30.0), smooth(F64(i - 33) / 36.0))
-    at_60_hz(i, 960.0 - 300.0 * a + 900.0 * b, 1000.0 - 400.0 * a - 200.0 * b)
+    frame(i, 960.0 - 300.0 * a + 900.0 * b, 1000.0 - 400.0 * a - 200.0 * b)
   }))
 
   expect found.size == 2
@@ -51,7 +49,7 @@ fn lopsided_strokes(seed: u16) -> List<Sample> {
     (across, down) = (length * angle.cos(), length * angle.sin())
     for i in 0..count + rng.below(30) {
       share = smooth((F64(i) / F64(count)).pow(skew))
-      sample = at_60_hz(samples.size, x + across * share, y + down * share)
+      sample = frame(samples.size, x + across * share, y + down * share)
       samples.push(Sample { ..sample, time: sample.time / tick * tick })
     }
 
@@ -71,7 +69,7 @@ test "the pointer was seen to go the way of each movement of lopsided strokes" (
 ) {
   set_time_limit(120s)
   samples = lopsided_strokes(seed)
-  screen = Rectangle { left: 0, top: 0, width: if has_screen { 800 } else { 0 }, height: 600 }
+  screen = if has_screen { monitor } else { Rectangle { ..monitor, width: 0 } }
   for movement in decode(encode(samples, limit, [], turn_size, screen)).movements {
     expect goes_its_way(samples, movement)
   }

@@ -1,5 +1,6 @@
 import codec
-import reach_coder { Pause, Rectangle, Sample, Trial, decode, encode, pauses }
+import reach_coder { Sample, Trial, decode, encode, pauses }
+import ./helpers { monitor }
 
 fn stored(moments: [(Int, i32)], error_limit: u16) -> Trial {
   decode(encode(moments.map(((time, x)) => Sample { time, x, y: 0 }), error_limit, []))
@@ -54,11 +55,10 @@ test "a restored trial that's stored again has a pause that the recording didn't
 
 test "moving samples onto the screen by hand makes a pause, and passing the screen doesn't" {
   samples = every_50_ms([20, 0, -1, -2, -1, 0, 20].map(y => (i32(100), i32(y))))
-  screen = Rectangle { left: 0, top: 0, width: 800, height: 600 }
-  expect spans(decode(encode(samples, 2, [], screen: screen)), 100_000) == []
+  expect spans(decode(encode(samples, 2, [], screen: monitor)), 100_000) == []
 
   by_hand = samples.map(sample => Sample { ..sample, y: max(sample.y, 0) })
-  expect spans(decode(encode(by_hand, 2, [], screen: screen)), 100_000) == [(1, 6)]
+  expect spans(decode(encode(by_hand, 2, [], screen: monitor)), 100_000) == [(1, 6)]
 }
 
 // The ticket's words, applied to the recording.
@@ -71,11 +71,11 @@ fn recorded_pauses(moments: [(Int, i32)], shortest: Int) -> List<(Int, Int)> {
 }
 
 type Wait = Int where 0 <= it <= 3
-type Nudge = i32 where -1 <= it <= 1
+type Twitch = i32 where -1 <= it <= 1
 type Shortest = Int where -1 <= it <= 8
 
 test "a trial's pauses are the recording's, whatever the limit" (
-  steps: List<(Wait, Nudge)>,
+  steps: List<(Wait, Twitch)>,
   error_limit: u16,
   shortest: Shortest,
 ) {

@@ -1,23 +1,9 @@
 import reach_coder {
   Entry, Pause, Rectangle, Region, Sample, decode, encode, entries, pauses, turns,
 }
-import ./helpers { Nudge, expect_turns_kept, listed, through, walk }
-
-const monitor = Rectangle { left: 0, top: 0, width: 800, height: 600 }
-
-fn restored_on(
-  screen: Rectangle,
-  samples: [Sample],
-  error_limit: u16,
-  regions: [Region] = [],
-  turn_size: u16 = 0,
-) -> List<Sample> {
-  decode(encode(samples, error_limit, regions, turn_size, screen)).samples
-}
-
-fn is_on(screen: Rectangle, sample: Sample) -> Bool {
-  0 <= Int(sample.x) - screen.left < screen.width
-    and 0 <= Int(sample.y) - screen.top < screen.height
+import ./edges { is_on }
+import ./helpers {
+  Nudge, expect_turns_kept, listed, monitor, positions, restored_on, through, walk,
 }
 
 const into_corner =
@@ -88,10 +74,6 @@ test "a long trace stays on a screen of two rows" {
   samples = List.filled_by(20_000, i => Sample { time: i * 1000, x: i32(i / 25), y: i32(i % 2) })
   restored = restored_on(screen, samples, 5)
   expect restored.size == 20_000 and restored.all(sample => is_on(screen, sample))
-}
-
-fn positions(samples: [Sample]) -> List<(Int, Int)> {
-  samples.map(sample => (Int(sample.x), Int(sample.y)))
 }
 
 test "a sample that's just off the screen comes back on it" {
