@@ -158,12 +158,16 @@ test "a stored trial takes more bits without any movement that it lists" (
   _ = expect_movements_pay(participant.trial(seed, behavior, Recorder { reports_rests }), limit)
 }
 
-test "so does one that keeps its turns" (seed: u16, behavior: Behavior, limit: SmallLimit) {
+test "a trial with a turn size takes more bits without any movement that it lists" (
+  seed: u16,
+  behavior: Behavior,
+  limit: SmallLimit,
+) {
   set_time_limit(120s)
   _ = expect_movements_pay(participant.trial(seed, behavior), limit, seed % 12 + 1)
 }
 
-test "so does a trace of several segments, from a slow or a fast mouse" {
+test "a trace of several segments takes more bits without any movement, at 60 or 1000 Hz" {
   set_time_limit(120s)
   recorder = each(at_60_hz, at_1000_hz)
   (limit, turn_size) = (u16(each(2, 5)), u16(each(0, 3)))

@@ -17,7 +17,7 @@ test "a long trace is cut where it's slowest" {
   expect next_size(stays_of(samples), samples) == 45
 }
 
-test "the right reach makes a segment smaller, and it reads back" {
+test "the right reach makes a segment smaller, and the segment reads back" {
   samples = List.filled_by(42, i => {
     share = reach.progress(F64(i - 1) * 16_000.0 / 524_288.0)
     at(i * 16, whole(600.0 * share), 0)

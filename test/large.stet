@@ -97,23 +97,23 @@ fn odd_trace(edit rng: Rng) -> List<Sample> {
     time += if rng.chance(0.02) { rng.below(1 << rng.below(50)) } else { interval * rng.below(3) }
     x = size * (rate * F64(i)).sin() + noise * rng.normal()
     y = size * (0.7 * rate * F64(i)).cos() + noise * rng.normal()
-    samples.push(Sample { time, x: on_screen(x), y: on_screen(y), is_click: rng.chance(0.02) })
+    samples.push(Sample { time, x: clamped(x), y: clamped(y), is_click: rng.chance(0.02) })
   }
 
   samples
 }
 
-fn on_screen(value: F64) -> i32 { i32(value.to_int_clamped(i32.min_value(), i32.max_value())) }
+fn clamped(value: F64) -> i32 { i32(value.to_int_clamped(i32.min_value(), i32.max_value())) }
 
 fn main() {
   report("an hour at 60 Hz", session(at_60_hz, 60), 100_000)
   fast = session(Recorder { interval: 1000.0, lag: 100.0 }, 60)
   report("an hour at 1000 Hz", fast, 350_000)
-  report("the same, with its turns", fast, 350_000, turn_size: 10)
+  report("an hour at 1000 Hz, with its turns", fast, 350_000, turn_size: 10)
 
   // The top edge runs through the answers, so samples are off it by every distance.
   screen = Rectangle { left: 0, top: 100, width: 1280, height: 620 }
-  report("the same, on a screen", fast, 400_000, turn_size: 10, screen: screen)
+  report("an hour at 1000 Hz, on a screen", fast, 400_000, turn_size: 10, screen: screen)
 
   // It's one leg along each axis, so any work that's quadratic in a leg would show.
   drift = List.filled_by(1_000_000, i => Sample { time: i * 1000, x: i32(i / 10), y: i32(i / 70) })

@@ -1,4 +1,4 @@
-import reach_coder { Movement, Rectangle, Region, Sample, decode, encode, turns }
+import reach_coder { Movement, Rectangle, Region, Sample, Trial, decode, encode, entries, turns }
 
 pub fn at(ms: Int, x: Int, y: Int, is_click: Bool = false) -> Sample {
   Sample { time: ms * 1000, x: i32(x), y: i32(y), is_click }
@@ -84,4 +84,43 @@ pub fn goes_its_way(samples: [Sample], movement: Movement) -> Bool {
   }
 
   false
+}
+
+// The rules in the words of SPEC.md and NOTES.md. This shares nothing with the encoder's own check.
+pub fn expect_rules(
+  original: [Sample],
+  error_limit: u16,
+  regions: [Region],
+  turn_size: u16 = 0,
+  screen: Rectangle? = none,
+) -> Trial {
+  trial = decode(encode(original, error_limit, regions, turn_size, screen))
+  restored = trial.samples
+  expect trial.error_limit == error_limit and trial.turn_size == turn_size
+  expect restored.map(sample => sample.time) == original.map(sample => sample.time)
+  expect restored.filter(sample => sample.is_click) == original.filter(sample => sample.is_click)
+  expect entries(restored, regions) == entries(original, regions)
+  for i, was in original {
+    now = restored[i]
+    (was_past, now_past) = (past_edges(screen, was), past_edges(screen, now))
+    for edge in 0..4 { expect now_past[edge] <= was_past[edge] }
+    if (i == 0 or i == original.size - 1) and was_past == [0; 4] { expect now == was }
+    expect (F64(now.x) - F64(was.x)).hypot(F64(now.y) - F64(was.y)) <= F64(error_limit)
+    expect regions.all(region => region.has(now.point()) == region.has(was.point()))
+    expect trial.is_rest[i] == (i > 0 and was.point() == original[i - 1].point())
+    if i > 0 and (was.x, was.y) == (original[i - 1].x, original[i - 1].y) {
+      expect (now.x, now.y) == (restored[i - 1].x, restored[i - 1].y)
+    }
+  }
+
+  if turn_size > 0 { expect_turns_kept(original, restored, turn_size) }
+  trial
+}
+
+// How far a sample is past each edge of the screen.
+fn past_edges(screen: Rectangle?, sample: Sample) -> [Int; 4] {
+  box = screen else return [0; 4]
+  if box.width == 0 or box.height == 0 { return [0; 4] }
+  (x, y) = (Int(sample.x) - box.left, Int(sample.y) - box.top)
+  [max(-x, 0), max(x + 1 - box.width, 0), max(-y, 0), max(y + 1 - box.height, 0)]
 }

@@ -13,14 +13,14 @@ test "a zigzag far below the limit comes back exact" {
   expect trial.samples == samples and trial.turn_size == 3
 }
 
-test "with no turn size, it has the bytes that it had before turns were kept" {
+test "a zigzag with no turn size, or a size of 0, is stored in version 1 of the format" {
   samples = along_x([0, 3, 0, 3, 0, 3, 0])
   bytes = each(encode(samples, 50, []), encode(samples, 50, [], 0))
   expect codec.hex(bytes) == "01870ca001d4014b8556419c201d969f5891"
   expect decode(bytes).turn_size == 0
 }
 
-test "a larger size finds the original's turns too" {
+test "a size above the stored one finds the original's turns" {
   restored = stored(along_x([0, -4, 30, 60, 26, 26, 70, 66]), 20, 10).samples
   expect listed(restored, u16(each(10, 34))) == "3 left, 4 right"
   expect restored[3].x == 60 and restored[4].x == 26

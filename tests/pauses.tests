@@ -1,6 +1,5 @@
-import codec
 import reach_coder { Sample, Trial, decode, encode, pauses }
-import ./helpers { monitor }
+import ./helpers { at, monitor }
 
 fn stored(moments: [(Int, i32)], error_limit: u16) -> Trial {
   decode(encode(moments.map(((time, x)) => Sample { time, x, y: 0 }), error_limit, []))
@@ -30,10 +29,12 @@ test "a pause may be as long as the clock allows" {
   expect spans(trial, Int.max_value()) == [(0, 1)]
 }
 
-test "a trial that was stored before pauses were listed has them" {
-  bytes = "01adde3cf748cb46015a25b47b7f400e20ecf6e053ff45c099ead6cabb8a3ea105c8"
-  trial = decode(codec.from_hex(bytes) else panic("it's hex"))
-  expect spans(trial, 50_000) == [(41, 44)]
+// The pointer creeps for 200 ms, hesitates for 100 ms and then sets off.
+test "a slow start isn't taken for a hesitation, and a real one keeps its length" {
+  xs = [0, 1, 2, 3, 4, 4, 4, 30, 90]
+  samples = List.filled_by(xs.size, i => at(i * 50, xs[i], 0))
+  expect decode(encode(samples, 2, [])).is_rest
+    == [false, false, false, false, false, true, true, false, false]
 }
 
 fn every_50_ms(positions: [(i32, i32)]) -> List<Sample> {
@@ -61,12 +62,12 @@ test "moving samples onto the screen by hand makes a pause, and passing the scre
   expect spans(decode(encode(by_hand, 2, [], screen: monitor)), 100_000) == [(1, 6)]
 }
 
-// The ticket's words, applied to the recording.
+// README.md's definition of a pause, applied to the recording.
 fn recorded_pauses(moments: [(Int, i32)], shortest: Int) -> List<(Int, Int)> {
-  moves =
+  starts =
     List.filled_by(moments.size, i => i).filter(i => i == 0 or moments[i].1 != moments[i - 1].1)
-  moves
-    .map(start => (start, moves.first_where(next => next > start) else (moments.size - 1)))
+  starts
+    .map(start => (start, starts.first_where(next => next > start) else (moments.size - 1)))
     .filter(((start, end)) => moments[end].0 - moments[start].0 >= max(shortest, 1))
 }
 

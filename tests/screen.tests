@@ -44,7 +44,7 @@ test "a trace that's far from the edges has the same bytes with a screen" {
 
 type Limit = u16 where it <= 12
 
-test "so has any trace that's just farther than the limit from the outermost rows and columns" (
+test "a screen changes no bytes of a trace that's just beyond the limit from its edges" (
   steps: List<(Nudge, Nudge)>,
   limit: Limit,
   turn_size: Limit,
@@ -81,7 +81,7 @@ test "a sample that's just off the screen comes back on it" {
   expect positions(restored_on(monitor, samples, 2))[2] == (0, 50)
 }
 
-test "so do the first and the last, past any edge or corner" {
+test "the first and the last samples come back on the screen, from past any edge or corner" {
   samples = through([(-1, 601), (400, 300), (801, -1)])
   restored = positions(restored_on(monitor, samples, 3))
   expect restored[0] == (0, 599) and restored[2] == (799, 0)

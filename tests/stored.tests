@@ -8,7 +8,8 @@
 
 import codec
 import crc
-import reach_coder { Trial }
+import reach_coder { Movement, Pause, Trial }
+import ./helpers { at }
 
 const version_1: [u8] = embed "version_1.txt"
 const version_2: [u8] = embed "version_2.txt"
@@ -50,11 +51,34 @@ test "trials that were stored by version 1 read exactly as they did" {
   expect_unchanged(version_1, 58)
 }
 
-test "so do those of version 2" { expect_unchanged(version_2, 9) }
+test "trials that were stored by version 2 read exactly as they did" {
+  expect_unchanged(version_2, 9)
+}
+
+fn from_hex(stored: Str) -> Trial {
+  reach_coder.decode(codec.from_hex(stored) else panic("it's hex"))
+}
+
+const early_trial = "01adde3cf748cb46015a25b47b7f400e20ecf6e053ff45c099ead6cabb8a3ea105c8"
+
+test "a trial that was stored by version 1 has the samples and movements that it always had" {
+  trial = from_hex(early_trial)
+  expect trial.movements == [
+    Movement { start: 3712.0, duration: 589_824.0, across: -294, down: -492 },
+    Movement { start: 233_088.0, duration: 466_944.0, across: 492, down: -9 },
+  ]
+
+  expect trial.samples.size == 45 and trial.samples[33] == at(550, 745, 182)
+  expect trial.samples[44] == at(813, 840, 180, true)
+  expect trial.samples.sum(sample => 7 * Int(sample.x) + sample.y) == 221_116
+}
+
+test "a trial that was stored before pauses were listed has them" {
+  expect reach_coder.pauses(from_hex(early_trial), 50_000) == [Pause { start: 41, end: 44 }]
+}
 
 test "a trial that was stored with a movement that the pointer never made still lists it" {
-  stored = "01c5d000ba811e61cfc7f5d0f08076622659ab186a14b8ddf458e5ee503d75"
-  trial = reach_coder.decode(codec.from_hex(stored) else panic("it's hex"))
+  trial = from_hex("01c5d000ba811e61cfc7f5d0f08076622659ab186a14b8ddf458e5ee503d75")
   expect trial.movements.map(movement => movement.across) == [-81, 879]
   expect trial.samples.sum(sample => Int(sample.x)) == 37_166
 }

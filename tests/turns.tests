@@ -27,7 +27,7 @@ test "no samples, or one, have no turns" {
   expect listed([], 1) == "" and listed(along_x([7]), 1) == ""
 }
 
-// The ticket's words, as slowly as they read. Each turn has whether the position then grows.
+// README.md's rule for turns, as slowly as it reads. Each turn has whether the position then grows.
 fn slow_turns(xs: [Int], size: Int) -> List<(Int, Bool)> {
   var found = List<(Int, Bool)>(), sign = 0, set_at = 0
   for at, x in xs {
