@@ -3,11 +3,7 @@
 import ./reach_coder {
   Entry, Pause, Rectangle, Region, Sample, decode, encode, entries, pauses, turns,
 }
-import ./src/lengths
-import ./src/promises {
-  holds, is_before, is_entry, is_exact, entries_are_in_order, keeps_promises, keeps_promises_at,
-  lists_entries, lists_pauses, rests,
-}
+import ./src/promises { entries_are_in_order, holds, is_exact, keeps_promises, lists_pauses, rests }
 
 spec fn is_sorted(samples: [Sample]) -> Bool {
   every i in 1..samples.size { samples[i - 1].time <= samples[i].time }

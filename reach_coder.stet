@@ -124,8 +124,8 @@ fn restores(bytes: [u8], samples: [Sample], settings: Settings) -> Bool {
     and fidelity.has_same_turns(samples, trial.samples, turn_size)
 }
 
-// Restores a trial. A byte can stand for a thousand samples, so pass `max_samples` for bytes that
-// you don't trust.
+// Restores a trial. A byte can stand for about 700 samples, so pass `max_samples` for bytes that
+// you don't trust. It may be up to 1 << 56.
 export fn decode(bytes: [u8], max_samples: Size = system.default_decode_limit) -> Trial
     fails DecodeError {
   claim never panics

@@ -5,7 +5,6 @@
 
 import ./landing { moved_onto }
 import ./leeway { Leeway, leeways_for, no_leeway }
-import ./promises { keeps_promises, keeps_turns, lands_on_screen, rests, will_do }
 import ./screen { confine, screen_of }
 import ./settings { Settings }
 import ./stays { Stay, stays_for }

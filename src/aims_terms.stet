@@ -2,6 +2,8 @@
 
 part of aims
 
+import ./promises { keeps_promises, keeps_turns, lands_on_screen, rests, will_do }
+
 // All that's promised of the restored samples.
 pub spec fn is_kept(samples: [Sample], restored: [Sample], settings: Settings) -> Bool {
   Settings { error_limit, regions, turn_size, screen } = settings

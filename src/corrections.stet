@@ -6,9 +6,8 @@
 // a turn or at the edge of a region or the screen, the remainder follows and makes it exact.
 
 import ./leeway { Leeway }
-import ./numbers { Magnitudes, bit_symbols, get_bits, put_bits }
-import ./promises { holds, is_no_longer }
-import ./range_coder { Malformed, Odds, Reader, Sink, Symbol, choice_symbol }
+import ./numbers { Magnitudes, get_bits, put_bits }
+import ./range_coder { Malformed, Odds, Reader, Sink }
 import ./trace { Point, Region, are_in_same_regions }
 
 part layout/corrections

@@ -1,7 +1,7 @@
 // What a restored trial has to share with its original. This knows nothing of the format, so it
 // can judge the encoder's work.
 
-import ./promises { keeps_promises, keeps_promises_at, keeps_turns }
+import ./promises { keeps_promises, keeps_turns }
 import ./screen { screen_of }
 import ./trace { Rectangle, Region, Sample, are_in_same_regions }
 import ./turning { turns }

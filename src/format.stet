@@ -16,16 +16,15 @@
 
 import crc
 import leb128
-import ./aims { Aims, aims_for, is_kept }
+import ./aims { Aims, is_kept }
 import ./corrections { Grid, Step }
-import ./numbers { get_once, once_symbols, put_once }
-import ./promises { holds, is_no_longer, marks_rests, rests }
-import ./range_coder { Malformed, Reader, Sink, Symbol, Writer, cost_in, raw_symbol, spells }
+import ./numbers { get_once, put_once }
+import ./range_coder { Malformed, Reader, Writer, spells }
 import ./reach { Reach, can_be_stored }
-import ./segment { Piece, Plan, Segment, is_at, is_split, targets_in }
+import ./segment { Piece, Plan, Segment, is_at }
 import ./settings { Settings }
-import ./stays { Stay, end_of, is_stay_of, stays_for, stays_in }
-import ./timeline { Beat, Cadence, beat_of, beats_of }
+import ./stays { Stay, stays_for, stays_in }
+import ./timeline { Beat, Cadence, beats_of }
 import ./trace { Point, Sample }
 
 part layout/format

@@ -6,7 +6,7 @@ import ./landing_search { LandingSearch }
 import ./leeway { Leeway, all_fit, covers_rests, leeways_for, no_leeway }
 import ./lengths { sides_are_shorter }
 import ./patch { Patch }
-import ./promises { has_click_at, keeps_turns, rests, will_do }
+import ./promises { keeps_turns, will_do }
 import ./settings { Settings }
 import ./stays { Stay, end_of, groups, start_of, stays_for, stays_group_the_samples }
 import ./stragglers

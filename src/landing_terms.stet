@@ -2,6 +2,8 @@
 
 part of landing
 
+import ./promises { has_click_at, rests }
+
 // Whether each sample is as it was recorded or has landed well, and each rest is still one.
 pub spec fn are_moved_well(
   samples: [Sample],

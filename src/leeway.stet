@@ -6,11 +6,9 @@
 //
 // The samples may use their leeways in any combination, so a segment can still be priced by itself.
 
-import ./promises {
-  extent, is_exact, is_no_longer, keeps_turns, keeps_turns_along, opposite_of, rests,
-}
-import ./swings { are_legs, extends_alike, far_point, is_leg, is_leg_kept, never_goes_back }
-import ./trace { Heading, Point, Sample, is_rest }
+import ./promises { extent, is_no_longer, keeps_turns, keeps_turns_along, opposite_of }
+import ./swings { extends_alike, is_leg, is_leg_kept, never_goes_back }
+import ./trace { Heading, Sample, is_rest }
 import ./turning { Leg, TurnSize }
 
 part leeway_terms

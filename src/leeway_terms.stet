@@ -2,6 +2,8 @@
 
 part of leeway
 
+import ./promises { rests }
+
 pub spec fn all_fit(samples: [Sample], restored: [Sample], leeways: [Leeway]) -> Bool {
   restored.size == samples.size == leeways.size
     and every at in 0..samples.size { leeways[at].fits(samples[at], restored[at]) }

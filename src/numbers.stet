@@ -1,7 +1,7 @@
 // Codes whole numbers as choices. A number is its bit width, in unary and at odds that are learned,
 // and then its bits below the top one (an adaptive Elias gamma code).
 
-import ./range_coder { Malformed, Odds, Reader, Sink, Symbol, choice_symbol, raw_symbol }
+import ./range_coder { Malformed, Odds, Reader, Sink }
 
 part layout/numbers
 

@@ -5,10 +5,8 @@
 // because a fast pointer shows a small error in time as a large one in position.
 
 import ./corrections { Shift, Step }
-import ./numbers {
-  Magnitudes, Width, bit_symbols, get_bits, get_once, once_symbols, put_bits, put_once,
-}
-import ./range_coder { Malformed, Odds, Reader, Sink, Symbol, choice_symbol }
+import ./numbers { Magnitudes, Width, get_bits, get_once, put_bits, put_once }
+import ./range_coder { Malformed, Odds, Reader, Sink }
 
 part layout/reach
 

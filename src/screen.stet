@@ -20,9 +20,9 @@ fn last_of(first: i32, count: u32) -> i32 {
 
 // Narrows a point's leeway, so that it can't cross an edge either way, or go any farther past one.
 //
-// So a point that's off the screen can't come onto it by its error. The samples that stay off were
-// chosen by what the turns allow with all of them off. If one then drifted on, there might have
-// been room for another, which would have stayed off for no reason (rule 10).
+// It may seem harmless for a point that's off the screen to drift onto it by its error. But another
+// sample may have been held off because the turns didn't allow it to land while this one was off.
+// If this one then came on, the other would be left off for no reason, which rule 10 forbids.
 pub fn confine(leeway: Leeway, point: Point, screen: Patch) -> Leeway {
   Patch { left, right, top, bottom } = screen
   (x, y) = (Int(point.x), Int(point.y))

@@ -7,10 +7,10 @@
 import ./aims { Aims }
 import ./corrections { Grid, Momentum, Target, Tolerance }
 import ./leeway { Leeway }
-import ./range_coder { Cost, Malformed, Meter, Reader, Sink, Symbol, cost_in, max_cost, raw_symbol }
+import ./range_coder { Cost, Malformed, Meter, Reader, Sink, cost_in, max_cost }
 import ./reach { Reach, can_be_stored }
 import ./stays { Stay }
-import ./trace { Point, Sample, is_clear_of }
+import ./trace { Point, Sample }
 
 part layout/segment
 

@@ -1,7 +1,7 @@
 // Groups a trace into stays, which are the positions that the pointer held, and lists those that
 // are pauses. Both go by the recorded rests, which no error limit changes.
 
-import ./promises { has_click_at, is_pause, lists_pauses, rests }
+import ./promises { is_pause, lists_pauses }
 import ./timeline { Beat, beat_at, beats_of }
 import ./trace { Pause, Sample }
 

@@ -2,6 +2,8 @@
 
 part of stays
 
+import ./promises { has_click_at, rests }
+
 pub spec fn stays_for(beats: [Beat]) -> [Stay] {
   require beats.size <= 1 << 48
   claim are_stays_of(result, beats)

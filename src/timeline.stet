@@ -6,9 +6,8 @@
 // screen on a millisecond clock gives a pattern such as 17, 17, 16.
 
 import leb128
-import ./numbers { Magnitudes, get_once, once_symbols, put_once }
-import ./promises { rests }
-import ./range_coder { Malformed, Odds, Reader, Sink, Symbol, Writer, choice_symbol, raw_symbol }
+import ./numbers { Magnitudes, get_once, put_once }
+import ./range_coder { Malformed, Odds, Reader, Writer, choice_symbol }
 import ./trace { Sample }
 
 part layout/timeline

@@ -2,7 +2,7 @@
 
 import ./lengths { lengths_add, sides_are_shorter }
 import ./promises {
-  holds, is_before, is_entry, entries_are_in_order, is_no_longer, lists_entries, rests,
+  entries_are_in_order, holds, is_before, is_entry, is_no_longer, lists_entries, rests,
 }
 
 // Positions are in pixels, or in any finer unit that the regions and the error limit share.

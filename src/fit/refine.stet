@@ -16,7 +16,8 @@ const shortest = 50.0
 const longest = 4000.0
 
 // Two huge reaches that nearly cancel can fit a wiggle, but nobody made them. This small charge on
-// each squared distance rules them out.
+// each squared distance makes them rarer, but doesn't rule them out. witness.stet is what turns
+// down a reach that goes where the pointer didn't.
 const distance_charge = 0.00002
 
 // The unknowns of a reach are its two distances, its middle (in durations) and the logarithm of its

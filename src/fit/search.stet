@@ -91,8 +91,9 @@ pub simd fn Search.best(self, left: Motion) -> Draft? {
   best
 }
 
-// Stops looking around a reach that `best` returned, because it didn't pay. Any probe that overlaps
-// more than its tail would only find it again.
+// Stops looking around a reach that `best` returned, because it didn't pay, or because the fit
+// with it had a reach that the witness didn't see. Any probe that overlaps more than its tail would
+// only find it again.
 pub fn Search.give_up_near(edit self, draft: Draft) {
   @probes.retain(
     probe => (probe.middle - draft.middle).abs() > 0.4 * (probe.duration + draft.duration)

@@ -2,6 +2,10 @@
 
 part of corrections
 
+import ../numbers { bit_symbols }
+import ../promises { holds, is_no_longer }
+import ../range_coder { Symbol, choice_symbol }
+
 pub spec fn symbols(
   origin: Point,
   targets: [Target],

@@ -2,6 +2,13 @@
 
 part of format
 
+import ../aims { aims_for }
+import ../numbers { once_symbols }
+import ../promises { holds, is_no_longer, marks_rests }
+import ../range_coder { Symbol, cost_in, raw_symbol }
+import ../segment { is_split, targets_in }
+import ../stays { end_of, is_stay_of }
+
 // Whether the bytes are a stored form of these contents.
 pub spec fn stores(bytes: [u8], contents: Contents) -> Bool {
   end = bytes.size - checksum_size

@@ -2,6 +2,8 @@
 
 part of numbers
 
+import ../range_coder { Symbol, choice_symbol, raw_symbol }
+
 pub spec fn Magnitudes.symbols(self, value: u64, raw_width: Width) -> [Symbol] {
   require raw_width < 64
 

@@ -2,6 +2,9 @@
 
 part of reach
 
+import ../numbers { bit_symbols, once_symbols }
+import ../range_coder { Symbol, choice_symbol }
+
 pub spec fn symbols(reaches: [Reach]) -> [Symbol] {
   opaque
   reaches_from(0, reaches, Model {})

@@ -2,6 +2,9 @@
 
 part of segment
 
+import ../range_coder { Symbol, raw_symbol }
+import ../trace { is_clear_of }
+
 // Whether the segments cover the stays after the first, in turn.
 pub spec fn is_split(
   segments: [Segment],

@@ -2,6 +2,10 @@
 
 part of timeline
 
+import ../numbers { once_symbols }
+import ../promises { rests }
+import ../range_coder { Symbol, raw_symbol }
+
 pub spec fn symbols(samples: [Sample], cadence: Cadence) -> [Symbol] {
   require samples.size > 0
 
