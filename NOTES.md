@@ -23,10 +23,10 @@ They hold with any error limit, turn size and screen.
 ## Other rules
 - A click is a mark on a sample, with no button. To keep a press and its release, mark both.
 - Regions may overlap, and aren't stored with the trial. Starting inside one counts as entering it, and regions that are entered at the same sample are listed in the caller's order.
-- A rectangle, whether it's a region or a screen, has its left and top edges and not the other two. A circle has its rim.
+- A rectangle, whether it's a region or a screen, has its left and top edges and not the other two. A circle has its rim. A screen with no width or no height counts as none.
 - Of two equally near landings on the screen, the higher is taken, and then the one to the left.
 - With a turn size, the samples that are off the screen all land together if that keeps the turns. If it doesn't, they land one at a time, and each tries every point that's equally near.
-- A long trace is cut into pieces where the pointer is slowest. A piece has at most 64 movements.
+- A piece of a trace has at most 64 movements.
 - A movement may start before the first sample or end after the last, if the recording caught only part of it.
 - A movement of no duration, which only a caller can build, is complete at its start.
 - Listing the pauses of a trial that a caller has built or edited needs one `is_rest` for each sample. Otherwise it panics, or in Python raises `InvalidArgument`.

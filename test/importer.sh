@@ -1,6 +1,7 @@
 #!/bin/sh
-# Adds the package to a new project, and releases the README's example there. An importer's release
-# can depend on this package's proofs in ways that no check made from inside it shows.
+# Adds the package to a new project, and releases the README's example there, which has to print
+# what the README shows. An importer's release can depend on this package's proofs in ways that no
+# check made from inside it shows.
 set -eu
 
 package=$PWD
@@ -14,4 +15,5 @@ if grep -E 'unproved guard|may not terminate' added.txt; then exit 1; fi
 
 sed -n '/^```stet$/,/^```$/p' "$package/README.md" | grep -v '^```' > src/main.stet
 stet release
-out/main | grep -x '500000: 180, 100'
+out/main > printed.txt
+sed -n '/^```text$/,/^```$/p' "$package/README.md" | grep -v '^```' | diff - printed.txt
