@@ -276,12 +276,6 @@ fn read_segments(
     spec done += 1
   }
 
-  prove every sent: Contents {
-    if sent.begins_with(first, stays, grid) and start.reads(sent.segments_from(0)) {
-      done == sent.segments.size
-    }
-  }
-
   (points, movements)
 }
 

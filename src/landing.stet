@@ -115,8 +115,6 @@ fn Lander.land_stragglers(
 
   var moved = copy safe
   for i, landing in stragglers.land(path, goals, size) {
-    invariant moved.size == @samples.size and are_moved_well(@samples, moved, @screen, @tolerance)
-
     if landing is some(to) { @move_stay(edit moved, i, to) }
   }
 

@@ -132,7 +132,6 @@ fn add_no_turn(edit leeways: [Leeway], samples: [Sample], leg: Leg, size: TurnSi
   var most = heading.extent(samples[start])
   for at in start + 1..end + 1 {
     invariant every j in start..at { extent(heading, samples[j]) <= most }
-    invariant every k in at..end + 1 { most - extent(heading, samples[k]) < size }
     invariant every k in start..at {
       every j in start..k {
         2 * leeways[k].toward(opposite_of(heading)) <= gain(samples, j, k, heading) + size

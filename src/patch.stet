@@ -67,6 +67,8 @@ pub fn Patch.is_inside(self, region: Region) -> Bool? {
       } by {
         spec (x, y) = (to.x - center.x, to.y - center.y)
         nearer_is_shorter(near.x - center.x, near.y - center.y, x, y, radius)
+
+        // The same holds on the far side.
         nearer_is_shorter(x, y, far.x - center.x, far.y - center.y, radius)
       }
 

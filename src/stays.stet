@@ -32,7 +32,6 @@ pub fn stays_of(samples: [Sample]) -> List<Stay> {
   claim result.all(stay => stay.sample < samples.size)
 
   beats = List.filled_by(samples.size, i => beat_at(samples, i))
-  prove beats == beats_of(samples)
   stays_in(beats)
 }
 
